@@ -1,0 +1,165 @@
+// The tables of numbered handles, and the lifetime of each file behind them. Only this module can
+// change either, so its claims hold whatever a trace says.
+
+// The kernel keeps a handle's number in a C int.
+pub type Number = Int where 0 <= it <= 0x7fff_ffff
+
+pub type FileId = Size
+pub type TableId = Size
+pub type ProcessId = Size
+
+// One handle, in one table.
+pub data Place { table: TableId, number: Number }
+
+// What a handle stands for.
+pub data Slot { file: FileId, closes_on_exec: Bool }
+
+// The ways to lose a handle. With `unseen`, the trace shows that it's gone, but not when it went.
+pub type How = closed | replaced | exec | exited | killed | unseen
+
+pub data Cause { how: How, line: Size, process: ProcessId }
+
+// How a file lost its last copy, and the number that this copy had.
+pub data End { cause: Cause, number: Number }
+
+pub data Lifetime { copies: Set<Place>, end: End? }
+
+pub type Ledger {
+  pub readonly tables: List<Map<Number, Slot>> = [],
+  pub readonly files: List<Lifetime> = [],
+}
+  // A file's copies are exactly the handles that stand for it, in every table.
+  claim every place: Place {
+    if slot_in(@tables, place) is some(slot) {
+      slot.file < @files.size and @files[slot.file].copies.has(place)
+    }
+  }
+  claim every id in 0..@files.size {
+    every place: Place {
+      if @files[id].copies.has(place) { slot_in(@tables, place)?.file == id }
+    }
+  }
+
+  // A file is open for exactly as long as it has a copy.
+  claim every file in @files { (file.end is none) == (file.copies.size > 0) }
+
+  // Once a file has ended, nothing reopens it or changes how it ended.
+  claim every method {
+    @files.size >= old @files.size and every id in 0..(old @files.size) {
+      if (old @files)[id].end is some(end) { @files[id].end == end }
+    }
+  }
+
+spec fn slot_in(tables: [Map<Number, Slot>], place: Place) -> Slot? {
+  if place.table < tables.size { tables[place.table].get(place.number) } else { none }
+}
+
+// Says that no handle differs, except perhaps the one at `changed`.
+spec fn same_but(before: Ledger, after: Ledger, changed: Place) -> Bool {
+  after.tables.size == before.tables.size and every place: Place {
+    place == changed or slot_in(after.tables, place) == slot_in(before.tables, place)
+  }
+}
+
+pub fn Ledger.new() -> Ledger { Ledger {} }
+
+pub fn Ledger.slot(self, place: Place) -> Slot? {
+  require place.table < @tables.size
+  claim result == slot_in(@tables, place)
+
+  @tables[place.table].get(place.number)
+}
+
+pub fn Ledger.add_table(edit self) -> TableId {
+  claim result == old @tables.size and @tables.size == result + 1
+  claim every place: Place { slot_in(@tables, place) == slot_in(old @tables, place) }
+
+  @tables.push(Map())
+  @tables.size - 1
+}
+
+// Empties `place`. If that was its file's last copy, the file ends with this cause.
+pub fn Ledger.release(edit self, place: Place, cause: Cause) {
+  require place.table < @tables.size
+  claim slot_in(@tables, place) is none and same_but(old self, self, place)
+  claim @files.size == old @files.size
+  claim every id in 0..@files.size {
+    if (old @files)[id].end is none and @files[id].end is some(end) {
+      end == End { cause, number: place.number } and slot_in(old @tables, place)?.file == id
+    }
+  }
+
+  slot = @tables[place.table].swap_remove(place.number) else return
+  edit file = @files[slot.file]
+  _ = file.copies.swap_remove(place)
+  if file.copies.is_empty() {
+    file = Lifetime { copies: Set(), end: End { cause, number: place.number } }
+  }
+}
+
+// Starts a lifetime. Whatever `place` stood for before is released, with the cause `displaced`.
+pub fn Ledger.open(edit self, place: Place, closes_on_exec: Bool, displaced: Cause) -> FileId {
+  require place.table < @tables.size
+
+  // The file is a new one, and no other handle stands for it.
+  claim result == old @files.size and @files.size == result + 1
+  claim every other: Place {
+    (slot_in(@tables, other)?.file == result) == (other == place)
+  }
+
+  claim slot_in(@tables, place) == Slot { file: result, closes_on_exec }
+  claim same_but(old self, self, place)
+
+  @release(place, displaced)
+  file = @files.size
+  var copies = Set<Place>()
+  copies.add(place)
+  @files.push(Lifetime { copies, end: none })
+  @tables[place.table][place.number] = Slot { file, closes_on_exec }
+  file
+}
+
+// Makes `to` another handle for the file at `from`.
+pub fn Ledger.duplicate(edit self, from: Place, to: Place, closes_on_exec: Bool, displaced: Cause) {
+  require from != to and from.table < @tables.size and to.table < @tables.size
+  require @tables[from.table].has(from.number)
+  claim slot_in(old @tables, from) is some(source)
+    and slot_in(@tables, to) == Slot { file: source.file, closes_on_exec }
+  claim same_but(old self, self, to) and @files.size == old @files.size
+
+  @release(to, displaced)
+  file = @tables[from.table][from.number].file
+  @files[file].copies.add(to)
+  @tables[to.table][to.number] = Slot { file, closes_on_exec }
+}
+
+// Sets or clears a handle's close-on-exec mark. Its other copies keep theirs.
+pub fn Ledger.mark(edit self, place: Place, closes_on_exec: Bool) {
+  require place.table < @tables.size
+  claim same_but(old self, self, place) and identical(@files, old @files)
+  claim match slot_in(old @tables, place) {
+    some(slot) => slot_in(@tables, place) == Slot { file: slot.file, closes_on_exec }
+    none => slot_in(@tables, place) is none
+  }
+
+  if edit @tables[place.table].get(place.number) is some(slot) {
+    slot.closes_on_exec = closes_on_exec
+  }
+}
+
+test "a file ends with its last copy, and its number then starts a new one" {
+  var ledger = Ledger.new()
+  table = ledger.add_table()
+  three = Place { table, number: 3 }
+  four = Place { table, number: 4 }
+  first = ledger.open(three, false, Cause { how: :unseen, line: 1, process: 0 })
+  ledger.duplicate(three, four, false, Cause { how: :replaced, line: 2, process: 0 })
+  ledger.release(three, Cause { how: :closed, line: 3, process: 0 })
+  second = ledger.open(three, false, Cause { how: :unseen, line: 4, process: 0 })
+  expect first != second and ledger.files[first].end is none
+
+  cause = Cause { how: :replaced, line: 5, process: 0 }
+  ledger.duplicate(three, four, true, cause)
+  expect ledger.files[first].end == End { cause, number: 4 }
+  expect ledger.slot(four) == Slot { file: second, closes_on_exec: true }
+}
