@@ -147,6 +147,88 @@ pub fn Ledger.mark(edit self, place: Place, closes_on_exec: Bool) {
   }
 }
 
+// Makes the table of a child.
+pub fn Ledger.copy_table(edit self, parent: TableId) -> TableId {
+  require parent < @tables.size
+  claim result == old @tables.size and @tables.size == result + 1
+  claim @files.size == old @files.size
+
+  // The child has exactly its parent's handles, and nobody else's change.
+  claim every place: Place {
+    source = if place.table == result {
+      Place { table: parent, number: place.number }
+    } else {
+      place
+    }
+
+    slot_in(@tables, place) == slot_in(old @tables, source)
+  }
+
+  child = @add_table()
+  numbers = @tables[parent].keys()
+  for at, number in numbers {
+    invariant @tables.size == child + 1 and @files.size == old @files.size
+    invariant every place: Place {
+      is_copied = place.table == child and numbers[..at].has(place.number)
+      source = if is_copied { Place { table: parent, number: place.number } } else { place }
+      slot_in(@tables, place) == slot_in(old @tables, source)
+    }
+
+    slot = @tables[parent][number]
+    @files[slot.file].copies.add(Place { table: child, number })
+    @tables[child][number] = slot
+  }
+
+  child
+}
+
+// Releases these handles of one table, in this order.
+fn Ledger.release_each(edit self, table: TableId, numbers: [Number], cause: Cause) {
+  require table < @tables.size
+  claim @tables.size == old @tables.size and @files.size == old @files.size
+  claim every place: Place {
+    is_named = place.table == table and numbers.has(place.number)
+    slot_in(@tables, place) == if is_named { none } else { slot_in(old @tables, place) }
+  }
+
+  for at, number in numbers {
+    invariant @tables.size == old @tables.size and @files.size == old @files.size
+    invariant every place: Place {
+      is_done = place.table == table and numbers[..at].has(place.number)
+      slot_in(@tables, place) == if is_done { none } else { slot_in(old @tables, place) }
+    }
+
+    @release(Place { table, number }, cause)
+  }
+}
+
+// A new program starts: its table loses the handles that are marked close-on-exec, and no others.
+pub fn Ledger.exec(edit self, table: TableId, cause: Cause) {
+  require table < @tables.size
+  claim @tables.size == old @tables.size and @files.size == old @files.size
+  claim every place: Place {
+    before = slot_in(old @tables, place)
+    is_marked = place.table == table and before is some(slot) and slot.closes_on_exec
+    slot_in(@tables, place) == if is_marked { none } else { before }
+  }
+
+  marked = @tables[table].keys().filter(number => @tables[table][number].closes_on_exec)
+  @release_each(table, marked, cause)
+}
+
+// The table's last user is gone. The highest number goes last, so a file that was held both as a
+// standard stream and as a stray copy ends with the stray one.
+pub fn Ledger.empty_table(edit self, table: TableId, cause: Cause) {
+  require table < @tables.size
+  claim @tables.size == old @tables.size and @files.size == old @files.size
+  claim every place: Place {
+    slot_in(@tables, place) == if place.table == table { none } else { slot_in(old @tables, place) }
+  }
+
+  @release_each(table, @tables[table].keys().sorted(), cause)
+  @tables[table] = Map()  // This frees the memory, which a trace of many processes needs.
+}
+
 test "a file ends with its last copy, and its number then starts a new one" {
   var ledger = Ledger.new()
   table = ledger.add_table()
@@ -162,4 +244,20 @@ test "a file ends with its last copy, and its number then starts a new one" {
   ledger.duplicate(three, four, true, cause)
   expect ledger.files[first].end == End { cause, number: 4 }
   expect ledger.slot(four) == Slot { file: second, closes_on_exec: true }
+}
+
+test "a child keeps a file open after its parent is gone, until it starts a program" {
+  var ledger = Ledger.new()
+  parent = ledger.add_table()
+  gap = Cause { how: :unseen, line: 1, process: 0 }
+  marked = ledger.open(Place { table: parent, number: 3 }, true, gap)
+  plain = ledger.open(Place { table: parent, number: 4 }, false, gap)
+  child = ledger.copy_table(parent)
+  ledger.empty_table(parent, Cause { how: :exited, line: 2, process: 0 })
+  expect ledger.files.all(file => file.end is none)
+
+  cause = Cause { how: :exec, line: 3, process: 1 }
+  ledger.exec(child, cause)
+  expect ledger.files[marked].end == End { cause, number: 3 }
+  expect ledger.files[plain].copies.keys() == [Place { table: child, number: 4 }]
 }
