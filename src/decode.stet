@@ -1,0 +1,243 @@
+// Knows what each Linux system call does to handles and to processes.
+import ./events { Action, Event, Kind, Mention, Opening, Spawn }
+import ./lines
+import ./rejoin { Record }
+import ./syntax { Call }
+
+// A call that matters isn't in the form that strace gives it.
+type Malformed {}
+
+type Marking = never_marked | always_marked | by_argument(Size)
+
+// The calls that return one new handle: which argument is its path, and how it's marked
+// close-on-exec.
+table Opener        | path: Size? | marking: Marking {
+  open              | 0           | :by_argument(1)
+  openat            | 1           | :by_argument(2)
+  openat2           | 1           | :by_argument(2)
+  creat             | 0           | :never_marked
+  open_by_handle_at | none        | :by_argument(2)
+  open_tree         | 1           | :by_argument(2)
+  fsopen            | none        | :by_argument(1)
+  fsmount           | none        | :by_argument(1)
+  fspick            | 1           | :by_argument(2)
+  mq_open           | 0           | :always_marked
+  memfd_create      | 0           | :by_argument(1)
+  memfd_secret      | none        | :by_argument(0)
+  socket            | none        | :by_argument(1)
+  accept            | none        | :never_marked
+  accept4           | none        | :by_argument(3)
+  epoll_create      | none        | :never_marked
+  epoll_create1     | none        | :by_argument(0)
+  eventfd           | none        | :never_marked
+  eventfd2          | none        | :by_argument(1)
+  signalfd          | none        | :never_marked
+  signalfd4         | none        | :by_argument(3)
+  timerfd_create    | none        | :by_argument(1)
+  inotify_init      | none        | :never_marked
+  inotify_init1     | none        | :by_argument(0)
+  fanotify_init     | none        | :by_argument(0)
+  userfaultfd       | none        | :by_argument(0)
+  perf_event_open   | none        | :by_argument(4)
+  pidfd_open        | none        | :always_marked
+  io_uring_setup    | none        | :always_marked
+}
+
+pub fn decode(record: Record) -> List<Event> {
+  actions_of(record).map(action => Event { pid: record.pid, span: record.span, action })
+}
+
+fn actions_of(record: Record) -> List<Action> {
+  match record.content {
+    :call(text) => {
+      call = syntax.parse_call(text) else panic("a call's record begins with its name")
+      if call.outcome is :missing { return [:unreadable] }
+      actions_of_call(call, record.stack) catch Malformed(_) { [:unreadable] }
+    }
+    :unfinished(text) => {
+      call = syntax.parse_call(text) else panic("a call's record begins with its name")
+      actions_of_call(Call { ..call, outcome: :never_returned }, []) catch Malformed(_) {
+        [:unreadable]
+      }
+    }
+    :exited => [:gone(:exited)]
+    :killed => [:gone(:killed)]
+    :child_ended(child) => [:child_ended(child)]
+    :unreadable => [:unreadable]
+  }
+}
+
+fn actions_of_call(call: Call, stack: [Text]) -> List<Action> {
+  // These act even if they don't return a value.
+  match call.name {
+    "exit" | "_exit" => return [:thread_exits]
+    "exit_group" => return [:process_exits]
+    "fork" | "vfork" | "clone" | "clone3" => return spawn(call, stack)
+
+    // Linux frees the number even if close then fails.
+    "close" if call.outcome != :failed("EBADF") => return [:close(mention(argument(call, 0)))]
+    else => {}
+  }
+
+  :returned(answer) = call.outcome else return []
+  match call.name {
+    "pipe" | "pipe2" => [pair(call, stack, 0, :read_end, :write_end)]
+    "socketpair" => [pair(call, stack, 3, :socket_end, :socket_end)]
+    "dup" | "dup2" => duplicate(call, answer, false)
+    "dup3" => duplicate(call, answer, argument(call, 2).contains("CLOEXEC"))
+    "fcntl" | "fcntl64" => control(call, answer)
+    "ioctl" if argument(call, 1) is "FIOCLEX" | "FIONCLEX" => [
+      :mark(mention(argument(call, 0)), argument(call, 1) == "FIOCLEX"),
+    ]
+    "close_range" => close_range(call)
+    "unshare" if syntax.has_flag(argument(call, 0), "CLONE_FILES") => [:unshare]
+    "execve" => [:exec(program_name(argument(call, 0)))]
+    "execveat" => [:exec(program_name(argument(call, 1)))]
+
+    // Given a handle, these only change its settings.
+    "signalfd" | "signalfd4" if argument(call, 0) != "-1" => []
+    else => [open(Opener.from_name(call.name) else return [], call, answer, stack)]
+  }
+}
+
+fn argument(call: Call, position: Size) -> Str {
+  call.arguments.get(position) else fail Malformed {}
+}
+
+fn number(text: Str) -> Int { syntax.leading_number(text) else fail Malformed {} }
+
+fn mention(text: Str) -> Mention {
+  handle = syntax.handle(text) else fail Malformed {}
+  Mention { number: handle.number, label: handle.label }
+}
+
+fn open(opener: Opener, call: Call, answer: Str, stack: [Text]) -> Action {
+  handle = mention(answer)
+  path = if opener.path is some(position) {
+    syntax.unquoted(argument(call, position))
+  } else {
+    none
+  }
+
+  closes_on_exec = match opener.marking {
+    :never_marked => false
+    :always_marked => true
+    :by_argument(position) => argument(call, position).contains("CLOEXEC")
+  }
+
+  family = if opener is :socket { "{argument(call, 0)} socket" } else { copy call.name }
+  name = handle.label else path else family
+  :open(Box.of(Opening { number: handle.number, closes_on_exec, call: call.name, name, stack }))
+}
+
+fn pair(call: Call, stack: [Text], position: Size, first: Kind, second: Kind) -> Action {
+  [left, right] = syntax.items(argument(call, position)) else fail Malformed {}
+  if mention(left).number == mention(right).number { fail Malformed {} }
+  :open_pair(end_of_pair(call, stack, left, first), end_of_pair(call, stack, right, second))
+}
+
+fn end_of_pair(call: Call, stack: [Text], handle: Str, kind: Kind) -> Box<Opening> {
+  closes_on_exec = call.arguments.get(1) is some(flags) and flags.contains("CLOEXEC")
+  name = match kind {
+    :read_end => "pipe, read end"
+    :write_end => "pipe, write end"
+    :socket_end | :plain => "socket pair, one end"
+  }
+
+  Box.of(Opening {
+    number: mention(handle).number,
+    closes_on_exec,
+    call: call.name,
+    name,
+    kind,
+    stack,
+  })
+}
+
+fn duplicate(call: Call, answer: Str, closes_on_exec: Bool) -> List<Action> {
+  from = mention(argument(call, 0))
+  to = mention(answer).number
+
+  // dup2 of a handle onto itself does nothing, and doesn't even clear its mark.
+  if from.number == to { [] } else { [:duplicate(from, to, closes_on_exec)] }
+}
+
+fn control(call: Call, answer: Str) -> List<Action> {
+  match argument(call, 1) {
+    "F_DUPFD" => duplicate(call, answer, false)
+    "F_DUPFD_CLOEXEC" => duplicate(call, answer, true)
+    "F_GETFD" => [:mark(mention(argument(call, 0)), number(answer) % 2 == 1)]
+    "F_SETFD" => {
+      flags = argument(call, 2)
+      [:mark(mention(argument(call, 0)), flags.contains("CLOEXEC") or number(flags) % 2 == 1)]
+    }
+    else => []
+  }
+}
+
+fn close_range(call: Call) -> List<Action> {
+  low = number(argument(call, 0))
+  high = if argument(call, 1) is "~0" | "~0U" | "-1" {
+    0xffff_ffff
+  } else {
+    number(argument(call, 1))
+  }
+
+  flags = argument(call, 2)
+  var actions = List<Action>()
+  if syntax.has_flag(flags, "CLOSE_RANGE_UNSHARE") { actions.push(:unshare) }
+  only_marks = syntax.has_flag(flags, "CLOSE_RANGE_CLOEXEC")
+  actions.push(if only_marks { :mark_range(low, high) } else { :close_range(low, high) })
+  actions
+}
+
+fn program_name(path: Str) -> Text {
+  (folder, name) = (syntax.unquoted(path) else "").cut_last('/')
+  name else folder
+}
+
+fn spawn(call: Call, stack: [Text]) -> List<Action> {
+  details = if call.name == "clone3" {
+    syntax.items(argument(call, 0))
+  } else {
+    copy call.arguments
+  }
+
+  flags = syntax.named(details, "flags") else ""
+  is_thread = syntax.has_flag(flags, "CLONE_THREAD")
+  shares_table = syntax.has_flag(flags, "CLONE_FILES")
+  answer = match call.outcome {
+    :returned(value) => value
+    :never_returned | :missing => return [:spawn(Spawn { child: none, is_thread, shares_table })]
+    :failed(_) | :interrupted => return []
+  }
+
+  // In a PID namespace, --pidns-translation adds the id that the child's own lines will have.
+  child = lines.leading_pid(answer.cut_text("/* ").1 else answer) else fail Malformed {}
+  if child == 0 { return [] }
+  var actions: List<Action> = [:spawn(Spawn { child, is_thread, shares_table })]
+  if syntax.has_flag(flags, "CLONE_PIDFD") {
+    opening = Opening {
+      number: pidfd(call).number,
+      closes_on_exec: true,
+      call: call.name,
+      name: "pidfd",
+      stack,
+    }
+
+    actions.push(:open(Box.of(opening)))
+  }
+
+  actions
+}
+
+// clone prints it as `parent_tid=[5]`, and clone3 as `{…} => {pidfd=[5]}`.
+fn pidfd(call: Call) -> Mention {
+  list = match argument(call, 0).cut_text(" => ").1 {
+    some(results) => syntax.field(results, "pidfd")
+    none => syntax.named(call.arguments, "parent_tid")
+  }
+
+  [handle] = syntax.items(list else "") else fail Malformed {}
+  mention(handle)
+}

@@ -1,0 +1,87 @@
+import ./rejoin { Span }
+
+fn decoded(text: Str) -> List<Action> {
+  actions_of(Record { pid: 1, span: Span { first: 1, last: 1 }, content: :call(text) })
+}
+
+// Describes the handles that a call opens. A star marks one that closes on exec.
+fn opened(text: Str) -> List<Text> {
+  var found = List<Text>()
+  for action in decoded(text) {
+    if action is :open(only) { found.push(describe(only)) }
+    if action is :open_pair(first, second) { found.append([describe(first), describe(second)]) }
+  }
+
+  found
+}
+
+fn describe(opening: Opening) -> Text {
+  "{opening.number}{if opening.closes_on_exec { "*" } else { "" }} {opening.name}"
+}
+
+const three = Mention { number: 3 }
+
+test "calls that open" {
+  expect opened(`openat(AT_FDCWD, "a", O_RDONLY|O_CLOEXEC) = 3`) == ["3* a"]
+  expect opened(`open("O_CLOEXEC", O_RDONLY) = 3`) == ["3 O_CLOEXEC"]
+  expect opened(`openat(AT_FDCWD</x>, "a", O_RDONLY) = 3</x/a>`) == ["3 /x/a"]
+  expect opened(`openat2(4, "a", {flags=O_RDONLY|O_CLOEXEC, resolve=0}, 24) = 3`) == ["3* a"]
+  expect opened("socket(AF_INET, SOCK_STREAM|SOCK_CLOEXEC, 0) = 3") == ["3* AF_INET socket"]
+  expect opened("pidfd_open(7, 0) = 3") == ["3* pidfd_open"]
+  expect opened("pipe([3, 4]) = 0") == ["3 pipe, read end", "4 pipe, write end"]
+  expect opened("pipe2([3, 4], O_CLOEXEC) = 0") == ["3* pipe, read end", "4* pipe, write end"]
+  expect opened("socketpair(AF_UNIX, SOCK_STREAM, 0, [3, 4]) = 0").size == 2
+  expect opened("signalfd4(-1, [], 8, 0) = 3") == ["3 signalfd4"]
+  expect opened("clone(flags=CLONE_PIDFD|SIGCHLD, parent_tid=[3]) = 9") == ["3* pidfd"]
+  expect opened(`clone3({flags=CLONE_PIDFD, pidfd=0x7f} => {pidfd=[3]}, 88) = 9`) == ["3* pidfd"]
+}
+
+test "calls that copy, mark and close" {
+  expect decoded(
+    each("dup(3) = 5", "dup2(3, 5) = 5", "dup3(3, 5, 0) = 5", "fcntl(3, F_DUPFD, 5) = 5")
+  ) == [:duplicate(three, 5, false)]
+  expect decoded(each("dup3(3, 5, O_CLOEXEC) = 5", "fcntl(3, F_DUPFD_CLOEXEC, 0) = 5"))
+    == [:duplicate(three, 5, true)]
+  expect decoded(
+    each(
+      "fcntl(3, F_SETFD, FD_CLOEXEC) = 0",
+      "ioctl(3, FIOCLEX) = 0",
+      "fcntl(3, F_GETFD) = 0x1 (flags FD_CLOEXEC)",
+    )
+  ) == [:mark(three, true)]
+  expect decoded(each("fcntl(3, F_SETFD, 0) = 0", "ioctl(3, FIONCLEX) = 0"))
+    == [:mark(three, false)]
+  expect decoded("close(3) = " + each("0", "-1 EINTR (a)", "-1 EIO (a)", "?")) == [:close(three)]
+  expect decoded("close_range(3, 4294967295, CLOSE_RANGE_UNSHARE) = 0")
+    == [:unshare, :close_range(3, 4294967295)]
+  expect decoded("close_range(3, 9, CLOSE_RANGE_CLOEXEC) = 0") == [:mark_range(3, 9)]
+}
+
+test "calls that start processes, threads and programs" {
+  expect decoded(
+    each("vfork() = 9", "clone(flags=CLONE_VM|SIGCHLD) = 2 /* 9 in strace's PID NS */")
+  ) == [:spawn(Spawn { child: 9, is_thread: false, shares_table: false })]
+  expect decoded(`clone3({flags=CLONE_FILES|CLONE_THREAD} => {parent_tid=[9]}, 88) = 9`)
+    == [:spawn(Spawn { child: 9, is_thread: true, shares_table: true })]
+  expect decoded(`execve("/bin/ls", ["ls"], 0x7f /* 4 vars */) = 0`) == [:exec("ls")]
+}
+
+test "calls that change nothing" {
+  expect decoded(
+    each(
+      `open("a", O_RDONLY) = -1 ENOENT (No such file or directory)`,
+      `execve("a", [], NULL) = -1 ENOENT (No such file or directory)`,
+      "clone(flags=SIGCHLD) = ? ERESTARTNOINTR (To be restarted)",
+      "close(-1) = -1 EBADF (Bad file descriptor)",
+      "dup2(3, 3) = 3",
+      "signalfd4(3, [], 8, 0) = 3",
+      "getpid() = 3",
+    )
+  ).is_empty()
+}
+
+test "a damaged call is unreadable" {
+  expect decoded(
+    each("close(3", "close() = 0", "pipe([3]) = 0", "pipe([3, 3]) = 0", "dup(3) = 4294967296")
+  ) == [:unreadable]
+}

@@ -1,0 +1,52 @@
+// What a trace says happened, in terms that no longer depend on how strace prints it.
+import ./ledger { How, Number }
+import ./lines { Pid }
+import ./rejoin { Span }
+
+// A handle that a call names, with the label that -y gave it.
+pub data Mention { number: Number, label: Text? = none }
+
+pub type Kind = plain | read_end | write_end | socket_end
+
+// A call's new handle, and what the call says about its file.
+pub data Opening {
+  number: Number,
+  closes_on_exec: Bool,
+  call: Text,
+  name: Text,
+  kind: Kind = :plain,
+  stack: List<Text> = [],
+}
+
+pub data Spawn { child: Pid?, is_thread: Bool, shares_table: Bool }
+
+pub type Action =
+  | open(Box<Opening>)
+  | open_pair(Box<Opening>, Box<Opening>)
+  | duplicate(from: Mention, to: Number, closes_on_exec: Bool)
+  | mark(Mention, closes_on_exec: Bool)
+  | close(Mention)
+  | close_range(low: Int, high: Int)
+  | mark_range(low: Int, high: Int)
+  | unshare
+  | spawn(Spawn)
+  | exec(program: Text)
+  | thread_exits
+  | process_exits
+  | gone(How)  // strace has seen the last of this thread.
+  | child_ended(Pid)
+  | unreadable
+
+pub data Event { pid: Pid, span: Span, action: Action }
+
+// Returns the line on which the event takes effect. A call may act at any time between its two
+// lines. Closes go first and opens last, since the kernel can't give out a number until it's free.
+// A spawn goes first too, since the child may run before its parent returns.
+pub fn Event.line(self) -> Size {
+  match @action {
+    :close(_) | :close_range(_, _) | :spawn(_) | :unreadable => @span.first
+    :mark(_, _) | :mark_range(_, _) | :unshare => @span.first
+    :open(_) | :open_pair(_, _) | :duplicate(_, _, _) | :exec(_) => @span.last
+    :thread_exits | :process_exits | :gone(_) | :child_ended(_) => @span.last
+  }
+}
