@@ -1,0 +1,122 @@
+// Follows processes and their threads, and which table of handles each thread uses.
+part of replay
+
+pub data Program { name: Text, line: Size }
+
+pub data Process {
+  pid: Pid,
+  parent: ProcessId?,  // This is none if the trace doesn't show the process being started.
+  started: Size,
+  programs: List<Program> = [],  // A child's first is the one that its parent was running.
+  threads: Set<Pid> = Set(),
+}
+
+// A thread that has called exit has no table, but may still have lines to come.
+data Thread { process: ProcessId, table: TableId? }
+
+data Table { users: Set<Pid> = Set() }
+
+// Returns the program that was running just before this line took effect.
+pub fn Process.program_at(self, line: Size) -> Str? {
+  count = @programs.partition_point(program => program.line < line)
+  @programs.get(count - 1)?.name
+}
+
+// Returns none if the event's thread has already exited.
+fn Replay.actor(edit self, event: Event) -> Actor? {
+  if not @threads.has(event.pid) {
+    @processes.push(Process { pid: event.pid, parent: none, started: event.span.first })
+    @tables.push(Table {})
+    @add_thread(event.pid, @processes.size - 1, @ledger.add_table())
+  }
+
+  thread = @threads[event.pid]
+  Actor { pid: event.pid, process: thread.process, table: try thread.table, line: event.line() }
+}
+
+fn Replay.add_thread(edit self, pid: Pid, process: ProcessId, table: TableId) {
+  @threads[pid] = Thread { process, table }
+  @processes[process].threads.add(pid)
+  @tables[table].users.add(pid)
+}
+
+// Takes a thread out of its process and off its table, and returns that table.
+fn Replay.remove_thread(edit self, pid: Pid) -> TableId? {
+  edit thread = try @threads.get(pid)
+  table = try thread.table.take()
+  _ = @processes[thread.process].threads.swap_remove(pid)
+  _ = @tables[table].users.swap_remove(pid)
+  table
+}
+
+fn Replay.copy_table(edit self, table: TableId) -> TableId {
+  @tables.push(Table {})
+  @ledger.copy_table(table)
+}
+
+fn Replay.spawn(edit self, actor: Actor, spawn: Spawn) {
+  child = spawn.child else return
+  table = if spawn.shares_table { actor.table } else { @copy_table(actor.table) }
+  process = if spawn.is_thread { actor.process } else { @add_child(actor, child) }
+
+  // If the id is in use, the trace has missed the end of the thread that had it.
+  earlier = @threads.get(child)?.process
+  earlier_table = @remove_thread(child)
+  @add_thread(child, process, table)
+  if earlier is some(owner) and earlier_table is some(left) {
+    @empty_if_unused(left, Cause { how: :unseen, line: actor.line, process: owner })
+  }
+}
+
+fn Replay.add_child(edit self, parent: Actor, pid: Pid) -> ProcessId {
+  var child = Process { pid, parent: parent.process, started: parent.line }
+  if @processes[parent.process].programs.last() is some(program) { child.programs.push(program) }
+  @processes.push(child)
+  @processes.size - 1
+}
+
+// Gives the thread a table that no other thread uses, and returns it.
+fn Replay.unshare(edit self, actor: Actor) -> TableId {
+  if @tables[actor.table].users.size == 1 { return actor.table }
+  table = @copy_table(actor.table)
+  _ = @remove_thread(actor.pid)
+  @add_thread(actor.pid, actor.process, table)
+  table
+}
+
+// The other threads end, and the one that's left takes the id of its process.
+fn Replay.exec(edit self, actor: Actor, name: Str) {
+  for other in @processes[actor.process].threads.keys() {
+    if other != actor.pid { @end_thread(other, actor.cause(:exec)) }
+  }
+
+  table = @unshare(actor)
+  @ledger.exec(table, actor.cause(:exec))
+  @processes[actor.process].programs.push(Program { name, line: actor.line })
+  leader = @processes[actor.process].pid
+  if actor.pid != leader {
+    _ = @remove_thread(actor.pid)
+    @threads.swap_remove(actor.pid)
+    @add_thread(leader, actor.process, table)
+  }
+}
+
+fn Replay.end_thread(edit self, pid: Pid, cause: Cause) {
+  if @remove_thread(pid) is some(table) { @empty_if_unused(table, cause) }
+}
+
+fn Replay.empty_if_unused(edit self, table: TableId, cause: Cause) {
+  if @tables[table].users.is_empty() { @ledger.empty_table(table, cause) }
+}
+
+fn Replay.end_process(edit self, cause: Cause) {
+  for pid in @processes[cause.process].threads.keys() { @end_thread(pid, cause) }
+}
+
+// This only matters if the child wasn't traced to its end.
+fn Replay.child_ended(edit self, parent: Actor, child: Pid) {
+  process = @threads.get(child)?.process else return
+  if @processes[process].parent == parent.process {
+    @end_process(Cause { how: :unseen, line: parent.line, process })
+  }
+}
