@@ -1,48 +1,45 @@
-// program [FILE]
+// who-left-it-open [TRACE]
 //
-// Reads the named file, or standard input if there's none, passes the bytes to the rules module,
-// and writes the result to standard output.
+// Reads a trace, replays it and prints the report. Only this module reads or writes anything.
 import cli
 import io
-import system
-import ./rules
+import printf
+import ./lifetimes
+import ./replay
+import ./traces { Reader, Trace }
 
-// Reads a file, and writes the result.
-data Options { file: cli.File? }
+const command = "who-left-it-open"
 
-Options is cli.Cli { file as "FILE" }
-
-// The ways that a run can fail. Each one holds the message for the user.
-type Failure = read_failed(Text) | write_failed(Text)
-
-// This keeps the whole input in memory. If it may be large, use the reader's `each_line` instead.
-fn read_input(file: cli.File?) -> List<u8> {
-  reader = if file is some(named) { io.reader(named.path()) } else { io.stdin() }
-  reader.read_all()
+// Replays the output of `strace -f`, to find leaked handles and whoever kept a pipe from ending.
+data Options {
+  trace: cli.FileOrDash?,  // the trace, or standard input if there's none
 }
 
-// If you add commands that change saved data, have them all save through one function, and check
-// your rules about that data there (`stet doc PROVE-MORE.change`).
-fn run(options: Options) {
-  input = read_input(options.file) catch e { fail Failure.read_failed("{e}") }
-  output = rules.process(input)
-  io.with_stdout(printer => printer(output)) catch e {
-    fail Failure.write_failed("the output is incomplete: {e.text()}")
-  }
-}
+Options is cli.Cli { trace as "TRACE" }
 
-// Prints the message on standard error, with any control characters escaped, and returns the code.
-fn report_error(exit_code: u8, message: Str) -> u8 {
-  io.report(exit_code, "who-left-it-open: {system.unquoted_line(message)}")
+fn read_trace(file: cli.FileOrDash?) -> Trace {
+  var reader = Reader.new()
+  io.reader_or_stdin(file?.path()).each_line(line => reader.add(line))
+  reader.finish()
 }
 
 fn main() -> u8 {
-  options = cli.read<Options>("who-left-it-open") catch e { return cli.report(e) }
-  run(options) catch failure {
-    return match failure {
-      :read_failed(message) => report_error(2, message)
-      :write_failed(message) => report_error(3, message)
-    }
+  options = cli.read<Options>(command) catch e { return cli.report(e) }
+  trace = read_trace(options.trace) catch e { return io.report(2, "who-left-it-open: {e}") }
+  if trace.events.all(event => event.action is :unreadable) {
+    return io.report(
+      2,
+      "who-left-it-open: the input has no strace lines about handles or processes",
+    )
+  }
+
+  replayed = replay.run(trace)
+
+  // Names come from the trace, which mustn't be able to drive the terminal.
+  io.with_stdout(add => {
+    lifetimes.print(replayed, line => add(printf.replace_control_chars(line) + "\n"))
+  }) catch e {
+    return io.report(3, "who-left-it-open: the report is incomplete: {e}")
   }
 
   0

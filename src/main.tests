@@ -1,80 +1,61 @@
-// These tests run the real main on a simulated machine. Add your spec's examples here.
-import tasks
-import server/scenarios { CommandResult, check_concurrent, run_command, start_command }
+// These tests run the real main on a simulated machine.
+import server/scenarios { CommandResult, run_command, start_command }
 
-// Runs a test's commands on a machine that starts with these files.
+const shell_trace = """
+  1 execve("/bin/sh", ["sh"], NULL) = 0
+  1 openat(AT_FDCWD, "log", O_WRONLY) = 3
+  1 openat(AT_FDCWD, "script", O_RDONLY|O_CLOEXEC) = 4
+  1 fork() = 2
+  1 close(4) = 0
+  2 dup2(3, 1) = 1
+  2 execve("/bin/cat", ["cat"], NULL) = 0
+  2 close(0) = 0
+  """
+
 fn with_tool(scene: fn()) {
-  scenarios.run(main, autostart: false, files: [("in", "a\nb\n")], scene)
+  scenarios.run(main, autostart: false, files: [("shell", shell_trace)], scene)
 }
 
-// Commands that may run at the same time on the same files. List every command that writes, and one
-// that reads. The test pauses one command at each of its file operations in turn, and runs the
-// other meanwhile. If two runs never share a file, delete this table and its test.
-table Concurrent | arguments: Str {
-  read           | "in"
-}
+test "the table has each file's lifetime and last holder" with scenarios {
+  table = """
+    FILE  OPENED  BY      ENDED  LAST HOLDER  HANDLE  HOW             NAME
+    #1    2       1 (sh)  -      1 (sh)       3       still open      log
+                                 2 (cat)      1       still open
+                                 2 (cat)      3       still open
+    #2    3       1 (sh)  7      2 (sh)       4       closed on exec  script
+    #3    before  -       8      2 (cat)      0       closed          unknown
 
-test "two commands at once act as if one ran after the other" (
-  first: Concurrent,
-  second: Concurrent,
-) with scenarios {
-  // `busy` lists the messages with which a command refuses to run beside another on purpose.
-  with_tool(() => check_concurrent(first.arguments, second.arguments, busy: ["it's busy"]))
-}
+    """
 
-// A test like this one suits a command that writes files. It tries a kill, a power loss and a
-// failing disk at each of the command's file operations, and then runs the command again. `reads`
-// are commands that print the state. Without them, it compares the files.
-//
-//   test "whatever fails, the state is the old one or the new one" with scenarios {
-//     with_tool(() => check_all_or_nothing("append in c", reads: ["show c"]))
-//   }
-
-// The generated input uses only a few words, so that the same word often appears more than once.
-table Word | text: Str {
-  a        | "a"
-  b        | "b"
-  blank    | ""
-}
-
-// Replace this with a model of your spec: work out the answer in a slow and obvious way, and
-// compare the whole output.
-test "matches a simple model" (words: List<Word>, ends_with_newline: Bool) with scenarios {
-  var input = words.map(word => word.text).join("\n")
-  if ends_with_newline { input += "\n" }
-  expected = input  // Compute this from `words`, as the spec describes.
   with_tool(() => {
-    expect run_command("", input: input) == CommandResult { stdout: expected }
+    expect run_command("shell").stdout.starts_with(table)
+    expect run_command(each("", "-"), input: shell_trace) == run_command("shell")
   })
 }
 
-// Changes one byte of a valid input, or truncates the input there. A loop that stops making
-// progress runs into the limits and fails this test.
-test "damaged input doesn't hang the program" (position: u16, new_byte: u8?) {
-  var input = copy "a\nb\n".bytes  // Use an input that has every part of your format in it.
-  index = Int(position) % input.size
-  if new_byte is some(byte) { input[index] = byte } else { input.truncate(index) }
-  _ = tasks.isolated(
-    limits: tasks.Limits { cpu: :total(1s), memory: 1 << 28 },
-    () => rules.process(input).size,
-  )
-}
-
-// Write one line for each case. Keep long output in a file:
-// `const expected: [u8] = embed "../test/a.out"`.
-test "the spec's examples, and each exit code" with scenarios {
+test "input that can't be read, or isn't a trace, is refused" with scenarios {
   with_tool(() => {
-    expect run_command("in") == CommandResult { stdout: "a\nb\n" }
     expect run_command("x")
       == CommandResult { exit_code: 2, stderr: "who-left-it-open: \"x\": no such file or folder\n" }
+    expect run_command("", input: each("", "hello\n")) == CommandResult {
+      exit_code: 2,
+      stderr: "who-left-it-open: the input has no strace lines about handles or processes\n",
+    }
+
     expect run_command("--help").stdout.contains("usage")
   })
 }
 
-// To choose another code, print with `io.write_stdout`.
+test "a name in the trace can't drive the terminal" with scenarios {
+  with_tool(() => {
+    report = run_command("", input: "open(\"a\u{1b}[2J\", O_RDONLY) = 3\n").stdout
+    expect report.contains("a\u{fffd}[2J") and not report.contains("\u{1b}")
+  })
+}
+
 test "a reader that goes away ends the tool with 141" with scenarios {
   with_tool(() => {
-    process = start_command("in")
+    process = start_command("shell")
     process.close_output()
     expect process.wait_for_exit(1m) == 141
   })

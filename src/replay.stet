@@ -13,11 +13,26 @@ pub type Origin = opened(Opened) | before_trace(Number)
 pub data File { origin: Origin, name: Text, kind: Kind = :plain }
 
 pub type Replay {
+  pub readonly past_the_end: Size,  // The number of the line after the trace's last.
   pub readonly ledger: Ledger = Ledger.new(),
   pub readonly files: List<File> = [],  // These have the same ids as the ledger's.
   pub readonly processes: List<Process> = [],
   tables: List<Table> = [],  // So do these.
   threads: Map<Pid, Thread> = Map(),
+}
+
+pub data Holder { process: ProcessId, number: Number }
+
+// Returns each handle that now stands for the file, in the order that the processes started.
+pub fn Replay.holders(self, file: FileId) -> List<Holder> {
+  var found = Set<Holder>()
+  for place in @ledger.files[file].copies {
+    for pid in @tables[place.table].users {
+      found.add(Holder { process: @threads[pid].process, number: place.number })
+    }
+  }
+
+  found.keys().sorted_by(holder => (holder.process, holder.number))
 }
 
 // Who is acting, and when.
@@ -27,7 +42,7 @@ fn Actor.place(self, number: Number) -> Place { Place { table: @table, number } 
 fn Actor.cause(self, how: How) -> Cause { Cause { how, line: @line, process: @process } }
 
 pub fn run(trace: Trace) -> Replay {
-  var replay = Replay {}
+  var replay = Replay { past_the_end: trace.line_count + 1 }
   for event in trace.events { replay.apply(event) }
   replay
 }

@@ -1,0 +1,20 @@
+// The phrases that several parts of the report use.
+import ./ledger { How, ProcessId }
+import ./rejoin { unnamed }
+import ./replay { Replay }
+
+// Names a process by its id, and by the program that it was running at that line.
+pub fn process(replay: Replay, id: ProcessId, line: Size) -> Text {
+  found = replay.processes[id]
+  pid = if found.pid == unnamed { "first" } else { "{found.pid}" }
+  if found.program_at(line) is some(program) { "{pid} ({program})" } else { pid }
+}
+
+pub table ending(how: How) -> Str {
+  :closed   => "closed"
+  :replaced => "replaced"
+  :exec     => "closed on exec"
+  :exited   => "exited"
+  :killed   => "killed"
+  :unseen   => "not seen"
+}
