@@ -1,5 +1,5 @@
 // Knows what each Linux system call does to handles and to processes.
-import ./events { Action, Event, Kind, Mention, Opening, Spawn }
+import ./events { Action, Direction, Event, Kind, Mention, Opening, Spawn }
 import ./lines
 import ./rejoin { Record }
 import ./syntax { Call }
@@ -43,6 +43,23 @@ table Opener        | path: Size? | marking: Marking {
   io_uring_setup    | none        | :always_marked
 }
 
+// The calls that move data: which argument is read from, and which is written to.
+table Mover | source: Size? | target: Size? {
+  read      | 0             | none
+  readv     | 0             | none
+  recv      | 0             | none
+  recvfrom  | 0             | none
+  recvmsg   | 0             | none
+  write     | none          | 0
+  writev    | none          | 0
+  send      | none          | 0
+  sendto    | none          | 0
+  sendmsg   | none          | 0
+  sendfile  | 1             | 0
+  splice    | 0             | 2
+  tee       | 0             | 1
+}
+
 pub fn decode(record: Record) -> List<Event> {
   actions_of(record).map(action => Event { pid: record.pid, span: record.span, action })
 }
@@ -79,6 +96,7 @@ fn actions_of_call(call: Call, stack: [Text]) -> List<Action> {
     else => {}
   }
 
+  if Mover.from_name(call.name) is some(mover) { return move(mover, call) }
   :returned(answer) = call.outcome else return []
   match call.name {
     "pipe" | "pipe2" => [pair(call, stack, 0, :read_end, :write_end)]
@@ -152,6 +170,18 @@ fn end_of_pair(call: Call, stack: [Text], handle: Str, kind: Kind) -> Box<Openin
     kind,
     stack,
   })
+}
+
+fn move(mover: Mover, call: Call) -> List<Action> {
+  if call.outcome is not :returned(_) { return [] }
+  sides(mover, call).map(((handle, direction)) => Action.transfer(handle, direction))
+}
+
+fn sides(mover: Mover, call: Call) -> List<(Mention, Direction)> {
+  var found = List<(Mention, Direction)>()
+  if mover.source is some(position) { found.push((mention(argument(call, position)), :reading)) }
+  if mover.target is some(position) { found.push((mention(argument(call, position)), :writing)) }
+  found
 }
 
 fn duplicate(call: Call, answer: Str, closes_on_exec: Bool) -> List<Action> {

@@ -18,6 +18,8 @@ pub data Opening {
   stack: List<Text> = [],
 }
 
+pub type Direction = reading | writing
+
 pub data Spawn { child: Pid?, is_thread: Bool, shares_table: Bool }
 
 pub type Action =
@@ -26,6 +28,7 @@ pub type Action =
   | duplicate(from: Mention, to: Number, closes_on_exec: Bool)
   | mark(Mention, closes_on_exec: Bool)
   | close(Mention)
+  | transfer(Mention, Direction)
   | close_range(low: Int, high: Int)
   | mark_range(low: Int, high: Int)
   | unshare
@@ -45,7 +48,7 @@ pub data Event { pid: Pid, span: Span, action: Action }
 pub fn Event.line(self) -> Size {
   match @action {
     :close(_) | :close_range(_, _) | :spawn(_) | :unreadable => @span.first
-    :mark(_, _) | :mark_range(_, _) | :unshare => @span.first
+    :transfer(_, _) | :mark(_, _) | :mark_range(_, _) | :unshare => @span.first
     :open(_) | :open_pair(_, _) | :duplicate(_, _, _) | :exec(_) => @span.last
     :thread_exits | :process_exits | :gone(_) | :child_ended(_) => @span.last
   }

@@ -40,7 +40,8 @@ fn rows(replay: Replay, id: FileId) -> List<List<Text>> {
       "{opened.line}",
       words.process(replay, opened.process, opened.line),
     ]
-    :before_trace(_) => ["#{id + 1}", "before", "-"]
+    :before_trace => ["#{id + 1}", "before", "-"]
+    :unseen => ["#{id + 1}", "not seen", "-"]
   }
 
   if replay.ledger.files[id].end is some(end) {

@@ -19,11 +19,11 @@ fn with_tool(scene: fn()) {
 test "the table has each file's lifetime and last holder" with scenarios {
   table = """
     FILE  OPENED  BY      ENDED  LAST HOLDER  HANDLE  HOW             NAME
-    #1    2       1 (sh)  -      1 (sh)       3       still open      log
+    #1    before  -       -      1 (sh)       0       still open      unknown
+    #2    2       1 (sh)  -      1 (sh)       3       still open      log
                                  2 (cat)      1       still open
                                  2 (cat)      3       still open
-    #2    3       1 (sh)  7      2 (sh)       4       closed on exec  script
-    #3    before  -       8      2 (cat)      0       closed          unknown
+    #3    3       1 (sh)  7      2 (sh)       4       closed on exec  script
 
     """
 

@@ -8,7 +8,10 @@ import ./traces { Trace }
 
 pub data Opened { line: Size, process: ProcessId, number: Number, call: Text, stack: List<Text> }
 
-pub type Origin = opened(Opened) | before_trace(Number)
+pub type Origin =
+  | opened(Opened)
+  | before_trace
+  | unseen  // It appeared during the trace, by a call that the trace doesn't show.
 
 pub data File { origin: Origin, name: Text, kind: Kind = :plain }
 
@@ -19,6 +22,10 @@ pub type Replay {
   pub readonly processes: List<Process> = [],
   tables: List<Table> = [],  // So do these.
   threads: Map<Pid, Thread> = Map(),
+
+  // The handles that each family had before the trace began, with their labels.
+  early_handles: Map<ProcessId, Map<Number, Text?>>,
+  is_survey: Bool,
 }
 
 pub data Holder { process: ProcessId, number: Number }
@@ -41,8 +48,19 @@ data Actor { pid: Pid, process: ProcessId, table: TableId, line: Size }
 fn Actor.place(self, number: Number) -> Place { Place { table: @table, number } }
 fn Actor.cause(self, how: How) -> Cause { Cause { how, line: @line, process: @process } }
 
+// A handle from before the trace only shows up when it's used, and by then other processes may have
+// inherited it. So a survey finds those handles, and the real replay has them from the start.
 pub fn run(trace: Trace) -> Replay {
-  var replay = Replay { past_the_end: trace.line_count + 1 }
+  early_handles = replay_once(trace, Map(), is_survey: true).early_handles
+  replay_once(trace, early_handles, is_survey: false)
+}
+
+fn replay_once(
+  trace: Trace,
+  take early_handles: Map<ProcessId, Map<Number, Text?>>,
+  is_survey: Bool,
+) -> Replay {
+  var replay = Replay { past_the_end: trace.line_count + 1, early_handles, is_survey }
   for event in trace.events { replay.apply(event) }
   replay
 }
@@ -62,12 +80,16 @@ fn Replay.act(edit self, actor: Actor, event: Event) {
       _ = @open(actor, first)
       _ = @open(actor, second)
     }
-    :duplicate(from, to, closes_on_exec) => @ledger.duplicate(
-      @locate(actor, from),
-      actor.place(to),
-      closes_on_exec,
-      actor.cause(:replaced),
-    )
+    :duplicate(from, to, closes_on_exec) => {
+      @ledger.duplicate(
+        @locate(actor, from),
+        actor.place(to),
+        closes_on_exec,
+        actor.cause(:replaced),
+      )
+      @tables[actor.table].assigned.add(to)
+    }
+    :transfer(handle, _) => @survey(actor, handle)
     :mark(handle, closes_on_exec) => @ledger.mark(@locate(actor, handle), closes_on_exec)
     :close(handle) => @ledger.release(@locate(actor, handle), actor.cause(:closed))
     :close_range(low, high) => for place in @places_between(actor, low, high) {
@@ -109,15 +131,38 @@ fn Replay.add_file(
   take file: File,
 ) -> FileId {
   @files.push(file)
+  @tables[actor.table].assigned.add(number)
   @ledger.open(actor.place(number), closes_on_exec, actor.cause(:unseen))
+}
+
+// Notes a handle that's used although nothing in the trace has given out its number.
+fn Replay.survey(edit self, actor: Actor, handle: Mention) {
+  if not @is_survey or @tables[actor.table].assigned.has(handle.number) { return }
+  edit known = @early_handles.get_or_insert(@tables[actor.table].family, Map())
+  if not known.has(handle.number) { known[handle.number] = handle.label }
+}
+
+// Gives a family's first process the handles that it had before the trace began. Nothing says
+// whether they're marked close-on-exec, so they're taken not to be.
+fn Replay.add_early_handles(edit self, actor: Actor) {
+  handles = @early_handles.get(actor.process)?.entry_list() else return
+  for entry in handles.sorted_by(entry => entry.key) {
+    _ = @add_file(actor, entry.key, false, File {
+      origin: :before_trace,
+      name: entry.value else "unknown",
+    })
+  }
 }
 
 // Returns the place of a handle that a call has used, which must have been open.
 fn Replay.locate(edit self, actor: Actor, handle: Mention) -> Place {
+  @survey(actor, handle)
   place = actor.place(handle.number)
   if @ledger.slot(place) is none {
-    file = File { origin: :before_trace(handle.number), name: handle.label else "unknown" }
-    _ = @add_file(actor, handle.number, false, file)
+    _ = @add_file(actor, handle.number, false, File {
+      origin: :unseen,
+      name: handle.label else "unknown",
+    })
   }
 
   place

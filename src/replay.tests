@@ -113,3 +113,24 @@ test "a child whose end isn't traced lets go when its parent hears of it, or its
     each(`1 --- SIGCHLD {si_code=CLD_EXITED, si_pid=2} ---`, "1 fork() = 2"),
   ]) == ["a: unseen by 2 at 4"]
 }
+
+test "a handle from before the trace is one file, however late it's first used" {
+  expect endings([
+    "1 fork() = 2",
+    "1 fork() = 3",
+    `2 write(5</log>, "a", 1) = 1`,
+    "1 close(5</log>) = 0",
+    "2 exit_group(0) = ?",
+    "3 exit_group(0) = ?",
+  ]) == ["/log: exited by 3 at 6"]
+}
+
+test "a number that's used again after its close isn't from before the trace" {
+  replay = run(trace_of(["1 close(3) = 0", "1 dup(3) = 4", "1 close(4) = 0", "1 close(4) = 0"]))
+  expect replay.files.map(file => file.origin) == [:before_trace, :unseen, :unseen]
+}
+
+test "unrelated processes don't share the handles that they began with" {
+  expect endings(["1 close(3) = 0", "2 close(3) = 0"])
+    == ["unknown: closed by 1 at 1", "unknown: closed by 2 at 2"]
+}

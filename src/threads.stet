@@ -14,7 +14,14 @@ pub data Process {
 // A thread that has called exit has no table, but may still have lines to come.
 data Thread { process: ProcessId, table: TableId? }
 
-data Table { users: Set<Pid> = Set() }
+data Table {
+  // A family is a process that the trace doesn't show being started, and all its descendants.
+  family: ProcessId,
+  users: Set<Pid> = Set(),
+
+  // The numbers that the trace has given out, here or in the tables that this was copied from.
+  assigned: Set<Number> = Set(),
+}
 
 // Returns the program that was running just before this line took effect.
 pub fn Process.program_at(self, line: Size) -> Str? {
@@ -24,14 +31,18 @@ pub fn Process.program_at(self, line: Size) -> Str? {
 
 // Returns none if the event's thread has already exited.
 fn Replay.actor(edit self, event: Event) -> Actor? {
-  if not @threads.has(event.pid) {
-    @processes.push(Process { pid: event.pid, parent: none, started: event.span.first })
-    @tables.push(Table {})
-    @add_thread(event.pid, @processes.size - 1, @ledger.add_table())
-  }
-
+  if not @threads.has(event.pid) { @add_family(event.pid, event.span.first) }
   thread = @threads[event.pid]
   Actor { pid: event.pid, process: thread.process, table: try thread.table, line: event.line() }
+}
+
+fn Replay.add_family(edit self, pid: Pid, line: Size) {
+  process = @processes.size
+  @processes.push(Process { pid, parent: none, started: line })
+  @tables.push(Table { family: process })
+  table = @ledger.add_table()
+  @add_thread(pid, process, table)
+  @add_early_handles(Actor { pid, process, table, line })
 }
 
 fn Replay.add_thread(edit self, pid: Pid, process: ProcessId, table: TableId) {
@@ -50,7 +61,7 @@ fn Replay.remove_thread(edit self, pid: Pid) -> TableId? {
 }
 
 fn Replay.copy_table(edit self, table: TableId) -> TableId {
-  @tables.push(Table {})
+  @tables.push(Table { family: @tables[table].family, assigned: @tables[table].assigned })
   @ledger.copy_table(table)
 }
 
@@ -106,7 +117,9 @@ fn Replay.end_thread(edit self, pid: Pid, cause: Cause) {
 }
 
 fn Replay.empty_if_unused(edit self, table: TableId, cause: Cause) {
-  if @tables[table].users.is_empty() { @ledger.empty_table(table, cause) }
+  if not @tables[table].users.is_empty() { return }
+  @ledger.empty_table(table, cause)
+  @tables[table].assigned = Set()
 }
 
 fn Replay.end_process(edit self, cause: Cause) {
