@@ -91,8 +91,7 @@ fn actions_of_call(call: Call, stack: [Text]) -> List<Action> {
     "exit_group" => return [:process_exits]
     "fork" | "vfork" | "clone" | "clone3" => return spawn(call, stack)
 
-    // Linux frees the number even if close then fails.
-    "close" if call.outcome != :failed("EBADF") => return [:close(mention(argument(call, 0)))]
+    "close" => return close(call)
     else => {}
   }
 
@@ -203,6 +202,12 @@ fn control(call: Call, answer: Str) -> List<Action> {
     }
     else => []
   }
+}
+
+// Linux frees the number even if close then fails for another reason.
+fn close(call: Call) -> List<Action> {
+  if call.outcome != :failed("EBADF") { return [:close(mention(argument(call, 0)))] }
+  if syntax.handle(argument(call, 0)) is some(handle) { [:found_closed(handle.number)] } else { [] }
 }
 
 fn close_range(call: Call) -> List<Action> {

@@ -29,6 +29,7 @@ pub type Action =
   | mark(Mention, closes_on_exec: Bool)
   | close(Mention)
   | transfer(Mention, Direction)
+  | found_closed(Number)  // A close has failed, since the number was free.
   | close_range(low: Int, high: Int)
   | mark_range(low: Int, high: Int)
   | unshare
@@ -48,7 +49,7 @@ pub data Event { pid: Pid, span: Span, action: Action }
 pub fn Event.line(self) -> Size {
   match @action {
     :close(_) | :close_range(_, _) | :spawn(_) | :unreadable => @span.first
-    :transfer(_, _) | :mark(_, _) | :mark_range(_, _) | :unshare => @span.first
+    :found_closed(_) | :transfer(_, _) | :mark(_, _) | :mark_range(_, _) | :unshare => @span.first
     :open(_) | :open_pair(_, _) | :duplicate(_, _, _) | :exec(_) => @span.last
     :thread_exits | :process_exits | :gone(_) | :child_ended(_) => @span.last
   }

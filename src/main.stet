@@ -4,8 +4,8 @@
 import cli
 import io
 import printf
-import ./lifetimes
 import ./replay
+import ./report
 import ./traces { Reader, Trace }
 
 const command = "who-left-it-open"
@@ -13,6 +13,7 @@ const command = "who-left-it-open"
 // Replays the output of `strace -f`, to find leaked handles and whoever kept a pipe from ending.
 data Options {
   trace: cli.FileOrDash?,  // the trace, or standard input if there's none
+  threads: Bool,           // take ids that no fork explains for threads of the first process
 }
 
 Options is cli.Cli { trace as "TRACE" }
@@ -33,14 +34,15 @@ fn main() -> u8 {
     )
   }
 
-  replayed = replay.run(trace)
+  replayed = replay.run(trace, if options.threads { :threads } else { :processes })
+  warnings = replayed.gaps.warnings()
 
   // Names come from the trace, which mustn't be able to drive the terminal.
   io.with_stdout(add => {
-    lifetimes.print(replayed, line => add(printf.replace_control_chars(line) + "\n"))
+    report.print(replayed, line => add(printf.replace_control_chars(line) + "\n"))
   }) catch e {
     return io.report(3, "who-left-it-open: the report is incomplete: {e}")
   }
 
-  0
+  if warnings.is_empty() { 0 } else { 1 }
 }

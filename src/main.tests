@@ -60,3 +60,13 @@ test "a reader that goes away ends the tool with 141" with scenarios {
     expect process.wait_for_exit(1m) == 141
   })
 }
+
+test "with --threads, the ids of an attached process share one table" with scenarios {
+  trace = "1 open(\"a\", O_RDONLY) = 3\n2 close(3) = 0\n"
+  with_tool(() => {
+    apart = run_command("", input: trace)
+    expect apart.exit_code == 1 and apart.stdout.contains("Warnings\n  No fork explains id 2.")
+    together = run_command("--threads", input: trace)
+    expect together.exit_code == 0 and together.stdout.contains("closed  a\n")
+  })
+}

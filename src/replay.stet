@@ -2,8 +2,10 @@
 part threads
 
 import ./events { Event, Kind, Mention, Opening, Spawn }
+import ./gaps { Gaps }
 import ./ledger { Cause, FileId, How, Ledger, Number, Place, ProcessId, TableId }
 import ./lines { Pid }
+import ./rejoin { unnamed }
 import ./traces { Trace }
 
 pub data Opened { line: Size, process: ProcessId, number: Number, call: Text, stack: List<Text> }
@@ -20,13 +22,21 @@ pub type Replay {
   pub readonly ledger: Ledger = Ledger.new(),
   pub readonly files: List<File> = [],  // These have the same ids as the ledger's.
   pub readonly processes: List<Process> = [],
-  tables: List<Table> = [],  // So do these.
+  pub readonly gaps: Gaps = Gaps {},
+  tables: List<Table> = [],  // These have the same ids as the ledger's.
   threads: Map<Pid, Thread> = Map(),
 
   // The handles that each family had before the trace began, with their labels.
-  early_handles: Map<ProcessId, Map<Number, Text?>>,
+  early_handles: Map<ProcessId, Map<Number, Text?>> = Map(),
   is_survey: Bool,
+  strangers_are: Strangers,
+
+  // Forks that never returned, and whose children haven't appeared yet.
+  open_forks: Deque<OpenFork> = Deque(),
 }
+
+// What to make of an id that appears with no fork to explain it.
+pub type Strangers = processes | threads
 
 pub data Holder { process: ProcessId, number: Number }
 
@@ -50,23 +60,25 @@ fn Actor.cause(self, how: How) -> Cause { Cause { how, line: @line, process: @pr
 
 // A handle from before the trace only shows up when it's used, and by then other processes may have
 // inherited it. So a survey finds those handles, and the real replay has them from the start.
-pub fn run(trace: Trace) -> Replay {
-  early_handles = replay_once(trace, Map(), is_survey: true).early_handles
-  replay_once(trace, early_handles, is_survey: false)
+pub fn run(trace: Trace, strangers_are: Strangers = :processes) -> Replay {
+  past_the_end = trace.line_count + 1
+  early_handles = Replay { past_the_end, strangers_are, is_survey: true }.play(trace).early_handles
+  Replay { past_the_end, strangers_are, is_survey: false, early_handles }.play(trace)
 }
 
-fn replay_once(
-  trace: Trace,
-  take early_handles: Map<ProcessId, Map<Number, Text?>>,
-  is_survey: Bool,
-) -> Replay {
-  var replay = Replay { past_the_end: trace.line_count + 1, early_handles, is_survey }
-  for event in trace.events { replay.apply(event) }
-  replay
+fn Replay.play(take self, trace: Trace) -> Replay {
+  for event in trace.events { @apply(event) }
+  @gaps.skips_children = trace.events.all(event => event.pid == unnamed)
+    and trace.events.any(event => event.action is :spawn(_))
+  self
 }
 
 fn Replay.apply(edit self, event: Event) {
-  if event.action is :unreadable { return }
+  if event.action is :unreadable {
+    @gaps.unreadable_lines.push(event.line())
+    return
+  }
+
   if @actor(event) is some(actor) { @act(actor, event) }
 
   // Only now is the id free for another thread.
@@ -92,6 +104,7 @@ fn Replay.act(edit self, actor: Actor, event: Event) {
     :transfer(handle, _) => @survey(actor, handle)
     :mark(handle, closes_on_exec) => @ledger.mark(@locate(actor, handle), closes_on_exec)
     :close(handle) => @ledger.release(@locate(actor, handle), actor.cause(:closed))
+    :found_closed(number) => @forget(actor, number)
     :close_range(low, high) => for place in @places_between(actor, low, high) {
       @ledger.release(place, actor.cause(:closed))
     }
@@ -122,7 +135,6 @@ fn Replay.open(edit self, actor: Actor, opening: Opening) -> FileId {
   @add_file(actor, opening.number, opening.closes_on_exec, file)
 }
 
-// The kernel only gives out a free number, so if this one is in use, the trace has missed a close.
 fn Replay.add_file(
   edit self,
   actor: Actor,
@@ -130,9 +142,18 @@ fn Replay.add_file(
   closes_on_exec: Bool,
   take file: File,
 ) -> FileId {
+  @forget(actor, number)  // The kernel only gives out a number that's free.
   @files.push(file)
   @tables[actor.table].assigned.add(number)
   @ledger.open(actor.place(number), closes_on_exec, actor.cause(:unseen))
+}
+
+// The number turns out to be free. If the replay has it in use, the trace has missed a close,
+// unless it's a handle that wasn't seen being opened, and so may have been marked close-on-exec.
+fn Replay.forget(edit self, actor: Actor, number: Number) {
+  slot = @ledger.slot(actor.place(number)) else return
+  if @files[slot.file].origin is :opened(_) { @gaps.missed_closes.push(actor.line) }
+  @ledger.release(actor.place(number), actor.cause(:unseen))
 }
 
 // Notes a handle that's used although nothing in the trace has given out its number.

@@ -134,3 +134,34 @@ test "unrelated processes don't share the handles that they began with" {
   expect endings(["1 close(3) = 0", "2 close(3) = 0"])
     == ["unknown: closed by 1 at 1", "unknown: closed by 2 at 2"]
 }
+
+test "a trace that's whole has no gaps" {
+  replay = run(trace_of([
+    "1 close(9) = -1 EBADF (Bad file descriptor)",
+    "1 fcntl(3, F_SETFD, 0) = 0",
+    `1 open("a", O_RDONLY) = 3`,
+    "1 fork() = 2",
+    "2 exit_group(0) = ?",
+    "2 +++ exited with 0 +++",
+  ]))
+
+  expect replay.gaps == Gaps {}
+}
+
+test "each kind of gap is noticed" {
+  replay = run(trace_of([
+    `1 open("a", O_RDONLY) = 3`,
+    "oops",
+    `1 open("b", O_RDONLY) = 3`,
+    "1 close(3) = -1 EBADF (Bad file descriptor)",
+    "2 close(0) = 0",
+  ]))
+
+  expect replay.gaps == Gaps { unreadable_lines: [2], missed_closes: [3, 4], strangers: [2] }
+  expect run(trace_of(["fork() = 2"])).gaps == Gaps { skips_children: true }
+}
+
+test "a stranger is the child of a fork that never returned" {
+  expect endings([`1 open("a", O_RDONLY) = 3`, "1 vfork( <unfinished ...>", "2 close(3) = 0"])
+    == ["a: open"]
+}

@@ -14,6 +14,8 @@ pub data Process {
 // A thread that has called exit has no table, but may still have lines to come.
 data Thread { process: ProcessId, table: TableId? }
 
+data OpenFork { parent: Pid, line: Size, spawn: Spawn }
+
 data Table {
   // A family is a process that the trace doesn't show being started, and all its descendants.
   family: ProcessId,
@@ -31,9 +33,36 @@ pub fn Process.program_at(self, line: Size) -> Str? {
 
 // Returns none if the event's thread has already exited.
 fn Replay.actor(edit self, event: Event) -> Actor? {
-  if not @threads.has(event.pid) { @add_family(event.pid, event.span.first) }
-  thread = @threads[event.pid]
-  Actor { pid: event.pid, process: thread.process, table: try thread.table, line: event.line() }
+  if not @threads.has(event.pid) { @add_stranger(event.pid, event.span.first) }
+  @running(event.pid, event.line())
+}
+
+fn Replay.running(self, pid: Pid, line: Size) -> Actor? {
+  thread = try @threads.get(pid)
+  Actor { pid, process: thread.process, table: try thread.table, line }
+}
+
+// Finds a place for an id that no fork has returned.
+fn Replay.add_stranger(edit self, pid: Pid, line: Size) {
+  while @open_forks.pop_front() is some(fork) {
+    if @running(fork.parent, fork.line) is some(parent) {
+      @spawn(parent, Spawn { ..fork.spawn, child: pid })
+      return
+    }
+  }
+
+  if @strangers_are is :threads and @running_in_first_process(line) is some(sibling) {
+    @add_thread(pid, sibling.process, sibling.table)
+    return
+  }
+
+  if not @processes.is_empty() { @gaps.strangers.push(pid) }
+  @add_family(pid, line)
+}
+
+fn Replay.running_in_first_process(self, line: Size) -> Actor? {
+  for pid in (try @processes.first()).threads { return @running(pid, line) }
+  none
 }
 
 fn Replay.add_family(edit self, pid: Pid, line: Size) {
@@ -66,7 +95,11 @@ fn Replay.copy_table(edit self, table: TableId) -> TableId {
 }
 
 fn Replay.spawn(edit self, actor: Actor, spawn: Spawn) {
-  child = spawn.child else return
+  child = spawn.child else {
+    @open_forks.push_back(OpenFork { parent: actor.pid, line: actor.line, spawn })
+    return
+  }
+
   table = if spawn.shares_table { actor.table } else { @copy_table(actor.table) }
   process = if spawn.is_thread { actor.process } else { @add_child(actor, child) }
 
