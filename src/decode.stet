@@ -136,15 +136,16 @@ fn open(opener: Opener, call: Call, answer: Str, stack: [Text]) -> Action {
     none
   }
 
-  closes_on_exec = match opener.marking {
-    :never_marked => false
-    :always_marked => true
-    :by_argument(position) => argument(call, position).contains("CLOEXEC")
-  }
-
-  family = if opener is :socket { "{argument(call, 0)} socket" } else { copy call.name }
-  name = handle.label else path else family
-  :open(Box.of(Opening { number: handle.number, closes_on_exec, call: call.name, name, stack }))
+  flags = if opener.marking is :by_argument(position) { argument(call, position) } else { "" }
+  kind_of_file = if opener is :socket { "{argument(call, 0)} socket" } else { copy call.name }
+  :open(Box.of(Opening {
+    number: handle.number,
+    closes_on_exec: opener.marking is :always_marked or flags.contains("CLOEXEC"),
+    call: call.name,
+    name: handle.label else path else kind_of_file,
+    is_exclusive: flags.contains("O_EXCL"),
+    stack,
+  }))
 }
 
 fn pair(call: Call, stack: [Text], position: Size, first: Kind, second: Kind) -> Action {

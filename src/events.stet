@@ -15,6 +15,7 @@ pub data Opening {
   call: Text,
   name: Text,
   kind: Kind = :plain,
+  is_exclusive: Bool = false,  // It was opened with O_EXCL.
   stack: List<Text> = [],
 }
 

@@ -8,7 +8,13 @@ import ./lines { Pid }
 import ./rejoin { unnamed }
 import ./traces { Trace }
 
-pub data Opened { line: Size, process: ProcessId, number: Number, call: Text, stack: List<Text> }
+pub data Opened {
+  line: Size,
+  process: ProcessId,
+  call: Text,
+  is_exclusive: Bool,
+  stack: List<Text>,
+}
 
 pub type Origin =
   | opened(Opened)
@@ -126,8 +132,8 @@ fn Replay.open(edit self, actor: Actor, opening: Opening) -> FileId {
   origin = Origin.opened(Opened {
     line: actor.line,
     process: actor.process,
-    number: opening.number,
     call: opening.call,
+    is_exclusive: opening.is_exclusive,
     stack: opening.stack,
   })
 

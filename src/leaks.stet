@@ -1,0 +1,132 @@
+// Decides which files leaked, how sure that is, and groups them by where they were opened.
+import ./gaps { Gaps }
+import ./ledger { FileId, Lifetime, Number }
+import ./replay { File, Replay }
+
+// Why a leak isn't proven.
+pub type Doubt = not_seen_opened | still_open | holder_killed | trace_has_gaps
+
+pub type Verdict = proven | possible(Doubt)
+
+pub data Leak { file: FileId, verdict: Verdict }
+
+// Where a file was opened, as nearly as the trace can tell.
+pub type Site = before_trace | unseen | call(Caller)
+
+// With a stack, `pattern` is empty. Without one, the name has to tell one caller from another.
+pub data Caller { program: Text?, call: Text, pattern: Text, stack: List<Text> }
+
+pub data Heading { is_proven: Bool, site: Site }
+
+// Programs aren't expected to close their standard input, output and error.
+fn is_standard(number: Number) -> Bool { number <= 2 }
+
+// Returns none if the file didn't leak.
+pub fn verdict(file: File, lifetime: Lifetime, gaps: Gaps) -> Verdict? {
+  // A file whose last copy was closed isn't a leak, and one that was left behind always is.
+  claim (result is not none) == match lifetime.end {
+    some(end) => end.cause.how is :exited | :killed and end.number > 2
+    none => lifetime.copies.any(place => place.number > 2)
+  }
+
+  // A proven leak was seen being opened, and its last holder was seen to exit without closing it.
+  claim if result is some(:proven) {
+    file.origin is :opened(_) and lifetime.end is some(end) and end.cause.how is :exited
+  }
+
+  // In a trace without gaps, that's all it takes.
+  claim if gaps == Gaps {} and file.origin is :opened(_) and lifetime.end is some(end) {
+    (result is some(:proven)) == (end.cause.how is :exited and end.number > 2)
+  }
+
+  is_left_behind = match lifetime.end {
+    some(end) => end.cause.how is :exited | :killed and not is_standard(end.number)
+    none => lifetime.copies.any(place => not is_standard(place.number))
+  }
+
+  if not is_left_behind { return none }
+  :opened(opened) = file.origin else return :possible(:not_seen_opened)
+  end = lifetime.end else return :possible(:still_open)
+  if end.cause.how is :killed { return :possible(:holder_killed) }
+  if gaps.may_hide_closes() or gaps.has_unreadable_line(opened.line, end.cause.line) {
+    return :possible(:trace_has_gaps)
+  }
+
+  :proven
+}
+
+fn verdict_on(replay: Replay, id: FileId) -> Verdict? {
+  verdict(replay.files[id], replay.ledger.files[id], replay.gaps)
+}
+
+// Returns every leak, in the order that the files were opened.
+pub fn find(replay: Replay) -> List<Leak> {
+  claim every leak in result {
+    leak.file < replay.files.size and verdict_on(replay, leak.file) == leak.verdict
+  }
+
+  claim every id in 0..replay.files.size {
+    result.count(leak => leak.file == id) == if verdict_on(replay, id) is none { 0 } else { 1 }
+  }
+
+  var found = List<Leak>()
+  for id in 0..replay.files.size {
+    if verdict_on(replay, id) is some(reached) { found.push(Leak { file: id, verdict: reached }) }
+  }
+
+  found
+}
+
+pub fn by_site(replay: Replay) -> Map<Heading, List<Leak>> {
+  // No handle from before the trace is under a heading that says it's proven.
+  claim every heading, group in result {
+    every leak in group {
+      if heading.is_proven { replay.files[leak.file].origin is :opened(_) }
+    }
+  }
+
+  // Each leak is under its own heading, and each heading has all of its leaks and no others.
+  claim every leak in find(replay) { result.has(heading_of(replay, leak)) }
+  claim every heading, group in result {
+    group == find(replay).filter(leak => heading_of(replay, leak) == heading)
+  }
+
+  find(replay).group_by(leak => heading_of(replay, leak))
+}
+
+fn heading_of(replay: Replay, leak: Leak) -> Heading {
+  Heading { is_proven: leak.verdict is :proven, site: site_of(replay, replay.files[leak.file]) }
+}
+
+fn site_of(replay: Replay, file: File) -> Site {
+  match file.origin {
+    :before_trace => :before_trace
+    :unseen => :unseen
+    :opened(opened) => :call(Caller {
+      program: replay.processes[opened.process].program_at(opened.line),
+      call: opened.call,
+      pattern: if opened.stack.is_empty() { pattern(file.name, opened.is_exclusive) } else { "" },
+      stack: opened.stack,
+    })
+  }
+}
+
+// Hides what differs between one call and the next from the same code: the numbers in a name, or
+// all of a name that's been made up for O_EXCL, as mkstemp does.
+fn pattern(name: Str, is_exclusive: Bool) -> Text {
+  if is_exclusive {
+    (folder, last) = name.cut_last('/')
+    return if last is none { "*" } else { "{folder}/*" }
+  }
+
+  var masked = "", is_in_number = false
+  for c in name.chars {
+    if not c.is_digit() { masked.push_char(c) } else if not is_in_number { masked.push('*') }
+    is_in_number = c.is_digit()
+  }
+
+  masked
+}
+
+expect pattern("/tmp/job-12.3.log", false) == "/tmp/job-*.*.log"
+expect pattern("/tmp/tmpXk3a", true) == "/tmp/*" and pattern("tmpXk3a", true) == "*"

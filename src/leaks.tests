@@ -1,0 +1,63 @@
+import ./helpers { trace_of }
+
+fn verdicts(trace: [Str]) -> List<Verdict> {
+  find(replay.run(trace_of(trace))).map(leak => leak.verdict)
+}
+
+// Returns the ids of the files in each group.
+fn groups(trace: [Str]) -> List<List<FileId>> {
+  by_site(replay.run(trace_of(trace))).map((_, group) => group.map(leak => leak.file))
+}
+
+const opens = `1 open("a", O_RDONLY) = 3`
+const exits = "1 exit_group(0) = ?"
+
+test "a leak is proven by its last holder's exit" {
+  expect verdicts([opens, exits]) == [:proven]
+  expect verdicts([opens, "1 fork() = 2", "1 close(3) = 0", "2 exit_group(0) = ?"]) == [:proven]
+  expect verdicts([opens, "1 fork() = 2", exits, "2 close(3) = 0"]).is_empty()
+}
+
+test "a standard stream isn't a leak, but the handle that it was copied from is" {
+  expect verdicts([opens, "1 dup2(3, 1) = 1", "1 close(3) = 0", each(exits, "")]).is_empty()
+  expect verdicts([opens, "1 dup2(3, 1) = 1", exits]) == [:proven]
+}
+
+test "a handle from before the trace is only a possible leak, even through a copy" {
+  expect verdicts([`1 write(5, "a", 1) = 1`, exits]) == [:possible(:not_seen_opened)]
+  expect verdicts([opens, "1 dup2(0, 3) = 3", exits]) == [:possible(:not_seen_opened)]
+  expect verdicts(["1 <... open resumed>) = 3", "1 dup(3) = 4", exits])
+    == [:possible(:not_seen_opened)]
+  expect verdicts(["1 close(3) = 0", opens, exits]) == [:proven]
+}
+
+test "a file that might yet have been closed is only a possible leak" {
+  expect verdicts([opens]) == [:possible(:still_open)]
+  expect verdicts([opens, "1 +++ killed by SIGINT +++"]) == [:possible(:holder_killed)]
+  expect verdicts([opens, each("1 clos", "2 close(3) = 0", opens), exits])
+    == [:possible(:trace_has_gaps)]
+  expect verdicts(["1 clos", opens, exits, "1 clos"]) == [:proven]
+}
+
+test "leaks are grouped by program, call and kind of name" {
+  expect groups([
+    `1 open("job-1", O_RDONLY) = 3`,
+    `1 open("config", O_RDONLY) = 4`,
+    `1 open("job-22", O_RDONLY) = 5`,
+    `1 open("/tmp/aXb", O_CREAT|O_EXCL, 0600) = 6`,
+    `1 open("/tmp/cYd", O_CREAT|O_EXCL, 0600) = 7`,
+    `1 execve("other", [], NULL) = 0`,
+    `1 open("config", O_RDONLY) = 8`,
+  ]) == [[0, 2], [1], [3, 4], [5]]
+}
+
+test "stacks tell callers apart, whatever the names are" {
+  expect groups([
+    `1 open("a", O_RDONLY) = 3`,
+    " > load",
+    `1 open("a", O_RDONLY) = 4`,
+    " > save",
+    `1 open("b", O_RDONLY) = 5`,
+    " > load",
+  ]) == [[0, 2], [1]]
+}
