@@ -5,7 +5,7 @@ import cli
 import io
 import printf
 import ./replay
-import ./report
+import ./report { Report }
 import ./traces { Reader, Trace }
 
 const command = "who-left-it-open"
@@ -13,10 +13,11 @@ const command = "who-left-it-open"
 // Replays the output of `strace -f`, to find leaked handles and whoever kept a pipe from ending.
 data Options {
   trace: cli.FileOrDash?,  // the trace, or standard input if there's none
-  threads: Bool,           // take ids that no fork explains for threads of the first process
+  brief: Bool,  // leave out the table of files, and list only a few leaks from each place
+  threads: Bool,  // take ids that no fork explains for threads of the first process
 }
 
-Options is cli.Cli { trace as "TRACE" }
+Options is cli.Cli { trace as "TRACE", brief as "-b --brief" }
 
 fn read_trace(file: cli.FileOrDash?) -> Trace {
   var reader = Reader.new()
@@ -34,15 +35,14 @@ fn main() -> u8 {
     )
   }
 
-  replayed = replay.run(trace, if options.threads { :threads } else { :processes })
-  warnings = replayed.gaps.warnings()
+  report = Report(replay.run(trace, if options.threads { :threads } else { :processes }))
 
   // Names come from the trace, which mustn't be able to drive the terminal.
   io.with_stdout(add => {
-    report.print(replayed, line => add(printf.replace_control_chars(line) + "\n"))
+    report.print(options.brief, line => add(printf.replace_control_chars(line) + "\n"))
   }) catch e {
     return io.report(3, "who-left-it-open: the report is incomplete: {e}")
   }
 
-  if warnings.is_empty() { 0 } else { 1 }
+  if report.is_clean() { 0 } else { 1 }
 }

@@ -70,3 +70,43 @@ test "with --threads, the ids of an attached process share one table" with scena
     expect together.exit_code == 0 and together.stdout.contains("closed  a\n")
   })
 }
+
+const leaky_trace = """
+  1 execve("/bin/server", ["server"], NULL) = 0
+  1 open("config", O_RDONLY) = 3
+   > /bin/server(load+0x17) [0x13c0]
+  1 open("job-1", O_RDONLY) = 4
+  1 open("job-2", O_RDONLY) = 5
+  1 open("job-3", O_RDONLY) = 6
+  1 open("job-4", O_RDONLY) = 7
+  1 write(9, "a", 1) = 1
+  1 exit_group(0) = ?
+  """
+
+test "leaks are listed by where they were opened, with the largest group first" with scenarios {
+  expected = """
+    Proven leaks: 5
+      4 files opened in server by open: job-*
+        #3 job-1, opened at line 4: 1 (server) exited at line 9 with it open as handle 4
+        #4 job-2, opened at line 5: 1 (server) exited at line 9 with it open as handle 5
+        #5 job-3, opened at line 6: 1 (server) exited at line 9 with it open as handle 6
+        and 1 more
+      1 file opened in server by open: config
+          at /bin/server(load+0x17) [0x13c0]
+        #2 config, opened at line 2: 1 (server) exited at line 9 with it open as handle 3
+
+    Possible leaks: 1
+      1 file opened before the trace began
+        #1 unknown: 1 (server) exited at line 9 with it open as handle 9
+
+    """
+
+  with_tool(() => {
+    brief = run_command("--brief", input: leaky_trace)
+    expect brief.exit_code == 1 and brief.stdout.starts_with(expected)
+    expect run_command("", input: leaky_trace).stdout.contains("#6 job-4, opened at line 7")
+    expect run_command("shell").stdout.contains(
+      "#2 log, opened at line 2: still open in 1 (sh) as handle 3, 2 (cat) as handle 1, 2 (cat) as"
+    )
+  })
+}
