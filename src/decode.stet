@@ -173,8 +173,21 @@ fn end_of_pair(call: Call, stack: [Text], handle: Str, kind: Kind) -> Box<Openin
 }
 
 fn move(mover: Mover, call: Call) -> List<Action> {
-  if call.outcome is not :returned(_) { return [] }
-  sides(mover, call).map(((handle, direction)) => Action.transfer(handle, direction))
+  if call.outcome is :failed(_) { return [] }
+  var actions = List<Action>()
+  for (handle, direction) in sides(mover, call) {
+    :returned(answer) = call.outcome else {
+      actions.push(:block(handle, direction))
+      continue
+    }
+
+    is_at_end = direction is :reading and number(answer) == 0
+    actions.push(:transfer(handle, direction))
+    if is_at_end { actions.push(:end_of_file(handle.number)) }
+  }
+
+  if call.outcome is not :returned(_) { actions.push(:give_up) }
+  actions
 }
 
 fn sides(mover: Mover, call: Call) -> List<(Mention, Direction)> {

@@ -21,6 +21,12 @@ pub data Opening {
 
 pub type Direction = reading | writing
 
+pub fn Direction.opposite(self) -> Direction {
+  if self is :reading { :writing } else { :reading }
+}
+
+pub data Target { number: Number, direction: Direction }
+
 pub data Spawn { child: Pid?, is_thread: Bool, shares_table: Bool }
 
 pub type Action =
@@ -31,6 +37,9 @@ pub type Action =
   | close(Mention)
   | transfer(Mention, Direction)
   | found_closed(Number)  // A close has failed, since the number was free.
+  | end_of_file(Number)
+  | block(Mention, Direction)  // A wait begins that will be cut short,
+  | give_up                    // and here it is.
   | close_range(low: Int, high: Int)
   | mark_range(low: Int, high: Int)
   | unshare
@@ -50,6 +59,8 @@ pub data Event { pid: Pid, span: Span, action: Action }
 pub fn Event.line(self) -> Size {
   match @action {
     :close(_) | :close_range(_, _) | :spawn(_) | :unreadable => @span.first
+    :block(_, _) => @span.first
+    :end_of_file(_) | :give_up => @span.last
     :found_closed(_) | :transfer(_, _) | :mark(_, _) | :mark_range(_, _) | :unshare => @span.first
     :open(_) | :open_pair(_, _) | :duplicate(_, _, _) | :exec(_) => @span.last
     :thread_exits | :process_exits | :gone(_) | :child_ended(_) => @span.last

@@ -1,11 +1,11 @@
 // Replays a trace's events on a ledger, and remembers where each file came from.
-part threads
+part pipes, threads
 
-import ./events { Event, Kind, Mention, Opening, Spawn }
+import ./events { Direction, Event, Kind, Mention, Opening, Spawn, Target }
 import ./gaps { Gaps }
 import ./ledger { Cause, FileId, How, Ledger, Number, Place, ProcessId, TableId }
 import ./lines { Pid }
-import ./rejoin { unnamed }
+import ./rejoin { Span, unnamed }
 import ./traces { Trace }
 
 pub data Opened {
@@ -23,6 +23,8 @@ pub type Origin =
 
 pub data File { origin: Origin, name: Text, kind: Kind = :plain }
 
+const unknown_name = "unknown"
+
 pub type Replay {
   pub readonly past_the_end: Size,  // The number of the line after the trace's last.
   pub readonly ledger: Ledger = Ledger.new(),
@@ -39,6 +41,10 @@ pub type Replay {
 
   // Forks that never returned, and whose children haven't appeared yet.
   open_forks: Deque<OpenFork> = Deque(),
+
+  pipe_ends: Map<FileId, PipeEnd> = Map(),
+  blocked: Map<Pid, List<Wait>> = Map(),
+  stalls_by_process: Map<ProcessId, Map<(FileId, Direction), Stall>> = Map(),
 }
 
 // What to make of an id that appears with no fork to explain it.
@@ -95,8 +101,9 @@ fn Replay.act(edit self, actor: Actor, event: Event) {
   match event.action {
     :open(opening) => _ = @open(actor, opening)
     :open_pair(first, second) => {
-      _ = @open(actor, first)
-      _ = @open(actor, second)
+      first_end = @open(actor, first)
+      second_end = @open(actor, second)
+      @connect(first_end, second_end)
     }
     :duplicate(from, to, closes_on_exec) => {
       @ledger.duplicate(
@@ -107,7 +114,16 @@ fn Replay.act(edit self, actor: Actor, event: Event) {
       )
       @tables[actor.table].assigned.add(to)
     }
-    :transfer(handle, _) => @survey(actor, handle)
+    :transfer(handle, direction) => {
+      @survey(actor, handle)
+      @transfer(actor, Target { number: handle.number, direction })
+    }
+    :end_of_file(number) => @end_of_file(actor, number, event.span)
+    :block(handle, direction) => {
+      @survey(actor, handle)
+      @block(actor, Target { number: handle.number, direction }, event.span)
+    }
+    :give_up => @give_up(actor.pid, actor.line)
     :mark(handle, closes_on_exec) => @ledger.mark(@locate(actor, handle), closes_on_exec)
     :close(handle) => @ledger.release(@locate(actor, handle), actor.cause(:closed))
     :found_closed(number) => @forget(actor, number)
@@ -176,7 +192,7 @@ fn Replay.add_early_handles(edit self, actor: Actor) {
   for entry in handles.sorted_by(entry => entry.key) {
     _ = @add_file(actor, entry.key, false, File {
       origin: :before_trace,
-      name: entry.value else "unknown",
+      name: entry.value else unknown_name,
     })
   }
 }
@@ -188,7 +204,7 @@ fn Replay.locate(edit self, actor: Actor, handle: Mention) -> Place {
   if @ledger.slot(place) is none {
     _ = @add_file(actor, handle.number, false, File {
       origin: :unseen,
-      name: handle.label else "unknown",
+      name: handle.label else unknown_name,
     })
   }
 

@@ -165,3 +165,92 @@ test "a stranger is the child of a fork that never returned" {
   expect endings([`1 open("a", O_RDONLY) = 3`, "1 vfork( <unfinished ...>", "2 close(3) = 0"])
     == ["a: open"]
 }
+
+// Describes each stall as `WAITER: BLAME`. A question mark follows a holder that never used the
+// pipe.
+fn blamed(trace: [Str]) -> List<Text> {
+  replay = run(trace_of(trace))
+  replay.stalls().map(stall => {
+    blame = match stall.blame {
+      :held_by(suspects) => suspects.map(suspect => describe(replay, suspect)).join(" ")
+      :let_go_late(suspect, cause) => "{describe(replay, suspect)} until {cause.line}"
+      :unknown => "unknown"
+    }
+
+    "{replay.processes[stall.wait.process].pid}: {blame}"
+  })
+}
+
+fn describe(replay: Replay, suspect: Suspect) -> Text {
+  "{replay.processes[suspect.holder.process].pid}{if suspect.has_used { "" } else { "?" }}"
+}
+
+// 1 reads a pipe. Its children 2 and 3 have both ends, and 2 has written to it. This is 5 lines.
+const piped: List<Text> = [
+  "1 pipe([3, 4]) = 0",
+  "1 fork() = 2",
+  "1 fork() = 3",
+  "1 close(4) = 0",
+  `2 write(4, "a", 1) = 1`,
+]
+
+fn blamed_after(rest: [Str]) -> List<Text> { blamed(piped.map(line => line[..]) + rest) }
+
+const waits = "1 read(3,  <unfinished ...>"
+const sees_the_end = `1 <... read resumed>"", 9) = 0`
+
+test "a hang is blamed on those who still hold the other end" {
+  expect blamed_after([waits]) == ["1: 2 3?"]
+  expect blamed_after([waits, "2 exit_group(0) = ?"]) == ["1: 3?"]
+  expect blamed_after(["2 close(4) = 0", "1 read(3, "]) == ["1: 3?"]
+  expect blamed(["1 pipe([3, 4]) = 0", waits]) == ["1: 1?"]
+  expect blamed_after(["1 close(3) = 0", "2 close(3) = 0", `2 write(4, "a", 1`]) == ["2: 3?"]
+}
+
+test "a hang is still found after Ctrl-C, whoever dies first" {
+  interrupted = "1 <... read resumed>0x7f, 9) = ? ERESTARTSYS (To be restarted)"
+  killed = "3 +++ killed by SIGINT +++"
+  expect blamed_after(["2 close(4) = 0", waits, interrupted, killed]) == ["1: 3?"]
+  expect blamed_after(["2 close(4) = 0", waits, killed, each(interrupted, sees_the_end)])
+    == ["1: 3? until 8"]
+}
+
+test "a read that's interrupted and then succeeds is no hang" {
+  expect blamed_after(["1 read(3, 0x7f, 9) = ? ERESTARTSYS (a)", `1 read(3, "a", 9) = 1`])
+    .is_empty()
+}
+
+test "a pipe that ends late is blamed on a stray holder, but not on its writer" {
+  stray_last = [
+    "2 close(4) = 0",
+    waits,
+    each("3 close(4) = 0", "3 exit_group(0) = ?"),
+    sees_the_end,
+  ]
+  expect blamed_after(stray_last) == ["1: 3? until 8"]
+  expect blamed_after(["3 close(4) = 0", waits, "2 exit_group(0) = ?", sees_the_end]).is_empty()
+  expect blamed_after(["2 close(4) = 0", "3 close(4) = 0", waits, sees_the_end]).is_empty()
+}
+
+test "a background process that has the pipe as its output is blamed" {
+  expect blamed_after([
+    "3 close(4) = 0",
+    "2 dup2(4, 1) = 1",
+    "2 close(4) = 0",
+    "2 fork() = 4",
+    waits,
+    "2 exit_group(0) = ?",
+    "4 exit_group(0) = ?",
+    sees_the_end,
+  ]) == ["1: 4? until 12"]
+}
+
+test "nobody is blamed if the trace doesn't show a holder" {
+  expect blamed_after(["2 close(4) = 0", "3 close(4) = 0", waits]) == ["1: unknown"]
+  expect blamed([each("1 read(0, ", "1 read(0<pipe:[7]>, ")]) == ["1: unknown"]
+  expect blamed(["1 read(0</dev/pts/1>, "]).is_empty()
+}
+
+test "a pipe that threads keep to themselves is no hang" {
+  expect blamed(["1 pipe([3, 4]) = 0", "1 clone({thread_flags}) = 2", waits]).is_empty()
+}

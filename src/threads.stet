@@ -9,6 +9,8 @@ pub data Process {
   started: Size,
   programs: List<Program> = [],  // A child's first is the one that its parent was running.
   threads: Set<Pid> = Set(),
+  is_threaded: Bool = false,
+  ended: Size? = none,
 }
 
 // A thread that has called exit has no table, but may still have lines to come.
@@ -77,6 +79,7 @@ fn Replay.add_family(edit self, pid: Pid, line: Size) {
 fn Replay.add_thread(edit self, pid: Pid, process: ProcessId, table: TableId) {
   @threads[pid] = Thread { process, table }
   @processes[process].threads.add(pid)
+  if @processes[process].threads.size > 1 { @processes[process].is_threaded = true }
   @tables[table].users.add(pid)
 }
 
@@ -146,7 +149,9 @@ fn Replay.exec(edit self, actor: Actor, name: Str) {
 }
 
 fn Replay.end_thread(edit self, pid: Pid, cause: Cause) {
+  @give_up(pid, cause.line)
   if @remove_thread(pid) is some(table) { @empty_if_unused(table, cause) }
+  if @processes[cause.process].threads.is_empty() { @processes[cause.process].ended = cause.line }
 }
 
 fn Replay.empty_if_unused(edit self, table: TableId, cause: Cause) {
