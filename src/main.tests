@@ -110,3 +110,39 @@ test "leaks are listed by where they were opened, with the largest group first" 
     )
   })
 }
+
+const hung_trace = """
+  1 execve("/bin/make", ["make"], NULL) = 0
+  1 pipe2([3, 4], 0) = 0
+  1 fork() = 2
+  2 execve("/bin/daemon", ["daemon"], NULL) = 0
+  1 read(3,  <unfinished ...>
+
+  """
+
+test "a hang names the process that kept the pipe open" with scenarios {
+  hang = """
+    Pipes kept from ending: 1
+      1 (make) waited to read handle 3 (#1 pipe, read end) from line 5 to the end of the trace.
+        1 (make) made it at line 2.
+        Kept open by 1 (make) itself as handle 4. It never wrote to it.
+        Kept open by 2 (daemon), a child of 1 (make) since line 3, as handle 4. It never wrote to it.
+
+    """
+
+  with_tool(() => {
+    expect run_command("", input: hung_trace).stdout.ends_with(hang)
+    late = hung_trace.replace("1 read(3", "1 close(4) = 0\n1 read(3")
+      + "2 exit_group(0) = ?\n1 <... read resumed>\"\", 9) = 0\n"
+    expect run_command("", input: late).stdout
+      .ends_with("That was the last copy, and it lasted until line 7 (exited).\n")
+  })
+}
+
+test "a trace with nothing to report exits with 0" with scenarios {
+  with_tool(() => {
+    expect run_command("-b", input: "open(\"a\", O_RDONLY) = 3\nclose(3) = 0\n") == CommandResult {
+      stdout: "Proven leaks: none\n\nPossible leaks: none\n\nPipes kept from ending: none\n",
+    }
+  })
+}

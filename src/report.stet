@@ -3,15 +3,28 @@
 import ./leak_list
 import ./leaks { Heading, Leak }
 import ./lifetimes
-import ./replay { Replay }
+import ./replay { Replay, Stall }
+import ./stall_list
 
-pub type Report { replay: Replay, leaks: Map<Heading, List<Leak>>, warnings: List<Text> }
-
-pub fn Report.new(take replay: Replay) -> Report {
-  Report { leaks: leaks.by_site(replay), warnings: replay.gaps.warnings(), replay }
+pub type Report {
+  replay: Replay,
+  leaks: Map<Heading, List<Leak>>,
+  stalls: List<Stall>,
+  warnings: List<Text>,
 }
 
-pub fn Report.is_clean(self) -> Bool { @leaks.is_empty() and @warnings.is_empty() }
+pub fn Report.new(take replay: Replay) -> Report {
+  Report {
+    leaks: leaks.by_site(replay),
+    stalls: replay.stalls(),
+    warnings: replay.gaps.warnings(),
+    replay,
+  }
+}
+
+pub fn Report.is_clean(self) -> Bool {
+  @leaks.is_empty() and @stalls.is_empty() and @warnings.is_empty()
+}
 
 pub fn Report.print<E>(self, is_brief: Bool, say: fn(Str) fails E) {
   if not is_brief {
@@ -22,6 +35,8 @@ pub fn Report.print<E>(self, is_brief: Bool, say: fn(Str) fails E) {
   leak_list.print(@replay, @leaks, is_proven: true, is_brief, say)
   say("")
   leak_list.print(@replay, @leaks, is_proven: false, is_brief, say)
+  say("")
+  stall_list.print(@replay, @stalls, say)
 
   if not @warnings.is_empty() {
     say("")
