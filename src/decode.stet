@@ -1,5 +1,7 @@
 // Knows what each Linux system call does to handles and to processes.
-import ./events { Action, Direction, Event, Kind, Mention, Opening, Spawn }
+part polls
+
+import ./events { Action, Direction, Event, Kind, Mention, Opening, Spawn, Target }
 import ./lines
 import ./rejoin { Record }
 import ./syntax { Call }
@@ -92,6 +94,8 @@ fn actions_of_call(call: Call, stack: [Text]) -> List<Action> {
     "fork" | "vfork" | "clone" | "clone3" => return spawn(call, stack)
 
     "close" => return close(call)
+    "poll" | "ppoll" | "select" | "pselect6" | "_newselect" => return poll(call)
+    "epoll_wait" | "epoll_pwait" | "epoll_pwait2" => return poll(call)
     else => {}
   }
 
@@ -107,6 +111,7 @@ fn actions_of_call(call: Call, stack: [Text]) -> List<Action> {
       :mark(mention(argument(call, 0)), argument(call, 1) == "FIOCLEX"),
     ]
     "close_range" => close_range(call)
+    "epoll_ctl" => [watch(call)]
     "unshare" if syntax.has_flag(argument(call, 0), "CLONE_FILES") => [:unshare]
     "execve" => [:exec(program_name(argument(call, 0)))]
     "execveat" => [:exec(program_name(argument(call, 1)))]

@@ -38,8 +38,13 @@ pub type Action =
   | transfer(Mention, Direction)
   | found_closed(Number)  // A close has failed, since the number was free.
   | end_of_file(Number)
-  | block(Mention, Direction)  // A wait begins that will be cut short,
-  | give_up                    // and here it is.
+  // A wait that's cut short has one of these at its start, and `give_up` at its end.
+  | block(Mention, Direction)
+  | block_in_poll(List<Target>)
+  | block_in_epoll(Number)
+  | give_up
+  | poll_returned
+  | watch(epoll: Number, watched: Number, List<Direction>)  // With no directions, the watch ends.
   | close_range(low: Int, high: Int)
   | mark_range(low: Int, high: Int)
   | unshare
@@ -59,8 +64,8 @@ pub data Event { pid: Pid, span: Span, action: Action }
 pub fn Event.line(self) -> Size {
   match @action {
     :close(_) | :close_range(_, _) | :spawn(_) | :unreadable => @span.first
-    :block(_, _) => @span.first
-    :end_of_file(_) | :give_up => @span.last
+    :block(_, _) | :block_in_poll(_) | :block_in_epoll(_) | :watch(_, _, _) => @span.first
+    :end_of_file(_) | :give_up | :poll_returned => @span.last
     :found_closed(_) | :transfer(_, _) | :mark(_, _) | :mark_range(_, _) | :unshare => @span.first
     :open(_) | :open_pair(_, _) | :duplicate(_, _, _) | :exec(_) => @span.last
     :thread_exits | :process_exits | :gone(_) | :child_ended(_) => @span.last

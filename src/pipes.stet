@@ -5,7 +5,16 @@ part of replay
 data PipeEnd { peer: FileId, users: Set<(ProcessId, Direction)> = Set() }
 
 // A process that's trying to read from or write to a file.
-pub data Wait { process: ProcessId, number: Number, file: FileId, direction: Direction, span: Span }
+pub data Wait {
+  process: ProcessId,
+  number: Number,
+  file: FileId,
+  direction: Direction,
+  span: Span,
+  is_polled: Bool,  // It's waiting for other things too.
+}
+
+data Watch { file: FileId, directions: List<Direction> }
 
 // `has_used` says whether it ever did what the waiting process was waiting for.
 pub data Suspect { holder: Holder, has_used: Bool }
@@ -29,26 +38,61 @@ fn Replay.connect(edit self, first: FileId, second: FileId) {
   @pipe_ends[second] = PipeEnd { peer: first }
 }
 
-fn Replay.wait_on(self, actor: Actor, target: Target, span: Span) -> Wait? {
-  file = (try @ledger.slot(actor.place(target.number))).file
-  Wait { process: actor.process, number: target.number, file, direction: target.direction, span }
+fn Replay.file_at(self, actor: Actor, number: Number) -> FileId? {
+  @ledger.slot(actor.place(number))?.file
 }
 
-// Data has moved, so an earlier wait that a signal interrupted wasn't a stall after all.
 fn Replay.transfer(edit self, actor: Actor, target: Target) {
-  file = @ledger.slot(actor.place(target.number))?.file else return
+  file = @file_at(actor, target.number) else return
   if edit @pipe_ends.get(file) is some(end) { end.users.add((actor.process, target.direction)) }
-  if edit @stalls_by_process.get(actor.process) is some(stalls)
-      and stalls.get((file, target.direction)) is some(stall)
-      and stall.blame is not :let_go_late(_, _) {
-    stalls.swap_remove((file, target.direction))
+
+  // Data has moved, so an earlier wait that a signal interrupted wasn't a hang after all.
+  edit stalls = @stalls_by_process.get(actor.process) else return
+  key = (file, target.direction)
+  if stalls.get(key) is some(stall) and stall.is_hang() { stalls.swap_remove(key) }
+}
+
+fn Stall.is_hang(self) -> Bool { @blame is not :let_go_late(_, _) }
+
+fn Replay.poll_returned(edit self, actor: Actor, span: Span) {
+  @latest_polls[actor.process] = span
+  edit stalls = @stalls_by_process.get(actor.process) else return
+  stalls.retain((_, stall) => not (stall.wait.is_polled and stall.is_hang()))
+}
+
+fn Replay.watch(edit self, actor: Actor, epoll: Number, number: Number, directions: [Direction]) {
+  set = @file_at(actor, epoll) else return
+  file = @file_at(actor, number) else return
+  if @pipe_ends.has(file) {
+    @watches.get_or_insert(set, Map())[number] = Watch { file, directions }
   }
 }
 
-fn Replay.block(edit self, actor: Actor, target: Target, span: Span) {
-  if @wait_on(actor, target, span) is some(wait) {
-    @blocked.get_or_insert(actor.pid, []).push(wait)
+// A watch is on a file, so it doesn't pass to the next file that gets the same number.
+fn Replay.watched_by(self, actor: Actor, epoll: Number) -> List<Target> {
+  var targets = List<Target>()
+  set = @file_at(actor, epoll) else return []
+  watches = @watches.get(set) else return []
+  for number, watch in watches {
+    if @file_at(actor, number) != watch.file { continue }
+    for direction in watch.directions { targets.push(Target { number, direction }) }
   }
+
+  targets
+}
+
+fn Replay.block(edit self, actor: Actor, target: Target, span: Span, is_polled: Bool) {
+  file = @file_at(actor, target.number) else return
+  wait = Wait {
+    process: actor.process,
+    number: target.number,
+    file,
+    direction: target.direction,
+    span,
+    is_polled,
+  }
+
+  @blocked.get_or_insert(actor.pid, []).push(wait)
 }
 
 // The thread's wait has been cut short by a signal, by its own end or by the end of the trace.
@@ -60,8 +104,26 @@ fn Replay.give_up(edit self, pid: Pid, line: Size) {
   }
 }
 
-fn Replay.end_of_file(edit self, actor: Actor, number: Number, span: Span) {
-  wait = @wait_on(actor, Target { number, direction: :reading }, span) else return
+// The waiting may have been done by the read itself, or by a poll just before it.
+fn Replay.end_of_file(edit self, actor: Actor, number: Number, read: Span) {
+  file = @file_at(actor, number) else return
+  peer = @pipe_ends.get(file)?.peer else return
+  ended = @ledger.files[peer].end?.cause.line else return
+  span = if @latest_polls.get(actor.process) is some(poll) and poll.first < ended < poll.last {
+    poll
+  } else {
+    read
+  }
+
+  wait = Wait {
+    process: actor.process,
+    number,
+    file,
+    direction: :reading,
+    span,
+    is_polled: span != read,
+  }
+
   if @blame_for_delay(wait) is some(blame) { @add_stall(wait, blame) }
 }
 
@@ -75,7 +137,8 @@ fn Replay.add_stall(edit self, wait: Wait, take blame: Blame) {
 fn Replay.blame_for_hang(self, wait: Wait) -> Blame? {
   peer = @pipe_ends.get(wait.file)?.peer else {
     file = @files[wait.file]
-    may_be_pipe = file.name == unknown_name or file.name.starts_with("pipe:")
+    may_be_pipe =
+      (file.name == unknown_name and not wait.is_polled) or file.name.starts_with("pipe:")
     return if may_be_pipe and file.origin is not :opened(_) { :unknown } else { none }
   }
 
@@ -111,9 +174,9 @@ fn Replay.suspect(self, holder: Holder, peer: FileId, wait: Wait) -> Suspect {
   Suspect { holder, has_used }
 }
 
-// Threads use a pipe of their own to wake one another, and it's never meant to end.
+// Threads and event loops wake themselves by a pipe of their own, which is never meant to end.
 fn Replay.is_self_pipe(self, wait: Wait, peer: FileId, suspects: [Suspect]) -> Bool {
-  @processes[wait.process].is_threaded
+  (wait.is_polled or @processes[wait.process].is_threaded)
     and suspects.all(suspect => suspect.holder.process == wait.process)
     and @pipe_ends[peer].users.all(user => user.0 == wait.process)
 }

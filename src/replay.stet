@@ -43,6 +43,8 @@ pub type Replay {
   open_forks: Deque<OpenFork> = Deque(),
 
   pipe_ends: Map<FileId, PipeEnd> = Map(),
+  watches: Map<FileId, Map<Number, Watch>> = Map(),  // The pipes in each epoll's set.
+  latest_polls: Map<ProcessId, Span> = Map(),
   blocked: Map<Pid, List<Wait>> = Map(),
   stalls_by_process: Map<ProcessId, Map<(FileId, Direction), Stall>> = Map(),
 }
@@ -121,8 +123,16 @@ fn Replay.act(edit self, actor: Actor, event: Event) {
     :end_of_file(number) => @end_of_file(actor, number, event.span)
     :block(handle, direction) => {
       @survey(actor, handle)
-      @block(actor, Target { number: handle.number, direction }, event.span)
+      @block(actor, Target { number: handle.number, direction }, event.span, is_polled: false)
     }
+    :block_in_poll(targets) => for target in targets {
+      @block(actor, target, event.span, is_polled: true)
+    }
+    :block_in_epoll(epoll) => for target in @watched_by(actor, epoll) {
+      @block(actor, target, event.span, is_polled: true)
+    }
+    :poll_returned => @poll_returned(actor, event.span)
+    :watch(epoll, watched, directions) => @watch(actor, epoll, watched, directions)
     :give_up => @give_up(actor.pid, actor.line)
     :mark(handle, closes_on_exec) => @ledger.mark(@locate(actor, handle), closes_on_exec)
     :close(handle) => @ledger.release(@locate(actor, handle), actor.cause(:closed))

@@ -254,3 +254,37 @@ test "nobody is blamed if the trace doesn't show a holder" {
 test "a pipe that threads keep to themselves is no hang" {
   expect blamed(["1 pipe([3, 4]) = 0", "1 clone({thread_flags}) = 2", waits]).is_empty()
 }
+
+const polls = `1 poll([{fd=-1}, {fd=3, events=POLLIN}], 2, -1 <unfinished ...>`
+const watches = `1 epoll_ctl(4, EPOLL_CTL_ADD, 3, {events=EPOLLIN, data={u32=3}}) = 0`
+
+test "a hang in poll, select or epoll is found too" {
+  selects = "1 pselect6(9, [0</a b>(deleted) 3<pipe:[7]>], NULL, NULL, NULL, NULL"
+  expect blamed_after([each(polls, selects)]) == ["1: 2 3?"]
+  expect blamed_after(["1 epoll_create1(0) = 4", watches, "1 epoll_wait(4, "]) == ["1: 2 3?"]
+}
+
+test "a watch ends when it's deleted, or its number goes to another file" {
+  ends = each("1 epoll_ctl(4, EPOLL_CTL_DEL, 3, NULL) = 0", "1 dup2(0, 3) = 3")
+  expect blamed_after(["1 epoll_create1(0) = 4", watches, ends, "1 epoll_wait(4, "]).is_empty()
+}
+
+test "an event loop's own pipe, and a poll that goes on to return, are no hang" {
+  expect blamed(["1 pipe([3, 4]) = 0", polls]).is_empty()
+  expect blamed_after([
+    polls,
+    "1 <... poll resumed>) = -1 EINTR (a)",
+    polls,
+    "1 <... poll resumed>) = 1",
+  ]).is_empty()
+}
+
+test "a pipe that ends late is found after a poll" {
+  expect blamed_after([
+    "2 close(4) = 0",
+    polls,
+    "3 exit_group(0) = ?",
+    "1 <... poll resumed>) = 1",
+    `1 read(3, "", 9) = 0`,
+  ]) == ["1: 3? until 8"]
+}

@@ -139,6 +139,13 @@ pub fn handle(text: Str) -> Handle? {
   Handle { number, label: text[start + 1..label_end(text, start)].strip_suffix(">") }
 }
 
+// Returns the text after the handle that `text` begins with.
+pub fn after_handle(text: Str) -> Str {
+  start = text.bytes.skip(0, word_bytes)
+  if text.get(start) != '<' { return text[start..] }
+  text[label_end(text, start)..].trim_prefix("(deleted)")
+}
+
 // Returns what's between a string's quotes, with strace's escapes left in.
 pub fn unquoted(text: Str) -> Str? {
   if not text.starts_with("\"") { return none }

@@ -1,0 +1,50 @@
+// Decodes the calls that wait for several handles at once.
+part of decode
+
+fn poll(call: Call) -> List<Action> {
+  match call.outcome {
+    :returned(_) => [:poll_returned]
+    :failed(_) => []
+    :interrupted | :never_returned | :missing => [block_in(call), :give_up]
+  }
+}
+
+fn block_in(call: Call) -> Action {
+  if call.name.starts_with("epoll") { return :block_in_epoll(mention(argument(call, 0)).number) }
+  if call.name.ends_with("poll") { return :block_in_poll(polled(argument(call, 0))) }
+  :block_in_poll(selected(argument(call, 1), :reading) + selected(argument(call, 2), :writing))
+}
+
+// Reads `[{fd=3, events=POLLIN}, {fd=-1}, ...]`, where a negative handle is an unused entry.
+fn polled(list: Str) -> List<Target> {
+  var targets = List<Target>()
+  for entry in syntax.items(list) {
+    handle = syntax.handle(syntax.field(entry, "fd") else continue) else continue
+    for direction in directions(entry) { targets.push(Target { number: handle.number, direction }) }
+  }
+
+  targets
+}
+
+// Reads `[3 4]`. A label can hold a space, so only what's outside the labels is looked at.
+fn selected(set: Str, direction: Direction) -> List<Target> {
+  var targets = List<Target>(), rest = set.strip_prefix("[") else return []
+  while syntax.handle(rest) is some(handle) {
+    targets.push(Target { number: handle.number, direction })
+    rest = syntax.after_handle(rest).trim_start()
+  }
+
+  targets
+}
+
+fn directions(entry: Str) -> List<Direction> {
+  wanted = syntax.field(entry, "events") else ""
+  Direction.all.filter(
+    direction => wanted.contains(if direction is :reading { "POLLIN" } else { "POLLOUT" })
+  )
+}
+
+fn watch(call: Call) -> Action {
+  wanted = if argument(call, 1) == "EPOLL_CTL_DEL" { [] } else { directions(argument(call, 3)) }
+  :watch(mention(argument(call, 0)).number, mention(argument(call, 2)).number, wanted)
+}
