@@ -266,8 +266,7 @@ fn spawn(call: Call, stack: [Text]) -> List<Action> {
     :failed(_) | :interrupted => return []
   }
 
-  // In a PID namespace, --pidns-translation adds the id that the child's own lines will have.
-  child = lines.leading_pid(answer.cut_text("/* ").1 else answer) else fail Malformed {}
+  child = lines.child_pid(answer) else fail Malformed {}
   if child == 0 { return [] }
   var actions: List<Action> = [:spawn(Spawn { child, is_thread, shares_table })]
   if syntax.has_flag(flags, "CLONE_PIDFD") {

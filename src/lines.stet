@@ -49,6 +49,26 @@ const column_ends = ascii_set(")]")
 
 pub fn leading_pid(text: Str) -> Pid? { Pid.of(try syntax.leading_number(text)) }
 
+// Reads a fork's result. In a PID namespace, --pidns-translation adds the id that the child's own
+// lines will have.
+pub fn child_pid(answer: Str) -> Pid? { leading_pid(answer.cut_text("/* ").1 else answer) }
+
+pub data Notice { before: Str, pid: Pid, is_attached: Bool }
+
+// On standard error, `strace: Process 12 attached` can land in the middle of another line.
+pub fn cut_notice(text: Str) -> Notice? {
+  is_attached = text.ends_with(" attached")
+  if not is_attached and not text.ends_with(" detached") { return none }
+  start = try text.find_last_bytes(notice_start)
+  Notice {
+    before: text[..start],
+    pid: try leading_pid(text[start + notice_start.size..]),
+    is_attached,
+  }
+}
+
+const notice_start = "strace: Process "
+
 // In a file, a line begins `12 `, and on standard error `[pid 12] `. -Y makes that `12<name>`.
 fn take_pid(edit text: Str) -> Pid? {
   start = text.trim_prefix("[pid ").trim_start()

@@ -1,5 +1,6 @@
 // Turns the lines of a trace into records, each of which holds a whole call.
-import ./lines { Pid }
+import ./lines { Line, Pid }
+import ./speakers { Speakers, unnamed }
 import ./syntax
 
 pub type Content =
@@ -15,15 +16,16 @@ pub data Span { first: Size, last: Size }
 
 pub data Record { pid: Pid, span: Span, content: Content, stack: List<Text> = [] }
 
-// Stands for a process whose id the trace doesn't give.
-pub const unnamed: Pid = 0
-
 data FirstPart { pid: Pid, line: Size, text: Text }
 
 pub type Joiner {
   pub readonly line_count: Size = 0,
   first_parts: Map<Pid, FirstPart> = Map(),
-  speakers: Set<Pid> = Set(),
+  pub readonly speakers: Speakers = Speakers.new(),
+  have_spoken: Set<Pid> = Set(),
+
+  // The start of a line that one of strace's own messages broke in two.
+  broken_line: Text = "",
 
   // The latest line's records wait here, since its stack may follow.
   latest: List<Record> = [],
@@ -34,17 +36,36 @@ pub fn Joiner.new() -> Joiner { Joiner {} }
 // Takes the next line, and passes on the records that are now complete.
 pub fn Joiner.add(edit self, text: Str, emit: fn(Record)) {
   @line_count += 1
-  line = lines.parse_line(text)
+  if lines.cut_notice(text) is some(notice) {
+    @broken_line.add(notice.before)
+    if notice.is_attached { @attach(notice.pid) }
+  } else if @broken_line.is_empty() or text.starts_with(" > ") {
+    @add_line(lines.parse_line(text), emit)
+  } else {
+    whole = replace(edit @broken_line, "") + text
+    @add_line(lines.parse_line(whole), emit)
+  }
+}
+
+// With -p, the first line of all names the first process.
+fn Joiner.attach(edit self, pid: Pid) {
+  is_first_line = @line_count == 1 and @broken_line.is_empty()
+  if is_first_line { @speakers.name_first(pid) } else { @speakers.add(pid) }
+}
+
+fn Joiner.add_line(edit self, line: Line, emit: fn(Record)) {
   if line.body is :frame(frame) {
     if edit @latest.last() is some(record) { record.stack.push(frame) }
     return
   }
 
   @flush(emit)
-  pid = line.pid else unnamed
+  if line.body is :remark and line.pid is none { return }
+  pid = @speaker(line)
   match line.body {
     :call(call) => {
       @abandon(pid)
+      @note_call(pid, call)
       @push(pid, :call(call))
     }
     :unfinished(part) => {
@@ -56,6 +77,7 @@ pub fn Joiner.add(edit self, text: Str, emit: fn(Record)) {
     :killed => @end_thread(pid, :killed)
     :superseded(thread) => {
       @cut_short(pid)
+      @speakers.remove(thread)
       if @first_parts.swap_remove(thread) is some(exec) { @first_parts[pid] = exec }
     }
     :child_ended(child) => @push(pid, :child_ended(child))
@@ -63,12 +85,31 @@ pub fn Joiner.add(edit self, text: Str, emit: fn(Record)) {
     :frame(_) | :remark => {}
   }
 
+  @have_spoken.add(pid)
+}
+
+fn Joiner.speaker(edit self, line: Line) -> Pid {
+  if line.body is :unreadable { return line.pid else unnamed }
+  pid = line.pid else return @speakers.only_one(is_call: line.body is :call(_) | :unfinished(_))
+
+  // While the first process is inside a call, such as a fork, all that it can do is resume.
+  if @speakers.could_be_first(pid)
+      and (line.body is :resumed(_, _) or not @first_parts.has(unnamed)) {
+    @speakers.name_first(pid)
+    if @first_parts.swap_remove(unnamed) is some(part) { @first_parts[pid] = part }
+  }
+
   @speakers.add(pid)
+  pid
 }
 
 // Passes on the remaining records. Calls that never finished end one line past the trace.
-pub fn Joiner.finish(take self, emit: fn(Record)) {
+pub fn Joiner.finish(edit self, emit: fn(Record)) {
   past_the_end = @line_count + 1
+  if not @broken_line.is_empty() {
+    rest = replace(edit @broken_line, "")
+    @add_line(lines.parse_line(rest), emit)
+  }
 
   // While a program hangs, strace has written just the start of its last line.
   if edit @latest.last() is some(record) and record.content is :call(text) and lacks_result(text) {
@@ -98,16 +139,32 @@ fn Joiner.push(edit self, pid: Pid, take content: Content) {
   @latest.push(Record { pid, span: Span { first: @line_count, last: @line_count }, content })
 }
 
+// With -q, the calls are the only word of which threads there are.
+fn Joiner.note_call(edit self, pid: Pid, call: Str) {
+  match syntax.call_name(call) else "" {
+    "exit" | "exit_group" => @speakers.exits(pid)
+    "fork" | "vfork" | "clone" | "clone3" => {
+      some(:returned(answer)) = syntax.parse_call(call)?.outcome else return
+      if lines.child_pid(answer) is some(child) and not @have_spoken.has(child) {
+        @speakers.add(child)
+      }
+    }
+    else => {}
+  }
+}
+
 fn Joiner.resume(edit self, pid: Pid, name: Str, rest: Str) {
   if @first_parts.get(pid) is some(part) and syntax.call_name(part.text) == name {
-    @latest.push(part.record(@line_count, :call(part.text + rest)))
+    call = part.text + rest
+    @latest.push(part.record(@line_count, :call(call)))
     @first_parts.swap_remove(pid)
+    @note_call(pid, call)
     return
   }
 
   // On a thread's first line, this is just a call that began before the trace did.
   @abandon(pid)
-  if @speakers.has(pid) { @push(pid, :unreadable) }
+  if @have_spoken.has(pid) { @push(pid, :unreadable) }
 }
 
 // The thread has gone on to something else, so the line with its call's result has been lost.
@@ -124,4 +181,5 @@ fn Joiner.cut_short(edit self, pid: Pid) {
 fn Joiner.end_thread(edit self, pid: Pid, take how: Content) {
   @cut_short(pid)
   @push(pid, how)
+  @speakers.remove(pid)
 }

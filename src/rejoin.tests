@@ -53,6 +53,18 @@ test "a part whose other half is lost is unreadable, unless the trace began betw
   ]) == ["1 2-2 unreadable", "1 3-4 unreadable", "1 4-4 close(4) = 0"]
 }
 
+test "a message from strace doesn't break the line that it lands in" {
+  expect joined([
+    "fork(strace: Process 2 attached",
+    ") = 2",
+    "[pid 1] read(3, strace: Process 1 detached",
+  ]) == ["0 2-2 fork() = 2", "1 3-4 read(3, …"]
+}
+
+test "the process that strace attaches to is named" {
+  expect joined(["strace: Process 7 attached", "close(3) = 0"]) == ["7 2-2 close(3) = 0"]
+}
+
 test "a stack belongs to the line above it" {
   records = records_of(["1 dup(0) = 3", " > a", " > b", "1 --- SIGINT ---", " > c", "1 dup(0) = 4"])
   expect records.map(record => record.stack.join(" ")) == ["a b", ""]

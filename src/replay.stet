@@ -5,7 +5,8 @@ import ./events { Direction, Event, Kind, Mention, Opening, Spawn, Target }
 import ./gaps { Gaps }
 import ./ledger { Cause, FileId, How, Ledger, Number, Place, ProcessId, TableId }
 import ./lines { Pid }
-import ./rejoin { Span, unnamed }
+import ./rejoin { Span }
+import ./speakers { unnamed }
 import ./traces { Trace }
 
 pub data Opened {

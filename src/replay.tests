@@ -288,3 +288,28 @@ test "a pipe that ends late is found after a poll" {
     `1 read(3, "", 9) = 0`,
   ]) == ["1: 3? until 8"]
 }
+
+test "a trace from standard error names its processes only while there are several" {
+  notice = each("strace: Process 2 attached", "")
+  expect endings([
+    `open("a", O_RDONLY) = 3`,
+    `open("b", O_RDONLY) = 4`,
+    if notice.is_empty() { "" } else { "vfork({notice}" },
+    if notice.is_empty() { "vfork( <unfinished ...>" } else { " <unfinished ...>" },
+    "[pid     2] close(3) = 0",
+    "[pid     1] <... vfork resumed>) = 2",
+    "[pid     1] close(3) = 0",
+    "[pid     1] exit_group(0) = ?",
+    each("[pid     1] +++ exited with 0 +++", ""),
+    "close(4) = 0",
+  ]) == ["a: closed by 1 at 7", "b: closed by 2 at 10"]
+}
+
+test "the first process goes on after its child, and may never be named" {
+  expect endings([
+    `open("a", O_RDONLY) = 3`,
+    "fork() = 2",
+    "[pid     2] +++ exited with 0 +++",
+    "close(3) = 0",
+  ]) == ["a: closed by 0 at 4"]
+}

@@ -2,6 +2,7 @@
 import ./decode
 import ./events { Event }
 import ./rejoin { Joiner }
+import ./speakers { unnamed }
 
 pub data Trace { events: List<Event>, line_count: Size }
 
@@ -15,10 +16,11 @@ pub fn Reader.add(edit self, line: [u8]) {
 }
 
 pub fn Reader.finish(take self) -> Trace {
-  joiner = take @joiner
-  line_count = joiner.line_count
-  var in_order = take @events
-  joiner.finish(record => in_order.append(decode.decode(record)))
-  in_order.sort_by_int(event => event.line())
-  Trace { events: in_order, line_count }
+  @joiner.finish(record => @events.append(decode.decode(record)))
+  for edit event in @events {
+    if event.pid == unnamed { event.pid = @joiner.speakers.first_pid }
+  }
+
+  @events.sort_by_int(event => event.line())
+  Trace { line_count: @joiner.line_count, events: take @events }
 }

@@ -1,6 +1,6 @@
 // The phrases that several parts of the report use.
 import ./ledger { How, ProcessId }
-import ./rejoin { unnamed }
+import ./speakers { unnamed }
 import ./replay { Replay }
 
 // Names a process by its id, and by the program that it was running at that line.
