@@ -1,7 +1,7 @@
 // Knows what each Linux system call does to handles and to processes.
 part polls
 
-import ./events { Action, Direction, Event, Kind, Mention, Opening, Spawn, Target }
+import ./events { Action, Direction, Event, Mention, Opening, Spawn, Target }
 import ./lines
 import ./rejoin { Record }
 import ./syntax { Call }
@@ -102,8 +102,8 @@ fn actions_of_call(call: Call, stack: [Text]) -> List<Action> {
   if Mover.from_name(call.name) is some(mover) { return move(mover, call) }
   :returned(answer) = call.outcome else return []
   match call.name {
-    "pipe" | "pipe2" => [pair(call, stack, 0, :read_end, :write_end)]
-    "socketpair" => [pair(call, stack, 3, :socket_end, :socket_end)]
+    "pipe" | "pipe2" => [pair(call, stack, 0, "pipe, read end", "pipe, write end")]
+    "socketpair" => [pair(call, stack, 3, "socket pair, first end", "socket pair, second end")]
     "dup" | "dup2" => duplicate(call, answer, false)
     "dup3" => duplicate(call, answer, argument(call, 2).contains("CLOEXEC"))
     "fcntl" | "fcntl64" => control(call, answer)
@@ -153,28 +153,15 @@ fn open(opener: Opener, call: Call, answer: Str, stack: [Text]) -> Action {
   }))
 }
 
-fn pair(call: Call, stack: [Text], position: Size, first: Kind, second: Kind) -> Action {
+fn pair(call: Call, stack: [Text], position: Size, first: Str, second: Str) -> Action {
   [left, right] = syntax.items(argument(call, position)) else fail Malformed {}
   if mention(left).number == mention(right).number { fail Malformed {} }
   :open_pair(end_of_pair(call, stack, left, first), end_of_pair(call, stack, right, second))
 }
 
-fn end_of_pair(call: Call, stack: [Text], handle: Str, kind: Kind) -> Box<Opening> {
+fn end_of_pair(call: Call, stack: [Text], handle: Str, name: Str) -> Box<Opening> {
   closes_on_exec = call.arguments.get(1) is some(flags) and flags.contains("CLOEXEC")
-  name = match kind {
-    :read_end => "pipe, read end"
-    :write_end => "pipe, write end"
-    :socket_end | :plain => "socket pair, one end"
-  }
-
-  Box.of(Opening {
-    number: mention(handle).number,
-    closes_on_exec,
-    call: call.name,
-    name,
-    kind,
-    stack,
-  })
+  Box.of(Opening { number: mention(handle).number, closes_on_exec, call: call.name, name, stack })
 }
 
 fn move(mover: Mover, call: Call) -> List<Action> {

@@ -6,15 +6,12 @@ import ./rejoin { Span }
 // A handle that a call names, with the label that -y gave it.
 pub data Mention { number: Number, label: Text? = none }
 
-pub type Kind = plain | read_end | write_end | socket_end
-
 // A call's new handle, and what the call says about its file.
 pub data Opening {
   number: Number,
   closes_on_exec: Bool,
   call: Text,
   name: Text,
-  kind: Kind = :plain,
   is_exclusive: Bool = false,  // It was opened with O_EXCL.
   stack: List<Text> = [],
 }

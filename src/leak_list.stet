@@ -63,10 +63,10 @@ fn describe(replay: Replay, leak: Leak) -> Text {
     }
   }
 
-  caveat = if leak.verdict is :possible(:trace_has_gaps) {
-    ", unless its close is missing"
-  } else {
-    ""
+  caveat = match leak.verdict {
+    :possible(:trace_has_gaps) => ", unless its close is missing"
+    :possible(:raced_fork) => ", though a fork raced with it"
+    :proven | :possible(:not_seen_opened | :still_open | :holder_killed) => ""
   }
 
   "#{leak.file + 1} {file.name}{opened}: {fate}{caveat}"

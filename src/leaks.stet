@@ -4,7 +4,7 @@ import ./ledger { FileId, Lifetime, Number }
 import ./replay { File, Replay }
 
 // Why a leak isn't proven.
-pub type Doubt = not_seen_opened | still_open | holder_killed | trace_has_gaps
+pub type Doubt = not_seen_opened | still_open | holder_killed | trace_has_gaps | raced_fork
 
 pub type Verdict = proven | possible(Doubt)
 
@@ -34,8 +34,11 @@ pub fn verdict(file: File, lifetime: Lifetime, gaps: Gaps) -> Verdict? {
     file.origin is :opened(_) and lifetime.end is some(end) and end.cause.how is :exited
   }
 
-  // In a trace without gaps, that's all it takes.
-  claim if gaps == Gaps {} and file.origin is :opened(_) and lifetime.end is some(end) {
+  // If the trace has no gaps and no fork raced with the file, that's all it takes.
+  claim if gaps == Gaps {}
+      and not file.raced_fork
+      and file.origin is :opened(_)
+      and lifetime.end is some(end) {
     (result is some(:proven)) == (end.cause.how is :exited and end.number > 2)
   }
 
@@ -48,6 +51,7 @@ pub fn verdict(file: File, lifetime: Lifetime, gaps: Gaps) -> Verdict? {
   :opened(opened) = file.origin else return :possible(:not_seen_opened)
   end = lifetime.end else return :possible(:still_open)
   if end.cause.how is :killed { return :possible(:holder_killed) }
+  if file.raced_fork { return :possible(:raced_fork) }
   if gaps.may_hide_closes() or gaps.has_unreadable_line(opened.line, end.cause.line) {
     return :possible(:trace_has_gaps)
   }

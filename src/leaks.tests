@@ -61,3 +61,14 @@ test "stacks tell callers apart, whatever the names are" {
     " > load",
   ]) == [[0, 2], [1]]
 }
+
+test "a file that's closed while another thread forks is only a possible leak in the child" {
+  expect verdicts([
+    opens,
+    "1 clone(flags=CLONE_FILES|CLONE_THREAD) = 2",
+    "2 fork( <unfinished ...>",
+    "1 close(3) = 0",
+    "2 <... fork resumed>) = 3",
+    "3 exit_group(0) = ?",
+  ]) == [:possible(:raced_fork)]
+}

@@ -33,6 +33,8 @@ pub fn Replay.stalls(self) -> List<Stall> {
     .sorted_by(stall => stall.wait.span.first)
 }
 
+pub fn Replay.peer_of(self, file: FileId) -> FileId? { @pipe_ends.get(file)?.peer }
+
 fn Replay.connect(edit self, first: FileId, second: FileId) {
   @pipe_ends[first] = PipeEnd { peer: second }
   @pipe_ends[second] = PipeEnd { peer: first }
@@ -107,7 +109,7 @@ fn Replay.give_up(edit self, pid: Pid, line: Size) {
 // The waiting may have been done by the read itself, or by a poll just before it.
 fn Replay.end_of_file(edit self, actor: Actor, number: Number, read: Span) {
   file = @file_at(actor, number) else return
-  peer = @pipe_ends.get(file)?.peer else return
+  peer = @peer_of(file) else return
   ended = @ledger.files[peer].end?.cause.line else return
   span = if @latest_polls.get(actor.process) is some(poll) and poll.first < ended < poll.last {
     poll
@@ -135,7 +137,7 @@ fn Replay.add_stall(edit self, wait: Wait, take blame: Blame) {
 }
 
 fn Replay.blame_for_hang(self, wait: Wait) -> Blame? {
-  peer = @pipe_ends.get(wait.file)?.peer else {
+  peer = @peer_of(wait.file) else {
     file = @files[wait.file]
     may_be_pipe =
       (file.name == unknown_name and not wait.is_polled) or file.name.starts_with("pipe:")
@@ -152,7 +154,7 @@ fn Replay.blame_for_hang(self, wait: Wait) -> Blame? {
 
 // Every pipe has a last holder, so that's only blamed if it seems to have held on by mistake.
 fn Replay.blame_for_delay(self, wait: Wait) -> Blame? {
-  peer = try @pipe_ends.get(wait.file)?.peer
+  peer = try @peer_of(wait.file)
   end = try @ledger.files[peer].end
   if end.cause.line <= wait.span.first or end.cause.how is :unseen { return none }
 

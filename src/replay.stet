@@ -1,7 +1,7 @@
 // Replays a trace's events on a ledger, and remembers where each file came from.
 part pipes, threads
 
-import ./events { Direction, Event, Kind, Mention, Opening, Spawn, Target }
+import ./events { Direction, Event, Mention, Opening, Spawn, Target }
 import ./gaps { Gaps }
 import ./ledger { Cause, FileId, How, Ledger, Number, Place, ProcessId, TableId }
 import ./lines { Pid }
@@ -22,7 +22,11 @@ pub type Origin =
   | before_trace
   | unseen  // It appeared during the trace, by a call that the trace doesn't show.
 
-pub data File { origin: Origin, name: Text, kind: Kind = :plain }
+pub data File {
+  origin: Origin,
+  name: Text,
+  raced_fork: Bool = false,  // A child may or may not have inherited it.
+}
 
 const unknown_name = "unknown"
 
@@ -101,6 +105,7 @@ fn Replay.apply(edit self, event: Event) {
 }
 
 fn Replay.act(edit self, actor: Actor, event: Event) {
+  @tables[actor.table].has_acted = true
   match event.action {
     :open(opening) => _ = @open(actor, opening)
     :open_pair(first, second) => {
@@ -108,15 +113,7 @@ fn Replay.act(edit self, actor: Actor, event: Event) {
       second_end = @open(actor, second)
       @connect(first_end, second_end)
     }
-    :duplicate(from, to, closes_on_exec) => {
-      @ledger.duplicate(
-        @locate(actor, from),
-        actor.place(to),
-        closes_on_exec,
-        actor.cause(:replaced),
-      )
-      @tables[actor.table].assigned.add(to)
-    }
+    :duplicate(from, to, closes_on_exec) => @duplicate(actor, from, to, closes_on_exec)
     :transfer(handle, direction) => {
       @survey(actor, handle)
       @transfer(actor, Target { number: handle.number, direction })
@@ -136,16 +133,16 @@ fn Replay.act(edit self, actor: Actor, event: Event) {
     :watch(epoll, watched, directions) => @watch(actor, epoll, watched, directions)
     :give_up => @give_up(actor.pid, actor.line)
     :mark(handle, closes_on_exec) => @ledger.mark(@locate(actor, handle), closes_on_exec)
-    :close(handle) => @ledger.release(@locate(actor, handle), actor.cause(:closed))
+    :close(handle) => @close(actor, @locate(actor, handle))
     :found_closed(number) => @forget(actor, number)
     :close_range(low, high) => for place in @places_between(actor, low, high) {
-      @ledger.release(place, actor.cause(:closed))
+      @close(actor, place)
     }
     :mark_range(low, high) => for place in @places_between(actor, low, high) {
       @ledger.mark(place, true)
     }
     :unshare => _ = @unshare(actor)
-    :spawn(spawn) => @spawn(actor, spawn)
+    :spawn(spawn) => @spawn(actor, spawn, event.span.last)
     :exec(program) => @exec(actor, program)
     :thread_exits => @end_thread(actor.pid, actor.cause(:exited))
     :process_exits => @end_process(actor.cause(:exited))
@@ -164,7 +161,7 @@ fn Replay.open(edit self, actor: Actor, opening: Opening) -> FileId {
     stack: opening.stack,
   })
 
-  file = File { origin, name: opening.name, kind: opening.kind }
+  file = File { origin, name: opening.name }
   @add_file(actor, opening.number, opening.closes_on_exec, file)
 }
 
@@ -178,14 +175,30 @@ fn Replay.add_file(
   @forget(actor, number)  // The kernel only gives out a number that's free.
   @files.push(file)
   @tables[actor.table].assigned.add(number)
-  @ledger.open(actor.place(number), closes_on_exec, actor.cause(:unseen))
+  id = @ledger.open(actor.place(number), closes_on_exec, actor.cause(:unseen))
+  @race_forks(actor, number)
+  id
 }
 
-// The number turns out to be free. If the replay has it in use, the trace has missed a close,
-// unless it's a handle that wasn't seen being opened, and so may have been marked close-on-exec.
+fn Replay.duplicate(edit self, actor: Actor, from: Mention, to: Number, closes_on_exec: Bool) {
+  source = @locate(actor, from)
+  @race_forks(actor, to)
+  @ledger.duplicate(source, actor.place(to), closes_on_exec, actor.cause(:replaced))
+  @tables[actor.table].assigned.add(to)
+  @race_forks(actor, to)
+}
+
+fn Replay.close(edit self, actor: Actor, place: Place) {
+  @race_forks(actor, place.number)
+  @ledger.release(place, actor.cause(:closed))
+}
+
+// The number turns out to be free. If the replay has it in use, the trace has missed a close.
+// That's unless it was a guess that the handle had been inherited, or had outlived an exec.
 fn Replay.forget(edit self, actor: Actor, number: Number) {
   slot = @ledger.slot(actor.place(number)) else return
-  if @files[slot.file].origin is :opened(_) { @gaps.missed_closes.push(actor.line) }
+  file = @files[slot.file]
+  if file.origin is :opened(_) and not file.raced_fork { @gaps.missed_closes.push(actor.line) }
   @ledger.release(actor.place(number), actor.cause(:unseen))
 }
 

@@ -313,3 +313,25 @@ test "the first process goes on after its child, and may never be named" {
     "close(3) = 0",
   ]) == ["a: closed by 0 at 4"]
 }
+
+test "a child may inherit a pipe that another thread makes during the fork" {
+  expect blamed([
+    "1 clone({thread_flags}) = 2",
+    "2 fork( <unfinished ...>",
+    "1 pipe([3, 4]) = 0",
+    "2 <... fork resumed>) = 3",
+    "1 close(4) = 0",
+    waits,
+  ]) == ["1: 3?"]
+}
+
+test "a child that has already acted inherits nothing more" {
+  expect endings([
+    "1 clone({thread_flags}) = 2",
+    "2 vfork( <unfinished ...>",
+    "3 close(9) = -1 EBADF (Bad file descriptor)",
+    `1 open("a", O_RDONLY) = 3`,
+    "2 <... vfork resumed>) = 3",
+    "1 close(3) = 0",
+  ]) == ["a: closed by 1 at 6"]
+}

@@ -26,6 +26,10 @@ pub fn print<E>(replay: Replay, stalls: [Stall], say: fn(Str) fails E) {
       }
       :unknown => say("    If it has another end, the trace doesn't show who held that.")
     }
+
+    if replay.peer_of(wait.file) is some(peer) and replay.files[peer].raced_fork {
+      say("    A fork raced with the other end, so its child may not have had a copy.")
+    }
   }
 }
 

@@ -18,6 +18,9 @@ data Thread { process: ProcessId, table: TableId? }
 
 data OpenFork { parent: Pid, line: Size, spawn: Spawn }
 
+// A fork that has begun, and may not have copied the table yet.
+data RacingFork { child_table: TableId, returns: Size }
+
 data Table {
   // A family is a process that the trace doesn't show being started, and all its descendants.
   family: ProcessId,
@@ -25,6 +28,8 @@ data Table {
 
   // The numbers that the trace has given out, here or in the tables that this was copied from.
   assigned: Set<Number> = Set(),
+  racing_forks: List<RacingFork> = [],
+  has_acted: Bool = false,
 }
 
 // Returns the program that was running just before this line took effect.
@@ -48,7 +53,7 @@ fn Replay.running(self, pid: Pid, line: Size) -> Actor? {
 fn Replay.add_stranger(edit self, pid: Pid, line: Size) {
   while @open_forks.pop_front() is some(fork) {
     if @running(fork.parent, fork.line) is some(parent) {
-      @spawn(parent, Spawn { ..fork.spawn, child: pid })
+      @spawn(parent, Spawn { ..fork.spawn, child: pid }, line)
       return
     }
   }
@@ -97,13 +102,17 @@ fn Replay.copy_table(edit self, table: TableId) -> TableId {
   @ledger.copy_table(table)
 }
 
-fn Replay.spawn(edit self, actor: Actor, spawn: Spawn) {
+fn Replay.spawn(edit self, actor: Actor, spawn: Spawn, returns: Size) {
   child = spawn.child else {
     @open_forks.push_back(OpenFork { parent: actor.pid, line: actor.line, spawn })
     return
   }
 
   table = if spawn.shares_table { actor.table } else { @copy_table(actor.table) }
+  if table != actor.table and @tables[actor.table].users.size > 1 {
+    @tables[actor.table].racing_forks.push(RacingFork { child_table: table, returns })
+  }
+
   process = if spawn.is_thread { actor.process } else { @add_child(actor, child) }
 
   // If the id is in use, the trace has missed the end of the thread that had it.
@@ -112,6 +121,27 @@ fn Replay.spawn(edit self, actor: Actor, spawn: Spawn) {
   @add_thread(child, process, table)
   if earlier is some(owner) and earlier_table is some(left) {
     @empty_if_unused(left, Cause { how: :unseen, line: actor.line, process: owner })
+  }
+}
+
+// Called once a thread has given out a number, and before it frees one. If another thread is
+// forking just then, nothing says whether the child gets that handle. The child is taken to have
+// it, so that no holder is overlooked, and the file's leak can then never be proven.
+fn Replay.race_forks(edit self, actor: Actor, number: Number) {
+  if @tables[actor.table].racing_forks.is_empty() { return }
+  forks = @tables[actor.table].racing_forks.filter(
+    fork => actor.line < fork.returns and not @tables[fork.child_table].has_acted
+  )
+  @tables[actor.table].racing_forks = forks
+  slot = @ledger.slot(actor.place(number)) else return
+  for fork in forks {
+    if @tables[fork.child_table].users.is_empty() { continue }
+    @files[slot.file].raced_fork = true
+    in_child = Place { table: fork.child_table, number }
+    if @ledger.slot(in_child) is none {
+      @ledger.duplicate(actor.place(number), in_child, slot.closes_on_exec, actor.cause(:unseen))
+      @tables[fork.child_table].assigned.add(number)
+    }
   }
 }
 
