@@ -99,7 +99,7 @@ fn actions_of_call(call: Call, stack: [Text]) -> List<Action> {
     else => {}
   }
 
-  if Mover.from_name(call.name) is some(mover) { return move(mover, call) }
+  if Mover.from_name(call.name) is some(mover) { return move(mover, call) + passed(call) }
   :returned(answer) = call.outcome else return []
   match call.name {
     "pipe" | "pipe2" => [pair(call, stack, 0, "pipe, read end", "pipe, write end")]
@@ -111,6 +111,7 @@ fn actions_of_call(call: Call, stack: [Text]) -> List<Action> {
       :mark(mention(argument(call, 0)), argument(call, 1) == "FIOCLEX"),
     ]
     "close_range" => close_range(call)
+    "pidfd_getfd" => [:receive(none, [mention(answer)], true)]
     "epoll_ctl" => [watch(call)]
     "unshare" if syntax.has_flag(argument(call, 0), "CLONE_FILES") => [:unshare]
     "execve" => [:exec(program_name(argument(call, 0)))]
@@ -187,6 +188,23 @@ fn sides(mover: Mover, call: Call) -> List<(Mention, Direction)> {
   if mover.source is some(position) { found.push((mention(argument(call, position)), :reading)) }
   if mover.target is some(position) { found.push((mention(argument(call, position)), :writing)) }
   found
+}
+
+// Finds the handles that a message carries, as in `{cmsg_type=SCM_RIGHTS, cmsg_data=[3, 4]}`.
+fn passed(call: Call) -> List<Action> {
+  if call.name is not "sendmsg" | "recvmsg" or call.outcome is not :returned(_) { return [] }
+  var handles = List<Mention>()
+  for control in syntax.items(syntax.field(argument(call, 1), "msg_control") else "") {
+    if syntax.field(control, "cmsg_type") != "SCM_RIGHTS" { continue }
+    for item in syntax.items(syntax.field(control, "cmsg_data") else "") {
+      if item != "..." { handles.push(mention(item)) }
+    }
+  }
+
+  if handles.is_empty() { return [] }
+  socket = mention(argument(call, 0)).number
+  if call.name == "sendmsg" { return [:send(socket, handles)] }
+  [:receive(socket, handles, argument(call, 2).contains("CLOEXEC"))]
 }
 
 fn duplicate(call: Call, answer: Str, closes_on_exec: Bool) -> List<Action> {

@@ -42,6 +42,8 @@ pub type Action =
   | give_up
   | poll_returned
   | watch(epoll: Number, watched: Number, List<Direction>)  // With no directions, the watch ends.
+  | send(socket: Number, List<Mention>)
+  | receive(socket: Number?, List<Mention>, closes_on_exec: Bool)
   | close_range(low: Int, high: Int)
   | mark_range(low: Int, high: Int)
   | unshare
@@ -62,6 +64,8 @@ pub fn Event.line(self) -> Size {
   match @action {
     :close(_) | :close_range(_, _) | :spawn(_) | :unreadable => @span.first
     :block(_, _) | :block_in_poll(_) | :block_in_epoll(_) | :watch(_, _, _) => @span.first
+    :send(_, _) => @span.first
+    :receive(_, _, _) => @span.last
     :end_of_file(_) | :give_up | :poll_returned => @span.last
     :found_closed(_) | :transfer(_, _) | :mark(_, _) | :mark_range(_, _) | :unshare => @span.first
     :open(_) | :open_pair(_, _) | :duplicate(_, _, _) | :exec(_) => @span.last

@@ -34,6 +34,7 @@ pub fn print<E>(
 fn where_opened(replay: Replay, site: Site, group: [Leak]) -> Text {
   match site {
     :before_trace => "opened before the trace began"
+    :received => "received from another process"
     :unseen => "opened by a call that isn't in the trace"
     :call(caller) => {
       opener = if caller.program is some(program) { "in {program} " } else { "" }

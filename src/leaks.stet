@@ -11,7 +11,7 @@ pub type Verdict = proven | possible(Doubt)
 pub data Leak { file: FileId, verdict: Verdict }
 
 // Where a file was opened, as nearly as the trace can tell.
-pub type Site = before_trace | unseen | call(Caller)
+pub type Site = before_trace | received | unseen | call(Caller)
 
 // With a stack, `pattern` is empty. Without one, the name has to tell one caller from another.
 pub data Caller { program: Text?, call: Text, pattern: Text, stack: List<Text> }
@@ -105,6 +105,7 @@ fn heading_of(replay: Replay, leak: Leak) -> Heading {
 fn site_of(replay: Replay, file: File) -> Site {
   match file.origin {
     :before_trace => :before_trace
+    :received => :received
     :unseen => :unseen
     :opened(opened) => :call(Caller {
       program: replay.processes[opened.process].program_at(opened.line),

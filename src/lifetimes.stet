@@ -41,6 +41,7 @@ fn rows(replay: Replay, id: FileId) -> List<List<Text>> {
       words.process(replay, opened.process, opened.line),
     ]
     :before_trace => ["#{id + 1}", "before", "-"]
+    :received => ["#{id + 1}", "received", "-"]
     :unseen => ["#{id + 1}", "not seen", "-"]
   }
 

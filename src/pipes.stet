@@ -149,6 +149,7 @@ fn Replay.blame_for_hang(self, wait: Wait) -> Blame? {
   }
 
   suspects = @holders(peer).map(holder => @suspect(holder, peer, wait))
+  if suspects.is_empty() { return :unknown }  // It's on its way to another process.
   if @is_self_pipe(wait, peer, suspects) { none } else { :held_by(suspects) }
 }
 

@@ -1,5 +1,5 @@
 // Replays a trace's events on a ledger, and remembers where each file came from.
-part pipes, threads
+part passing, pipes, threads
 
 import ./events { Direction, Event, Mention, Opening, Spawn, Target }
 import ./gaps { Gaps }
@@ -20,7 +20,8 @@ pub data Opened {
 pub type Origin =
   | opened(Opened)
   | before_trace
-  | unseen  // It appeared during the trace, by a call that the trace doesn't show.
+  | received  // It's a copy from a process whose handle for it isn't known.
+  | unseen    // It appeared during the trace, by a call that the trace doesn't show.
 
 pub data File {
   origin: Origin,
@@ -41,12 +42,14 @@ pub type Replay {
 
   // The handles that each family had before the trace began, with their labels.
   early_handles: Map<ProcessId, Map<Number, Text?>> = Map(),
+  delivered: Set<Size> = Set(),  // The lines that sent handles which are later received.
   is_survey: Bool,
   strangers_are: Strangers,
 
   // Forks that never returned, and whose children haven't appeared yet.
   open_forks: Deque<OpenFork> = Deque(),
 
+  parcels: Map<FileId, Deque<Parcel>> = Map(),  // These are waiting at a socket.
   pipe_ends: Map<FileId, PipeEnd> = Map(),
   watches: Map<FileId, Map<Number, Watch>> = Map(),  // The pipes in each epoll's set.
   latest_polls: Map<ProcessId, Span> = Map(),
@@ -81,8 +84,9 @@ fn Actor.cause(self, how: How) -> Cause { Cause { how, line: @line, process: @pr
 // inherited it. So a survey finds those handles, and the real replay has them from the start.
 pub fn run(trace: Trace, strangers_are: Strangers = :processes) -> Replay {
   past_the_end = trace.line_count + 1
-  early_handles = Replay { past_the_end, strangers_are, is_survey: true }.play(trace).early_handles
-  Replay { past_the_end, strangers_are, is_survey: false, early_handles }.play(trace)
+  survey = Replay { past_the_end, strangers_are, is_survey: true }.play(trace)
+  (early_handles, delivered) = (take survey.early_handles, take survey.delivered)
+  Replay { past_the_end, strangers_are, is_survey: false, early_handles, delivered }.play(trace)
 }
 
 fn Replay.play(take self, trace: Trace) -> Replay {
@@ -113,7 +117,8 @@ fn Replay.act(edit self, actor: Actor, event: Event) {
       second_end = @open(actor, second)
       @connect(first_end, second_end)
     }
-    :duplicate(from, to, closes_on_exec) => @duplicate(actor, from, to, closes_on_exec)
+    :duplicate(from, to, closes_on_exec) =>
+      @place_copy(actor, @locate(actor, from), to, closes_on_exec)
     :transfer(handle, direction) => {
       @survey(actor, handle)
       @transfer(actor, Target { number: handle.number, direction })
@@ -141,6 +146,8 @@ fn Replay.act(edit self, actor: Actor, event: Event) {
     :mark_range(low, high) => for place in @places_between(actor, low, high) {
       @ledger.mark(place, true)
     }
+    :send(socket, handles) => @send(actor, socket, handles)
+    :receive(socket, handles, closes_on_exec) => @receive(actor, socket, handles, closes_on_exec)
     :unshare => _ = @unshare(actor)
     :spawn(spawn) => @spawn(actor, spawn, event.span.last)
     :exec(program) => @exec(actor, program)
@@ -180,8 +187,7 @@ fn Replay.add_file(
   id
 }
 
-fn Replay.duplicate(edit self, actor: Actor, from: Mention, to: Number, closes_on_exec: Bool) {
-  source = @locate(actor, from)
+fn Replay.place_copy(edit self, actor: Actor, source: Place, to: Number, closes_on_exec: Bool) {
   @race_forks(actor, to)
   @ledger.duplicate(source, actor.place(to), closes_on_exec, actor.cause(:replaced))
   @tables[actor.table].assigned.add(to)

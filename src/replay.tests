@@ -335,3 +335,27 @@ test "a child that has already acted inherits nothing more" {
     "1 close(3) = 0",
   ]) == ["a: closed by 1 at 6"]
 }
+
+fn message(call: Str, socket: Int, handle: Int) -> Text {
+  control = "[\{cmsg_level=SOL_SOCKET, cmsg_type=SCM_RIGHTS, cmsg_data=[{handle}]}]"
+  "{call}({socket}, \{msg_name=NULL, msg_control={control}, msg_flags=0}, 0) = 1"
+}
+
+test "a file that's sent over a socket pair stays open until its receiver closes it" {
+  sent: List<Text> = [
+    "1 socketpair(AF_UNIX, SOCK_STREAM, 0, [3, 4]) = 0",
+    "1 fork() = 2",
+    `1 open("a", O_RDONLY) = 5`,
+    "1 {message("sendmsg", 3, 5)}",
+    "1 close(5) = 0",
+  ]
+
+  received = sent + ["2 {message("recvmsg", 4, 6)}", "2 close(6) = 0"]
+  expect endings(received.map(line => line[..]))[2..] == ["a: closed by 2 at 7"]
+  expect endings(sent.map(line => line[..]))[2..] == ["a: closed by 1 at 5"]
+}
+
+test "a handle from an unknown sender is a file of its own" {
+  replay = run(trace_of(["1 {message("recvmsg", 0, 6)}", "1 pidfd_getfd(0, 1, 0) = 7"]))
+  expect replay.files.map(file => file.origin) == [:before_trace, :received, :received]
+}
