@@ -1,67 +1,99 @@
 // Prints the table of files: when each was open, and who held it last.
 import ./ledger { FileId }
 import ./replay { Replay }
+import ./stamps { Stamps }
 import ./words
 
-const headings: List<Text> = [
-  "FILE", "OPENED", "BY", "ENDED", "LAST HOLDER", "HANDLE", "HOW", "NAME",
-]
+data Row {
+  file: Text = "",
+  opened: Text = "",
+  opener: Text = "",
+  ended: Text = "",
+  seconds: Text = "",
+  holder: Text,
+  handle: Text,
+  how: Text,
+  name: Text = "",
+}
+
+const headings = Row {
+  file: "FILE",
+  opened: "OPENED",
+  opener: "BY",
+  ended: "ENDED",
+  seconds: "SECONDS",
+  holder: "LAST HOLDER",
+  handle: "HANDLE",
+  how: "HOW",
+  name: "NAME",
+}
+
+// Returns the cells before the name, which comes last and needs no padding.
+fn Row.cells(self, has_times: Bool) -> List<Str> {
+  var cells: List<Str> = [@file, @opened, @opener, @ended]
+  if has_times { cells.push(@seconds) }
+  cells + [@holder[..], @handle[..], @how[..]]
+}
 
 // The rows are worked out twice and not kept, since a trace may open millions of files.
-pub fn print<E>(replay: Replay, say: fn(Str) fails E) {
-  var widths = headings.map(heading => heading.size)
+pub fn print<E>(replay: Replay, stamps: Stamps, say: fn(Str) fails E) {
+  has_times = not stamps.is_empty()
+  var widths = headings.cells(has_times).map(heading => heading.size)
   for id in 0..replay.files.size {
-    for row in rows(replay, id) {
-      for column, cell in row { widths[column] = max(widths[column], cell.char_count()) }
+    for row in rows(replay, stamps, id) {
+      for column, cell in row.cells(has_times) {
+        widths[column] = max(widths[column], cell.char_count())
+      }
     }
   }
 
-  say(aligned(headings, widths))
+  say(headings.aligned(has_times, widths).trim_end())
   for id in 0..replay.files.size {
-    for row in rows(replay, id) { say(aligned(row, widths)) }
+    for row in rows(replay, stamps, id) { say(row.aligned(has_times, widths).trim_end()) }
   }
 }
 
-fn aligned(row: [Text], widths: [Int]) -> Text {
+fn Row.aligned(self, has_times: Bool, widths: [Int]) -> Text {
   var line = ""
-  for column, cell in row {
-    line.add(if column + 1 < row.size { cell.pad_end(widths[column] + 2) } else { copy cell })
-  }
-
-  line
+  for column, cell in @cells(has_times) { line.add(cell.pad_end(widths[column] + 2)) }
+  line + @name
 }
 
 // A file that's still open has a further row for each handle after its first.
-fn rows(replay: Replay, id: FileId) -> List<List<Text>> {
+fn rows(replay: Replay, stamps: Stamps, id: FileId) -> List<Row> {
+  end = replay.ledger.files[id].end
+  last_line = end?.cause.line else replay.past_the_end
+  var found: List<Row> = match end {
+    some(last) => [
+      Row {
+        holder: words.process(replay, last.cause.process, last_line),
+        handle: "{last.number}",
+        how: words.ending(last.cause.how),
+      },
+    ]
+    none => replay.holders(id).map(holder => Row {
+      holder: words.process(replay, holder.process, last_line),
+      handle: "{holder.number}",
+      how: "still open",
+    })
+  }
+
   file = replay.files[id]
-  start: List<Text> = match file.origin {
-    :opened(opened) => [
-      "#{id + 1}",
-      "{opened.line}",
-      words.process(replay, opened.process, opened.line),
-    ]
-    :before_trace => ["#{id + 1}", "before", "-"]
-    :received => ["#{id + 1}", "received", "-"]
-    :unseen => ["#{id + 1}", "not seen", "-"]
-  }
-
-  if replay.ledger.files[id].end is some(end) {
-    holder = words.process(replay, end.cause.process, end.cause.line)
-    return [
-      start + ["{end.cause.line}", holder, "{end.number}", words.ending(end.cause.how), file.name],
-    ]
-  }
-
-  var found = List<List<Text>>()
-  for holder in replay.holders(id) {
-    name = words.process(replay, holder.process, replay.past_the_end)
-    found.push(
-      if found.is_empty() {
-        start + ["-", name, "{holder.number}", "still open", file.name]
-      } else {
-        ["", "", "", "", name, "{holder.number}", "still open"]
-      }
-    )
+  edit first = found.first() else panic("an open file has a holder")
+  first.file = "#{id + 1}"
+  first.name = file.name
+  first.ended = if end is none { "-" } else { "{last_line}" }
+  first.opener = "-"
+  first.seconds = "-"
+  match file.origin {
+    :opened(opened) => {
+      first.opened = "{opened.line}"
+      first.opener = words.process(replay, opened.process, opened.line)
+      first.seconds = stamps.between(opened.line, last_line) else "-"
+    }
+    :before_trace => first.opened = "before"
+    :received => first.opened = "received"
+    :unseen => first.opened = "not seen"
   }
 
   found

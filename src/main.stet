@@ -35,7 +35,8 @@ fn main() -> u8 {
     )
   }
 
-  report = Report(replay.run(trace, if options.threads { :threads } else { :processes }))
+  replayed = replay.run(trace, if options.threads { :threads } else { :processes })
+  report = Report(replayed, take trace.stamps)
 
   // Names come from the trace, which mustn't be able to drive the terminal.
   io.with_stdout(add => {

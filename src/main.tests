@@ -146,3 +146,25 @@ test "a trace with nothing to report exits with 0" with scenarios {
     }
   })
 }
+
+test "a trace with times says how long each file was open, and each wait took" with scenarios {
+  trace = """
+    1 10:00:00.25 pipe([3, 4]) = 0
+    1 10:00:01.00 fork() = 2
+    1 10:00:02.00 close(4) = 0
+    1 10:00:03.00 read(3,  <unfinished ...>
+    2 10:00:09.50 exit_group(0) = ?
+    1 10:00:09.75 <... read resumed>"", 9) = 0
+    """
+
+  table = """
+    FILE  OPENED  BY  ENDED  SECONDS   LAST HOLDER  HANDLE  HOW         NAME
+    #1    1       1   -      9.500000  1            3       still open  pipe, read end
+    #2    1       1   5      9.250000  2            4       exited      pipe, write end
+    """
+
+  with_tool(() => {
+    report = run_command("", input: trace).stdout
+    expect report.starts_with(table) and report.contains("from line 4 to line 6 (6.750000 s).")
+  })
+}

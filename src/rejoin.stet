@@ -1,6 +1,7 @@
 // Turns the lines of a trace into records, each of which holds a whole call.
 import ./lines { Line, Pid }
 import ./speakers { Speakers, unnamed }
+import ./stamps { Stamps }
 import ./syntax
 
 pub type Content =
@@ -22,6 +23,7 @@ pub type Joiner {
   pub readonly line_count: Size = 0,
   first_parts: Map<Pid, FirstPart> = Map(),
   pub readonly speakers: Speakers = Speakers.new(),
+  pub readonly stamps: Stamps = Stamps.new(),
   have_spoken: Set<Pid> = Set(),
 
   // The start of a line that one of strace's own messages broke in two.
@@ -61,6 +63,7 @@ fn Joiner.add_line(edit self, line: Line, emit: fn(Record)) {
 
   @flush(emit)
   if line.body is :remark and line.pid is none { return }
+  if line.body is not :unreadable { @stamps.add(@line_count, line.stamp) }
   pid = @speaker(line)
   match line.body {
     :call(call) => {

@@ -5,20 +5,23 @@ import ./leaks { Heading, Leak }
 import ./lifetimes
 import ./replay { Replay, Stall }
 import ./stall_list
+import ./stamps { Stamps }
 
 pub type Report {
   replay: Replay,
+  stamps: Stamps,
   leaks: Map<Heading, List<Leak>>,
   stalls: List<Stall>,
   warnings: List<Text>,
 }
 
-pub fn Report.new(take replay: Replay) -> Report {
+pub fn Report.new(take replay: Replay, take stamps: Stamps) -> Report {
   Report {
     leaks: leaks.by_site(replay),
     stalls: replay.stalls(),
     warnings: replay.gaps.warnings(),
     replay,
+    stamps,
   }
 }
 
@@ -28,7 +31,7 @@ pub fn Report.is_clean(self) -> Bool {
 
 pub fn Report.print<E>(self, is_brief: Bool, say: fn(Str) fails E) {
   if not is_brief {
-    lifetimes.print(@replay, say)
+    lifetimes.print(@replay, @stamps, say)
     say("")
   }
 
@@ -36,7 +39,7 @@ pub fn Report.print<E>(self, is_brief: Bool, say: fn(Str) fails E) {
   say("")
   leak_list.print(@replay, @leaks, is_proven: false, is_brief, say)
   say("")
-  stall_list.print(@replay, @stalls, say)
+  stall_list.print(@replay, @stamps, @stalls, say)
 
   if not @warnings.is_empty() {
     say("")

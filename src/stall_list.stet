@@ -1,13 +1,15 @@
 // Prints who waited on a pipe, and who kept it from ending.
 import ./events { Direction }
 import ./replay { Replay, Stall, Suspect, Wait }
+import ./stamps { Stamps }
 import ./words
 
-pub fn print<E>(replay: Replay, stalls: [Stall], say: fn(Str) fails E) {
+pub fn print<E>(replay: Replay, stamps: Stamps, stalls: [Stall], say: fn(Str) fails E) {
   say("Pipes kept from ending: {if stalls.is_empty() { "none" } else { "{stalls.size}" }}")
   for stall in stalls {
     wait = stall.wait
-    say("  {describe_wait(replay, wait)}")
+    length = stamps.between(wait.span.first, wait.span.last).map(seconds => " ({seconds} s)")
+    say("  {describe_wait(replay, wait)}{length else ""}.")
     if replay.files[wait.file].origin is :opened(opened) {
       maker = words.process(replay, opened.process, opened.line)
       say("    {maker} made it at line {opened.line}.")
@@ -44,7 +46,7 @@ fn describe_wait(replay: Replay, wait: Wait) -> Text {
     "from line {wait.span.first} to line {wait.span.last}"
   }
 
-  "{waiter} waited to {verb} handle {wait.number} (#{wait.file + 1} {replay.files[wait.file].name}) {until}."
+  "{waiter} waited to {verb} handle {wait.number} (#{wait.file + 1} {replay.files[wait.file].name}) {until}"
 }
 
 fn describe_suspect(replay: Replay, wait: Wait, suspect: Suspect, line: Size) -> Text {

@@ -3,8 +3,9 @@ import ./decode
 import ./events { Event }
 import ./rejoin { Joiner }
 import ./speakers { unnamed }
+import ./stamps { Stamps }
 
-pub data Trace { events: List<Event>, line_count: Size }
+pub data Trace { events: List<Event>, line_count: Size, stamps: Stamps }
 
 pub type Reader { joiner: Joiner, events: List<Event> }
 
@@ -22,5 +23,5 @@ pub fn Reader.finish(take self) -> Trace {
   }
 
   @events.sort_by_int(event => event.line())
-  Trace { line_count: @joiner.line_count, events: take @events }
+  Trace { line_count: @joiner.line_count, stamps: @joiner.stamps, events: take @events }
 }
