@@ -175,8 +175,7 @@ fn move(mover: Mover, call: Call) -> List<Action> {
     }
 
     is_at_end = direction is :reading and number(answer) == 0
-    actions.push(:transfer(handle, direction))
-    if is_at_end { actions.push(:end_of_file(handle.number)) }
+    actions.push(if is_at_end { :end_of_file(handle) } else { :transfer(handle, direction) })
   }
 
   if call.outcome is not :returned(_) { actions.push(:give_up) }

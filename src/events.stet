@@ -34,7 +34,7 @@ pub type Action =
   | close(Mention)
   | transfer(Mention, Direction)
   | found_closed(Number)  // A close has failed, since the number was free.
-  | end_of_file(Number)
+  | end_of_file(Mention)
   // A wait that's cut short has one of these at its start, and `give_up` at its end.
   | block(Mention, Direction)
   | block_in_poll(List<Target>)

@@ -106,27 +106,25 @@ fn Replay.give_up(edit self, pid: Pid, line: Size) {
   }
 }
 
-// The waiting may have been done by the read itself, or by a poll just before it.
 fn Replay.end_of_file(edit self, actor: Actor, number: Number, read: Span) {
   file = @file_at(actor, number) else return
-  peer = @peer_of(file) else return
-  ended = @ledger.files[peer].end?.cause.line else return
-  span = if @latest_polls.get(actor.process) is some(poll) and poll.first < ended < poll.last {
-    poll
-  } else {
-    read
-  }
-
-  wait = Wait {
-    process: actor.process,
-    number,
-    file,
-    direction: :reading,
-    span,
-    is_polled: span != read,
-  }
-
+  began = @waiting_since(actor.process, file, read)
+  @transfer(actor, Target { number, direction: :reading })
+  span = Span { first: began, last: read.last }
+  wait = Wait { process: actor.process, number, file, direction: :reading, span, is_polled: false }
   if @blame_for_delay(wait) is some(blame) { @add_stall(wait, blame) }
+}
+
+// The read that finds a pipe's end may follow a wait that a signal interrupted, or a poll.
+fn Replay.waiting_since(self, process: ProcessId, file: FileId, read: Span) -> Size {
+  if @stalls_by_process.get(process)?.get((file, :reading)) is some(stall) {
+    return stall.wait.span.first
+  }
+
+  peer = @peer_of(file) else return read.first
+  ended = @ledger.files[peer].end?.cause.line else return read.first
+  poll = @latest_polls.get(process) else return read.first
+  if poll.first < ended < poll.last { poll.first } else { read.first }
 }
 
 fn Replay.add_stall(edit self, wait: Wait, take blame: Blame) {

@@ -123,7 +123,10 @@ fn Replay.act(edit self, actor: Actor, event: Event) {
       @survey(actor, handle)
       @transfer(actor, Target { number: handle.number, direction })
     }
-    :end_of_file(number) => @end_of_file(actor, number, event.span)
+    :end_of_file(handle) => {
+      @survey(actor, handle)
+      @end_of_file(actor, handle.number, event.span)
+    }
     :block(handle, direction) => {
       @survey(actor, handle)
       @block(actor, Target { number: handle.number, direction }, event.span, is_polled: false)

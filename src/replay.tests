@@ -215,6 +215,15 @@ test "a hang is still found after Ctrl-C, whoever dies first" {
     == ["1: 3? until 8"]
 }
 
+test "a wait that's interrupted just before the holder dies still counts" {
+  expect blamed_after([
+    "2 close(4) = 0",
+    "1 read(3, 0x7f, 9) = ? ERESTARTSYS (a)",
+    "3 +++ killed by SIGINT +++",
+    `1 read(3, "", 9) = 0`,
+  ]) == ["1: 3? until 8"]
+}
+
 test "a read that's interrupted and then succeeds is no hang" {
   expect blamed_after(["1 read(3, 0x7f, 9) = ? ERESTARTSYS (a)", `1 read(3, "a", 9) = 1`])
     .is_empty()
