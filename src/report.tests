@@ -1,0 +1,190 @@
+// These tests compare the whole replay with a simple kernel, on generated runs.
+import ./helpers { trace_of }
+import ./kernel { Kernel, Line, Small, Step }
+
+fn report_on(lines: [Text]) -> Report {
+  trace = trace_of(lines.map(line => line[..]))
+  Report(replay.run(trace), trace.stamps)
+}
+
+fn whole(line: Line) -> Text { "{line.thread} {line.call}) = {line.result}" }
+
+// Splits every call. It stays unfinished, while other processes and its own child go on, until its
+// process makes another.
+fn overlapped(lines: [Line]) -> List<Text> {
+  var trace = List<Text>(), pending = List<Line>()
+  for line in lines {
+    trace.append(pending.filter(earlier => earlier.pid == line.pid).map(second_part))
+    pending.retain(earlier => earlier.pid != line.pid)
+    trace.push("{line.thread} {line.call} <unfinished ...>")
+    pending.push(line)
+  }
+
+  trace + pending.map(second_part)
+}
+
+fn second_part(line: Line) -> Text {
+  "{line.thread} <... {line.call.cut('(').0} resumed>) = {line.result}"
+}
+
+fn holders_in(report: Report, file: Size) -> List<(Int, Int)> {
+  report.replay.holders(file)
+    .map(holder => (Int(report.replay.processes[holder.process].pid), Int(holder.number)))
+    .sorted()
+}
+
+// Describes each file that the trace opens: when, and how it ended or who still holds it.
+fn lifetimes_in(report: Report) -> List<Text> {
+  var found = List<Text>()
+  for id, file in report.replay.files {
+    :opened(opened) = file.origin else continue
+    found.push(
+      "{file.name} {opened.line} " + match report.replay.ledger.files[id].end {
+        some(end) => "{end.cause.line} {report.replay.processes[end.cause.process].pid} {end.cause.how} {end.number}"
+        none => "{holders_in(report, id)}"
+      }
+    )
+  }
+
+  found
+}
+
+fn lifetimes_of(kernel: Kernel) -> List<Text> {
+  var found = List<Text>()
+  for id, file in kernel.files {
+    opened = file.opened else continue
+    found.push(
+      "{file.name} {opened} " + match file.ending {
+        some(end) => "{end.line} {end.pid} {end.how} {end.number}"
+        none => "{kernel.holders(id)}"
+      }
+    )
+  }
+
+  found
+}
+
+fn proven_in(report: Report) -> List<Text> {
+  proven = report.leaks.filter((heading, _) => heading.is_proven)
+  proven.values()
+    .flat_map(group => group.map(leak => copy report.replay.files[leak.file].name))
+    .sorted()
+}
+
+fn check_against_kernel(steps: [Step]) {
+  model = kernel.run(steps)
+  report = report_on(model.lines.map(whole))
+  expect report.warnings.is_empty()
+  expect lifetimes_in(report) == lifetimes_of(model)
+
+  leaked = model.files.filter(file => {
+    file.opened is not none and file.ending is some(end) and end.how == "exited" and end.number > 2
+  })
+
+  expect proven_in(report) == leaked.map(file => copy file.name).sorted()
+
+  // The two files from before the trace may go unnoticed, but are never counted twice.
+  others = report.replay.files.filter(file => file.origin is not :opened(_))
+  expect others.size <= 2 and others.all(file => file.origin is :before_trace)
+}
+
+test "lifetimes and proven leaks match the kernel's" (steps: List<Step>) {
+  check_against_kernel(steps)
+}
+
+test "calls that overlap leave the same files with the same holders" (steps: List<Step>) {
+  model = kernel.run(steps)
+  report = report_on(overlapped(model.lines))
+  var found = List<Text>(), expected = List<Text>()
+  for id, file in report.replay.files {
+    if file.origin is :opened(_) { found.push("{file.name} {holders_in(report, id)}") }
+  }
+
+  for id, file in model.files {
+    if file.opened is not none { expected.push("{file.name} {model.holders(id)}") }
+  }
+
+  expect report.warnings.is_empty()
+  expect found.sorted() == expected.sorted()
+}
+
+test "a hang is blamed on exactly those who hold the write end" (steps: List<Step>) {
+  model = kernel.run([Step { thread: 0, call: :pipe(false) }] + steps)
+  for process in model.processes {
+    for handle in process.handles {
+      if model.files[handle.file].name != "pipe, read end" { continue }
+      report = report_on(model.lines.map(whole) + ["{process.pid} read({handle.number}, "])
+      writers = model.holders(handle.file + 1)
+      match report.stalls {
+        [Stall { blame: :held_by(suspects), .. }] => {
+          blamed = suspects.map(
+            suspect => (
+              Int(report.replay.processes[suspect.holder.process].pid),
+              Int(suspect.holder.number),
+            )
+          )
+          expect blamed.sorted() == writers
+        }
+        [Stall { blame: :unknown, .. }] => expect writers.is_empty()
+
+        // This is only for a pipe that a process's threads keep to themselves.
+        else => {
+          expect report.stalls.is_empty() and writers.all(writer => writer.0 == process.pid)
+          expect model.lines.any(line => line.pid == process.pid and line.call.contains("THREAD"))
+        }
+      }
+    }
+  }
+}
+
+type Damage =
+  | drop(u8)
+  | repeat(u8)
+  | swap(u8, u8)
+  | cut(u8, u8)
+  | relabel(u8, Small)
+  | insert(u8, Extra)
+
+table Extra  | text: Str {
+  exited     | "+++ exited with 0 +++"
+  killed     | "+++ killed by SIGKILL +++"
+  superseded | "+++ superseded by execve in pid 101 +++"
+  reaped     | `--- SIGCHLD {si_code=CLD_EXITED, si_pid=101} ---`
+  exit       | "exit(0) = ?"
+  exec       | `execve("a", [], NULL) = 0`
+  fork       | "fork() = 100"
+  open_fork  | "vfork( <unfinished ...>"
+  sharing    | "clone(flags=CLONE_FILES) = 102"
+  unshare    | "unshare(CLONE_FILES) = 0"
+  pair       | "socketpair(AF_UNIX, SOCK_STREAM, 0, [1, 2]) = 0"
+  send       | `sendmsg(1, {msg_control=[{cmsg_type=SCM_RIGHTS, cmsg_data=[1, 3]}]}, 0) = 1`
+  receive    | `recvmsg(2, {msg_control=[{cmsg_type=SCM_RIGHTS, cmsg_data=[2]}]}, 0) = 1`
+  wait       | "read(1,  <unfinished ...>"
+  end        | `read(1, "", 1) = 0`
+}
+
+fn damaged(take lines: List<Text>, damage: Damage) -> List<Text> {
+  size = lines.size
+  if size == 0 { return lines }
+  match damage {
+    :drop(at) => _ = lines.remove(at % size)
+    :repeat(at) => lines.push(lines[at % size])
+    :swap(a, b) => lines.swap(a % size, b % size)
+    :cut(at, length) => lines[at % size] = lines[at % size].first_bytes(length)
+    :relabel(at, id) => lines[at % size] = "{100 + id} {lines[at % size].cut(' ').1 else ""}"
+    :insert(at, extra) => lines.insert(at % size + 1, "{100 + at % 3} {extra.text}")
+  }
+
+  lines
+}
+
+test "a trace that no kernel could write still gets a report" (
+  steps: List<Step>,
+  damages: List<Damage>,
+  is_split: Bool,
+) {
+  model = kernel.run(steps)
+  var lines = if is_split { overlapped(model.lines) } else { model.lines.map(whole) }
+  for damage in damages { lines = damaged(lines, damage) }
+  report_on(lines).print(false, _ => {})
+}
