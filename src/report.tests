@@ -188,3 +188,15 @@ test "a trace that no kernel could write still gets a report" (
   for damage in damages { lines = damaged(lines, damage) }
   report_on(lines).print(false, _ => {})
 }
+
+test "a thread's exec takes over its process's id, even from a process that's wrongly using it" {
+  report = report_on([
+    `100 open("a", O_RDONLY) = 3`,
+    "100 clone(flags=CLONE_FILES|CLONE_THREAD) = 101",
+    "101 fork() = 100",
+    `101 execve("b", [], NULL) = 0`,
+    "100 +++ exited with 0 +++",
+  ])
+
+  expect lifetimes_in(report) == ["a 1 5 100 exited 3"]
+}

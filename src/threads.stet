@@ -114,13 +114,16 @@ fn Replay.spawn(edit self, actor: Actor, spawn: Spawn, returns: Size) {
   }
 
   process = if spawn.is_thread { actor.process } else { @add_child(actor, child) }
+  @take_over_id(child, process, table, actor.line)
+}
 
-  // If the id is in use, the trace has missed the end of the thread that had it.
-  earlier = @threads.get(child)?.process
-  earlier_table = @remove_thread(child)
-  @add_thread(child, process, table)
+// Adds a thread. If its id is in use, the trace has missed the end of the thread that had it.
+fn Replay.take_over_id(edit self, pid: Pid, process: ProcessId, table: TableId, line: Size) {
+  earlier = @threads.get(pid)?.process
+  earlier_table = @remove_thread(pid)
+  @add_thread(pid, process, table)
   if earlier is some(owner) and earlier_table is some(left) {
-    @empty_if_unused(left, Cause { how: :unseen, line: actor.line, process: owner })
+    @empty_if_unused(left, Cause { how: :unseen, line, process: owner })
   }
 }
 
@@ -174,7 +177,7 @@ fn Replay.exec(edit self, actor: Actor, name: Str) {
   if actor.pid != leader {
     _ = @remove_thread(actor.pid)
     @threads.swap_remove(actor.pid)
-    @add_thread(leader, actor.process, table)
+    @take_over_id(leader, actor.process, table, actor.line)
   }
 }
 
