@@ -211,7 +211,9 @@ fn duplicate(call: Call, answer: Str, closes_on_exec: Bool) -> List<Action> {
   to = mention(answer).number
 
   // dup2 of a handle onto itself does nothing, and doesn't even clear its mark.
-  if from.number == to { [] } else { [:duplicate(from, to, closes_on_exec)] }
+  if from.number == to { return [] }
+  if call.name is "dup2" | "dup3" { return [:redirect(from, to, closes_on_exec)] }
+  [:duplicate(from, to, closes_on_exec)]
 }
 
 fn control(call: Call, answer: Str) -> List<Action> {

@@ -29,7 +29,8 @@ pub data Spawn { child: Pid?, is_thread: Bool, shares_table: Bool }
 pub type Action =
   | open(Box<Opening>)
   | open_pair(Box<Opening>, Box<Opening>)
-  | duplicate(from: Mention, to: Number, closes_on_exec: Bool)
+  | duplicate(from: Mention, to: Number, closes_on_exec: Bool)  // The kernel chose a free number.
+  | redirect(from: Mention, to: Number, closes_on_exec: Bool)   // The caller chose the number.
   | mark(Mention, closes_on_exec: Bool)
   | close(Mention)
   | transfer(Mention, Direction)
@@ -68,7 +69,7 @@ pub fn Event.line(self) -> Size {
     :receive(_, _, _) => @span.last
     :end_of_file(_) | :give_up | :poll_returned => @span.last
     :found_closed(_) | :transfer(_, _) | :mark(_, _) | :mark_range(_, _) | :unshare => @span.first
-    :open(_) | :open_pair(_, _) | :duplicate(_, _, _) | :exec(_) => @span.last
+    :open(_) | :open_pair(_, _) | :duplicate(_, _, _) | :redirect(_, _, _) | :exec(_) => @span.last
     :thread_exits | :process_exits | :gone(_) | :child_ended(_) => @span.last
   }
 }

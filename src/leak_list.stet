@@ -55,13 +55,7 @@ fn describe(replay: Replay, leak: Leak) -> Text {
       verb = if end.cause.how is :killed { "was killed" } else { "exited" }
       "{holder} {verb} at line {end.cause.line} with it open as handle {end.number}"
     }
-    none => {
-      holders = replay.holders(leak.file).map(holder => {
-        "{words.process(replay, holder.process, replay.past_the_end)} as handle {holder.number}"
-      })
-
-      "still open in {holders.join(", ")}"
-    }
+    none => "still open in {words.holders(replay, replay.holders(leak.file))}"
   }
 
   caveat = match leak.verdict {

@@ -168,3 +168,24 @@ test "a trace with times says how long each file was open, and each wait took" w
     expect report.starts_with(table) and report.contains("from line 4 to line 6 (6.750000 s).")
   })
 }
+
+test "a trace without reads still shows who is keeping a pipe open" with scenarios {
+  trace = """
+    1 pipe([3, 4]) = 0
+    1 fork() = 2
+    2 close(3) = 0
+    1 close(4) = 0
+    """
+
+  expected = """
+    Pipes kept from ending: 1
+      No wait was seen, but #1 could still be read by 1 as handle 3.
+        1 made it at line 1.
+        Kept open by 2, a child of 1 since line 2, as handle 4. It never wrote to it.
+
+    """
+
+  with_tool(() => {
+    expect run_command("", input: trace).stdout.ends_with(expected)
+  })
+}

@@ -2,7 +2,7 @@
 part of replay
 
 // One end of a pipe or of a socket pair, and the processes that have moved data through it.
-data PipeEnd { peer: FileId, users: Set<(ProcessId, Direction)> = Set() }
+data PipeEnd { peer: FileId, is_read_end: Bool = false, users: Set<(ProcessId, Direction)> = Set() }
 
 // A process that's trying to read from or write to a file.
 pub data Wait {
@@ -33,10 +33,30 @@ pub fn Replay.stalls(self) -> List<Stall> {
     .sorted_by(stall => stall.wait.span.first)
 }
 
+// A pipe that both has a reader and can't end yet, though the trace shows nobody waiting for it.
+pub data OpenPipe { read_end: FileId, readers: List<Holder>, suspects: List<Suspect> }
+
+// Returns those whose write end is left with a process that never wrote to it. A trace that has no
+// reads has no waits either, so these are all that it can show.
+pub fn Replay.open_pipes(self) -> List<OpenPipe> {
+  waited_for = Set.of(@stalls().map(stall => stall.wait.file))
+  var found = List<OpenPipe>()
+  for read_end, end in @pipe_ends {
+    if not end.is_read_end or waited_for.has(read_end) or waited_for.has(end.peer) { continue }
+    readers = @holders(read_end)
+    suspects = @holders(end.peer).map(holder => @suspect(holder, end.peer, :reading))
+    if suspects.all(suspect => suspect.has_used) { continue }
+    if readers.all(reader => @is_self_pipe(reader.process, true, end.peer, suspects)) { continue }
+    found.push(OpenPipe { read_end, readers, suspects })
+  }
+
+  found
+}
+
 pub fn Replay.peer_of(self, file: FileId) -> FileId? { @pipe_ends.get(file)?.peer }
 
-fn Replay.connect(edit self, first: FileId, second: FileId) {
-  @pipe_ends[first] = PipeEnd { peer: second }
+fn Replay.connect(edit self, first: FileId, second: FileId, is_pipe: Bool) {
+  @pipe_ends[first] = PipeEnd { peer: second, is_read_end: is_pipe }
   @pipe_ends[second] = PipeEnd { peer: first }
 }
 
@@ -58,6 +78,7 @@ fn Stall.is_hang(self) -> Bool { @blame is not :let_go_late(_, _) }
 
 fn Replay.poll_returned(edit self, actor: Actor, span: Span) {
   @latest_polls[actor.process] = span
+  @processes[actor.process].has_polled = true
   edit stalls = @stalls_by_process.get(actor.process) else return
   stalls.retain((_, stall) => not (stall.wait.is_polled and stall.is_hang()))
 }
@@ -84,6 +105,7 @@ fn Replay.watched_by(self, actor: Actor, epoll: Number) -> List<Target> {
 }
 
 fn Replay.block(edit self, actor: Actor, target: Target, span: Span, is_polled: Bool) {
+  if is_polled { @processes[actor.process].has_polled = true }
   file = @file_at(actor, target.number) else return
   wait = Wait {
     process: actor.process,
@@ -146,9 +168,13 @@ fn Replay.blame_for_hang(self, wait: Wait) -> Blame? {
     return if end.cause.line < wait.span.first { :unknown } else { @blame_for_delay(wait) }
   }
 
-  suspects = @holders(peer).map(holder => @suspect(holder, peer, wait))
+  suspects = @holders(peer).map(holder => @suspect(holder, peer, wait.direction))
   if suspects.is_empty() { return :unknown }  // It's on its way to another process.
-  if @is_self_pipe(wait, peer, suspects) { none } else { :held_by(suspects) }
+  if @is_self_pipe(wait.process, wait.is_polled, peer, suspects) {
+    none
+  } else {
+    :held_by(suspects)
+  }
 }
 
 // Every pipe has a last holder, so that's only blamed if it seems to have held on by mistake.
@@ -157,7 +183,7 @@ fn Replay.blame_for_delay(self, wait: Wait) -> Blame? {
   end = try @ledger.files[peer].end
   if end.cause.line <= wait.span.first or end.cause.how is :unseen { return none }
 
-  last = @suspect(Holder { process: end.cause.process, number: end.number }, peer, wait)
+  last = @suspect(Holder { process: end.cause.process, number: end.number }, peer, wait.direction)
   others_used = @pipe_ends[peer].users.any(user => user.1 != wait.direction)
   is_stray = not last.has_used and end.number > 2 and (end.cause.how is :exited or others_used)
   is_orphan = @processes[end.cause.process].parent is some(parent)
@@ -170,14 +196,20 @@ fn Replay.blame_for_delay(self, wait: Wait) -> Blame? {
   }
 }
 
-fn Replay.suspect(self, holder: Holder, peer: FileId, wait: Wait) -> Suspect {
-  has_used = @pipe_ends[peer].users.has((holder.process, wait.direction.opposite()))
+fn Replay.suspect(self, holder: Holder, peer: FileId, waited_for: Direction) -> Suspect {
+  has_used = @pipe_ends[peer].users.has((holder.process, waited_for.opposite()))
   Suspect { holder, has_used }
 }
 
 // Threads and event loops wake themselves by a pipe of their own, which is never meant to end.
-fn Replay.is_self_pipe(self, wait: Wait, peer: FileId, suspects: [Suspect]) -> Bool {
-  (wait.is_polled or @processes[wait.process].is_threaded)
-    and suspects.all(suspect => suspect.holder.process == wait.process)
-    and @pipe_ends[peer].users.all(user => user.0 == wait.process)
+fn Replay.is_self_pipe(
+  self,
+  id: ProcessId,
+  may_poll: Bool,
+  peer: FileId,
+  suspects: [Suspect],
+) -> Bool {
+  ((may_poll and @processes[id].has_polled) or @processes[id].is_threaded)
+    and suspects.all(suspect => suspect.holder.process == id)
+    and @pipe_ends[peer].users.all(user => user.0 == id)
 }

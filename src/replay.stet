@@ -115,9 +115,13 @@ fn Replay.act(edit self, actor: Actor, event: Event) {
     :open_pair(first, second) => {
       first_end = @open(actor, first)
       second_end = @open(actor, second)
-      @connect(first_end, second_end)
+      @connect(first_end, second_end, is_pipe: first.call != "socketpair")
     }
-    :duplicate(from, to, closes_on_exec) =>
+    :duplicate(from, to, closes_on_exec) => {
+      @forget(actor, to)
+      @place_copy(actor, @locate(actor, from), to, closes_on_exec)
+    }
+    :redirect(from, to, closes_on_exec) =>
       @place_copy(actor, @locate(actor, from), to, closes_on_exec)
     :transfer(handle, direction) => {
       @survey(actor, handle)

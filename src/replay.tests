@@ -161,6 +161,12 @@ test "each kind of gap is noticed" {
   expect run(trace_of(["fork() = 2"])).gaps == Gaps { skips_children: true }
 }
 
+test "dup only returns a free number, but dup2 may replace a handle" {
+  opens = `1 open("a", O_RDONLY) = 3`
+  expect run(trace_of([opens, "1 dup(0) = 3"])).gaps == Gaps { missed_closes: [2] }
+  expect run(trace_of([opens, "1 dup2(0, 3) = 3"])).gaps == Gaps {}
+}
+
 test "a stranger is the child of a fork that never returned" {
   expect endings([`1 open("a", O_RDONLY) = 3`, "1 vfork( <unfinished ...>", "2 close(3) = 0"])
     == ["a: open"]
@@ -367,4 +373,14 @@ test "a file that's sent over a socket pair stays open until its receiver closes
 test "a handle from an unknown sender is a file of its own" {
   replay = run(trace_of(["1 {message("recvmsg", 0, 6)}", "1 pidfd_getfd(0, 1, 0) = 7"]))
   expect replay.files.map(file => file.origin) == [:before_trace, :received, :received]
+}
+
+test "a pipe isn't listed as open if it's waited for, unread, left to its writer or a loop's own" {
+  for rest in [[waits, ""], ["3 close(4) = 0", ""], ["1 close(3) = 0", "2 close(3) = 0"]] {
+    trace = piped.map(line => line[..]) + ["3 close(3) = 0"] + rest
+    expect run(trace_of(trace)).open_pipes().is_empty()
+  }
+
+  expect run(trace_of(["1 pipe([3, 4]) = 0", polls])).open_pipes().is_empty()
+  expect run(trace_of(piped.map(line => line[..]))).open_pipes().size == 1
 }

@@ -3,7 +3,7 @@
 import ./leak_list
 import ./leaks { Heading, Leak }
 import ./lifetimes
-import ./replay { Replay, Stall }
+import ./replay { OpenPipe, Replay, Stall }
 import ./stall_list
 import ./stamps { Stamps }
 
@@ -12,6 +12,7 @@ pub type Report {
   stamps: Stamps,
   leaks: Map<Heading, List<Leak>>,
   stalls: List<Stall>,
+  open_pipes: List<OpenPipe>,
   warnings: List<Text>,
 }
 
@@ -19,6 +20,7 @@ pub fn Report.new(take replay: Replay, take stamps: Stamps) -> Report {
   Report {
     leaks: leaks.by_site(replay),
     stalls: replay.stalls(),
+    open_pipes: replay.open_pipes(),
     warnings: replay.gaps.warnings(),
     replay,
     stamps,
@@ -26,7 +28,7 @@ pub fn Report.new(take replay: Replay, take stamps: Stamps) -> Report {
 }
 
 pub fn Report.is_clean(self) -> Bool {
-  @leaks.is_empty() and @stalls.is_empty() and @warnings.is_empty()
+  @leaks.is_empty() and @stalls.is_empty() and @open_pipes.is_empty() and @warnings.is_empty()
 }
 
 pub fn Report.print<E>(self, is_brief: Bool, say: fn(Str) fails E) {
@@ -39,7 +41,7 @@ pub fn Report.print<E>(self, is_brief: Bool, say: fn(Str) fails E) {
   say("")
   leak_list.print(@replay, @leaks, is_proven: false, is_brief, say)
   say("")
-  stall_list.print(@replay, @stamps, @stalls, say)
+  stall_list.print(@replay, @stamps, @stalls, @open_pipes, say)
 
   if not @warnings.is_empty() {
     say("")

@@ -1,37 +1,68 @@
 // Prints who waited on a pipe, and who kept it from ending.
 import ./events { Direction }
-import ./replay { Replay, Stall, Suspect, Wait }
+import ./ledger { FileId, ProcessId }
+import ./replay { OpenPipe, Replay, Stall, Suspect, Wait }
 import ./stamps { Stamps }
 import ./words
 
-pub fn print<E>(replay: Replay, stamps: Stamps, stalls: [Stall], say: fn(Str) fails E) {
-  say("Pipes kept from ending: {if stalls.is_empty() { "none" } else { "{stalls.size}" }}")
+pub fn print<E>(
+  replay: Replay,
+  stamps: Stamps,
+  stalls: [Stall],
+  open_pipes: [OpenPipe],
+  say: fn(Str) fails E,
+) {
+  total = stalls.size + open_pipes.size
+  say("Pipes kept from ending: {if total == 0 { "none" } else { "{total}" }}")
   for stall in stalls {
-    wait = stall.wait
-    length = stamps.between(wait.span.first, wait.span.last).map(seconds => " ({seconds} s)")
-    say("  {describe_wait(replay, wait)}{length else ""}.")
-    if replay.files[wait.file].origin is :opened(opened) {
-      maker = words.process(replay, opened.process, opened.line)
-      say("    {maker} made it at line {opened.line}.")
+    length =
+      stamps.between(stall.wait.span.first, stall.wait.span.last).map(seconds => " ({seconds} s)")
+    say("  {describe_wait(replay, stall.wait)}{length else ""}.")
+    for line in explain(replay, stall.wait.file, describe_blame(replay, stall)) {
+      say("    {line}.")
     }
+  }
 
-    match stall.blame {
-      // The likeliest culprits, which never used it, come first.
-      :held_by(suspects) => for suspect in suspects.sorted_by(suspect => suspect.has_used) {
-        say("    Kept open by {describe_suspect(replay, wait, suspect, wait.span.last)}.")
-      }
-      :let_go_late(suspect, cause) => {
-        say("    Kept open by {describe_suspect(replay, wait, suspect, cause.line)}.")
-        say(
-          "    That was the last copy, and it lasted until line {cause.line} ({words.ending(cause.how)})."
-        )
-      }
-      :unknown => say("    If it has another end, the trace doesn't show who held that.")
-    }
+  for pipe in open_pipes {
+    readers = words.holders(replay, pipe.readers)
+    say("  No wait was seen, but #{pipe.read_end + 1} could still be read by {readers}.")
+    blame = describe_suspects(replay, pipe.suspects, none, :reading, replay.past_the_end)
+    for line in explain(replay, pipe.read_end, blame) { say("    {line}.") }
+  }
+}
 
-    if replay.peer_of(wait.file) is some(peer) and replay.files[peer].raced_fork {
-      say("    A fork raced with the other end, so its child may not have had a copy.")
-    }
+// Puts the blame between where the pipe came from and any doubt about who had it.
+fn explain(replay: Replay, file: FileId, take blame: List<Text>) -> List<Text> {
+  if replay.files[file].origin is :opened(opened) {
+    blame.insert(
+      0,
+      "{words.process(replay, opened.process, opened.line)} made it at line {opened.line}",
+    )
+  }
+
+  if replay.peer_of(file) is some(peer) and replay.files[peer].raced_fork {
+    blame.push("A fork raced with the other end, so its child may not have had a copy")
+  }
+
+  blame
+}
+
+fn describe_blame(replay: Replay, stall: Stall) -> List<Text> {
+  wait = stall.wait
+  match stall.blame {
+    :held_by(suspects) =>
+      describe_suspects(replay, suspects, wait.process, wait.direction, wait.span.last)
+    :let_go_late(suspect, cause) => describe_suspects(
+      replay,
+      [suspect],
+      wait.process,
+      wait.direction,
+      cause.line,
+    )
+      + [
+        "That was the last copy, and it lasted until line {cause.line} ({words.ending(cause.how)})",
+      ]
+    :unknown => ["If it has another end, the trace doesn't show who held that"]
   }
 }
 
@@ -49,19 +80,26 @@ fn describe_wait(replay: Replay, wait: Wait) -> Text {
   "{waiter} waited to {verb} handle {wait.number} (#{wait.file + 1} {replay.files[wait.file].name}) {until}"
 }
 
-fn describe_suspect(replay: Replay, wait: Wait, suspect: Suspect, line: Size) -> Text {
-  id = suspect.holder.process
-  process = replay.processes[id]
-  role = if id == wait.process {
-    " itself"
-  } else if process.parent is some(parent) {
-    ", a child of {words.process(replay, parent, process.started)} since line {process.started},"
-  } else {
-    ""
-  }
+// The likeliest culprits, which never used the pipe, come first.
+fn describe_suspects(
+  replay: Replay,
+  suspects: [Suspect],
+  waiter: ProcessId?,
+  waited_for: Direction,
+  line: Size,
+) -> List<Text> {
+  suspects.sorted_by(suspect => suspect.has_used).map(suspect => {
+    id = suspect.holder.process
+    holder = words.process(replay, id, line)
+      + if id == waiter { " itself" } else { parentage(replay, id) }
+    "Kept open by {holder} as handle {suspect.holder.number}. It {use_of(waited_for, suspect.has_used)}"
+  })
+}
 
-  habit = use_of(wait.direction, suspect.has_used)
-  "{words.process(replay, id, line)}{role} as handle {suspect.holder.number}. It {habit}"
+fn parentage(replay: Replay, id: ProcessId) -> Text {
+  started = replay.processes[id].started
+  parent = replay.processes[id].parent else return ""
+  ", a child of {words.process(replay, parent, started)} since line {started},"
 }
 
 table use_of(waited_for: Direction, has_used: Bool) -> Str {

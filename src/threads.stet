@@ -10,6 +10,7 @@ pub data Process {
   programs: List<Program> = [],  // A child's first is the one that its parent was running.
   threads: Set<Pid> = Set(),
   is_threaded: Bool = false,
+  has_polled: Bool = false,
   ended: Size? = none,
 }
 

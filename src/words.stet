@@ -1,13 +1,22 @@
 // The phrases that several parts of the report use.
 import ./ledger { How, ProcessId }
 import ./speakers { unnamed }
-import ./replay { Replay }
+import ./replay { Holder, Replay }
 
 // Names a process by its id, and by the program that it was running at that line.
 pub fn process(replay: Replay, id: ProcessId, line: Size) -> Text {
   found = replay.processes[id]
   pid = if found.pid == unnamed { "first" } else { "{found.pid}" }
   if found.program_at(line) is some(program) { "{pid} ({program})" } else { pid }
+}
+
+// Lists the handles that are left when the trace ends.
+pub fn holders(replay: Replay, list: [Holder]) -> Text {
+  list
+    .map(
+      holder => "{process(replay, holder.process, replay.past_the_end)} as handle {holder.number}"
+    )
+    .join(", ")
 }
 
 pub table ending(how: How) -> Str {
