@@ -58,18 +58,26 @@ pub type Action =
 
 pub data Event { pid: Pid, span: Span, action: Action }
 
-// Returns the line on which the event takes effect. A call may act at any time between its two
-// lines. Closes go first and opens last, since the kernel can't give out a number until it's free.
-// A spawn goes first too, since the child may run before its parent returns.
+// Returns the line on which the event takes effect. A call may act at any time between its two.
 pub fn Event.line(self) -> Size {
   match @action {
-    :close(_) | :close_range(_, _) | :spawn(_) | :unreadable => @span.first
-    :block(_, _) | :block_in_poll(_) | :block_in_epoll(_) | :watch(_, _, _) => @span.first
-    :send(_, _) => @span.first
-    :receive(_, _, _) => @span.last
+    // Closes go first and opens last, since the kernel can't give out a number until it's free.
+    :close(_) | :close_range(_, _) | :found_closed(_) | :send(_, _) => @span.first
+    :open(_) | :open_pair(_, _) | :receive(_, _, _) => @span.last
+    :duplicate(_, _, _) | :redirect(_, _, _) => @span.last
+
+    // A child may run before its parent's call returns.
+    :spawn(_) => @span.first
+
+    // This kills the other threads, and what strace goes on to print for them can be nonsense.
+    :process_exits => @span.first
+
+    // These look their handles up as they begin.
+    :mark(_, _) | :mark_range(_, _) | :transfer(_, _) | :watch(_, _, _) => @span.first
+    :block(_, _) | :block_in_poll(_) | :block_in_epoll(_) => @span.first
+
+    :unshare | :unreadable => @span.first
     :end_of_file(_) | :give_up | :poll_returned => @span.last
-    :found_closed(_) | :transfer(_, _) | :mark(_, _) | :mark_range(_, _) | :unshare => @span.first
-    :open(_) | :open_pair(_, _) | :duplicate(_, _, _) | :redirect(_, _, _) | :exec(_) => @span.last
-    :thread_exits | :process_exits | :gone(_) | :child_ended(_) => @span.last
+    :exec(_) | :thread_exits | :gone(_) | :child_ended(_) => @span.last
   }
 }

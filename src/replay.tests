@@ -384,3 +384,18 @@ test "a pipe isn't listed as open if it's waited for, unread, left to its writer
   expect run(trace_of(["1 pipe([3, 4]) = 0", polls])).open_pipes().is_empty()
   expect run(trace_of(piped.map(line => line[..]))).open_pipes().size == 1
 }
+
+test "what strace prints for threads that exit_group is killing is ignored" {
+  trace: List<Str> = [
+    `1 open("a", O_RDONLY) = 3`,
+    "1 clone(flags=CLONE_FILES|CLONE_THREAD) = 2",
+    "2 dup(0 <unfinished ...>",
+    "1 exit_group(0 <unfinished ...>",
+    "2 <... dup resumed>) = 3",
+    "2 ???( <unfinished ...>",
+    "1 <... exit_group resumed>) = ?",
+    "2 <... ??? resumed>) = ?",
+  ]
+
+  expect endings(trace) == ["a: exited by 1 at 4"] and run(trace_of(trace)).gaps == Gaps {}
+}

@@ -16,8 +16,10 @@ pub data Handle { number: Number, label: Str? }
 pub const digits = ascii_set("0123456789")
 const word_bytes = ascii_set_where(c => c is 'a'..='z' | 'A'..='Z' | '0'..='9' | '_')
 
-// Returns the name of the call that `text` begins with.
+// Returns the name of the call that `text` begins with. It's ??? if the thread was killed before
+// strace could look.
 pub fn call_name(text: Str) -> Str? {
+  if text.starts_with("???(") { return text[..3] }
   end = text.bytes.skip(0, word_bytes)
   if end > 0 and text.get(end) == '(' { text[..end] } else { none }
 }
