@@ -41,7 +41,7 @@ fn where_opened(replay: Replay, site: Site, group: [Leak]) -> Text {
       first = replay.files[group[0].file].name
       is_one_name = group.all(leak => replay.files[leak.file].name == first)
       name = if is_one_name { copy first } else { copy caller.pattern }
-      "opened {opener}by {caller.call}{if name.is_empty() { "" } else { ": {name}" }}"
+      "opened {opener}by {caller.call}{if name.is_empty() or name == caller.call { "" } else { ": {name}" }}"
     }
   }
 }

@@ -189,3 +189,11 @@ test "a trace without reads still shows who is keeping a pipe open" with scenari
     expect run_command("", input: trace).stdout.ends_with(expected)
   })
 }
+
+test "the holders of a pipe are listed once, however many wait on it" with scenarios {
+  with_tool(() => {
+    report = run_command("", input: hung_trace + "2 read(3, ").stdout
+    expect report.count("Kept open by") == 2
+    expect report.ends_with("    The cause is the same as for the last wait on #1.\n")
+  })
+}

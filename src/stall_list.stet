@@ -14,13 +14,20 @@ pub fn print<E>(
 ) {
   total = stalls.size + open_pipes.size
   say("Pipes kept from ending: {if total == 0 { "none" } else { "{total}" }}")
-  for stall in stalls {
-    length =
-      stamps.between(stall.wait.span.first, stall.wait.span.last).map(seconds => " ({seconds} s)")
-    say("  {describe_wait(replay, stall.wait)}{length else ""}.")
-    for line in explain(replay, stall.wait.file, describe_blame(replay, stall)) {
-      say("    {line}.")
+
+  // A pool of workers may all wait on one pipe and all hold it, so its holders are listed once.
+  var explained = Map<FileId, Size>()
+  for at, stall in stalls {
+    wait = stall.wait
+    length = stamps.between(wait.span.first, wait.span.last).map(seconds => " ({seconds} s)")
+    say("  {describe_wait(replay, wait)}{length else ""}.")
+    if explained.get(wait.file) is some(earlier) and stalls[earlier].blame == stall.blame {
+      say("    The cause is the same as for the last wait on #{wait.file + 1}.")
+      continue
     }
+
+    explained[wait.file] = at
+    for line in explain(replay, wait.file, describe_blame(replay, stall)) { say("    {line}.") }
   }
 
   for pipe in open_pipes {
