@@ -16,7 +16,7 @@ pub fn print<E>(
   headings = groups.keys().filter(heading => heading.is_proven == is_proven)
   total = headings.sum(heading => groups[heading].size)
   title = if is_proven { "Proven leaks" } else { "Possible leaks" }
-  say(if total == 0 { "{title}: none" } else { "{title}: {total}" })
+  say(if total == 0 { "{title}: none" } else { "{title}: {total.with_commas()}" })
 
   for heading in headings.sorted_by(heading => -groups[heading].size) {
     group = groups[heading]

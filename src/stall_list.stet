@@ -13,7 +13,7 @@ pub fn print<E>(
   say: fn(Str) fails E,
 ) {
   total = stalls.size + open_pipes.size
-  say("Pipes kept from ending: {if total == 0 { "none" } else { "{total}" }}")
+  say("Pipes kept from ending: {if total == 0 { "none" } else { total.with_commas() }}")
 
   // A pool of workers may all wait on one pipe and all hold it, so its holders are listed once.
   var explained = Map<FileId, Size>()

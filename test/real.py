@@ -1,0 +1,106 @@
+#!/usr/bin/env python3
+"""Traces real programs with strace, and checks the report against what the kernel says."""
+import json
+import os
+import re
+import shutil
+import subprocess
+import sys
+
+# Does random things to handles in a chain of processes, each of which may start a new program.
+# The last one asks the kernel what it's left holding, and writes that to `truth`.
+SHUFFLER = """
+import json, os, random, socket, sys
+seed, generation = int(sys.argv[1]), int(sys.argv[2])
+rng = random.Random(seed * 100 + generation)
+
+def held():
+    links = {}
+    for number in range(3, 200):
+        try:
+            name = os.path.basename(os.readlink(f"/proc/self/fd/{number}"))
+        except FileNotFoundError:
+            continue
+        if name.startswith("data-"):
+            links[number] = name
+    return links
+
+for step in range(30):
+    numbers = list(held())
+    kind = rng.randrange(7) if numbers else 0
+    if kind <= 1:
+        os.open(f"data-{generation}-{step}", os.O_CREAT)
+    elif kind == 2:
+        os.close(rng.choice(numbers))
+    elif kind == 3:
+        os.dup(rng.choice(numbers))
+    elif kind == 4:
+        os.dup2(rng.choice(numbers), rng.randrange(20, 30))
+    elif kind == 5:
+        os.set_inheritable(rng.choice(numbers), rng.random() < 0.8)
+    else:
+        left, right = socket.socketpair()
+        sent = rng.choice(numbers)
+        socket.send_fds(left, [b"x"], [sent])
+        os.close(sent)
+        if os.fork():
+            os._exit(0)
+        socket.recv_fds(right, 1, 1)
+        left.close()
+        right.close()
+
+if generation < 3:
+    os.execv(sys.executable, [sys.executable, "-S", sys.argv[0], str(seed), str(generation + 1)])
+with open("truth", "w") as truth:
+    json.dump(sorted(set(held().values())), truth)
+os._exit(0)
+"""
+
+
+def report_on(command, options):
+    """Traces a command, to a file if the options say so and otherwise to standard error."""
+    with open("stderr", "w") as stderr:
+        subprocess.run(["strace", "-f", *options, *command], stdout=subprocess.DEVNULL,
+                       stderr=stderr, timeout=120, check=True)
+    trace = "trace" if "-o" in options else "stderr"
+    done = subprocess.run([os.environ["PROGRAM"], trace], capture_output=True, text=True)
+    assert done.returncode == 1 and "Warnings" not in done.stdout, done
+    return done.stdout
+
+
+def check_open_files_match_the_kernel(seed, options):
+    report_on([sys.executable, "-S", "shuffler.py", str(seed), "0"], options)
+
+    # Replay the trace only as far as the moment when the kernel was asked. Parents that are slow to
+    # exit may still have files too, so only the last process's handles are compared.
+    with open("trace") as trace:
+        lines = trace.readlines()
+    end = next(at for at, line in enumerate(lines) if '"truth"' in line)
+    pid = lines[end].split()[0]
+    report = subprocess.run([os.environ["PROGRAM"]], input="".join(lines[:end]),
+                            capture_output=True, text=True).stdout
+    found = re.findall(rf"(data-\d+-\d+), opened at line \d+: still open in.* {pid} ", report)
+    with open("truth") as truth:
+        expected = json.load(truth)
+    assert expected and sorted(found) == expected, (seed, options, sorted(found), expected)
+
+
+def check_a_leak_and_a_background_job(options):
+    script = "exec 7< shuffler.py; answer=$(sleep 2 7<&- & echo done); echo $answer | cat"
+    report = report_on(["sh", "-c", script], options)
+    assert re.search(r"Proven leaks: 1\n  1 file opened in sh by open\w*: \S*shuffler.py", report), report
+    assert "Pipes kept from ending: 1\n" in report, report
+    assert re.search(r"Kept open by \d+ \(sleep\), a child of \d+ \(sh\).* never wrote", report), report
+
+
+if not shutil.which("strace") or subprocess.run(["strace", "-o", "trace", "true"]).returncode != 0:
+    with open(os.environ["SKIP_FILE"], "w") as reason:
+        reason.write("strace isn't installed, or isn't allowed to trace")
+    sys.exit(0)
+
+with open("shuffler.py", "w") as shuffler:
+    shuffler.write(SHUFFLER)
+for seed, options in enumerate([[], ["-yy"], ["-tt", "-T"], ["-r", "-i", "-qq"]]):
+    check_open_files_match_the_kernel(seed, ["-o", "trace", "-e", "trace=!readlink", *options])
+for options in [["-o", "trace", "-y", "-ttt"], [], ["-q"]]:
+    check_a_leak_and_a_background_job(options)
