@@ -6,6 +6,8 @@
 - **What makes a leak proven?** Here, the trace has to show both the file being opened and its last
   holder exiting without closing it. A file that's still open when the trace stops, or whose holder
   was killed, might yet have been closed, so it's only a possible leak.
+- **What's an "underlying file"?** Here, it's what one open makes, with all its copies. Two opens of
+  one path are two files, and so are the two ends of a pipe.
 
 ## Rules that must always hold
 1. A file stays open until its last copy closes, in whichever process that is, and no longer.
@@ -16,3 +18,33 @@
 5. A call that's split across lines counts once, just as if it had been on one line.
 6. Every leak is reported once, under the place where it was opened.
 7. Nobody is blamed for keeping a pipe from ending unless they held its other end.
+
+## Other rules
+Files and leaks:
+- A file that's left only as handle 0, 1 or 2 isn't a leak.
+- A handle from before the trace is listed only if the trace uses it. It's taken not to be marked
+  close-on-exec, unless a call shows otherwise.
+- Without stacks, leaks are grouped by program, call and name. Numbers in the name are ignored, and
+  for a file made with O_EXCL, only its folder counts.
+- A split close, fork or exit_group takes effect on its first line, and a split open, dup or exec on
+  its last. A close that fails with anything but EBADF still frees its number.
+- If a thread opens or closes a file while another is forking, the child is taken to have a copy,
+  and that file's leak is never proven.
+- A handle that's sent over a socket pair keeps its file open only if the trace shows it arriving.
+- A process whose id the trace never gives is called "first".
+
+Gaps, each of which gets a warning:
+- A line that can't be read is skipped, and no file that was open across it is a proven leak.
+- No leak at all is proven if the trace is seen to have missed a close, has an id that no fork
+  explains, or doesn't follow children.
+
+Pipes, which include socket pairs when something waits on one:
+- A read, write, poll, select or epoll wait that's cut short, by a signal or by the end of the trace,
+  is blamed on everyone who then held the other end. It's forgotten if the process goes on to use
+  the pipe, or for a poll, if a later poll returns.
+- A pipe that did end while someone waited is blamed on its last holder if that was killed or had
+  outlived its parent. It's also blamed on one that held it above handle 2 and never wrote to it,
+  if that one exited or another process had written.
+- A pipe that nobody waited on is listed if, when the trace ends, it has a reader, and its write end
+  is with a process that never wrote to it.
+- A pipe that a threaded or polling process keeps to itself isn't reported.
