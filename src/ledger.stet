@@ -191,15 +191,7 @@ fn Ledger.release_each(edit self, table: TableId, numbers: [Number], cause: Caus
     slot_in(@tables, place) == if is_named { none } else { slot_in(old @tables, place) }
   }
 
-  for at, number in numbers {
-    invariant @tables.size == old @tables.size and @files.size == old @files.size
-    invariant every place: Place {
-      is_done = place.table == table and numbers[..at].has(place.number)
-      slot_in(@tables, place) == if is_done { none } else { slot_in(old @tables, place) }
-    }
-
-    @release(Place { table, number }, cause)
-  }
+  for number in numbers { @release(Place { table, number }, cause) }
 }
 
 // A new program starts: its table loses the handles that are marked close-on-exec, and no others.
