@@ -61,6 +61,22 @@ spec fn same_but(before: Ledger, after: Ledger, changed: Place) -> Bool {
   }
 }
 
+// Says how the files that ended between two states did so: with this cause, when all their copies
+// were in this table, and at the highest of those numbers.
+spec fn ended_by(before: Ledger, after: Ledger, table: TableId, cause: Cause) -> Bool {
+  after.files.size >= before.files.size and every id in 0..before.files.size {
+    if before.files[id].end is none and after.files[id].end is some(end) {
+      end.cause == cause
+        and before.files[id].copies.has(Place { table, number: end.number })
+        and every place: Place {
+          if before.files[id].copies.has(place) {
+            place.table == table and place.number <= end.number
+          }
+        }
+    }
+  }
+}
+
 pub fn Ledger.new() -> Ledger { Ledger {} }
 
 pub fn Ledger.slot(self, place: Place) -> Slot? {
@@ -82,6 +98,7 @@ pub fn Ledger.add_table(edit self) -> TableId {
 pub fn Ledger.release(edit self, place: Place, cause: Cause) {
   require place.table < @tables.size
   claim slot_in(@tables, place) is none and same_but(old self, self, place)
+  claim ended_by(old self, self, place.table, cause)
   claim @files.size == old @files.size
   claim every id in 0..@files.size {
     if (old @files)[id].end is none and @files[id].end is some(end) {
@@ -109,6 +126,7 @@ pub fn Ledger.open(edit self, place: Place, closes_on_exec: Bool, displaced: Cau
 
   claim slot_in(@tables, place) == Slot { file: result, closes_on_exec }
   claim same_but(old self, self, place)
+  claim ended_by(old self, self, place.table, displaced)
 
   @release(place, displaced)
   file = @files.size
@@ -126,6 +144,7 @@ pub fn Ledger.duplicate(edit self, from: Place, to: Place, closes_on_exec: Bool,
   claim slot_in(old @tables, from) is some(source)
     and slot_in(@tables, to) == Slot { file: source.file, closes_on_exec }
   claim same_but(old self, self, to) and @files.size == old @files.size
+  claim ended_by(old self, self, to.table, displaced)
 
   @release(to, displaced)
   file = @tables[from.table][from.number].file
@@ -182,21 +201,35 @@ pub fn Ledger.copy_table(edit self, parent: TableId) -> TableId {
   child
 }
 
-// Releases these handles of one table, in this order.
+// Releases these handles of one table. The highest number goes last, so a file that was held both
+// as a standard stream and as a stray copy ends with the stray one.
 fn Ledger.release_each(edit self, table: TableId, numbers: [Number], cause: Cause) {
   require table < @tables.size
+  claim ended_by(old self, self, table, cause)
   claim @tables.size == old @tables.size and @files.size == old @files.size
   claim every place: Place {
     is_named = place.table == table and numbers.has(place.number)
     slot_in(@tables, place) == if is_named { none } else { slot_in(old @tables, place) }
   }
 
-  for number in numbers { @release(Place { table, number }, cause) }
+  rising = numbers.sorted()
+  for at, number in rising {
+    invariant @tables.size == old @tables.size and @files.size == old @files.size
+    invariant every place: Place {
+      is_done = place.table == table and rising[..at].has(place.number)
+      slot_in(@tables, place) == if is_done { none } else { slot_in(old @tables, place) }
+    }
+
+    invariant ended_by(old self, self, table, cause)
+
+    @release(Place { table, number }, cause)
+  }
 }
 
 // A new program starts: its table loses the handles that are marked close-on-exec, and no others.
 pub fn Ledger.exec(edit self, table: TableId, cause: Cause) {
   require table < @tables.size
+  claim ended_by(old self, self, table, cause)
   claim @tables.size == old @tables.size and @files.size == old @files.size
   claim every place: Place {
     before = slot_in(old @tables, place)
@@ -208,16 +241,16 @@ pub fn Ledger.exec(edit self, table: TableId, cause: Cause) {
   @release_each(table, marked, cause)
 }
 
-// The table's last user is gone. The highest number goes last, so a file that was held both as a
-// standard stream and as a stray copy ends with the stray one.
+// The table's last user is gone.
 pub fn Ledger.empty_table(edit self, table: TableId, cause: Cause) {
   require table < @tables.size
+  claim ended_by(old self, self, table, cause)
   claim @tables.size == old @tables.size and @files.size == old @files.size
   claim every place: Place {
     slot_in(@tables, place) == if place.table == table { none } else { slot_in(old @tables, place) }
   }
 
-  @release_each(table, @tables[table].keys().sorted(), cause)
+  @release_each(table, @tables[table].keys(), cause)
   @tables[table] = Map()  // This frees the memory, which a trace of many processes needs.
 }
 
@@ -252,4 +285,16 @@ test "a child keeps a file open after its parent is gone, until it starts a prog
   ledger.exec(child, cause)
   expect ledger.files[marked].end == End { cause, number: 3 }
   expect ledger.files[plain].copies.keys() == [Place { table: child, number: 4 }]
+}
+
+test "a file that loses several copies at once ends with the highest" {
+  var ledger = Ledger.new()
+  table = ledger.add_table()
+  gap = Cause { how: :unseen, line: 1, process: 0 }
+  file = ledger.open(Place { table, number: 9 }, true, gap)
+  ledger.duplicate(Place { table, number: 9 }, Place { table, number: 1 }, true, gap)
+
+  cause = Cause { how: each(How.exec, :exited), line: 2, process: 0 }
+  if cause.how is :exec { ledger.exec(table, cause) } else { ledger.empty_table(table, cause) }
+  expect ledger.files[file].end == End { cause, number: 9 }
 }
