@@ -197,3 +197,18 @@ test "the holders of a pipe are listed once, however many wait on it" with scena
     expect report.ends_with("    The cause is the same as for the last wait on #1.\n")
   })
 }
+
+test "without -f nothing is proven, even if a line names the process" with scenarios {
+  trace = """
+    open("a", O_RDONLY) = 3
+    clone(flags=CLONE_FILES|CLONE_THREAD) = 8
+    exit_group(0) = ?
+    """
+
+  with_tool(() => {
+    first_line = each("", "strace: Process 7 attached\n", "7 files to copy\n")
+    report = run_command("--brief", input: first_line + trace).stdout
+    expect report.starts_with("Proven leaks: none\n\nPossible leaks: 1\n")
+    expect report.ends_with("  Children and threads weren't traced. Use strace -f.\n")
+  })
+}

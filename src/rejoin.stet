@@ -26,6 +26,9 @@ pub type Joiner {
   pub readonly stamps: Stamps = Stamps.new(),
   have_spoken: Set<Pid> = Set(),
 
+  // Without -f, no line has an id, and all of them are the first process's.
+  pub readonly shows_following: Bool = false,
+
   // The start of a line that one of strace's own messages broke in two.
   broken_line: Text = "",
 
@@ -63,8 +66,12 @@ fn Joiner.add_line(edit self, line: Line, emit: fn(Record)) {
 
   @flush(emit)
   if line.body is :remark and line.pid is none { return }
-  if line.body is not :unreadable { @stamps.add(@line_count, line.stamp) }
   pid = @speaker(line)
+  if line.body is not :unreadable {
+    @stamps.add(@line_count, line.stamp)
+    if line.pid is not none or pid != @speakers.first_pid { @shows_following = true }
+  }
+
   match line.body {
     :call(call) => {
       @abandon(pid)

@@ -6,7 +6,6 @@ import ./gaps { Gaps }
 import ./ledger { Cause, FileId, How, Ledger, Number, Place, ProcessId, TableId }
 import ./lines { Pid }
 import ./rejoin { Span }
-import ./speakers { unnamed }
 import ./traces { Trace }
 
 pub data Opened {
@@ -91,8 +90,7 @@ pub fn run(trace: Trace, strangers_are: Strangers = :processes) -> Replay {
 
 fn Replay.play(take self, trace: Trace) -> Replay {
   for event in trace.events { @apply(event) }
-  @gaps.skips_children = trace.events.all(event => event.pid == unnamed)
-    and trace.events.any(event => event.action is :spawn(_))
+  @gaps.skips_children = trace.skips_children
   self
 }
 

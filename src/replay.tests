@@ -161,6 +161,11 @@ test "each kind of gap is noticed" {
   expect run(trace_of(["fork() = 2"])).gaps == Gaps { skips_children: true }
 }
 
+test "a child that speaks without an id, once its parent is gone, has been followed" {
+  trace: List<Str> = ["fork() = 2", "exit_group(0) = ?", "+++ exited with 0 +++", "close(0) = 0"]
+  expect run(trace_of(trace)).gaps == Gaps {}
+}
+
 test "dup only returns a free number, but dup2 may replace a handle" {
   opens = `1 open("a", O_RDONLY) = 3`
   expect run(trace_of([opens, "1 dup(0) = 3"])).gaps == Gaps { missed_closes: [2] }

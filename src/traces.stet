@@ -5,7 +5,7 @@ import ./rejoin { Joiner }
 import ./speakers { unnamed }
 import ./stamps { Stamps }
 
-pub data Trace { events: List<Event>, line_count: Size, stamps: Stamps }
+pub data Trace { events: List<Event>, line_count: Size, stamps: Stamps, skips_children: Bool }
 
 pub type Reader { joiner: Joiner, events: List<Event> }
 
@@ -23,5 +23,10 @@ pub fn Reader.finish(take self) -> Trace {
   }
 
   @events.sort_by_int(event => event.line())
-  Trace { line_count: @joiner.line_count, stamps: @joiner.stamps, events: take @events }
+  Trace {
+    line_count: @joiner.line_count,
+    stamps: @joiner.stamps,
+    skips_children: not @joiner.shows_following and @events.any(event => event.action is :spawn(_)),
+    events: take @events,
+  }
 }
