@@ -31,6 +31,7 @@ Files and leaks:
 - If a thread opens or closes a file while another is forking, the child is taken to have a copy,
   and that file's leak is never proven.
 - A handle that's sent over a socket pair keeps its file open only if the trace shows it arriving.
+- Threads that one call ends are taken to go in the order of their ids.
 - A process whose id the trace never gives is called "first".
 
 Gaps, each of which gets a warning:

@@ -9,82 +9,119 @@ pub type Call =
   | pipe(closes_on_exec: Bool)
   | dup(Small)
   | dup2(Small, Small)
+  | dup3(Small, Small, closes_on_exec: Bool)
+  | dup_from(Small, lowest: Small, closes_on_exec: Bool)
   | mark(Small, closes_on_exec: Bool)
   | close(Small)
+  | close_range(low: Small, more: Small, only_marks: Bool, unshares: Bool)
   | write(Small)
+  | unshare
   | fork
+  | fork_sharing  // The child is a process of its own, on its parent's table.
   | thread
   | exec
   | exit
+  | exit_thread
+  | kill
 
 pub data Step { thread: Small, call: Call }
 
+pub type Steps = List<Step> where it.size <= 60  // This kernel is too slow for hundreds.
+
+// A generated list tends to be short, so each run also has a long part.
+pub data Run { opening: Steps, rest: [Step; 40], length: u8, is_quiet: Bool }
+
 pub data Handle { number: Int, file: Int, closes_on_exec: Bool }
-pub data Process { pid: Int, threads: List<Int>, handles: List<Handle> }
+pub data Table { handles: List<Handle> }
+pub data Thread { id: Int, pid: Int, table: Int }
 pub data Ending { line: Int, pid: Int, how: Text, number: Int }
 
 // `opened` is none for a file from before the trace.
 pub data File { name: Text, opened: Int?, ending: Ending? = none }
 
-pub data Line { pid: Int, thread: Int, call: Text, result: Text }
+// A line with no result is printed as it is. If a call is private, no other process can tell when
+// it returns.
+pub data Line { pid: Int, thread: Int, text: Text, result: Text? = none, is_private: Bool = false }
 
 pub data Kernel {
-  processes: List<Process>,
+  threads: List<Thread>,
+  tables: List<Table>,
   files: List<File>,
+  is_quiet: Bool,  // As with -qq, nothing is printed when a thread has exited.
   lines: List<Line> = [],
-  next_id: Int = 101,
 }
 
-pub fn run(steps: [Step]) -> Kernel {
+pub fn Run.play(self, first: [Step] = []) -> Kernel {
   early = [
     Handle { number: 0, file: 0, closes_on_exec: false },
     Handle { number: 5, file: 1, closes_on_exec: false },
   ]
   var kernel = Kernel {
-    processes: [Process { pid: 100, threads: [100], handles: early }],
+    threads: [Thread { id: 100, pid: 100, table: 0 }],
+    tables: [Table { handles: early }],
     files: [File { name: "early", opened: none }, File { name: "early", opened: none }],
+    is_quiet: @is_quiet,
   }
 
-  kernel.lines.push(Line { pid: 100, thread: 100, call: `execve("first", [], NULL`, result: "0" })
-  for step in steps { kernel.step(step) }
+  kernel.print(kernel.threads[0], `execve("first", [], NULL`, "0")
+  steps = first + @opening + @rest.first_items(@length)
+  for at, step in steps {
+    // The last process can only end on the last step, or most runs would stop early.
+    is_alone = kernel.threads.all(thread => thread.pid == kernel.threads[0].pid)
+    if is_alone and step.call is :exit | :exit_thread | :kill and at < steps.size - 1 { continue }
+    kernel.step(step)
+  }
+
   kernel
 }
 
 // Returns `(pid, number)` for each handle of this file.
 pub fn Kernel.holders(self, file: Int) -> List<(Int, Int)> {
-  @processes
-    .flat_map(
-      process => process.handles
-        .filter(handle => handle.file == file)
-        .map(handle => (process.pid, handle.number))
-    )
-    .sorted()
+  var found = Set<(Int, Int)>()
+  for thread in @threads {
+    for handle in @tables[thread.table].handles {
+      if handle.file == file { found.add((thread.pid, handle.number)) }
+    }
+  }
+
+  found.keys().sorted()
 }
 
 fn Kernel.step(edit self, step: Step) {
-  threads = @processes.flat_map(process => process.threads)
-  if threads.is_empty() { return }
-  thread = threads[threads.size - 1 - step.thread % threads.size]
-  at = @processes.find_where(process => process.threads.has(thread)) else panic("it has a process")
-  pid = @processes[at].pid
-
-  // Only a first thread starts programs here, since another would change its id on the way.
-  if step.call is :exec and thread != pid { return }
-  before = copy @processes[at].handles
-  (call, result, how) = @call(at, step.call)
-  @lines.push(Line { pid, thread, call, result })
-
-  // If a call drops several copies of a file, the highest counts as the last.
-  for handle in before.sorted_by(handle => handle.number) {
-    if @holders(handle.file).is_empty() {
-      @files[handle.file].ending = Ending { line: @lines.size, pid, how, number: handle.number }
+  thread = copy @threads[@threads.size - 1 - step.thread % @threads.size]
+  match step.call {
+    :exec => @exec(thread)
+    :exit => {
+      @print(thread, "exit_group(0", "?", is_private: @has_own_table(thread))
+      ending = @threads_of(thread.pid)
+      for each_thread in ending { @end(each_thread, "exited") }
+      for each_thread in ending { @reap(each_thread) }
+    }
+    :exit_thread => {
+      @print(thread, "exit(0", "?")
+      @end(thread, "exited")
+      @reap(thread)
+    }
+    :kill => for each_thread in @threads_of(thread.pid) {
+      @print(each_thread, "+++ killed by SIGKILL +++")
+      @end(each_thread, "killed")
+    }
+    else => {
+      before = copy @tables[thread.table].handles
+      is_private = @has_own_table(thread)
+      (text, result, how) = @call(thread, step.call)
+      @print(thread, text, result, is_private)
+      @note_endings(before, thread.pid, how)
     }
   }
 }
 
+const bad = "-1 EBADF (Bad file descriptor)"
+const invalid = "-1 EINVAL (Invalid argument)"
+
 // Returns the call's text, its result, and what it would be called if it ended a file.
-fn Kernel.call(edit self, at: Int, call: Call) -> (Text, Text, Text) {
-  bad = "-1 EBADF (Bad file descriptor)"
+fn Kernel.call(edit self, thread: Thread, call: Call) -> (Text, Text, Text) {
+  at = thread.table
   match call {
     :open(closes_on_exec) => {
       name = "file{@files.size}"
@@ -96,79 +133,187 @@ fn Kernel.call(edit self, at: Int, call: Call) -> (Text, Text, Text) {
       writer = @open(at, "pipe, write end", closes_on_exec)
       ("pipe2([{reader}, {writer}], {flags(closes_on_exec)}", "0", "")
     }
-    :dup(from) => {
-      file = @processes[at].file(from) else return ("dup({from}", bad, "")
-      number = @processes[at].lowest_free()
-      @processes[at].put(number, file, false)
-      ("dup({from}", "{number}", "")
-    }
+    :dup(from) => ("dup({from}", @tables[at].dup(from, @tables[at].free_from(0), false), "")
     :dup2(from, to) => {
-      file = @processes[at].file(from) else return ("dup2({from}, {to}", bad, "")
-      if from != to { @processes[at].put(to, file, false) }
-      ("dup2({from}, {to}", "{to}", "replaced")
+      is_same = from == to and @tables[at].file(from) is not none
+      result = if is_same { "{to}" } else { @tables[at].dup(from, to, false) }
+      ("dup2({from}, {to}", result, "replaced")
+    }
+    :dup3(from, to, closes_on_exec) => {
+      result = if from == to { copy invalid } else { @tables[at].dup(from, to, closes_on_exec) }
+      ("dup3({from}, {to}, {flags(closes_on_exec)}", result, "replaced")
+    }
+    :dup_from(from, lowest, closes_on_exec) => {
+      result = @tables[at].dup(from, @tables[at].free_from(lowest), closes_on_exec)
+      ("fcntl({from}, F_DUPFD{if closes_on_exec { "_CLOEXEC" } else { "" }}, {lowest}", result, "")
     }
     :mark(number, closes_on_exec) => {
       text = "fcntl({number}, F_SETFD, {if closes_on_exec { "FD_CLOEXEC" } else { "0" }}"
-      file = @processes[at].file(number) else return (text, bad, "")
-      @processes[at].put(number, file, closes_on_exec)
+      file = @tables[at].file(number) else return (text, bad, "")
+      @tables[at].put(number, file, closes_on_exec)
       (text, "0", "")
     }
     :close(number) => {
-      was_open = @processes[at].file(number) is not none
-      @processes[at].handles.retain(handle => handle.number != number)
+      was_open = @tables[at].file(number) is not none
+      @tables[at].handles.retain(handle => handle.number != number)
       ("close({number}", if was_open { "0" } else { bad }, "closed")
     }
+    :close_range(low, more, only_marks, unshares) => {
+      high = if more == 6 { 4294967295 } else { low + more }
+      var named = List<Text>()
+      if unshares { named.push("CLOSE_RANGE_UNSHARE") }
+      if only_marks { named.push("CLOSE_RANGE_CLOEXEC") }
+      own = if unshares { @unshare(thread) } else { at }
+      for edit handle in @tables[own].handles {
+        if low <= handle.number <= high { handle.closes_on_exec = true }
+      }
+
+      if not only_marks {
+        @tables[own].handles.retain(handle => not (low <= handle.number <= high))
+      }
+
+      text = "close_range({low}, {high}, {if named.is_empty() { "0" } else { named.join("|") }}"
+      (text, "0", "closed")
+    }
     :write(number) =>
-      ("write({number}, \"a\", 1", if @processes[at].file(number) is none { bad } else { "1" }, "")
-    :fork => {
-      child = @new_id()
-      @processes.push(Process { pid: child, threads: [child], handles: @processes[at].handles })
-      ("clone(child_stack=NULL, flags=SIGCHLD", "{child}", "")
+      ("write({number}, \"a\", 1", if @tables[at].file(number) is none { bad } else { "1" }, "")
+    :unshare => {
+      _ = @unshare(thread)
+      ("unshare(CLONE_FILES", "0", "")
     }
-    :thread => {
-      child = @new_id()
-      @processes[at].threads.push(child)
-      ("clone(child_stack=0x7f, flags=CLONE_FILES|CLONE_THREAD", "{child}", "")
+    :fork => ("clone(child_stack=NULL, flags=SIGCHLD", @start(none, @copy_of(at)), "")
+    :fork_sharing => ("clone(child_stack=NULL, flags=CLONE_FILES|SIGCHLD", @start(none, at), "")
+    :thread =>
+      ("clone(child_stack=0x7f, flags=CLONE_FILES|CLONE_THREAD", @start(thread.pid, at), "")
+    :exec | :exit | :exit_thread | :kill => panic("step makes the calls that end threads")
+  }
+}
+
+// The other threads end while the call is unfinished, and it returns under the process's id.
+fn Kernel.exec(edit self, thread: Thread) {
+  text = `execve("next", [], NULL`
+  others = @threads_of(thread.pid).filter(other => other.id != thread.id)
+  if others.is_empty() and thread.id == thread.pid {
+    @print(thread, text, "0", is_private: @has_own_table(thread))
+  } else {
+    @print(thread, "{text} <unfinished ...>")
+    for other in others.filter(other => other.id != other.pid and not @is_quiet) {
+      @print(other, "+++ exited with 0 +++")
+      @end(other, "exited")
     }
-    :exec => {
-      @processes[at].threads.truncate(1)
-      @processes[at].handles.retain(handle => not handle.closes_on_exec)
-      (`execve("next", [], NULL`, "0", "exec")
+
+    leader = Thread { ..thread, id: thread.pid }
+    if thread != leader {
+      @print(leader, "+++ superseded by execve in pid {thread.id} +++")
     }
-    :exit => {
-      _ = @processes.remove(at)
-      ("exit_group(0", "?", "exited")
+
+    @print(leader, "<... execve resumed>) = 0")
+    for other in others.filter(other => @threads.has(other)) { @end(other, "exec") }
+  }
+
+  own = @unshare(thread)
+  before = copy @tables[own].handles
+  @tables[own].handles.retain(handle => not handle.closes_on_exec)
+  for edit other in @threads {
+    if other.id == thread.id { other.id = thread.pid }
+  }
+
+  @note_endings(before, thread.pid, "exec")
+}
+
+fn Kernel.print(
+  edit self,
+  thread: Thread,
+  text: Str,
+  result: Str? = none,
+  is_private: Bool = false,
+) {
+  @lines.push(Line { pid: thread.pid, thread: thread.id, text, result, is_private })
+}
+
+// If a call drops several copies of a file, the highest counts as the last.
+fn Kernel.note_endings(edit self, before: [Handle], pid: Int, how: Str) {
+  for handle in before.sorted_by(handle => handle.number) {
+    if not @is_held(handle.file) {
+      @files[handle.file].ending = Ending { line: @lines.size, pid, how, number: handle.number }
     }
   }
+}
+
+fn Kernel.is_held(self, file: Int) -> Bool {
+  @threads.any(thread => @tables[thread.table].handles.any(handle => handle.file == file))
 }
 
 fn flags(closes_on_exec: Bool) -> Str {
   if closes_on_exec { "O_CLOEXEC" } else { "0" }
 }
 
-fn Kernel.new_id(edit self) -> Int {
-  @next_id += 1
-  @next_id - 1
+fn Kernel.threads_of(self, pid: Int) -> List<Thread> {
+  @threads.filter(thread => thread.pid == pid).sorted_by(thread => thread.id)
 }
 
-fn Kernel.open(edit self, at: Int, name: Str, closes_on_exec: Bool) -> Int {
-  number = @processes[at].lowest_free()
-  @processes[at].put(number, @files.size, closes_on_exec)
+fn Kernel.has_own_table(self, thread: Thread) -> Bool {
+  @threads.all(other => other.table != thread.table or other.pid == thread.pid)
+}
+
+// Starts a thread of this process, or else a new process. It gets the lowest id that's free, so ids
+// are soon used again.
+fn Kernel.start(edit self, pid: Int?, table: Int) -> Text {
+  var id = 100
+  while @threads.any(thread => thread.id == id or thread.pid == id) { id += 1 }
+  @threads.push(Thread { id, pid: pid else id, table })
+  "{id}"
+}
+
+fn Kernel.end(edit self, thread: Thread, how: Str) {
+  @threads.retain(other => other.id != thread.id)
+  @note_endings(copy @tables[thread.table].handles, thread.pid, how)
+}
+
+// A process's first thread isn't reported while others are running.
+fn Kernel.reap(edit self, thread: Thread) {
+  is_waiting = thread.id == thread.pid and not @threads_of(thread.pid).is_empty()
+  if not @is_quiet and not is_waiting { @print(thread, "+++ exited with 0 +++") }
+}
+
+fn Kernel.copy_of(edit self, table: Int) -> Int {
+  @tables.push(@tables[table])
+  @tables.size - 1
+}
+
+fn Kernel.unshare(edit self, thread: Thread) -> Int {
+  own = @copy_of(thread.table)
+  for edit other in @threads {
+    if other.id == thread.id { other.table = own }
+  }
+
+  own
+}
+
+fn Kernel.open(edit self, table: Int, name: Str, closes_on_exec: Bool) -> Int {
+  number = @tables[table].free_from(0)
+  @tables[table].put(number, @files.size, closes_on_exec)
   @files.push(File { name, opened: @lines.size + 1 })
   number
 }
 
-fn Process.file(self, number: Int) -> Int? {
+fn Table.file(self, number: Int) -> Int? {
   @handles.first_where(handle => handle.number == number)?.file
 }
 
-fn Process.lowest_free(self) -> Int {
-  var number = 0
+fn Table.free_from(self, lowest: Int) -> Int {
+  var number = lowest
   while @file(number) is not none { number += 1 }
   number
 }
 
-fn Process.put(edit self, number: Int, file: Int, closes_on_exec: Bool) {
+// Returns the call's result.
+fn Table.dup(edit self, from: Int, to: Int, closes_on_exec: Bool) -> Text {
+  @put(to, @file(from) else return bad, closes_on_exec)
+  "{to}"
+}
+
+fn Table.put(edit self, number: Int, file: Int, closes_on_exec: Bool) {
   @handles.retain(handle => handle.number != number)
   @handles.push(Handle { number, file, closes_on_exec })
 }

@@ -1,30 +1,40 @@
 // These tests compare the whole replay with a simple kernel, on generated runs.
 import ./helpers { trace_of }
-import ./kernel { Kernel, Line, Small, Step }
+import ./kernel { Kernel, Line, Run, Small, Step }
 
 fn report_on(lines: [Text]) -> Report {
   trace = trace_of(lines.map(line => line[..]))
   Report(replay.run(trace), trace.stamps)
 }
 
-fn whole(line: Line) -> Text { "{line.thread} {line.call}) = {line.result}" }
+fn whole(line: Line) -> Text {
+  "{line.thread} {line.text}" + (line.result.map(result => ") = {result}") else "")
+}
 
-// Splits every call. It stays unfinished, while other processes and its own child go on, until its
-// process makes another.
+// Splits every call. A private one stays unfinished, while other processes and its own child go on,
+// until its process makes another or its id is used again.
 fn overlapped(lines: [Line]) -> List<Text> {
   var trace = List<Text>(), pending = List<Line>()
   for line in lines {
-    trace.append(pending.filter(earlier => earlier.pid == line.pid).map(second_part))
-    pending.retain(earlier => earlier.pid != line.pid)
-    trace.push("{line.thread} {line.call} <unfinished ...>")
-    pending.push(line)
+    trace.append(pending.filter(earlier => is_due(earlier, line)).map(second_part))
+    pending.retain(earlier => not is_due(earlier, line))
+    if line.result is none {
+      trace.push(whole(line))
+    } else {
+      trace.push("{line.thread} {line.text} <unfinished ...>")
+      pending.push(line)
+    }
   }
 
   trace + pending.map(second_part)
 }
 
+fn is_due(earlier: Line, next: Line) -> Bool {
+  not earlier.is_private or earlier.pid == next.pid or earlier.thread == next.thread
+}
+
 fn second_part(line: Line) -> Text {
-  "{line.thread} <... {line.call.cut('(').0} resumed>) = {line.result}"
+  "{line.thread} <... {line.text.cut('(').0} resumed>) = {line.result else ""}"
 }
 
 fn holders_in(report: Report, file: Size) -> List<(Int, Int)> {
@@ -71,8 +81,8 @@ fn proven_in(report: Report) -> List<Text> {
     .sorted()
 }
 
-fn check_against_kernel(steps: [Step]) {
-  model = kernel.run(steps)
+test "lifetimes and proven leaks match the kernel's" (run: Run) {
+  model = run.play()
   report = report_on(model.lines.map(whole))
   expect report.warnings.is_empty()
   expect lifetimes_in(report) == lifetimes_of(model)
@@ -88,12 +98,8 @@ fn check_against_kernel(steps: [Step]) {
   expect others.size <= 2 and others.all(file => file.origin is :before_trace)
 }
 
-test "lifetimes and proven leaks match the kernel's" (steps: List<Step>) {
-  check_against_kernel(steps)
-}
-
-test "calls that overlap leave the same files with the same holders" (steps: List<Step>) {
-  model = kernel.run(steps)
+test "calls that overlap leave the same files with the same holders" (run: Run) {
+  model = run.play()
   report = report_on(overlapped(model.lines))
   var found = List<Text>(), expected = List<Text>()
   for id, file in report.replay.files {
@@ -108,12 +114,12 @@ test "calls that overlap leave the same files with the same holders" (steps: Lis
   expect found.sorted() == expected.sorted()
 }
 
-test "a hang is blamed on exactly those who hold the write end" (steps: List<Step>) {
-  model = kernel.run([Step { thread: 0, call: :pipe(false) }] + steps)
-  for process in model.processes {
-    for handle in process.handles {
+test "a hang is blamed on exactly those who hold the write end" (run: Run) {
+  model = run.play(first: [Step { thread: 0, call: :pipe(false) }])
+  for thread in model.threads {
+    for handle in model.tables[thread.table].handles {
       if model.files[handle.file].name != "pipe, read end" { continue }
-      report = report_on(model.lines.map(whole) + ["{process.pid} read({handle.number}, "])
+      report = report_on(model.lines.map(whole) + ["{thread.id} read({handle.number}, "])
       writers = model.holders(handle.file + 1)
       match report.stalls {
         [Stall { blame: :held_by(suspects), .. }] => {
@@ -129,8 +135,8 @@ test "a hang is blamed on exactly those who hold the write end" (steps: List<Ste
 
         // This is only for a pipe that a process's threads keep to themselves.
         else => {
-          expect report.stalls.is_empty() and writers.all(writer => writer.0 == process.pid)
-          expect model.lines.any(line => line.pid == process.pid and line.call.contains("THREAD"))
+          expect report.stalls.is_empty() and writers.all(writer => writer.0 == thread.pid)
+          expect model.lines.any(line => line.pid == thread.pid and line.text.contains("THREAD"))
         }
       }
     }
@@ -179,11 +185,11 @@ fn damaged(take lines: List<Text>, damage: Damage) -> List<Text> {
 }
 
 test "a trace that no kernel could write still gets a report" (
-  steps: List<Step>,
+  run: Run,
   damages: List<Damage>,
   is_split: Bool,
 ) {
-  model = kernel.run(steps)
+  model = run.play()
   var lines = if is_split { overlapped(model.lines) } else { model.lines.map(whole) }
   for damage in damages { lines = damaged(lines, damage) }
   report_on(lines).print(false, _ => {})
@@ -199,4 +205,19 @@ test "a thread's exec takes over its process's id, even from a process that's wr
   ])
 
   expect lifetimes_in(report) == ["a 1 5 100 exited 3"]
+}
+
+test "threads with tables of their own end in the order of their ids" {
+  report = report_on([
+    `100 open("a", O_RDONLY) = 3`,
+    "100 clone(flags=CLONE_FILES|CLONE_THREAD) = 101",
+    "101 unshare(CLONE_FILES) = 0",
+    each("100 unshare(CLONE_FILES) = 0", ""),
+    "101 dup(3) = 4",
+    "100 clone(flags=CLONE_FILES|CLONE_THREAD) = 99",
+    "99 unshare(CLONE_FILES) = 0",
+    "100 exit_group(0) = ?",
+  ])
+
+  expect lifetimes_in(report) == ["a 1 8 100 exited 4"]
 }

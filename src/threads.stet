@@ -39,6 +39,10 @@ pub fn Process.program_at(self, line: Size) -> Str? {
   @programs.get(count - 1)?.name
 }
 
+// When one call ends several threads, they're taken to go in this order. It decides a file's last
+// handle if they have tables of their own.
+fn Process.threads_in_order(self) -> List<Pid> { @threads.keys().sorted() }
+
 // Returns none if the event's thread has already exited.
 fn Replay.actor(edit self, event: Event) -> Actor? {
   if not @threads.has(event.pid) { @add_stranger(event.pid, event.span.first) }
@@ -167,7 +171,7 @@ fn Replay.unshare(edit self, actor: Actor) -> TableId {
 
 // The other threads end, and the one that's left takes the id of its process.
 fn Replay.exec(edit self, actor: Actor, name: Str) {
-  for other in @processes[actor.process].threads.keys() {
+  for other in @processes[actor.process].threads_in_order() {
     if other != actor.pid { @end_thread(other, actor.cause(:exec)) }
   }
 
@@ -195,7 +199,7 @@ fn Replay.empty_if_unused(edit self, table: TableId, cause: Cause) {
 }
 
 fn Replay.end_process(edit self, cause: Cause) {
-  for pid in @processes[cause.process].threads.keys() { @end_thread(pid, cause) }
+  for pid in @processes[cause.process].threads_in_order() { @end_thread(pid, cause) }
 }
 
 // This only matters if the child wasn't traced to its end.
