@@ -15,6 +15,8 @@ pub type Call =
   | close(Small)
   | close_range(low: Small, more: Small, only_marks: Bool, unshares: Bool)
   | write(Small)
+  | send(socket: Small, first: Small, second: Small?)  // These count among the handles that it has.
+  | receive(socket: Small, has_room: Bool, closes_on_exec: Bool)
   | unshare
   | fork
   | fork_sharing  // The child is a process of its own, on its parent's table.
@@ -36,8 +38,13 @@ pub data Table { handles: List<Handle> }
 pub data Thread { id: Int, pid: Int, table: Int }
 pub data Ending { line: Int, pid: Int, how: Text, number: Int }
 
-// `opened` is none for a file from before the trace.
-pub data File { name: Text, opened: Int?, ending: Ending? = none }
+pub data File {
+  name: Text,
+  opened: Int?,  // This is none for a file from before the trace.
+  ending: Ending? = none,
+  peer: Int? = none,              // A socket's other end.
+  waiting: List<List<Int>> = [],  // The files in each message that has been sent to a socket.
+}
 
 // A line with no result is printed as it is. If a call is private, no other process can tell when
 // it returns.
@@ -108,7 +115,7 @@ fn Kernel.step(edit self, step: Step) {
     }
     else => {
       before = copy @tables[thread.table].handles
-      is_private = @has_own_table(thread)
+      is_private = @has_own_table(thread) and step.call is not :send(_, _, _) | :receive(_, _, _)
       (text, result, how) = @call(thread, step.call)
       @print(thread, text, result, is_private)
       @note_endings(before, thread.pid, how)
@@ -177,6 +184,9 @@ fn Kernel.call(edit self, thread: Thread, call: Call) -> (Text, Text, Text) {
     }
     :write(number) =>
       ("write({number}, \"a\", 1", if @tables[at].file(number) is none { bad } else { "1" }, "")
+    :send(socket, first, second) =>
+      @send(at, socket, [some(first), second].filter_map(pick => pick))
+    :receive(socket, has_room, closes_on_exec) => @receive(at, socket, has_room, closes_on_exec)
     :unshare => {
       _ = @unshare(thread)
       ("unshare(CLONE_FILES", "0", "")
@@ -187,6 +197,55 @@ fn Kernel.call(edit self, thread: Thread, call: Call) -> (Text, Text, Text) {
       ("clone(child_stack=0x7f, flags=CLONE_FILES|CLONE_THREAD", @start(thread.pid, at), "")
     :exec | :exit | :exit_thread | :kill => panic("step makes the calls that end threads")
   }
+}
+
+// A process that has no socket makes a pair instead.
+fn Kernel.send(edit self, table: Int, choice: Int, picks: [Small]) -> (Text, Text, Text) {
+  handles = copy @tables[table].handles
+  sockets = handles.filter(handle => @files[handle.file].peer is not none)
+  if sockets.is_empty() {
+    first = @open(table, "socket pair, first end", false)
+    second = @open(table, "socket pair, second end", false)
+    @files[@files.size - 2].peer = @files.size - 1
+    @files[@files.size - 1].peer = @files.size - 2
+    return ("socketpair(AF_UNIX, SOCK_STREAM, 0, [{first}, {second}]", "0", "")
+  }
+
+  socket = sockets[choice % sockets.size]
+  sent = picks.map(pick => handles[handles.size - 1 - pick % handles.size])
+  peer = @files[socket.file].peer else panic("it's a socket")
+  @files[peer].waiting.push(sent.map(handle => handle.file))
+  ("sendmsg({socket.number}, {message(sent.map(handle => handle.number), false)}, 0", "1", "")
+}
+
+// Without room, just the message's first handle arrives. A file that arrives hadn't ended after
+// all.
+fn Kernel.receive(
+  edit self,
+  table: Int,
+  choice: Int,
+  has_room: Bool,
+  closes_on_exec: Bool,
+) -> (Text, Text, Text) {
+  sockets = @tables[table].handles.filter(handle => not @files[handle.file].waiting.is_empty())
+  if sockets.is_empty() { return ("sched_yield(", "0", "") }
+  socket = sockets[choice % sockets.size]
+  sent = @files[socket.file].waiting.remove(0)
+  var numbers = List<Int>()
+  for file in sent.first_items(if has_room { sent.size } else { 1 }) {
+    number = @tables[table].free_from(0)
+    @tables[table].put(number, file, closes_on_exec)
+    @files[file].ending = none
+    numbers.push(number)
+  }
+
+  wanted = if closes_on_exec { "MSG_CMSG_CLOEXEC" } else { "0" }
+  ("recvmsg({socket.number}, {message(numbers, numbers.size < sent.size)}, {wanted}", "1", "")
+}
+
+fn message(numbers: [Int], is_cut: Bool) -> Text {
+  control = "[\{cmsg_level=SOL_SOCKET, cmsg_type=SCM_RIGHTS, cmsg_data={numbers}}]"
+  "\{msg_control={control}, msg_flags={if is_cut { "MSG_CTRUNC" } else { "0" }}}"
 }
 
 // The other threads end while the call is unfinished, and it returns under the process's id.

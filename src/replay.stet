@@ -41,14 +41,15 @@ pub type Replay {
 
   // The handles that each family had before the trace began, with their labels.
   early_handles: Map<ProcessId, Map<Number, Text?>> = Map(),
-  delivered: Set<Size> = Set(),  // The lines that sent handles which are later received.
+  deliveries: Deliveries = Deliveries {},
   is_survey: Bool,
   strangers_are: Strangers,
 
   // Forks that never returned, and whose children haven't appeared yet.
   open_forks: Deque<OpenFork> = Deque(),
 
-  parcels: Map<FileId, Deque<Parcel>> = Map(),  // These are waiting at a socket.
+  inboxes: Map<FileId, Deque<Size>> = Map(),  // The lines that sent what's waiting at each socket.
+  parcels: Map<Size, TableId> = Map(),        // By the line that sent each.
   pipe_ends: Map<FileId, PipeEnd> = Map(),
   watches: Map<FileId, Map<Number, Watch>> = Map(),  // The pipes in each epoll's set.
   latest_polls: Map<ProcessId, Span> = Map(),
@@ -84,8 +85,8 @@ fn Actor.cause(self, how: How) -> Cause { Cause { how, line: @line, process: @pr
 pub fn run(trace: Trace, strangers_are: Strangers = :processes) -> Replay {
   past_the_end = trace.line_count + 1
   survey = Replay { past_the_end, strangers_are, is_survey: true }.play(trace)
-  (early_handles, delivered) = (take survey.early_handles, take survey.delivered)
-  Replay { past_the_end, strangers_are, is_survey: false, early_handles, delivered }.play(trace)
+  (early_handles, deliveries) = (take survey.early_handles, take survey.deliveries)
+  Replay { past_the_end, strangers_are, is_survey: false, early_handles, deliveries }.play(trace)
 }
 
 fn Replay.play(take self, trace: Trace) -> Replay {

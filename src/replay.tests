@@ -356,8 +356,8 @@ test "a child that has already acted inherits nothing more" {
   ]) == ["a: closed by 1 at 6"]
 }
 
-fn message(call: Str, socket: Int, handle: Int) -> Text {
-  control = "[\{cmsg_level=SOL_SOCKET, cmsg_type=SCM_RIGHTS, cmsg_data=[{handle}]}]"
+fn message(call: Str, socket: Int, handles: [Int]) -> Text {
+  control = "[\{cmsg_level=SOL_SOCKET, cmsg_type=SCM_RIGHTS, cmsg_data={handles}}]"
   "{call}({socket}, \{msg_name=NULL, msg_control={control}, msg_flags=0}, 0) = 1"
 }
 
@@ -366,17 +366,56 @@ test "a file that's sent over a socket pair stays open until its receiver closes
     "1 socketpair(AF_UNIX, SOCK_STREAM, 0, [3, 4]) = 0",
     "1 fork() = 2",
     `1 open("a", O_RDONLY) = 5`,
-    "1 {message("sendmsg", 3, 5)}",
+    "1 {message("sendmsg", 3, [5])}",
     "1 close(5) = 0",
   ]
 
-  received = sent + ["2 {message("recvmsg", 4, 6)}", "2 close(6) = 0"]
+  received = sent + ["2 {message("recvmsg", 4, [6])}", "2 close(6) = 0"]
   expect endings(received.map(line => line[..]))[2..] == ["a: closed by 2 at 7"]
   expect endings(sent.map(line => line[..]))[2..] == ["a: closed by 1 at 5"]
 }
 
+test "a socket that has itself been sent can still carry a file" {
+  expect endings([
+    "1 socketpair(AF_UNIX, SOCK_STREAM, 0, [3, 4]) = 0",
+    "1 {message("sendmsg", 3, [3])}",
+    "1 {message("recvmsg", 4, [5])}",
+    `1 open("a", O_RDONLY) = 6`,
+    "1 {message("sendmsg", 5, [6])}",
+    "1 close(6) = 0",
+    "1 {message("recvmsg", 4, [6])}",
+  ])[2..] == ["a: open"]
+}
+
+test "a process isn't the holder of a handle that it had no room to receive" {
+  expect endings([
+    "1 socketpair(AF_UNIX, SOCK_STREAM, 0, [3, 4]) = 0",
+    "1 fork() = 2",
+    "1 pipe([5, 6]) = 0",
+    "1 {message("sendmsg", 3, [5, 6])}",
+    "1 close(6) = 0",
+    "2 {message("recvmsg", 4, [5])}",
+  ])[2..] == ["pipe, read end: open", "pipe, write end: closed by 1 at 5"]
+}
+
+test "a file isn't left on its way when a fork races with the socket that receives it" {
+  expect endings([
+    `1 write(5, "a", 1) = 1`,
+    "1 socketpair(AF_UNIX, SOCK_STREAM, 0, [3, 4]) = 0",
+    "1 clone({thread_flags}) = 2",
+    "2 fork( <unfinished ...>",
+    "1 dup2(4, 5) = 5",
+    "2 <... fork resumed>) = 3",
+    `1 open("a", O_RDONLY) = 6`,
+    "1 {message("sendmsg", 3, [6])}",
+    "1 close(6) = 0",
+    "3 {message("recvmsg", 5, [6])}",
+    "3 close(6) = 0",
+  ])[3..] == ["a: closed by 3 at 11"]
+}
+
 test "a handle from an unknown sender is a file of its own" {
-  replay = run(trace_of(["1 {message("recvmsg", 0, 6)}", "1 pidfd_getfd(0, 1, 0) = 7"]))
+  replay = run(trace_of(["1 {message("recvmsg", 0, [6])}", "1 pidfd_getfd(0, 1, 0) = 7"]))
   expect replay.files.map(file => file.origin) == [:before_trace, :received, :received]
 }
 
