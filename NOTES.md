@@ -31,6 +31,10 @@ Files and leaks:
 - If a thread opens or closes a file while another is forking, the child is taken to have a copy,
   and that file's leak is never proven.
 - A handle that's sent over a socket pair keeps its file open only if the trace shows it arriving.
+- A handle that arrives is listed as a file of its own, "received", if it was only peeked at, or if
+  the trace doesn't show which of several waiting messages it came in. That's so when sends overlap,
+  receives overlap, or a call with no room for handles has read from the socket. It's also so for
+  good once either end of the pair has been sent, and any handle has then arrived as "received".
 - Threads that one call ends are taken to go in the order of their ids.
 - A process whose id the trace never gives is called "first".
 

@@ -174,8 +174,11 @@ fn move(mover: Mover, call: Call) -> List<Action> {
       continue
     }
 
-    is_at_end = direction is :reading and number(answer) == 0
-    actions.push(if is_at_end { :end_of_file(handle) } else { :transfer(handle, direction) })
+    if direction is :reading and number(answer) == 0 {
+      actions.push(:end_of_file(handle))
+    } else {
+      actions.push(:transfer(handle, direction, direction is :reading and drops_handles(call)))
+    }
   }
 
   if call.outcome is not :returned(_) { actions.push(:give_up) }
@@ -189,9 +192,15 @@ fn sides(mover: Mover, call: Call) -> List<(Mention, Direction)> {
   found
 }
 
+// Only recvmsg has room for handles, and even that has none once the process has run out.
+fn drops_handles(call: Call) -> Bool {
+  if call.name != "recvmsg" { return true }
+  flags = syntax.field(argument(call, 1), "msg_flags") else ""
+  syntax.has_flag(flags, "MSG_CTRUNC") and carried(call).is_empty()
+}
+
 // Finds the handles that a message carries, as in `{cmsg_type=SCM_RIGHTS, cmsg_data=[3, 4]}`.
-fn passed(call: Call) -> List<Action> {
-  if call.name is not "sendmsg" | "recvmsg" or call.outcome is not :returned(_) { return [] }
+fn carried(call: Call) -> List<Mention> {
   var handles = List<Mention>()
   for control in syntax.items(syntax.field(argument(call, 1), "msg_control") else "") {
     if syntax.field(control, "cmsg_type") != "SCM_RIGHTS" { continue }
@@ -200,10 +209,20 @@ fn passed(call: Call) -> List<Action> {
     }
   }
 
+  handles
+}
+
+fn passed(call: Call) -> List<Action> {
+  if call.name is not "sendmsg" | "recvmsg" or call.outcome is not :returned(_) { return [] }
+  handles = carried(call)
   if handles.is_empty() { return [] }
   socket = mention(argument(call, 0)).number
   if call.name == "sendmsg" { return [:send(socket, handles)] }
-  [:receive(socket, handles, argument(call, 2).contains("CLOEXEC"))]
+
+  // A peek gets copies of the handles, but leaves their message for the next call.
+  flags = argument(call, 2)
+  taken_from = if syntax.has_flag(flags, "MSG_PEEK") { none } else { some(socket) }
+  [:receive(taken_from, handles, flags.contains("CLOEXEC"))]
 }
 
 fn duplicate(call: Call, answer: Str, closes_on_exec: Bool) -> List<Action> {

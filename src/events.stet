@@ -33,7 +33,7 @@ pub type Action =
   | redirect(from: Mention, to: Number, closes_on_exec: Bool)   // The caller chose the number.
   | mark(Mention, closes_on_exec: Bool)
   | close(Mention)
-  | transfer(Mention, Direction)
+  | transfer(Mention, Direction, drops_handles: Bool)  // It takes none that came with the data.
   | found_closed(Number)  // A close has failed, since the number was free.
   | end_of_file(Mention)
   // A wait that's cut short has one of these at its start, and `give_up` at its end.
@@ -73,7 +73,7 @@ pub fn Event.line(self) -> Size {
     :process_exits => @span.first
 
     // These look their handles up as they begin.
-    :mark(_, _) | :mark_range(_, _) | :transfer(_, _) | :watch(_, _, _) => @span.first
+    :mark(_, _) | :mark_range(_, _) | :transfer(_, _, _) | :watch(_, _, _) => @span.first
     :block(_, _) | :block_in_poll(_) | :block_in_epoll(_) => @span.first
 
     :unshare | :unreadable => @span.first

@@ -17,6 +17,7 @@ pub type Call =
   | write(Small)
   | send(socket: Small, first: Small, second: Small?)  // These count among the handles that it has.
   | receive(socket: Small, has_room: Bool, closes_on_exec: Bool)
+  | misread(socket: Small, Misreading)
   | unshare
   | fork
   | fork_sharing  // The child is a process of its own, on its parent's table.
@@ -25,6 +26,9 @@ pub type Call =
   | exit
   | exit_thread
   | kill
+
+// The first two drop a message's handles, and the last copies them but leaves the message.
+pub type Misreading = plain_read | no_room | peek
 
 pub data Step { thread: Small, call: Call }
 
@@ -42,7 +46,8 @@ pub data File {
   name: Text,
   opened: Int?,  // This is none for a file from before the trace.
   ending: Ending? = none,
-  peer: Int? = none,              // A socket's other end.
+  holds: List<Ending> = [],  // Each handle that it had in a caller's table, as each call began.
+  peer: Int? = none,  // A socket's other end.
   waiting: List<List<Int>> = [],  // The files in each message that has been sent to a socket.
 }
 
@@ -58,7 +63,9 @@ pub data Kernel {
   lines: List<Line> = [],
 }
 
-pub fn Run.play(self, first: [Step] = []) -> Kernel {
+// After a misreading, the trace may not show which file has arrived, so tests have to ask for
+// those.
+pub fn Run.play(self, first: [Step] = [], misreads: Bool = false) -> Kernel {
   early = [
     Handle { number: 0, file: 0, closes_on_exec: false },
     Handle { number: 5, file: 1, closes_on_exec: false },
@@ -73,6 +80,8 @@ pub fn Run.play(self, first: [Step] = []) -> Kernel {
   kernel.print(kernel.threads[0], `execve("first", [], NULL`, "0")
   steps = first + @opening + @rest.first_items(@length)
   for at, step in steps {
+    if step.call is :misread(_, _) and not misreads { continue }
+
     // The last process can only end on the last step, or most runs would stop early.
     is_alone = kernel.threads.all(thread => thread.pid == kernel.threads[0].pid)
     if is_alone and step.call is :exit | :exit_thread | :kill and at < steps.size - 1 { continue }
@@ -115,7 +124,8 @@ fn Kernel.step(edit self, step: Step) {
     }
     else => {
       before = copy @tables[thread.table].handles
-      is_private = @has_own_table(thread) and step.call is not :send(_, _, _) | :receive(_, _, _)
+      is_private = @has_own_table(thread)
+        and step.call is not :send(_, _, _) | :receive(_, _, _) | :misread(_, _)
       (text, result, how) = @call(thread, step.call)
       @print(thread, text, result, is_private)
       @note_endings(before, thread.pid, how)
@@ -187,6 +197,7 @@ fn Kernel.call(edit self, thread: Thread, call: Call) -> (Text, Text, Text) {
     :send(socket, first, second) =>
       @send(at, socket, [some(first), second].filter_map(pick => pick))
     :receive(socket, has_room, closes_on_exec) => @receive(at, socket, has_room, closes_on_exec)
+    :misread(socket, how) => @misread(at, socket, how)
     :unshare => {
       _ = @unshare(thread)
       ("unshare(CLONE_FILES", "0", "")
@@ -227,9 +238,7 @@ fn Kernel.receive(
   has_room: Bool,
   closes_on_exec: Bool,
 ) -> (Text, Text, Text) {
-  sockets = @tables[table].handles.filter(handle => not @files[handle.file].waiting.is_empty())
-  if sockets.is_empty() { return ("sched_yield(", "0", "") }
-  socket = sockets[choice % sockets.size]
+  socket = @ready_socket(table, choice) else return ("sched_yield(", "0", "")
   sent = @files[socket.file].waiting.remove(0)
   var numbers = List<Int>()
   for file in sent.first_items(if has_room { sent.size } else { 1 }) {
@@ -241,6 +250,24 @@ fn Kernel.receive(
 
   wanted = if closes_on_exec { "MSG_CMSG_CLOEXEC" } else { "0" }
   ("recvmsg({socket.number}, {message(numbers, numbers.size < sent.size)}, {wanted}", "1", "")
+}
+
+fn Kernel.misread(edit self, table: Int, choice: Int, how: Misreading) -> (Text, Text, Text) {
+  socket = @ready_socket(table, choice) else return ("sched_yield(", "0", "")
+  if how is :peek {
+    number = @tables[table].free_from(0)
+    @tables[table].put(number, @files[socket.file].waiting[0][0], false)
+    return ("recvmsg({socket.number}, {message([number], false)}, MSG_PEEK", "1", "")
+  }
+
+  _ = @files[socket.file].waiting.remove(0)
+  if how is :plain_read { return ("read({socket.number}, \"a\", 1", "1", "") }
+  ("recvmsg({socket.number}, \{msg_controllen=0, msg_flags=MSG_CTRUNC}, 0", "1", "")
+}
+
+fn Kernel.ready_socket(self, table: Int, choice: Int) -> Handle? {
+  sockets = @tables[table].handles.filter(handle => not @files[handle.file].waiting.is_empty())
+  if sockets.is_empty() { none } else { sockets[choice % sockets.size] }
 }
 
 fn message(numbers: [Int], is_cut: Bool) -> Text {
@@ -293,9 +320,9 @@ fn Kernel.print(
 // If a call drops several copies of a file, the highest counts as the last.
 fn Kernel.note_endings(edit self, before: [Handle], pid: Int, how: Str) {
   for handle in before.sorted_by(handle => handle.number) {
-    if not @is_held(handle.file) {
-      @files[handle.file].ending = Ending { line: @lines.size, pid, how, number: handle.number }
-    }
+    ending = Ending { line: @lines.size, pid, how, number: handle.number }
+    @files[handle.file].holds.push(ending)
+    if not @is_held(handle.file) { @files[handle.file].ending = ending }
   }
 }
 

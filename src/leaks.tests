@@ -31,6 +31,52 @@ test "a handle from before the trace is only a possible leak, even through a cop
   expect verdicts(["1 close(3) = 0", opens, exits]) == [:proven]
 }
 
+fn carrying(handle: Int) -> Text {
+  "\{msg_control=[\{cmsg_type=SCM_RIGHTS, cmsg_data=[{handle}]}], msg_flags=0}"
+}
+
+test "a handle from before the trace isn't taken for one that was sent earlier and dropped" {
+  expect verdicts([
+    opens,
+    "1 socketpair(AF_UNIX, SOCK_STREAM, 0, [1, 2]) = 0",
+    "1 sendmsg(1, {carrying(3)}, 0) = 1",
+    "1 close(3) = 0",
+    each(`1 read(2, "a", 1) = 1`, `1 recvmsg(2, {msg_flags=MSG_CTRUNC}, 0) = 1`),
+    "1 sendmsg(1, {carrying(0)}, 0) = 1",
+    "1 recvmsg(2, {carrying(3)}, 0) = 1",
+    exits,
+  ]) == [:possible(:not_seen_opened)]
+}
+
+test "a socket isn't trusted once a copy of it may have arrived unrecognized" {
+  expect verdicts([
+    opens,
+    "1 socketpair(AF_UNIX, SOCK_STREAM, 0, [1, 2]) = 0",
+    "1 sendmsg(0, {carrying(1)}, 0) = 1",
+    "1 recvmsg(0, {carrying(4)}, 0) = 1",
+    "1 sendmsg(4, {carrying(0)}, 0) = 1",
+    "1 close(4) = 0",
+    "1 sendmsg(1, {carrying(3)}, 0) = 1",
+    "1 close(3) = 0",
+    "1 recvmsg(2, {carrying(3)}, 0) = 1",
+    exits,
+  ]) == [:possible(:not_seen_opened)]
+}
+
+test "a peek leaves its message for the next receive" {
+  expect verdicts([
+    "1 socketpair(AF_UNIX, SOCK_STREAM, 0, [1, 2]) = 0",
+    opens,
+    "1 sendmsg(1, {carrying(0)}, 0) = 1",
+    "1 sendmsg(1, {carrying(3)}, 0) = 1",
+    "1 close(3) = 0",
+    "1 recvmsg(2, {carrying(3)}, MSG_PEEK) = 1",
+    "1 close(3) = 0",
+    "1 recvmsg(2, {carrying(3)}, 0) = 1",
+    exits,
+  ]) == [:possible(:not_seen_opened)]
+}
+
 test "a file that might yet have been closed is only a possible leak" {
   expect verdicts([opens]) == [:possible(:still_open)]
   expect verdicts([opens, "1 +++ killed by SIGINT +++"]) == [:possible(:holder_killed)]

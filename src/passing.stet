@@ -9,11 +9,17 @@ data Deliveries {
   senders: Map<Size, Size> = Map(),  // The line that sent them, by the line that received them.
 }
 
-fn Replay.send(edit self, actor: Actor, socket: Number, handles: [Mention]) {
+fn Replay.send(edit self, actor: Actor, socket: Number, handles: [Mention], span: Span) {
   var places = handles.map(handle => @locate(actor, handle))
   if @is_survey {
+    for place in places {
+      if @file_at(actor, place.number) is some(sent) and @pipe_ends.has(sent) {
+        @sent_ends.add(sent)
+      }
+    }
+
     file = @file_at(actor, socket) else return
-    @inboxes.get_or_insert(@peer_of(file) else return, Deque()).push_back(actor.line)
+    @inboxes.get_or_insert(@peer_of(file) else return, Inbox.new()).send(span)
   } else {
     // A handle that never arrives would keep its file open for good.
     places.truncate(@deliveries.counts.get(actor.line) else return)
@@ -30,6 +36,12 @@ fn Replay.pack(edit self, actor: Actor, places: [Place]) -> TableId {
   }
 
   table
+}
+
+fn Replay.survey_read(edit self, actor: Actor, number: Number, span: Span, drops_handles: Bool) {
+  if @is_survey and @file_at(actor, number) is some(file) and @pipe_ends.has(file) {
+    @inboxes.get_or_insert(file, Inbox.new()).begin_read(span, drops_handles)
+  }
 }
 
 fn Replay.receive(
@@ -50,6 +62,7 @@ fn Replay.receive(
       @forget(actor, handle.number)
       @place_copy(actor, Place { table, number: position }, handle.number, closes_on_exec)
     } else {
+      @lose_track_of_sent_sockets()
       file = File { origin: :received, name: handle.label else unknown_name }
       _ = @add_file(actor, handle.number, closes_on_exec, file)
     }
@@ -59,9 +72,18 @@ fn Replay.receive(
   if parcel is some(table) { @ledger.empty_table(table, actor.cause(:unseen)) }
 }
 
+// A handle has arrived that could be any of them, and nothing would show what goes through it.
+fn Replay.lose_track_of_sent_sockets(edit self) {
+  for file in replace(edit @sent_ends, Set()) {
+    for end in [file, @pipe_ends[file].peer] {
+      @inboxes.get_or_insert(end, Inbox.new()).lose_track()
+    }
+  }
+}
+
 fn Replay.next_sender(edit self, actor: Actor, socket: Number) -> Size? {
-  edit inbox = try @inboxes.get(try @file_at(actor, socket))
-  inbox.pop_front()
+  edit found = try @inboxes.get(try @file_at(actor, socket))
+  found.receive(actor.line)
 }
 
 fn Replay.take_parcel(edit self, received: Size) -> TableId? {

@@ -3,6 +3,7 @@ part passing, pipes, threads
 
 import ./events { Direction, Event, Mention, Opening, Spawn, Target }
 import ./gaps { Gaps }
+import ./inbox { Inbox }
 import ./ledger { Cause, FileId, How, Ledger, Number, Place, ProcessId, TableId }
 import ./lines { Pid }
 import ./rejoin { Span }
@@ -48,8 +49,9 @@ pub type Replay {
   // Forks that never returned, and whose children haven't appeared yet.
   open_forks: Deque<OpenFork> = Deque(),
 
-  inboxes: Map<FileId, Deque<Size>> = Map(),  // The lines that sent what's waiting at each socket.
-  parcels: Map<Size, TableId> = Map(),        // By the line that sent each.
+  inboxes: Map<FileId, Inbox> = Map(),  // Only the survey uses these.
+  sent_ends: Set<FileId> = Set(),       // The ends of pairs that the survey has seen being sent.
+  parcels: Map<Size, TableId> = Map(),  // By the line that sent each.
   pipe_ends: Map<FileId, PipeEnd> = Map(),
   watches: Map<FileId, Map<Number, Watch>> = Map(),  // The pipes in each epoll's set.
   latest_polls: Map<ProcessId, Span> = Map(),
@@ -122,8 +124,12 @@ fn Replay.act(edit self, actor: Actor, event: Event) {
     }
     :redirect(from, to, closes_on_exec) =>
       @place_copy(actor, @locate(actor, from), to, closes_on_exec)
-    :transfer(handle, direction) => {
+    :transfer(handle, direction, drops_handles) => {
       @survey(actor, handle)
+      if direction is :reading {
+        @survey_read(actor, handle.number, event.span, drops_handles)
+      }
+
       @transfer(actor, Target { number: handle.number, direction })
     }
     :end_of_file(handle) => {
@@ -152,7 +158,7 @@ fn Replay.act(edit self, actor: Actor, event: Event) {
     :mark_range(low, high) => for place in @places_between(actor, low, high) {
       @ledger.mark(place, true)
     }
-    :send(socket, handles) => @send(actor, socket, handles)
+    :send(socket, handles) => @send(actor, socket, handles, event.span)
     :receive(socket, handles, closes_on_exec) => @receive(actor, socket, handles, closes_on_exec)
     :unshare => _ = @unshare(actor)
     :spawn(spawn) => @spawn(actor, spawn, event.span.last)

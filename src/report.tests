@@ -1,6 +1,6 @@
 // These tests compare the whole replay with a simple kernel, on generated runs.
 import ./helpers { trace_of }
-import ./kernel { Kernel, Line, Run, Small, Step }
+import ./kernel { Ending, Kernel, Line, Run, Small, Step }
 
 fn report_on(lines: [Text]) -> Report {
   trace = trace_of(lines.map(line => line[..]))
@@ -96,6 +96,25 @@ test "lifetimes and proven leaks match the kernel's" (run: Run) {
   // The two files from before the trace may go unnoticed, but are never counted twice.
   others = report.replay.files.filter(file => file.origin is not :opened(_))
   expect others.size <= 2 and others.all(file => file.origin is :before_trace)
+}
+
+test "whatever is dropped on its way, no process is given a file that it didn't have" (run: Run) {
+  sends: List<Step> = List.filled(4, Step { thread: 0, call: :send(0, 0, none) })
+  model = run.play(first: sends, misreads: true)
+  report = report_on(model.lines.map(whole))
+  expect report.warnings.is_empty()
+
+  files = report.replay.files
+  opened = List.filled_by(files.size, id => id).filter(id => files[id].origin is :opened(_))
+  expect opened.size == model.files.size - 2
+  for at, id in opened {
+    real = at + 2  // The kernel's first two files are from before the trace.
+    expect holders_in(report, id).all(holder => model.holders(real).has(holder))
+    end = report.replay.ledger.files[id].end else continue
+    pid = report.replay.processes[end.cause.process].pid
+    ending = Ending { line: end.cause.line, pid, how: "{end.cause.how}", number: end.number }
+    expect model.files[real].holds.has(ending)
+  }
 }
 
 test "calls that overlap leave the same files with the same holders" (run: Run) {
