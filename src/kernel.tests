@@ -40,6 +40,15 @@ pub data Run { opening: Steps, rest: [Step; 40], length: u8, is_quiet: Bool }
 pub data Handle { number: Int, file: Int, closes_on_exec: Bool }
 pub data Table { handles: List<Handle> }
 pub data Thread { id: Int, pid: Int, table: Int }
+
+pub data Process {
+  pid: Int,
+  parent: Int?,
+  started: Int,
+  ended: Int? = none,
+  wrote_to: Set<Int> = Set(),
+}
+
 pub data Ending { line: Int, pid: Int, how: Text, number: Int }
 
 pub data File {
@@ -56,6 +65,7 @@ pub data File {
 pub data Line { pid: Int, thread: Int, text: Text, result: Text? = none, is_private: Bool = false }
 
 pub data Kernel {
+  processes: List<Process>,  // These are all that there have been. A parent is a position here.
   threads: List<Thread>,
   tables: List<Table>,
   files: List<File>,
@@ -71,6 +81,7 @@ pub fn Run.play(self, first: [Step] = [], misreads: Bool = false) -> Kernel {
     Handle { number: 5, file: 1, closes_on_exec: false },
   ]
   var kernel = Kernel {
+    processes: [Process { pid: 100, parent: none, started: 0 }],
     threads: [Thread { id: 100, pid: 100, table: 0 }],
     tables: [Table { handles: early }],
     files: [File { name: "early", opened: none }, File { name: "early", opened: none }],
@@ -103,7 +114,15 @@ pub fn Kernel.holders(self, file: Int) -> List<(Int, Int)> {
   found.keys().sorted()
 }
 
-fn Kernel.step(edit self, step: Step) {
+// Returns the position of the process that had this id on this line.
+pub fn Kernel.process_at(self, pid: Int, line: Int) -> Int {
+  @processes.find_last_where(process => process.pid == pid and process.started < line)
+    else panic("no process had that id")
+}
+
+fn Kernel.process_of(self, thread: Thread) -> Int { @process_at(thread.pid, @lines.size + 1) }
+
+pub fn Kernel.step(edit self, step: Step) {
   thread = copy @threads[@threads.size - 1 - step.thread % @threads.size]
   match step.call {
     :exec => @exec(thread)
@@ -192,8 +211,12 @@ fn Kernel.call(edit self, thread: Thread, call: Call) -> (Text, Text, Text) {
       text = "close_range({low}, {high}, {if named.is_empty() { "0" } else { named.join("|") }}"
       (text, "0", "closed")
     }
-    :write(number) =>
-      ("write({number}, \"a\", 1", if @tables[at].file(number) is none { bad } else { "1" }, "")
+    :write(number) => {
+      text = "write({number}, \"a\", 1"
+      file = @tables[at].file(number) else return (text, bad, "")
+      @processes[@process_of(thread)].wrote_to.add(file)
+      (text, "1", "")
+    }
     :send(socket, first, second) =>
       @send(at, socket, [some(first), second].filter_map(pick => pick))
     :receive(socket, has_room, closes_on_exec) => @receive(at, socket, has_room, closes_on_exec)
@@ -202,10 +225,11 @@ fn Kernel.call(edit self, thread: Thread, call: Call) -> (Text, Text, Text) {
       _ = @unshare(thread)
       ("unshare(CLONE_FILES", "0", "")
     }
-    :fork => ("clone(child_stack=NULL, flags=SIGCHLD", @start(none, @copy_of(at)), "")
-    :fork_sharing => ("clone(child_stack=NULL, flags=CLONE_FILES|SIGCHLD", @start(none, at), "")
+    :fork => ("clone(child_stack=NULL, flags=SIGCHLD", @start(thread, false, @copy_of(at)), "")
+    :fork_sharing =>
+      ("clone(child_stack=NULL, flags=CLONE_FILES|SIGCHLD", @start(thread, false, at), "")
     :thread =>
-      ("clone(child_stack=0x7f, flags=CLONE_FILES|CLONE_THREAD", @start(thread.pid, at), "")
+      ("clone(child_stack=0x7f, flags=CLONE_FILES|CLONE_THREAD", @start(thread, true, at), "")
     :exec | :exit | :exit_thread | :kill => panic("step makes the calls that end threads")
   }
 }
@@ -342,17 +366,21 @@ fn Kernel.has_own_table(self, thread: Thread) -> Bool {
   @threads.all(other => other.table != thread.table or other.pid == thread.pid)
 }
 
-// Starts a thread of this process, or else a new process. It gets the lowest id that's free, so ids
-// are soon used again.
-fn Kernel.start(edit self, pid: Int?, table: Int) -> Text {
+// The child gets the lowest id that's free, so ids are soon used again.
+fn Kernel.start(edit self, parent: Thread, is_thread: Bool, table: Int) -> Text {
   var id = 100
   while @threads.any(thread => thread.id == id or thread.pid == id) { id += 1 }
-  @threads.push(Thread { id, pid: pid else id, table })
+  @threads.push(Thread { id, pid: if is_thread { parent.pid } else { id }, table })
+  if not is_thread {
+    @processes.push(Process { pid: id, parent: @process_of(parent), started: @lines.size + 1 })
+  }
+
   "{id}"
 }
 
 fn Kernel.end(edit self, thread: Thread, how: Str) {
   @threads.retain(other => other.id != thread.id)
+  if @threads_of(thread.pid).is_empty() { @processes[@process_of(thread)].ended = @lines.size }
   @note_endings(copy @tables[thread.table].handles, thread.pid, how)
 }
 

@@ -166,6 +166,11 @@ test "a child that speaks without an id, once its parent is gone, has been follo
   expect run(trace_of(trace)).gaps == Gaps {}
 }
 
+test "an id that comes back after its thread is gone needs a fork to explain it" {
+  trace: List<Str> = ["1 fork() = 2", "2 +++ exited with 0 +++", "2 close(0) = 0"]
+  expect run(trace_of(trace)).gaps == Gaps { strangers: [2] }
+}
+
 test "dup only returns a free number, but dup2 may replace a handle" {
   opens = `1 open("a", O_RDONLY) = 3`
   expect run(trace_of([opens, "1 dup(0) = 3"])).gaps == Gaps { missed_closes: [2] }

@@ -1,6 +1,6 @@
 // These tests compare the whole replay with a simple kernel, on generated runs.
 import ./helpers { trace_of }
-import ./kernel { Ending, Kernel, Line, Run, Small, Step }
+import ./kernel { Call, Ending, Kernel, Line, Run, Small, Step }
 
 fn report_on(lines: [Text]) -> Report {
   trace = trace_of(lines.map(line => line[..]))
@@ -159,6 +159,76 @@ test "a hang is blamed on exactly those who hold the write end" (run: Run) {
         }
       }
     }
+  }
+}
+
+type Farewell = exit | kill | close_first
+
+// Ends every process, in a generated order.
+fn wind_down(edit model: Kernel, farewells: [(Small, Farewell); 8]) {
+  var turn = 0
+  while not model.threads.is_empty() {
+    (thread, farewell) = farewells[turn % 8]
+    if farewell is :close_first {
+      model.step(Step { thread, call: :close_range(0, 6, false, false) })
+    }
+
+    model.step(Step { thread, call: if farewell is :kill { :kill } else { :exit } })
+    turn += 1
+  }
+}
+
+// Describes the last holder of a write end, if NOTES.md says that it's to blame for a wait.
+fn late_holder(model: Kernel, file: Int, end: Ending) -> Text? {
+  holder = model.processes[model.process_at(end.pid, end.line)]
+  has_written = holder.wrote_to.has(file)
+  anyone_wrote = model.processes.any(process => process.wrote_to.has(file))
+  outlived_parent = holder.parent is some(parent)
+    and model.processes[parent].ended is some(line)
+    and line < end.line
+  is_stray = end.number > 2 and not has_written and (end.how == "exited" or anyone_wrote)
+  if end.how != "killed" and not outlived_parent and not is_stray { return none }
+  "{end.pid} {end.number} {has_written} {end.line} {end.how}"
+}
+
+// The lines with which process 99 begins to wait for handle 3, and then finds its end.
+table Waiting | begins: Str                            | ends: Str {
+  read        | "read(3,  <unfinished ...>"            | `<... read resumed>"", 9) = 0`
+  interrupted | "read(3, 0x7f, 9) = ? ERESTARTSYS (a)" | "getpid() = 99"
+  poll        | "poll([\{fd=3, events=POLLIN}], 1, -1 <unfinished ...>" | "<... poll resumed>) = 1"
+}
+
+test "a pipe that ends late is blamed on its last holder, or on nobody" (
+  run: Run,
+  farewells: [(Small, Farewell); 8],
+  waiting: Waiting,
+  delay: u8,
+) {
+  // The pipe is handles 3 and 4, and its write end is the kernel's file 5.
+  calls: List<Call> = [:open(false), :open(false), :pipe(false), :fork, :fork]
+  var model = run.play(first: calls.map(call => Step { thread: 0, call }))
+  wind_down(edit model, farewells)
+  end = model.files[5].ending else panic("every process has ended")
+
+  // The reader is one more child, which lets go of the write end as soon as the pipe is made.
+  var trace = model.lines.map(whole)
+  lines_before_wait = min(4 + Int(delay), trace.size)
+  trace.insert(lines_before_wait, "99 {waiting.begins}")
+  trace.insert(4, "100 fork() = 99")
+  trace.insert(5, "99 close(4) = 0")
+  report = report_on(trace + ["99 {waiting.ends}", `99 read(3, "", 9) = 0`])
+
+  blamed = report.stalls.map(stall => {
+    :let_go_late(suspect, cause) = stall.blame else return "{stall.blame}"
+    pid = report.replay.processes[suspect.holder.process].pid
+    "{pid} {suspect.holder.number} {suspect.has_used} {cause.line - 3} {cause.how}"
+  })
+
+  expect report.warnings.is_empty()
+  if end.line > lines_before_wait and late_holder(model, 5, end) is some(expected) {
+    expect blamed == [expected]
+  } else {
+    expect blamed.is_empty()
   }
 }
 
