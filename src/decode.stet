@@ -3,7 +3,7 @@ part polls
 
 import ./events { Action, Direction, Event, Mention, Opening, Spawn, Target }
 import ./lines
-import ./rejoin { Record }
+import ./rejoin { Content, Record }
 import ./syntax { Call }
 
 // A call that matters isn't in the form that strace gives it.
@@ -63,15 +63,21 @@ table Mover | source: Size? | target: Size? {
 }
 
 pub fn decode(record: Record) -> List<Event> {
-  actions_of(record).map(action => Event { pid: record.pid, span: record.span, action })
+  // What a call does depends on its text and its stack, and not on the lines that it was split
+  // across.
+  claim result.map(event => event.action) == actions_of(record.content, record.stack)
+  claim every event in result { event.pid == record.pid and event.span == record.span }
+
+  actions_of(record.content, record.stack)
+    .map(action => Event { pid: record.pid, span: record.span, action })
 }
 
-fn actions_of(record: Record) -> List<Action> {
-  match record.content {
+fn actions_of(content: Content, stack: [Text]) -> List<Action> {
+  match content {
     :call(text) => {
       call = syntax.parse_call(text) else panic("a call's record begins with its name")
       if call.outcome is :missing { return [:unreadable] }
-      actions_of_call(call, record.stack) catch Malformed(_) { [:unreadable] }
+      actions_of_call(call, stack) catch Malformed(_) { [:unreadable] }
     }
     :unfinished(text) => {
       call = syntax.parse_call(text) else panic("a call's record begins with its name")

@@ -1,8 +1,4 @@
-import ./rejoin { Span }
-
-fn decoded(text: Str) -> List<Action> {
-  actions_of(Record { pid: 1, span: Span { first: 1, last: 1 }, content: :call(text) })
-}
+fn decoded(text: Str) -> List<Action> { actions_of(:call(text), []) }
 
 // Describes the handles that a call opens. A star marks one that closes on exec.
 fn opened(text: Str) -> List<Text> {

@@ -60,6 +60,8 @@ pub data Event { pid: Pid, span: Span, action: Action }
 
 // Returns the line on which the event takes effect. A call may act at any time between its two.
 pub fn Event.line(self) -> Size {
+  claim result == @span.first or result == @span.last
+
   match @action {
     // Closes go first and opens last, since the kernel can't give out a number until it's free.
     :close(_) | :close_range(_, _) | :found_closed(_) | :send(_, _) => @span.first

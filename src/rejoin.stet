@@ -1,5 +1,5 @@
 // Turns the lines of a trace into records, each of which holds a whole call.
-import ./lines { Line, Pid }
+import ./lines { Body, Line, Pid }
 import ./speakers { Speakers, unnamed }
 import ./stamps { Stamps }
 import ./syntax
@@ -72,7 +72,81 @@ fn Joiner.add_line(edit self, line: Line, emit: fn(Record)) {
     if line.pid is not none or pid != @speakers.first_pid { @shows_following = true }
   }
 
-  match line.body {
+  @join(pid, line.body)
+  @have_spoken.add(pid)
+}
+
+// The records that hold a whole call.
+spec fn calls_in(records: [Record]) -> [Record] {
+  records.filter(record => record.content is :call(_))
+}
+
+// Says that there's just one more whole call than there was, with this thread, span and text.
+spec fn adds_call(before: [Record], after: [Record], pid: Pid, span: Span, text: [u8]) -> Bool {
+  calls_in(after).size == calls_in(before).size + 1
+    and after.last() is some(record)
+    and record.pid == pid
+    and record.span == span
+    and record.content is :call(call)
+    and call.bytes == text
+}
+
+spec fn resumes(first: FirstPart?, name: Str) -> Bool {
+  first is some(part) and syntax.call_name(part.text) == name
+}
+
+// Takes what a thread says on the current line.
+fn Joiner.join(edit self, pid: Pid, body: Body) {
+  claim (old @latest).is_prefix_of(@latest)
+
+  // A call counts on its own line, or where its first part is resumed. No other line adds one.
+  claim match body {
+    :call(text) => adds_call(
+      old @latest,
+      @latest,
+      pid,
+      Span { first: @line_count, last: @line_count },
+      text.bytes,
+    )
+    :resumed(name, rest) if (old @first_parts).get(pid) is some(part) and resumes(part, name) =>
+      adds_call(
+        old @latest,
+        @latest,
+        part.pid,
+        Span { first: part.line, last: @line_count },
+        part.text.bytes + rest.bytes,
+      )
+    else => calls_in(@latest).size == calls_in(old @latest).size
+  }
+
+  // A first part is kept until it's resumed, and then can't be resumed again.
+  claim if body is :unfinished(text) {
+    @first_parts.get(pid) == FirstPart { pid, line: @line_count, text }
+  }
+
+  claim if body is :resumed(_, _) { not @first_parts.has(pid) }
+
+  // Other threads' lines leave it alone, except that an exec moves to the id of its process.
+  claim every other: Pid {
+    other == pid
+      or body == :superseded(other)
+      or @first_parts.get(other) == (old @first_parts).get(other)
+  }
+
+  claim if body is :superseded(thread) and thread != pid {
+    @first_parts.get(pid) == (old @first_parts).get(thread) and not @first_parts.has(thread)
+  }
+
+  // Splitting a call adds no other record, such as one that says that the trace has a gap.
+  claim if body is :unfinished(_) and not (old @first_parts).has(pid) {
+    @latest.size == old @latest.size
+  }
+
+  claim if body is :resumed(name, _) and resumes(old @first_parts.get(pid), name) {
+    @latest.size == old @latest.size + 1
+  }
+
+  match body {
     :call(call) => {
       @abandon(pid)
       @note_call(pid, call)
@@ -94,8 +168,6 @@ fn Joiner.add_line(edit self, line: Line, emit: fn(Record)) {
     :unreadable => @push(pid, :unreadable)
     :frame(_) | :remark => {}
   }
-
-  @have_spoken.add(pid)
 }
 
 fn Joiner.speaker(edit self, line: Line) -> Pid {

@@ -133,6 +133,36 @@ test "calls that overlap leave the same files with the same holders" (run: Run) 
   expect found.sorted() == expected.sorted()
 }
 
+fn printed(lines: [Text]) -> List<Text> {
+  var found = List<Text>()
+  report_on(lines).print(false, line => found.push(line))
+  found
+}
+
+// These calls take effect on their first line, and the rest on their last.
+const early_calls: List<Text> = ["close", "close_range", "clone", "exit_group"]
+
+test "a call that's split anywhere gives the same report as on one line" (run: Run, cuts: [u8; 7]) {
+  var split = List<Text>(), unsplit = List<Text>()
+  for at, line in run.play(misreads: true).lines {
+    result = line.result else {
+      split.push(whole(line))
+      unsplit.push(whole(line))
+      continue
+    }
+
+    (name, arguments) = (line.text.cut('(').0, line.text.cut('(').1 else "")
+    cut = cuts[at % 7] % (arguments.size + 1)
+    split.push("{line.thread} {name}({arguments[..cut]} <unfinished ...>")
+    split.push("{line.thread} <... {name} resumed>{arguments[cut..]}) = {result}")
+
+    // A blank line keeps the numbers of the lines the same.
+    unsplit.append(if early_calls.has(name) { [whole(line), ""] } else { ["", whole(line)] })
+  }
+
+  expect printed(split) == printed(unsplit)
+}
+
 test "a hang is blamed on exactly those who hold the write end" (run: Run) {
   model = run.play(first: [Step { thread: 0, call: :pipe(false) }])
   for thread in model.threads {
