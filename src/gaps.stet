@@ -2,7 +2,7 @@
 import ./lines { Pid }
 
 pub data Gaps {
-  unreadable_lines: List<Size> = [],  // These are in order.
+  unreadable_lines: List<Size> = [],
   missed_closes: List<Size> = [],  // On these lines, a handle turned out to be closed already.
   strangers: List<Pid> = [],  // These ids appear, after the first, with no fork to explain them.
   skips_children: Bool = false,
@@ -13,7 +13,16 @@ pub fn Gaps.may_hide_closes(self) -> Bool {
   @skips_children or not @missed_closes.is_empty() or not @strangers.is_empty()
 }
 
+// The lines have to be in order for `has_unreadable_line` to search them.
+pub spec fn Gaps.is_in_order(self) -> Bool {
+  every i in 0..@unreadable_lines.size {
+    every j in i..@unreadable_lines.size { @unreadable_lines[i] <= @unreadable_lines[j] }
+  }
+}
+
 pub fn Gaps.has_unreadable_line(self, from: Size, to: Size) -> Bool {
+  claim if @is_in_order() { result == @unreadable_lines.any(line => from <= line <= to) }
+
   next = @unreadable_lines.partition_point(line => line < from)
   @unreadable_lines.get(next) is some(line) and line <= to
 }

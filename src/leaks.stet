@@ -34,11 +34,26 @@ pub fn verdict(file: File, lifetime: Lifetime, gaps: Gaps) -> Verdict? {
     file.origin is :opened(_) and lifetime.end is some(end) and end.cause.how is :exited
   }
 
-  // If the trace has no gaps and no fork raced with the file, that's all it takes.
-  claim if gaps == Gaps {}
+  // Nothing is proven if a close or a holder could be missing from the trace.
+  claim if result is some(:proven) {
+    not file.raced_fork
+      and gaps.missed_closes.is_empty()
+      and gaps.strangers.is_empty()
+      and not gaps.skips_children
+  }
+
+  claim if result is some(:proven) and gaps.is_in_order() {
+    file.origin is :opened(opened)
+      and lifetime.end is some(end)
+      and every line in gaps.unreadable_lines { line < opened.line or line > end.cause.line }
+  }
+
+  // If no gap touches the file and no fork raced with it, the open and the exit are all it takes.
+  claim if gaps == Gaps { unreadable_lines: gaps.unreadable_lines }
       and not file.raced_fork
-      and file.origin is :opened(_)
-      and lifetime.end is some(end) {
+      and file.origin is :opened(opened)
+      and lifetime.end is some(end)
+      and gaps.unreadable_lines.all(line => line < opened.line or line > end.cause.line) {
     (result is some(:proven)) == (end.cause.how is :exited and end.number > 2)
   }
 

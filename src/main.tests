@@ -198,6 +198,30 @@ test "the holders of a pipe are listed once, however many wait on it" with scena
   })
 }
 
+test "the report says when a raced fork leaves a leak or a holder in doubt" with scenarios {
+  trace = """
+    1 clone(flags=CLONE_FILES|CLONE_THREAD) = 2
+    2 fork( <unfinished ...>
+    1 pipe([3, 4]) = 0
+    2 <... fork resumed>) = 3
+    1 close(4) = 0
+    1 read(3,  <unfinished ...>
+    3 exit_group(0) = ?
+    1 <... read resumed>"", 9) = 0
+    """
+
+  with_tool(() => {
+    report = run_command("--brief", input: trace).stdout
+    expect report.starts_with("Proven leaks: none\n")
+    expect report.contains(
+      "3 exited at line 7 with it open as handle 4, though a fork raced with it\n"
+    )
+    expect report.ends_with(
+      "A fork raced with the other end, so its child may not have had a copy.\n"
+    )
+  })
+}
+
 test "without -f nothing is proven, even if a line names the process" with scenarios {
   trace = """
     open("a", O_RDONLY) = 3
