@@ -50,7 +50,7 @@ pub type Ledger {
     }
   }
 
-spec fn slot_in(tables: [Map<Number, Slot>], place: Place) -> Slot? {
+pub spec fn slot_in(tables: [Map<Number, Slot>], place: Place) -> Slot? {
   if place.table < tables.size { tables[place.table].get(place.number) } else { none }
 }
 

@@ -4,7 +4,7 @@ part passing, pipes, threads
 import ./events { Direction, Event, Mention, Opening, Spawn, Target }
 import ./gaps { Gaps }
 import ./inbox { Inbox }
-import ./ledger { Cause, FileId, How, Ledger, Number, Place, ProcessId, TableId }
+import ./ledger { Cause, FileId, How, Ledger, Number, Place, ProcessId, TableId, slot_in }
 import ./lines { Pid }
 import ./rejoin { Span }
 import ./traces { Trace }
@@ -32,12 +32,13 @@ pub data File {
 const unknown_name = "unknown"
 
 pub type Replay {
-  pub readonly past_the_end: Size,  // The number of the line after the trace's last.
+  pub readonly past_the_end: Size,              // The number of the line after the trace's last.
+  pub readonly events: ProofOnly<List<Event>>,  // The trace that's being replayed.
   pub readonly ledger: Ledger = Ledger.new(),
-  pub readonly files: List<File> = [],  // These have the same ids as the ledger's.
+  pub readonly files: List<File> = [],
   pub readonly processes: List<Process> = [],
   pub readonly gaps: Gaps = Gaps {},
-  tables: List<Table> = [],  // These have the same ids as the ledger's.
+  tables: List<Table> = [],
   threads: Map<Pid, Thread> = Map(),
 
   // The handles that each family had before the trace began, with their labels.
@@ -57,6 +58,49 @@ pub type Replay {
   latest_polls: Map<ProcessId, Span> = Map(),
   blocked: Map<Pid, List<Wait>> = Map(),
   stalls_by_process: Map<ProcessId, Map<(FileId, Direction), Stall>> = Map(),
+}
+  // Files and tables have the same ids here as in the ledger.
+  claim @files.size == @ledger.files.size and @tables.size == @ledger.tables.size
+
+  // A file is only recorded as opened if the trace has the call that opened it.
+  claim every file in @files {
+    if file.origin is :opened(opened) {
+      any event in @events { opens(event, opened, file.name) }
+    }
+  }
+
+  // A file keeps its id and its origin, and nothing takes back a doubt about it.
+  claim every method {
+    @files.size >= old @files.size and every id in 0..(old @files.size) {
+      before = (old @files)[id]
+      @files[id].origin == before.origin
+        and @files[id].name == before.name
+        and (@files[id].raced_fork or not before.raced_fork)
+    }
+  }
+
+spec fn makes(event: Event, opening: Opening) -> Bool {
+  match event.action {
+    :open(only) => opening == only
+    :open_pair(first, second) => opening == first or opening == second
+    else => false
+  }
+}
+
+// Says that this event opened a file with this name, just where `opened` says.
+pub spec fn opens(event: Event, opened: Opened, name: Str) -> Bool {
+  event.span.last == opened.line and match event.action {
+    :open(only) => describes(only, opened, name)
+    :open_pair(first, second) => describes(first, opened, name) or describes(second, opened, name)
+    else => false
+  }
+}
+
+spec fn describes(opening: Opening, opened: Opened, name: Str) -> Bool {
+  opening.name == name
+    and opening.call == opened.call
+    and opening.stack == opened.stack
+    and opening.is_exclusive == opened.is_exclusive
 }
 
 // What to make of an id that appears with no fork to explain it.
@@ -85,19 +129,29 @@ fn Actor.cause(self, how: How) -> Cause { Cause { how, line: @line, process: @pr
 // A handle from before the trace only shows up when it's used, and by then other processes may have
 // inherited it. So a survey finds those handles, and the real replay has them from the start.
 pub fn run(trace: Trace, strangers_are: Strangers = :processes) -> Replay {
+  claim result.events == trace.events
+
   past_the_end = trace.line_count + 1
-  survey = Replay { past_the_end, strangers_are, is_survey: true }.play(trace)
+  events: ProofOnly<List<Event>> = proof_only(trace.events)
+  survey = Replay { past_the_end, events, strangers_are, is_survey: true }.play(trace)
   (early_handles, deliveries) = (take survey.early_handles, take survey.deliveries)
-  Replay { past_the_end, strangers_are, is_survey: false, early_handles, deliveries }.play(trace)
+  Replay { past_the_end, events, strangers_are, is_survey: false, early_handles, deliveries }.play(
+    trace
+  )
 }
 
 fn Replay.play(take self, trace: Trace) -> Replay {
+  proved require @events == trace.events
+  claim result.events == trace.events
+
   for event in trace.events { @apply(event) }
   @gaps.skips_children = trace.skips_children
   self
 }
 
 fn Replay.apply(edit self, event: Event) {
+  proved require @events.has(event)
+
   if event.action is :unreadable {
     @gaps.unreadable_lines.push(event.line())
     return
@@ -110,6 +164,8 @@ fn Replay.apply(edit self, event: Event) {
 }
 
 fn Replay.act(edit self, actor: Actor, event: Event) {
+  proved require @events.has(event) and actor.line == event.line()
+
   @tables[actor.table].has_acted = true
   match event.action {
     :open(opening) => _ = @open(actor, opening)
@@ -172,6 +228,8 @@ fn Replay.act(edit self, actor: Actor, event: Event) {
 }
 
 fn Replay.open(edit self, actor: Actor, opening: Opening) -> FileId {
+  proved require any event in @events { makes(event, opening) and event.span.last == actor.line }
+
   origin = Origin.opened(Opened {
     line: actor.line,
     process: actor.process,
@@ -191,6 +249,18 @@ fn Replay.add_file(
   closes_on_exec: Bool,
   take file: File,
 ) -> FileId {
+  proved require if file.origin is :opened(opened) {
+    any event in @events { opens(event, opened, file.name) }
+  }
+
+  // The handle stands for a new file, which has this origin.
+  claim result == old @files.size and @files.size == result + 1
+  claim @files[result].origin == old file.origin
+  claim @file_at(actor, number) == result
+  claim every place: Place {
+    place.number == number or slot_in(@ledger.tables, place) == slot_in(old @ledger.tables, place)
+  }
+
   @forget(actor, number)  // The kernel only gives out a number that's free.
   @files.push(file)
   @tables[actor.table].assigned.add(number)
@@ -230,6 +300,13 @@ fn Replay.survey(edit self, actor: Actor, handle: Mention) {
 // Gives a family's first process the handles that it had before the trace began. Nothing says
 // whether they're marked close-on-exec, so they're taken not to be.
 fn Replay.add_early_handles(edit self, actor: Actor) {
+  claim every id in (old @files.size)..@files.size { @files[id].origin is :before_trace }
+  claim every number: Number {
+    if slot_in(@ledger.tables, actor.place(number)) is some(slot) {
+      slot.file >= old @files.size or slot_in(old @ledger.tables, actor.place(number)) == slot
+    }
+  }
+
   handles = @early_handles.get(actor.process)?.entry_list() else return
   for entry in handles.sorted_by(entry => entry.key) {
     _ = @add_file(actor, entry.key, false, File {
@@ -241,6 +318,14 @@ fn Replay.add_early_handles(edit self, actor: Actor) {
 
 // Returns the place of a handle that a call has used, which must have been open.
 fn Replay.locate(edit self, actor: Actor, handle: Mention) -> Place {
+  // A handle that the trace hasn't given out is never taken for a file that it has opened.
+  claim result == actor.place(handle.number)
+  claim @file_at(actor, handle.number) is some(id)
+    and match (old self).file_at(actor, handle.number) {
+      some(known) => id == known
+      none => id == old @files.size and @files[id].origin is :unseen
+    }
+
   @survey(actor, handle)
   place = actor.place(handle.number)
   if @ledger.slot(place) is none {

@@ -78,6 +78,11 @@ fn Replay.running_in_first_process(self, line: Size) -> Actor? {
 }
 
 fn Replay.add_family(edit self, pid: Pid, line: Size) {
+  // Whatever a process has before its first line is recorded as being from before the trace.
+  claim @running(pid, line) is some(first) and every number: Number {
+    if @file_at(first, number) is some(id) { @files[id].origin is :before_trace }
+  }
+
   process = @processes.size
   @processes.push(Process { pid, parent: none, started: line })
   @tables.push(Table { family: process })
@@ -136,6 +141,18 @@ fn Replay.take_over_id(edit self, pid: Pid, process: ProcessId, table: TableId, 
 // forking just then, nothing says whether the child gets that handle. The child is taken to have
 // it, so that no holder is overlooked, and the file's leak can then never be proven.
 fn Replay.race_forks(edit self, actor: Actor, number: Number) {
+  claim @files.size == old @files.size
+  claim every place: Place {
+    if slot_in(old @ledger.tables, place) is some(slot) { slot_in(@ledger.tables, place) == slot }
+  }
+
+  // Any handle that a child gains by this guess is for a file that's marked as in doubt.
+  claim every place: Place {
+    if slot_in(old @ledger.tables, place) is none and slot_in(@ledger.tables, place) is some(slot) {
+      place.number == number and @files[slot.file].raced_fork
+    }
+  }
+
   if @tables[actor.table].racing_forks.is_empty() { return }
   forks = @tables[actor.table].racing_forks.filter(
     fork => actor.line < fork.returns and not @tables[fork.child_table].has_acted
