@@ -1,7 +1,8 @@
 // Decides which files leaked, how sure that is, and groups them by where they were opened.
 import ./gaps { Gaps }
 import ./ledger { FileId, Lifetime, Number }
-import ./replay { File, Replay }
+import ./replay { File, Replay, Strangers }
+import ./traces { Trace }
 
 // Why a leak isn't proven.
 pub type Doubt = not_seen_opened | still_open | holder_killed | trace_has_gaps | raced_fork
@@ -104,6 +105,28 @@ pub fn by_site(replay: Replay) -> Map<Heading, List<Leak>> {
     }
   }
 
+  // A heading says how sure its leaks are, and which call and stack opened them.
+  claim every heading, group in result {
+    every leak in group {
+      leak.file < replay.files.size
+        and verdict_on(replay, leak.file) == leak.verdict
+        and heading.is_proven == (leak.verdict is :proven)
+    }
+  }
+
+  claim every heading, group in result {
+    every leak in group {
+      match replay.files[leak.file].origin {
+        :opened(opened) => heading.site is :call(caller)
+          and caller.call == opened.call
+          and caller.stack == opened.stack
+        :before_trace => heading.site is :before_trace
+        :received => heading.site is :received
+        :unseen => heading.site is :unseen
+      }
+    }
+  }
+
   // Each leak is under its own heading, and each heading has all of its leaks and no others.
   claim every leak in find(replay) { result.has(heading_of(replay, leak)) }
   claim every heading, group in result {
@@ -111,6 +134,34 @@ pub fn by_site(replay: Replay) -> Map<Heading, List<Leak>> {
   }
 
   find(replay).group_by(leak => heading_of(replay, leak))
+}
+
+// What a reader can rely on, from the trace's events to the heading that says a leak is proven.
+pub proof fn proven_leaks_are_shown_by_the_trace(trace: Trace, strangers_are: Strangers) {
+  require trace.is_in_order()
+  claim if replay.run(trace, strangers_are) returns replayed {
+    if by_site(replayed) returns groups {
+      every heading, group in groups {
+        every leak in group {
+          not heading.is_proven or is_shown(trace, replayed, leak.file)
+        }
+      }
+    }
+  }
+}
+
+// The trace opens the file, has no unreadable line from there to the exit that ends it, and follows
+// children.
+spec fn is_shown(trace: Trace, replayed: Replay, id: FileId) -> Bool {
+  file = replayed.files.get(id) else return false
+  :opened(opened) = file.origin else return false
+  end = replayed.ledger.files[id].end else return false
+  end.cause.how is :exited
+    and not trace.skips_children
+    and any event in trace.events { replay.opens(event, opened, file.name) }
+    and every event in trace.events {
+      event.action is not :unreadable or not (opened.line <= event.span.first <= end.cause.line)
+    }
 }
 
 fn heading_of(replay: Replay, leak: Leak) -> Heading {

@@ -79,6 +79,18 @@ pub type Replay {
     }
   }
 
+  // Nor is a missed close or an unexplained id ever forgotten.
+  claim every method {
+    @gaps.missed_closes.size >= old @gaps.missed_closes.size
+      and @gaps.strangers.size >= old @gaps.strangers.size
+  }
+
+// Says that the gaps have just these events' unreadable lines.
+pub spec fn lists_unreadable(gaps: Gaps, events: [Event]) -> Bool {
+  gaps.unreadable_lines
+    == events.filter(event => event.action is :unreadable).map(event => event.span.first)
+}
+
 spec fn makes(event: Event, opening: Opening) -> Bool {
   match event.action {
     :open(only) => opening == only
@@ -129,7 +141,10 @@ fn Actor.cause(self, how: How) -> Cause { Cause { how, line: @line, process: @pr
 // A handle from before the trace only shows up when it's used, and by then other processes may have
 // inherited it. So a survey finds those handles, and the real replay has them from the start.
 pub fn run(trace: Trace, strangers_are: Strangers = :processes) -> Replay {
+  proved require trace.is_in_order()
   claim result.events == trace.events
+  claim result.gaps.skips_children == trace.skips_children
+  claim lists_unreadable(result.gaps, trace.events) and result.gaps.is_in_order()
 
   past_the_end = trace.line_count + 1
   events: ProofOnly<List<Event>> = proof_only(trace.events)
@@ -141,16 +156,33 @@ pub fn run(trace: Trace, strangers_are: Strangers = :processes) -> Replay {
 }
 
 fn Replay.play(take self, trace: Trace) -> Replay {
-  proved require @events == trace.events
+  proved require @events == trace.events and @gaps.unreadable_lines.is_empty()
+  proved require trace.is_in_order()
   claim result.events == trace.events
+  claim result.gaps.skips_children == trace.skips_children
+  claim lists_unreadable(result.gaps, trace.events) and result.gaps.is_in_order()
 
-  for event in trace.events { @apply(event) }
+  for at, event in trace.events {
+    invariant lists_unreadable(@gaps, trace.events[..at]) and @gaps.is_in_order()
+    invariant every line in @gaps.unreadable_lines {
+      every next in at..trace.events.size { line <= trace.events[next].line() }
+    }
+
+    @apply(event)
+  }
+
   @gaps.skips_children = trace.skips_children
   self
 }
 
 fn Replay.apply(edit self, event: Event) {
   proved require @events.has(event)
+  claim @gaps.unreadable_lines
+    == if event.action is :unreadable {
+      old @gaps.unreadable_lines + [event.span.first]
+    } else {
+      old @gaps.unreadable_lines
+    }
 
   if event.action is :unreadable {
     @gaps.unreadable_lines.push(event.line())
@@ -284,6 +316,12 @@ fn Replay.close(edit self, actor: Actor, place: Place) {
 // The number turns out to be free. If the replay has it in use, the trace has missed a close.
 // That's unless it was a guess that the handle had been inherited, or had outlived an exec.
 fn Replay.forget(edit self, actor: Actor, number: Number) {
+  claim if slot_in(old @ledger.tables, actor.place(number)) is some(slot)
+      and @files[slot.file].origin is :opened(_)
+      and not @files[slot.file].raced_fork {
+    @gaps.missed_closes.has(actor.line)
+  }
+
   slot = @ledger.slot(actor.place(number)) else return
   file = @files[slot.file]
   if file.origin is :opened(_) and not file.raced_fork { @gaps.missed_closes.push(actor.line) }

@@ -7,6 +7,12 @@ import ./stamps { Stamps }
 
 pub data Trace { events: List<Event>, line_count: Size, stamps: Stamps, skips_children: Bool }
 
+pub spec fn Trace.is_in_order(self) -> Bool {
+  every i in 0..@events.size {
+    every j in i..@events.size { @events[i].line() <= @events[j].line() }
+  }
+}
+
 pub type Reader { joiner: Joiner, events: List<Event> }
 
 pub fn Reader.new() -> Reader { Reader { joiner: Joiner.new(), events: [] } }
@@ -17,6 +23,8 @@ pub fn Reader.add(edit self, line: [u8]) {
 }
 
 pub fn Reader.finish(take self) -> Trace {
+  claim result.is_in_order()
+
   @joiner.finish(record => @events.append(decode.decode(record)))
   for edit event in @events {
     if event.pid == unnamed { event.pid = @joiner.speakers.first_pid }
