@@ -39,6 +39,10 @@ pub data OpenPipe { read_end: FileId, readers: List<Holder>, suspects: List<Susp
 // Returns those whose write end is left with a process that never wrote to it. A trace that has no
 // reads has no waits either, so these are all that it can show.
 pub fn Replay.open_pipes(self) -> List<OpenPipe> {
+  claim every pipe in result {
+    @peer_of(pipe.read_end) is some(peer) and @all_hold(pipe.suspects, peer)
+  }
+
   waited_for = Set.of(@stalls().map(stall => stall.wait.file))
   var found = List<OpenPipe>()
   for read_end, end in @pipe_ends {
@@ -56,6 +60,10 @@ pub fn Replay.open_pipes(self) -> List<OpenPipe> {
 pub fn Replay.peer_of(self, file: FileId) -> FileId? { @pipe_ends.get(file)?.peer }
 
 fn Replay.connect(edit self, first: FileId, second: FileId, is_pipe: Bool) {
+  proved require first < second < @files.size
+    and not @pipe_ends.has(first)
+    and not @pipe_ends.has(second)
+
   @pipe_ends[first] = PipeEnd { peer: second, is_read_end: is_pipe }
   @pipe_ends[second] = PipeEnd { peer: first }
 }
@@ -149,7 +157,27 @@ fn Replay.waiting_since(self, process: ProcessId, file: FileId, read: Span) -> S
   if poll.first < ended < poll.last { poll.first } else { read.first }
 }
 
+// Says that whoever is blamed has the other end now, or else let it go last, during the wait.
+spec fn Replay.is_fair(self, wait: Wait, blame: Blame) -> Bool {
+  match blame {
+    :held_by(suspects) => @peer_of(wait.file) is some(peer) and @all_hold(suspects, peer)
+    :let_go_late(suspect, cause) => @peer_of(wait.file) is some(peer)
+      and @ledger.files[peer].end == End { cause, number: suspect.holder.number }
+      and cause.process == suspect.holder.process
+      and cause.how is not :unseen
+      and cause.line > wait.span.first
+    :unknown => true
+  }
+}
+
+spec fn Replay.all_hold(self, suspects: [Suspect], file: FileId) -> Bool {
+  every suspect in suspects { @holds(suspect.holder.process, suspect.holder.number, file) }
+}
+
+// All blame for a wait is recorded here.
 fn Replay.add_stall(edit self, wait: Wait, take blame: Blame) {
+  proved require @is_fair(wait, blame)
+
   @stalls_by_process.get_or_insert(wait.process, Map())[(wait.file, wait.direction)] = Stall {
     wait,
     blame,
@@ -157,6 +185,20 @@ fn Replay.add_stall(edit self, wait: Wait, take blame: Blame) {
 }
 
 fn Replay.blame_for_hang(self, wait: Wait) -> Blame? {
+  claim if result is some(blame) { @is_fair(wait, blame) }
+
+  // If another process has the other end, the hang is blamed, and no holder is left out.
+  claim if @peer_of(wait.file) is some(peer) {
+    every process: ProcessId {
+      every number: Number {
+        if @holds(process, number, peer) and (process != wait.process or result is not none) {
+          result is some(:held_by(suspects))
+            and suspects.any(suspect => suspect.holder == Holder { process, number })
+        }
+      }
+    }
+  }
+
   peer = @peer_of(wait.file) else {
     file = @files[wait.file]
     may_be_pipe =
@@ -179,6 +221,8 @@ fn Replay.blame_for_hang(self, wait: Wait) -> Blame? {
 
 // Every pipe has a last holder, so that's only blamed if it seems to have held on by mistake.
 fn Replay.blame_for_delay(self, wait: Wait) -> Blame? {
+  claim if result is some(blame) { @is_fair(wait, blame) }
+
   peer = try @peer_of(wait.file)
   end = try @ledger.files[peer].end
   if end.cause.line <= wait.span.first or end.cause.how is :unseen { return none }

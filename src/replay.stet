@@ -4,7 +4,7 @@ part passing, pipes, threads
 import ./events { Direction, Event, Mention, Opening, Spawn, Target }
 import ./gaps { Gaps }
 import ./inbox { Inbox }
-import ./ledger { Cause, FileId, How, Ledger, Number, Place, ProcessId, TableId, slot_in }
+import ./ledger { Cause, End, FileId, How, Ledger, Number, Place, ProcessId, TableId, slot_in }
 import ./lines { Pid }
 import ./rejoin { Span }
 import ./traces { Trace }
@@ -61,6 +61,21 @@ pub type Replay {
 }
   // Files and tables have the same ids here as in the ledger.
   claim @files.size == @ledger.files.size and @tables.size == @ledger.tables.size
+
+  // A table's users are exactly the threads that are on it.
+  claim every pid, thread in @threads {
+    if thread.table is some(table) { table < @tables.size and @tables[table].users.has(pid) }
+  }
+  claim every table in 0..@tables.size {
+    every pid: Pid {
+      if @tables[table].users.has(pid) { @threads.get(pid)?.table == table }
+    }
+  }
+
+  // Each end of a pipe is the other end of its own other end.
+  claim every file, end in @pipe_ends {
+    file < @files.size and end.peer != file and @pipe_ends.get(end.peer)?.peer == file
+  }
 
   // A file is only recorded as opened if the trace has the call that opened it.
   claim every file in @files {
@@ -120,11 +135,51 @@ pub type Strangers = processes | threads
 
 pub data Holder { process: ProcessId, number: Number }
 
+// Says that one of the process's threads has this number as a handle for this file.
+spec fn Replay.holds(self, process: ProcessId, number: Number, file: FileId) -> Bool {
+  any _, thread in @threads {
+    thread.process == process
+      and thread.table is some(table)
+      and slot_in(@ledger.tables, Place { table, number })?.file == file
+  }
+}
+
 // Returns each handle that now stands for the file, in the order that the processes started.
 pub fn Replay.holders(self, file: FileId) -> List<Holder> {
+  claim every holder in result { @holds(holder.process, holder.number, file) }
+  claim every process: ProcessId {
+    every number: Number {
+      if @holds(process, number, file) { result.has(Holder { process, number }) }
+    }
+  }
+
   var found = Set<Holder>()
-  for place in @ledger.files[file].copies {
-    for pid in @tables[place.table].users {
+  copies = @ledger.files[file].copies
+  for place in copies {
+    invariant every holder in found { @holds(holder.process, holder.number, file) }
+    invariant every done: Place {
+      every pid: Pid {
+        if copies.has(done) and not _rest.has(done) and @tables[done.table].users.has(pid) {
+          found.has(Holder { process: @threads[pid].process, number: done.number })
+        }
+      }
+    }
+
+    spec before = found
+    users = @tables[place.table].users
+    for pid in users {
+      invariant every holder in found { @holds(holder.process, holder.number, file) }
+      invariant every holder: Holder {
+        if before.has(holder) { found.has(holder) }
+      }
+
+      invariant every done: Pid {
+        if users.has(done) and not _rest.has(done) {
+          found.has(Holder { process: @threads[done].process, number: place.number })
+        }
+      }
+
+      prove @holds(@threads[pid].process, place.number, file)
       found.add(Holder { process: @threads[pid].process, number: place.number })
     }
   }
@@ -197,6 +252,7 @@ fn Replay.apply(edit self, event: Event) {
 
 fn Replay.act(edit self, actor: Actor, event: Event) {
   proved require @events.has(event) and actor.line == event.line()
+  claim if event.action is :gone(_) { @threads.get(actor.pid)?.table is none }
 
   @tables[actor.table].has_acted = true
   match event.action {

@@ -45,6 +45,8 @@ fn Process.threads_in_order(self) -> List<Pid> { @threads.keys().sorted() }
 
 // Returns none if the event's thread has already exited.
 fn Replay.actor(edit self, event: Event) -> Actor? {
+  claim result == @running(event.pid, event.line())
+
   if not @threads.has(event.pid) { @add_stranger(event.pid, event.span.first) }
   @running(event.pid, event.line())
 }
@@ -56,6 +58,8 @@ fn Replay.running(self, pid: Pid, line: Size) -> Actor? {
 
 // Finds a place for an id that no fork has returned.
 fn Replay.add_stranger(edit self, pid: Pid, line: Size) {
+  proved require not @threads.has(pid)
+
   while @open_forks.pop_front() is some(fork) {
     if @running(fork.parent, fork.line) is some(parent) {
       @spawn(parent, Spawn { ..fork.spawn, child: pid }, line)
@@ -78,6 +82,8 @@ fn Replay.running_in_first_process(self, line: Size) -> Actor? {
 }
 
 fn Replay.add_family(edit self, pid: Pid, line: Size) {
+  proved require not @threads.has(pid)
+
   // Whatever a process has before its first line is recorded as being from before the trace.
   claim @running(pid, line) is some(first) and every number: Number {
     if @file_at(first, number) is some(id) { @files[id].origin is :before_trace }
@@ -92,6 +98,8 @@ fn Replay.add_family(edit self, pid: Pid, line: Size) {
 }
 
 fn Replay.add_thread(edit self, pid: Pid, process: ProcessId, table: TableId) {
+  proved require @threads.get(pid)?.table is none
+
   @threads[pid] = Thread { process, table }
   @processes[process].threads.add(pid)
   if @processes[process].threads.size > 1 { @processes[process].is_threaded = true }
@@ -204,6 +212,8 @@ fn Replay.exec(edit self, actor: Actor, name: Str) {
 }
 
 fn Replay.end_thread(edit self, pid: Pid, cause: Cause) {
+  claim @threads.get(pid)?.table is none
+
   @give_up(pid, cause.line)
   if @remove_thread(pid) is some(table) { @empty_if_unused(table, cause) }
   if @processes[cause.process].threads.is_empty() { @processes[cause.process].ended = cause.line }
