@@ -51,6 +51,8 @@ fn Replay.receive(
   handles: [Mention],
   closes_on_exec: Bool,
 ) {
+  proved require @is_running(actor)
+
   if @is_survey and socket is some(number) and @next_sender(actor, number) is some(sent) {
     @deliveries.counts[sent] = handles.size
     @deliveries.senders[actor.line] = sent

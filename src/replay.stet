@@ -72,6 +72,15 @@ pub type Replay {
     }
   }
 
+  // A process lists only its own threads.
+  claim every id in 0..@processes.size {
+    every pid: Pid {
+      if @processes[id].threads.has(pid) {
+        @threads.get(pid) is some(thread) and thread.process == id and thread.table is not none
+      }
+    }
+  }
+
   // Each end of a pipe is the other end of its own other end.
   claim every file, end in @pipe_ends {
     file < @files.size and end.peer != file and @pipe_ends.get(end.peer)?.peer == file
@@ -142,6 +151,20 @@ spec fn Replay.holds(self, process: ProcessId, number: Number, file: FileId) -> 
       and thread.table is some(table)
       and slot_in(@ledger.tables, Place { table, number })?.file == file
   }
+}
+
+// Says that each file which ended between two states has this cause, and that the process it names
+// really had the handle it names.
+spec fn let_go(before: Replay, after: Replay, cause: Cause) -> Bool {
+  after.ledger.files.size >= before.ledger.files.size and every id in 0..before.ledger.files.size {
+    if before.ledger.files[id].end is none and after.ledger.files[id].end is some(end) {
+      end.cause == cause and before.holds(cause.process, end.number, id)
+    }
+  }
+}
+
+spec fn Replay.is_running(self, actor: Actor) -> Bool {
+  @threads.get(actor.pid) == Thread { process: actor.process, table: actor.table }
 }
 
 // Returns each handle that now stands for the file, in the order that the processes started.
@@ -252,6 +275,7 @@ fn Replay.apply(edit self, event: Event) {
 
 fn Replay.act(edit self, actor: Actor, event: Event) {
   proved require @events.has(event) and actor.line == event.line()
+  proved require @is_running(actor)
   claim if event.action is :gone(_) { @threads.get(actor.pid)?.table is none }
 
   @tables[actor.table].has_acted = true
@@ -358,6 +382,9 @@ fn Replay.add_file(
 }
 
 fn Replay.place_copy(edit self, actor: Actor, source: Place, to: Number, closes_on_exec: Bool) {
+  proved require @is_running(actor)
+  claim let_go(old self, self, actor.cause(:replaced))
+
   @race_forks(actor, to)
   @ledger.duplicate(source, actor.place(to), closes_on_exec, actor.cause(:replaced))
   @tables[actor.table].assigned.add(to)
@@ -365,6 +392,9 @@ fn Replay.place_copy(edit self, actor: Actor, source: Place, to: Number, closes_
 }
 
 fn Replay.close(edit self, actor: Actor, place: Place) {
+  proved require @is_running(actor) and place.table == actor.table
+  claim let_go(old self, self, actor.cause(:closed)) and slot_in(@ledger.tables, place) is none
+
   @race_forks(actor, place.number)
   @ledger.release(place, actor.cause(:closed))
 }

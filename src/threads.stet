@@ -121,6 +121,17 @@ fn Replay.copy_table(edit self, table: TableId) -> TableId {
 }
 
 fn Replay.spawn(edit self, actor: Actor, spawn: Spawn, returns: Size) {
+  // The child starts with exactly its parent's handles, on the same table only if it asked to
+  // share.
+  claim if spawn.child is some(child) {
+    @threads.get(child)?.table is some(table)
+      and (table == actor.table) == spawn.shares_table
+      and every number: Number {
+        slot_in(@ledger.tables, Place { table, number })
+          == slot_in(old @ledger.tables, actor.place(number))
+      }
+  }
+
   child = spawn.child else {
     @open_forks.push_back(OpenFork { parent: actor.pid, line: actor.line, spawn })
     return
@@ -150,6 +161,7 @@ fn Replay.take_over_id(edit self, pid: Pid, process: ProcessId, table: TableId, 
 // it, so that no holder is overlooked, and the file's leak can then never be proven.
 fn Replay.race_forks(edit self, actor: Actor, number: Number) {
   claim @files.size == old @files.size
+  claim every id in 0..@files.size { @ledger.files[id].end == (old @ledger.files)[id].end }
   claim every place: Place {
     if slot_in(old @ledger.tables, place) is some(slot) { slot_in(@ledger.tables, place) == slot }
   }
@@ -187,6 +199,13 @@ fn Replay.add_child(edit self, parent: Actor, pid: Pid) -> ProcessId {
 
 // Gives the thread a table that no other thread uses, and returns it.
 fn Replay.unshare(edit self, actor: Actor) -> TableId {
+  proved require @is_running(actor)
+  claim @is_running(Actor { ..actor, table: result }) and @tables[result].users.size == 1
+  claim every number: Number {
+    slot_in(@ledger.tables, Place { table: result, number })
+      == slot_in(old @ledger.tables, actor.place(number))
+  }
+
   if @tables[actor.table].users.size == 1 { return actor.table }
   table = @copy_table(actor.table)
   _ = @remove_thread(actor.pid)
@@ -196,12 +215,14 @@ fn Replay.unshare(edit self, actor: Actor) -> TableId {
 
 // The other threads end, and the one that's left takes the id of its process.
 fn Replay.exec(edit self, actor: Actor, name: Str) {
+  proved require @is_running(actor)
+
   for other in @processes[actor.process].threads_in_order() {
     if other != actor.pid { @end_thread(other, actor.cause(:exec)) }
   }
 
   table = @unshare(actor)
-  @ledger.exec(table, actor.cause(:exec))
+  @close_marked(Actor { ..actor, table })
   @processes[actor.process].programs.push(Program { name, line: actor.line })
   leader = @processes[actor.process].pid
   if actor.pid != leader {
@@ -211,8 +232,29 @@ fn Replay.exec(edit self, actor: Actor, name: Str) {
   }
 }
 
+fn Replay.close_marked(edit self, actor: Actor) {
+  proved require @is_running(actor) and @tables[actor.table].users.size == 1
+  claim let_go(old self, self, actor.cause(:exec))
+
+  @ledger.exec(actor.table, actor.cause(:exec))
+}
+
 fn Replay.end_thread(edit self, pid: Pid, cause: Cause) {
-  claim @threads.get(pid)?.table is none
+  proved require @threads.get(pid)?.process == cause.process
+  claim @threads.get(pid) == Thread { process: cause.process, table: none }
+  claim every other: Pid {
+    other == pid or @threads.get(other) == (old @threads).get(other)
+  }
+
+  claim let_go(old self, self, cause)
+
+  // Its table is emptied if no other thread is on it, and every other handle stays.
+  claim every place: Place {
+    is_unused =
+      (old @threads).get(pid)?.table == place.table and @tables[place.table].users.is_empty()
+    slot_in(@ledger.tables, place)
+      == if is_unused { none } else { slot_in(old @ledger.tables, place) }
+  }
 
   @give_up(pid, cause.line)
   if @remove_thread(pid) is some(table) { @empty_if_unused(table, cause) }
