@@ -148,6 +148,12 @@ fn Replay.spawn(edit self, actor: Actor, spawn: Spawn, returns: Size) {
 
 // Adds a thread. If its id is in use, the trace has missed the end of the thread that had it.
 fn Replay.take_over_id(edit self, pid: Pid, process: ProcessId, table: TableId, line: Size) {
+  claim @threads.get(pid) == Thread { process, table }
+  claim every number: Number {
+    slot_in(@ledger.tables, Place { table, number })
+      == slot_in(old @ledger.tables, Place { table, number })
+  }
+
   earlier = @threads.get(pid)?.process
   earlier_table = @remove_thread(pid)
   @add_thread(pid, process, table)
@@ -217,7 +223,20 @@ fn Replay.unshare(edit self, actor: Actor) -> TableId {
 fn Replay.exec(edit self, actor: Actor, name: Str) {
   proved require @is_running(actor)
 
+  // The new program has exactly the handles that weren't marked.
+  claim @threads.get(@processes[actor.process].pid)?.table is some(table) and every number: Number {
+    before = slot_in(old @ledger.tables, actor.place(number))
+    is_marked = before is some(slot) and slot.closes_on_exec
+    slot_in(@ledger.tables, Place { table, number }) == if is_marked { none } else { before }
+  }
+
   for other in @processes[actor.process].threads_in_order() {
+    invariant @is_running(actor)
+    invariant every number: Number {
+      slot_in(@ledger.tables, actor.place(number))
+        == slot_in(old @ledger.tables, actor.place(number))
+    }
+
     if other != actor.pid { @end_thread(other, actor.cause(:exec)) }
   }
 
