@@ -56,6 +56,44 @@ with open("truth", "w") as truth:
 os._exit(0)
 """
 
+# Makes each kind of handle, with and without the mark, and starts a program from a second thread.
+# That program asks the kernel which numbers it still has.
+MAKER = """
+import ctypes, fcntl, json, os, socket, sys, threading, time
+if len(sys.argv) > 1:
+    numbers = [number for number in range(3, 200) if os.path.lexists(f"/proc/self/fd/{number}")]
+    with open("truth", "w") as truth:
+        json.dump(numbers, truth)
+    os._exit(0)
+
+libc = ctypes.CDLL(None)
+pair = (ctypes.c_int * 2)()
+server = socket.create_server(("127.0.0.1", 0))
+clients = [socket.create_connection(server.getsockname()) for _ in range(2)]
+for mark in [0, os.O_CLOEXEC]:
+    file = libc.open(b"maker.py", mark)
+    libc.pipe2(pair, mark)
+    libc.socket(socket.AF_UNIX, socket.SOCK_STREAM | mark, 0)
+    libc.socketpair(socket.AF_UNIX, socket.SOCK_STREAM | mark, 0, pair)
+    libc.accept4(server.fileno(), None, None, mark)
+    libc.epoll_create1(mark)
+    libc.eventfd(0, mark)
+    libc.signalfd(-1, bytes(128), mark)
+    libc.timerfd_create(0, mark)
+    libc.inotify_init1(mark)
+    libc.memfd_create(b"memory", 1 if mark else 0)
+    libc.dup3(file, 101 if mark else 100, mark)
+    fcntl.fcntl(file, fcntl.F_DUPFD_CLOEXEC if mark else fcntl.F_DUPFD, 110)
+for number in range(120, 128):
+    os.dup2(file, number)
+os.closerange(121, 123)
+if hasattr(libc, "close_range"):
+    libc.close_range(125, 126, 4)  # CLOSE_RANGE_CLOEXEC
+
+threading.Thread(target=os.execv, args=(sys.executable, [sys.executable, "-S", "maker.py", "ask"])).start()
+time.sleep(60)
+"""
+
 
 def report_on(command, options):
     """Traces a command, to a file if the options say so and otherwise to standard error."""
@@ -68,21 +106,34 @@ def report_on(command, options):
     return done.stdout
 
 
-def check_open_files_match_the_kernel(seed, options):
-    report_on([sys.executable, "-S", "shuffler.py", str(seed), "0"], options)
-
-    # Replay the trace only as far as the moment when the kernel was asked. Parents that are slow to
-    # exit may still have files too, so only the last process's handles are compared.
+def report_when_asked():
+    """Replays the trace only as far as the moment when the kernel was asked. Returns the report, the
+    process that asked and the kernel's answer."""
     with open("trace") as trace:
         lines = trace.readlines()
     end = next(at for at, line in enumerate(lines) if '"truth"' in line)
     pid = lines[end].split()[0]
     report = subprocess.run([os.environ["PROGRAM"]], input="".join(lines[:end]),
                             capture_output=True, text=True).stdout
-    found = re.findall(rf"(data-\d+-\d+), opened at line \d+: still open in.* {pid} ", report)
     with open("truth") as truth:
-        expected = json.load(truth)
+        return report, pid, json.load(truth)
+
+
+def check_open_files_match_the_kernel(seed, options):
+    report_on([sys.executable, "-S", "shuffler.py", str(seed), "0"], options)
+    report, pid, expected = report_when_asked()
+
+    # Parents that are slow to exit may still have files too, so only the last process's are compared.
+    found = re.findall(rf"(data-\d+-\d+), opened at line \d+: still open in.* {pid} ", report)
     assert expected and sorted(found) == expected, (seed, options, sorted(found), expected)
+
+
+def check_handles_after_exec_match_the_kernel(options):
+    report_on([sys.executable, "-S", "maker.py"], options)
+    report, pid, expected = report_when_asked()
+    numbers = map(int, re.findall(rf"{pid} \(\S+\) +(\d+) +still open", report))
+    found = sorted(number for number in numbers if number > 2)
+    assert len(expected) > 15 and found == expected, (options, found, expected)
 
 
 def check_a_leak_and_a_background_job(options):
@@ -102,5 +153,9 @@ with open("shuffler.py", "w") as shuffler:
     shuffler.write(SHUFFLER)
 for seed, options in enumerate([[], ["-yy"], ["-tt", "-T"], ["-r", "-i", "-qq"]]):
     check_open_files_match_the_kernel(seed, ["-o", "trace", "-e", "trace=!readlink", *options])
+with open("maker.py", "w") as maker:
+    maker.write(MAKER)
+for options in [[], ["-yy", "-qq"]]:
+    check_handles_after_exec_match_the_kernel(["-o", "trace", *options])
 for options in [["-o", "trace", "-y", "-ttt"], [], ["-q"]]:
     check_a_leak_and_a_background_job(options)
