@@ -49,6 +49,8 @@ test "calls that copy, mark and close" {
   expect decoded("close(3) = " + each("0", "-1 EINTR (a)", "-1 EIO (a)", "?")) == [:close(three)]
   expect decoded("close_range(3, 4294967295, CLOSE_RANGE_UNSHARE) = 0")
     == [:unshare, :close_range(3, 4294967295)]
+  expect decoded("close_range(3, {each("~0", "~0U", "-1")}, 0) = 0")
+    == [:close_range(3, 4294967295)]
   expect decoded("close_range(3, 9, CLOSE_RANGE_CLOEXEC) = 0") == [:mark_range(3, 9)]
 }
 
@@ -59,6 +61,7 @@ test "calls that start processes, threads and programs" {
   expect decoded(`clone3({flags=CLONE_FILES|CLONE_THREAD} => {parent_tid=[9]}, 88) = 9`)
     == [:spawn(Spawn { child: 9, is_thread: true, shares_table: true })]
   expect decoded(`execve("/bin/ls", ["ls"], 0x7f /* 4 vars */) = 0`) == [:exec("ls")]
+  expect decoded(`execveat(3, "bin/ls", ["ls"], NULL, 0) = 0`) == [:exec("ls")]
 }
 
 test "calls that change nothing" {
@@ -69,10 +72,22 @@ test "calls that change nothing" {
       "clone(flags=SIGCHLD) = ? ERESTARTNOINTR (To be restarted)",
       "close(-1) = -1 EBADF (Bad file descriptor)",
       "dup2(3, 3) = 3",
+      "fcntl(3, F_SETFL, O_NONBLOCK) = 0",
       "signalfd4(3, [], 8, 0) = 3",
       "getpid() = 3",
     )
   ).is_empty()
+}
+
+test "a recvmsg drops handles only if it had no room for any" {
+  credentials = `msg_control=[{cmsg_type=SCM_CREDENTIALS, cmsg_data={pid=1}}]`
+  rights = `msg_control=[{cmsg_type=SCM_RIGHTS, cmsg_data=[3]}]`
+  expect decoded("recvmsg(3, \{{credentials}, msg_flags=0}, 0) = 1")
+    == [:transfer(three, :reading, false)]
+  expect decoded("recvmsg(3, \{{credentials}, msg_flags=MSG_CTRUNC}, 0) = 1")
+    == [:transfer(three, :reading, true)]
+  expect decoded("recvmsg(3, \{{rights}, msg_flags=MSG_CTRUNC}, 0) = 1")
+    == [:transfer(three, :reading, false), :receive(3, [three], false)]
 }
 
 test "a damaged call is unreadable" {

@@ -419,6 +419,30 @@ test "a file isn't left on its way when a fork races with the socket that receiv
   ])[3..] == ["a: closed by 3 at 11"]
 }
 
+test "workers that receive at the same time aren't given each other's files" {
+  receives = message("recvmsg", 4, [5])
+  (start, rest) = receives.cut(' ')
+  expect endings([
+    "1 socketpair(AF_UNIX, SOCK_STREAM, 0, [3, 4]) = 0",
+    "1 fork() = 2",
+    "1 fork() = 3",
+    "2 {start} <unfinished ...>",
+    "3 {start} <unfinished ...>",
+    "1 pipe([5, 6]) = 0",
+    "1 {message("sendmsg", 3, [5])}",
+    "1 {message("sendmsg", 3, [6])}",
+    "1 close_range(5, 6, 0) = 0",
+    "3 <... recvmsg resumed>{rest else ""}",
+    "2 <... recvmsg resumed>{rest else ""}",
+  ])[2..]
+    == [
+      "pipe, read end: closed by 1 at 9",
+      "pipe, write end: closed by 1 at 9",
+      "unknown: open",
+      "unknown: open",
+    ]
+}
+
 test "a handle from an unknown sender is a file of its own" {
   replay = run(trace_of(["1 {message("recvmsg", 0, [6])}", "1 pidfd_getfd(0, 1, 0) = 7"]))
   expect replay.files.map(file => file.origin) == [:before_trace, :received, :received]

@@ -139,6 +139,34 @@ fn printed(lines: [Text]) -> List<Text> {
   found
 }
 
+// Returns `NAME, opened at line LINE` for each leak that's printed under this title.
+fn printed_leaks(report: [Text], title: Str) -> List<Text> {
+  start = report.find_where(line => line.starts_with(title)) else panic("every report has it")
+  size = report[start..].find_where(line => line.is_empty()) else panic("a blank line ends it")
+  report[start..start + size]
+    .filter(line => line.starts_with("    #") and line.contains(", opened at line"))
+    .map(line => copy (line.trim().cut(' ').1 else "").cut(':').0)
+    .sorted()
+}
+
+test "each leak is printed once, as proven or as possible" (run: Run) {
+  model = run.play()
+  var proven = List<Text>(), possible = List<Text>()
+  for id, file in model.files {
+    leak = "{file.name}, opened at line {file.opened else continue}"
+    match file.ending {
+      some(Ending { how: "exited", number, .. }) if number > 2 => proven.push(leak)
+      some(Ending { how: "killed", number, .. }) if number > 2 => possible.push(leak)
+      none if model.holders(id).any(holder => holder.1 > 2) => possible.push(leak)
+      else => {}
+    }
+  }
+
+  report = printed(model.lines.map(whole))
+  expect printed_leaks(report, "Proven leaks") == proven.sorted()
+  expect printed_leaks(report, "Possible leaks") == possible.sorted()
+}
+
 // These calls take effect on their first line, and the rest on their last.
 const early_calls: List<Text> = ["close", "close_range", "clone", "exit_group"]
 
