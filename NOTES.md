@@ -29,7 +29,8 @@ Files and leaks:
 - A split close, fork or exit_group takes effect on its first line, and a split open, dup or exec on
   its last. A close that fails with anything but EBADF still frees its number.
 - If a thread opens or closes a file while another is forking, the child is taken to have a copy,
-  and that file's leak is never proven.
+  and that file's leak is never proven. That covers a call that takes effect between the fork's two
+  lines, before the child has done anything, and a close that's unfinished when the fork begins.
 - A handle that's sent over a socket pair keeps its file open only if the trace shows it arriving.
 - A handle that arrives is listed as a file of its own, "received", if it was only peeked at, or if
   the trace doesn't show which of several waiting messages it came in. That's so when sends overlap,

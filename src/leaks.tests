@@ -117,4 +117,12 @@ test "a file that's closed while another thread forks is only a possible leak in
     "2 <... fork resumed>) = 3",
     "3 exit_group(0) = ?",
   ]) == [:possible(:raced_fork)]
+  expect verdicts([
+    opens,
+    "1 clone(flags=CLONE_FILES|CLONE_THREAD) = 2",
+    "1 close(3 <unfinished ...>",
+    "2 fork() = 3",
+    "1 <... close resumed>) = 0",
+    "3 exit_group(0) = ?",
+  ]) == [:possible(:raced_fork)]
 }

@@ -1,5 +1,5 @@
 // Replays a trace's events on a ledger, and remembers where each file came from.
-part passing, pipes, threads
+part closing, passing, pipes, threads
 
 import ./events { Direction, Event, Mention, Opening, Spawn, Target }
 import ./gaps { Gaps }
@@ -44,14 +44,16 @@ pub type Replay {
   // The handles that each family had before the trace began, with their labels.
   early_handles: Map<ProcessId, Map<Number, Text?>> = Map(),
   deliveries: Deliveries = Deliveries {},
+  forks_during_close: Map<(Size, Number), List<Size>> = Map(),  // By the close's line and number.
   is_survey: Bool,
   strangers_are: Strangers,
 
   // Forks that never returned, and whose children haven't appeared yet.
   open_forks: Deque<OpenFork> = Deque(),
 
+  kept_copies: Map<Size, List<KeptCopy>> = Map(),  // By the line of the fork that each is for.
   inboxes: Map<FileId, Inbox> = Map(),  // Only the survey uses these.
-  sent_ends: Set<FileId> = Set(),       // The ends of pairs that the survey has seen being sent.
+  sent_ends: Set<FileId> = Set(),  // The ends of pairs that the survey has seen being sent.
   parcels: Map<Size, TableId> = Map(),  // By the line that sent each.
   pipe_ends: Map<FileId, PipeEnd> = Map(),
   watches: Map<FileId, Map<Number, Watch>> = Map(),  // The pipes in each epoll's set.
@@ -227,10 +229,17 @@ pub fn run(trace: Trace, strangers_are: Strangers = :processes) -> Replay {
   past_the_end = trace.line_count + 1
   events: ProofOnly<List<Event>> = proof_only(trace.events)
   survey = Replay { past_the_end, events, strangers_are, is_survey: true }.play(trace)
-  (early_handles, deliveries) = (take survey.early_handles, take survey.deliveries)
-  Replay { past_the_end, events, strangers_are, is_survey: false, early_handles, deliveries }.play(
-    trace
-  )
+  informed = Replay {
+    past_the_end,
+    events,
+    strangers_are,
+    is_survey: false,
+    early_handles: take survey.early_handles,
+    deliveries: take survey.deliveries,
+    forks_during_close: take survey.forks_during_close,
+  }
+
+  informed.play(trace)
 }
 
 fn Replay.play(take self, trace: Trace) -> Replay {
@@ -318,9 +327,14 @@ fn Replay.act(edit self, actor: Actor, event: Event) {
     :watch(epoll, watched, directions) => @watch(actor, epoll, watched, directions)
     :give_up => @give_up(actor.pid, actor.line)
     :mark(handle, closes_on_exec) => @ledger.mark(@locate(actor, handle), closes_on_exec)
-    :close(handle) => @close(actor, @locate(actor, handle))
+    :close(handle) => {
+      place = @locate(actor, handle)
+      @begin_close(actor, place, event.span)
+      @close(actor, place)
+    }
     :found_closed(number) => @forget(actor, number)
     :close_range(low, high) => for place in @places_between(actor, low, high) {
+      @begin_close(actor, place, event.span)
       @close(actor, place)
     }
     :mark_range(low, high) => for place in @places_between(actor, low, high) {
@@ -329,7 +343,10 @@ fn Replay.act(edit self, actor: Actor, event: Event) {
     :send(socket, handles) => @send(actor, socket, handles, event.span)
     :receive(socket, handles, closes_on_exec) => @receive(actor, socket, handles, closes_on_exec)
     :unshare => _ = @unshare(actor)
-    :spawn(spawn) => @spawn(actor, spawn, event.span.last)
+    :spawn(spawn) => {
+      @spawn(actor, spawn, event.span.last)
+      if spawn.child is some(child) { @inherit_closing(actor, child) }
+    }
     :exec(program) => @exec(actor, program)
     :thread_exits => @end_thread(actor.pid, actor.cause(:exited))
     :process_exits => @end_process(actor.cause(:exited))

@@ -308,6 +308,8 @@ table Extra  | text: Str {
   fork       | "fork() = 100"
   open_fork  | "vfork( <unfinished ...>"
   sharing    | "clone(flags=CLONE_FILES) = 102"
+  closing    | "close(1 <unfinished ...>"
+  closed     | "<... close resumed>) = 0"
   unshare    | "unshare(CLONE_FILES) = 0"
   pair       | "socketpair(AF_UNIX, SOCK_STREAM, 0, [1, 2]) = 0"
   send       | `sendmsg(1, {msg_control=[{cmsg_type=SCM_RIGHTS, cmsg_data=[1, 3]}]}, 0) = 1`

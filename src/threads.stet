@@ -30,6 +30,7 @@ data Table {
   // The numbers that the trace has given out, here or in the tables that this was copied from.
   assigned: Set<Number> = Set(),
   racing_forks: List<RacingFork> = [],
+  closing: List<Closing> = [],  // Only the survey has these.
   has_acted: Bool = false,
 }
 
