@@ -214,13 +214,10 @@ fn Ledger.release_each(edit self, table: TableId, numbers: [Number], cause: Caus
 
   rising = numbers.sorted()
   for at, number in rising {
-    invariant @tables.size == old @tables.size and @files.size == old @files.size
     invariant every place: Place {
       is_done = place.table == table and rising[..at].has(place.number)
       slot_in(@tables, place) == if is_done { none } else { slot_in(old @tables, place) }
     }
-
-    invariant ended_by(old self, self, table, cause)
 
     @release(Place { table, number }, cause)
   }

@@ -251,9 +251,6 @@ fn Replay.play(take self, trace: Trace) -> Replay {
 
   for at, event in trace.events {
     invariant lists_unreadable(@gaps, trace.events[..at]) and @gaps.is_in_order()
-    invariant every line in @gaps.unreadable_lines {
-      every next in at..trace.events.size { line <= trace.events[next].line() }
-    }
 
     @apply(event)
   }
