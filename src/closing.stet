@@ -27,6 +27,13 @@ fn Replay.begin_close(edit self, actor: Actor, place: Place, span: Span) {
 
 // Called just after a fork. A number that has been given out again was certainly closed in time.
 fn Replay.inherit_closing(edit self, actor: Actor, child: Pid) {
+  // Any handle that the child gains by this guess is for a file that's marked as in doubt.
+  claim every place: Place {
+    if slot_in(@ledger.tables, place) is some(slot) and slot_in(old @ledger.tables, place) != slot {
+      @files[slot.file].raced_fork
+    }
+  }
+
   child_table = @threads[child].table else panic("it has just started")
   if child_table == actor.table { return }
   for closing in @tables[actor.table].closing {
