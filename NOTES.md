@@ -21,7 +21,8 @@
 
 ## Other rules
 Files and leaks:
-- A file that's left only as handle 0, 1 or 2 isn't a leak.
+- A file that's left only as handle 0, 1 or 2 isn't a leak. Once it has ended, only its last holder's
+  handles count.
 - A handle from before the trace is listed only if the trace uses it. It's taken not to be marked
   close-on-exec, unless a call shows otherwise.
 - Without stacks, leaks are grouped by program, call and name. Numbers in the name are ignored, and

@@ -41,25 +41,69 @@ how long things lasted. If you filter the calls, keep `-e trace=%desc,%network,%
 
 A leak is **proven** if the trace shows the file being opened, and its last holder exiting without
 closing it. It's only **possible** if the file is still open, its holder was killed, it wasn't seen
-being opened, or the trace has gaps. NOTES.md has the finer rules.
+being opened, a fork raced with it, or the trace has gaps. NOTES.md has the finer rules.
 
 It doesn't follow a named pipe, a pipe that's reopened through /dev/fd, a handle that's sent over
-anything but a socket pair, or what bpf and io_uring open and close. It needs flags by name, so
-don't use `-X raw`. Five million lines took about 6 seconds and 640 MB.
+anything but a socket pair, or what bpf and io_uring open and close. Nor does it follow sendmmsg,
+recvmmsg or a socket that's copied by pidfd_getfd, so if a socket pair's handles also travel that
+way, it may take one that arrives for another. It needs flags by name, so don't use `-X raw`. Five
+million lines took about 6 seconds and 640 MB.
 
 ## What's proved, and what's only tested
+
+The proofs start from the trace's *events*, which are its calls once they've been parsed, and stop
+before the report is printed. They hold for any events, even from a damaged trace. They don't show
+that the program never panics: its indexes and lookups are checked as it runs.
 
 Proved of the tables of handles (src/ledger.stet), for any order of operations:
 - A file is open for exactly as long as some table has a handle for it.
 - Every open starts a new lifetime, even on a number that's in use, and one that has ended never changes.
 - A copied table has exactly its parent's handles, and a new program loses exactly the marked ones.
+- A file ends with the line, process and cause of the operation that took its last copy. If that
+  took several, the highest number is the one that's recorded.
 
-Proved of the leaks (src/leaks.stet), given the replay's record of each file:
-- A file that's recorded as being from before the trace is never among the proven leaks.
+Proved of the replay (src/replay.stet and its parts):
+- Its files have the same ids as the ledger's, and a file's origin never changes.
+- A file is recorded as opened only if an event opens it, with that line, call, name and stack.
+- What a process has when no fork started it is recorded as being from before the trace. A handle
+  that's copied, marked, sent or closed without being in its table gets a file of its own, which
+  isn't recorded as opened. Finding all the handles from before the trace is only tested.
+- A fork gives the child exactly its parent's handles, and an exec by any thread keeps exactly the
+  unmarked ones. A handle that the child then gains from a race marks its file as in doubt.
+  Noticing the race is only tested.
+- When a thread ends, its table is emptied if no other thread is on it, and no other handle goes.
+- When a close, a dup2, an exec or a thread's end takes a file's last copy, the process that's
+  recorded as its last holder had it, under the number that's recorded.
+- The list of unreadable lines is complete, and no gap is forgotten once it has been noticed.
+  Noticing a missed close, an unexplained id or a missing `-f` is only tested.
+
+Proved of the leaks (src/leaks.stet):
+- A leak is listed as proven only if an event opens the file, it ended by an exit, and no line
+  between those is unreadable. So a file from before the trace never is.
+- Nor is it if a fork raced with it, or the replay noticed any other gap. With none of those doubts,
+  a file that was seen being opened, and was left above handle 2 by an exit, always is.
 - A file whose last copy was closed is never a leak, and one that was left behind on a number above
-  2 always is. Each leak is in exactly one group.
+  2 always is.
+- Each leak is in exactly one group, which has the call and the stack that opened it. Grouping by
+  program and name is only tested.
 
-The rest is only tested: reading and rejoining lines, turning calls into operations on the tables,
-telling which handles are from before the trace, choosing a leak's group, blame for pipes, and
-printing. The tests compare the replay with a simple kernel on generated runs, feed it damaged
-traces, and check real traces against what Linux says is open.
+Proved of split calls (src/rejoin.stet and src/decode.stet), given whose each line is and what kind:
+- A first part waits, untouched by other threads' lines, unless an exec takes over its id. Its
+  second part makes exactly one call, with the two texts joined, and it can't be resumed again.
+- The events that a call makes don't depend on the lines that it was split across. Which of the two
+  lines they take effect on is only tested.
+
+Proved of blame (src/pipes.stet):
+- Whoever is blamed for a wait either has the pipe's other end when the wait is cut short, or is
+  recorded as its last holder after the wait began. Whoever is listed for a pipe that nobody waited
+  on has its other end too. After a raced fork, "has" includes the child's supposed copy.
+- If a wait is cut short while another process has the other end, the blame names every holder.
+  Noticing the wait, forgetting it later, and whether a late holder deserves blame are only tested.
+
+Also only tested: parsing lines and telling whose they are, passing each joined call on, which
+operations each call stands for, pairing sends with receives, and printing. The tests compare
+lifetimes, printed leaks, hangs and pipes that end late with a simple kernel on generated runs. That
+kernel kills processes, reuses ids, shares and unshares tables, and sends and drops handles. Its
+runs also have to give the same report when their calls are split. Races between threads have only
+hand-written cases. Other tests feed the replay damaged traces, and check real traces against what
+Linux says is open, where strace can run.
