@@ -314,6 +314,23 @@ test "a pipe that ends late is found after a poll" {
   ]) == ["1: 3? until 8"]
 }
 
+const is_killed = "3 +++ killed by SIGKILL +++"
+
+test "a killed holder is blamed even if the reader wakes before strace prints the kill" {
+  expect blamed_after(["2 close(4) = 0", waits, sees_the_end, is_killed]) == ["1: 3? until 9"]
+}
+
+test "a writer's wait is blamed on a reader that had to be killed" {
+  expect blamed_after([
+    "1 close(3) = 0",
+    "2 close(3) = 0",
+    `2 write(4, "a"..., 70000 <unfinished ...>`,
+    is_killed,
+    "2 <... write resumed>) = " + each("-1 EPIPE (Broken pipe)", "65536"),
+    `2 --- SIGPIPE {si_signo=SIGPIPE, si_code=SI_USER, si_pid=2, si_uid=0} ---`,
+  ]) == ["2: 3? until 9"]
+}
+
 test "a trace from standard error names its processes only while there are several" {
   notice = each("strace: Process 2 attached", "")
   expect endings([
