@@ -290,6 +290,39 @@ test "a pipe that ends late is blamed on its last holder, or on nobody" (
   }
 }
 
+// The ways for process 1 to wait on a pipe: the handle that it keeps, the two parts of its call,
+// and the line that then shows that the other end has gone.
+table Waiter | keeps: Int | call: Str                             | rest: Str                           | then: Str {
+  reader     | 3          | "read(3, "                            | `"", 9) = 0`                        | "getpid() = 1"
+  writer     | 4          | `write(4, "ab", 2`                    | ") = -1 EPIPE (Broken pipe)"        | "--- SIGPIPE \{} ---"
+  cut_writer | 4          | `write(4, "ab", 2`                    | ") = 1"                             | "--- SIGPIPE \{} ---"
+  poller     | 3          | `poll([{fd=3, events=POLLIN}], 1, -1` | `) = 1 ([{fd=3, revents=POLLHUP}])` | `read(3, "", 9) = 0`
+  selector   | 3          | "select(4, [3], NULL, NULL, NULL"     | ") = 1 (in [3])"                    | `read(3, "", 9) = 0`
+  event_loop | 3          | "epoll_wait(5, "                      | `[{events=EPOLLHUP}], 1, -1) = 1`   | `read(3, "", 9) = 0`
+}
+
+test "a killed holder is blamed for every kind of wait, wherever the kill is printed" {
+  waiter = each(Waiter.all)
+  var trace: List<Text> = [
+    each("1 pipe([3, 4]) = 0", "1 socketpair(AF_UNIX, SOCK_STREAM, 0, [3, 4]) = 0"),
+    "1 fork() = 2",
+    "1 close({7 - waiter.keeps}) = 0",
+    "1 {waiter.call} <unfinished ...>",
+    "1 <... {waiter.call.cut('(').0} resumed>{waiter.rest}",
+    "1 {waiter.then}",
+    "1 exit_group(0) = ?",
+  ]
+
+  lines_before_kill = each(4..8)
+  trace.insert(lines_before_kill, "2 +++ killed by SIGKILL +++")
+  blamed = report_on(trace).stalls.map(stall => {
+    :let_go_late(suspect, cause) = stall.blame else return "{stall.blame}"
+    "{suspect.holder.number} from {stall.wait.span.first} until {cause.line}"
+  })
+
+  expect blamed == ["{7 - waiter.keeps} from 4 until {lines_before_kill + 1}"]
+}
+
 type Damage =
   | drop(u8)
   | repeat(u8)
