@@ -52,6 +52,9 @@ Pipes, which include socket pairs when something waits on one:
 - A pipe that did end while someone waited is blamed on its last holder if that was killed or had
   outlived its parent. It's also blamed on one that held it above handle 2 and never wrote to it,
   if that one exited or another process had written.
+- A reader finds that end by an empty read, and a writer by EPIPE or SIGPIPE. The holder's kill, exec
+  or dup2 may be printed after that, and still counts unless the socket was shut down.
+  A write that ends so is never blamed on one that had read, and a poll before it isn't counted.
 - A pipe that nobody waited on is listed if, when the trace ends, it has a reader, and its write end
   is with a process that never wrote to it.
 - A pipe that a threaded or polling process keeps to itself isn't reported.

@@ -88,6 +88,7 @@ fn actions_of(content: Content, stack: [Text]) -> List<Action> {
     :exited => [:gone(:exited)]
     :killed => [:gone(:killed)]
     :child_ended(child) => [:child_ended(child)]
+    :broken_pipe => [:broken_pipe]
     :unreadable => [:unreadable]
   }
 }
@@ -118,6 +119,7 @@ fn actions_of_call(call: Call, stack: [Text]) -> List<Action> {
     ]
     "close_range" => close_range(call)
     "pidfd_getfd" => [:receive(none, [mention(answer)], true)]
+    "shutdown" => [:shut_down(mention(argument(call, 0)).number)]
     "epoll_ctl" => [watch(call)]
     "unshare" if syntax.has_flag(argument(call, 0), "CLONE_FILES") => [:unshare]
     "execve" => [:exec(program_name(argument(call, 0)))]
@@ -172,6 +174,11 @@ fn end_of_pair(call: Call, stack: [Text], handle: Str, name: Str) -> Box<Opening
 }
 
 fn move(mover: Mover, call: Call) -> List<Action> {
+  if call.outcome == :failed("EPIPE") and mover.target is some(position) {
+    return [:end_of_file(mention(argument(call, position)), :writing)]
+  }
+
+  if mover is :read | :recv | :recvfrom and call.arguments.get(2) == "0" { return [] }
   if call.outcome is :failed(_) { return [] }
   var actions = List<Action>()
   for (handle, direction) in sides(mover, call) {
@@ -181,7 +188,7 @@ fn move(mover: Mover, call: Call) -> List<Action> {
     }
 
     if direction is :reading and number(answer) == 0 {
-      actions.push(:end_of_file(handle))
+      actions.push(:end_of_file(handle, :reading))
     } else {
       actions.push(:transfer(handle, direction, direction is :reading and drops_handles(call)))
     }

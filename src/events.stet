@@ -35,13 +35,15 @@ pub type Action =
   | close(Mention)
   | transfer(Mention, Direction, drops_handles: Bool)  // It takes none that came with the data.
   | found_closed(Number)  // A close has failed, since the number was free.
-  | end_of_file(Mention)
+  | end_of_file(Mention, Direction)  // For a write, this is EPIPE.
+  | broken_pipe  // SIGPIPE says that the thread's last write lost its reader.
+  | shut_down(Number)
   // A wait that's cut short has one of these at its start, and `give_up` at its end.
   | block(Mention, Direction)
   | block_in_poll(List<Target>)
   | block_in_epoll(Number)
   | give_up
-  | poll_returned
+  | poll_returned(may_show_end: Bool)
   | watch(epoll: Number, watched: Number, List<Direction>)  // With no directions, the watch ends.
   | send(socket: Number, List<Mention>)
   | receive(socket: Number?, List<Mention>, closes_on_exec: Bool)
@@ -76,10 +78,10 @@ pub fn Event.line(self) -> Size {
 
     // These look their handles up as they begin.
     :mark(_, _) | :mark_range(_, _) | :transfer(_, _, _) | :watch(_, _, _) => @span.first
-    :block(_, _) | :block_in_poll(_) | :block_in_epoll(_) => @span.first
+    :block(_, _) | :block_in_poll(_) | :block_in_epoll(_) | :shut_down(_) => @span.first
 
     :unshare | :unreadable => @span.first
-    :end_of_file(_) | :give_up | :poll_returned => @span.last
+    :end_of_file(_, _) | :broken_pipe | :give_up | :poll_returned(_) => @span.last
     :exec(_) | :thread_exits | :gone(_) | :child_ended(_) => @span.last
   }
 }

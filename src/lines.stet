@@ -13,6 +13,7 @@ pub type Body =
   | killed
   | superseded(by: Pid)  // Another thread started a program, and takes over this id.
   | child_ended(Pid)
+  | broken_pipe
   | frame(Str)  // With -k, one frame of the stack of the line before.
   | remark      // Anything else that strace is known to print.
   | unreadable
@@ -100,6 +101,7 @@ fn parse_body(text: Str) -> Body {
     return :superseded(leading_pid(rest) else return :unreadable)
   }
 
+  if text.starts_with("--- SIGPIPE ") { return :broken_pipe }
   if text.strip_prefix("--- ") is some(signal) {
     return :child_ended(ended_child(signal) else return :remark)
   }

@@ -2,7 +2,12 @@
 part of replay
 
 // One end of a pipe or of a socket pair, and the processes that have moved data through it.
-data PipeEnd { peer: FileId, is_read_end: Bool = false, users: Set<(ProcessId, Direction)> = Set() }
+data PipeEnd {
+  peer: FileId,
+  is_read_end: Bool = false,
+  is_shut_down: Bool = false,  // A socket that's shut down ends without being closed.
+  users: Set<(ProcessId, Direction)> = Set(),
+}
 
 // A process that's trying to read from or write to a file.
 pub data Wait {
@@ -13,6 +18,11 @@ pub data Wait {
   span: Span,
   is_polled: Bool,  // It's waiting for other things too.
 }
+
+data Poll { span: Span, may_show_end: Bool }
+
+// The first call by which a process found that a pipe had ended, and its last poll before that.
+data FoundEnd { wait: Wait, poll: Poll? }
 
 data Watch { file: FileId, directions: List<Direction> }
 
@@ -84,8 +94,8 @@ fn Replay.transfer(edit self, actor: Actor, target: Target) {
 
 fn Stall.is_hang(self) -> Bool { @blame is not :let_go_late(_, _) }
 
-fn Replay.poll_returned(edit self, actor: Actor, span: Span) {
-  @latest_polls[actor.process] = span
+fn Replay.poll_returned(edit self, actor: Actor, poll: Poll) {
+  @latest_polls[actor.process] = poll
   @processes[actor.process].has_polled = true
   edit stalls = @stalls_by_process.get(actor.process) else return
   stalls.retain((_, stall) => not (stall.wait.is_polled and stall.is_hang()))
@@ -136,26 +146,53 @@ fn Replay.give_up(edit self, pid: Pid, line: Size) {
   }
 }
 
-fn Replay.end_of_file(edit self, actor: Actor, number: Number, read: Span) {
+fn Replay.shut_down(edit self, actor: Actor, number: Number) {
   file = @file_at(actor, number) else return
-  began = @waiting_since(actor.process, file, read)
-  @transfer(actor, Target { number, direction: :reading })
-  span = Span { first: began, last: read.last }
-  wait = Wait { process: actor.process, number, file, direction: :reading, span, is_polled: false }
-  if @blame_for_delay(wait) is some(blame) { @add_stall(wait, blame) }
+  if edit @pipe_ends.get(file) is some(end) { end.is_shut_down = true }
 }
 
-// The read that finds a pipe's end may follow a wait that a signal interrupted, or a poll.
-fn Replay.waiting_since(self, process: ProcessId, file: FileId, read: Span) -> Size {
-  if @stalls_by_process.get(process)?.get((file, :reading)) is some(stall) {
-    return stall.wait.span.first
+// The call that finds a pipe's end may follow a wait that a signal interrupted, or a poll.
+fn Replay.end_of_file(edit self, actor: Actor, target: Target, call: Span) {
+  Target { number, direction } = target
+  file = @file_at(actor, number) else return
+  interrupted = @stalls_by_process.get(actor.process)?.get((file, direction))?.wait.span.first
+  @transfer(actor, target)
+  if not @pipe_ends.has(file) { return }
+
+  span = Span { first: interrupted else call.first, last: call.last }
+  wait = Wait { process: actor.process, number, file, direction, span, is_polled: false }
+  poll = if interrupted is none and direction is :reading {
+    @latest_polls.get(actor.process)
+  } else {
+    none
   }
 
-  peer = @peer_of(file) else return read.first
-  ended = @ledger.files[peer].end?.cause.line else return read.first
-  poll = @latest_polls.get(process) else return read.first
-  if poll.first < ended < poll.last { poll.first } else { read.first }
+  _ = @ends_found.get_or_insert((actor.process, file, direction), FoundEnd { wait, poll })
 }
+
+// This waits for the end of the trace, since strace may print the call that finds a pipe's end
+// before the kill or the exec that closed it.
+fn Replay.blame_delays(edit self) {
+  for found in @ends_found.values() {
+    span = Span { first: @waiting_since(found), last: found.wait.span.last }
+    wait = Wait { ..found.wait, span }
+    if @blame_for_delay(wait) is some(blame) { @add_stall(wait, blame) }
+  }
+}
+
+fn Replay.waiting_since(self, found: FoundEnd) -> Size {
+  if found.poll is some(poll)
+      and @ledger.files[@pipe_ends[found.wait.file].peer].end?.cause is some(cause)
+      and poll.span.first < cause.line
+      and (cause.line < poll.span.last or (poll.may_show_end and is_printed_late(cause.how))) {
+    return poll.span.first
+  }
+
+  found.wait.span.first
+}
+
+// These take effect here on a line that's printed after the handle has gone.
+fn is_printed_late(how: How) -> Bool { how is :killed | :exec | :replaced }
 
 // Says that whoever is blamed has the other end now, or else let it go last, during the wait.
 spec fn Replay.is_fair(self, wait: Wait, blame: Blame) -> Bool {
@@ -226,8 +263,15 @@ fn Replay.blame_for_delay(self, wait: Wait) -> Blame? {
   peer = try @peer_of(wait.file)
   end = try @ledger.files[peer].end
   if end.cause.line <= wait.span.first or end.cause.how is :unseen { return none }
+  is_shut_down = @pipe_ends[peer].is_shut_down or @pipe_ends[wait.file].is_shut_down
+  if end.cause.line > wait.span.last and (is_shut_down or not is_printed_late(end.cause.how)) {
+    return none
+  }
 
   last = @suspect(Holder { process: end.cause.process, number: end.number }, peer, wait.direction)
+
+  // A reader that's killed, or stops early, is how many pipelines end.
+  if wait.direction is :writing and last.has_used { return none }
   others_used = @pipe_ends[peer].users.any(user => user.1 != wait.direction)
   is_stray = not last.has_used and end.number > 2 and (end.cause.how is :exited or others_used)
   is_orphan = @processes[end.cause.process].parent is some(parent)

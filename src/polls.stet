@@ -3,10 +3,17 @@ part of decode
 
 fn poll(call: Call) -> List<Action> {
   match call.outcome {
-    :returned(_) => [:poll_returned]
+    :returned(answer) => [:poll_returned(may_show_end(call, answer))]
     :failed(_) => []
     :interrupted | :never_returned | :missing => [block_in(call), :give_up]
   }
+}
+
+// poll and epoll say when a pipe has hung up, but select only says that it can be read.
+fn may_show_end(call: Call, answer: Str) -> Bool {
+  answer.contains("POLLHUP")
+    or answer.contains("(in [")
+    or (call.arguments.get(1) is some(events) and events.contains("EPOLLHUP"))
 }
 
 fn block_in(call: Call) -> Action {

@@ -10,6 +10,7 @@ pub type Content =
   | exited
   | killed
   | child_ended(Pid)
+  | broken_pipe
   | unreadable
 
 // The lines, counted from 1, on which something began and ended.
@@ -165,6 +166,7 @@ fn Joiner.join(edit self, pid: Pid, body: Body) {
       if @first_parts.swap_remove(thread) is some(exec) { @first_parts[pid] = exec }
     }
     :child_ended(child) => @push(pid, :child_ended(child))
+    :broken_pipe => @push(pid, :broken_pipe)
     :unreadable => @push(pid, :unreadable)
     :frame(_) | :remark => {}
   }

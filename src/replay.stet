@@ -57,7 +57,9 @@ pub type Replay {
   parcels: Map<Size, TableId> = Map(),  // By the line that sent each.
   pipe_ends: Map<FileId, PipeEnd> = Map(),
   watches: Map<FileId, Map<Number, Watch>> = Map(),  // The pipes in each epoll's set.
-  latest_polls: Map<ProcessId, Span> = Map(),
+  latest_polls: Map<ProcessId, Poll> = Map(),
+  latest_writes: Map<Pid, (Number, Span)> = Map(),
+  ends_found: Map<(ProcessId, FileId, Direction), FoundEnd> = Map(),
   blocked: Map<Pid, List<Wait>> = Map(),
   stalls_by_process: Map<ProcessId, Map<(FileId, Direction), Stall>> = Map(),
 }
@@ -255,6 +257,7 @@ fn Replay.play(take self, trace: Trace) -> Replay {
     @apply(event)
   }
 
+  @blame_delays()
   @gaps.skips_children = trace.skips_children
   self
 }
@@ -302,14 +305,21 @@ fn Replay.act(edit self, actor: Actor, event: Event) {
       @survey(actor, handle)
       if direction is :reading {
         @survey_read(actor, handle.number, event.span, drops_handles)
+      } else {
+        @latest_writes[actor.pid] = (handle.number, event.span)
       }
 
       @transfer(actor, Target { number: handle.number, direction })
     }
-    :end_of_file(handle) => {
+    :end_of_file(handle, direction) => {
       @survey(actor, handle)
-      @end_of_file(actor, handle.number, event.span)
+      @latest_writes.swap_remove(actor.pid)
+      @end_of_file(actor, Target { number: handle.number, direction }, event.span)
     }
+    :broken_pipe => if @latest_writes.swap_remove(actor.pid) is some((number, span)) {
+      @end_of_file(actor, Target { number, direction: :writing }, span)
+    }
+    :shut_down(number) => @shut_down(actor, number)
     :block(handle, direction) => {
       @survey(actor, handle)
       @block(actor, Target { number: handle.number, direction }, event.span, is_polled: false)
@@ -320,7 +330,7 @@ fn Replay.act(edit self, actor: Actor, event: Event) {
     :block_in_epoll(epoll) => for target in @watched_by(actor, epoll) {
       @block(actor, target, event.span, is_polled: true)
     }
-    :poll_returned => @poll_returned(actor, event.span)
+    :poll_returned(may_show_end) => @poll_returned(actor, Poll { span: event.span, may_show_end })
     :watch(epoll, watched, directions) => @watch(actor, epoll, watched, directions)
     :give_up => @give_up(actor.pid, actor.line)
     :mark(handle, closes_on_exec) => @ledger.mark(@locate(actor, handle), closes_on_exec)

@@ -320,6 +320,31 @@ test "a killed holder is blamed even if the reader wakes before strace prints th
   expect blamed_after(["2 close(4) = 0", waits, sees_the_end, is_killed]) == ["1: 3? until 9"]
 }
 
+test "so is a stray holder whose exec or dup2 returns after the reader has woken" {
+  (call, result) = each((`execve("x", [], NULL`, "0"), ("dup2(0, 4", "4"))
+  expect blamed_after([
+    "2 close(4) = 0",
+    "3 fcntl(4, F_SETFD, FD_CLOEXEC) = 0",
+    waits,
+    "3 {call} <unfinished ...>",
+    sees_the_end,
+    "3 <... {call.cut('(').0} resumed>) = {result}",
+  ]) == ["1: 3? until 11"]
+}
+
+test "a later kill isn't blamed for a read of nothing, or for a socket that was shut down" {
+  expect blamed_after(["2 close(4) = 0", `1 read(3, "", 0) = 0`, is_killed]).is_empty()
+  expect blamed([
+    "1 socketpair(AF_UNIX, SOCK_STREAM, 0, [3, 4]) = 0",
+    "1 fork() = 3",
+    "1 close(4) = 0",
+    waits,
+    "3 shutdown(4, SHUT_WR) = 0",
+    sees_the_end,
+    is_killed,
+  ]).is_empty()
+}
+
 test "a writer's wait is blamed on a reader that had to be killed" {
   expect blamed_after([
     "1 close(3) = 0",
@@ -329,6 +354,17 @@ test "a writer's wait is blamed on a reader that had to be killed" {
     "2 <... write resumed>) = " + each("-1 EPIPE (Broken pipe)", "65536"),
     `2 --- SIGPIPE {si_signo=SIGPIPE, si_code=SI_USER, si_pid=2, si_uid=0} ---`,
   ]) == ["2: 3? until 9"]
+}
+
+test "the middle of a pipeline isn't blamed for dying of SIGPIPE" {
+  expect blamed_after([
+    "1 close(3) = 0",
+    "2 close(3) = 0",
+    `3 read(3, "a", 9) = 1`,
+    `2 write(4, "a", 1 <unfinished ...>`,
+    "3 +++ killed by SIGPIPE +++",
+    "2 <... write resumed>) = -1 EPIPE (Broken pipe)",
+  ]).is_empty()
 }
 
 test "a trace from standard error names its processes only while there are several" {
