@@ -304,6 +304,14 @@ test "an event loop's own pipe, and a poll that goes on to return, are no hang" 
   ]).is_empty()
 }
 
+test "a poll that the kernel restarts goes on waiting" {
+  interrupted = "1 <... poll resumed>) = ? ERESTART_RESTARTBLOCK (Interrupted by signal)"
+  restarts = "1 restart_syscall(<... resuming interrupted poll ...>"
+  expect blamed_after([polls, interrupted, "{restarts} <unfinished ...>", "2 close(4) = 0"])
+    == ["1: 3?"]
+  expect blamed_after([polls, interrupted, "{restarts}) = 0"]).is_empty()
+}
+
 test "a pipe that ends late is found after a poll" {
   expect blamed_after([
     "2 close(4) = 0",
