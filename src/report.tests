@@ -323,6 +323,42 @@ test "a killed holder is blamed for every kind of wait, wherever the kill is pri
   expect blamed == ["{7 - waiter.keeps} from 4 until {lines_before_kill + 1}"]
 }
 
+test "however a signal interrupts a wait that goes on, the same holders are blamed" (
+  run: Run,
+  signals: Small,
+) {
+  calls: List<Call> = [:open(false), :open(false), :pipe(false), :fork, :fork]
+  lines = run.play(first: calls.map(call => Step { thread: 0, call })).lines.map(whole)
+  start = lines[..4] + ["100 fork() = 99", "99 close(4) = 0"]
+  waiter = each(Waiter.reader, :poller, :selector)
+
+  // Linux makes most calls again, but goes on with a poll under another name.
+  var interruptions = List<Text>(), call = copy waiter.call
+  for _ in 0..signals {
+    if waiter is :poller {
+      interruptions.push("99 {call}) = ? ERESTART_RESTARTBLOCK (a)")
+      call = "restart_syscall(<... resuming interrupted {call.cut('(').0} ...>"
+    } else {
+      interruptions.push("99 {call}) = ? ERESTARTSYS (a)")
+    }
+
+    interruptions.push(`99 --- SIGCHLD {si_code=CLD_EXITED, si_pid=98} ---`)
+  }
+
+  calm = report_on(start + ["99 {waiter.call} <unfinished ...>"] + lines[4..])
+  signaled = report_on(start + interruptions + ["99 {call} <unfinished ...>"] + lines[4..])
+  expect calm.stalls.size == 1
+  expect signaled.stalls.map(holders_blamed) == calm.stalls.map(holders_blamed)
+}
+
+fn holders_blamed(stall: Stall) -> List<replay.Holder> {
+  match stall.blame {
+    :held_by(suspects) => suspects.map(suspect => suspect.holder)
+    :let_go_late(suspect, _) => [suspect.holder]
+    :unknown => []
+  }
+}
+
 type Damage =
   | drop(u8)
   | repeat(u8)
