@@ -48,7 +48,8 @@ Gaps, each of which gets a warning:
 Pipes, which include socket pairs when something waits on one:
 - A read, write, poll, select or epoll wait that's cut short, by a signal or by the end of the trace,
   is blamed on everyone who then held the other end. It's forgotten if the process goes on to use
-  the pipe, or for a poll, if a later poll returns.
+  the pipe or waits on it again, or for a poll, if a later poll returns. A restart_syscall counts as
+  the poll that it goes on with.
 - A pipe that did end while someone waited is blamed on its last holder if that was killed or had
   outlived its parent. It's also blamed on one that held it above handle 2 and never wrote to it,
   if that one exited or another process had written.

@@ -37,7 +37,8 @@ The report is like this one, with more rows. The numbers under OPENED and ENDED 
   trace, and 3 if the report couldn't be written.
 
 strace's `-k` groups leaks by their stacks, `-y` names handles from before the trace, and `-tt` adds
-how long things lasted. If you filter the calls, keep `-e trace=%desc,%network,%process`.
+how long things lasted. If you filter the calls, keep
+`-e trace=%desc,%network,%process,restart_syscall`.
 
 A leak is **proven** if the trace shows the file being opened, and its last holder exiting without
 closing it. It's only **possible** if the file is still open, its holder was killed, it wasn't seen

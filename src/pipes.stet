@@ -87,8 +87,11 @@ fn Replay.transfer(edit self, actor: Actor, target: Target) {
   if edit @pipe_ends.get(file) is some(end) { end.users.add((actor.process, target.direction)) }
 
   // Data has moved, so an earlier wait that a signal interrupted wasn't a hang after all.
-  edit stalls = @stalls_by_process.get(actor.process) else return
-  key = (file, target.direction)
+  @forget_hang(actor.process, (file, target.direction))
+}
+
+fn Replay.forget_hang(edit self, process: ProcessId, key: (FileId, Direction)) {
+  edit stalls = @stalls_by_process.get(process) else return
   if stalls.get(key) is some(stall) and stall.is_hang() { stalls.swap_remove(key) }
 }
 
@@ -142,6 +145,7 @@ fn Replay.give_up(edit self, pid: Pid, line: Size) {
   waits = @blocked.swap_remove(pid) else return
   for wait in waits {
     ended = Wait { ..wait, span: Span { first: wait.span.first, last: line } }
+    @forget_hang(wait.process, (wait.file, wait.direction))
     if @blame_for_hang(ended) is some(blame) { @add_stall(ended, blame) }
   }
 }

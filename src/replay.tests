@@ -245,6 +245,11 @@ test "a read that's interrupted and then succeeds is no hang" {
     .is_empty()
 }
 
+test "a wait that's made again takes the place of the one that was interrupted" {
+  interrupted = "1 read(3, 0x7f, 9) = ? ERESTARTSYS (a)"
+  expect blamed_after([interrupted, waits, "3 close(4) = 0", "2 close(4) = 0"]).is_empty()
+}
+
 test "a pipe that ends late is blamed on a stray holder, but not on its writer" {
   stray_last = [
     "2 close(4) = 0",
@@ -310,6 +315,11 @@ test "a poll that the kernel restarts goes on waiting" {
   expect blamed_after([polls, interrupted, "{restarts} <unfinished ...>", "2 close(4) = 0"])
     == ["1: 3?"]
   expect blamed_after([polls, interrupted, "{restarts}) = 0"]).is_empty()
+  expect blamed_after([polls, interrupted, "2 close(4) = 0", restarts]) == ["1: 3?"]
+
+  // This goes on with another call, which wasn't traced.
+  sleeps = "1 restart_syscall(<... resuming interrupted nanosleep ...>) = 0"
+  expect blamed_after([polls, interrupted, sleeps]) == ["1: 2 3?"]
 }
 
 test "a pipe that ends late is found after a poll" {

@@ -328,7 +328,8 @@ test "however a signal interrupts a wait that goes on, the same holders are blam
   signals: Small,
 ) {
   calls: List<Call> = [:open(false), :open(false), :pipe(false), :fork, :fork]
-  lines = run.play(first: calls.map(call => Step { thread: 0, call })).lines.map(whole)
+  model = run.play(first: calls.map(call => Step { thread: 0, call }))
+  lines = model.lines.map(whole)
   start = lines[..4] + ["100 fork() = 99", "99 close(4) = 0"]
   waiter = each(Waiter.reader, :poller, :selector)
 
@@ -347,7 +348,7 @@ test "however a signal interrupts a wait that goes on, the same holders are blam
 
   calm = report_on(start + ["99 {waiter.call} <unfinished ...>"] + lines[4..])
   signaled = report_on(start + interruptions + ["99 {call} <unfinished ...>"] + lines[4..])
-  expect calm.stalls.size == 1
+  expect calm.stalls.size == 1 or model.holders(5).is_empty()
   expect signaled.stalls.map(holders_blamed) == calm.stalls.map(holders_blamed)
 }
 

@@ -1,7 +1,9 @@
 // Reads a whole trace into events, in the order that they took effect.
 import ./decode
 import ./events { Event }
-import ./rejoin { Joiner }
+import ./lines { Pid }
+import ./rejoin { Joiner, Record }
+import ./restarts { Restarts }
 import ./speakers { unnamed }
 import ./stamps { Stamps }
 
@@ -13,21 +15,34 @@ pub spec fn Trace.is_in_order(self) -> Bool {
   }
 }
 
-pub type Reader { joiner: Joiner, events: List<Event> }
+pub type Reader { joiner: Joiner, restarts: Restarts, events: List<Event> }
 
-pub fn Reader.new() -> Reader { Reader { joiner: Joiner.new(), events: [] } }
+pub fn Reader.new() -> Reader {
+  Reader { joiner: Joiner.new(), restarts: Restarts.new(), events: [] }
+}
 
 // strace escapes every byte that isn't ASCII, so any others come from damage.
 pub fn Reader.add(edit self, line: [u8]) {
-  @joiner.add(line.utf8_lossy(), record => @events.append(decode.decode(record)))
+  first_pid = @joiner.speakers.first_pid
+  @joiner.add(
+    line.utf8_lossy(),
+    record => @events.append(events_of(record, first_pid, edit @restarts)),
+  )
+}
+
+// The first process may get its name between a poll and its restart.
+fn events_of(record: Record, first_pid: Pid, edit restarted: Restarts) -> List<Event> {
+  thread = if record.pid == first_pid { unnamed } else { record.pid }
+  decode.decode(restarted.restore(thread, record) else return decode.decode(record))
 }
 
 pub fn Reader.finish(take self) -> Trace {
   claim result.is_in_order()
 
-  @joiner.finish(record => @events.append(decode.decode(record)))
+  first_pid = @joiner.speakers.first_pid
+  @joiner.finish(record => @events.append(events_of(record, first_pid, edit @restarts)))
   for edit event in @events {
-    if event.pid == unnamed { event.pid = @joiner.speakers.first_pid }
+    if event.pid == unnamed { event.pid = first_pid }
   }
 
   @events.sort_by_int(event => event.line())
