@@ -136,6 +136,13 @@ def check_handles_after_exec_match_the_kernel(options):
     assert len(expected) > 15 and found == expected, (options, found, expected)
 
 
+def advised_filter():
+    """Returns the calls that the program says to trace, when it finds that a close is missing."""
+    report = subprocess.run([os.environ["PROGRAM"]], input='open("a", O_RDONLY) = 3\n' * 2,
+                            capture_output=True, text=True).stdout
+    return ",".join(re.split(r", ?| and ", re.search(r"Trace at least (.*)\.", report)[1]))
+
+
 def check_a_leak_and_a_background_job(options):
     script = "exec 7< shuffler.py; answer=$(sleep 2 7<&- & echo done); echo $answer | cat"
     report = report_on(["sh", "-c", script], options)
@@ -159,3 +166,4 @@ for options in [[], ["-yy", "-qq"]]:
     check_handles_after_exec_match_the_kernel(["-o", "trace", *options])
 for options in [["-o", "trace", "-y", "-ttt"], [], ["-q"]]:
     check_a_leak_and_a_background_job(options)
+check_handles_after_exec_match_the_kernel(["-o", "trace", "-e", f"trace={advised_filter()}"])
