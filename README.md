@@ -38,7 +38,7 @@ The report is like this one, with more rows. The numbers under OPENED and ENDED 
 
 strace's `-k` groups leaks by their stacks, `-y` names handles from before the trace, and `-tt` adds
 how long things lasted. If you filter the calls, keep
-`-e trace=%desc,%network,%process,restart_syscall`.
+`-e trace=%desc,%network,%process,close_range,unshare,restart_syscall`.
 
 A leak is **proven** if the trace shows the file being opened, and its last holder exiting without
 closing it. It's only **possible** if the file is still open, its holder was killed, it wasn't seen

@@ -39,7 +39,7 @@ pub fn Gaps.warnings(self) -> List<Text> {
   if not @missed_closes.is_empty() {
     found.push(
       "A handle had been closed by a call that isn't in the trace, at {listed("line", @missed_closes)}."
-        + " Trace at least %desc, %network and %process."
+        + " Trace at least %desc,%network,%process,close_range,unshare,restart_syscall."
     )
   }
 

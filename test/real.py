@@ -140,7 +140,7 @@ def advised_filter():
     """Returns the calls that the program says to trace, when it finds that a close is missing."""
     report = subprocess.run([os.environ["PROGRAM"]], input='open("a", O_RDONLY) = 3\n' * 2,
                             capture_output=True, text=True).stdout
-    return ",".join(re.split(r", ?| and ", re.search(r"Trace at least (.*)\.", report)[1]))
+    return re.search(r"Trace at least (.*)\.", report)[1]
 
 
 def check_a_leak_and_a_background_job(options):
