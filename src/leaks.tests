@@ -63,6 +63,55 @@ test "a socket isn't trusted once a copy of it may have arrived unrecognized" {
   ]) == [:possible(:not_seen_opened)]
 }
 
+fn batch(handle: Int) -> Text { "[\{msg_hdr={carrying(handle)}, msg_len=1}], 1" }
+
+test "a handle from before the trace isn't taken for one whose message went another way" {
+  sends = "1 sendmsg(1, {carrying(3)}, 0) = 1"
+  addressed = sends.replace("\{msg_control", `{msg_name={sa_family=AF_UNIX}, msg_control`)
+  (first, second) = each(
+    ("1 sendmsg(1, {carrying(3)}, 0) = 0", copy ""),
+    (addressed, copy ""),
+    (sends, "1 recvmmsg(2, {batch(4)}, 0, NULL) = 1"),
+    (sends, copy "2 recvmsg(2,  <unfinished ...>) = ?"),
+  )
+
+  expect verdicts([
+    "1 socketpair(AF_UNIX, SOCK_STREAM, 0, [1, 2]) = 0",
+    "1 fork() = 2",
+    opens,
+    first,
+    second,
+    "2 +++ killed by SIGKILL +++",
+    "1 close_range(3, 4, 0) = 0",
+    "1 sendmsg(1, {carrying(0)}, 0) = 1",
+    "1 recvmsg(2, {carrying(3)}, 0) = 1",
+    exits,
+  ]) == [:possible(:not_seen_opened)]
+}
+
+test "a handle from before the trace isn't taken for one that was sent after it" {
+  (first, second) = each(
+    (copy "", "2 sendmmsg(1, {batch(0)}, 0) = 1"),
+    (copy "", "2 sendmsg(1, {carrying(0)}, 0) = ?"),
+    (copy "", copy "2 sendm"),
+    (copy "2 pidfd_getfd(0, 1, 0) = 4", "2 sendmsg(4, {carrying(0)}, 0) = 1"),
+  )
+
+  expect verdicts([
+    "1 socketpair(AF_UNIX, SOCK_STREAM, 0, [1, 2]) = 0",
+    "1 fork() = 2",
+    first,
+    second,
+    "2 close_range(4, 4, 0) = 0",
+    "2 +++ killed by SIGKILL +++",
+    opens,
+    "1 sendmsg(1, {carrying(3)}, 0) = 1",
+    "1 close(3) = 0",
+    "1 recvmsg(2, {carrying(3)}, 0) = 1",
+    exits,
+  ]) == [:possible(:not_seen_opened)]
+}
+
 test "a peek leaves its message for the next receive" {
   expect verdicts([
     "1 socketpair(AF_UNIX, SOCK_STREAM, 0, [1, 2]) = 0",
