@@ -18,6 +18,8 @@ pub type Call =
   | send(socket: Small, first: Small, second: Small?)  // These count among the handles that it has.
   | receive(socket: Small, has_room: Bool, closes_on_exec: Bool)
   | misread(socket: Small, Misreading)
+  | missend(socket: Small, handle: Small, Missending)
+  | take_copy(Small)  // By pidfd_getfd.
   | unshare
   | fork
   | fork_sharing  // The child is a process of its own, on its parent's table.
@@ -27,8 +29,14 @@ pub type Call =
   | exit_thread
   | kill
 
-// The first two drop a message's handles, and the last copies them but leaves the message.
-pub type Misreading = plain_read | no_room | peek
+// The first two drop a message's handles, and a peek copies them but leaves the message.
+pub type Misreading = plain_read | no_room | peek | batch(Batch)
+
+// Neither of the first two reaches the socket's other end.
+pub type Missending = empty | addressed | batch(Batch)
+
+// A call with one message or two, of which strace may print only the first.
+pub type Batch = one | two | abbreviated
 
 pub data Step { thread: Small, call: Call }
 
@@ -91,7 +99,7 @@ pub fn Run.play(self, first: [Step] = [], misreads: Bool = false) -> Kernel {
   kernel.print(kernel.threads[0], `execve("first", [], NULL`, "0")
   steps = first + @opening + @rest.first_items(@length)
   for at, step in steps {
-    if step.call is :misread(_, _) and not misreads { continue }
+    if step.call is :misread(_, _) | :missend(_, _, _) | :take_copy(_) and not misreads { continue }
 
     // The last process can only end on the last step, or most runs would stop early.
     is_alone = kernel.threads.all(thread => thread.pid == kernel.threads[0].pid)
@@ -144,7 +152,7 @@ pub fn Kernel.step(edit self, step: Step) {
     else => {
       before = copy @tables[thread.table].handles
       is_private = @has_own_table(thread)
-        and step.call is not :send(_, _, _) | :receive(_, _, _) | :misread(_, _)
+        and step.call is not :send(_, _, _) | :receive(_, _, _) | :misread(_, _) | :missend(_, _, _)
       (text, result, how) = @call(thread, step.call)
       @print(thread, text, result, is_private)
       @note_endings(before, thread.pid, how)
@@ -221,6 +229,9 @@ fn Kernel.call(edit self, thread: Thread, call: Call) -> (Text, Text, Text) {
       @send(at, socket, [some(first), second].filter_map(pick => pick))
     :receive(socket, has_room, closes_on_exec) => @receive(at, socket, has_room, closes_on_exec)
     :misread(socket, how) => @misread(at, socket, how)
+    :missend(socket, handle, how) => @missend(at, socket, handle, how)
+    :take_copy(from) =>
+      ("pidfd_getfd(9, {from}, 0", @tables[at].dup(from, @tables[at].free_from(0), true), "")
     :unshare => {
       _ = @unshare(thread)
       ("unshare(CLONE_FILES", "0", "")
@@ -284,9 +295,53 @@ fn Kernel.misread(edit self, table: Int, choice: Int, how: Misreading) -> (Text,
     return ("recvmsg({socket.number}, {message([number], false)}, MSG_PEEK", "1", "")
   }
 
+  if how is :batch(kind) {
+    var messages = List<Text>()
+    for _ in 0..min(if kind is :one { 1 } else { 2 }, @files[socket.file].waiting.size) {
+      sent = @files[socket.file].waiting.remove(0)
+      number = @tables[table].free_from(0)
+      @tables[table].put(number, sent[0], false)
+      messages.push(message([number], sent.size > 1))
+    }
+
+    return ("recvmmsg({socket.number}, {batch(messages, kind)}, 0, NULL", "{messages.size}", "")
+  }
+
   _ = @files[socket.file].waiting.remove(0)
   if how is :plain_read { return ("read({socket.number}, \"a\", 1", "1", "") }
   ("recvmsg({socket.number}, \{msg_controllen=0, msg_flags=MSG_CTRUNC}, 0", "1", "")
+}
+
+fn Kernel.missend(
+  edit self,
+  table: Int,
+  choice: Int,
+  pick: Int,
+  how: Missending,
+) -> (Text, Text, Text) {
+  handles = copy @tables[table].handles
+  sockets = handles.filter(handle => @files[handle.file].peer is not none)
+  if sockets.is_empty() { return ("sched_yield(", "0", "") }
+  socket = sockets[choice % sockets.size]
+  sent = handles[pick % handles.size]
+  text = message([sent.number], false)
+  match how {
+    :empty => ("sendmsg({socket.number}, {text}, 0", "0", "")
+    :addressed =>
+      ("sendmsg({socket.number}, \{msg_name=\{sa_family=AF_UNIX}, {text[1..]}, 0", "1", "")
+    :batch(kind) => {
+      count = if kind is :one { 1 } else { 2 }
+      peer = @files[socket.file].peer else panic("it's a socket")
+      for _ in 0..count { @files[peer].waiting.push([sent.file]) }
+      ("sendmmsg({socket.number}, {batch(List.filled(count, text), kind)}, 0", "{count}", "")
+    }
+  }
+}
+
+fn batch(messages: [Text], kind: Batch) -> Text {
+  var entries = messages.map(text => "\{msg_hdr={text}, msg_len=1}")
+  if kind is :abbreviated and entries.size > 1 { entries[1] = "..." }
+  "[{entries.join(", ")}], {messages.size}"
 }
 
 fn Kernel.ready_socket(self, table: Int, choice: Int) -> Handle? {

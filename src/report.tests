@@ -1,6 +1,6 @@
 // These tests compare the whole replay with a simple kernel, on generated runs.
 import ./helpers { trace_of }
-import ./kernel { Call, Ending, Kernel, Line, Run, Small, Step }
+import ./kernel { Call, Ending, Kernel, Line, Misreading, Missending, Run, Small, Step }
 
 fn report_on(lines: [Text]) -> Report {
   trace = trace_of(lines.map(line => line[..]))
@@ -100,7 +100,32 @@ test "lifetimes and proven leaks match the kernel's" (run: Run) {
 
 test "whatever is dropped on its way, no process is given a file that it didn't have" (run: Run) {
   sends: List<Step> = List.filled(4, Step { thread: 0, call: :send(0, 0, none) })
-  model = run.play(first: sends, misreads: true)
+  expect_only_real_holders(run.play(first: sends, misreads: true))
+}
+
+// Few of a generated run's calls are on sockets, so this begins with a busy pair.
+type Traffic = send(Small) | missend(Small, Missending) | receive | misread(Misreading) | take_copy
+
+test "however a pair's messages travel, no process is given a file that it didn't have" (
+  run: Run,
+  traffic: [(Small, Traffic); 12],
+) {
+  // The pair is handles 1 and 2.
+  start: List<Call> = [:send(0, 0, none), :open(false), :open(false)]
+  calls = start + traffic.map(((socket, kind)) => match kind {
+    :send(handle) => Call.send(socket, handle, none)
+    :missend(handle, how) => Call.missend(socket, handle, how)
+    :receive => Call.receive(socket, true, false)
+    :misread(how) => Call.misread(socket, how)
+    :take_copy => Call.take_copy(1 + socket % 2)
+  })
+
+  expect_only_real_holders(
+    run.play(first: calls.map(call => Step { thread: 0, call }), misreads: true)
+  )
+}
+
+fn expect_only_real_holders(model: Kernel) {
   report = report_on(model.lines.map(whole))
   expect report.warnings.is_empty()
 
