@@ -35,8 +35,11 @@ Files and leaks:
 - A handle that's sent over a socket pair keeps its file open only if the trace shows it arriving.
 - A handle that arrives is listed as a file of its own, "received", if it was only peeked at, or if
   the trace doesn't show which of several waiting messages it came in. That's so when sends overlap,
-  receives overlap, or a call with no room for handles has read from the socket. It's also so for
-  good once either end of the pair has been sent, and any handle has then arrived as "received".
+  receives overlap, or a read of the socket had no room for handles or was cut short.
+- That's so for good once a pair has carried handles in a sendmmsg or recvmmsg, in a message that's
+  empty or addressed, or in a list that strace shortened. The same goes after a connect on it, a send
+  that never returned, any pidfd_getfd or any unreadable line, and once either end has been sent
+  and any handle has then arrived unrecognized.
 - Threads that one call ends are taken to go in the order of their ids.
 - A process whose id the trace never gives is called "first".
 

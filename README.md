@@ -45,9 +45,9 @@ closing it. It's only **possible** if the file is still open, its holder was kil
 being opened, a fork raced with it, or the trace has gaps. NOTES.md has the finer rules.
 
 It doesn't follow a named pipe, a pipe that's reopened through /dev/fd, a handle that's sent over
-anything but a socket pair, or what bpf and io_uring open and close. Nor does it follow sendmmsg,
-recvmmsg or a socket that's copied by pidfd_getfd, so if a socket pair's handles also travel that
-way, it may take one that arrives for another. It needs flags by name, so don't use `-X raw`. Five
+anything but a socket pair, or what bpf and io_uring open and close. Where it can't tell which
+handle has arrived, as after a sendmmsg, it lists a file of its own.
+It needs flags by name, so don't use `-X raw`. Five
 million lines took about 6 seconds and 640 MB.
 
 ## What's proved, and what's only tested

@@ -1,5 +1,5 @@
 // Knows what each Linux system call does to handles and to processes.
-part polls
+part messages, polls
 
 import ./events { Action, Direction, Event, Mention, Opening, Spawn, Target }
 import ./lines
@@ -52,11 +52,13 @@ table Mover | source: Size? | target: Size? {
   recv      | 0             | none
   recvfrom  | 0             | none
   recvmsg   | 0             | none
+  recvmmsg  | 0             | none
   write     | none          | 0
   writev    | none          | 0
   send      | none          | 0
   sendto    | none          | 0
   sendmsg   | none          | 0
+  sendmmsg  | none          | 0
   sendfile  | 1             | 0
   splice    | 0             | 2
   tee       | 0             | 1
@@ -118,7 +120,8 @@ fn actions_of_call(call: Call, stack: [Text]) -> List<Action> {
       :mark(mention(argument(call, 0)), argument(call, 1) == "FIOCLEX"),
     ]
     "close_range" => close_range(call)
-    "pidfd_getfd" => [:receive(none, [mention(answer)], true)]
+    "pidfd_getfd" => [:lose_track(none), :receive(none, [mention(answer)], true)]
+    "connect" => [:lose_track(mention(argument(call, 0)).number)]
     "shutdown" => [:shut_down(mention(argument(call, 0)).number)]
     "epoll_ctl" => [watch(call)]
     "unshare" if syntax.has_flag(argument(call, 0), "CLONE_FILES") => [:unshare]
@@ -203,39 +206,6 @@ fn sides(mover: Mover, call: Call) -> List<(Mention, Direction)> {
   if mover.source is some(position) { found.push((mention(argument(call, position)), :reading)) }
   if mover.target is some(position) { found.push((mention(argument(call, position)), :writing)) }
   found
-}
-
-// Only recvmsg has room for handles, and even that has none once the process has run out.
-fn drops_handles(call: Call) -> Bool {
-  if call.name != "recvmsg" { return true }
-  flags = syntax.field(argument(call, 1), "msg_flags") else ""
-  syntax.has_flag(flags, "MSG_CTRUNC") and carried(call).is_empty()
-}
-
-// Finds the handles that a message carries, as in `{cmsg_type=SCM_RIGHTS, cmsg_data=[3, 4]}`.
-fn carried(call: Call) -> List<Mention> {
-  var handles = List<Mention>()
-  for control in syntax.items(syntax.field(argument(call, 1), "msg_control") else "") {
-    if syntax.field(control, "cmsg_type") != "SCM_RIGHTS" { continue }
-    for item in syntax.items(syntax.field(control, "cmsg_data") else "") {
-      if item != "..." { handles.push(mention(item)) }
-    }
-  }
-
-  handles
-}
-
-fn passed(call: Call) -> List<Action> {
-  if call.name is not "sendmsg" | "recvmsg" or call.outcome is not :returned(_) { return [] }
-  handles = carried(call)
-  if handles.is_empty() { return [] }
-  socket = mention(argument(call, 0)).number
-  if call.name == "sendmsg" { return [:send(socket, handles)] }
-
-  // A peek gets copies of the handles, but leaves their message for the next call.
-  flags = argument(call, 2)
-  taken_from = if syntax.has_flag(flags, "MSG_PEEK") { none } else { some(socket) }
-  [:receive(taken_from, handles, flags.contains("CLOEXEC"))]
 }
 
 fn duplicate(call: Call, answer: Str, closes_on_exec: Bool) -> List<Action> {

@@ -47,6 +47,7 @@ pub type Action =
   | watch(epoll: Number, watched: Number, List<Direction>)  // With no directions, the watch ends.
   | send(socket: Number, List<Mention>)
   | receive(socket: Number?, List<Mention>, closes_on_exec: Bool)
+  | lose_track(socket: Number?)  // This pair's messages, or any pair's, can't be matched up now.
   | close_range(low: Int, high: Int)
   | mark_range(low: Int, high: Int)
   | unshare
@@ -80,7 +81,7 @@ pub fn Event.line(self) -> Size {
     :mark(_, _) | :mark_range(_, _) | :transfer(_, _, _) | :watch(_, _, _) => @span.first
     :block(_, _) | :block_in_poll(_) | :block_in_epoll(_) | :shut_down(_) => @span.first
 
-    :unshare | :unreadable => @span.first
+    :unshare | :lose_track(_) | :unreadable => @span.first
     :end_of_file(_, _) | :broken_pipe | :give_up | :poll_returned(_) => @span.last
     :exec(_) | :thread_exits | :gone(_) | :child_ended(_) => @span.last
   }

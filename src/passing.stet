@@ -78,15 +78,31 @@ fn Replay.receive(
 
 // A handle has arrived that could be any of them, and nothing would show what goes through it.
 fn Replay.lose_track_of_sent_sockets(edit self) {
-  for file in replace(edit @sent_ends, Set()) {
-    for end in [file, @pipe_ends[file].peer] {
-      @inboxes.get_or_insert(end, Inbox.new()).lose_track()
+  for file in replace(edit @sent_ends, Set()) { @lose_track_of_pair(file) }
+}
+
+fn Replay.lose_track_of_pair(edit self, file: FileId) {
+  peer = @peer_of(file) else return
+  for end in [file, peer] { @inboxes.get_or_insert(end, Inbox.new()).lose_track() }
+}
+
+fn Replay.lose_track_of_every_pair(edit self) { @pairs_lost_below = @files.size }
+
+fn Replay.lose_track(edit self, actor: Actor, socket: Number?) {
+  if socket is some(number) {
+    if @file_at(actor, number) is some(file) and @pipe_ends.has(file) {
+      @lose_track_of_pair(file)
+      @lose_track_of_sent_sockets()
     }
+  } else {
+    @lose_track_of_every_pair()
   }
 }
 
 fn Replay.next_sender(edit self, actor: Actor, socket: Number) -> Size? {
-  edit found = try @inboxes.get(try @file_at(actor, socket))
+  file = try @file_at(actor, socket)
+  if file < @pairs_lost_below { return none }
+  edit found = try @inboxes.get(file)
   found.receive(actor.line)
 }
 

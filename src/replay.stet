@@ -54,6 +54,7 @@ pub type Replay {
   kept_copies: Map<Size, List<KeptCopy>> = Map(),  // By the line of the fork that each is for.
   inboxes: Map<FileId, Inbox> = Map(),  // Only the survey uses these.
   sent_ends: Set<FileId> = Set(),  // The ends of pairs that the survey has seen being sent.
+  pairs_lost_below: FileId = 0,  // No message is followed through a socket with a lower id.
   parcels: Map<Size, TableId> = Map(),  // By the line that sent each.
   pipe_ends: Map<FileId, PipeEnd> = Map(),
   watches: Map<FileId, Map<Number, Watch>> = Map(),  // The pipes in each epoll's set.
@@ -273,6 +274,7 @@ fn Replay.apply(edit self, event: Event) {
 
   if event.action is :unreadable {
     @gaps.unreadable_lines.push(event.line())
+    @lose_track_of_every_pair()
     return
   }
 
@@ -322,6 +324,10 @@ fn Replay.act(edit self, actor: Actor, event: Event) {
     :shut_down(number) => @shut_down(actor, number)
     :block(handle, direction) => {
       @survey(actor, handle)
+      if direction is :reading {
+        @survey_read(actor, handle.number, event.span, drops_handles: true)
+      }
+
       @block(actor, Target { number: handle.number, direction }, event.span, is_polled: false)
     }
     :block_in_poll(targets) => for target in targets {
@@ -349,6 +355,7 @@ fn Replay.act(edit self, actor: Actor, event: Event) {
     }
     :send(socket, handles) => @send(actor, socket, handles, event.span)
     :receive(socket, handles, closes_on_exec) => @receive(actor, socket, handles, closes_on_exec)
+    :lose_track(socket) => @lose_track(actor, socket)
     :unshare => _ = @unshare(actor)
     :spawn(spawn) => {
       @spawn(actor, spawn, event.span.last)
