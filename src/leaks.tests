@@ -126,6 +126,17 @@ test "a peek leaves its message for the next receive" {
   ]) == [:possible(:not_seen_opened)]
 }
 
+test "a file that was handed over a named socket isn't proven to have leaked in its sender" {
+  expect not verdicts([
+    "1 fork() = 2",
+    opens,
+    "1 sendmsg(0, {carrying(3)}, 0) = 1",
+    "2 recvmsg(1, {carrying(3)}, 0) = 1",
+    exits,
+    "2 close(3) = 0",
+  ]).has(:proven)
+}
+
 test "a file that might yet have been closed is only a possible leak" {
   expect verdicts([opens]) == [:possible(:still_open)]
   expect verdicts([opens, "1 +++ killed by SIGINT +++"]) == [:possible(:holder_killed)]
