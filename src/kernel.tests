@@ -64,6 +64,7 @@ pub data File {
   opened: Int?,  // This is none for a file from before the trace.
   ending: Ending? = none,
   holds: List<Ending> = [],  // Each handle that it had in a caller's table, as each call began.
+  unreceived: Int = 0,  // How many more times it was sent than received, in a run with no misreading.
   peer: Int? = none,  // A socket's other end.
   waiting: List<List<Int>> = [],  // The files in each message that has been sent to a socket.
 }
@@ -261,6 +262,7 @@ fn Kernel.send(edit self, table: Int, choice: Int, picks: [Small]) -> (Text, Tex
   sent = picks.map(pick => handles[handles.size - 1 - pick % handles.size])
   peer = @files[socket.file].peer else panic("it's a socket")
   @files[peer].waiting.push(sent.map(handle => handle.file))
+  for handle in sent { @files[handle.file].unreceived += 1 }
   ("sendmsg({socket.number}, {message(sent.map(handle => handle.number), false)}, 0", "1", "")
 }
 
@@ -280,6 +282,7 @@ fn Kernel.receive(
     number = @tables[table].free_from(0)
     @tables[table].put(number, file, closes_on_exec)
     @files[file].ending = none
+    @files[file].unreceived -= 1
     numbers.push(number)
   }
 

@@ -88,7 +88,11 @@ test "lifetimes and proven leaks match the kernel's" (run: Run) {
   expect lifetimes_in(report) == lifetimes_of(model)
 
   leaked = model.files.filter(file => {
-    file.opened is not none and file.ending is some(end) and end.how == "exited" and end.number > 2
+    file.opened is not none
+      and file.unreceived == 0
+      and file.ending is some(end)
+      and end.how == "exited"
+      and end.number > 2
   })
 
   expect proven_in(report) == leaked.map(file => copy file.name).sorted()
@@ -180,8 +184,9 @@ test "each leak is printed once, as proven or as possible" (run: Run) {
   for id, file in model.files {
     leak = "{file.name}, opened at line {file.opened else continue}"
     match file.ending {
-      some(Ending { how: "exited", number, .. }) if number > 2 => proven.push(leak)
-      some(Ending { how: "killed", number, .. }) if number > 2 => possible.push(leak)
+      some(Ending { how: "exited", number, .. }) if number > 2 and file.unreceived == 0 =>
+        proven.push(leak)
+      some(Ending { how: "exited" | "killed", number, .. }) if number > 2 => possible.push(leak)
       none if model.holders(id).any(holder => holder.1 > 2) => possible.push(leak)
       else => {}
     }
