@@ -33,6 +33,7 @@ Files and leaks:
   and that file's leak is never proven. That covers a call that takes effect between the fork's two
   lines, before the child has done anything, and a close that's unfinished when the fork begins.
 - A handle that's sent over a socket pair keeps its file open only if the trace shows it arriving.
+  Otherwise, and over any other socket, that file's leak is never proven.
 - A handle that arrives is listed as a file of its own, "received", if it was only peeked at, or if
   the trace doesn't show which of several waiting messages it came in. That's so when sends overlap,
   receives overlap, or a read of the socket had no room for handles or was cut short.

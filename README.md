@@ -42,7 +42,8 @@ how long things lasted. If you filter the calls, keep
 
 A leak is **proven** if the trace shows the file being opened, and its last holder exiting without
 closing it. It's only **possible** if the file is still open, its holder was killed, it wasn't seen
-being opened, a fork raced with it, or the trace has gaps. NOTES.md has the finer rules.
+being opened, a fork raced with it, a copy was sent away, or the trace has gaps. NOTES.md
+has the finer rules.
 
 It doesn't follow a named pipe, a pipe that's reopened through /dev/fd, a handle that's sent over
 anything but a socket pair, or what bpf and io_uring open and close. Where it can't tell which
@@ -81,8 +82,9 @@ Proved of the replay (src/replay.stet and its parts):
 Proved of the leaks (src/leaks.stet):
 - A leak is listed as proven only if an event opens the file, it ended by an exit, and no line
   between those is unreadable. So a file from before the trace never is.
-- Nor is it if a fork raced with it, or the replay noticed any other gap. With none of those doubts,
-  a file that was seen being opened, and was left above handle 2 by an exit, always is.
+- Nor is it if the replay noticed a raced fork, a copy that was sent away or any other gap. Noticing
+  those is only tested. With none of those doubts, a file that was seen being opened, and was left
+  above handle 2 by an exit, always is.
 - A file whose last copy was closed is never a leak, and one that was left behind on a number above
   2 always is.
 - Each leak is in exactly one group, which has the call and the stack that opened it. Grouping by

@@ -64,8 +64,9 @@ pub data File {
   opened: Int?,  // This is none for a file from before the trace.
   ending: Ending? = none,
   holds: List<Ending> = [],  // Each handle that it had in a caller's table, as each call began.
-  unreceived: Int = 0,  // How many more times it was sent than received, in a run with no misreading.
-  peer: Int? = none,  // A socket's other end.
+  // How many more times it was sent than received, in a run with no misreading.
+  unreceived: Int = 0,
+  peer: Int? = none,              // A socket's other end.
   waiting: List<List<Int>> = [],  // The files in each message that has been sent to a socket.
 }
 

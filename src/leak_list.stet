@@ -61,6 +61,7 @@ fn describe(replay: Replay, leak: Leak) -> Text {
   caveat = match leak.verdict {
     :possible(:trace_has_gaps) => ", unless its close is missing"
     :possible(:raced_fork) => ", though a fork raced with it"
+    :possible(:sent_away) => ", though a copy had been sent away"
     :proven | :possible(:not_seen_opened | :still_open | :holder_killed) => ""
   }
 

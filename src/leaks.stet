@@ -5,7 +5,13 @@ import ./replay { File, Replay, Strangers }
 import ./traces { Trace }
 
 // Why a leak isn't proven.
-pub type Doubt = not_seen_opened | still_open | holder_killed | trace_has_gaps | raced_fork
+pub type Doubt =
+  | not_seen_opened
+  | still_open
+  | holder_killed
+  | trace_has_gaps
+  | raced_fork
+  | sent_away
 
 pub type Verdict = proven | possible(Doubt)
 
@@ -38,6 +44,7 @@ pub fn verdict(file: File, lifetime: Lifetime, gaps: Gaps) -> Verdict? {
   // Nothing is proven if a close or a holder could be missing from the trace.
   claim if result is some(:proven) {
     not file.raced_fork
+      and not file.sent_away
       and gaps.missed_closes.is_empty()
       and gaps.strangers.is_empty()
       and not gaps.skips_children
@@ -49,9 +56,10 @@ pub fn verdict(file: File, lifetime: Lifetime, gaps: Gaps) -> Verdict? {
       and every line in gaps.unreadable_lines { line < opened.line or line > end.cause.line }
   }
 
-  // If no gap touches the file and no fork raced with it, the open and the exit are all it takes.
+  // If no gap, raced fork or lost copy touches the file, the open and the exit are all it takes.
   claim if gaps == Gaps { unreadable_lines: gaps.unreadable_lines }
       and not file.raced_fork
+      and not file.sent_away
       and file.origin is :opened(opened)
       and lifetime.end is some(end)
       and gaps.unreadable_lines.all(line => line < opened.line or line > end.cause.line) {
@@ -68,6 +76,7 @@ pub fn verdict(file: File, lifetime: Lifetime, gaps: Gaps) -> Verdict? {
   end = lifetime.end else return :possible(:still_open)
   if end.cause.how is :killed { return :possible(:holder_killed) }
   if file.raced_fork { return :possible(:raced_fork) }
+  if file.sent_away { return :possible(:sent_away) }
   if gaps.may_hide_closes() or gaps.has_unreadable_line(opened.line, end.cause.line) {
     return :possible(:trace_has_gaps)
   }

@@ -22,7 +22,12 @@ fn Replay.send(edit self, actor: Actor, socket: Number, handles: [Mention], span
     @inboxes.get_or_insert(@peer_of(file) else return, Inbox.new()).send(span)
   } else {
     // A handle that never arrives would keep its file open for good.
-    places.truncate(@deliveries.counts.get(actor.line) else return)
+    arrivals = @deliveries.counts.get(actor.line)
+    for place in places.split_off(min(arrivals else 0, places.size)) {
+      @files[@ledger.tables[place.table][place.number].file].sent_away = true
+    }
+
+    if arrivals is none { return }
   }
 
   @parcels[actor.line] = @pack(actor, places)

@@ -27,6 +27,7 @@ pub data File {
   origin: Origin,
   name: Text,
   raced_fork: Bool = false,  // A child may or may not have inherited it.
+  sent_away: Bool = false,   // A copy was sent, and couldn't be followed.
 }
 
 const unknown_name = "unknown"
@@ -105,6 +106,7 @@ pub type Replay {
       @files[id].origin == before.origin
         and @files[id].name == before.name
         and (@files[id].raced_fork or not before.raced_fork)
+        and (@files[id].sent_away or not before.sent_away)
     }
   }
 
