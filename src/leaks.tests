@@ -137,6 +137,15 @@ test "a file that was handed over a named socket isn't proven to have leaked in 
   ]).has(:proven)
 }
 
+test "one thread's exit proves no leak in a process that strace attached to" {
+  expect verdicts([
+    "2 futex(0x7f, FUTEX_WAIT, 0, NULL <unfinished ...>",
+    opens,
+    "1 exit(0) = ?",
+    "1 +++ exited with 0 +++",
+  ]) == [:possible(:still_open)]
+}
+
 test "a file that might yet have been closed is only a possible leak" {
   expect verdicts([opens]) == [:possible(:still_open)]
   expect verdicts([opens, "1 +++ killed by SIGINT +++"]) == [:possible(:holder_killed)]
