@@ -250,6 +250,27 @@ test "a hang is blamed on exactly those who hold the write end" (run: Run) {
   }
 }
 
+test "a trace that attaches to running threads ends no file that's still open" (
+  run: Run,
+  more: Small,
+) {
+  starts = List.filled(more + 1, Step { thread: 0, call: :thread })
+  model = run.play(first: starts)
+
+  // Blank lines take the place of the exec and the calls that started the threads.
+  var lines = model.lines.map(whole)
+  for at in 0..more + 2 { lines[at] = "" }
+  trace = trace_of(lines.map(line => line[..]))
+  report = Report(replay.run(trace, :threads), trace.stamps)
+  expect report.warnings.is_empty()
+
+  files = report.replay.files
+  opened = List.filled_by(files.size, id => id).filter(id => files[id].origin is :opened(_))
+  for at, id in opened {
+    if model.files[at + 2].ending is none { expect report.replay.ledger.files[id].end is none }
+  }
+}
+
 type Farewell = exit | kill | close_first
 
 // Ends every process, in a generated order.
