@@ -43,6 +43,9 @@ Files and leaks:
   and any handle has then arrived unrecognized.
 - Threads that one call ends are taken to go in the order of their ids.
 - A process whose id the trace never gives is called "first".
+- Until the first process is seen to start a program, it may have threads that the trace hasn't
+  shown, so a thread's exit call doesn't end it. With `--threads`, it goes by the id that acts first,
+  unless an exec shows its own.
 
 Gaps, each of which gets a warning:
 - A line that can't be read is skipped, and no file that was open across it is a proven leak.

@@ -89,6 +89,7 @@ fn actions_of(content: Content, stack: [Text]) -> List<Action> {
     }
     :exited => [:gone(:exited)]
     :killed => [:gone(:killed)]
+    :takes_id(id) => [:takes_id(id)]
     :child_ended(child) => [:child_ended(child)]
     :broken_pipe => [:broken_pipe]
     :unreadable => [:unreadable]

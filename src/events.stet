@@ -52,6 +52,7 @@ pub type Action =
   | mark_range(low: Int, high: Int)
   | unshare
   | spawn(Spawn)
+  | takes_id(Pid)  // The thread's exec will return under this id, which is its process's.
   | exec(program: Text)
   | thread_exits
   | process_exits
@@ -83,6 +84,6 @@ pub fn Event.line(self) -> Size {
 
     :unshare | :lose_track(_) | :unreadable => @span.first
     :end_of_file(_, _) | :broken_pipe | :give_up | :poll_returned(_) => @span.last
-    :exec(_) | :thread_exits | :gone(_) | :child_ended(_) => @span.last
+    :takes_id(_) | :exec(_) | :thread_exits | :gone(_) | :child_ended(_) => @span.last
   }
 }

@@ -71,6 +71,19 @@ test "with --threads, the ids of an attached process share one table" with scena
   })
 }
 
+test "with --threads, a process lasts until it exits as a whole or is killed" with scenarios {
+  start = "1 open(\"a\", O_RDONLY) = 3\n1 exit(0) = ?\n1 +++ exited with 0 +++\n"
+  (ending, fate) = each(
+    ("2 exit_group(0) = ?\n3 +++ exited with 0 +++\n", "exited at line 4"),
+    ("2 +++ killed by SIGINT +++\n3 +++ killed by SIGINT +++\n", "was killed at line 4"),
+  )
+
+  with_tool(() => {
+    report = run_command("--threads", input: start + ending).stdout
+    expect report.contains(fate) and not report.contains("Warnings")
+  })
+}
+
 const leaky_trace = """
   1 execve("/bin/server", ["server"], NULL) = 0
   1 open("config", O_RDONLY) = 3

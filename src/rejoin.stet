@@ -9,6 +9,7 @@ pub type Content =
   | unfinished(Text)  // A call that was still going on when its thread or the trace ended.
   | exited
   | killed
+  | takes_id(Pid)  // The thread's exec will return under this id.
   | child_ended(Pid)
   | broken_pipe
   | unreadable
@@ -163,6 +164,7 @@ fn Joiner.join(edit self, pid: Pid, body: Body) {
     :superseded(thread) => {
       @cut_short(pid)
       @speakers.remove(thread)
+      @push(thread, :takes_id(pid))
       if @first_parts.swap_remove(thread) is some(exec) { @first_parts[pid] = exec }
     }
     :child_ended(child) => @push(pid, :child_ended(child))

@@ -41,7 +41,7 @@ test "a thread's exec resumes under the id of its process" {
     `2 execve("a" <unfinished ...>`,
     "1 +++ superseded by execve in pid 2 +++",
     "1 <... execve resumed>) = 0",
-  ]) == [`2 1-3 execve("a") = 0`]
+  ]) == ["2 2-2 takes_id(1)", `2 1-3 execve("a") = 0`]
 }
 
 test "a part whose other half is lost is unreadable, unless the trace began between them" {

@@ -41,6 +41,7 @@ pub type Replay {
   pub readonly gaps: Gaps = Gaps {},
   tables: List<Table> = [],
   threads: Map<Pid, Thread> = Map(),
+  ids_after_exec: Map<Pid, Pid> = Map(),
 
   // The handles that each family had before the trace began, with their labels.
   early_handles: Map<ProcessId, Map<Number, Text?>> = Map(),
@@ -363,10 +364,14 @@ fn Replay.act(edit self, actor: Actor, event: Event) {
       @spawn(actor, spawn, event.span.last)
       if spawn.child is some(child) { @inherit_closing(actor, child) }
     }
-    :exec(program) => @exec(actor, program)
-    :thread_exits => @end_thread(actor.pid, actor.cause(:exited))
+    :takes_id(id) => @ids_after_exec[actor.pid] = id
+    :exec(program) => {
+      @learn_id(actor)
+      @exec(actor, program)
+    }
+    :thread_exits => @thread_exits(actor)
     :process_exits => @end_process(actor.cause(:exited))
-    :gone(how) => @end_thread(actor.pid, actor.cause(how))
+    :gone(how) => @thread_gone(actor, how)
     :child_ended(child) => @child_ended(actor, child)
     :unreadable => {}
   }

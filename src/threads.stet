@@ -17,6 +17,10 @@ pub data Process {
 // A thread that has called exit has no table, but may still have lines to come.
 data Thread { process: ProcessId, table: TableId? }
 
+// A process that strace attached to may have threads that the trace hasn't shown. They're all
+// counted as one thread with this id, which Linux never gives out.
+const unseen_threads: Pid = 999_999_999
+
 data OpenFork { parent: Pid, line: Size, spawn: Spawn }
 
 // A fork that has begun, and may not have copied the table yet.
@@ -48,7 +52,11 @@ fn Process.threads_in_order(self) -> List<Pid> { @threads.keys().sorted() }
 fn Replay.actor(edit self, event: Event) -> Actor? {
   claim result == @running(event.pid, event.line())
 
-  if not @threads.has(event.pid) { @add_stranger(event.pid, event.span.first) }
+  // An unseen thread's only line may come after its process has ended.
+  is_last_word = @strangers_are is :threads
+    and event.action is :gone(_)
+    and @processes.first()?.ended is not none
+  if not @threads.has(event.pid) and not is_last_word { @add_stranger(event.pid, event.span.first) }
   @running(event.pid, event.line())
 }
 
@@ -75,9 +83,17 @@ fn Replay.add_stranger(edit self, pid: Pid, line: Size) {
 
   if not @processes.is_empty() { @gaps.strangers.push(pid) }
   @add_family(pid, line)
+  if @strangers_are is :threads and @running(pid, line) is some(first) {
+    @add_unseen_threads(first)
+  }
+}
+
+fn Replay.add_unseen_threads(edit self, actor: Actor) {
+  if not @threads.has(unseen_threads) { @add_thread(unseen_threads, actor.process, actor.table) }
 }
 
 fn Replay.running_in_first_process(self, line: Size) -> Actor? {
+  if @running(unseen_threads, line) is some(unseen) { return unseen }
   for pid in (try @processes.first()).threads { return @running(pid, line) }
   none
 }
@@ -220,6 +236,16 @@ fn Replay.unshare(edit self, actor: Actor) -> TableId {
   table
 }
 
+// A process that strace attached to goes by one thread's id, until an exec shows its own.
+fn Replay.learn_id(edit self, actor: Actor) {
+  id = @ids_after_exec.swap_remove(actor.pid) else actor.pid
+  if @threads.get(unseen_threads) is some(unseen)
+      and unseen.process == actor.process
+      and unseen.table is not none {
+    @processes[actor.process].pid = id
+  }
+}
+
 // The other threads end, and the one that's left takes the id of its process.
 fn Replay.exec(edit self, actor: Actor, name: Str) {
   proved require @is_running(actor)
@@ -279,6 +305,28 @@ fn Replay.end_thread(edit self, pid: Pid, cause: Cause) {
   @give_up(pid, cause.line)
   if @remove_thread(pid) is some(table) { @empty_if_unused(table, cause) }
   if @processes[cause.process].threads.is_empty() { @processes[cause.process].ended = cause.line }
+}
+
+// A whole process ends by exit_group, so a plain exit suggests that it has other threads. That's
+// unless the trace has shown it from the start of its program.
+fn Replay.thread_exits(edit self, actor: Actor) {
+  proved require @is_running(actor)
+
+  if actor.process == 0 and @processes[0].programs.is_empty() and @processes[0].threads.size == 1 {
+    @add_unseen_threads(actor)
+  }
+
+  @end_thread(actor.pid, actor.cause(:exited))
+}
+
+fn Replay.thread_gone(edit self, actor: Actor, how: How) {
+  proved require @is_running(actor)
+
+  if how is :killed and @threads.get(unseen_threads)?.process == actor.process {
+    @end_process(actor.cause(how))
+  }
+
+  @end_thread(actor.pid, actor.cause(how))
 }
 
 fn Replay.empty_if_unused(edit self, table: TableId, cause: Cause) {

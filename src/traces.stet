@@ -43,6 +43,7 @@ pub fn Reader.finish(take self) -> Trace {
   @joiner.finish(record => @events.append(events_of(record, first_pid, edit @restarts)))
   for edit event in @events {
     if event.pid == unnamed { event.pid = first_pid }
+    if event.action is :takes_id(id) and id == unnamed { event.action = :takes_id(first_pid) }
   }
 
   @events.sort_by_int(event => event.line())
