@@ -401,6 +401,27 @@ test "a trace from standard error names its processes only while there are sever
   ]) == ["a: closed by 1 at 7", "b: closed by 2 at 10"]
 }
 
+test "a grandchild that speaks before its fork returns isn't taken for the first process" {
+  expect endings([
+    `open("a", O_RDONLY) = 3`,
+    "fork() = 2",
+    "[pid     2] vfork( <unfinished ...>",
+    "[pid     3] close(3) = 0",
+    "[pid     2] <... vfork resumed>) = 3",
+    "[pid     2] close(3) = 0",
+    "[pid     1] close(3) = 0",
+  ]) == ["a: closed by 1 at 7"]
+}
+
+test "with -qqq, a thread's exec is still rejoined under the id of its process" {
+  expect endings([
+    `1 open("a", O_CLOEXEC) = 3`,
+    "1 clone({thread_flags}) = 2",
+    `2 execve("x", [], NULL ` + each("<unfinished ...>", "<pid changed to 1 ...>"),
+    "1 <... execve resumed>) = 0",
+  ]) == ["a: exec by 1 at 4"]
+}
+
 test "the first process goes on after its child, and may never be named" {
   expect endings([
     `open("a", O_RDONLY) = 3`,
