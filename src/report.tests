@@ -162,6 +162,33 @@ test "calls that overlap leave the same files with the same holders" (run: Run) 
   expect found.sorted() == expected.sorted()
 }
 
+// Rewrites a trace as -qqq prints it on standard error, where the first lines have no id.
+fn quietly(lines: [Text]) -> List<Text> {
+  var found = List<Text>(), has_company = false
+  for line in lines {
+    (id, some(rest)) = line.cut(' ') else panic("every line has an id")
+    label = if has_company { "[pid {id}] " } else { copy "" }
+    found.push(if rest.starts_with("+++ superseded") { "" } else { label + rest })
+    if rest.starts_with("clone(") { has_company = true }
+  }
+
+  found
+}
+
+test "the quietest trace gives the same lifetimes as the fullest" (run: Run, is_split: Bool) {
+  // The first process says nothing while it has children and grandchildren.
+  model = run.play(first: List.filled(2, Step { thread: 0, call: :fork }))
+  var lines = model.lines.map(whole)
+  if is_split {
+    lines.truncate(2)
+    lines.append(overlapped(model.lines[2..]))
+  }
+
+  (quiet, full) = (report_on(quietly(lines)), report_on(lines))
+  expect quiet.warnings.is_empty()
+  expect quiet.replay.ledger.files == full.replay.ledger.files
+}
+
 fn printed(lines: [Text]) -> List<Text> {
   var found = List<Text>()
   report_on(lines).print(false, line => found.push(line))
