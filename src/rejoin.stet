@@ -1,6 +1,6 @@
 // Turns the lines of a trace into records, each of which holds a whole call.
 import ./lines { Body, Line, Pid }
-import ./speakers { Speakers, unnamed }
+import ./speakers { Newcomer, Speakers, unnamed }
 import ./stamps { Stamps }
 import ./syntax
 
@@ -26,7 +26,8 @@ pub type Joiner {
   first_parts: Map<Pid, FirstPart> = Map(),
   pub readonly speakers: Speakers = Speakers.new(),
   pub readonly stamps: Stamps = Stamps.new(),
-  have_spoken: Set<Pid> = Set(),
+  last_lines: Map<Pid, Size> = Map(),
+  announces_children: Bool = false,  // strace does, unless it has -q.
 
   // Without -f, no line has an id, and all of them are the first process's.
   pub readonly shows_following: Bool = false,
@@ -57,7 +58,9 @@ pub fn Joiner.add(edit self, text: Str, emit: fn(Record)) {
 // With -p, the first line of all names the first process.
 fn Joiner.attach(edit self, pid: Pid) {
   is_first_line = @line_count == 1 and @broken_line.is_empty()
-  if is_first_line { @speakers.name_first(pid) } else { @speakers.add(pid) }
+  @speakers.add(pid)
+  @announces_children = true
+  if is_first_line { @speakers.name_first(pid) }
 }
 
 fn Joiner.add_line(edit self, line: Line, emit: fn(Record)) {
@@ -74,8 +77,23 @@ fn Joiner.add_line(edit self, line: Line, emit: fn(Record)) {
     if line.pid is not none or pid != @speakers.first_pid { @shows_following = true }
   }
 
+  if @thread_in_exec(pid, line.body) is some(thread) { @join(pid, :superseded(thread)) }
   @join(pid, line.body)
-  @have_spoken.add(pid)
+  if line.body is :call(text) | :unfinished(text) { @note_exit(pid, text) }
+  @last_lines[pid] = @line_count
+  @name_first_if_sure()
+}
+
+// With -qqq, no line says that a thread's exec has moved to the id of its process.
+fn Joiner.thread_in_exec(self, pid: Pid, body: Body) -> Pid? {
+  :resumed(name, _) = body else return none
+  if name is not "execve" | "execveat" { return none }
+  if @first_parts.get(pid) is some(own) and syntax.call_name(own.text) == name { return none }
+  threads = @first_parts.keys().filter(thread => {
+    @speakers.leader_of(thread) == pid and syntax.call_name(@first_parts[thread].text) == name
+  })
+
+  if threads is [thread] { thread } else { none }
 }
 
 // The records that hold a whole call.
@@ -151,7 +169,7 @@ fn Joiner.join(edit self, pid: Pid, body: Body) {
   match body {
     :call(call) => {
       @abandon(pid)
-      @note_call(pid, call)
+      @note_call(pid, call, @line_count)
       @push(pid, :call(call))
     }
     :unfinished(part) => {
@@ -178,15 +196,31 @@ fn Joiner.speaker(edit self, line: Line) -> Pid {
   if line.body is :unreadable { return line.pid else unnamed }
   pid = line.pid else return @speakers.only_one(is_call: line.body is :call(_) | :unfinished(_))
 
+  could_be_first = @speakers.could_be_first(pid)
+  @speakers.add(pid)
+
   // While the first process is inside a call, such as a fork, all that it can do is resume.
-  if @speakers.could_be_first(pid)
-      and (line.body is :resumed(_, _) or not @first_parts.has(unnamed)) {
+  if could_be_first and line.body is :resumed(_, _) {
     @speakers.name_first(pid)
     if @first_parts.swap_remove(unnamed) is some(part) { @first_parts[pid] = part }
+  } else if could_be_first and not @first_parts.has(unnamed) {
+    @speakers.add_newcomer(Newcomer { pid, first_line: @line_count })
+    @name_first_if_sure()
   }
 
-  @speakers.add(pid)
   pid
+}
+
+// A new id is the first process's only if no unfinished fork could yet return it.
+fn Joiner.name_first_if_sure(edit self) {
+  pid = @speakers.newcomers.first()?.pid else return
+  if @announces_children or @unfinished_forks() == 0 { @speakers.name_first(pid) }
+}
+
+fn Joiner.unfinished_forks(self) -> Int { @first_parts.count((_, part) => is_fork(part.text)) }
+
+fn is_fork(call: Str) -> Bool {
+  syntax.call_name(call) is some("fork" | "vfork" | "clone" | "clone3")
 }
 
 // Passes on the remaining records. Calls that never finished end one line past the trace.
@@ -195,6 +229,12 @@ pub fn Joiner.finish(edit self, emit: fn(Record)) {
   if not @broken_line.is_empty() {
     rest = replace(edit @broken_line, "")
     @add_line(lines.parse_line(rest), emit)
+  }
+
+  // The forks that never returned can't explain them all, and a child speaks soon after its fork.
+  if @speakers.newcomers.last()?.pid is some(pid)
+      and @speakers.newcomers.size > @unfinished_forks() {
+    @speakers.name_first(pid)
   }
 
   // While a program hangs, strace has written just the start of its last line.
@@ -226,31 +266,38 @@ fn Joiner.push(edit self, pid: Pid, take content: Content) {
 }
 
 // With -q, the calls are the only word of which threads there are.
-fn Joiner.note_call(edit self, pid: Pid, call: Str) {
-  match syntax.call_name(call) else "" {
-    "exit" | "exit_group" => @speakers.exits(pid)
-    "fork" | "vfork" | "clone" | "clone3" => {
-      some(:returned(answer)) = syntax.parse_call(call)?.outcome else return
-      if lines.child_pid(answer) is some(child) and not @have_spoken.has(child) {
-        @speakers.add(child)
-      }
-    }
-    else => {}
-  }
+fn Joiner.note_call(edit self, pid: Pid, call: Str, began: Size) {
+  name = syntax.call_name(call) else return
+  is_exec = name is "execve" | "execveat" and syntax.parse_call(call)?.outcome is some(:returned(_))
+  if is_exec { @speakers.end_siblings(pid) }
+  if not is_fork(call) { return }
+  some(:returned(answer)) = syntax.parse_call(call)?.outcome else return
+  child = lines.child_pid(answer) else return
+  @speakers.explain(child, pid, began, is_thread: call.contains("CLONE_THREAD"))
+
+  // A child that has spoken already may have ended too.
+  if (@last_lines.get(child) else 0) < began { @speakers.add(child) }
+}
+
+// An exit counts from its first line, since it can't fail.
+fn Joiner.note_exit(edit self, pid: Pid, call: Str) {
+  name = syntax.call_name(call)
+  if name == "exit_group" { @speakers.end_siblings(pid) }
+  if name is some("exit" | "exit_group") { @speakers.exits(pid) }
 }
 
 fn Joiner.resume(edit self, pid: Pid, name: Str, rest: Str) {
   if @first_parts.get(pid) is some(part) and syntax.call_name(part.text) == name {
     call = part.text + rest
     @latest.push(part.record(@line_count, :call(call)))
+    @note_call(pid, call, part.line)
     @first_parts.swap_remove(pid)
-    @note_call(pid, call)
     return
   }
 
   // On a thread's first line, this is just a call that began before the trace did.
   @abandon(pid)
-  if @have_spoken.has(pid) { @push(pid, :unreadable) }
+  if @last_lines.has(pid) { @push(pid, :unreadable) }
 }
 
 // The thread has gone on to something else, so the line with its call's result has been lost.

@@ -413,6 +413,17 @@ test "a grandchild that speaks before its fork returns isn't taken for the first
   ]) == ["a: closed by 1 at 7"]
 }
 
+test "nor is a child with a reused id, or one whose fork never returns" {
+  (first, second) = each(
+    ("[pid 2] +++ exited with 0 +++", "fork() = 2"),
+    ("[pid 2] vfork( <unfinished ...>", "[pid 3] getpid() = 3"),
+  )
+
+  again = if second.ends_with("2") { "[pid 2] getpid() = 2" } else { "" }
+  replay = run(trace_of(["fork() = 2", first, second, again, "[pid 1] close(0) = 0"]))
+  expect replay.processes[0].pid == 1 and replay.gaps == Gaps {}
+}
+
 test "with -qqq, a thread's exec is still rejoined under the id of its process" {
   expect endings([
     `1 open("a", O_CLOEXEC) = 3`,

@@ -39,8 +39,9 @@ fn events_of(record: Record, first_pid: Pid, edit restarted: Restarts) -> List<E
 pub fn Reader.finish(take self) -> Trace {
   claim result.is_in_order()
 
-  first_pid = @joiner.speakers.first_pid
+  var first_pid = @joiner.speakers.first_pid
   @joiner.finish(record => @events.append(events_of(record, first_pid, edit @restarts)))
+  first_pid = @joiner.speakers.first_pid  // Only the trace's end may have settled it.
   for edit event in @events {
     if event.pid == unnamed { event.pid = first_pid }
     if event.action is :takes_id(id) and id == unnamed { event.action = :takes_id(first_pid) }
