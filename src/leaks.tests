@@ -154,6 +154,12 @@ test "a file that might yet have been closed is only a possible leak" {
   expect verdicts(["1 clos", opens, exits, "1 clos"]) == [:proven]
 }
 
+test "a close that's misread proves no leak" {
+  glued = verdicts([`open("a", O_RDONLY) = 3`, "workingclose(3) = 0", "exit_group(0) = ?"])
+  raw = verdicts([opens, "1 fcntl(3, 0x2, 0x1) = 0", `1 execve("x", [], NULL) = 0`, exits])
+  expect glued == [:possible(:trace_has_gaps)] and raw == [:possible(:trace_has_gaps)]
+}
+
 test "leaks are grouped by program, call and kind of name" {
   expect groups([
     `1 open("job-1", O_RDONLY) = 3`,
