@@ -95,3 +95,27 @@ test "a damaged call is unreadable" {
     each("close(3", "close() = 0", "pipe([3]) = 0", "pipe([3, 3]) = 0", "dup(3) = 4294967296")
   ) == [:unreadable]
 }
+
+test "no call's flags are taken for others when -X prints them as numbers" {
+  (call, flag) = each(
+    (`openat(3, "a", @) = 4`, "O_CLOEXEC"),
+    (`openat2(3, "a", {flags=@, resolve=0}, 24) = 4`, "O_CLOEXEC"),
+    ("socket(AF_UNIX, @, 0) = 3", "SOCK_CLOEXEC"),
+    ("pipe2([3, 4], @) = 0", "O_CLOEXEC"),
+    ("dup3(3, 4, @) = 4", "O_CLOEXEC"),
+    ("fcntl(3, @, 0) = 4", "F_DUPFD_CLOEXEC"),
+    ("ioctl(3, @) = 0", "FIOCLEX"),
+    ("close_range(3, 4, @) = 0", "CLOSE_RANGE_CLOEXEC"),
+    ("unshare(@) = 0", "CLONE_FILES"),
+    ("clone(flags=@) = 9", "CLONE_FILES"),
+    (`clone3({flags=@}, 88) = 9`, "CLONE_FILES"),
+    (
+      `sendmsg(3, {msg_control=[{cmsg_level=SOL_SOCKET, cmsg_type=@, cmsg_data=[4]}]}, 0) = 1`,
+      "SCM_RIGHTS",
+    ),
+    (`poll([{fd=3, events=@}], 1, -1) = ?`, "POLLIN"),
+  )
+
+  expect not decoded(call.replace("@", flag)).has(:unreadable)
+  expect decoded(call.replace("@", "0x5451" + each(copy "", " /* {flag} */"))) == [:unreadable]
+}

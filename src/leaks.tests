@@ -201,3 +201,30 @@ test "a file that's closed while another thread forks is only a possible leak in
     "3 exit_group(0) = ?",
   ]) == [:possible(:raced_fork)]
 }
+
+// Each of these lets go of handle 3 by the time that a new program starts.
+const closings: List<Text> = [
+  "close(3) = 0",
+  "dup2(2, 3) = 3",
+  "dup3(2, 3, O_CLOEXEC) = 3",
+  "close_range(3, 3, 0) = 0",
+  "close_range(3, 3, CLOSE_RANGE_CLOEXEC) = 0",
+  "fcntl(3, F_SETFD, FD_CLOEXEC) = 0",
+  "ioctl(3, FIOCLEX) = 0",
+]
+
+const noises: List<Text> = [
+  "", "ok", "7", "7 ", ".", "[1/3] ", "(a) ", " * ", " > ", " | ", "--- ", "f(",
+]
+
+test "whatever a program prints before a close, its file isn't a proven leak" {
+  printed = each(noises) + each(noises)
+  label = each("", "[pid 2] ")
+  expect not verdicts([
+    if label.is_empty() { "" } else { "fork() = 2" },
+    "{label}open(\"a\", O_RDONLY) = 3",
+    "{printed}{label}{each(closings)}",
+    "{label}execve(\"x\", [], NULL) = 0",
+    "{label}exit_group(0) = ?",
+  ]).has(:proven)
+}
