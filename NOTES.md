@@ -49,6 +49,7 @@ Files and leaks:
 
 Gaps, each of which gets a warning:
 - A line that can't be read is skipped, and no file that was open across it is a proven leak.
+  That includes a call whose flags are numbers, or whose name has other text run into it.
 - No leak at all is proven if the trace is seen to have missed a close, has an id that no fork
   explains, or doesn't follow children.
 

@@ -115,24 +115,40 @@ fn actions_of_call(call: Call, stack: [Text]) -> List<Action> {
     "pipe" | "pipe2" => [pair(call, stack, 0, "pipe, read end", "pipe, write end")]
     "socketpair" => [pair(call, stack, 3, "socket pair, first end", "socket pair, second end")]
     "dup" | "dup2" => duplicate(call, answer, false)
-    "dup3" => duplicate(call, answer, argument(call, 2).contains("CLOEXEC"))
+    "dup3" => duplicate(call, answer, flags_at(call, 2).contains("CLOEXEC"))
     "fcntl" | "fcntl64" => control(call, answer)
     "ioctl" if argument(call, 1) is "FIOCLEX" | "FIONCLEX" => [
       :mark(mention(argument(call, 0)), argument(call, 1) == "FIOCLEX"),
     ]
+    "ioctl" if argument(call, 1).cut(' ').0 is "0x5450" | "0x5451" => fail Malformed {}  // With -X.
     "close_range" => close_range(call)
     "pidfd_getfd" => [:lose_track(none), :receive(none, [mention(answer)], true)]
     "connect" => [:lose_track(mention(argument(call, 0)).number)]
     "shutdown" => [:shut_down(mention(argument(call, 0)).number)]
     "epoll_ctl" => [watch(call)]
-    "unshare" if syntax.has_flag(argument(call, 0), "CLONE_FILES") => [:unshare]
+    "unshare" if syntax.has_flag(flags_at(call, 0), "CLONE_FILES") => [:unshare]
     "execve" => [:exec(program_name(argument(call, 0)))]
     "execveat" => [:exec(program_name(argument(call, 1)))]
 
     // Given a handle, these only change its settings.
     "signalfd" | "signalfd4" if argument(call, 0) != "-1" => []
-    else => [open(Opener.from_name(call.name) else return [], call, answer, stack)]
+    else => {
+      if Opener.from_name(call.name) is some(opener) { return [open(opener, call, answer, stack)] }
+      if is_run_together(call.name) { fail Malformed {} }
+      []
+    }
   }
+}
+
+// Missing one of these could make a file seem to have leaked. No other call's name ends with one.
+const vital_calls: List<Text> = [
+  "close", "close_range", "dup", "dup2", "dup3", "fcntl", "fcntl64", "ioctl", "unshare", "sendmsg",
+  "sendmmsg", "recvmsg", "recvmmsg", "fork", "clone", "clone3", "execve", "execveat",
+]
+
+// On standard error, what a program prints without a newline runs into the next call's name.
+fn is_run_together(name: Str) -> Bool {
+  vital_calls.any(vital => name.size > vital.size and name.ends_with(vital))
 }
 
 fn argument(call: Call, position: Size) -> Str {
@@ -140,6 +156,19 @@ fn argument(call: Call, position: Size) -> Str {
 }
 
 fn number(text: Str) -> Int { syntax.leading_number(text) else fail Malformed {} }
+
+// With -X, flags come as numbers, which differ between processors. Without it, strace marks a
+// number that it has no name for with ???.
+fn flag_names(text: Str) -> Str {
+  is_numeric = text.get(0) is some(first) and first.is_digit()
+  if is_numeric and text != "0" and not text.contains("???") { fail Malformed {} }
+  text
+}
+
+fn flags_at(call: Call, position: Size) -> Str {
+  text = argument(call, position)
+  flag_names(syntax.field(text, "flags") else text)
+}
 
 fn mention(text: Str) -> Mention {
   handle = syntax.handle(text) else fail Malformed {}
@@ -154,7 +183,7 @@ fn open(opener: Opener, call: Call, answer: Str, stack: [Text]) -> Action {
     none
   }
 
-  flags = if opener.marking is :by_argument(position) { argument(call, position) } else { "" }
+  flags = if opener.marking is :by_argument(position) { flags_at(call, position) } else { "" }
   kind_of_file = if opener is :socket { "{argument(call, 0)} socket" } else { copy call.name }
   :open(Box.of(Opening {
     number: handle.number,
@@ -173,7 +202,7 @@ fn pair(call: Call, stack: [Text], position: Size, first: Str, second: Str) -> A
 }
 
 fn end_of_pair(call: Call, stack: [Text], handle: Str, name: Str) -> Box<Opening> {
-  closes_on_exec = call.arguments.get(1) is some(flags) and flags.contains("CLOEXEC")
+  closes_on_exec = call.arguments.get(1) is some(flags) and flag_names(flags).contains("CLOEXEC")
   Box.of(Opening { number: mention(handle).number, closes_on_exec, call: call.name, name, stack })
 }
 
@@ -220,7 +249,8 @@ fn duplicate(call: Call, answer: Str, closes_on_exec: Bool) -> List<Action> {
 }
 
 fn control(call: Call, answer: Str) -> List<Action> {
-  match argument(call, 1) {
+  match flags_at(call, 1) {
+    "0" => fail Malformed {}  // This is F_DUPFD, with -X.
     "F_DUPFD" => duplicate(call, answer, false)
     "F_DUPFD_CLOEXEC" => duplicate(call, answer, true)
     "F_GETFD" => [:mark(mention(argument(call, 0)), number(answer) % 2 == 1)]
@@ -246,7 +276,7 @@ fn close_range(call: Call) -> List<Action> {
     number(argument(call, 1))
   }
 
-  flags = argument(call, 2)
+  flags = flags_at(call, 2)
   var actions = List<Action>()
   if syntax.has_flag(flags, "CLOSE_RANGE_UNSHARE") { actions.push(:unshare) }
   only_marks = syntax.has_flag(flags, "CLOSE_RANGE_CLOEXEC")
@@ -266,7 +296,7 @@ fn spawn(call: Call, stack: [Text]) -> List<Action> {
     copy call.arguments
   }
 
-  flags = syntax.named(details, "flags") else ""
+  flags = flag_names(syntax.named(details, "flags") else "")
   is_thread = syntax.has_flag(flags, "CLONE_THREAD")
   shares_table = syntax.has_flag(flags, "CLONE_FILES")
   answer = match call.outcome {

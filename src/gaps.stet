@@ -32,7 +32,8 @@ pub fn Gaps.warnings(self) -> List<Text> {
   if not @unreadable_lines.is_empty() {
     found.push(
       "Couldn't read {listed("line", @unreadable_lines)}."
-        + " Use strace -o to keep the program's own output out of the trace."
+        + " Use strace -o to keep the program's own output out of the trace,"
+        + " and leave out -X and any -s below 2."
     )
   }
 

@@ -22,17 +22,22 @@ pub data Line { pid: Pid?, stamp: Str, body: Body }
 
 const stamp_bytes = ascii_set("0123456789:.")
 
-// These begin strace's own messages, and the dumps of -e read= and -e write=.
-const remark_starts: List<Text> = ["strace: ", "[ Process PID=", " | ", " * "]
+// These are strace's own messages, and the dumps of -e read= and -e write=.
+fn is_remark(text: Str) -> Bool {
+  text.is_blank()
+    or text.starts_with("strace: ")
+    or text.starts_with("[ Process PID=")
+    or (text.starts_with(" | ") and text.ends_with(" |"))
+    or (text.starts_with(" * ") and text.contains(" bytes in buffer "))
+}
 
+// A program's own output may come before a call, so how a line begins isn't enough to skip it.
 pub fn parse_line(text: Str) -> Line {
-  if text.strip_prefix(" > ") is some(frame) {
+  if text.strip_prefix(" > ") is some(frame) and not frame.contains(" = ") {
     return Line { pid: none, stamp: "", body: :frame(frame) }
   }
 
-  if text.is_blank() or remark_starts.any(start => text.starts_with(start)) {
-    return Line { pid: none, stamp: "", body: :remark }
-  }
+  if is_remark(text) { return Line { pid: none, stamp: "", body: :remark } }
 
   var rest = text
   pid = take_pid(edit rest)
@@ -40,6 +45,7 @@ pub fn parse_line(text: Str) -> Line {
 
   // -r beside -t, -n and -i each add a column that says nothing about handles.
   while rest.get(0) is some('(' | '[') and rest.find_in(column_ends) is some(end) {
+    if rest[..end].contains("[pid ") { break }
     rest = rest[end + 1..].trim_start()
   }
 
@@ -101,8 +107,8 @@ fn parse_body(text: Str) -> Body {
     return :superseded(leading_pid(rest) else return :unreadable)
   }
 
-  if text.starts_with("--- SIGPIPE ") { return :broken_pipe }
-  if text.strip_prefix("--- ") is some(signal) {
+  if text.starts_with("--- SIGPIPE ") and text.ends_with(" ---") { return :broken_pipe }
+  if text.strip_prefix("--- ") is some(signal) and signal.ends_with(" ---") {
     return :child_ended(ended_child(signal) else return :remark)
   }
 

@@ -28,6 +28,8 @@ test "the ends of processes" {
 test "lines that aren't calls" {
   expect parse_line(" > /bin/a(main+0x17) [0x13c0]").body == :frame("/bin/a(main+0x17) [0x13c0]")
   expect parse_line(each("", "strace: Process 2 detached", " | 00000  61  a |")).body == :remark
+  expect parse_line(each("[ Process PID=2 runs in 32 bit mode. ]", " * 1 bytes in buffer 0")).body
+    == :remark
   expect parse_line(each("ls: no such file", "12", "12 <... read", "12 clo")).body == :unreadable
 }
 

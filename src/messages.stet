@@ -16,7 +16,11 @@ fn carried(message: Str) -> List<Str> {
   if message == left_out { return [message] }
   var handles = List<Str>()
   for control in syntax.items(syntax.field(message, "msg_control") else "") {
-    if syntax.field(control, "cmsg_type") != "SCM_RIGHTS" { continue }
+    kind = syntax.field(control, "cmsg_type") else ""
+
+    // strace has no names for the kinds at some other levels.
+    is_named = syntax.field(control, "cmsg_level")?.cut(' ').0 is some("SOL_SOCKET" | "0x1")
+    if (if is_named { flag_names(kind) } else { kind }) != "SCM_RIGHTS" { continue }
     handles.append(syntax.items(syntax.field(control, "cmsg_data") else ""))
   }
 

@@ -45,7 +45,7 @@ fn selected(set: Str, direction: Direction) -> List<Target> {
 }
 
 fn directions(entry: Str) -> List<Direction> {
-  wanted = syntax.field(entry, "events") else ""
+  wanted = flag_names(syntax.field(entry, "events") else "")
   Direction.all.filter(
     direction => wanted.contains(if direction is :reading { "POLLIN" } else { "POLLOUT" })
   )
