@@ -160,6 +160,16 @@ test "a close that's misread proves no leak" {
   expect glued == [:possible(:trace_has_gaps)] and raw == [:possible(:trace_has_gaps)]
 }
 
+test "a terminal that openpty opens and closes isn't a leak from before the trace" {
+  expect verdicts([
+    "1 fork() = 2",
+    `1 open("/dev/ptmx", O_RDWR) = 3`,
+    "1 ioctl(3, TIOCGPTPEER, 0x102) = 4",
+    "1 close(3) = 0",
+    "1 close(4) = 0",
+  ]).is_empty()
+}
+
 test "leaks are grouped by program, call and kind of name" {
   expect groups([
     `1 open("job-1", O_RDONLY) = 3`,

@@ -223,6 +223,10 @@ test "a hang is blamed on those who still hold the other end" {
   expect blamed_after(["1 close(3) = 0", "2 close(3) = 0", `2 write(4, "a", 1`]) == ["2: 3?"]
 }
 
+test "a holder that wrote by vmsplice has written" {
+  expect blamed_after([`3 vmsplice(4, [{iov_base="a", iov_len=1}], 1, 0) = 1`, waits]) == ["1: 2 3"]
+}
+
 test "a hang is still found after Ctrl-C, whoever dies first" {
   interrupted = "1 <... read resumed>0x7f, 9) = ? ERESTARTSYS (To be restarted)"
   killed = "3 +++ killed by SIGINT +++"
