@@ -84,6 +84,15 @@ for mark in [0, os.O_CLOEXEC]:
     libc.memfd_create(b"memory", 1 if mark else 0)
     libc.dup3(file, 101 if mark else 100, mark)
     fcntl.fcntl(file, fcntl.F_DUPFD_CLOEXEC if mark else fcntl.F_DUPFD, 110)
+terminal = libc.open(b"/dev/ptmx", os.O_RDWR | os.O_NOCTTY)
+libc.unlockpt(terminal)
+made = [libc.ioctl(terminal, 0x5441, os.O_RDWR | os.O_NOCTTY | mark) for mark in [0, os.O_CLOEXEC]]
+made.append(libc.syscall(444, b"\\1" + bytes(7), 8, 0))  # landlock_create_ruleset
+libc.syscall(444, None, 0, 1)  # This only returns a version.
+if os.uname().machine == "x86_64":
+    made.append(libc.syscall(321, 0, (ctypes.c_int * 4)(2, 4, 4, 1), 16))  # bpf(BPF_MAP_CREATE)
+for number in made:
+    libc.dup(number)
 for number in range(120, 128):
     os.dup2(file, number)
 os.closerange(121, 123)
@@ -133,6 +142,8 @@ def check_handles_after_exec_match_the_kernel(options):
     report, pid, expected = report_when_asked()
     numbers = map(int, re.findall(rf"{pid} \(\S+\) +(\d+) +still open", report))
     found = sorted(number for number in numbers if number > 2)
+    early = re.findall(r"^#\d+ +(?:before|not seen) .*\) +(\d+) ", report, re.MULTILINE)
+    assert all(int(number) <= 2 for number in early), (options, early)
     assert len(expected) > 15 and found == expected, (options, found, expected)
 
 
