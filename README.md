@@ -46,7 +46,7 @@ being opened, a fork raced with it, a copy was sent away, or the trace has gaps.
 has the finer rules.
 
 It doesn't follow a named pipe, a pipe that's reopened through /dev/fd, a handle that's sent over
-anything but a socket pair, or what bpf and io_uring open and close. Where it can't tell which
+anything but a socket pair, or what io_uring, fanotify and a device's ioctls open and close. Where it can't tell which
 handle has arrived, as after a sendmmsg, it lists a file of its own.
 It needs flags by name, and both ends of a pipe, so leave out `-X`, and any `-s` below 2. Five
 million lines took about 6 seconds and 640 MB.

@@ -13,48 +13,54 @@ type Marking = never_marked | always_marked | by_argument(Size)
 
 // The calls that return one new handle: which argument is its path, and how it's marked
 // close-on-exec.
-table Opener        | path: Size? | marking: Marking {
-  open              | 0           | :by_argument(1)
-  openat            | 1           | :by_argument(2)
-  openat2           | 1           | :by_argument(2)
-  creat             | 0           | :never_marked
-  open_by_handle_at | none        | :by_argument(2)
-  open_tree         | 1           | :by_argument(2)
-  fsopen            | none        | :by_argument(1)
-  fsmount           | none        | :by_argument(1)
-  fspick            | 1           | :by_argument(2)
-  mq_open           | 0           | :always_marked
-  memfd_create      | 0           | :by_argument(1)
-  memfd_secret      | none        | :by_argument(0)
-  socket            | none        | :by_argument(1)
-  accept            | none        | :never_marked
-  accept4           | none        | :by_argument(3)
-  epoll_create      | none        | :never_marked
-  epoll_create1     | none        | :by_argument(0)
-  eventfd           | none        | :never_marked
-  eventfd2          | none        | :by_argument(1)
-  signalfd          | none        | :never_marked
-  signalfd4         | none        | :by_argument(3)
-  timerfd_create    | none        | :by_argument(1)
-  inotify_init      | none        | :never_marked
-  inotify_init1     | none        | :by_argument(0)
-  fanotify_init     | none        | :by_argument(0)
-  userfaultfd       | none        | :by_argument(0)
-  perf_event_open   | none        | :by_argument(4)
-  pidfd_open        | none        | :always_marked
-  io_uring_setup    | none        | :always_marked
+table Opener              | path: Size? | marking: Marking {
+  open                    | 0           | :by_argument(1)
+  openat                  | 1           | :by_argument(2)
+  openat2                 | 1           | :by_argument(2)
+  creat                   | 0           | :never_marked
+  open_by_handle_at       | none        | :by_argument(2)
+  open_tree               | 1           | :by_argument(2)
+  fsopen                  | none        | :by_argument(1)
+  fsmount                 | none        | :by_argument(1)
+  fspick                  | 1           | :by_argument(2)
+  mq_open                 | 0           | :always_marked
+  memfd_create            | 0           | :by_argument(1)
+  memfd_secret            | none        | :by_argument(0)
+  socket                  | none        | :by_argument(1)
+  accept                  | none        | :never_marked
+  accept4                 | none        | :by_argument(3)
+  epoll_create            | none        | :never_marked
+  epoll_create1           | none        | :by_argument(0)
+  eventfd                 | none        | :never_marked
+  eventfd2                | none        | :by_argument(1)
+  signalfd                | none        | :never_marked
+  signalfd4               | none        | :by_argument(3)
+  timerfd_create          | none        | :by_argument(1)
+  inotify_init            | none        | :never_marked
+  inotify_init1           | none        | :by_argument(0)
+  fanotify_init           | none        | :by_argument(0)
+  userfaultfd             | none        | :by_argument(0)
+  perf_event_open         | none        | :by_argument(4)
+  pidfd_open              | none        | :always_marked
+  io_uring_setup          | none        | :always_marked
+  bpf                     | none        | :always_marked
+  seccomp                 | none        | :always_marked
+  landlock_create_ruleset | none        | :always_marked
 }
 
 // The calls that move data: which argument is read from, and which is written to.
 table Mover | source: Size? | target: Size? {
   read      | 0             | none
   readv     | 0             | none
+  preadv2   | 0             | none
   recv      | 0             | none
   recvfrom  | 0             | none
   recvmsg   | 0             | none
   recvmmsg  | 0             | none
   write     | none          | 0
   writev    | none          | 0
+  pwritev2  | none          | 0
+  vmsplice  | none          | 0
   send      | none          | 0
   sendto    | none          | 0
   sendmsg   | none          | 0
@@ -121,6 +127,7 @@ fn actions_of_call(call: Call, stack: [Text]) -> List<Action> {
       :mark(mention(argument(call, 0)), argument(call, 1) == "FIOCLEX"),
     ]
     "ioctl" if argument(call, 1).cut(' ').0 is "0x5450" | "0x5451" => fail Malformed {}  // With -X.
+    "ioctl" if argument(call, 1) == "TIOCGPTPEER" => [open_terminal(call, answer, stack)]
     "close_range" => close_range(call)
     "pidfd_getfd" => [:lose_track(none), :receive(none, [mention(answer)], true)]
     "connect" => [:lose_track(mention(argument(call, 0)).number)]
@@ -132,6 +139,11 @@ fn actions_of_call(call: Call, stack: [Text]) -> List<Action> {
 
     // Given a handle, these only change its settings.
     "signalfd" | "signalfd4" if argument(call, 0) != "-1" => []
+
+    // These return a handle only when they're asked for one.
+    "bpf" if not makes_bpf_handle(argument(call, 0)) => []
+    "seccomp" if not argument(call, 1).contains("NEW_LISTENER") => []
+    "landlock_create_ruleset" if argument(call, 2) != "0" => []
     else => {
       if Opener.from_name(call.name) is some(opener) { return [open(opener, call, answer, stack)] }
       if is_run_together(call.name) { fail Malformed {} }
@@ -191,6 +203,28 @@ fn open(opener: Opener, call: Call, answer: Str, stack: [Text]) -> Action {
     call: call.name,
     name: handle.label else path else kind_of_file,
     is_exclusive: flags.contains("O_EXCL"),
+    stack,
+  }))
+}
+
+fn makes_bpf_handle(command: Str) -> Bool {
+  command is "BPF_OBJ_GET" | "BPF_RAW_TRACEPOINT_OPEN" | "BPF_ENABLE_STATS"
+    or ["_CREATE", "_LOAD", "_GET_FD_BY_ID"].any(ending => command.ends_with(ending))
+}
+
+// This is O_CLOEXEC on all but Alpha, PA-RISC and SPARC.
+const cloexec_bit = 0x80000
+
+// strace may have no names for this call's flags.
+fn open_terminal(call: Call, answer: Str, stack: [Text]) -> Action {
+  handle = mention(answer)
+  flags = argument(call, 2)
+  bits = syntax.leading_number(flags) else 0
+  :open(Box.of(Opening {
+    number: handle.number,
+    closes_on_exec: flags.contains("CLOEXEC") or (bits & cloexec_bit) != 0,
+    call: call.name,
+    name: handle.label else "terminal",
     stack,
   }))
 }

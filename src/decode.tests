@@ -27,6 +27,9 @@ test "calls that open" {
   expect opened("pipe([3, 4]) = 0") == ["3 pipe, read end", "4 pipe, write end"]
   expect opened("pipe2([3, 4], O_CLOEXEC) = 0") == ["3* pipe, read end", "4* pipe, write end"]
   expect opened("socketpair(AF_UNIX, SOCK_STREAM, 0, [3, 4]) = 0").size == 2
+  expect opened("ioctl(3, TIOCGPTPEER, 0x80102) = 4") == ["4* terminal"]
+  expect opened("bpf(BPF_PROG_LOAD, 0x7f, 16) = 3") == ["3* bpf"]
+  expect opened("seccomp(1, SECCOMP_FILTER_FLAG_NEW_LISTENER, 0x7f) = 3") == ["3* seccomp"]
   expect opened("signalfd4(-1, [], 8, 0) = 3") == ["3 signalfd4"]
   expect opened("clone(flags=CLONE_PIDFD|SIGCHLD, parent_tid=[3]) = 9") == ["3* pidfd"]
   expect opened(`clone3({flags=CLONE_PIDFD, pidfd=0x7f} => {pidfd=[3]}, 88) = 9`) == ["3* pidfd"]
@@ -74,6 +77,9 @@ test "calls that change nothing" {
       "dup2(3, 3) = 3",
       "fcntl(3, F_SETFL, O_NONBLOCK) = 0",
       "signalfd4(3, [], 8, 0) = 3",
+      "bpf(BPF_MAP_UPDATE_ELEM, 0x7f, 32) = 0",
+      "seccomp(SECCOMP_SET_MODE_FILTER, 0, 0x7f) = 0",
+      "landlock_create_ruleset(NULL, 0, LANDLOCK_CREATE_RULESET_VERSION) = 3",
       "getpid() = 3",
     )
   ).is_empty()
