@@ -212,6 +212,31 @@ test "a file that's closed while another thread forks is only a possible leak in
   ]) == [:possible(:raced_fork)]
 }
 
+test "a mark that races with a fork proves no leak in the child" {
+  expect verdicts([
+    `1 open("a", O_RDONLY) = 3`,
+    "1 clone(flags=CLONE_FILES|CLONE_THREAD) = 2",
+    "2 fork( <unfinished ...>",
+    "1 fcntl(3, F_SETFD, FD_CLOEXEC) = 0",
+    "2 <... fork resumed>) = 3",
+    "1 close(3) = 0",
+    `3 execve("x", [], NULL) = 0`,
+    "3 exit_group(0) = ?",
+  ]) == [:possible(:raced_fork)]
+}
+
+test "a copy isn't taken for the file that got its source's number during the call" {
+  expect verdicts([
+    "1 clone(flags=CLONE_FILES|CLONE_THREAD) = 2",
+    "2 dup(3 <unfinished ...>",
+    "1 close(3) = 0",
+    opens,
+    "2 <... dup resumed>) = 4",
+    "1 close(3) = 0",
+    exits,
+  ]) == [:possible(:not_seen_opened)]
+}
+
 // Each of these lets go of handle 3 by the time that a new program starts.
 const closings: List<Text> = [
   "close(3) = 0",
