@@ -237,6 +237,60 @@ test "a copy isn't taken for the file that got its source's number during the ca
   ]) == [:possible(:not_seen_opened)]
 }
 
+// Interleaves a call by thread 1 with one by thread 2, in an order such as "1212".
+fn interleaved(order: Str, calls: [Str; 2]) -> List<Text> {
+  List.filled_by(4, at => {
+    thread = order[at..at + 1]
+    (start, result) = calls[if thread == "1" { 0 } else { 1 }].cut(')')
+    if order[..at].contains(thread) {
+      "{thread} <... {start.cut('(').0} resumed>){result else ""}"
+    } else {
+      "{thread} {start} <unfinished ...>"
+    }
+  })
+}
+
+const starts_thread = "1 clone(flags=CLONE_FILES|CLONE_THREAD) = 2"
+
+test "a child's program has a handle if either order gives it one, and leaks it only if both do" {
+  // Each call changes whether a new program would have handle 3.
+  (is_kept_before, call) = each(
+    (true, "close(3) = 0"),
+    (true, "close_range(3, 3, 0) = 0"),
+    (true, "fcntl(3, F_SETFD, FD_CLOEXEC) = 0"),
+    (true, "close_range(3, 3, CLOSE_RANGE_CLOEXEC) = 0"),
+    (true, "dup2(2, 3) = 3"),
+    (false, "ioctl(3, FIONCLEX) = 0"),
+  )
+
+  order = each("1122", "2211", "1212", "2121", "1221", "2112")
+  var lines: List<Text> = [
+    if is_kept_before { opens } else { `1 open("a", O_CLOEXEC) = 3` },
+    starts_thread,
+  ]
+  lines.append(interleaved(order, [call, "fork() = 3"]))
+  lines.append(["1 close_range(3, 3, 0) = 0", `3 execve("x", [], NULL) = 0`, "3 exit_group(0) = ?"])
+
+  replayed = replay.run(trace_of(lines.map(line => line[..])))
+  found = find(replayed).first_where(leak => replayed.files[leak.file].name == "a")?.verdict
+  if order is "1122" | "2211" {
+    expect found == if is_kept_before == (order == "2211") { some(Verdict.proven) } else { none }
+  } else {
+    expect found == :possible(:raced_fork)
+  }
+}
+
+test "no kind of copy proves a leak of a file that its source may not have been yet" {
+  copies = each("dup(3) = 5", "dup2(3, 5) = 5", "dup3(3, 5, 0) = 5", "fcntl(3, F_DUPFD, 5) = 5")
+  order = each("1122", "2211", "1212", "2121", "1221", "2112")
+  var lines: List<Text> = [`1 open("a", O_RDONLY) = 4`, starts_thread]
+  lines.append(interleaved(order, ["dup2(4, 3) = 3", copies]))
+  lines.append(["1 close_range(3, 4, 0) = 0", exits])
+
+  expected: Verdict = if order == "1122" { :proven } else { :possible(:not_seen_opened) }
+  expect verdicts(lines.map(line => line[..])) == [expected]
+}
+
 // Each of these lets go of handle 3 by the time that a new program starts.
 const closings: List<Text> = [
   "close(3) = 0",
