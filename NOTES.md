@@ -32,6 +32,8 @@ Files and leaks:
 - If a thread opens or closes a file while another is forking, the child is taken to have a copy,
   and that file's leak is never proven. That covers a call that takes effect between the fork's two
   lines, before the child has done anything, and a close that's unfinished when the fork begins.
+  If it changes a close-on-exec mark then, the child's copy is taken to be unmarked, with the same doubt.
+- If a dup's source number is given out again during the call, the copy is a file of its own, "not seen".
 - A handle that's sent over a socket pair keeps its file open only if the trace shows it arriving.
   Otherwise, and over any other socket, that file's leak is never proven.
 - A handle that arrives is listed as a file of its own, "received", if it was only peeked at, or if

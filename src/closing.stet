@@ -3,7 +3,8 @@
 // it. The survey finds these closes, and the real replay keeps a copy from each until its fork.
 part of replay
 
-data Closing { number: Number, span: Span }
+// A split call that changes this handle.
+data Unfinished { number: Number, span: Span }
 
 // The copy is the only handle in a table that no thread uses.
 data KeptCopy { table: TableId, number: Number, closes_on_exec: Bool }
@@ -12,7 +13,7 @@ fn Replay.begin_close(edit self, actor: Actor, place: Place, span: Span) {
   if span.first == span.last or @tables[actor.table].users.size == 1 { return }
   if @is_survey {
     @tables[actor.table].closing.retain(earlier => earlier.span.last > actor.line)
-    @tables[actor.table].closing.push(Closing { number: place.number, span })
+    @tables[actor.table].closing.push(Unfinished { number: place.number, span })
     return
   }
 

@@ -1,5 +1,5 @@
 // Replays a trace's events on a ledger, and remembers where each file came from.
-part closing, passing, pipes, threads
+part closing, passing, pipes, races, threads
 
 import ./events { Direction, Event, Mention, Opening, Spawn, Target }
 import ./gaps { Gaps }
@@ -302,10 +302,9 @@ fn Replay.act(edit self, actor: Actor, event: Event) {
     }
     :duplicate(from, to, closes_on_exec) => {
       @forget(actor, to)
-      @place_copy(actor, @locate(actor, from), to, closes_on_exec)
+      @duplicate(actor, from, to, closes_on_exec, event.span)
     }
-    :redirect(from, to, closes_on_exec) =>
-      @place_copy(actor, @locate(actor, from), to, closes_on_exec)
+    :redirect(from, to, closes_on_exec) => @duplicate(actor, from, to, closes_on_exec, event.span)
     :transfer(handle, direction, drops_handles) => {
       @survey(actor, handle)
       if direction is :reading {
@@ -342,7 +341,8 @@ fn Replay.act(edit self, actor: Actor, event: Event) {
     :poll_returned(may_show_end) => @poll_returned(actor, Poll { span: event.span, may_show_end })
     :watch(epoll, watched, directions) => @watch(actor, epoll, watched, directions)
     :give_up => @give_up(actor.pid, actor.line)
-    :mark(handle, closes_on_exec) => @ledger.mark(@locate(actor, handle), closes_on_exec)
+    :mark(handle, closes_on_exec) =>
+      @mark(actor, @locate(actor, handle), closes_on_exec, event.span)
     :close(handle) => {
       place = @locate(actor, handle)
       @begin_close(actor, place, event.span)
@@ -354,7 +354,7 @@ fn Replay.act(edit self, actor: Actor, event: Event) {
       @close(actor, place)
     }
     :mark_range(low, high) => for place in @places_between(actor, low, high) {
-      @ledger.mark(place, true)
+      @mark(actor, place, true, event.span)
     }
     :send(socket, handles) => @send(actor, socket, handles, event.span)
     :receive(socket, handles, closes_on_exec) => @receive(actor, socket, handles, closes_on_exec)
@@ -362,7 +362,10 @@ fn Replay.act(edit self, actor: Actor, event: Event) {
     :unshare => _ = @unshare(actor)
     :spawn(spawn) => {
       @spawn(actor, spawn, event.span.last)
-      if spawn.child is some(child) { @inherit_closing(actor, child) }
+      if spawn.child is some(child) {
+        @inherit_closing(actor, child)
+        @inherit_marking(actor, child)
+      }
     }
     :takes_id(id) => @ids_after_exec[actor.pid] = id
     :exec(program) => {
@@ -413,7 +416,7 @@ fn Replay.add_file(
 
   @forget(actor, number)  // The kernel only gives out a number that's free.
   @files.push(file)
-  @tables[actor.table].assigned.add(number)
+  @tables[actor.table].assigned[number] = actor.line
   id = @ledger.open(actor.place(number), closes_on_exec, actor.cause(:unseen))
   @race_forks(actor, number)
   id
@@ -425,16 +428,16 @@ fn Replay.place_copy(edit self, actor: Actor, source: Place, to: Number, closes_
 
   @race_forks(actor, to)
   @ledger.duplicate(source, actor.place(to), closes_on_exec, actor.cause(:replaced))
-  @tables[actor.table].assigned.add(to)
+  @tables[actor.table].assigned[to] = actor.line
   @race_forks(actor, to)
 }
 
-fn Replay.close(edit self, actor: Actor, place: Place) {
+fn Replay.close(edit self, actor: Actor, place: Place, how: How = :closed) {
   proved require @is_running(actor) and place.table == actor.table
-  claim let_go(old self, self, actor.cause(:closed)) and slot_in(@ledger.tables, place) is none
+  claim let_go(old self, self, actor.cause(how)) and slot_in(@ledger.tables, place) is none
 
   @race_forks(actor, place.number)
-  @ledger.release(place, actor.cause(:closed))
+  @ledger.release(place, actor.cause(how))
 }
 
 // The number turns out to be free. If the replay has it in use, the trace has missed a close.

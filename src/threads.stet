@@ -31,10 +31,13 @@ data Table {
   family: ProcessId,
   users: Set<Pid> = Set(),
 
-  // The numbers that the trace has given out, here or in the tables that this was copied from.
-  assigned: Set<Number> = Set(),
+  // The numbers that the trace has given out, here or in the tables that this was copied from, and
+  // the line on which each last was.
+  assigned: Map<Number, Size> = Map(),
+  forks_until: Size = 0,  // The last line of any fork that has begun.
   racing_forks: List<RacingFork> = [],
-  closing: List<Closing> = [],  // Only the survey has these.
+  closing: List<Unfinished> = [],  // Only the survey has these.
+  marking: List<Unfinished> = [],
   has_acted: Bool = false,
 }
 
@@ -157,6 +160,7 @@ fn Replay.spawn(edit self, actor: Actor, spawn: Spawn, returns: Size) {
   table = if spawn.shares_table { actor.table } else { @copy_table(actor.table) }
   if table != actor.table and @tables[actor.table].users.size > 1 {
     @tables[actor.table].racing_forks.push(RacingFork { child_table: table, returns })
+    @tables[actor.table].forks_until = max(@tables[actor.table].forks_until, returns)
   }
 
   process = if spawn.is_thread { actor.process } else { @add_child(actor, child) }
@@ -208,7 +212,7 @@ fn Replay.race_forks(edit self, actor: Actor, number: Number) {
     in_child = Place { table: fork.child_table, number }
     if @ledger.slot(in_child) is none {
       @ledger.duplicate(actor.place(number), in_child, slot.closes_on_exec, actor.cause(:unseen))
-      @tables[fork.child_table].assigned.add(number)
+      @tables[fork.child_table].assigned[number] = actor.line
     }
   }
 }
@@ -332,7 +336,7 @@ fn Replay.thread_gone(edit self, actor: Actor, how: How) {
 fn Replay.empty_if_unused(edit self, table: TableId, cause: Cause) {
   if not @tables[table].users.is_empty() { return }
   @ledger.empty_table(table, cause)
-  @tables[table].assigned = Set()
+  @tables[table].assigned = Map()
 }
 
 fn Replay.end_process(edit self, cause: Cause) {

@@ -1,0 +1,58 @@
+// Makes marks and copies, where another thread's call may have come before them or after.
+part of replay
+
+// A child that's forked while a mark changes is taken to have the handle unmarked, so that no
+// holder is overlooked.
+fn Replay.mark(edit self, actor: Actor, place: Place, closes_on_exec: Bool, span: Span) {
+  if @ledger.slot(place)?.closes_on_exec == closes_on_exec { return }
+  @ledger.mark(place, closes_on_exec)
+  @race_forks(actor, place.number)
+  for fork in copy @tables[actor.table].racing_forks {
+    @doubt_mark(Place { table: fork.child_table, number: place.number })
+  }
+
+  if span.first < span.last and @tables[actor.table].users.size > 1 {
+    @tables[actor.table].marking.retain(earlier => earlier.span.last > actor.line)
+    @tables[actor.table].marking.push(Unfinished { number: place.number, span })
+  }
+}
+
+// Called just after a fork.
+fn Replay.inherit_marking(edit self, actor: Actor, child: Pid) {
+  table = @threads[child].table else panic("it has just started")
+  if table == actor.table { return }
+  for marking in copy @tables[actor.table].marking {
+    if marking.span.last > actor.line { @doubt_mark(Place { table, number: marking.number }) }
+  }
+}
+
+fn Replay.doubt_mark(edit self, in_child: Place) {
+  slot = @ledger.slot(in_child) else return
+  @files[slot.file].raced_fork = true
+  @ledger.mark(in_child, false)
+}
+
+// A copy takes effect here on its last line, but the kernel may have made it at any time since its
+// first.
+fn Replay.duplicate(
+  edit self,
+  actor: Actor,
+  from: Mention,
+  to: Number,
+  closes_on_exec: Bool,
+  span: Span,
+) {
+  proved require @is_running(actor)
+
+  if span.first < @tables[actor.table].forks_until and @file_at(actor, to) is some(displaced) {
+    @files[displaced].raced_fork = true
+  }
+
+  // If the source's number was given out meanwhile, the copy could be of either file.
+  if @tables[actor.table].assigned.get(from.number) is some(line) and line > span.first {
+    @close(actor, actor.place(to), :replaced)
+    _ = @add_file(actor, to, closes_on_exec, File { origin: :unseen, name: unknown_name })
+  } else {
+    @place_copy(actor, @locate(actor, from), to, closes_on_exec)
+  }
+}
