@@ -8,6 +8,16 @@
   was killed, might yet have been closed, so it's only a possible leak.
 - **What's an "underlying file"?** Here, it's what one open makes, with all its copies. Two opens of
   one path are two files, and so are the two ends of a pipe.
+- **Should named pipes count?** Only pipes from `pipe` and `socketpair` are followed. A hang on a
+  named pipe, or on one that's reopened through /dev/fd as in `cat <(job)`, gets no blame and no
+  warning. Following them means letting a pipe have many files at each end, and guessing which paths
+  are pipes, since an open doesn't say.
+- **Should a trace of an attached process prove leaks at all?** It does now. But with `strace -p` and
+  no `-f`, an untraced thread may have closed the file, and nothing shows that. The same goes for a
+  filter that hides closes, and for io_uring. The alternative is to call all such leaks possible.
+- **Should a list that strace shortens get a warning?** It prints 32 entries unless `-s` allows more.
+  A pipe that comes later in a poll gets no blame, and later handles in a message aren't followed.
+  A warning would also fire for most busy servers.
 
 ## Rules that must always hold
 1. A file stays open until its last copy closes, in whichever process that is, and no longer.
@@ -32,8 +42,10 @@ Files and leaks:
 - If a thread opens or closes a file while another is forking, the child is taken to have a copy,
   and that file's leak is never proven. That covers a call that takes effect between the fork's two
   lines, before the child has done anything, and a close that's unfinished when the fork begins.
-  If it changes a close-on-exec mark then, the child's copy is taken to be unmarked, with the same doubt.
-- If a dup's source number is given out again during the call, the copy is a file of its own, "not seen".
+- The same doubt falls on a file that a dup2 replaces during a fork, and on one whose close-on-exec
+  mark changes. The child's copy of that is taken to be unmarked.
+- If a dup's source number is given out again between its two lines, the copy is listed as a file of
+  its own, "not seen".
 - A handle that's sent over a socket pair keeps its file open only if the trace shows it arriving.
   Otherwise, and over any other socket, that file's leak is never proven.
 - A handle that arrives is listed as a file of its own, "received", if it was only peeked at, or if
@@ -65,7 +77,8 @@ Pipes, which include socket pairs when something waits on one:
   if that one exited or another process had written.
 - A reader finds that end by an empty read, and a writer by EPIPE or SIGPIPE. The holder's kill, exec
   or dup2 may be printed after that, and still counts unless the socket was shut down.
-  A write that ends so is never blamed on one that had read, and a poll before it isn't counted.
+- A writer's wait isn't blamed on a last holder that had read, and a poll before an EPIPE isn't
+  counted as a wait.
 - A pipe that nobody waited on is listed if, when the trace ends, it has a reader, and its write end
   is with a process that never wrote to it.
 - A pipe that a threaded or polling process keeps to itself isn't reported.

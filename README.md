@@ -46,10 +46,12 @@ being opened, a fork raced with it, a copy was sent away, or the trace has gaps.
 has the finer rules.
 
 It doesn't follow a named pipe, a pipe that's reopened through /dev/fd, a handle that's sent over
-anything but a socket pair, or what io_uring, fanotify and a device's ioctls open and close. Where it can't tell which
-handle has arrived, as after a sendmmsg, it lists a file of its own.
-It needs flags by name, and both ends of a pipe, so leave out `-X`, and any `-s` below 2. Five
-million lines took about 6 seconds and 640 MB.
+anything but a socket pair, or what io_uring, fanotify and most ioctls open and close. Where it can't
+tell which handle has arrived, as after a sendmmsg, it lists a file of its own. It needs flags by
+name, and both ends of a pipe, so leave out `-X`, and any `-s` below 2.
+
+Five million lines took about 6 seconds and 640 MB. Each fork also takes time for every open handle,
+and each wait takes memory for every holder: 4,000 workers that all wait on one pipe need 1.3 GB.
 
 ## What's proved, and what's only tested
 
@@ -81,7 +83,8 @@ Proved of the replay (src/replay.stet and its parts):
 
 Proved of the leaks (src/leaks.stet):
 - A leak is listed as proven only if an event opens the file, it ended by an exit, and no line
-  between those is unreadable. So a file from before the trace never is.
+  between those is unreadable. So a file that's recorded as being from before the trace never is.
+  That a handle stands for the right file after a race or a receive is only tested.
 - Nor is it if the replay noticed a raced fork, a copy that was sent away or any other gap. Noticing
   those is only tested. With none of those doubts, a file that was seen being opened, and was left
   above handle 2 by an exit, always is.
@@ -107,6 +110,8 @@ Also only tested: parsing lines and telling whose they are, passing each joined 
 operations each call stands for, pairing sends with receives, and printing. The tests compare
 lifetimes, printed leaks, hangs and pipes that end late with a simple kernel on generated runs. That
 kernel kills processes, reuses ids, shares and unshares tables, and sends and drops handles. Its
-runs also have to give the same report when their calls are split. Races between threads have only
-hand-written cases. Other tests feed the replay damaged traces, and check real traces against what
-Linux says is open, where strace can run.
+runs also have to give the same report when their calls are split, the same lifetimes when strace is
+quiet, and the same blame when signals interrupt a wait. Races between threads are tested two calls
+at a time, in each order, and not all are noticed: a copy that's made wholly inside another thread's
+dup2 onto its source is taken to be of the old file. Other tests feed the replay damaged traces, and
+check real traces against what Linux says is open, where strace can run.

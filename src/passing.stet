@@ -93,6 +93,7 @@ fn Replay.lose_track_of_pair(edit self, file: FileId) {
 
 fn Replay.lose_track_of_every_pair(edit self) { @pairs_lost_below = @files.size }
 
+// What went through the pair unseen may include a socket that was sent.
 fn Replay.lose_track(edit self, actor: Actor, socket: Number?) {
   if socket is some(number) {
     if @file_at(actor, number) is some(file) and @pipe_ends.has(file) {

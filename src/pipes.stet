@@ -198,7 +198,7 @@ fn Replay.waiting_since(self, found: FoundEnd) -> Size {
 // These take effect here on a line that's printed after the handle has gone.
 fn is_printed_late(how: How) -> Bool { how is :killed | :exec | :replaced }
 
-// Says that whoever is blamed has the other end now, or else let it go last, during the wait.
+// Says that whoever is blamed has the other end now, or else let it go last, after the wait began.
 spec fn Replay.is_fair(self, wait: Wait, blame: Blame) -> Bool {
   match blame {
     :held_by(suspects) => @peer_of(wait.file) is some(peer) and @all_hold(suspects, peer)
