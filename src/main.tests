@@ -249,3 +249,36 @@ test "without -f nothing is proven, even if a line names the process" with scena
     expect report.ends_with("  Children and threads weren't traced. Use strace -f.\n")
   })
 }
+
+fn expect_findings(options: Str, trace: Str, report: Str) {
+  with_tool(() => {
+    expect run_command(options, input: trace) == CommandResult { exit_code: 1, stdout: report }
+  })
+}
+
+test "a trace from strace -p without -f proves no leak" with scenarios {
+  trace = """
+    restart_syscall(<... resuming interrupted read ...>) = 0
+    openat(AT_FDCWD, "/etc/passwd", O_RDONLY) = 3
+    futex(0x7f23ec3f6990, FUTEX_WAIT_BITSET|FUTEX_CLOCK_REALTIME, 5372, NULL, FUTEX_BITSET_MATCH_ANY) = 0
+    exit_group(0)                           = ?
+    +++ exited with 0 +++
+
+    """
+
+  expected = """
+    Proven leaks: none
+
+    Possible leaks: 1
+      1 file opened by openat: /etc/passwd
+        #1 /etc/passwd, opened at line 2: first exited at line 4 with it open as handle 3, unless its close is missing
+
+    Pipes kept from ending: none
+
+    Warnings
+      The process may have threads that weren't traced. Use strace -f -o FILE.
+
+    """
+
+  expect_findings("--brief", trace, expected)
+}
