@@ -317,3 +317,16 @@ test "whatever a program prints before a close, its file isn't a proven leak" {
     "{label}exit_group(0) = ?",
   ]).has(:proven)
 }
+
+test "one id on any call, or an execve as the first, is enough to prove a leak" {
+  (first, label) = each(
+    (`execve("p", [], NULL) = 0`, ""),
+    (`execve("p", [], NULL) = -1 ENOENT (No such file or directory)`, ""),
+    ("1 getpid() = 1", "1 "),
+    ("getpid() = 1", "[pid 1] "),
+  )
+
+  before = each("", "strace: Process 1 attached", `--- SIGALRM {si_signo=SIGALRM} ---`)
+  expect verdicts([before, first, "{label}open(\"a\", O_RDONLY) = 3", "{label}exit_group(0) = ?"])
+    == [:proven]
+}

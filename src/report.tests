@@ -298,6 +298,29 @@ test "a trace that attaches to running threads ends no file that's still open" (
   }
 }
 
+test "a trace of one thread proves no leak, whatever the others do, and says to use -f" (
+  run: Run,
+  first_line: FirstLine,
+) {
+  // The trace begins when thread 100, which already has company, opens handles 1, 2 and 3.
+  opens = List.filled(3, Step { thread: 1, call: :open(false) })
+  model = run.play(first: [Step { thread: 0, call: :thread }] + opens)
+  own = model.lines[2..].filter(line => line.thread == 100).map(line => copy whole(line)[4..])
+  report = report_on([copy first_line.text] + own + ["exit_group(0) = ?"])
+  expect proven_in(report).is_empty()
+  expect report.warnings.count(warning => warning.contains("Use strace -f")) == 1
+}
+
+// None of these shows that the program started under strace, or that strace was following threads.
+table FirstLine | text: Str {
+  nothing       | ""
+  attached      | "strace: Process 100 attached"
+  restarted     | "restart_syscall(<... resuming interrupted read ...>) = 0"
+  resumed       | "<... futex resumed>) = 0"
+  signal        | `--- SIGALRM {si_signo=SIGALRM} ---`
+  output        | "7 files to copy"
+}
+
 type Farewell = exit | kill | close_first
 
 // Ends every process, in a generated order.
