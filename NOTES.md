@@ -1,20 +1,10 @@
 # Notes
 
 ## Open questions about the spec
-- **Which trace format?** SPEC.md names none. The program reads what `strace -f` writes on Linux,
-  since that's the trace that splits calls across lines.
-- **What makes a leak proven?** Here, the trace has to show both the file being opened and its last
-  holder exiting without closing it. A file that's still open when the trace stops, or whose holder
-  was killed, might yet have been closed, so it's only a possible leak.
-- **What's an "underlying file"?** Here, it's what one open makes, with all its copies. Two opens of
-  one path are two files, and so are the two ends of a pipe.
 - **Should named pipes count?** Only pipes from `pipe` and `socketpair` are followed. A hang on a
   named pipe, or on one that's reopened through /dev/fd as in `cat <(job)`, gets no blame and no
   warning. Following them means letting a pipe have many files at each end, and guessing which paths
   are pipes, since an open doesn't say.
-- **Should a trace of an attached process prove leaks at all?** It does now. But with `strace -p` and
-  no `-f`, an untraced thread may have closed the file, and nothing shows that. The same goes for a
-  filter that hides closes, and for io_uring. The alternative is to call all such leaks possible.
 - **Should a list that strace shortens get a warning?** It prints 32 entries unless `-s` allows more.
   A pipe that comes later in a poll gets no blame, and later handles in a message aren't followed.
   A warning would also fire for most busy servers.
@@ -31,6 +21,8 @@
 
 ## Other rules
 Files and leaks:
+- A file is what one open makes, with all its copies. Two opens of one path are two files, and so
+  are the two ends of a pipe.
 - A file that's left only as handle 0, 1 or 2 isn't a leak. Once it has ended, only its last holder's
   handles count.
 - A handle from before the trace is listed only if the trace uses it. It's taken not to be marked
@@ -66,6 +58,8 @@ Gaps, each of which gets a warning:
   That includes a call whose flags are numbers, or whose name has other text run into it.
 - No leak at all is proven if the trace is seen to have missed a close, has an id that no fork
   explains, or doesn't follow children.
+- Nor is one if no call has a process id and the first call isn't an execve, since the process may
+  have threads that weren't traced. That warning is left out if there's one about children.
 
 Pipes, which include socket pairs when something waits on one:
 - A read, write, poll, select or epoll wait that's cut short, by a signal or by the end of the trace,

@@ -43,7 +43,8 @@ how long things lasted. If you filter the calls, keep
 A leak is **proven** if the trace shows the file being opened, and its last holder exiting without
 closing it. It's only **possible** if the file is still open, its holder was killed, it wasn't seen
 being opened, a fork raced with it, a copy was sent away, or the trace has gaps. NOTES.md
-has the finer rules.
+has the finer rules. To attach to a running program, use `strace -f -o FILE -p PID`: a trace with no
+process ids proves no leak unless it begins with an execve.
 
 It doesn't follow a named pipe, a pipe that's reopened through /dev/fd, a handle that's sent over
 anything but a socket pair, or what io_uring, fanotify and most ioctls open and close. Where it can't

@@ -6,11 +6,12 @@ pub data Gaps {
   missed_closes: List<Size> = [],  // On these lines, a handle turned out to be closed already.
   strangers: List<Pid> = [],  // These ids appear, after the first, with no fork to explain them.
   skips_children: Bool = false,
+  may_skip_threads: Bool = false,  // strace may have attached to just one of several.
 }
 
 // Says whether any close, anywhere, may be missing from the trace.
 pub fn Gaps.may_hide_closes(self) -> Bool {
-  @skips_children or not @missed_closes.is_empty() or not @strangers.is_empty()
+  @skips_children or @may_skip_threads or not @missed_closes.is_empty() or not @strangers.is_empty()
 }
 
 // The lines have to be in order for `has_unreadable_line` to search them.
@@ -53,6 +54,8 @@ pub fn Gaps.warnings(self) -> List<Text> {
 
   if @skips_children {
     found.push("Children and threads weren't traced. Use strace -f.")
+  } else if @may_skip_threads {
+    found.push("The process may have threads that weren't traced. Use strace -f -o FILE.")
   }
 
   found

@@ -48,6 +48,7 @@ pub fn verdict(file: File, lifetime: Lifetime, gaps: Gaps) -> Verdict? {
       and gaps.missed_closes.is_empty()
       and gaps.strangers.is_empty()
       and not gaps.skips_children
+      and not gaps.may_skip_threads
   }
 
   claim if result is some(:proven) and gaps.is_in_order() {
@@ -160,13 +161,14 @@ pub proof fn proven_leaks_are_shown_by_the_trace(trace: Trace, strangers_are: St
 }
 
 // The trace opens the file, has no unreadable line from there to the exit that ends it, and follows
-// children.
+// children and threads.
 spec fn is_shown(trace: Trace, replayed: Replay, id: FileId) -> Bool {
   file = replayed.files.get(id) else return false
   :opened(opened) = file.origin else return false
   end = replayed.ledger.files[id].end else return false
   end.cause.how is :exited
     and not trace.skips_children
+    and not trace.may_skip_threads
     and any event in trace.events { replay.opens(event, opened, file.name) }
     and every event in trace.events {
       event.action is not :unreadable or not (opened.line <= event.span.first <= end.cause.line)

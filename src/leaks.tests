@@ -11,6 +11,7 @@ fn groups(trace: [Str]) -> List<List<FileId>> {
 
 const opens = `1 open("a", O_RDONLY) = 3`
 const exits = "1 exit_group(0) = ?"
+const starts = `execve("p", [], NULL) = 0`  // A trace with no ids proves nothing without this.
 
 test "a leak is proven by its last holder's exit" {
   expect verdicts([opens, exits]) == [:proven]
@@ -155,7 +156,7 @@ test "a file that might yet have been closed is only a possible leak" {
 }
 
 test "a close that's misread proves no leak" {
-  glued = verdicts([`open("a", O_RDONLY) = 3`, "workingclose(3) = 0", "exit_group(0) = ?"])
+  glued = verdicts([starts, `open("a", O_RDONLY) = 3`, "workingclose(3) = 0", "exit_group(0) = ?"])
   raw = verdicts([opens, "1 fcntl(3, 0x2, 0x1) = 0", `1 execve("x", [], NULL) = 0`, exits])
   expect glued == [:possible(:trace_has_gaps)] and raw == [:possible(:trace_has_gaps)]
 }
@@ -310,6 +311,7 @@ test "whatever a program prints before a close, its file isn't a proven leak" {
   printed = each(noises) + each(noises)
   label = each("", "[pid 2] ")
   expect not verdicts([
+    starts,
     if label.is_empty() { "" } else { "fork() = 2" },
     "{label}open(\"a\", O_RDONLY) = 3",
     "{printed}{label}{each(closings)}",
@@ -320,7 +322,7 @@ test "whatever a program prints before a close, its file isn't a proven leak" {
 
 test "one id on any call, or an execve as the first, is enough to prove a leak" {
   (first, label) = each(
-    (`execve("p", [], NULL) = 0`, ""),
+    (starts, ""),
     (`execve("p", [], NULL) = -1 ENOENT (No such file or directory)`, ""),
     ("1 getpid() = 1", "1 "),
     ("getpid() = 1", "[pid 1] "),

@@ -153,8 +153,9 @@ test "a hang names the process that kept the pipe open" with scenarios {
 }
 
 test "a trace with nothing to report exits with 0" with scenarios {
+  trace = "execve(\"p\", [], NULL) = 0\nopen(\"a\", O_RDONLY) = 3\nclose(3) = 0\n"
   with_tool(() => {
-    expect run_command("-b", input: "open(\"a\", O_RDONLY) = 3\nclose(3) = 0\n") == CommandResult {
+    expect run_command("-b", input: trace) == CommandResult {
       stdout: "Proven leaks: none\n\nPossible leaks: none\n\nPipes kept from ending: none\n",
     }
   })
@@ -244,7 +245,8 @@ test "without -f nothing is proven, even if a line names the process" with scena
 
   with_tool(() => {
     first_line = each("", "strace: Process 7 attached\n", "7 files to copy\n")
-    report = run_command("--brief", input: first_line + trace).stdout
+    start = each("", "execve(\"p\", [], NULL) = 0\n")
+    report = run_command("--brief", input: first_line + start + trace).stdout
     expect report.starts_with("Proven leaks: none\n\nPossible leaks: 1\n")
     expect report.ends_with("  Children and threads weren't traced. Use strace -f.\n")
   })

@@ -32,6 +32,9 @@ pub type Joiner {
   // Without -f, no line has an id, and all of them are the first process's.
   pub readonly shows_following: Bool = false,
 
+  // No call has an id, and the first isn't an execve. This is none until there has been a call.
+  pub readonly may_skip_threads: Bool? = none,
+
   // The start of a line that one of strace's own messages broke in two.
   broken_line: Text = "",
 
@@ -77,11 +80,25 @@ fn Joiner.add_line(edit self, line: Line, emit: fn(Record)) {
     if line.pid is not none or pid != @speakers.first_pid { @shows_following = true }
   }
 
+  @note_coverage(line)
   if @thread_in_exec(pid, line.body) is some(thread) { @join(pid, :superseded(thread)) }
   @join(pid, line.body)
   if line.body is :call(text) | :unfinished(text) { @note_exit(pid, text) }
   @last_lines[pid] = @line_count
   @name_first_if_sure()
+}
+
+// A program that strace starts has one thread. One that it attaches to may have others already.
+fn Joiner.note_coverage(edit self, line: Line) {
+  if @may_skip_threads == false { return }
+  name = match line.body {
+    :call(text) | :unfinished(text) => syntax.call_name(text)
+    :resumed(resumed, _) => some(resumed)
+    else => return
+  }
+
+  is_start = @may_skip_threads is none and name == "execve"
+  @may_skip_threads = line.pid is none and not is_start
 }
 
 // With -qqq, no line says that a thread's exec has moved to the id of its process.

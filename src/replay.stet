@@ -230,6 +230,7 @@ pub fn run(trace: Trace, strangers_are: Strangers = :processes) -> Replay {
   proved require trace.is_in_order()
   claim result.events == trace.events
   claim result.gaps.skips_children == trace.skips_children
+  claim result.gaps.may_skip_threads == trace.may_skip_threads
   claim lists_unreadable(result.gaps, trace.events) and result.gaps.is_in_order()
 
   past_the_end = trace.line_count + 1
@@ -253,6 +254,7 @@ fn Replay.play(take self, trace: Trace) -> Replay {
   proved require trace.is_in_order()
   claim result.events == trace.events
   claim result.gaps.skips_children == trace.skips_children
+  claim result.gaps.may_skip_threads == trace.may_skip_threads
   claim lists_unreadable(result.gaps, trace.events) and result.gaps.is_in_order()
 
   for at, event in trace.events {
@@ -263,6 +265,7 @@ fn Replay.play(take self, trace: Trace) -> Replay {
 
   @blame_delays()
   @gaps.skips_children = trace.skips_children
+  @gaps.may_skip_threads = trace.may_skip_threads
   self
 }
 

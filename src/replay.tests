@@ -148,6 +148,8 @@ test "a trace that's whole has no gaps" {
   expect replay.gaps == Gaps {}
 }
 
+const starts = `execve("p", [], NULL) = 0`
+
 test "each kind of gap is noticed" {
   replay = run(trace_of([
     `1 open("a", O_RDONLY) = 3`,
@@ -158,11 +160,18 @@ test "each kind of gap is noticed" {
   ]))
 
   expect replay.gaps == Gaps { unreadable_lines: [2], missed_closes: [3, 4], strangers: [2] }
-  expect run(trace_of(["fork() = 2"])).gaps == Gaps { skips_children: true }
+  expect run(trace_of([starts, "fork() = 2"])).gaps == Gaps { skips_children: true }
+  expect run(trace_of(["getpid() = 1", starts])).gaps == Gaps { may_skip_threads: true }
 }
 
 test "a child that speaks without an id, once its parent is gone, has been followed" {
-  trace: List<Str> = ["fork() = 2", "exit_group(0) = ?", "+++ exited with 0 +++", "close(0) = 0"]
+  trace: List<Str> = [
+    starts,
+    "fork() = 2",
+    "exit_group(0) = ?",
+    "+++ exited with 0 +++",
+    "close(0) = 0",
+  ]
   expect run(trace_of(trace)).gaps == Gaps {}
 }
 

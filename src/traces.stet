@@ -7,7 +7,13 @@ import ./restarts { Restarts }
 import ./speakers { unnamed }
 import ./stamps { Stamps }
 
-pub data Trace { events: List<Event>, line_count: Size, stamps: Stamps, skips_children: Bool }
+pub data Trace {
+  events: List<Event>,
+  line_count: Size,
+  stamps: Stamps,
+  skips_children: Bool,
+  may_skip_threads: Bool,
+}
 
 pub spec fn Trace.is_in_order(self) -> Bool {
   every i in 0..@events.size {
@@ -52,6 +58,7 @@ pub fn Reader.finish(take self) -> Trace {
     line_count: @joiner.line_count,
     stamps: @joiner.stamps,
     skips_children: not @joiner.shows_following and @events.any(event => event.action is :spawn(_)),
+    may_skip_threads: @joiner.may_skip_threads == true,
     events: take @events,
   }
 }
