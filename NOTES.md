@@ -35,9 +35,10 @@ Files and leaks:
   and that file's leak is never proven. That covers a call that takes effect between the fork's two
   lines, before the child has done anything, and a close that's unfinished when the fork begins.
 - The same doubt falls on a file that a dup2 replaces during a fork, and on one whose close-on-exec
-  mark changes. The child's copy of that is taken to be unmarked.
-- If a dup's source number is given out again between its two lines, the copy is listed as a file of
-  its own, "not seen".
+  mark changes. The child's copy of that is taken to be unmarked. For a dup2, an unshare counts as
+  a fork.
+- A copy is listed as a file of its own, "not seen", if it overlaps another thread's successful dup2
+  or dup3 onto its source, or if that number is given out again between its two lines.
 - A handle that's sent over a socket pair keeps its file open only if the trace shows it arriving.
   Otherwise, and over any other socket, that file's leak is never proven.
 - A handle that arrives is listed as a file of its own, "received", if it was only peeked at, or if
@@ -46,7 +47,8 @@ Files and leaks:
 - That's so for good once a pair has carried handles in a sendmmsg or recvmmsg, in a message that's
   empty or addressed, or in a list that strace shortened. The same goes after a connect on it, a send
   that never returned, any pidfd_getfd or any unreadable line, and once either end has been sent
-  and any handle has then arrived unrecognized.
+  and any handle has then arrived unrecognized. It also goes for every open pair after a copy that's
+  "not seen" for a race, or a send that overlaps a dup2 onto its socket or one of its handles.
 - Threads that one call ends are taken to go in the order of their ids.
 - A process whose id the trace never gives is called "first".
 - Until the first process is seen to start a program, it may have threads that the trace hasn't

@@ -113,6 +113,6 @@ lifetimes, printed leaks, hangs and pipes that end late with a simple kernel on 
 kernel kills processes, reuses ids, shares and unshares tables, and sends and drops handles. Its
 runs also have to give the same report when their calls are split, the same lifetimes when strace is
 quiet, and the same blame when signals interrupt a wait. Races between threads are tested two calls
-at a time, in each order, and not all are noticed: a copy that's made wholly inside another thread's
-dup2 onto its source is taken to be of the old file. Other tests feed the replay damaged traces, and
-check real traces against what Linux says is open, where strace can run.
+at a time, in each order, and not all are noticed: an unshare is only checked against a dup2, and an
+exec by a process that shares its table against nothing. Other tests feed the replay damaged traces,
+and check real traces against what Linux says is open, where strace can run.

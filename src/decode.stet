@@ -278,7 +278,10 @@ fn duplicate(call: Call, answer: Str, closes_on_exec: Bool) -> List<Action> {
 
   // dup2 of a handle onto itself does nothing, and doesn't even clear its mark.
   if from.number == to { return [] }
-  if call.name is "dup2" | "dup3" { return [:redirect(from, to, closes_on_exec)] }
+  if call.name is "dup2" | "dup3" {
+    return [:begin_redirect(to), :redirect(from, to, closes_on_exec)]
+  }
+
   [:duplicate(from, to, closes_on_exec)]
 }
 

@@ -38,8 +38,9 @@ test "calls that open" {
 test "calls that copy, mark and close" {
   expect decoded(each("dup(3) = 5", "fcntl(3, F_DUPFD, 5) = 5")) == [:duplicate(three, 5, false)]
   expect decoded("fcntl(3, F_DUPFD_CLOEXEC, 0) = 5") == [:duplicate(three, 5, true)]
-  expect decoded(each("dup2(3, 5) = 5", "dup3(3, 5, 0) = 5")) == [:redirect(three, 5, false)]
-  expect decoded("dup3(3, 5, O_CLOEXEC) = 5") == [:redirect(three, 5, true)]
+  expect decoded(each("dup2(3, 5) = 5", "dup3(3, 5, 0) = 5"))
+    == [:begin_redirect(5), :redirect(three, 5, false)]
+  expect decoded("dup3(3, 5, O_CLOEXEC) = 5") == [:begin_redirect(5), :redirect(three, 5, true)]
   expect decoded(
     each(
       "fcntl(3, F_SETFD, FD_CLOEXEC) = 0",

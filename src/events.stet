@@ -30,7 +30,8 @@ pub type Action =
   | open(Box<Opening>)
   | open_pair(Box<Opening>, Box<Opening>)
   | duplicate(from: Mention, to: Number, closes_on_exec: Bool)  // The kernel chose a free number.
-  | redirect(from: Mention, to: Number, closes_on_exec: Bool)   // The caller chose the number.
+  | redirect(from: Mention, to: Number, closes_on_exec: Bool)  // The caller chose the number.
+  | begin_redirect(to: Number)  // From here until the redirect, the number may be either file.
   | mark(Mention, closes_on_exec: Bool)
   | close(Mention)
   | transfer(Mention, Direction, drops_handles: Bool)  // It takes none that came with the data.
@@ -82,7 +83,7 @@ pub fn Event.line(self) -> Size {
     :mark(_, _) | :mark_range(_, _) | :transfer(_, _, _) | :watch(_, _, _) => @span.first
     :block(_, _) | :block_in_poll(_) | :block_in_epoll(_) | :shut_down(_) => @span.first
 
-    :unshare | :lose_track(_) | :unreadable => @span.first
+    :begin_redirect(_) | :unshare | :lose_track(_) | :unreadable => @span.first
     :end_of_file(_, _) | :broken_pipe | :give_up | :poll_returned(_) => @span.last
     :takes_id(_) | :exec(_) | :thread_exits | :gone(_) | :child_ended(_) => @span.last
   }

@@ -12,6 +12,7 @@ data Deliveries {
 fn Replay.send(edit self, actor: Actor, socket: Number, handles: [Mention], span: Span) {
   var places = handles.map(handle => @locate(actor, handle))
   if @is_survey {
+    @begin_send(places + [actor.place(socket)], span)
     for place in places {
       if @file_at(actor, place.number) is some(sent) and @pipe_ends.has(sent) {
         @sent_ends.add(sent)

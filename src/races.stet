@@ -32,6 +32,40 @@ fn Replay.doubt_mark(edit self, in_child: Place) {
   @ledger.mark(in_child, false)
 }
 
+fn Replay.copies_table_until(edit self, table: TableId, line: Size) {
+  @tables[table].forks_until = max(@tables[table].forks_until, line)
+}
+
+fn Replay.begin_redirect(edit self, actor: Actor, to: Number, span: Span) {
+  if @tables[actor.table].users.size == 1 { return }
+  place = actor.place(to)
+  extend(edit @redirects_until, place, span)
+  if lasts_into(@sends_until, place, span) { @lose_track_of_every_pair() }
+}
+
+// If a dup2 replaces the socket or a handle meanwhile, nothing says what was sent, or where to.
+fn Replay.begin_send(edit self, places: [Place], span: Span) {
+  for place in places {
+    extend(edit @sends_until, place, span)
+    if lasts_into(@redirects_until, place, span) { @lose_track_of_every_pair() }
+  }
+}
+
+fn extend(edit until: Map<Place, Size>, place: Place, span: Span) {
+  if span.first < span.last { until[place] = max(until.get(place) else 0, span.last) }
+}
+
+fn lasts_into(until: Map<Place, Size>, place: Place, span: Span) -> Bool {
+  until.get(place) is some(line) and line > span.first
+}
+
+// Says whether another thread may have given the number to another file during a call that's now
+// returning.
+fn Replay.is_raced(self, place: Place, span: Span) -> Bool {
+  lasts_into(@redirects_until, place, span)
+    or (@tables[place.table].assigned.get(place.number) is some(line) and line > span.first)
+}
+
 // A copy takes effect here on its last line, but the kernel may have made it at any time since its
 // first.
 fn Replay.duplicate(
@@ -48,8 +82,9 @@ fn Replay.duplicate(
     @files[displaced].raced_fork = true
   }
 
-  // If the source's number was given out meanwhile, the copy could be of either file.
-  if @tables[actor.table].assigned.get(from.number) is some(line) and line > span.first {
+  // The copy could be of either file, so it could be a socket that messages then go through unseen.
+  if @is_raced(actor.place(from.number), span) {
+    @lose_track_of_every_pair()
     @close(actor, actor.place(to), :replaced)
     _ = @add_file(actor, to, closes_on_exec, File { origin: :unseen, name: unknown_name })
   } else {

@@ -54,6 +54,8 @@ pub type Replay {
   open_forks: Deque<OpenFork> = Deque(),
 
   kept_copies: Map<Size, List<KeptCopy>> = Map(),  // By the line of the fork that each is for.
+  redirects_until: Map<Place, Size> = Map(),  // The last line of any split dup2 onto each handle.
+  sends_until: Map<Place, Size> = Map(),  // The same for a send that uses it.
   inboxes: Map<FileId, Inbox> = Map(),  // Only the survey uses these.
   sent_ends: Set<FileId> = Set(),  // The ends of pairs that the survey has seen being sent.
   pairs_lost_below: FileId = 0,  // No message is followed through a socket with a lower id.
@@ -295,7 +297,8 @@ fn Replay.act(edit self, actor: Actor, event: Event) {
   proved require @is_running(actor)
   claim if event.action is :gone(_) { @threads.get(actor.pid)?.table is none }
 
-  @tables[actor.table].has_acted = true
+  // A split dup2 only counts as an act once it takes effect.
+  if event.action is not :begin_redirect(_) { @tables[actor.table].has_acted = true }
   match event.action {
     :open(opening) => _ = @open(actor, opening)
     :open_pair(first, second) => {
@@ -307,6 +310,7 @@ fn Replay.act(edit self, actor: Actor, event: Event) {
       @forget(actor, to)
       @duplicate(actor, from, to, closes_on_exec, event.span)
     }
+    :begin_redirect(to) => @begin_redirect(actor, to, event.span)
     :redirect(from, to, closes_on_exec) => @duplicate(actor, from, to, closes_on_exec, event.span)
     :transfer(handle, direction, drops_handles) => {
       @survey(actor, handle)
@@ -362,7 +366,10 @@ fn Replay.act(edit self, actor: Actor, event: Event) {
     :send(socket, handles) => @send(actor, socket, handles, event.span)
     :receive(socket, handles, closes_on_exec) => @receive(actor, socket, handles, closes_on_exec)
     :lose_track(socket) => @lose_track(actor, socket)
-    :unshare => _ = @unshare(actor)
+    :unshare => {
+      @copies_table_until(actor.table, event.span.last)
+      _ = @unshare(actor)
+    }
     :spawn(spawn) => {
       @spawn(actor, spawn, event.span.last)
       if spawn.child is some(child) {

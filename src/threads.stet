@@ -34,7 +34,7 @@ data Table {
   // The numbers that the trace has given out, here or in the tables that this was copied from, and
   // the line on which each last was.
   assigned: Map<Number, Size> = Map(),
-  forks_until: Size = 0,  // The last line of any fork that has begun.
+  forks_until: Size = 0,  // The last line of any fork or unshare that has begun.
   racing_forks: List<RacingFork> = [],
   closing: List<Unfinished> = [],  // Only the survey has these.
   marking: List<Unfinished> = [],
@@ -160,7 +160,7 @@ fn Replay.spawn(edit self, actor: Actor, spawn: Spawn, returns: Size) {
   table = if spawn.shares_table { actor.table } else { @copy_table(actor.table) }
   if table != actor.table and @tables[actor.table].users.size > 1 {
     @tables[actor.table].racing_forks.push(RacingFork { child_table: table, returns })
-    @tables[actor.table].forks_until = max(@tables[actor.table].forks_until, returns)
+    @copies_table_until(actor.table, returns)
   }
 
   process = if spawn.is_thread { actor.process } else { @add_child(actor, child) }
