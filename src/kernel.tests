@@ -7,6 +7,7 @@ pub type Small = Int where 0 <= it <= 6
 pub type Call =
   | open(closes_on_exec: Bool)
   | pipe(closes_on_exec: Bool)
+  | reopen(Small, Mode, spelling: Small)  // This counts among the handles that it has on pipes.
   | dup(Small)
   | dup2(Small, Small)
   | dup3(Small, Small, closes_on_exec: Bool)
@@ -28,6 +29,13 @@ pub type Call =
   | exit
   | exit_thread
   | kill
+
+pub table Mode | flags: Str {
+  read_only | "O_RDONLY"
+  write_only | "O_WRONLY|O_CREAT|O_TRUNC"
+  both | "O_RDWR|O_CLOEXEC"
+  path_only | "O_RDONLY|O_PATH"
+}
 
 // The first two drop a message's handles, and a peek copies them but leaves the message.
 pub type Misreading = plain_read | no_room | peek | batch(Batch)
@@ -66,6 +74,9 @@ pub data File {
   holds: List<Ending> = [],  // Each handle that it had in a caller's table, as each call began.
   // How many more times it was sent than received, in a run with no misreading.
   unreceived: Int = 0,
+  pipe: Int? = none,  // The first file of the pipe that it's on.
+  reads: Bool = false,
+  writes: Bool = false,
   peer: Int? = none,              // A socket's other end.
   waiting: List<List<Int>> = [],  // The files in each message that has been sent to a socket.
 }
@@ -124,6 +135,17 @@ pub fn Kernel.holders(self, file: Int) -> List<(Int, Int)> {
   found.keys().sorted()
 }
 
+// Returns every file that has ever been able to read this pipe, or to write to it.
+pub fn Kernel.files_on(self, pipe: Int, writes: Bool) -> List<Int> {
+  List.filled_by(@files.size, id => id).filter(id => {
+    @files[id].pipe == pipe and if writes { @files[id].writes } else { @files[id].reads }
+  })
+}
+
+pub fn Kernel.end_holders(self, pipe: Int, writes: Bool) -> List<(Int, Int)> {
+  Set.of(@files_on(pipe, writes).flat_map(file => @holders(file))).keys().sorted()
+}
+
 // Returns the position of the process that had this id on this line.
 pub fn Kernel.process_at(self, pid: Int, line: Int) -> Int {
   @processes.find_last_where(process => process.pid == pid and process.started < line)
@@ -177,8 +199,12 @@ fn Kernel.call(edit self, thread: Thread, call: Call) -> (Text, Text, Text) {
     :pipe(closes_on_exec) => {
       reader = @open(at, "pipe, read end", closes_on_exec)
       writer = @open(at, "pipe, write end", closes_on_exec)
+      pipe = @files.size - 2
+      @files[pipe] = File { ..@files[pipe], pipe, reads: true }
+      @files[pipe + 1] = File { ..@files[pipe + 1], pipe, writes: true }
       ("pipe2([{reader}, {writer}], {flags(closes_on_exec)}", "0", "")
     }
+    :reopen(choice, mode, spelling) => @reopen(at, choice, mode, spelling)
     :dup(from) => ("dup({from}", @tables[at].dup(from, @tables[at].free_from(0), false), "")
     :dup2(from, to) => {
       is_same = from == to and @tables[at].file(from) is not none
@@ -245,6 +271,24 @@ fn Kernel.call(edit self, thread: Thread, call: Call) -> (Text, Text, Text) {
       ("clone(child_stack=0x7f, flags=CLONE_FILES|CLONE_THREAD", @start(thread, true, at), "")
     :exec | :exit | :exit_thread | :kill => panic("step makes the calls that end threads")
   }
+}
+
+fn Kernel.reopen(edit self, table: Int, choice: Int, mode: Mode, spelling: Int) -> (Text, Text, Text) {
+  handles = @tables[table].handles.filter(handle => @files[handle.file].pipe is not none)
+  if handles.is_empty() { return ("sched_yield(", "0", "") }
+  source = handles[choice % handles.size]
+  var paths = ["/dev/fd/{source.number}", "/proc/self/fd/{source.number}"].map(path => copy path)
+  if ["in", "out", "err"].get(source.number) is some(stream) { paths.push("/dev/std{stream}") }
+  path = paths[spelling % paths.size]
+  number = @open(table, path, mode is :both)
+  @files[@files.size - 1] = File {
+    ..@files[@files.size - 1],
+    pipe: @files[source.file].pipe,
+    reads: mode is :read_only | :both,
+    writes: mode is :write_only | :both,
+  }
+
+  ("openat(AT_FDCWD, \"{path}\", {mode.flags}", "{number}", "")
 }
 
 // A process that has no socket makes a pair instead.

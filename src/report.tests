@@ -1,6 +1,8 @@
 // These tests compare the whole replay with a simple kernel, on generated runs.
 import ./helpers { trace_of }
-import ./kernel { Call, Ending, Kernel, Line, Misreading, Missending, Run, Small, Step }
+import ./kernel {
+  Call, Ending, Kernel, Line, Misreading, Missending, Mode, Process, Run, Small, Step,
+}
 
 fn report_on(lines: [Text]) -> Report {
   trace = trace_of(lines.map(line => line[..]))
@@ -38,9 +40,7 @@ fn second_part(line: Line) -> Text {
 }
 
 fn holders_in(report: Report, file: Size) -> List<(Int, Int)> {
-  report.replay.holders(file)
-    .map(holder => (Int(report.replay.processes[holder.process].pid), Int(holder.number)))
-    .sorted()
+  ids_of(report, report.replay.holders(file))
 }
 
 // Describes each file that the trace opens: when, and how it ended or who still holds it.
@@ -248,33 +248,99 @@ test "a call that's split anywhere gives the same report as on one line" (run: R
   expect printed(split) == printed(unsplit)
 }
 
-test "a hang is blamed on exactly those who hold the write end" (run: Run) {
-  model = run.play(first: [Step { thread: 0, call: :pipe(false) }])
+// Few of a generated run's calls are on one pipe, so some tests begin with these.
+type Handling = reopen(Small, Mode, spelling: Small) | close(Small) | write(Small) | fork
+type Handlings = List<(Small, Handling)> where it.size <= 12
+
+fn steps_of(calls: [Call], handlings: Handlings) -> List<Step> {
+  calls.map(call => Step { thread: 0, call }) + handlings.map(((thread, kind)) => Step {
+    thread,
+    call: match kind {
+      :reopen(choice, mode, spelling) => Call.reopen(choice, mode, spelling)
+      :close(number) => Call.close(number)
+      :write(number) => Call.write(number)
+      :fork => Call.fork
+    },
+  })
+}
+
+fn ids_of(report: Report, holders: [replay.Holder]) -> List<(Int, Int)> {
+  holders
+    .map(holder => (Int(report.replay.processes[holder.process].pid), Int(holder.number)))
+    .sorted()
+}
+
+test "a hang is blamed on exactly those who hold the other end" (
+  run: Run,
+  handlings: Handlings,
+  writes: Bool,
+) {
+  model = run.play(first: steps_of([:pipe(false)], handlings))
   for thread in model.threads {
     for handle in model.tables[thread.table].handles {
-      if model.files[handle.file].name != "pipe, read end" { continue }
-      report = report_on(model.lines.map(whole) + ["{thread.id} read({handle.number}, "])
-      writers = model.holders(handle.file + 1)
+      file = model.files[handle.file]
+      pipe = file.pipe else continue
+      if not (if writes { file.writes } else { file.reads }) { continue }
+      call = if writes { "write" } else { "read" }
+      report = report_on(model.lines.map(whole) + ["{thread.id} {call}({handle.number}, "])
+      others = model.end_holders(pipe, not writes)
+      expect report.warnings.is_empty()
       match report.stalls {
-        [Stall { blame: :held_by(suspects), .. }] => {
-          blamed = suspects.map(
-            suspect => (
-              Int(report.replay.processes[suspect.holder.process].pid),
-              Int(suspect.holder.number),
-            )
-          )
-          expect blamed.sorted() == writers
+        [Stall { blame: :held_by(suspects), wait }] => {
+          expect ids_of(report, suspects.map(suspect => suspect.holder)) == others
+          expect report.replay.files[wait.file].name == file.name
         }
-        [Stall { blame: :unknown, .. }] => expect writers.is_empty()
+        [Stall { blame: :unknown, .. }] => expect others.is_empty()
 
         // This is only for a pipe that a process's threads keep to themselves.
         else => {
-          expect report.stalls.is_empty() and writers.all(writer => writer.0 == thread.pid)
+          expect report.stalls.is_empty() and others.all(other => other.0 == thread.pid)
           expect model.lines.any(line => line.pid == thread.pid and line.text.contains("THREAD"))
         }
       }
     }
   }
+}
+
+test "a pipe that nobody waited on is listed once, with all its readers and writers" (
+  run: Run,
+  handlings: Handlings,
+) {
+  model = run.play(first: steps_of([:pipe(false), :fork], handlings))
+  report = report_on(model.lines.map(whole))
+  var listed = report.open_pipes.map(pipe => {
+    :opened(opened) = report.replay.files[pipe.read_end].origin else panic("it's a pipe")
+    writers = ids_of(report, pipe.suspects.map(suspect => suspect.holder))
+    "{opened.line} {ids_of(report, pipe.readers)} {writers}"
+  })
+
+  for pipe in 0..model.files.size {
+    first =
+      model.files_on(pipe, false).first_where(id => not model.holders(id).is_empty()) else continue
+    (readers, writers) = (model.end_holders(pipe, false), model.end_holders(pipe, true))
+    is_unused = writers.any(writer => {
+      not has_written(
+        model,
+        model.processes[model.process_at(writer.0, model.lines.size + 1)],
+        pipe,
+      )
+    })
+
+    if not is_unused { continue }
+    if listed.find("{model.files[first].opened else 0} {readers} {writers}") is some(at) {
+      _ = listed.remove(at)
+    } else {
+      // This is only for a pipe that a process's threads keep to themselves.
+      expect (readers + writers).all(holder => holder.0 == readers[0].0)
+      expect model.lines.any(line => line.pid == readers[0].0 and line.text.contains("THREAD"))
+    }
+  }
+
+  expect listed.is_empty()
+}
+
+fn has_written(model: Kernel, process: Process, pipe: Int) -> Bool {
+  model.files_on(pipe, true).any(file => process.wrote_to.has(file))
 }
 
 test "a trace that attaches to running threads ends no file that's still open" (
@@ -338,16 +404,16 @@ fn wind_down(edit model: Kernel, farewells: [(Small, Farewell); 8]) {
 }
 
 // Describes the last holder of a write end, if NOTES.md says that it's to blame for a wait.
-fn late_holder(model: Kernel, file: Int, end: Ending) -> Text? {
+fn late_holder(model: Kernel, pipe: Int, end: Ending) -> Text? {
   holder = model.processes[model.process_at(end.pid, end.line)]
-  has_written = holder.wrote_to.has(file)
-  anyone_wrote = model.processes.any(process => process.wrote_to.has(file))
+  holder_wrote = has_written(model, holder, pipe)
+  anyone_wrote = model.processes.any(process => has_written(model, process, pipe))
   outlived_parent = holder.parent is some(parent)
     and model.processes[parent].ended is some(line)
     and line < end.line
-  is_stray = end.number > 2 and not has_written and (end.how == "exited" or anyone_wrote)
+  is_stray = end.number > 2 and not holder_wrote and (end.how == "exited" or anyone_wrote)
   if end.how != "killed" and not outlived_parent and not is_stray { return none }
-  "{end.pid} {end.number} {has_written} {end.line} {end.how}"
+  "{end.pid} {end.number} {holder_wrote} {end.line} {end.how}"
 }
 
 // The lines with which process 99 begins to wait for handle 3, and then finds its end.
@@ -362,12 +428,15 @@ test "a pipe that ends late is blamed on its last holder, or on nobody" (
   farewells: [(Small, Farewell); 8],
   waiting: Waiting,
   delay: u8,
+  handlings: Handlings,
 ) {
-  // The pipe is handles 3 and 4, and its write end is the kernel's file 5.
+  // The pipe is handles 3 and 4, and its first file is the kernel's file 4.
   calls: List<Call> = [:open(false), :open(false), :pipe(false), :fork, :fork]
-  var model = run.play(first: calls.map(call => Step { thread: 0, call }))
+  var model = run.play(first: steps_of(calls, handlings))
   wind_down(edit model, farewells)
-  end = model.files[5].ending else panic("every process has ended")
+  endings =
+    model.files_on(4, true).map(id => copy model.files[id].ending else panic("all have ended"))
+  end = endings.max_by(ending => (ending.line, ending.number)) else panic("it has a write end")
 
   // The reader is one more child, which lets go of the write end as soon as the pipe is made.
   var trace = model.lines.map(whole)
@@ -384,7 +453,7 @@ test "a pipe that ends late is blamed on its last holder, or on nobody" (
   })
 
   expect report.warnings.is_empty()
-  if end.line > lines_before_wait and late_holder(model, 5, end) is some(expected) {
+  if end.line > lines_before_wait and late_holder(model, 4, end) is some(expected) {
     expect blamed == [expected]
   } else {
     expect blamed.is_empty()
@@ -449,7 +518,7 @@ test "however a signal interrupts a wait that goes on, the same holders are blam
 
   calm = report_on(start + ["99 {waiter.call} <unfinished ...>"] + lines[4..])
   signaled = report_on(start + interruptions + ["99 {call} <unfinished ...>"] + lines[4..])
-  expect calm.stalls.size == 1 or model.holders(5).is_empty()
+  expect calm.stalls.size == 1 or model.end_holders(4, true).is_empty()
   expect signaled.stalls.map(holders_blamed) == calm.stalls.map(holders_blamed)
 }
 
@@ -485,6 +554,7 @@ table Extra  | text: Str {
   pair       | "socketpair(AF_UNIX, SOCK_STREAM, 0, [1, 2]) = 0"
   send       | `sendmsg(1, {msg_control=[{cmsg_type=SCM_RIGHTS, cmsg_data=[1, 3]}]}, 0) = 1`
   receive    | `recvmsg(2, {msg_control=[{cmsg_type=SCM_RIGHTS, cmsg_data=[2]}]}, 0) = 1`
+  reopen     | `open("/dev/fd/1", O_RDWR) = 3`
   wait       | "read(1,  <unfinished ...>"
   end        | `read(1, "", 1) = 0`
 }
