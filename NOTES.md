@@ -1,10 +1,6 @@
 # Notes
 
 ## Open questions about the spec
-- **Should named pipes count?** Only pipes from `pipe` and `socketpair` are followed. A hang on a
-  named pipe, or on one that's reopened through /dev/fd as in `cat <(job)`, gets no blame and no
-  warning. Following them means letting a pipe have many files at each end, and guessing which paths
-  are pipes, since an open doesn't say.
 - **Should a list that strace shortens get a warning?** It prints 32 entries unless `-s` allows more.
   A pipe that comes later in a poll gets no blame, and later handles in a message aren't followed.
   A warning would also fire for most busy servers.
@@ -12,12 +8,13 @@
 ## Rules that must always hold
 1. A file stays open until its last copy closes, in whichever process that is, and no longer.
 2. A reused handle number never joins two lifetimes.
-3. A handle that was opened before the trace began is never reported as a proven leak.
+3. A handle that may have been opened before the trace began is never reported as a proven leak.
 4. A child starts with exactly its parent's handles, and a new program loses exactly those that are
    marked close-on-exec.
 5. A call that's split across lines counts once, just as if it had been on one line.
 6. Every leak is reported once, under the place where it was opened.
-7. Nobody is blamed for keeping a pipe from ending unless they held its other end.
+7. Nobody is blamed for keeping a pipe from ending unless they held its other end, and a hang names
+   everyone who did, however they opened it.
 
 ## Other rules
 Files and leaks:
@@ -78,3 +75,16 @@ Pipes, which include socket pairs when something waits on one:
 - A pipe that nobody waited on is listed if, when the trace ends, it has a reader, and its write end
   is with a process that never wrote to it.
 - A pipe that a threaded or polling process keeps to itself isn't reported.
+
+Reopened pipes:
+- An open of /dev/fd/N, /proc/self/fd/N, /dev/stdin, /dev/stdout or /dev/stderr is followed if the
+  opener's handle of that number is on a followed pipe, even by O_PATH. A socket pair can't be reopened.
+- It's still a file of its own. It joins the read end for O_RDONLY, the write end for O_WRONLY or a
+  creat, both for O_RDWR and neither for O_PATH, whichever end was named.
+- It isn't followed if it overlaps another thread's dup2 onto that number, or the number is given out
+  again between its two lines. A close that it overlaps doesn't stop it.
+- Every rule about pipes takes an end's files together. An end lasts until its last file ends, and
+  holding or using any of them counts. If one call ends several, the highest number is the last.
+- An end that's reopened after it has ended can end again, and the blame for the earlier wait stays.
+- A wait names the file that was waited on, and "made it" names the call that made the pipe. A pipe
+  that nobody waited on is listed once, by its first file that can still be read.

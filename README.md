@@ -46,7 +46,8 @@ being opened, a fork raced with it, a copy was sent away, or the trace has gaps.
 has the finer rules. To attach to a running program, use `strace -f -o FILE -p PID`: a trace with no
 process ids proves no leak unless it begins with an execve.
 
-It doesn't follow a named pipe, a pipe that's reopened through /dev/fd, a handle that's sent over
+It follows a pipe that's reopened through /dev/fd, /proc/self/fd or /dev/stdout and its like, as in
+`cat <(job)`. It doesn't follow a named pipe, any other path to a pipe, a handle that's sent over
 anything but a socket pair, or what io_uring, fanotify and most ioctls open and close. Where it can't
 tell which handle has arrived, as after a sendmmsg, it lists a file of its own. It needs flags by
 name, and both ends of a pipe, so leave out `-X`, and any `-s` below 2.

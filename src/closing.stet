@@ -10,7 +10,12 @@ data Unfinished { number: Number, span: Span }
 data KeptCopy { table: TableId, number: Number, closes_on_exec: Bool }
 
 fn Replay.begin_close(edit self, actor: Actor, place: Place, span: Span) {
-  if span.first == span.last or @tables[actor.table].users.size == 1 { return }
+  if @tables[actor.table].users.size == 1 { return }
+  if @ledger.slot(place) is some(slot) {
+    @latest_closes[place] = Closed { file: slot.file, returns: span.last }
+  }
+
+  if span.first == span.last { return }
   if @is_survey {
     @tables[actor.table].closing.retain(earlier => earlier.span.last > actor.line)
     @tables[actor.table].closing.push(Unfinished { number: place.number, span })

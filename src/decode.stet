@@ -1,7 +1,8 @@
 // Knows what each Linux system call does to handles and to processes.
 part messages, polls
 
-import ./events { Action, Direction, Event, Mention, Opening, Spawn, Target }
+import ./events { Action, Direction, Event, Mention, Opening, Reopening, Spawn, Target }
+import ./ledger { Number }
 import ./lines
 import ./rejoin { Content, Record }
 import ./syntax { Call }
@@ -204,7 +205,38 @@ fn open(opener: Opener, call: Call, answer: Str, stack: [Text]) -> Action {
     name: handle.label else path else kind_of_file,
     is_exclusive: flags.contains("O_EXCL"),
     stack,
+    reopens: if opener.opens_path() {
+      reopening(path else "", if opener is :creat { "O_WRONLY" } else { flags })
+    } else {
+      none
+    },
   }))
+}
+
+// The others take a name that isn't a path, or give a handle that can't be read or written.
+fn Opener.opens_path(self) -> Bool { self is :open | :openat | :openat2 | :creat }
+
+fn reopening(path: Str, flags: Str) -> Reopening? {
+  source = try handle_named_by(path)
+  has_access = not syntax.has_flag(flags, "O_PATH")
+  is_write_only = syntax.has_flag(flags, "O_WRONLY")
+  Reopening {
+    source,
+    reads: has_access and not is_write_only,
+    writes: has_access and (is_write_only or syntax.has_flag(flags, "O_RDWR")),
+  }
+}
+
+fn handle_named_by(path: Str) -> Number? {
+  match path {
+    "/dev/stdin" => 0
+    "/dev/stdout" => 1
+    "/dev/stderr" => 2
+    else => {
+      digits = try (path.strip_prefix("/dev/fd/") else path.strip_prefix("/proc/self/fd/"))
+      Number.of(try digits.parse_digits(10))
+    }
+  }
 }
 
 fn makes_bpf_handle(command: Str) -> Bool {

@@ -35,6 +35,23 @@ test "calls that open" {
   expect opened(`clone3({flags=CLONE_PIDFD, pidfd=0x7f} => {pidfd=[3]}, 88) = 9`) == ["3* pidfd"]
 }
 
+fn reopened(text: Str) -> (Int, Bool, Bool)? {
+  [:open(opening)] = decoded(text) else panic("it opens one file")
+  found = try opening.reopens
+  (found.source, found.reads, found.writes)
+}
+
+test "opens that name one of the caller's handles" {
+  expect reopened(`open("/dev/stdin", O_RDONLY|O_NONBLOCK) = 3`) == (0, true, false)
+  expect reopened(`creat("/dev/stderr", 0666) = 3`) == (2, false, true)
+  expect reopened(`openat(AT_FDCWD</x>, "/dev/fd/63", O_RDWR) = 3<pipe:[7]>`) == (63, true, true)
+  expect reopened(`openat2(4, "/proc/self/fd/5", {flags=O_WRONLY|O_PATH}, 24) = 3`)
+    == (5, false, false)
+  path = each("/dev/fd", "/dev/fd/", "/dev/fd/3/a", "dev/fd/3", "/proc/7/fd/3", "/dev/stdout2")
+  expect reopened("open(\"{path}\", O_RDONLY) = 3") is none
+  expect reopened(`memfd_create("/dev/stdin", 0) = 3`) is none
+}
+
 test "calls that copy, mark and close" {
   expect decoded(each("dup(3) = 5", "fcntl(3, F_DUPFD, 5) = 5")) == [:duplicate(three, 5, false)]
   expect decoded("fcntl(3, F_DUPFD_CLOEXEC, 0) = 5") == [:duplicate(three, 5, true)]

@@ -14,7 +14,11 @@ pub data Opening {
   name: Text,
   is_exclusive: Bool = false,  // It was opened with O_EXCL.
   stack: List<Text> = [],
+  reopens: Reopening? = none,
 }
+
+// An open whose path names one of the caller's own handles, as /dev/fd/3 does.
+pub data Reopening { source: Number, reads: Bool, writes: Bool }
 
 pub type Direction = reading | writing
 

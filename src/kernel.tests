@@ -31,10 +31,10 @@ pub type Call =
   | kill
 
 pub table Mode | flags: Str {
-  read_only | "O_RDONLY"
-  write_only | "O_WRONLY|O_CREAT|O_TRUNC"
-  both | "O_RDWR|O_CLOEXEC"
-  path_only | "O_RDONLY|O_PATH"
+  read_only    | "O_RDONLY"
+  write_only   | "O_WRONLY|O_CREAT|O_TRUNC"
+  both         | "O_RDWR|O_CLOEXEC"
+  path_only    | "O_RDONLY|O_PATH"
 }
 
 // The first two drop a message's handles, and a peek copies them but leaves the message.
@@ -273,7 +273,13 @@ fn Kernel.call(edit self, thread: Thread, call: Call) -> (Text, Text, Text) {
   }
 }
 
-fn Kernel.reopen(edit self, table: Int, choice: Int, mode: Mode, spelling: Int) -> (Text, Text, Text) {
+fn Kernel.reopen(
+  edit self,
+  table: Int,
+  choice: Int,
+  mode: Mode,
+  spelling: Int,
+) -> (Text, Text, Text) {
   handles = @tables[table].handles.filter(handle => @files[handle.file].pipe is not none)
   if handles.is_empty() { return ("sched_yield(", "0", "") }
   source = handles[choice % handles.size]

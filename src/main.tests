@@ -338,10 +338,10 @@ test "a hang names a holder whose write end was reopened through /dev/fd" with s
     100 close(63) = 0
     100 fork() = 102
     102 execve("/bin/sleep", ["sleep"], 0x1 /* 1 var */) = 0
-    100 write(1, "hi\n", 3) = 3
+    100 write(1, "hi\\n", 3) = 3
     100 exit_group(0) = ?
     100 +++ exited with 0 +++
-    101 read(0, "hi\n", 8192) = 3
+    101 read(0, "hi\\n", 8192) = 3
     101 read(0,  <unfinished ...>
 
     """
@@ -442,4 +442,30 @@ test "a pipe's last copy may be one that was reopened as /dev/stdout" with scena
     """
 
   expect_findings("--brief", trace, expected)
+}
+
+test "an end's holders are listed once, and a race with any of its files is told" with scenarios {
+  trace = """
+    1 pipe([3, 4]) = 0
+    1 clone(flags=CLONE_FILES|CLONE_THREAD) = 2
+    2 fork( <unfinished ...>
+    1 open("/dev/fd/4", O_WRONLY) = 5
+    2 <... fork resumed>) = 3
+    1 close_range(4, 5, 0) = 0
+    3 close(5) = 0
+    3 open("/dev/fd/3", O_RDONLY) = 5
+    1 read(3,  <unfinished ...>
+    3 read(5,  <unfinished ...>
+    """
+
+  expected = """
+        A fork raced with the other end, so its child may not have had a copy.
+      3 waited to read handle 5 (#4 /dev/fd/3) from line 10 to the end of the trace.
+        The cause is the same as for the last wait on #1.
+
+    """
+
+  with_tool(() => {
+    expect run_command("", input: trace).stdout.ends_with(expected)
+  })
 }

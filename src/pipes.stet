@@ -1,14 +1,6 @@
 // Finds the waits on pipes that didn't end when they should have, and who held the other end.
 part of replay
 
-// One end of a pipe or of a socket pair, and the processes that have moved data through it.
-data PipeEnd {
-  peer: FileId,
-  is_read_end: Bool = false,
-  is_shut_down: Bool = false,  // A socket that's shut down ends without being closed.
-  users: Set<(ProcessId, Direction)> = Set(),
-}
-
 // A process that's trying to read from or write to a file.
 pub data Wait {
   process: ProcessId,
@@ -16,13 +8,21 @@ pub data Wait {
   file: FileId,
   direction: Direction,
   span: Span,
-  is_polled: Bool,  // It's waiting for other things too.
+  is_polled: Bool,       // It's waiting for other things too.
+  reopenings: Size = 0,  // How many files had joined the other end when the wait was over.
 }
+
+// Waits are for the same thing if they're on the same end, or the same file if that has no end.
+data Awaited { id: FileId, direction: Direction }
+
+// A pipe that has ended can be reopened and end again, so each time counts by itself.
+data Finding { process: ProcessId, awaited: Awaited, reopenings: Size }
 
 data Poll { span: Span, may_show_end: Bool }
 
-// The first call by which a process found that a pipe had ended, and its last poll before that.
-data FoundEnd { wait: Wait, poll: Poll? }
+// The first call by which a process found that a pipe had ended, its last poll before that, and the
+// files that the other end then had.
+data FoundEnd { wait: Wait, poll: Poll?, others: List<FileId> }
 
 data Watch { file: FileId, directions: List<Direction> }
 
@@ -36,46 +36,52 @@ pub type Blame =
 
 pub data Stall { wait: Wait, blame: Blame }
 
-// Returns the stalls in the order that they began.
+// Returns the stalls in the order that they began. A wait that found the pipe's end takes the place
+// of one that was cut short.
 pub fn Replay.stalls(self) -> List<Stall> {
-  @stalls_by_process.values()
-    .flat_map(stalls => stalls.values())
+  all = @stalls_by_process.values().flat_map(stalls => stalls.values()) + @delays
+  Map
+    .of(all, stall => (@finding(stall.wait), stall))
+    .values()
     .sorted_by(stall => stall.wait.span.first)
 }
 
+fn Replay.awaited(self, file: FileId, direction: Direction) -> Awaited {
+  Awaited { id: @end_of(file, direction) else file, direction }
+}
+
+fn Replay.finding(self, wait: Wait) -> Finding {
+  Finding {
+    process: wait.process,
+    awaited: @awaited(wait.file, wait.direction),
+    reopenings: wait.reopenings,
+  }
+}
+
 // A pipe that both has a reader and can't end yet, though the trace shows nobody waiting for it.
-pub data OpenPipe { read_end: FileId, readers: List<Holder>, suspects: List<Suspect> }
+// `file` is the first of the read end's that's still open.
+pub data OpenPipe { file: FileId, readers: List<Holder>, suspects: List<Suspect> }
 
 // Returns those whose write end is left with a process that never wrote to it. A trace that has no
 // reads has no waits either, so these are all that it can show.
 pub fn Replay.open_pipes(self) -> List<OpenPipe> {
   claim every pipe in result {
-    @peer_of(pipe.read_end) is some(peer) and @all_hold(pipe.suspects, peer)
+    @other_end(pipe.file, :reading) is some(peer) and @all_hold(pipe.suspects, peer)
   }
 
-  waited_for = Set.of(@stalls().map(stall => stall.wait.file))
+  waited_for = Set.of(@stalls().map(stall => @finding(stall.wait).awaited.id))
   var found = List<OpenPipe>()
   for read_end, end in @pipe_ends {
     if not end.is_read_end or waited_for.has(read_end) or waited_for.has(end.peer) { continue }
-    readers = @holders(read_end)
-    suspects = @holders(end.peer).map(holder => @suspect(holder, end.peer, :reading))
+    file = @files_on(read_end).first_where(id => @ledger.files[id].end is none) else continue
+    readers = @end_holders(read_end)
+    suspects = @end_holders(end.peer).map(holder => @suspect(holder, end.peer, :reading))
     if suspects.all(suspect => suspect.has_used) { continue }
     if readers.all(reader => @is_self_pipe(reader.process, true, end.peer, suspects)) { continue }
-    found.push(OpenPipe { read_end, readers, suspects })
+    found.push(OpenPipe { file, readers, suspects })
   }
 
   found
-}
-
-pub fn Replay.peer_of(self, file: FileId) -> FileId? { @pipe_ends.get(file)?.peer }
-
-fn Replay.connect(edit self, first: FileId, second: FileId, is_pipe: Bool) {
-  proved require first < second < @files.size
-    and not @pipe_ends.has(first)
-    and not @pipe_ends.has(second)
-
-  @pipe_ends[first] = PipeEnd { peer: second, is_read_end: is_pipe }
-  @pipe_ends[second] = PipeEnd { peer: first }
 }
 
 fn Replay.file_at(self, actor: Actor, number: Number) -> FileId? {
@@ -84,13 +90,16 @@ fn Replay.file_at(self, actor: Actor, number: Number) -> FileId? {
 
 fn Replay.transfer(edit self, actor: Actor, target: Target) {
   file = @file_at(actor, target.number) else return
-  if edit @pipe_ends.get(file) is some(end) { end.users.add((actor.process, target.direction)) }
+  awaited = @awaited(file, target.direction)
+  if edit @pipe_ends.get(awaited.id) is some(end) {
+    end.users.add((actor.process, target.direction))
+  }
 
   // Data has moved, so an earlier wait that a signal interrupted wasn't a hang after all.
-  @forget_hang(actor.process, (file, target.direction))
+  @forget_hang(actor.process, awaited)
 }
 
-fn Replay.forget_hang(edit self, process: ProcessId, key: (FileId, Direction)) {
+fn Replay.forget_hang(edit self, process: ProcessId, key: Awaited) {
   edit stalls = @stalls_by_process.get(process) else return
   if stalls.get(key) is some(stall) and stall.is_hang() { stalls.swap_remove(key) }
 }
@@ -107,7 +116,7 @@ fn Replay.poll_returned(edit self, actor: Actor, poll: Poll) {
 fn Replay.watch(edit self, actor: Actor, epoll: Number, number: Number, directions: [Direction]) {
   set = @file_at(actor, epoll) else return
   file = @file_at(actor, number) else return
-  if @pipe_ends.has(file) {
+  if @pipe_ends.has(file) or @reopened.has(file) {
     @watches.get_or_insert(set, Map())[number] = Watch { file, directions }
   }
 }
@@ -144,9 +153,16 @@ fn Replay.block(edit self, actor: Actor, target: Target, span: Span, is_polled: 
 fn Replay.give_up(edit self, pid: Pid, line: Size) {
   waits = @blocked.swap_remove(pid) else return
   for wait in waits {
-    ended = Wait { ..wait, span: Span { first: wait.span.first, last: line } }
-    @forget_hang(wait.process, (wait.file, wait.direction))
-    if @blame_for_hang(ended) is some(blame) { @add_stall(ended, blame) }
+    var ended = Wait { ..wait, span: Span { first: wait.span.first, last: line } }
+    if @other_end(wait.file, wait.direction) is some(peer) {
+      @prune(peer)
+      ended.reopenings = @pipe_ends[peer].reopenings
+    }
+
+    awaited = @awaited(wait.file, wait.direction)
+    @forget_hang(wait.process, awaited)
+    stall = @stall(ended, @blame_for_hang(ended) else continue)
+    @stalls_by_process.get_or_insert(wait.process, Map())[awaited] = stall
   }
 }
 
@@ -159,40 +175,60 @@ fn Replay.shut_down(edit self, actor: Actor, number: Number) {
 fn Replay.end_of_file(edit self, actor: Actor, target: Target, call: Span) {
   Target { number, direction } = target
   file = @file_at(actor, number) else return
-  interrupted = @stalls_by_process.get(actor.process)?.get((file, direction))?.wait.span.first
+  earlier = copy @stalls_by_process.get(actor.process)?.get(@awaited(file, direction))
   @transfer(actor, target)
-  if not @pipe_ends.has(file) { return }
+  peer = @other_end(file, direction) else return
+  @prune(peer)
+  reopenings = @pipe_ends[peer].reopenings
+
+  // A wait that was blamed on an earlier ending isn't this one.
+  interrupted = if earlier is some(stall)
+      and (stall.is_hang() or stall.wait.reopenings == reopenings) {
+    some(stall.wait.span.first)
+  } else {
+    none
+  }
 
   span = Span { first: interrupted else call.first, last: call.last }
-  wait = Wait { process: actor.process, number, file, direction, span, is_polled: false }
+  wait = Wait {
+    process: actor.process,
+    number,
+    file,
+    direction,
+    span,
+    is_polled: false,
+    reopenings,
+  }
+
   poll = if interrupted is none and direction is :reading {
     @latest_polls.get(actor.process)
   } else {
     none
   }
 
-  _ = @ends_found.get_or_insert((actor.process, file, direction), FoundEnd { wait, poll })
+  found = FoundEnd { wait, poll, others: @files_on(peer) }
+  _ = @ends_found.get_or_insert(@finding(wait), found)
 }
 
 // This waits for the end of the trace, since strace may print the call that finds a pipe's end
 // before the kill or the exec that closed it.
 fn Replay.blame_delays(edit self) {
   for found in @ends_found.values() {
-    span = Span { first: @waiting_since(found), last: found.wait.span.last }
+    end = @ending_of(found.others) else continue
+    span = Span { first: found.waiting_since(end.cause), last: found.wait.span.last }
     wait = Wait { ..found.wait, span }
-    if @blame_for_delay(wait) is some(blame) { @add_stall(wait, blame) }
+    if @blame_for_delay(wait, end) is some(blame) { @delays.push(@stall(wait, blame)) }
   }
 }
 
-fn Replay.waiting_since(self, found: FoundEnd) -> Size {
-  if found.poll is some(poll)
-      and @ledger.files[@pipe_ends[found.wait.file].peer].end?.cause is some(cause)
+fn FoundEnd.waiting_since(self, cause: Cause) -> Size {
+  if @poll is some(poll)
       and poll.span.first < cause.line
       and (cause.line < poll.span.last or (poll.may_show_end and is_printed_late(cause.how))) {
     return poll.span.first
   }
 
-  found.wait.span.first
+  @wait.span.first
 }
 
 // These take effect here on a line that's printed after the handle has gone.
@@ -201,9 +237,10 @@ fn is_printed_late(how: How) -> Bool { how is :killed | :exec | :replaced }
 // Says that whoever is blamed has the other end now, or else let it go last, after the wait began.
 spec fn Replay.is_fair(self, wait: Wait, blame: Blame) -> Bool {
   match blame {
-    :held_by(suspects) => @peer_of(wait.file) is some(peer) and @all_hold(suspects, peer)
-    :let_go_late(suspect, cause) => @peer_of(wait.file) is some(peer)
-      and @ledger.files[peer].end == End { cause, number: suspect.holder.number }
+    :held_by(suspects) =>
+      @other_end(wait.file, wait.direction) is some(peer) and @all_hold(suspects, peer)
+    :let_go_late(suspect, cause) => @other_end(wait.file, wait.direction) is some(peer)
+      and @was_let_go(peer, End { cause, number: suspect.holder.number })
       and cause.process == suspect.holder.process
       and cause.how is not :unseen
       and cause.line > wait.span.first
@@ -211,28 +248,31 @@ spec fn Replay.is_fair(self, wait: Wait, blame: Blame) -> Bool {
   }
 }
 
-spec fn Replay.all_hold(self, suspects: [Suspect], file: FileId) -> Bool {
-  every suspect in suspects { @holds(suspect.holder.process, suspect.holder.number, file) }
+spec fn Replay.all_hold(self, suspects: [Suspect], end: EndId) -> Bool {
+  every suspect in suspects {
+    @holds_end(suspect.holder.process, suspect.holder.number, end)
+  }
 }
 
-// All blame for a wait is recorded here.
-fn Replay.add_stall(edit self, wait: Wait, take blame: Blame) {
+spec fn Replay.was_let_go(self, end: EndId, ending: End) -> Bool {
+  any file in 0..@files.size { @is_on(file, end) and @ledger.files[file].end == ending }
+}
+
+// All blame for a wait is made here.
+fn Replay.stall(self, wait: Wait, take blame: Blame) -> Stall {
   proved require @is_fair(wait, blame)
 
-  @stalls_by_process.get_or_insert(wait.process, Map())[(wait.file, wait.direction)] = Stall {
-    wait,
-    blame,
-  }
+  Stall { wait, blame }
 }
 
 fn Replay.blame_for_hang(self, wait: Wait) -> Blame? {
   claim if result is some(blame) { @is_fair(wait, blame) }
 
   // If another process has the other end, the hang is blamed, and no holder is left out.
-  claim if @peer_of(wait.file) is some(peer) {
+  claim if @other_end(wait.file, wait.direction) is some(peer) {
     every process: ProcessId {
       every number: Number {
-        if @holds(process, number, peer) and (process != wait.process or result is not none) {
+        if @holds_end(process, number, peer) and (process != wait.process or result is not none) {
           result is some(:held_by(suspects))
             and suspects.any(suspect => suspect.holder == Holder { process, number })
         }
@@ -240,18 +280,18 @@ fn Replay.blame_for_hang(self, wait: Wait) -> Blame? {
     }
   }
 
-  peer = @peer_of(wait.file) else {
+  peer = @other_end(wait.file, wait.direction) else {
     file = @files[wait.file]
     may_be_pipe =
       (file.name == unknown_name and not wait.is_polled) or file.name.starts_with("pipe:")
     return if may_be_pipe and file.origin is not :opened(_) { :unknown } else { none }
   }
 
-  if @ledger.files[peer].end is some(end) {
-    return if end.cause.line < wait.span.first { :unknown } else { @blame_for_delay(wait) }
+  if @ending_of(@files_on(peer)) is some(end) {
+    return if end.cause.line < wait.span.first { :unknown } else { @blame_for_delay(wait, end) }
   }
 
-  suspects = @holders(peer).map(holder => @suspect(holder, peer, wait.direction))
+  suspects = @end_holders(peer).map(holder => @suspect(holder, peer, wait.direction))
   if suspects.is_empty() { return :unknown }  // It's on its way to another process.
   if @is_self_pipe(wait.process, wait.is_polled, peer, suspects) {
     none
@@ -261,13 +301,13 @@ fn Replay.blame_for_hang(self, wait: Wait) -> Blame? {
 }
 
 // Every pipe has a last holder, so that's only blamed if it seems to have held on by mistake.
-fn Replay.blame_for_delay(self, wait: Wait) -> Blame? {
+fn Replay.blame_for_delay(self, wait: Wait, end: End) -> Blame? {
+  proved require if @other_end(wait.file, wait.direction) is some(peer) { @was_let_go(peer, end) }
   claim if result is some(blame) { @is_fair(wait, blame) }
 
-  peer = try @peer_of(wait.file)
-  end = try @ledger.files[peer].end
+  peer = try @other_end(wait.file, wait.direction)
   if end.cause.line <= wait.span.first or end.cause.how is :unseen { return none }
-  is_shut_down = @pipe_ends[peer].is_shut_down or @pipe_ends[wait.file].is_shut_down
+  is_shut_down = @pipe_ends[peer].is_shut_down or @pipe_ends[@pipe_ends[peer].peer].is_shut_down
   if end.cause.line > wait.span.last and (is_shut_down or not is_printed_late(end.cause.how)) {
     return none
   }
@@ -288,7 +328,7 @@ fn Replay.blame_for_delay(self, wait: Wait) -> Blame? {
   }
 }
 
-fn Replay.suspect(self, holder: Holder, peer: FileId, waited_for: Direction) -> Suspect {
+fn Replay.suspect(self, holder: Holder, peer: EndId, waited_for: Direction) -> Suspect {
   has_used = @pipe_ends[peer].users.has((holder.process, waited_for.opposite()))
   Suspect { holder, has_used }
 }
@@ -298,7 +338,7 @@ fn Replay.is_self_pipe(
   self,
   id: ProcessId,
   may_poll: Bool,
-  peer: FileId,
+  peer: EndId,
   suspects: [Suspect],
 ) -> Bool {
   ((may_poll and @processes[id].has_polled) or @processes[id].is_threaded)

@@ -91,3 +91,15 @@ fn Replay.duplicate(
     @place_copy(actor, @locate(actor, from), to, closes_on_exec)
   }
 }
+
+data Closed { file: FileId, returns: Size }
+
+// Returns the pipe that an open of /dev/fd has found under this number. The open succeeded, so it
+// came before any close that it overlaps.
+fn Replay.source_pipe(self, actor: Actor, number: Number, span: Span) -> EndId? {
+  place = actor.place(number)
+  if @is_raced(place, span) { return none }
+  if @file_at(actor, number) is some(file) { return @pipe_of(file) }
+  closed = try @latest_closes.get(place)
+  if closed.returns > span.first { @pipe_of(closed.file) } else { none }
+}

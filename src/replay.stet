@@ -1,7 +1,7 @@
 // Replays a trace's events on a ledger, and remembers where each file came from.
-part closing, passing, pipes, races, threads
+part closing, ends, passing, pipes, races, threads
 
-import ./events { Direction, Event, Mention, Opening, Spawn, Target }
+import ./events { Direction, Event, Mention, Opening, Reopening, Spawn, Target }
 import ./gaps { Gaps }
 import ./inbox { Inbox }
 import ./ledger { Cause, End, FileId, How, Ledger, Number, Place, ProcessId, TableId, slot_in }
@@ -56,17 +56,20 @@ pub type Replay {
   kept_copies: Map<Size, List<KeptCopy>> = Map(),  // By the line of the fork that each is for.
   redirects_until: Map<Place, Size> = Map(),  // The last line of any split dup2 onto each handle.
   sends_until: Map<Place, Size> = Map(),  // The same for a send that uses it.
+  latest_closes: Map<Place, Closed> = Map(),  // Only for tables that threads share.
   inboxes: Map<FileId, Inbox> = Map(),  // Only the survey uses these.
   sent_ends: Set<FileId> = Set(),  // The ends of pairs that the survey has seen being sent.
   pairs_lost_below: FileId = 0,  // No message is followed through a socket with a lower id.
   parcels: Map<Size, TableId> = Map(),  // By the line that sent each.
-  pipe_ends: Map<FileId, PipeEnd> = Map(),
+  pipe_ends: Map<EndId, PipeEnd> = Map(),
+  reopened: Map<FileId, Reopened> = Map(),
   watches: Map<FileId, Map<Number, Watch>> = Map(),  // The pipes in each epoll's set.
   latest_polls: Map<ProcessId, Poll> = Map(),
   latest_writes: Map<Pid, (Number, Span)> = Map(),
-  ends_found: Map<(ProcessId, FileId, Direction), FoundEnd> = Map(),
+  ends_found: Map<Finding, FoundEnd> = Map(),
   blocked: Map<Pid, List<Wait>> = Map(),
-  stalls_by_process: Map<ProcessId, Map<(FileId, Direction), Stall>> = Map(),
+  stalls_by_process: Map<ProcessId, Map<Awaited, Stall>> = Map(),  // The waits that were cut short.
+  delays: List<Stall> = [],  // The waits that lasted until their pipe ended.
 }
   // Files and tables have the same ids here as in the ledger.
   claim @files.size == @ledger.files.size and @tables.size == @ledger.tables.size
@@ -300,7 +303,12 @@ fn Replay.act(edit self, actor: Actor, event: Event) {
   // A split dup2 only counts as an act once it takes effect.
   if event.action is not :begin_redirect(_) { @tables[actor.table].has_acted = true }
   match event.action {
-    :open(opening) => _ = @open(actor, opening)
+    :open(opening) => if opening.reopens is some(reopening)
+        and @source_pipe(actor, reopening.source, event.span) is some(pipe) {
+      @join(@open(actor, opening), pipe, reopening)
+    } else {
+      _ = @open(actor, opening)
+    }
     :open_pair(first, second) => {
       first_end = @open(actor, first)
       second_end = @open(actor, second)

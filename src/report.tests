@@ -309,7 +309,7 @@ test "a pipe that nobody waited on is listed once, with all its readers and writ
   model = run.play(first: steps_of([:pipe(false), :fork], handlings))
   report = report_on(model.lines.map(whole))
   var listed = report.open_pipes.map(pipe => {
-    :opened(opened) = report.replay.files[pipe.read_end].origin else panic("it's a pipe")
+    :opened(opened) = report.replay.files[pipe.file].origin else panic("it's a pipe")
     writers = ids_of(report, pipe.suspects.map(suspect => suspect.holder))
     "{opened.line} {ids_of(report, pipe.readers)} {writers}"
   })

@@ -1,7 +1,7 @@
 // Prints who waited on a pipe, and who kept it from ending.
 import ./events { Direction }
-import ./ledger { FileId, ProcessId }
-import ./replay { OpenPipe, Replay, Stall, Suspect, Wait }
+import ./ledger { ProcessId }
+import ./replay { EndId, OpenPipe, Replay, Stall, Suspect, Wait }
 import ./stamps { Stamps }
 import ./words
 
@@ -16,38 +16,40 @@ pub fn print<E>(
   say("Pipes kept from ending: {if total == 0 { "none" } else { total.with_commas() }}")
 
   // A pool of workers may all wait on one pipe and all hold it, so its holders are listed once.
-  var explained = Map<FileId, Size>()
+  var explained = Map<EndId, Size>()
   for at, stall in stalls {
     wait = stall.wait
     length = stamps.between(wait.span.first, wait.span.last).map(seconds => " ({seconds} s)")
     say("  {describe_wait(replay, wait)}{length else ""}.")
-    if explained.get(wait.file) is some(earlier) and stalls[earlier].blame == stall.blame {
-      say("    The cause is the same as for the last wait on #{wait.file + 1}.")
+    end = replay.end_of(wait.file, wait.direction) else wait.file
+    if explained.get(end) is some(earlier) and stalls[earlier].blame == stall.blame {
+      say("    The cause is the same as for the last wait on #{stalls[earlier].wait.file + 1}.")
       continue
     }
 
-    explained[wait.file] = at
-    for line in explain(replay, wait.file, describe_blame(replay, stall)) { say("    {line}.") }
+    explained[end] = at
+    for line in explain(replay, end, describe_blame(replay, stall)) { say("    {line}.") }
   }
 
   for pipe in open_pipes {
     readers = words.holders(replay, pipe.readers)
-    say("  No wait was seen, but #{pipe.read_end + 1} could still be read by {readers}.")
+    say("  No wait was seen, but #{pipe.file + 1} could still be read by {readers}.")
     blame = describe_suspects(replay, pipe.suspects, none, :reading, replay.past_the_end)
-    for line in explain(replay, pipe.read_end, blame) { say("    {line}.") }
+    end = replay.end_of(pipe.file, :reading) else panic("it can be read")
+    for line in explain(replay, end, blame) { say("    {line}.") }
   }
 }
 
 // Puts the blame between where the pipe came from and any doubt about who had it.
-fn explain(replay: Replay, file: FileId, take blame: List<Text>) -> List<Text> {
-  if replay.files[file].origin is :opened(opened) {
+fn explain(replay: Replay, end: EndId, take blame: List<Text>) -> List<Text> {
+  if replay.files[end].origin is :opened(opened) {
     blame.insert(
       0,
       "{words.process(replay, opened.process, opened.line)} made it at line {opened.line}",
     )
   }
 
-  if replay.peer_of(file) is some(peer) and replay.files[peer].raced_fork {
+  if replay.peer_of(end) is some(peer) and replay.has_raced_fork(peer) {
     blame.push("A fork raced with the other end, so its child may not have had a copy")
   }
 

@@ -162,6 +162,13 @@ def check_a_leak_and_a_background_job(options):
     assert re.search(r"Kept open by \d+ \(sleep\), a child of \d+ \(sh\).* never wrote", report), report
 
 
+def check_a_job_that_holds_a_reopened_pipe(options):
+    for script, reader in [("exec > >(tee log); sleep 2 & echo hi", "tee"), ("cat <(sleep 2 & echo hi)", "cat")]:
+        report = report_on(["bash", "-c", script], options)
+        assert "Pipes kept from ending: 1\n" in report, report
+        assert re.search(rf"\({reader}\) waited to read.*\n.*\n +Kept open by \d+ \(sleep\)", report), report
+
+
 if not shutil.which("strace") or subprocess.run(["strace", "-o", "trace", "true"]).returncode != 0:
     with open(os.environ["SKIP_FILE"], "w") as reason:
         reason.write("strace isn't installed, or isn't allowed to trace")
@@ -177,4 +184,6 @@ for options in [[], ["-yy", "-qq"]]:
     check_handles_after_exec_match_the_kernel(["-o", "trace", *options])
 for options in [["-o", "trace", "-y", "-ttt"], [], ["-q"]]:
     check_a_leak_and_a_background_job(options)
+for options in [["-o", "trace"], ["-o", "trace", "-y"]]:
+    check_a_job_that_holds_a_reopened_pipe(options)
 check_handles_after_exec_match_the_kernel(["-o", "trace", "-e", f"trace={advised_filter()}"])
