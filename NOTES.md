@@ -1,9 +1,7 @@
 # Notes
 
 ## Open questions about the spec
-- **Should a list that strace shortens get a warning?** It prints 32 entries unless `-s` allows more.
-  A pipe that comes later in a poll gets no blame, and later handles in a message aren't followed.
-  A warning would also fire for most busy servers.
+None.
 
 ## Rules that must always hold
 1. A file stays open until its last copy closes, in whichever process that is, and no longer.
@@ -88,3 +86,12 @@ Reopened pipes:
 - An end that's reopened after it has ended can end again, and the blame for the earlier wait stays.
 - A wait names the file that was waited on, and "made it" names the call that made the pipe. A pipe
   that nobody waited on is listed once, by its first file that can still be read.
+
+Waits that can't be followed, which get a warning but don't stop a leak being proven:
+- A poll is cut short, and strace has shortened its list.
+- A read is cut short on an unfollowed file that was opened by one of the paths above, or by any path
+  that doesn't begin with /dev/. That's the path in the call, whatever -y says of it.
+- Each is forgotten just as a wait on a pipe is. A process's next shortened poll counts as waiting
+  again, unless the two overlap.
+- Each warning comes once, and lists the lines where the calls began, in order. They come after any
+  others, the one about polls first.

@@ -198,6 +198,8 @@ fn open(opener: Opener, call: Call, answer: Str, stack: [Text]) -> Action {
 
   flags = if opener.marking is :by_argument(position) { flags_at(call, position) } else { "" }
   kind_of_file = if opener is :socket { "{argument(call, 0)} socket" } else { copy call.name }
+  real_path = if opener.opens_path() { path } else { none }
+  reopens = reopening(real_path else "", if opener is :creat { "O_WRONLY" } else { flags })
   :open(Box.of(Opening {
     number: handle.number,
     closes_on_exec: opener.marking is :always_marked or flags.contains("CLOEXEC"),
@@ -205,11 +207,8 @@ fn open(opener: Opener, call: Call, answer: Str, stack: [Text]) -> Action {
     name: handle.label else path else kind_of_file,
     is_exclusive: flags.contains("O_EXCL"),
     stack,
-    reopens: if opener.opens_path() {
-      reopening(path else "", if opener is :creat { "O_WRONLY" } else { flags })
-    } else {
-      none
-    },
+    reopens,
+    may_be_pipe: reopens is not none or real_path?.starts_with("/dev/") == false,
   }))
 }
 

@@ -15,6 +15,7 @@ pub data Opening {
   is_exclusive: Bool = false,  // It was opened with O_EXCL.
   stack: List<Text> = [],
   reopens: Reopening? = none,
+  may_be_pipe: Bool = false,  // It was opened by a path that could lead to one.
 }
 
 // An open whose path names one of the caller's own handles, as /dev/fd/3 does.
@@ -45,7 +46,7 @@ pub type Action =
   | shut_down(Number)
   // A wait that's cut short has one of these at its start, and `give_up` at its end.
   | block(Mention, Direction)
-  | block_in_poll(List<Target>)
+  | block_in_poll(List<Target>, is_shortened: Bool)
   | block_in_epoll(Number)
   | give_up
   | poll_returned(may_show_end: Bool)
@@ -85,7 +86,7 @@ pub fn Event.line(self) -> Size {
 
     // These look their handles up as they begin.
     :mark(_, _) | :mark_range(_, _) | :transfer(_, _, _) | :watch(_, _, _) => @span.first
-    :block(_, _) | :block_in_poll(_) | :block_in_epoll(_) | :shut_down(_) => @span.first
+    :block(_, _) | :block_in_poll(_, _) | :block_in_epoll(_) | :shut_down(_) => @span.first
 
     :begin_redirect(_) | :unshare | :lose_track(_) | :unreadable => @span.first
     :end_of_file(_, _) | :broken_pipe | :give_up | :poll_returned(_) => @span.last

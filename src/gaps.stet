@@ -63,7 +63,7 @@ pub fn Gaps.warnings(self) -> List<Text> {
 
 const most_listed = 5
 
-fn listed(noun: Str, numbers: [Int]) -> Text {
+pub fn listed(noun: Str, numbers: [Int]) -> Text {
   shown = numbers.first_items(most_listed).map(number => "{number}").join(", ")
   rest = if numbers.size > most_listed { " and {numbers.size - most_listed} more" } else { "" }
   "{noun}{if numbers.size == 1 { "" } else { "s" }} {shown}{rest}"

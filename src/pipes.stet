@@ -100,6 +100,7 @@ fn Replay.transfer(edit self, actor: Actor, target: Target) {
 }
 
 fn Replay.forget_hang(edit self, process: ProcessId, key: Awaited) {
+  @unfollowed.reads.swap_remove((process, key))
   edit stalls = @stalls_by_process.get(process) else return
   if stalls.get(key) is some(stall) and stall.is_hang() { stalls.swap_remove(key) }
 }
@@ -108,6 +109,7 @@ fn Stall.is_hang(self) -> Bool { @blame is not :let_go_late(_, _) }
 
 fn Replay.poll_returned(edit self, actor: Actor, poll: Poll) {
   @latest_polls[actor.process] = poll
+  @unfollowed.polls.swap_remove(actor.process)
   @processes[actor.process].has_polled = true
   edit stalls = @stalls_by_process.get(actor.process) else return
   stalls.retain((_, stall) => not (stall.wait.is_polled and stall.is_hang()))
@@ -116,7 +118,7 @@ fn Replay.poll_returned(edit self, actor: Actor, poll: Poll) {
 fn Replay.watch(edit self, actor: Actor, epoll: Number, number: Number, directions: [Direction]) {
   set = @file_at(actor, epoll) else return
   file = @file_at(actor, number) else return
-  if @pipe_ends.has(file) or @reopened.has(file) {
+  if @pipe_ends.has(file) or @files[file].may_be_pipe {
     @watches.get_or_insert(set, Map())[number] = Watch { file, directions }
   }
 }
@@ -151,6 +153,7 @@ fn Replay.block(edit self, actor: Actor, target: Target, span: Span, is_polled: 
 
 // The thread's wait has been cut short by a signal, by its own end or by the end of the trace.
 fn Replay.give_up(edit self, pid: Pid, line: Size) {
+  @unfollowed.give_up_poll(pid, line)
   waits = @blocked.swap_remove(pid) else return
   for wait in waits {
     var ended = Wait { ..wait, span: Span { first: wait.span.first, last: line } }
@@ -161,6 +164,7 @@ fn Replay.give_up(edit self, pid: Pid, line: Size) {
 
     awaited = @awaited(wait.file, wait.direction)
     @forget_hang(wait.process, awaited)
+    @note_unfollowed_read(wait)
     stall = @stall(ended, @blame_for_hang(ended) else continue)
     @stalls_by_process.get_or_insert(wait.process, Map())[awaited] = stall
   }

@@ -18,8 +18,13 @@ fn may_show_end(call: Call, answer: Str) -> Bool {
 
 fn block_in(call: Call) -> Action {
   if call.name.starts_with("epoll") { return :block_in_epoll(mention(argument(call, 0)).number) }
-  if call.name.ends_with("poll") { return :block_in_poll(polled(argument(call, 0))) }
-  :block_in_poll(selected(argument(call, 1), :reading) + selected(argument(call, 2), :writing))
+  if call.name.ends_with("poll") {
+    list = argument(call, 0)
+    return :block_in_poll(polled(list), is_shortened: syntax.items(list).has(left_out))
+  }
+
+  targets = selected(argument(call, 1), :reading) + selected(argument(call, 2), :writing)
+  :block_in_poll(targets, is_shortened: false)
 }
 
 // Reads `[{fd=3, events=POLLIN}, {fd=-1}, ...]`, where a negative handle is an unused entry.

@@ -1,5 +1,5 @@
 // Replays a trace's events on a ledger, and remembers where each file came from.
-part closing, ends, passing, pipes, races, threads
+part closing, ends, passing, pipes, races, threads, unfollowed
 
 import ./events { Direction, Event, Mention, Opening, Reopening, Spawn, Target }
 import ./gaps { Gaps }
@@ -26,8 +26,9 @@ pub type Origin =
 pub data File {
   origin: Origin,
   name: Text,
-  raced_fork: Bool = false,  // A child may or may not have inherited it.
-  sent_away: Bool = false,   // A copy was sent, and couldn't be followed.
+  may_be_pipe: Bool = false,  // It was opened by a path that could lead to one.
+  raced_fork: Bool = false,   // A child may or may not have inherited it.
+  sent_away: Bool = false,    // A copy was sent, and couldn't be followed.
 }
 
 const unknown_name = "unknown"
@@ -70,6 +71,7 @@ pub type Replay {
   blocked: Map<Pid, List<Wait>> = Map(),
   stalls_by_process: Map<ProcessId, Map<Awaited, Stall>> = Map(),  // The waits that were cut short.
   delays: List<Stall> = [],  // The waits that lasted until their pipe ended.
+  unfollowed: Unfollowed = Unfollowed {},
 }
   // Files and tables have the same ids here as in the ledger.
   claim @files.size == @ledger.files.size and @tables.size == @ledger.tables.size
@@ -347,8 +349,11 @@ fn Replay.act(edit self, actor: Actor, event: Event) {
 
       @block(actor, Target { number: handle.number, direction }, event.span, is_polled: false)
     }
-    :block_in_poll(targets) => for target in targets {
-      @block(actor, target, event.span, is_polled: true)
+    :block_in_poll(targets, is_shortened) => {
+      for target in targets { @block(actor, target, event.span, is_polled: true) }
+      if is_shortened {
+        @unfollowed.polling[actor.pid] = (actor.process, event.span.first)
+      }
     }
     :block_in_epoll(epoll) => for target in @watched_by(actor, epoll) {
       @block(actor, target, event.span, is_polled: true)
@@ -409,7 +414,7 @@ fn Replay.open(edit self, actor: Actor, opening: Opening) -> FileId {
     stack: opening.stack,
   })
 
-  file = File { origin, name: opening.name }
+  file = File { origin, name: opening.name, may_be_pipe: opening.may_be_pipe }
   @add_file(actor, opening.number, opening.closes_on_exec, file)
 }
 

@@ -21,7 +21,7 @@ pub fn Report.new(take replay: Replay, take stamps: Stamps) -> Report {
     leaks: leaks.by_site(replay),
     stalls: replay.stalls(),
     open_pipes: replay.open_pipes(),
-    warnings: replay.gaps.warnings(),
+    warnings: replay.gaps.warnings() + replay.wait_warnings(),
     replay,
     stamps,
   }

@@ -543,6 +543,7 @@ table Deed     | text: Str {
   cut_restart  | "restart_syscall(<... resuming interrupted poll ...>) = ? ERESTART_RESTARTBLOCK (a)"
   restart      | "restart_syscall(<... resuming interrupted poll ...>) = 0"
   poll         | "poll([@], 40, 10) = 0 (Timeout)"
+  cut_epoll    | "epoll_wait(6, 0x7f, 1, -1) = -1 EINTR (a)"
   select       | "select(1, [0], NULL, NULL, NULL) = 1 (in [0])"
 }
 
@@ -553,6 +554,8 @@ fn doing(opens: Str, deeds: Deeds, entry: Str, hang: Str?) -> Report {
   var lines: List<Text> = [
     "1 {opens}",
     "1 dup2(3, 5) = 5",
+    "1 epoll_create1(0) = 6",
+    `1 epoll_ctl(6, EPOLL_CTL_ADD, 3, {events=EPOLLIN}) = 0`,
     "1 fork() = 2",
     "1 clone(flags=CLONE_FILES|CLONE_THREAD) = 3",
     hang.map(call => "3 {call} <unfinished ...>") else "",
@@ -585,7 +588,7 @@ test "a read of a named pipe is warned about just where one of a pipe is blamed"
 }
 
 test "a shortened poll is warned about just where the whole one is blamed" (deeds: Deeds) {
-  polls = deeds.filter(((_, deed)) => not deed.text.starts_with("read"))
+  polls = deeds.filter(((_, deed)) => not deed.text.starts_with("read") and deed is not :cut_epoll)
   whole_list = doing("pipe([3, 4]) = 0", polls, `{fd=3, events=POLLIN}`, none)
   shortened = doing("pipe([3, 4]) = 0", polls, `{fd=-1}, ...`, none)
   expect whole_list.warnings.is_empty()
