@@ -18,29 +18,34 @@ data PipeEnd {
 // The pipe that a file has reopened, which goes by its read end, and the ends that it has joined.
 data Reopened { pipe: EndId, reads: EndId?, writes: EndId? }
 
-spec fn Replay.is_on(self, file: FileId, end: EndId) -> Bool {
-  file == end
-    or (@reopened.get(file) is some(joined) and (joined.reads == end or joined.writes == end))
+spec fn is_on(reopened: Map<FileId, Reopened>, file: FileId, end: EndId) -> Bool {
+  file == end or (reopened.get(file) is some(joined) and joined.has(end))
 }
 
+spec fn Reopened.has(self, end: EndId) -> Bool { @reads == end or @writes == end }
+
 spec fn Replay.holds_end(self, process: ProcessId, number: Number, end: EndId) -> Bool {
-  any file: FileId { @is_on(file, end) and @holds(process, number, file) }
+  any file: FileId {
+    is_on(@reopened, file, end) and @holds(process, number, file)
+  }
 }
 
 pub fn Replay.peer_of(self, end: EndId) -> EndId? { @pipe_ends.get(end)?.peer }
 
-// The direction only matters for a file that's on both ends.
-pub fn Replay.end_of(self, file: FileId, direction: Direction) -> EndId? {
-  joined = @reopened.get(file) else return if @pipe_ends.has(file) { file } else { none }
-  if direction is :reading {
-    joined.reads else joined.writes
+// Returns the file itself unless it has joined an end. The direction only matters if it's on both.
+fn end_of(reopened: Map<FileId, Reopened>, file: FileId, direction: Direction) -> EndId {
+  joined = reopened.get(file) else return file
+  (wanted, other) = if direction is :reading {
+    (joined.reads, joined.writes)
   } else {
-    joined.writes else joined.reads
+    (joined.writes, joined.reads)
   }
+
+  wanted else other else file
 }
 
-pub fn Replay.other_end(self, file: FileId, direction: Direction) -> EndId? {
-  @peer_of(try @end_of(file, direction))
+fn Replay.other_end(self, file: FileId, direction: Direction) -> EndId? {
+  @peer_of(end_of(@reopened, file, direction))
 }
 
 // Linux won't reopen a socket, so this is none for a pair.
@@ -60,6 +65,8 @@ fn Replay.connect(edit self, first: FileId, second: FileId, is_pipe: Bool) {
 }
 
 fn Replay.join(edit self, file: FileId, pipe: EndId, reopening: Reopening) {
+  proved require file < @files.size and not @reopened.has(file) and not @pipe_ends.has(file)
+
   reads = if reopening.reads { some(pipe) } else { none }
   writes = if reopening.writes { @peer_of(pipe) } else { none }
   if reads is some(end) { @pipe_ends[end].add(file) }
@@ -93,14 +100,41 @@ fn Replay.last_of(self, files: [FileId]) -> FileId? {
 
 // Returns how the last of these files ended, or none if any is still open.
 fn Replay.ending_of(self, files: [FileId]) -> End? {
+  proved require every file in files { file < @files.size }
+  claim (result is none) == (files.is_empty() or files.any(file => @ledger.files[file].end is none))
+  claim if result is some(last) {
+    files.any(file => @ledger.files[file].end == last) and every file in files {
+      @ledger.files[file].end is some(end) and end.cause.line <= last.cause.line
+    }
+  }
+
   if files.any(file => @ledger.files[file].end is none) { return none }
   @ledger.files[try @last_of(files)].end
 }
 
 // Returns each handle for any of the end's files, in the order that the processes started.
 fn Replay.end_holders(self, end: EndId) -> List<Holder> {
+  claim every holder in result { @holds_end(holder.process, holder.number, end) }
+  claim every process: ProcessId {
+    every number: Number {
+      if @holds_end(process, number, end) { result.has(Holder { process, number }) }
+    }
+  }
+
   if @pipe_ends[end].later_files.is_empty() { return @holders(end) }
-  found = Set.of(@files_on(end).flat_map(file => @holders(file)))
+  var found = Set<Holder>()
+  files = @files_on(end)
+  for at, file in files {
+    invariant every holder in found { @holds_end(holder.process, holder.number, end) }
+    invariant every done in files[..at] {
+      every holder: Holder {
+        if @holds(holder.process, holder.number, done) { found.has(holder) }
+      }
+    }
+
+    found.extend(@holders(file))
+  }
+
   found.keys().sorted_by(holder => (holder.process, holder.number))
 }
 

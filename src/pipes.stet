@@ -13,7 +13,7 @@ pub data Wait {
 }
 
 // Waits are for the same thing if they're on the same end, or the same file if that has no end.
-data Awaited { id: FileId, direction: Direction }
+pub data Awaited { id: FileId, direction: Direction }
 
 // A pipe that has ended can be reopened and end again, so each time counts by itself.
 data Finding { process: ProcessId, awaited: Awaited, reopenings: Size }
@@ -46,8 +46,8 @@ pub fn Replay.stalls(self) -> List<Stall> {
     .sorted_by(stall => stall.wait.span.first)
 }
 
-fn Replay.awaited(self, file: FileId, direction: Direction) -> Awaited {
-  Awaited { id: @end_of(file, direction) else file, direction }
+pub fn Replay.awaited(self, file: FileId, direction: Direction) -> Awaited {
+  Awaited { id: end_of(@reopened, file, direction), direction }
 }
 
 fn Replay.finding(self, wait: Wait) -> Finding {
@@ -60,13 +60,13 @@ fn Replay.finding(self, wait: Wait) -> Finding {
 
 // A pipe that both has a reader and can't end yet, though the trace shows nobody waiting for it.
 // `file` is the first of the read end's that's still open.
-pub data OpenPipe { file: FileId, readers: List<Holder>, suspects: List<Suspect> }
+pub data OpenPipe { read_end: EndId, file: FileId, readers: List<Holder>, suspects: List<Suspect> }
 
 // Returns those whose write end is left with a process that never wrote to it. A trace that has no
 // reads has no waits either, so these are all that it can show.
 pub fn Replay.open_pipes(self) -> List<OpenPipe> {
   claim every pipe in result {
-    @other_end(pipe.file, :reading) is some(peer) and @all_hold(pipe.suspects, peer)
+    @peer_of(pipe.read_end) is some(peer) and @all_hold(pipe.suspects, peer)
   }
 
   waited_for = Set.of(@stalls().map(stall => @finding(stall.wait).awaited.id))
@@ -78,7 +78,7 @@ pub fn Replay.open_pipes(self) -> List<OpenPipe> {
     suspects = @end_holders(end.peer).map(holder => @suspect(holder, end.peer, :reading))
     if suspects.all(suspect => suspect.has_used) { continue }
     if readers.all(reader => @is_self_pipe(reader.process, true, end.peer, suspects)) { continue }
-    found.push(OpenPipe { file, readers, suspects })
+    found.push(OpenPipe { read_end, file, readers, suspects })
   }
 
   found
@@ -259,7 +259,9 @@ spec fn Replay.all_hold(self, suspects: [Suspect], end: EndId) -> Bool {
 }
 
 spec fn Replay.was_let_go(self, end: EndId, ending: End) -> Bool {
-  any file in 0..@files.size { @is_on(file, end) and @ledger.files[file].end == ending }
+  any file in 0..@files.size {
+    is_on(@reopened, file, end) and @ledger.files[file].end == ending
+  }
 }
 
 // All blame for a wait is made here.

@@ -100,6 +100,25 @@ pub type Replay {
     file < @files.size and end.peer != file and @pipe_ends.get(end.peer)?.peer == file
   }
 
+  // An end lists only files that have joined it, and all of those that are still open.
+  claim every id, end in @pipe_ends {
+    every file in end.later_files { @reopened.get(file) is some(joined) and joined.has(id) }
+  }
+  claim every file, joined in @reopened {
+    file < @files.size and every id: EndId {
+      if joined.has(id) {
+        @pipe_ends.get(id) is some(end)
+          and (end.later_files.has(file) or @ledger.files[file].end is not none)
+      }
+    }
+  }
+
+  // A wait that found a pipe's end is judged only by files of its other end.
+  claim every _, found in @ends_found {
+    @pipe_ends.get(end_of(@reopened, found.wait.file, found.wait.direction)) is some(own)
+      and every file in found.others { is_on(@reopened, file, own.peer) }
+  }
+
   // A file is only recorded as opened if the trace has the call that opened it.
   claim every file in @files {
     if file.origin is :opened(opened) {

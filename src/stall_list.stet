@@ -21,7 +21,7 @@ pub fn print<E>(
     wait = stall.wait
     length = stamps.between(wait.span.first, wait.span.last).map(seconds => " ({seconds} s)")
     say("  {describe_wait(replay, wait)}{length else ""}.")
-    end = replay.end_of(wait.file, wait.direction) else wait.file
+    end = replay.awaited(wait.file, wait.direction).id
     if explained.get(end) is some(earlier) and stalls[earlier].blame == stall.blame {
       say("    The cause is the same as for the last wait on #{stalls[earlier].wait.file + 1}.")
       continue
@@ -35,8 +35,7 @@ pub fn print<E>(
     readers = words.holders(replay, pipe.readers)
     say("  No wait was seen, but #{pipe.file + 1} could still be read by {readers}.")
     blame = describe_suspects(replay, pipe.suspects, none, :reading, replay.past_the_end)
-    end = replay.end_of(pipe.file, :reading) else panic("it can be read")
-    for line in explain(replay, end, blame) { say("    {line}.") }
+    for line in explain(replay, pipe.read_end, blame) { say("    {line}.") }
   }
 }
 
