@@ -47,10 +47,20 @@ has the finer rules. To attach to a running program, use `strace -f -o FILE -p P
 process ids proves no leak unless it begins with an execve.
 
 It follows a pipe that's reopened through /dev/fd, /proc/self/fd or /dev/stdout and its like, as in
-`cat <(job)`. It doesn't follow a named pipe, any other path to a pipe, a handle that's sent over
-anything but a socket pair, or what io_uring, fanotify and most ioctls open and close. Where it can't
-tell which handle has arrived, as after a sendmmsg, it lists a file of its own. It needs flags by
-name, and both ends of a pipe, so leave out `-X`, and any `-s` below 2.
+`cat <(job)`.
+
+## Limits
+
+- Named pipes aren't followed, since a path doesn't settle which pipe it is. Nor is any other path to
+  a pipe, such as /proc/PID/fd. A read that hangs on one gets a warning, unless it's a named pipe
+  under /dev/. A hang in a write, a poll or the open itself doesn't.
+- A filter that hides closes can make a leak seem proven, unless the trace goes on to reuse the number.
+- So can io_uring, since what it opens and closes isn't followed. Nor is what fanotify and most ioctls
+  open, or a handle that's sent over anything but a socket pair.
+- strace shows 32 entries of a poll unless `-s` allows more. A hang in a longer one gets a warning.
+- Where it can't tell which file a handle is for, as after a sendmmsg or a copy that races with a dup2,
+  it lists a file of its own. That keeps no other file open, and is never blamed for a pipe.
+- It needs flags by name, and both ends of a pipe, so leave out `-X`, and any `-s` below 2.
 
 Five million lines took about 6 seconds and 640 MB. Each fork also takes time for every open handle,
 and each wait takes memory for every holder: 4,000 workers that all wait on one pipe need 1.3 GB.
@@ -81,7 +91,7 @@ Proved of the replay (src/replay.stet and its parts):
 - When a close, a dup2, an exec or a thread's end takes a file's last copy, the process that's
   recorded as its last holder had it, under the number that's recorded.
 - The list of unreadable lines is complete, and no gap is forgotten once it has been noticed.
-  Noticing a missed close, an unexplained id or a missing `-f` is only tested.
+  Noticing a missed close, an unexplained id, a missing `-f` or untraced threads is only tested.
 
 Proved of the leaks (src/leaks.stet):
 - A leak is listed as proven only if an event opens the file, it ended by an exit, and no line
@@ -101,19 +111,24 @@ Proved of split calls (src/rejoin.stet and src/decode.stet), given whose each li
 - The events that a call makes don't depend on the lines that it was split across. Which of the two
   lines they take effect on is only tested.
 
-Proved of blame (src/pipes.stet):
+Proved of blame (src/pipes.stet and src/ends.stet), where an end is the file that the pipe was made
+with and every file that's recorded as having joined it:
 - Whoever is blamed for a wait either has the pipe's other end when the wait is cut short, or is
-  recorded as its last holder after the wait began. Whoever is listed for a pipe that nobody waited
-  on has its other end too. After a raced fork, "has" includes the child's supposed copy.
-- If a wait is cut short while another process has the other end, the blame names every holder.
-  Noticing the wait, forgetting it later, and whether a late holder deserves blame are only tested.
+  recorded as the last holder of one of its files after the wait began. Whoever is listed for a pipe
+  that nobody waited on has its other end too. After a raced fork, "has" includes the child's
+  supposed copy.
+- If a wait is cut short while another process has any file of the other end, the blame names every
+  holder of each of them.
+- Which ends an open joins is only tested. So are noticing a wait, forgetting it later, which of an
+  end's files lasted longest, whether a late holder deserves blame, and the warnings about waits.
 
 Also only tested: parsing lines and telling whose they are, passing each joined call on, which
 operations each call stands for, pairing sends with receives, and printing. The tests compare
 lifetimes, printed leaks, hangs and pipes that end late with a simple kernel on generated runs. That
-kernel kills processes, reuses ids, shares and unshares tables, and sends and drops handles. Its
-runs also have to give the same report when their calls are split, the same lifetimes when strace is
-quiet, and the same blame when signals interrupt a wait. Races between threads are tested two calls
-at a time, in each order, and not all are noticed: an unshare is only checked against a dup2, and an
-exec by a process that shares its table against nothing. Other tests feed the replay damaged traces,
-and check real traces against what Linux says is open, where strace can run.
+kernel kills processes, reuses ids, shares and unshares tables, reopens pipes, and sends and drops
+handles. Its runs also have to give the same report when their calls are split, the same lifetimes
+when strace is quiet, and the same blame when signals interrupt a wait. Races between threads are
+tested two calls at a time, in each order, and not all are noticed: an unshare or a send is only
+checked against a dup2, and an exec by a process that shares its table against nothing. Other tests
+feed the replay damaged traces, and check real traces against what Linux says is open, where strace
+can run.
