@@ -1,7 +1,9 @@
 # Notes
 
 ## Open questions about the spec
-None.
+- **Does rule 7 reach beyond the paths that are followed?** A process that opens a pipe as
+  /proc/PID/fd/N or /proc/thread-self/fd/N holds an end, but isn't named in a hang on it, and nothing
+  warns of that. Nor is one whose copy is "not seen" because of a race.
 
 ## Rules that must always hold
 1. A file stays open until its last copy closes, in whichever process that is, and no longer.
