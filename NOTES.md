@@ -1,10 +1,5 @@
 # Notes
 
-## Open questions about the spec
-- **Does rule 7 reach beyond the paths that are followed?** A process that opens a pipe as
-  /proc/PID/fd/N or /proc/thread-self/fd/N holds an end, but isn't named in a hang on it, and nothing
-  warns of that. Nor is one whose copy is "not seen" because of a race.
-
 ## Rules that must always hold
 1. A file stays open until its last copy closes, in whichever process that is, and no longer.
 2. A reused handle number never joins two lifetimes.
@@ -14,7 +9,10 @@
 5. A call that's split across lines counts once, just as if it had been on one line.
 6. Every leak is reported once, under the place where it was opened.
 7. Nobody is blamed for keeping a pipe from ending unless they held its other end, and a hang names
-   everyone who did, however they opened it.
+   everyone who did. That leaves out holders by a path that isn't followed, and copies that are
+   "not seen".
+8. A list of a process's handles has every known handle that it had at that line, exactly once, and
+   no other, whatever is closed or reused later.
 
 ## Other rules
 Files and leaks:
@@ -26,6 +24,9 @@ Files and leaks:
   close-on-exec, unless a call shows otherwise.
 - Without stacks, leaks are grouped by program, call and name. Numbers in the name are ignored, and
   for a file made with O_EXCL, only its folder counts.
+- In each list, four or more such groups become one if they have the same program, call and folder,
+  ignoring numbers. It's named like `data/*`, `/job*/*` or `*`, and a subfolder is another folder.
+  That's only for the calls that open by path: open, openat, openat2, creat, open_tree and fspick.
 - A split close, fork or exit_group takes effect on its first line, and a split open, dup or exec on
   its last. A close that fails with anything but EBADF still frees its number.
 - If a thread opens or closes a file while another is forking, the child is taken to have a copy,
@@ -51,6 +52,22 @@ Files and leaks:
 - Until the first process is seen to start a program, it may have threads that the trace hasn't
   shown, so a thread's exit call doesn't end it. With `--threads`, it goes by the id that acts first,
   unless an exec shows its own.
+
+Running out, and the peak:
+- A process runs out when any call by any of its threads fails with EMFILE, on that call's last line.
+  That includes a call whose first line is from before the trace, and one that returns after its
+  process has exited and so has no handles.
+- Running out changes no lifetime, proven leak, blame or warning. So an id that does nothing else
+  gets no warning that no fork explains it.
+- Processes are listed in order of first failure, each at the first of the failures at which it had
+  the most known handles. A known handle is one for any file in the table of files.
+- If a process's threads have tables of their own, it has the handles in all of them. One that has
+  the same number and file in several counts once.
+- The peak is taken once a line has taken effect, and names the program that's running then. Ties go
+  to the earliest line, and then the lowest id.
+- The first process has its handles from before the trace from line 1. Any other that no fork
+  explains has them from its first call about handles or processes.
+- Handles are grouped as leaks are. The largest group comes first, and ties go to the lowest handle.
 
 Gaps, each of which gets a warning:
 - A line that can't be read is skipped, and no file that was open across it is a proven leak.
