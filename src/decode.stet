@@ -215,6 +215,11 @@ fn open(opener: Opener, call: Call, answer: Str, stack: [Text]) -> Action {
 // The others take a name that isn't a path, or give a handle that can't be read or written.
 fn Opener.opens_path(self) -> Bool { self is :open | :openat | :openat2 | :creat }
 
+// Says whether the call finds its file by a path, whatever the handle is good for.
+pub fn takes_path(call: Str) -> Bool {
+  Opener.from_name(call) is some(opener) and (opener.opens_path() or opener is :open_tree | :fspick)
+}
+
 fn reopening(path: Str, flags: Str) -> Reopening? {
   source = try handle_named_by(path)
   has_access = not syntax.has_flag(flags, "O_PATH")

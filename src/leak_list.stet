@@ -1,6 +1,7 @@
 // Prints the leaks, under the places where they were opened.
-import ./leaks { Heading, Leak, Site }
+import ./leaks { Heading, Leak }
 import ./replay { Replay }
+import ./sites { Site }
 import ./words
 
 const examples_in_brief = 3

@@ -2,6 +2,7 @@
 import ./gaps { Gaps }
 import ./ledger { FileId, Lifetime, Number }
 import ./replay { File, Replay, Strangers }
+import ./sites { Folders, Site }
 import ./traces { Trace }
 
 // Why a leak isn't proven.
@@ -16,12 +17,6 @@ pub type Doubt =
 pub type Verdict = proven | possible(Doubt)
 
 pub data Leak { file: FileId, verdict: Verdict }
-
-// Where a file was opened, as nearly as the trace can tell.
-pub type Site = before_trace | received | unseen | call(Caller)
-
-// With a stack, `pattern` is empty. Without one, the name has to tell one caller from another.
-pub data Caller { program: Text?, call: Text, pattern: Text, stack: List<Text> }
 
 pub data Heading { is_proven: Bool, site: Site }
 
@@ -138,12 +133,18 @@ pub fn by_site(replay: Replay) -> Map<Heading, List<Leak>> {
   }
 
   // Each leak is under its own heading, and each heading has all of its leaks and no others.
-  claim every leak in find(replay) { result.has(heading_of(replay, leak)) }
-  claim every heading, group in result {
-    group == find(replay).filter(leak => heading_of(replay, leak) == heading)
+  claim every leak in find(replay) {
+    result.has(heading_of(replay, crowding(replay, find(replay)), leak))
   }
 
-  find(replay).group_by(leak => heading_of(replay, leak))
+  claim every heading, group in result {
+    group == find(replay)
+      .filter(leak => heading_of(replay, crowding(replay, find(replay)), leak) == heading)
+  }
+
+  found = find(replay)
+  crowded = crowding(replay, found)
+  found.group_by(leak => heading_of(replay, crowded, leak))
 }
 
 // What a reader can rely on, from the trace's events to the heading that says a leak is proven.
@@ -175,40 +176,23 @@ spec fn is_shown(trace: Trace, replayed: Replay, id: FileId) -> Bool {
     }
 }
 
-fn heading_of(replay: Replay, leak: Leak) -> Heading {
-  Heading { is_proven: leak.verdict is :proven, site: site_of(replay, replay.files[leak.file]) }
-}
+// The crowded folders of each list of leaks.
+data Crowding { proven: Folders, possible: Folders }
 
-fn site_of(replay: Replay, file: File) -> Site {
-  match file.origin {
-    :before_trace => :before_trace
-    :received => :received
-    :unseen => :unseen
-    :opened(opened) => :call(Caller {
-      program: replay.processes[opened.process].program_at(opened.line),
-      call: opened.call,
-      pattern: if opened.stack.is_empty() { pattern(file.name, opened.is_exclusive) } else { "" },
-      stack: opened.stack,
-    })
+fn crowding(replay: Replay, found: [Leak]) -> Crowding {
+  Crowding {
+    proven: Folders(replay, found.filter(leak => leak.verdict is :proven).map(leak => leak.file)),
+    possible: Folders(
+      replay,
+      found.filter(leak => leak.verdict is not :proven).map(leak => leak.file),
+    ),
   }
 }
 
-// Hides what differs between one call and the next from the same code: the numbers in a name, or
-// all of a name that's been made up for O_EXCL, as mkstemp does.
-fn pattern(name: Str, is_exclusive: Bool) -> Text {
-  if is_exclusive {
-    (folder, last) = name.cut_last('/')
-    return if last is none { "*" } else { "{folder}/*" }
+fn heading_of(replay: Replay, crowded: Crowding, leak: Leak) -> Heading {
+  if leak.verdict is :proven {
+    Heading { is_proven: true, site: crowded.proven.site_of(replay, leak.file) }
+  } else {
+    Heading { is_proven: false, site: crowded.possible.site_of(replay, leak.file) }
   }
-
-  var masked = "", is_in_number = false
-  for c in name.chars {
-    if not c.is_digit() { masked.push_char(c) } else if not is_in_number { masked.push('*') }
-    is_in_number = c.is_digit()
-  }
-
-  masked
 }
-
-expect pattern("/tmp/job-12.3.log", false) == "/tmp/job-*.*.log"
-expect pattern("/tmp/tmpXk3a", true) == "/tmp/*" and pattern("tmpXk3a", true) == "*"

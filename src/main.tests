@@ -559,3 +559,48 @@ test "a read of a named pipe that's interrupted and then succeeds gets no warnin
 
   expect_findings("--brief", trace, expected)
 }
+
+test "four or more names in one folder are one group" with scenarios {
+  trace = """
+    100 execve("/bin/p", ["p"], 0x1 /* 1 var */) = 0
+    100 fork() = 101
+    101 openat(AT_FDCWD, "/etc/a", O_RDONLY) = 3
+    101 openat(AT_FDCWD, "/etc/b", O_RDONLY) = 4
+    101 openat(AT_FDCWD, "/etc/c", O_RDONLY) = 5
+    101 openat(AT_FDCWD, "/job1/in", O_RDONLY) = 6
+    101 openat(AT_FDCWD, "/job2/in", O_RDONLY) = 7
+    101 openat(AT_FDCWD, "/job2/out", O_RDONLY) = 8
+    101 openat(AT_FDCWD, "/job2/err", O_RDONLY) = 9
+    101 openat(AT_FDCWD, "/job30/key", O_RDONLY) = 10
+    101 openat(AT_FDCWD, "/job2/sub/x", O_RDONLY) = 11
+    101 exit_group(0) = ?
+    100 openat(AT_FDCWD, "/etc/d", O_RDONLY) = 3
+
+    """
+
+  expected = """
+    Proven leaks: 9
+      5 files opened in p by openat: /job*/*
+        #4 /job1/in, opened at line 6: 101 (p) exited at line 12 with it open as handle 6
+        #5 /job2/in, opened at line 7: 101 (p) exited at line 12 with it open as handle 7
+        #6 /job2/out, opened at line 8: 101 (p) exited at line 12 with it open as handle 8
+        and 2 more
+      1 file opened in p by openat: /etc/a
+        #1 /etc/a, opened at line 3: 101 (p) exited at line 12 with it open as handle 3
+      1 file opened in p by openat: /etc/b
+        #2 /etc/b, opened at line 4: 101 (p) exited at line 12 with it open as handle 4
+      1 file opened in p by openat: /etc/c
+        #3 /etc/c, opened at line 5: 101 (p) exited at line 12 with it open as handle 5
+      1 file opened in p by openat: /job2/sub/x
+        #9 /job2/sub/x, opened at line 11: 101 (p) exited at line 12 with it open as handle 11
+
+    Possible leaks: 1
+      1 file opened in p by openat: /etc/d
+        #10 /etc/d, opened at line 13: still open in 100 (p) as handle 3
+
+    Pipes kept from ending: none
+
+    """
+
+  expect_findings("-b", trace, expected)
+}
