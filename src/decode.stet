@@ -86,7 +86,9 @@ fn actions_of(content: Content, stack: [Text]) -> List<Action> {
     :call(text) => {
       call = syntax.parse_call(text) else panic("a call's record begins with its name")
       if call.outcome is :missing { return [:unreadable] }
-      actions_of_call(call, stack) catch Malformed(_) { [:unreadable] }
+      var actions: List<Action> = actions_of_call(call, stack) catch Malformed(_) { [:unreadable] }
+      if call.outcome == :failed("EMFILE") { actions.push(:ran_out(call.name)) }
+      actions
     }
     :unfinished(text) => {
       call = syntax.parse_call(text) else panic("a call's record begins with its name")

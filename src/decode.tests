@@ -143,3 +143,20 @@ test "no call's flags are taken for others when -X prints them as numbers" {
   expect not decoded(call.replace("@", flag)).has(:unreadable)
   expect decoded(call.replace("@", "0x5451" + each(copy "", " /* {flag} */"))) == [:unreadable]
 }
+
+test "any call runs out if it fails with EMFILE, and does nothing else that it didn't" {
+  call = each(
+    `openat(AT_FDCWD, "a", O_RDONLY)`,
+    "clone(flags=CLONE_PIDFD|SIGCHLD)",
+    "clone(flags=0x1011)",
+    "close(3)",
+    "recvmsg(3, 0x7f, 0)",
+    `poll([{fd=3}], 1, 0)`,
+    "never_heard_of(1)",
+  )
+
+  others = decoded("{call} = -1 ENFILE (Too many open files in system)")
+  expect not others.any(action => action is :ran_out(_))
+  expect decoded("{call} = -1 EMFILE (Too many open files)") == others + [:ran_out(call.cut('(').0)]
+  expect decoded(`open("= -1 EMFILE (a)", O_RDONLY) = -1 ENOENT (b)`).is_empty()
+}

@@ -64,6 +64,7 @@ pub type Action =
   | process_exits
   | gone(How)  // strace has seen the last of this thread.
   | child_ended(Pid)
+  | ran_out(call: Text)  // It failed with EMFILE.
   | unreadable
 
 pub data Event { pid: Pid, span: Span, action: Action }
@@ -89,7 +90,7 @@ pub fn Event.line(self) -> Size {
     :block(_, _) | :block_in_poll(_, _) | :block_in_epoll(_) | :shut_down(_) => @span.first
 
     :begin_redirect(_) | :unshare | :lose_track(_) | :unreadable => @span.first
-    :end_of_file(_, _) | :broken_pipe | :give_up | :poll_returned(_) => @span.last
+    :end_of_file(_, _) | :broken_pipe | :give_up | :poll_returned(_) | :ran_out(_) => @span.last
     :takes_id(_) | :exec(_) | :thread_exits | :gone(_) | :child_ended(_) => @span.last
   }
 }

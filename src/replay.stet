@@ -1,5 +1,5 @@
 // Replays a trace's events on a ledger, and remembers where each file came from.
-part closing, ends, passing, pipes, races, threads, unfollowed
+part census, closing, ends, passing, pipes, races, threads, unfollowed
 
 import ./events { Direction, Event, Mention, Opening, Reopening, Spawn, Target }
 import ./gaps { Gaps }
@@ -40,6 +40,7 @@ pub type Replay {
   pub readonly files: List<File> = [],
   pub readonly processes: List<Process> = [],
   pub readonly gaps: Gaps = Gaps {},
+  census: Census = Census {},
   tables: List<Table> = [],
   threads: Map<Pid, Thread> = Map(),
   ids_after_exec: Map<Pid, Pid> = Map(),
@@ -262,17 +263,26 @@ pub fn run(trace: Trace, strangers_are: Strangers = :processes) -> Replay {
   past_the_end = trace.line_count + 1
   events: ProofOnly<List<Event>> = proof_only(trace.events)
   survey = Replay { past_the_end, events, strangers_are, is_survey: true }.play(trace)
-  informed = Replay {
-    past_the_end,
-    events,
-    strangers_are,
-    is_survey: false,
-    early_handles: take survey.early_handles,
-    deliveries: take survey.deliveries,
-    forks_during_close: take survey.forks_during_close,
-  }
+  informed = survey.start_again(Census {}).play(trace)
 
-  informed.play(trace)
+  // Only now is it known on which lines to list a process's handles.
+  listed_lines = informed.lines_to_list()
+  if listed_lines.is_empty() { return informed }
+  informed.start_again(Census { listed_lines }).play(trace)
+}
+
+// Returns a replay that hasn't begun, and has what the survey found.
+fn Replay.start_again(take self, take census: Census) -> Replay {
+  Replay {
+    past_the_end: @past_the_end,
+    events: @events,
+    strangers_are: @strangers_are,
+    is_survey: false,
+    census,
+    early_handles: take @early_handles,
+    deliveries: take @deliveries,
+    forks_during_close: take @forks_during_close,
+  }
 }
 
 fn Replay.play(take self, trace: Trace) -> Replay {
@@ -307,6 +317,12 @@ fn Replay.apply(edit self, event: Event) {
   if event.action is :unreadable {
     @gaps.unreadable_lines.push(event.line())
     @lose_track_of_every_pair()
+    return
+  }
+
+  // This is only noted. It isn't an act, which could change what's made of a race or of a new id.
+  if event.action is :ran_out(call) {
+    if not @is_survey { @ran_out(event.pid, call, event.line()) }
     return
   }
 
@@ -418,7 +434,7 @@ fn Replay.act(edit self, actor: Actor, event: Event) {
     :process_exits => @end_process(actor.cause(:exited))
     :gone(how) => @thread_gone(actor, how)
     :child_ended(child) => @child_ended(actor, child)
-    :unreadable => {}
+    :ran_out(_) | :unreadable => {}
   }
 }
 

@@ -1,9 +1,11 @@
 // Puts the parts of the report in order. The findings follow the table of files, which can be long,
 // so that they're what a terminal is left showing.
+import ./handle_list
 import ./leak_list
 import ./leaks { Heading, Leak }
+import ./ledger { ProcessId }
 import ./lifetimes
-import ./replay { OpenPipe, Replay, Stall }
+import ./replay { OpenPipe, Replay, Shortage, Stall }
 import ./stall_list
 import ./stamps { Stamps }
 
@@ -13,6 +15,7 @@ pub type Report {
   leaks: Map<Heading, List<Leak>>,
   stalls: List<Stall>,
   open_pipes: List<OpenPipe>,
+  shortages: List<(ProcessId, Shortage)>,
   warnings: List<Text>,
 }
 
@@ -21,6 +24,7 @@ pub fn Report.new(take replay: Replay, take stamps: Stamps) -> Report {
     leaks: leaks.by_site(replay),
     stalls: replay.stalls(),
     open_pipes: replay.open_pipes(),
+    shortages: replay.shortages(),
     warnings: replay.gaps.warnings() + replay.wait_warnings(),
     replay,
     stamps,
@@ -28,7 +32,11 @@ pub fn Report.new(take replay: Replay, take stamps: Stamps) -> Report {
 }
 
 pub fn Report.is_clean(self) -> Bool {
-  @leaks.is_empty() and @stalls.is_empty() and @open_pipes.is_empty() and @warnings.is_empty()
+  @leaks.is_empty()
+    and @stalls.is_empty()
+    and @open_pipes.is_empty()
+    and @shortages.is_empty()
+    and @warnings.is_empty()
 }
 
 pub fn Report.print<E>(self, is_brief: Bool, say: fn(Str) fails E) {
@@ -42,6 +50,11 @@ pub fn Report.print<E>(self, is_brief: Bool, say: fn(Str) fails E) {
   leak_list.print(@replay, @leaks, is_proven: false, is_brief, say)
   say("")
   stall_list.print(@replay, @stamps, @stalls, @open_pipes, say)
+
+  if not @shortages.is_empty() {
+    say("")
+    handle_list.print_shortages(@replay, @shortages, is_brief, say)
+  }
 
   if not @warnings.is_empty() {
     say("")

@@ -1,5 +1,5 @@
 // The phrases that several parts of the report use.
-import ./ledger { How, ProcessId }
+import ./ledger { FileId, How, ProcessId }
 import ./speakers { unnamed }
 import ./replay { Holder, Replay }
 
@@ -8,6 +8,12 @@ pub fn process(replay: Replay, id: ProcessId, line: Size) -> Text {
   found = replay.processes[id]
   pid = if found.pid == unnamed { "first" } else { "{found.pid}" }
   if found.program_at(line) is some(program) { "{pid} ({program})" } else { pid }
+}
+
+pub fn file(replay: Replay, id: FileId) -> Text {
+  found = replay.files[id]
+  opened = if found.origin is :opened(how) { ", opened at line {how.line}" } else { "" }
+  "#{id + 1} {found.name}{opened}"
 }
 
 // Lists the handles that are left when the trace ends.

@@ -1,0 +1,50 @@
+// Prints what a process had at one line, under the places where those files were opened.
+import ./ledger { ProcessId }
+import ./replay { Holding, Replay, Shortage }
+import ./site_list
+import ./sites { Folders }
+import ./words
+
+pub fn print_shortages<E>(
+  replay: Replay,
+  shortages: [(ProcessId, Shortage)],
+  is_brief: Bool,
+  say: fn(Str) fails E,
+) {
+  say("Out of handles: {shortages.size.with_commas()}")
+  for (process, shortage) in shortages {
+    again = if shortage.times > 1 {
+      " It ran out {shortage.times.with_commas()} times."
+    } else {
+      ""
+    }
+
+    say("  {summary(replay, process, shortage.holding)}, when {shortage.call} failed.{again}")
+    print_handles(replay, shortage.holding, is_brief, say)
+  }
+}
+
+fn summary(replay: Replay, process: ProcessId, holding: Holding) -> Text {
+  holder = words.process(replay, process, holding.line + 1)  // The line has taken effect.
+  "{holder} had {holding.count.with_noun("known handle")} at line {holding.line}"
+}
+
+fn print_handles<E>(replay: Replay, holding: Holding, is_brief: Bool, say: fn(Str) fails E) {
+  handles = holding.handles.sorted_by(handle => (handle.number, handle.file))
+  folders = Folders(replay, handles.map(handle => handle.file))
+  groups = handles.group_by(handle => folders.site_of(replay, handle.file))
+  for site in groups.keys().sorted_by(site => -groups[site].size) {
+    group = groups[site]
+    site_list.print_group(
+      replay,
+      site,
+      group.map(handle => handle.file),
+      "handle",
+      is_brief,
+      at => {
+        "handle {group[at].number}: {words.file(replay, group[at].file)}"
+      },
+      line => say("    {line}"),
+    )
+  }
+}
