@@ -10,7 +10,12 @@ pub data Holding { line: Size, count: Size, handles: List<Handle> }
 // A process's failures. The call and the holding are those of the one at which it had most.
 pub data Shortage { first_line: Size, times: Size, call: Text, holding: Holding }
 
-data Census { listed_lines: Set<Size> = Set(), shortages: Map<ProcessId, Shortage> = Map() }
+data Census {
+  is_on: Bool = false,  // Most traces need none, and don't pay for it.
+  listed_lines: Set<Size> = Set(),
+  tally: Tally = Tally.new(),
+  shortages: Map<ProcessId, Shortage> = Map(),
+}
 
 // Returns the processes that ran out, in the order of their first failures.
 pub fn Replay.shortages(self) -> List<(ProcessId, Shortage)> {
@@ -21,6 +26,12 @@ pub fn Replay.shortages(self) -> List<(ProcessId, Shortage)> {
 
 fn Replay.lines_to_list(self) -> Set<Size> {
   Set.of(@census.shortages.map((_, shortage) => shortage.holding.line))
+}
+
+// Called once each event has taken effect.
+fn Replay.take_census(edit self, event: Event) {
+  for place in @ledger.take_changes() { @census.tally.note_change(@ledger, place) }
+  if event.action is :ran_out(call) { @ran_out(event.pid, call, event.line()) }
 }
 
 fn Replay.ran_out(edit self, pid: Pid, call: Str, line: Size) {
@@ -49,12 +60,11 @@ fn Holding.beats(self, other: Holding) -> Bool {
   @count > other.count or (@count == other.count and @line < other.line)
 }
 
-fn Replay.holding(self, process: ProcessId, line: Size) -> Holding {
-  handles = @handles_of(process)
+fn Replay.holding(edit self, process: ProcessId, line: Size) -> Holding {
   Holding {
     line,
-    count: handles.size,
-    handles: if @census.listed_lines.has(line) { handles } else { [] },
+    count: @census.tally.count(@ledger, process),
+    handles: if @census.listed_lines.has(line) { @handles_of(process) } else { [] },
   }
 }
 

@@ -21,6 +21,7 @@ pub type Call =
   | misread(socket: Small, Misreading)
   | missend(socket: Small, handle: Small, Missending)
   | take_copy(Small)  // By pidfd_getfd.
+  | run_out
   | unshare
   | fork
   | fork_sharing  // The child is a process of its own, on its parent's table.
@@ -85,6 +86,9 @@ pub data File {
 // it returns.
 pub data Line { pid: Int, thread: Int, text: Text, result: Text? = none, is_private: Bool = false }
 
+// What a process had once a line had taken effect, as `(number, file)`.
+pub data Holding { line: Int, process: Int, handles: List<(Int, Int)>, ran_out: Bool }
+
 pub data Kernel {
   processes: List<Process>,  // These are all that there have been. A parent is a position here.
   threads: List<Thread>,
@@ -92,6 +96,7 @@ pub data Kernel {
   files: List<File>,
   is_quiet: Bool,  // As with -qq, nothing is printed when a thread has exited.
   lines: List<Line> = [],
+  holdings: List<Holding> = [],  // There's one for each running process, after each step.
 }
 
 // After a misreading, the trace may not show which file has arrived, so tests have to ask for
@@ -182,9 +187,27 @@ pub fn Kernel.step(edit self, step: Step) {
       @note_endings(before, thread.pid, how)
     }
   }
+
+  @note_holdings(ran_out: if step.call is :run_out { some(thread.pid) } else { none })
+}
+
+fn Kernel.note_holdings(edit self, ran_out: Int?) {
+  for pid in Set.of(@threads.map(thread => thread.pid)) {
+    threads = @threads_of(pid)
+    handles = threads.flat_map(
+      thread => @tables[thread.table].handles.map(handle => (handle.number, handle.file))
+    )
+    @holdings.push(Holding {
+      line: @lines.size,
+      process: @process_of(threads[0]),
+      handles: Set.of(handles).keys().sorted(),
+      ran_out: ran_out == pid,
+    })
+  }
 }
 
 const bad = "-1 EBADF (Bad file descriptor)"
+const no_room = "-1 EMFILE (Too many open files)"
 const invalid = "-1 EINVAL (Invalid argument)"
 
 // Returns the call's text, its result, and what it would be called if it ended a file.
@@ -260,6 +283,7 @@ fn Kernel.call(edit self, thread: Thread, call: Call) -> (Text, Text, Text) {
     :missend(socket, handle, how) => @missend(at, socket, handle, how)
     :take_copy(from) =>
       ("pidfd_getfd(9, {from}, 0", @tables[at].dup(from, @tables[at].free_from(0), true), "")
+    :run_out => ("eventfd(0", no_room, "")
     :unshare => {
       _ = @unshare(thread)
       ("unshare(CLONE_FILES", "0", "")

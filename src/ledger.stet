@@ -27,6 +27,7 @@ pub data Lifetime { copies: Set<Place>, end: End? }
 pub type Ledger {
   pub readonly tables: List<Map<Number, Slot>> = [],
   pub readonly files: List<Lifetime> = [],
+  changes: List<Place>? = none,  // These are only kept if someone has asked for them.
 }
   // A file's copies are exactly the handles that stand for it, in every table.
   claim every place: Place {
@@ -77,7 +78,16 @@ spec fn ended_by(before: Ledger, after: Ledger, table: TableId, cause: Cause) ->
   }
 }
 
-pub fn Ledger.new() -> Ledger { Ledger {} }
+pub fn Ledger.new(keeps_changes: Bool = false) -> Ledger {
+  Ledger { changes: if keeps_changes { some(List<Place>()) } else { none } }
+}
+
+// Returns the places that have been emptied or filled since the last call, other than by copying a
+// whole table.
+pub fn Ledger.take_changes(edit self) -> List<Place> {
+  edit changes = @changes else return []
+  replace(edit changes, [])
+}
 
 pub fn Ledger.slot(self, place: Place) -> Slot? {
   require place.table < @tables.size
@@ -106,6 +116,8 @@ pub fn Ledger.release(edit self, place: Place, cause: Cause) {
     }
   }
 
+  // A place is always released before it's filled, so this notes both.
+  if edit @changes is some(changes) { changes.push(place) }
   slot = @tables[place.table].swap_remove(place.number) else return
   edit file = @files[slot.file]
   _ = file.copies.swap_remove(place)

@@ -7,6 +7,7 @@ import ./inbox { Inbox }
 import ./ledger { Cause, End, FileId, How, Ledger, Number, Place, ProcessId, TableId, slot_in }
 import ./lines { Pid }
 import ./rejoin { Span }
+import ./tally { Tally }
 import ./traces { Trace }
 
 pub data Opened {
@@ -263,12 +264,13 @@ pub fn run(trace: Trace, strangers_are: Strangers = :processes) -> Replay {
   past_the_end = trace.line_count + 1
   events: ProofOnly<List<Event>> = proof_only(trace.events)
   survey = Replay { past_the_end, events, strangers_are, is_survey: true }.play(trace)
-  informed = survey.start_again(Census {}).play(trace)
+  is_on = trace.events.any(event => event.action is :ran_out(_))
+  informed = survey.start_again(Census { is_on }).play(trace)
 
   // Only now is it known on which lines to list a process's handles.
   listed_lines = informed.lines_to_list()
   if listed_lines.is_empty() { return informed }
-  informed.start_again(Census { listed_lines }).play(trace)
+  informed.start_again(Census { is_on, listed_lines }).play(trace)
 }
 
 // Returns a replay that hasn't begun, and has what the survey found.
@@ -278,6 +280,7 @@ fn Replay.start_again(take self, take census: Census) -> Replay {
     events: @events,
     strangers_are: @strangers_are,
     is_survey: false,
+    ledger: Ledger.new(keeps_changes: census.is_on),
     census,
     early_handles: take @early_handles,
     deliveries: take @deliveries,
@@ -297,6 +300,7 @@ fn Replay.play(take self, trace: Trace) -> Replay {
     invariant lists_unreadable(@gaps, trace.events[..at]) and @gaps.is_in_order()
 
     @apply(event)
+    if @census.is_on { @take_census(event) }
   }
 
   @blame_delays()
@@ -320,12 +324,8 @@ fn Replay.apply(edit self, event: Event) {
     return
   }
 
-  // This is only noted. It isn't an act, which could change what's made of a race or of a new id.
-  if event.action is :ran_out(call) {
-    if not @is_survey { @ran_out(event.pid, call, event.line()) }
-    return
-  }
-
+  // This is only for the census. As an act, it could change what's made of a race or of a new id.
+  if event.action is :ran_out(_) { return }
   if @actor(event) is some(actor) { @act(actor, event) }
 
   // Only now is the id free for another thread.

@@ -1,7 +1,7 @@
 // These tests compare the whole replay with a simple kernel, on generated runs.
 import ./helpers { trace_of }
 import ./kernel {
-  Call, Ending, Kernel, Line, Misreading, Missending, Mode, Process, Run, Small, Step,
+  Call, Ending, Holding, Kernel, Line, Misreading, Missending, Mode, Process, Run, Small, Step,
 }
 
 fn report_on(lines: [Text]) -> Report {
@@ -222,6 +222,59 @@ test "each leak is printed once, as proven or as possible" (run: Run) {
   report = printed(model.lines.map(whole))
   expect printed_leaks(report, "Proven leaks") == proven.sorted()
   expect printed_leaks(report, "Possible leaks") == possible.sorted()
+}
+
+// Both handles from before the trace become known, though only after the first steps.
+fn play_with_shortages(run: Run, between: [Step; 6], unshares: Bool) -> Kernel {
+  var calls: List<Call> = [:run_out, :write(0), :write(5)]
+  if unshares { calls.append([:thread, :unshare]) }
+  var steps = calls.map(call => Step { thread: 0, call })
+  for step in between { steps.append([step, Step { ..step, call: :run_out }]) }
+  run.play(first: steps)
+}
+
+// Returns a section's lines without their programs, and after each process its handles in order.
+fn printed_holdings(report: [Text], title: Str) -> List<Text> {
+  start = report.find_where(line => line.starts_with(title)) else panic("it's expected")
+  var found: List<Text> = [report[start]], rows = List<Text>()
+  for line in report[start + 1..] {
+    if line.is_empty() { break }
+    if line.strip_prefix("      handle ") is some(row) { rows.push(row) }
+    if line.starts_with("    ") { continue }
+    found.append(replace(edit rows, []).sorted())
+    found.push(line.replace(" (first)", "").replace(" (next)", ""))
+  }
+
+  found + rows.sorted()
+}
+
+fn expected_holding(model: Kernel, holding: Holding, ending: Str) -> List<Text> {
+  count = "{holding.handles.size} known handle{if holding.handles.size == 1 { "" } else { "s" }}"
+  rows = holding.handles.map(((number, id)) => match model.files[id].opened {
+    some(line) => "{number}: #{id + 1} {model.files[id].name}, opened at line {line}"
+    none => "{number}: #{id + 1} unknown"
+  })
+
+  pid = model.processes[holding.process].pid
+  ["  {pid} had {count} at line {holding.line}{ending}"] + rows.sorted()
+}
+
+test "whoever ran out is listed with just what the kernel gave it" (
+  run: Run,
+  between: [Step; 6],
+  unshares: Bool,
+) {
+  model = play_with_shortages(run, between, unshares)
+  by_process =
+    model.holdings.filter(holding => holding.ran_out).group_by(holding => holding.process)
+  var expected: List<Text> = ["Out of handles: {by_process.size}"]
+  for _, failures in by_process {
+    most = failures.sorted_by(failure => -failure.handles.size)[0]
+    again = if failures.size > 1 { " It ran out {failures.size} times." } else { "" }
+    expected.append(expected_holding(model, most, ", when eventfd failed.{again}"))
+  }
+
+  expect printed_holdings(printed(model.lines.map(whole)), "Out of handles") == expected
 }
 
 // These calls take effect on their first line, and the rest on their last.

@@ -124,6 +124,7 @@ fn Replay.add_thread(edit self, pid: Pid, process: ProcessId, table: TableId) {
   @processes[process].threads.add(pid)
   if @processes[process].threads.size > 1 { @processes[process].is_threaded = true }
   @tables[table].users.add(pid)
+  if @census.is_on { @census.tally.add_thread(process, table) }
 }
 
 // Takes a thread out of its process and off its table, and returns that table.
@@ -132,6 +133,7 @@ fn Replay.remove_thread(edit self, pid: Pid) -> TableId? {
   table = try thread.table.take()
   _ = @processes[thread.process].threads.swap_remove(pid)
   _ = @tables[table].users.swap_remove(pid)
+  if @census.is_on { @census.tally.remove_thread(thread.process, table) }
   table
 }
 
