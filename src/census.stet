@@ -10,11 +10,16 @@ pub data Holding { line: Size, count: Size, handles: List<Handle> }
 // A process's failures. The call and the holding are those of the one at which it had most.
 pub data Shortage { first_line: Size, times: Size, call: Text, holding: Holding }
 
+// An id that no fork has returned is only given a process once it acts, so its failures wait. The
+// parent is there if it looks like the child of a fork that never returned.
+data Unplaced { shortage: Shortage, parent: Actor? }
+
 data Census {
   is_on: Bool = false,  // Most traces need none, and don't pay for it.
   listed_lines: Set<Size> = Set(),
   tally: Tally = Tally.new(),
   shortages: Map<ProcessId, Shortage> = Map(),
+  unplaced: Map<Pid, Unplaced> = Map(),
 }
 
 // Returns the processes that ran out, in the order of their first failures.
@@ -35,24 +40,100 @@ fn Replay.take_census(edit self, event: Event) {
 }
 
 fn Replay.ran_out(edit self, pid: Pid, call: Str, line: Size) {
-  process = @threads.get(pid)?.process else return
-  failure = Shortage { first_line: line, times: 1, call, holding: @holding(process, line) }
-  add_failures(edit @census.shortages, process, failure)
-}
+  if @likely_process(pid, line) is some(process) {
+    @add_shortage(process, Shortage {
+      first_line: line,
+      times: 1,
+      call,
+      holding: @holding(process, line),
+    })
 
-fn add_failures<K: Key + Plain>(edit shortages: Map<K, Shortage>, key: K, take more: Shortage) {
-  from key
-
-  edit known = shortages.get(key) else {
-    shortages[key] = more
     return
   }
 
-  known.first_line = min(known.first_line, more.first_line)
-  known.times += more.times
-  if more.holding.beats(known.holding) {
-    known.call = take more.call
-    known.holding = take more.holding
+  parent = @next_open_fork().map(fork => fork.0)
+  holding = match parent {
+    some(forker) => @inheritance(forker.table, line)
+    none => Holding { line, count: 0, handles: [] }
+  }
+
+  shortage = Shortage { first_line: line, times: 1, call, holding }
+  id = @unplaced_id(pid)
+  if edit @census.unplaced.get(id) is some(known) {
+    known.shortage.add(shortage)
+  } else {
+    @census.unplaced[id] = Unplaced { shortage, parent }
+  }
+}
+
+// Returns the thread's process, or the one that `add_stranger` would now put it in, if that exists.
+fn Replay.likely_process(self, pid: Pid, line: Size) -> ProcessId? {
+  if @threads.get(pid) is some(thread) { return thread.process }
+  if @next_open_fork() is some((parent, spawn)) {
+    return if spawn.is_thread { parent.process } else { none }
+  }
+
+  if @strangers_are is :threads { @running_in_first_process(line)?.process } else { none }
+}
+
+fn Replay.next_open_fork(self) -> (Actor, Spawn)? {
+  for fork in @open_forks {
+    if @running(fork.parent, fork.line) is some(parent) { return (parent, fork.spawn) }
+  }
+
+  none
+}
+
+// With --threads, the ids that come before the first process has acted are all its own.
+fn Replay.unplaced_id(self, pid: Pid) -> Pid {
+  is_first = @strangers_are is :threads and @processes.is_empty()
+  if is_first and not @census.unplaced.is_empty() { @census.unplaced.key_at(0) } else { pid }
+}
+
+// Gives a new id a process if the event will, so as to see what it had before that event.
+fn Replay.meet(edit self, event: Event) {
+  if @threads.has(event.pid) or event.action is :ran_out(_) | :unreadable { return }
+  id = @unplaced_id(event.pid)
+  next_process = @processes.size
+  process = @actor(event)?.process else return
+  is_new_family = process == next_process and @processes[process].parent is none
+  var shortage = @census.unplaced.swap_remove(id)?.shortage else return
+
+  // A new family has had its handles all along.
+  if is_new_family and shortage.holding.count == 0 {
+    shortage.holding = @holding(process, shortage.first_line)
+  }
+
+  @add_shortage(process, shortage)
+}
+
+// An id that never acts still needs a name in the report.
+fn Replay.finish_census(edit self) {
+  for pid, unplaced in replace(edit @census.unplaced, Map()) {
+    if unplaced.parent is some(parent) {
+      _ = @add_child(parent, pid)
+    } else {
+      @processes.push(Process { pid, parent: none, started: unplaced.shortage.first_line })
+    }
+
+    @add_shortage(@processes.size - 1, unplaced.shortage)
+  }
+}
+
+fn Replay.add_shortage(edit self, process: ProcessId, take shortage: Shortage) {
+  if edit @census.shortages.get(process) is some(known) {
+    known.add(shortage)
+  } else {
+    @census.shortages[process] = shortage
+  }
+}
+
+fn Shortage.add(edit self, take more: Shortage) {
+  @first_line = min(@first_line, more.first_line)
+  @times += more.times
+  if more.holding.beats(@holding) {
+    @call = take more.call
+    @holding = take more.holding
   }
 }
 
@@ -65,6 +146,15 @@ fn Replay.holding(edit self, process: ProcessId, line: Size) -> Holding {
     line,
     count: @census.tally.count(@ledger, process),
     handles: if @census.listed_lines.has(line) { @handles_of(process) } else { [] },
+  }
+}
+
+// Returns what a child would have if it were forked from this table now.
+fn Replay.inheritance(self, table: TableId, line: Size) -> Holding {
+  Holding {
+    line,
+    count: @ledger.tables[table].size,
+    handles: if @census.listed_lines.has(line) { @handles_in(Set.of([table])) } else { [] },
   }
 }
 

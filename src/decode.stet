@@ -87,7 +87,7 @@ fn actions_of(content: Content, stack: [Text]) -> List<Action> {
       call = syntax.parse_call(text) else panic("a call's record begins with its name")
       if call.outcome is :missing { return [:unreadable] }
       var actions: List<Action> = actions_of_call(call, stack) catch Malformed(_) { [:unreadable] }
-      if call.outcome == :failed("EMFILE") { actions.push(:ran_out(call.name)) }
+      if running_out(call) is some(action) { actions.push(action) }
       actions
     }
     :unfinished(text) => {
@@ -96,6 +96,7 @@ fn actions_of(content: Content, stack: [Text]) -> List<Action> {
         [:unreadable]
       }
     }
+    :remainder(text) => [running_out(syntax.parse_call(text) else return []) else return []]
     :exited => [:gone(:exited)]
     :killed => [:gone(:killed)]
     :takes_id(id) => [:takes_id(id)]
@@ -103,6 +104,10 @@ fn actions_of(content: Content, stack: [Text]) -> List<Action> {
     :broken_pipe => [:broken_pipe]
     :unreadable => [:unreadable]
   }
+}
+
+fn running_out(call: Call) -> Action? {
+  if call.outcome == :failed("EMFILE") { :ran_out(call.name) } else { none }
 }
 
 fn actions_of_call(call: Call, stack: [Text]) -> List<Action> {

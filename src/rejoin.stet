@@ -7,6 +7,7 @@ import ./syntax
 pub type Content =
   | call(Text)
   | unfinished(Text)  // A call that was still going on when its thread or the trace ended.
+  | remainder(Text)   // A call that began before the trace did, without its first arguments.
   | exited
   | killed
   | takes_id(Pid)  // The thread's exec will return under this id.
@@ -314,7 +315,7 @@ fn Joiner.resume(edit self, pid: Pid, name: Str, rest: Str) {
 
   // On a thread's first line, this is just a call that began before the trace did.
   @abandon(pid)
-  if @last_lines.has(pid) { @push(pid, :unreadable) }
+  @push(pid, if @last_lines.has(pid) { :unreadable } else { :remainder("{name}({rest}") })
 }
 
 // The thread has gone on to something else, so the line with its call's result has been lost.

@@ -4,6 +4,7 @@ fn joined(trace: [Str]) -> List<Text> {
     content = match record.content {
       :call(text) => copy text
       :unfinished(text) => "{text}…"
+      :remainder(text) => "…{text}"
       else => "{record.content}"
     }
 
@@ -50,7 +51,7 @@ test "a part whose other half is lost is unreadable, unless the trace began betw
     "1 <... close resumed>) = 0",
     "1 close(3 <unfinished ...>",
     "1 close(4) = 0",
-  ]) == ["1 2-2 unreadable", "1 3-4 unreadable", "1 4-4 close(4) = 0"]
+  ]) == ["1 1-1 …read() = 0", "1 2-2 unreadable", "1 3-4 unreadable", "1 4-4 close(4) = 0"]
 }
 
 test "a message from strace doesn't break the line that it lands in" {

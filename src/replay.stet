@@ -299,11 +299,13 @@ fn Replay.play(take self, trace: Trace) -> Replay {
   for at, event in trace.events {
     invariant lists_unreadable(@gaps, trace.events[..at]) and @gaps.is_in_order()
 
+    if @census.is_on { @meet(event) }
     @apply(event)
     if @census.is_on { @take_census(event) }
   }
 
   @blame_delays()
+  @finish_census()
   @gaps.skips_children = trace.skips_children
   @gaps.may_skip_threads = trace.may_skip_threads
   self

@@ -700,3 +700,60 @@ test "what strace prints for threads that exit_group is killing is ignored" {
 
   expect endings(trace) == ["a: exited by 1 at 4"] and run(trace_of(trace)).gaps == Gaps {}
 }
+
+// Describes each process that ran out, as `PID, TIMES, at LINE: NUMBER=NAME …`.
+fn ran_out(trace: [Str], strangers_are: Strangers = :processes) -> List<Text> {
+  replay = run(trace_of(trace), strangers_are)
+  replay.shortages().map(((process, shortage)) => {
+    holding = shortage.holding
+    expect holding.count == holding.handles.size
+    handles = holding.handles.map(handle => " {handle.number}={replay.files[handle.file].name}")
+    "{replay.processes[process].pid}, {shortage.times}, at {holding.line}:{handles.sorted().join("")}"
+  })
+}
+
+fn refused(pid: Int) -> Text { "{pid} dup(3) = -1 EMFILE (Too many open files)" }
+
+test "a process that runs out before it acts already has its handles from before the trace" {
+  expect ran_out([refused(1)]) == ["1, 1, at 1:"]
+  expect ran_out([refused(2), refused(1), refused(2), "1 close(3<a>) = 0", "2 close(4<b>) = 0"])
+    == ["2, 2, at 1: 4=b", "1, 1, at 2: 3=a"]
+  expect ran_out([refused(1), "1 dup(3<a>) = 4", refused(1)]) == ["1, 2, at 3: 3=a 4=a"]
+}
+
+test "with --threads, a new id's failure is the first process's" {
+  expect ran_out([refused(2), refused(3)], :threads) == ["2, 2, at 1:"]
+  expect ran_out([refused(2), refused(3), "1 close(3<a>) = 0", refused(4)], :threads)
+    == ["1, 3, at 1: 3=a"]
+}
+
+test "the child of a fork that never returned runs out with what it inherited" {
+  opens = `1 open("a", O_RDONLY) = 3`
+  expect ran_out([opens, "1 vfork( <unfinished ...>", refused(2), each("", "2 close(3) = 0")])
+    == ["2, 1, at 3: 3=a"]
+  expect ran_out([opens, "1 clone({thread_flags} <unfinished ...>", refused(2)])
+    == ["1, 1, at 3: 3=a"]
+}
+
+test "a failure counts if its call began before the trace, or returns after its process's exit" {
+  returns = "2 <... accept resumed>NULL, NULL) = -1 EMFILE (Too many open files)"
+  expect ran_out([returns, "2 close(3<a>) = 0"]) == ["2, 1, at 1: 3=a"]
+  expect ran_out([
+    `1 open("a", O_RDONLY) = 3`,
+    "1 clone({thread_flags}) = 2",
+    "2 accept(3,  <unfinished ...>",
+    "1 exit_group(0) = ?",
+    returns,
+  ]) == ["1, 1, at 5:"]
+}
+
+test "two processes that have had one id run out separately" {
+  expect ran_out([
+    "1 fork() = 2",
+    refused(2),
+    "2 exit_group(1) = ?",
+    `1 open("a", O_RDONLY) = 3`,
+    "1 fork() = 2",
+    refused(2),
+  ]) == ["2, 1, at 2:", "2, 1, at 6: 3=a"]
+}

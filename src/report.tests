@@ -750,6 +750,37 @@ test "a trace that no kernel could write still gets a report" (
   report_on(lines).print(false, _ => {})
 }
 
+// Returns the report without the section on running out, and whether it had one.
+fn other_sections(lines: [Text], strangers_are: replay.Strangers) -> (List<Text>, Bool) {
+  trace = trace_of(lines.map(line => line[..]))
+  var found = List<Text>()
+  Report(replay.run(trace, strangers_are), trace.stamps).print(false, line => found.push(line))
+  start = found.find_where(line => line.starts_with("Out of handles")) else return (found, false)
+  size = found[start..].find_where(line => line.is_empty()) else found.size - start
+  found.remove_range(start - 1, start + size)
+  (found, true)
+}
+
+test "running out changes no other part of the report, whoever does it and whenever" (
+  run: Run,
+  damages: List<Damage>,
+  failures: [(u8, Small); 4],
+  is_split: Bool,
+  strangers_are: replay.Strangers,
+) {
+  model = run.play()
+  var lines = if is_split { overlapped(model.lines) } else { model.lines.map(whole) }
+  for damage in damages { lines = damaged(lines, damage) }
+  for (at, id) in failures {
+    lines.insert(at % (lines.size + 1), "{100 + id} dup(3) = -1 EMFILE (Too many open files)")
+  }
+
+  (rest, has_run_out) = other_sections(lines, strangers_are)
+  expect has_run_out
+  expect other_sections(lines.map(line => line.replace("EMFILE", "ENFILE")), strangers_are)
+    == (rest, false)
+}
+
 test "a thread's exec takes over its process's id, even from a process that's wrongly using it" {
   report = report_on([
     `100 open("a", O_RDONLY) = 3`,
