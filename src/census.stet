@@ -1,5 +1,6 @@
-// Notes what a process had when it ran out of handles. To list them at every failure could take
-// hours, so one replay only counts them, and another lists them on the lines that the first chose.
+// Notes what a process had when it ran out of handles, or had the most of any. To list them each
+// time could take hours, so one replay only counts them, and another lists them on the lines that
+// the first chose.
 part of replay
 
 pub data Handle { number: Number, file: FileId }
@@ -10,16 +11,20 @@ pub data Holding { line: Size, count: Size, handles: List<Handle> }
 // A process's failures. The call and the holding are those of the one at which it had most.
 pub data Shortage { first_line: Size, times: Size, call: Text, holding: Holding }
 
+pub data Peak { process: ProcessId, holding: Holding }
+
 // An id that no fork has returned is only given a process once it acts, so its failures wait. The
 // parent is there if it looks like the child of a fork that never returned.
 data Unplaced { shortage: Shortage, parent: Actor? }
 
 data Census {
   is_on: Bool = false,  // Most traces need none, and don't pay for it.
+  finds_peak: Bool = false,
   listed_lines: Set<Size> = Set(),
   tally: Tally = Tally.new(),
   shortages: Map<ProcessId, Shortage> = Map(),
   unplaced: Map<Pid, Unplaced> = Map(),
+  peak: Peak? = none,
 }
 
 // Returns the processes that ran out, in the order of their first failures.
@@ -29,14 +34,37 @@ pub fn Replay.shortages(self) -> List<(ProcessId, Shortage)> {
     .sorted_by(((_, shortage)) => shortage.first_line)
 }
 
+pub fn Replay.finds_peak(self) -> Bool { @census.finds_peak }
+
+// Returns none if nobody had a handle.
+pub fn Replay.peak(self) -> read Peak? { @census.peak }
+
 fn Replay.lines_to_list(self) -> Set<Size> {
-  Set.of(@census.shortages.map((_, shortage) => shortage.holding.line))
+  var lines = Set.of(@census.shortages.map((_, shortage) => shortage.holding.line))
+  if @census.peak is some(peak) { lines.add(peak.holding.line) }
+  lines
 }
 
 // Called once each event has taken effect.
-fn Replay.take_census(edit self, event: Event) {
+fn Replay.take_census(edit self, event: Event, next: read Event?) {
   for place in @ledger.take_changes() { @census.tally.note_change(@ledger, place) }
   if event.action is :ran_out(call) { @ran_out(event.pid, call, event.line()) }
+  if next?.line() == event.line() { return }
+  for process in @census.tally.take_changed() { @note_peak(process, event.line()) }
+}
+
+fn Replay.note_peak(edit self, process: ProcessId, line: Size) {
+  if not @census.finds_peak { return }
+  count = @census.tally.count(@ledger, process)
+  is_higher = match @census.peak {
+    some(peak) => (-count, line, @processes[process].pid)
+      < (-peak.holding.count, peak.holding.line, @processes[peak.process].pid)
+    none => count > 0
+  }
+
+  if is_higher {
+    @census.peak = Peak { process, holding: @holding(process, line) }
+  }
 }
 
 fn Replay.ran_out(edit self, pid: Pid, call: Str, line: Size) {
@@ -90,21 +118,31 @@ fn Replay.unplaced_id(self, pid: Pid) -> Pid {
   if is_first and not @census.unplaced.is_empty() { @census.unplaced.key_at(0) } else { pid }
 }
 
-// Gives a new id a process if the event will, so as to see what it had before that event.
+// Gives a new id a process if the event will, so as to see what it had before that event. A new
+// family has had its handles from before the trace all along.
 fn Replay.meet(edit self, event: Event) {
   if @threads.has(event.pid) or event.action is :ran_out(_) | :unreadable { return }
   id = @unplaced_id(event.pid)
   next_process = @processes.size
   process = @actor(event)?.process else return
   is_new_family = process == next_process and @processes[process].parent is none
-  var shortage = @census.unplaced.swap_remove(id)?.shortage else return
+  if @census.unplaced.swap_remove(id) is some(unplaced) {
+    var shortage = unplaced.shortage
+    if is_new_family and shortage.holding.count == 0 {
+      shortage.holding = @holding(process, shortage.first_line)
+    }
 
-  // A new family has had its handles all along.
-  if is_new_family and shortage.holding.count == 0 {
-    shortage.holding = @holding(process, shortage.first_line)
+    @add_shortage(process, shortage)
   }
 
-  @add_shortage(process, shortage)
+  if not is_new_family { return }
+  since = if process == 0 {
+    1
+  } else {
+    min(event.span.first, @census.shortages.get(process)?.first_line else event.span.first)
+  }
+
+  if since < event.line() { @note_peak(process, since) }
 }
 
 // An id that never acts still needs a name in the report.

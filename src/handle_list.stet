@@ -24,6 +24,13 @@ pub fn print_shortages<E>(
   }
 }
 
+pub fn print_peak<E>(replay: Replay, is_brief: Bool, say: fn(Str) fails E) {
+  peak = replay.peak() else return say("Most handles at once: none")
+  say("Most handles at once: {peak.holding.count.with_commas()}")
+  say("  {summary(replay, peak.process, peak.holding)}.")
+  print_handles(replay, peak.holding, is_brief, say)
+}
+
 fn summary(replay: Replay, process: ProcessId, holding: Holding) -> Text {
   holder = words.process(replay, process, holding.line + 1)  // The line has taken effect.
   "{holder} had {holding.count.with_noun("known handle")} at line {holding.line}"

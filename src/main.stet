@@ -13,7 +13,9 @@ const command = "who-left-it-open"
 // Replays the output of `strace -f`, to find leaked handles and whoever kept a pipe from ending.
 data Options {
   trace: cli.FileOrDash?,  // the trace, or standard input if there's none
-  brief: Bool,  // leave out the table of files, and list only a few leaks from each place
+  // leave out the table of files, and list only a few leaks or handles from each place
+  brief: Bool,
+  peak: Bool,     // list the handles of the process that had the most at once
   threads: Bool,  // take ids that no fork explains for threads of the first process
 }
 
@@ -35,7 +37,7 @@ fn main() -> u8 {
     )
   }
 
-  replayed = replay.run(trace, if options.threads { :threads } else { :processes })
+  replayed = replay.run(trace, if options.threads { :threads } else { :processes }, options.peak)
   report = Report(replayed, take trace.stamps)
 
   // Names come from the trace, which mustn't be able to drive the terminal.

@@ -761,3 +761,146 @@ test "each process that ran out is listed, with its inherited handles and those 
 
   expect_findings("", trace, expected)
 }
+
+test "a peak on an exec's line names the new program" with scenarios {
+  trace = """
+    1 execve("/bin/p", ["p"], NULL) = 0
+    1 write(1, "a", 1) = 1
+
+    """
+
+  with_tool(() => {
+    expect run_command("--peak", input: trace).stdout
+      .contains("  1 (p) had 1 known handle at line 1.\n")
+  })
+}
+
+test "the peak is the earliest of equals, and neither it nor ENFILE is a finding" with scenarios {
+  trace = """
+    100 execve("/bin/sh", ["sh"], 0x1 /* 1 var */) = 0
+    100 openat(AT_FDCWD, "/in", O_RDONLY) = 3
+    100 fork() = 101
+    100 close(3) = 0
+    101 execve("/bin/sort", ["sort"], 0x1 /* 1 var */) = 0
+    101 openat(AT_FDCWD, "/tmp/run1", O_RDONLY) = 4
+    101 openat(AT_FDCWD, "/tmp/run2", O_RDONLY) = 5
+    101 dup2(4, 5) = 5
+    101 openat(AT_FDCWD, "/tmp/run3", O_RDONLY) = -1 ENFILE (Too many open files in system)
+    101 close_range(3, 5, 0) = 0
+    101 exit_group(0) = ?
+    100 openat(AT_FDCWD, "/x", O_RDONLY) = 3
+    100 openat(AT_FDCWD, "/y", O_RDONLY) = 4
+    100 openat(AT_FDCWD, "/z", O_RDONLY) = 5
+    100 close_range(3, 5, 0) = 0
+    100 exit_group(0) = ?
+
+    """
+
+  expected = """
+    Proven leaks: none
+
+    Possible leaks: none
+
+    Pipes kept from ending: none
+
+    Most handles at once: 3
+      101 (sort) had 3 known handles at line 7.
+        2 handles opened in sort by openat: /tmp/run*
+          handle 4: #2 /tmp/run1, opened at line 6
+          handle 5: #3 /tmp/run2, opened at line 7
+        1 handle opened in sh by openat: /in
+          handle 3: #1 /in, opened at line 2
+
+    """
+
+  with_tool(() => {
+    expect run_command("--peak -b", input: trace) == CommandResult { stdout: expected }
+  })
+}
+
+test "a trace with nothing but failures is a finding, and has no peak" with scenarios {
+  trace = """
+    accept4(3, NULL, NULL, 0) = -1 EMFILE (Too many open files)
+    accept4(3, NULL, NULL, 0) = -1 EMFILE (Too many open files)
+
+    """
+
+  expected = """
+    Proven leaks: none
+
+    Possible leaks: none
+
+    Pipes kept from ending: none
+
+    Out of handles: 1
+      first had 0 known handles at line 1, when accept4 failed. It ran out 2 times.
+
+    Most handles at once: none
+
+    Warnings
+      The process may have threads that weren't traced. Use strace -f -o FILE.
+
+    """
+
+  expect_findings("--peak -b", trace, expected)
+}
+
+test "handles are grouped by their stacks, as leaks are" with scenarios {
+  trace = """
+    100 execve("/bin/p", ["p"], 0x1 /* 1 var */) = 0
+    100 openat(AT_FDCWD, "/d/a", O_RDONLY) = 3
+     > /lib/libc.so.6(open64+0x51) [0xf7a81]
+     > /bin/p(load+0x1d) [0x1100]
+    100 openat(AT_FDCWD, "/e/b", O_RDONLY) = 4
+     > /lib/libc.so.6(open64+0x51) [0xf7a81]
+     > /bin/p(load+0x1d) [0x1100]
+    100 pipe2(0x7ffc, 0) = -1 EMFILE (Too many open files)
+     > /lib/libc.so.6(open64+0x51) [0xf7a81]
+     > /bin/p(run+0x1d) [0x1300]
+    100 openat(AT_FDCWD, "/d/c", O_RDONLY) = 5
+     > /lib/libc.so.6(open64+0x51) [0xf7a81]
+     > /bin/p(save+0x1d) [0x1200]
+    100 exit_group(1) = ?
+
+    """
+
+  expected = """
+    Proven leaks: 3
+      2 files opened in p by openat
+          at /lib/libc.so.6(open64+0x51) [0xf7a81]
+          at /bin/p(load+0x1d) [0x1100]
+        #1 /d/a, opened at line 2: 100 (p) exited at line 14 with it open as handle 3
+        #2 /e/b, opened at line 5: 100 (p) exited at line 14 with it open as handle 4
+      1 file opened in p by openat: /d/c
+          at /lib/libc.so.6(open64+0x51) [0xf7a81]
+          at /bin/p(save+0x1d) [0x1200]
+        #3 /d/c, opened at line 11: 100 (p) exited at line 14 with it open as handle 5
+
+    Possible leaks: none
+
+    Pipes kept from ending: none
+
+    Out of handles: 1
+      100 (p) had 2 known handles at line 8, when pipe2 failed.
+        2 handles opened in p by openat
+            at /lib/libc.so.6(open64+0x51) [0xf7a81]
+            at /bin/p(load+0x1d) [0x1100]
+          handle 3: #1 /d/a, opened at line 2
+          handle 4: #2 /e/b, opened at line 5
+
+    Most handles at once: 3
+      100 (p) had 3 known handles at line 11.
+        2 handles opened in p by openat
+            at /lib/libc.so.6(open64+0x51) [0xf7a81]
+            at /bin/p(load+0x1d) [0x1100]
+          handle 3: #1 /d/a, opened at line 2
+          handle 4: #2 /e/b, opened at line 5
+        1 handle opened in p by openat: /d/c
+            at /lib/libc.so.6(open64+0x51) [0xf7a81]
+            at /bin/p(save+0x1d) [0x1200]
+          handle 5: #3 /d/c, opened at line 11
+
+    """
+
+  expect_findings("--peak -b", trace, expected)
+}

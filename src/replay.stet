@@ -254,7 +254,11 @@ fn Actor.cause(self, how: How) -> Cause { Cause { how, line: @line, process: @pr
 
 // A handle from before the trace only shows up when it's used, and by then other processes may have
 // inherited it. So a survey finds those handles, and the real replay has them from the start.
-pub fn run(trace: Trace, strangers_are: Strangers = :processes) -> Replay {
+pub fn run(
+  trace: Trace,
+  strangers_are: Strangers = :processes,
+  finds_peak: Bool = false,
+) -> Replay {
   proved require trace.is_in_order()
   claim result.events == trace.events
   claim result.gaps.skips_children == trace.skips_children
@@ -264,13 +268,13 @@ pub fn run(trace: Trace, strangers_are: Strangers = :processes) -> Replay {
   past_the_end = trace.line_count + 1
   events: ProofOnly<List<Event>> = proof_only(trace.events)
   survey = Replay { past_the_end, events, strangers_are, is_survey: true }.play(trace)
-  is_on = trace.events.any(event => event.action is :ran_out(_))
-  informed = survey.start_again(Census { is_on }).play(trace)
+  is_on = finds_peak or trace.events.any(event => event.action is :ran_out(_))
+  informed = survey.start_again(Census { is_on, finds_peak }).play(trace)
 
   // Only now is it known on which lines to list a process's handles.
   listed_lines = informed.lines_to_list()
   if listed_lines.is_empty() { return informed }
-  informed.start_again(Census { is_on, listed_lines }).play(trace)
+  informed.start_again(Census { is_on, finds_peak, listed_lines }).play(trace)
 }
 
 // Returns a replay that hasn't begun, and has what the survey found.
@@ -301,7 +305,7 @@ fn Replay.play(take self, trace: Trace) -> Replay {
 
     if @census.is_on { @meet(event) }
     @apply(event)
-    if @census.is_on { @take_census(event) }
+    if @census.is_on { @take_census(event, trace.events.get(at + 1)) }
   }
 
   @blame_delays()

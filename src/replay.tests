@@ -757,3 +757,44 @@ test "two processes that have had one id run out separately" {
     refused(2),
   ]) == ["2, 1, at 2:", "2, 1, at 6: 3=a"]
 }
+
+// Describes the peak as `PID at LINE: COUNT`.
+fn peak_of(trace: [Str]) -> Text? {
+  replay = run(trace_of(trace), finds_peak: true)
+  peak = try replay.peak()
+  expect peak.holding.count == peak.holding.handles.size
+  "{replay.processes[peak.process].pid} at {peak.holding.line}: {peak.holding.count}"
+}
+
+test "processes that gain a handle on one line tie, and the lowest id has the peak" {
+  opens = `5 open("a", O_RDONLY) = 3`
+  expect peak_of(["5 clone(flags=CLONE_FILES) = 2", opens]) == "2 at 2: 1"
+  expect peak_of(["5 clone(flags=CLONE_FILES) = 7", opens]) == "5 at 2: 1"
+  expect peak_of([opens, "5 fork() = 2"]) == "5 at 1: 1"
+  expect peak_of([
+    "5 clone({thread_flags}) = 6",
+    "6 fork( <unfinished ...>",
+    opens,
+    "6 <... fork resumed>) = 2",
+  ]) == "2 at 3: 1"
+}
+
+test "handles from before the trace count until the line that closes them" {
+  expect peak_of(["1 close(3) = 0"]) is none
+  expect peak_of(["1 getpid() = 1", "1 close(3) = 0", "1 close(4) = 0"]) == "1 at 1: 2"
+  expect peak_of(["1 close(3) = 0", "1 close(4) = 0"]) == "1 at 1: 1"
+  expect peak_of(["1 close(3) = 0", refused(2), "2 close(4) = 0"]) == "2 at 2: 1"
+  expect peak_of(["1 close(3) = 0", `2 write(4, "a", 1) = 1`]) == "2 at 2: 1"
+}
+
+test "a thread with a table of its own adds only the handles that differ" {
+  expect peak_of([
+    `1 open("a", O_RDONLY) = 3`,
+    "1 clone({thread_flags}) = 2",
+    "2 unshare(CLONE_FILES) = 0",
+    `2 open("b", O_RDONLY) = 4`,
+    `1 open("c", O_RDONLY) = 4`,
+    "2 exit(0) = ?",
+    `1 open("d", O_RDONLY) = 5`,
+  ]) == "1 at 5: 3"
+}

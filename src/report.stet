@@ -56,6 +56,11 @@ pub fn Report.print<E>(self, is_brief: Bool, say: fn(Str) fails E) {
     handle_list.print_shortages(@replay, @shortages, is_brief, say)
   }
 
+  if @replay.finds_peak() {
+    say("")
+    handle_list.print_peak(@replay, is_brief, say)
+  }
+
   if not @warnings.is_empty() {
     say("")
     say("Warnings")

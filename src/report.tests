@@ -4,9 +4,9 @@ import ./kernel {
   Call, Ending, Holding, Kernel, Line, Misreading, Missending, Mode, Process, Run, Small, Step,
 }
 
-fn report_on(lines: [Text]) -> Report {
+fn report_on(lines: [Text], finds_peak: Bool = false) -> Report {
   trace = trace_of(lines.map(line => line[..]))
-  Report(replay.run(trace), trace.stamps)
+  Report(replay.run(trace, :processes, finds_peak), trace.stamps)
 }
 
 fn whole(line: Line) -> Text {
@@ -189,9 +189,9 @@ test "the quietest trace gives the same lifetimes as the fullest" (run: Run, is_
   expect quiet.replay.ledger.files == full.replay.ledger.files
 }
 
-fn printed(lines: [Text]) -> List<Text> {
+fn printed(lines: [Text], finds_peak: Bool = false) -> List<Text> {
   var found = List<Text>()
-  report_on(lines).print(false, line => found.push(line))
+  report_on(lines, finds_peak).print(false, line => found.push(line))
   found
 }
 
@@ -277,6 +277,25 @@ test "whoever ran out is listed with just what the kernel gave it" (
   expect printed_holdings(printed(model.lines.map(whole)), "Out of handles") == expected
 }
 
+test "the peak is the most that the kernel gave any process" (
+  run: Run,
+  between: [Step; 6],
+  unshares: Bool,
+) {
+  model = play_with_shortages(run, between, unshares)
+
+  // The first process has its two handles from the first line, which no step printed.
+  first = Holding { ..model.holdings[0], line: 1 }
+  peak = ([first] + model.holdings).sorted_by(
+    holding => (-holding.handles.size, holding.line, model.processes[holding.process].pid)
+  )[0]
+
+  title: List<Text> = ["Most handles at once: {peak.handles.size}"]
+  report = printed(model.lines.map(whole), finds_peak: true)
+  expect printed_holdings(report, "Most handles") == title + expected_holding(model, peak, ".")
+  expect printed(model.lines.map(whole)) == report[..(report.find(title[0]) else 0) - 1]
+}
+
 // These calls take effect on their first line, and the rest on their last.
 const early_calls: List<Text> = ["close", "close_range", "clone", "exit_group"]
 
@@ -299,6 +318,7 @@ test "a call that's split anywhere gives the same report as on one line" (run: R
   }
 
   expect printed(split) == printed(unsplit)
+  expect printed(split, finds_peak: true) == printed(unsplit, finds_peak: true)
 }
 
 // Few of a generated run's calls are on one pipe, so some tests begin with these.
@@ -748,6 +768,13 @@ test "a trace that no kernel could write still gets a report" (
   var lines = if is_split { overlapped(model.lines) } else { model.lines.map(whole) }
   for damage in damages { lines = damaged(lines, damage) }
   report_on(lines).print(false, _ => {})
+
+  // However it's damaged, what was counted is what's listed.
+  replayed = report_on(lines, finds_peak: true).replay
+  if replayed.peak() is some(peak) { expect peak.holding.count == peak.holding.handles.size }
+  for (_, shortage) in replayed.shortages() {
+    expect shortage.holding.count == shortage.holding.handles.size
+  }
 }
 
 // Returns the report without the section on running out, and whether it had one.

@@ -9,6 +9,7 @@ pub type Tally {
   threads: Map<ProcessId, Map<TableId, Size>> = Map(),  // How many are on each of its tables.
   processes: Map<TableId, Set<ProcessId>> = Map(),
   merged: Map<ProcessId, Merged> = Map(),  // Each is made when it's first needed.
+  changed: List<ProcessId> = [],
 }
 
 pub fn Tally.new() -> Tally { Tally {} }
@@ -19,6 +20,7 @@ pub fn Tally.add_thread(edit self, process: ProcessId, table: TableId) {
   if count > 1 { return }
   @processes.get_or_insert(table, Set()).add(process)
   @merged.swap_remove(process)
+  @changed.push(process)
 }
 
 pub fn Tally.remove_thread(edit self, process: ProcessId, table: TableId) {
@@ -35,11 +37,15 @@ pub fn Tally.remove_thread(edit self, process: ProcessId, table: TableId) {
 pub fn Tally.note_change(edit self, ledger: Ledger, place: Place) {
   processes = @processes.get(place.table) else return
   for process in processes {
+    @changed.push(process)
     if edit @merged.get(process) is some(merged) {
       merged.recount(ledger, @threads[process].keys(), place.number)
     }
   }
 }
+
+// Returns every process that may have gained a handle since the last call, perhaps more than once.
+pub fn Tally.take_changed(edit self) -> List<ProcessId> { replace(edit @changed, []) }
 
 pub fn Tally.count(edit self, ledger: Ledger, process: ProcessId) -> Size {
   threads = @threads.get(process) else return 0
