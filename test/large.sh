@@ -44,3 +44,43 @@ code=0
 timeout 60 "$PROGRAM" --brief trace > report || code=$?
 test "$code" = 1
 test "$(grep -c 'Kept open by 2' report)" = 2
+
+# A server gains a handle between each failure and the next, so every one is the worst yet. It has
+# 1,000 threads, and halfway through one of them takes a table of its own.
+awk 'BEGIN {
+  print "1 execve(\"/bin/server\", [\"server\"], NULL) = 0"
+  for (id = 2; id <= 1001; id++) print "1 clone(flags=CLONE_FILES|CLONE_THREAD) = " id
+  for (i = 0; i < 500000; i++) {
+    if (i == 250000) print "2 unshare(CLONE_FILES) = 0"
+    name = sprintf("%c%c-%d", 97 + i % 26, 97 + int(i / 26) % 26, i)
+    print "1 openat(AT_FDCWD, \"data/" name "\", O_RDONLY) = " i + 3
+    print 3 + i % 999 " accept4(0, NULL, NULL, 0) = -1 EMFILE (Too many open files)"
+  }
+  print "1 close_range(3, 4294967295, 0) = 0"
+  print "2 close_range(3, 4294967295, 0) = 0"
+}' > trace
+
+code=0
+timeout 60 "$PROGRAM" --peak trace > report || code=$?
+test "$code" = 1
+had='  1 (server) had 500,000 known handles at line'
+grep -qxF "$had 1001002, when accept4 failed. It ran out 500,000 times." report
+grep -qxF "$had 1001001." report
+test "$(grep -cxF '    500,000 handles opened in server by openat: data/*' report)" = 2
+test "$(grep -c '^      handle ' report)" = 1000000
+
+# Half a million children run out, and strace says nothing of their ends.
+awk 'BEGIN {
+  print "1 open(\"log\", O_WRONLY) = 3"
+  for (child = 2; child <= 500001; child++) {
+    print "1 fork() = " child
+    print child " dup(3) = -1 EMFILE (Too many open files)"
+    print child " exit_group(1) = ?"
+  }
+}' > trace
+
+code=0
+timeout 60 "$PROGRAM" --brief trace > report || code=$?
+test "$code" = 1
+grep -qx 'Out of handles: 500,000' report
+test "$(grep -c '^      handle 3: #1 log' report)" = 500000
