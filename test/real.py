@@ -103,6 +103,21 @@ threading.Thread(target=os.execv, args=(sys.executable, [sys.executable, "-S", "
 time.sleep(60)
 """
 
+# Opens files until it runs out, asks the kernel what it has, and then closes them all.
+GLUTTON = """
+import json, os, resource
+os.makedirs("data", exist_ok=True)
+resource.setrlimit(resource.RLIMIT_NOFILE, (200, 200))
+try:
+    for count in range(200):
+        os.open("data/" + "".join("abcdefghij"[int(digit)] for digit in str(count)), os.O_CREAT)
+except OSError:
+    links = {number: os.readlink(f"/proc/self/fd/{number}") for number in range(3, 200)}
+os.closerange(3, 200)
+with open("truth", "w") as truth:
+    json.dump([[str(number), os.path.basename(link)] for number, link in links.items() if "/data/" in link], truth)
+"""
+
 
 def report_on(command, options):
     """Traces a command, to a file if the options say so and otherwise to standard error."""
@@ -169,6 +184,16 @@ def check_a_job_that_holds_a_reopened_pipe(options):
         assert re.search(rf"\({reader}\) waited to read.*\n.*\n +Kept open by \d+ \(sleep\)", report), report
 
 
+def check_a_process_that_runs_out(options):
+    report = report_on([sys.executable, "-S", "-c", GLUTTON], options)
+    with open("truth") as truth:
+        expected = json.load(truth)
+    section = report[report.index("Out of handles: 1\n"):]
+    assert re.search(rf"\n    {len(expected)} handles opened in \S+ by open\w*: \S*data/\*\n", section), section
+    found = re.findall(r"handle (\d+): #\d+ \S*data/(\w+),", section)
+    assert len(expected) > 150 and list(map(list, found)) == expected, (options, found, expected)
+
+
 if not shutil.which("strace") or subprocess.run(["strace", "-o", "trace", "true"]).returncode != 0:
     with open(os.environ["SKIP_FILE"], "w") as reason:
         reason.write("strace isn't installed, or isn't allowed to trace")
@@ -187,3 +212,5 @@ for options in [["-o", "trace", "-y", "-ttt"], [], ["-q"]]:
 for options in [["-o", "trace"], ["-o", "trace", "-y"]]:
     check_a_job_that_holds_a_reopened_pipe(options)
 check_handles_after_exec_match_the_kernel(["-o", "trace", "-e", f"trace={advised_filter()}"])
+for options in [["-o", "trace"], ["-o", "trace", "-y", "-tt", "-T"]]:
+    check_a_process_that_runs_out(options)
