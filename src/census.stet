@@ -47,6 +47,11 @@ fn Replay.lines_to_list(self) -> Set<Size> {
 
 // Called once each event has taken effect.
 fn Replay.take_census(edit self, event: Event, next: read Event?) {
+  // Counting opens and closes nothing, and adds no file and no gap.
+  claim identical(@ledger.tables, old @ledger.tables)
+    and identical(@ledger.files, old @ledger.files)
+  claim identical(@files, old @files) and @gaps == old @gaps
+
   for place in @ledger.take_changes() { @census.tally.note_change(@ledger, place) }
   if event.action is :ran_out(call) { @ran_out(event.pid, call, event.line()) }
   if next?.line() == event.line() { return }
@@ -167,6 +172,16 @@ fn Replay.add_shortage(edit self, process: ProcessId, take shortage: Shortage) {
 }
 
 fn Shortage.add(edit self, take more: Shortage) {
+  // No failure is lost, and the one that's kept is the first of those with the most handles.
+  claim @times == old @times + old more.times
+    and @first_line == min(old @first_line, old more.first_line)
+  claim every other in [old @holding, old more.holding] {
+    @holding.count > other.count or (@holding.count == other.count and @holding.line <= other.line)
+  }
+
+  claim (@call == old @call and @holding == old @holding)
+    or (@call == old more.call and @holding == old more.holding)
+
   @first_line = min(@first_line, more.first_line)
   @times += more.times
   if more.holding.beats(@holding) {
@@ -180,6 +195,9 @@ fn Holding.beats(self, other: Holding) -> Bool {
 }
 
 fn Replay.holding(edit self, process: ProcessId, line: Size) -> Holding {
+  claim result.line == line
+  claim if @census.listed_lines.has(line) { @lists(process, result.handles) }
+
   Holding {
     line,
     count: @census.tally.count(@ledger, process),
@@ -192,24 +210,88 @@ fn Replay.inheritance(self, table: TableId, line: Size) -> Holding {
   Holding {
     line,
     count: @ledger.tables[table].size,
-    handles: if @census.listed_lines.has(line) { @handles_in(Set.of([table])) } else { [] },
+    handles: if @census.listed_lines.has(line) { handles_in(@ledger, Set.of([table])) } else { [] },
   }
+}
+
+// Says that these are all of the process's handles, once each, and no others.
+spec fn Replay.lists(self, process: ProcessId, handles: [Handle]) -> Bool {
+  has_no_repeats(handles) and every handle: Handle {
+    handles.has(handle) == @holds(process, handle.number, handle.file)
+  }
+}
+
+spec fn has_no_repeats(handles: [Handle]) -> Bool {
+  every i in 0..handles.size {
+    every j in 0..i { handles[i] != handles[j] }
+  }
+}
+
+spec fn is_in(ledger: Ledger, table: TableId, handle: Handle) -> Bool {
+  slot_in(ledger.tables, Place { table, number: handle.number })?.file == handle.file
 }
 
 // Returns the handles in all the tables that the process's threads use.
 fn Replay.handles_of(self, process: ProcessId) -> List<Handle> {
+  claim @lists(process, result)
+
   var tables = Set<TableId>()
-  for pid in @processes[process].threads {
+  threads = @processes[process].threads
+  for pid in threads {
+    invariant every table in tables {
+      any _, thread in @threads { thread.process == process and thread.table == table }
+    }
+
+    invariant every done: Pid {
+      if threads.has(done) and not _rest.has(done) {
+        @threads.get(done)?.table is some(table) and tables.has(table)
+      }
+    }
+
     tables.add(@threads[pid].table else panic("a process lists only its running threads"))
   }
 
-  @handles_in(tables)
+  handles_in(@ledger, tables)
 }
 
-fn Replay.handles_in(self, tables: Set<TableId>) -> List<Handle> {
+fn handles_in(ledger: Ledger, tables: Set<TableId>) -> List<Handle> {
+  claim has_no_repeats(result)
+  claim every handle in result {
+    any table in tables { is_in(ledger, table, handle) }
+  }
+
+  claim every table in tables {
+    every handle: Handle {
+      if is_in(ledger, table, handle) { result.has(handle) }
+    }
+  }
+
   var found = Set<Handle>()
   for table in tables {
-    for number, slot in @ledger.tables[table] { found.add(Handle { number, file: slot.file }) }
+    invariant every handle in found {
+      any other in tables { is_in(ledger, other, handle) }
+    }
+
+    invariant every done: TableId {
+      every handle: Handle {
+        if tables.has(done) and not _rest.has(done) and is_in(ledger, done, handle) {
+          found.has(handle)
+        }
+      }
+    }
+
+    spec before = found
+    slots = ledger.tables[table]
+    for number, slot in slots {
+      invariant every handle in found { before.has(handle) or is_in(ledger, table, handle) }
+      invariant every handle: Handle {
+        if before.has(handle) or (is_in(ledger, table, handle) and not _rest.has(handle.number)) {
+          found.has(handle)
+        }
+      }
+
+      found.add(Handle { number, file: slot.file })
+    }
   }
 
   found.keys()

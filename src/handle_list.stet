@@ -1,8 +1,8 @@
 // Prints what a process had at one line, under the places where those files were opened.
 import ./ledger { ProcessId }
-import ./replay { Holding, Replay, Shortage }
+import ./replay { Handle, Holding, Replay, Shortage }
 import ./site_list
-import ./sites { Folders }
+import ./sites { Folders, Site }
 import ./words
 
 pub fn print_shortages<E>(
@@ -37,9 +37,8 @@ fn summary(replay: Replay, process: ProcessId, holding: Holding) -> Text {
 }
 
 fn print_handles<E>(replay: Replay, holding: Holding, is_brief: Bool, say: fn(Str) fails E) {
-  handles = holding.handles.sorted_by(handle => (handle.number, handle.file))
-  folders = Folders(replay, handles.map(handle => handle.file))
-  groups = handles.group_by(handle => folders.site_of(replay, handle.file))
+  folders = Folders(replay, holding.handles.map(handle => handle.file))
+  groups = by_site(replay, folders, holding.handles)
   for site in groups.keys().sorted_by(site => -groups[site].size) {
     group = groups[site]
     site_list.print_group(
@@ -54,4 +53,29 @@ fn print_handles<E>(replay: Replay, holding: Holding, is_brief: Bool, say: fn(St
       line => say("    {line}"),
     )
   }
+}
+
+// The groups, and the handles in each, are in order of number.
+fn by_site(replay: Replay, folders: Folders, handles: [Handle]) -> Map<Site, List<Handle>> {
+  // Each handle is under its own site, and each site has all of its handles and no others.
+  claim every handle in handles { result.has(folders.site_of(replay, handle.file)) }
+  claim every site, group in result {
+    group == in_order(handles).filter(handle => folders.site_of(replay, handle.file) == site)
+  }
+
+  claim every site, group in result {
+    every handle in group {
+      handles.has(handle)
+        and handle.file < replay.files.size
+        and sites.is_origin(site, replay.files[handle.file])
+    }
+  }
+
+  in_order(handles).group_by(handle => folders.site_of(replay, handle.file))
+}
+
+fn in_order(handles: [Handle]) -> List<Handle> {
+  claim is_permutation(result, handles)
+
+  handles.sorted_by(handle => (handle.number, handle.file))
 }

@@ -97,6 +97,13 @@ pub type Replay {
     }
   }
 
+  // And it lists all of those that are running.
+  claim every pid, thread in @threads {
+    if thread.table is not none {
+      thread.process < @processes.size and @processes[thread.process].threads.has(pid)
+    }
+  }
+
   // Each end of a pipe is the other end of its own other end.
   claim every file, end in @pipe_ends {
     file < @files.size and end.peer != file and @pipe_ends.get(end.peer)?.peer == file
@@ -323,6 +330,9 @@ fn Replay.apply(edit self, event: Event) {
     } else {
       old @gaps.unreadable_lines
     }
+
+  // Running out changes no lifetime, blame or warning.
+  claim if event.action is :ran_out(_) { identical(self, old self) }
 
   if event.action is :unreadable {
     @gaps.unreadable_lines.push(event.line())

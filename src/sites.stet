@@ -9,6 +9,17 @@ pub type Site = before_trace | received | unseen | call(Caller)
 // With a stack, `pattern` is empty. Without one, the name has to tell one caller from another.
 pub data Caller { program: Text?, call: Text, pattern: Text, stack: List<Text> }
 
+// Says that the site has the call and the stack that opened the file.
+pub spec fn is_origin(site: Site, file: File) -> Bool {
+  match file.origin {
+    :opened(opened) =>
+      site is :call(caller) and caller.call == opened.call and caller.stack == opened.stack
+    :before_trace => site is :before_trace
+    :received => site is :received
+    :unseen => site is :unseen
+  }
+}
+
 const crowd = 4  // This many groups in one folder become one.
 
 // The folders whose files are one group, in one list. Each is the caller that heads that group.
@@ -27,6 +38,8 @@ pub fn Folders.new(replay: Replay, files: [FileId]) -> Folders {
 }
 
 pub fn Folders.site_of(self, replay: Replay, id: FileId) -> Site {
+  claim id < replay.files.size and is_origin(result, replay.files[id])
+
   site = site_by_name(replay, replay.files[id])
   if not @crowded.is_empty() and whole_folder(site) is some(folder) and @crowded.has(folder) {
     return :call(folder)
