@@ -1,8 +1,8 @@
 # Who Left It Open
 
-Replays a trace from `strace -f` to find leaked handles, and the process that kept a pipe from
-ending. It rebuilds every process's table of handles through copies, forks, threads and new
-programs, and rejoins calls that are split across lines.
+Replays a trace from `strace -f` to find leaked handles, the process that kept a pipe from ending,
+and what filled one that ran out of handles. It rebuilds every process's table of handles through
+copies, forks, threads and new programs, and rejoins calls that are split across lines.
 
 ## Running it
 
@@ -31,7 +31,8 @@ The report is like this one, with more rows. The numbers under OPENED and ENDED 
         That was the last copy, and it lasted until line 148 (closed).
 
 - With no file, or `-`, it reads standard input. A trace that's still being written is fine.
-- `--brief` leaves out the table, and lists three leaks from each place.
+- `--brief` leaves out the table, and lists three leaks or handles from each place.
+- `--peak` lists the process that had the most handles at once.
 - `--threads` is for a trace from `strace -f -p PID`, whose threads were there before it began.
 - It exits with 0 if it found nothing, 1 if it has a finding or a warning, 2 if it couldn't read a
   trace, and 3 if the report couldn't be written.
@@ -49,11 +50,43 @@ process ids proves no leak unless it begins with an execve.
 It follows a pipe that's reopened through /dev/fd, /proc/self/fd or /dev/stdout and its like, as in
 `cat <(job)`.
 
+Four or more kinds of name in one folder are listed as one place, such as `data/*`.
+
+## Running out of handles
+
+If any call fails with EMFILE, "Too many open files", that's a finding. The report then lists each
+process that ran out, at the failure where it had the most handles, even if it closed them later.
+
+    Out of handles: 1
+      100 (srv) had 3 known handles at line 9, when accept4 failed. It ran out 2 times.
+        2 handles opened in srv by openat: /log
+          handle 3: #2 /log, opened at line 2
+          handle 5: #2 /log, opened at line 2
+        1 handle opened before the trace began
+          handle 2: #1 unknown
+
+Tests seldom reach the limit, so `--peak` adds this section. It isn't a finding, and never changes
+the exit.
+
+    Most handles at once: 3
+      101 (sort) had 3 known handles at line 7.
+        2 handles opened in sort by openat: /tmp/run*
+          handle 4: #2 /tmp/run1, opened at line 6
+          handle 5: #3 /tmp/run2, opened at line 7
+        1 handle opened in sh by openat: /in
+          handle 3: #1 /in, opened at line 2
+
+A **known** handle is one for any file in the table. Handles that the trace never shows aren't
+counted, so a process may have had more. inotify_init can also give EMFILE for another limit, which
+is on a user's inotify instances, while the process has few handles.
+
 ## Limits
 
 - Named pipes aren't followed, since a path doesn't settle which pipe it is. Nor is any other path to
   a pipe, such as /proc/PID/fd. A read that hangs on one gets a warning, unless it's a named pipe
   under /dev/. A hang in a write, a poll or the open itself doesn't.
+- A hang names only those who hold the pipe by a path that's followed. One that opened it as
+  /proc/PID/fd/N or /proc/thread-self/fd/N, or whose copy is "not seen", is left out with no warning.
 - A filter that hides closes can make a leak seem proven, unless the trace goes on to reuse the number.
 - So can io_uring, since what it opens and closes isn't followed. Nor is what fanotify and most ioctls
   open, or a handle that's sent over anything but a socket pair.
@@ -64,6 +97,9 @@ It follows a pipe that's reopened through /dev/fd, /proc/self/fd or /dev/stdout 
 
 Five million lines took about 6 seconds and 640 MB. Each fork also takes time for every open handle,
 and each wait takes memory for every holder: 4,000 workers that all wait on one pipe need 1.3 GB.
+A trace with an EMFILE, or `--peak`, takes one more replay. Half a million failures with a peak of
+half a million handles took about 2 seconds and 430 MB. Counting is slower if many processes share
+one table, or one process's threads have many.
 
 ## What's proved, and what's only tested
 
@@ -103,7 +139,16 @@ Proved of the leaks (src/leaks.stet):
 - A file whose last copy was closed is never a leak, and one that was left behind on a number above
   2 always is.
 - Each leak is in exactly one group, which has the call and the stack that opened it. Grouping by
-  program and name is only tested.
+  program, name and folder is only tested.
+
+Proved of the lists of handles (src/census.stet and src/handle_list.stet):
+- When the replay lists one of its processes, the list has every handle in its threads' tables at
+  that point, exactly once, and no other. Choosing the line, and the count that's printed, are only
+  tested. So are noticing a failure, and what's listed for an id that no fork has yet explained.
+- Each handle of a list is in exactly one group, which has the call and the stack that opened its
+  file.
+- Replaying a failure with EMFILE opens and closes nothing, and adds no file and no gap. That the
+  rest of the report stays the same is only tested.
 
 Proved of split calls (src/rejoin.stet and src/decode.stet), given whose each line is and what kind:
 - A first part waits, untouched by other threads' lines, unless an exec takes over its id. Its
@@ -124,11 +169,11 @@ with and every file that's recorded as having joined it:
 
 Also only tested: parsing lines and telling whose they are, passing each joined call on, which
 operations each call stands for, pairing sends with receives, and printing. The tests compare
-lifetimes, printed leaks, hangs and pipes that end late with a simple kernel on generated runs. That
-kernel kills processes, reuses ids, shares and unshares tables, reopens pipes, and sends and drops
-handles. Its runs also have to give the same report when their calls are split, the same lifetimes
-when strace is quiet, and the same blame when signals interrupt a wait. Races between threads are
-tested two calls at a time, in each order, and not all are noticed: an unshare or a send is only
-checked against a dup2, and an exec by a process that shares its table against nothing. Other tests
-feed the replay damaged traces, and check real traces against what Linux says is open, where strace
-can run.
+lifetimes, printed leaks, hangs, pipes that end late, failures and peaks with a simple kernel on
+generated runs, and crowded folders with a plain model. That kernel kills processes, reuses ids,
+shares and unshares tables, reopens pipes, and sends and drops handles. Its runs also have to give
+the same report when their calls are split, the same lifetimes when strace is quiet, and the same
+blame when signals interrupt a wait. Races between threads are tested two calls at a time, in each
+order, and not all are noticed: an unshare or a send is only checked against a dup2, and an exec by
+a process that shares its table against nothing. Other tests feed the replay damaged traces, and
+check real traces against what Linux says is open, where strace can run.

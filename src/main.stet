@@ -10,7 +10,8 @@ import ./traces { Reader, Trace }
 
 const command = "who-left-it-open"
 
-// Replays the output of `strace -f`, to find leaked handles and whoever kept a pipe from ending.
+// Replays the output of `strace -f`, to find leaked handles, whoever kept a pipe from ending, and
+// what filled a process that ran out of handles.
 data Options {
   trace: cli.FileOrDash?,  // the trace, or standard input if there's none
   // leave out the table of files, and list only a few leaks or handles from each place
