@@ -126,6 +126,8 @@ fn Replay.unplaced_id(self, pid: Pid) -> Pid {
 // Gives a new id a process if the event will, so as to see what it had before that event. A new
 // family has had its handles from before the trace all along.
 fn Replay.meet(edit self, event: Event) {
+  claim if event.action is :ran_out(_) { identical(self, old self) }
+
   if @threads.has(event.pid) or event.action is :ran_out(_) | :unreadable { return }
   id = @unplaced_id(event.pid)
   next_process = @processes.size
