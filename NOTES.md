@@ -1,5 +1,11 @@
 # Notes
 
+## Open question
+Should `--ignore` be able to quiet a hang? A pipe's file can be ignored, as /dev/fd/63 is by
+`--ignore /dev`. Nobody is to be reported for holding an ignored file, but rule 7 says that a hang
+names everyone who held the other end. For now rule 7 wins, so such a hang is reported in full, even
+if the file that was waited on, or every file of the other end, is ignored.
+
 ## Rules that must always hold
 1. A file stays open until its last copy closes, in whichever process that is, and no longer.
 2. A reused handle number never joins two lifetimes.
@@ -7,12 +13,13 @@
 4. A child starts with exactly its parent's handles, and a new program loses exactly those that are
    marked close-on-exec.
 5. A call that's split across lines counts once, just as if it had been on one line.
-6. Every leak is reported once, under the place where it was opened.
+6. Every leak is either counted as ignored or reported once, under the place where it was opened.
 7. Nobody is blamed for keeping a pipe from ending unless they held its other end, and a hang names
    everyone who did. That leaves out holders by a path that isn't followed, and copies that are
    "not seen".
 8. A list of a process's handles has every known handle that it had at that line, exactly once, and
    no other, whatever is closed or reused later.
+9. Ignoring a file never changes another file's lifetime, or whether its leak is proven.
 
 ## Other rules
 Files and leaks:
@@ -52,6 +59,14 @@ Files and leaks:
 - Until the first process is seen to start a program, it may have threads that the trace hasn't
   shown, so a thread's exit call doesn't end it. With `--threads`, it goes by the id that acts first,
   unless an exec shows its own.
+
+Ignored files:
+- Any NAME in the table can be ignored, even one that isn't a path, such as "unknown". It's matched
+  as strace spelled it, escapes and all. `/` doesn't take an empty name.
+- A wait that isn't blamed on anyone is left out if it was on an ignored file.
+- A pipe that ended late is left out if the file that was waited on is ignored, or the other end's
+  last file is. No earlier holder is blamed instead, and it isn't listed as one that nobody waited on.
+- A pipe that nobody waited on is judged and listed by its files that aren't ignored.
 
 Running out, and the peak:
 - A process runs out when any call by any of its threads fails with EMFILE, on that call's last line.
