@@ -1,4 +1,5 @@
 // Prints the table of files: when each was open, and who held it last.
+import ./ignoring { Ignored }
 import ./ledger { FileId }
 import ./replay { Replay }
 import ./stamps { Stamps }
@@ -36,10 +37,11 @@ fn Row.cells(self, has_times: Bool) -> List<Str> {
 }
 
 // The rows are worked out twice and not kept, since a trace may open millions of files.
-pub fn print<E>(replay: Replay, stamps: Stamps, say: fn(Str) fails E) {
+pub fn print<E>(replay: Replay, stamps: Stamps, ignored: Ignored, say: fn(Str) fails E) {
   has_times = not stamps.is_empty()
   var widths = headings.cells(has_times).map(heading => heading.size)
   for id in 0..replay.files.size {
+    if ignored.has(replay.files[id].name) { continue }
     for row in rows(replay, stamps, id) {
       for column, cell in row.cells(has_times) {
         widths[column] = max(widths[column], cell.char_count())
@@ -49,6 +51,7 @@ pub fn print<E>(replay: Replay, stamps: Stamps, say: fn(Str) fails E) {
 
   say(headings.aligned(has_times, widths).trim_end())
   for id in 0..replay.files.size {
+    if ignored.has(replay.files[id].name) { continue }
     for row in rows(replay, stamps, id) { say(row.aligned(has_times, widths).trim_end()) }
   }
 }

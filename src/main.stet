@@ -4,11 +4,14 @@
 import cli
 import io
 import printf
+import ./ignoring { Ignored }
 import ./replay
 import ./report { Report }
 import ./traces { Reader, Trace }
 
 const command = "who-left-it-open"
+
+type IgnoredPath = Text where not it.is_empty(), "can't be empty"
 
 // Replays the output of `strace -f`, to find leaked handles, whoever kept a pipe from ending, and
 // what filled a process that ran out of handles.
@@ -16,11 +19,14 @@ data Options {
   trace: cli.FileOrDash?,  // the trace, or standard input if there's none
   // leave out the table of files, and list only a few leaks or handles from each place
   brief: Bool,
-  peak: Bool,     // list the handles of the process that had the most at once
-  threads: Bool,  // take ids that no fork explains for threads of the first process
+  ignore: List<IgnoredPath>,  // leave out the files that are named PATH, or are below it
+  peak: Bool,                 // list the handles of the process that had the most at once
+  threads: Bool,              // take ids that no fork explains for threads of the first process
 }
 
-Options is cli.Cli { trace as "TRACE", brief as "-b --brief" }
+Options is cli.Cli {
+  trace as "TRACE", brief as "-b --brief", ignore as "--ignore PATH"
+}
 
 fn read_trace(file: cli.FileOrDash?) -> Trace {
   var reader = Reader.new()
@@ -39,7 +45,7 @@ fn main() -> u8 {
   }
 
   replayed = replay.run(trace, if options.threads { :threads } else { :processes }, options.peak)
-  report = Report(replayed, take trace.stamps)
+  report = Report(replayed, take trace.stamps, Ignored(options.ignore))
 
   // Names come from the trace, which mustn't be able to drive the terminal.
   io.with_stdout(add => {

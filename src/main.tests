@@ -904,3 +904,48 @@ test "handles are grouped by their stacks, as leaks are" with scenarios {
 
   expect_findings("--peak -b", trace, expected)
 }
+
+const urandom_trace = """
+  100 execve("/bin/app", ["app"], 0x1 /* 1 var */) = 0
+  100 openat(AT_FDCWD, "/usr/lib/libc.so.6", O_RDONLY) = 3
+  100 close(3) = 0
+  100 openat(AT_FDCWD, "/dev/urandom", O_RDONLY) = 3
+  100 openat(AT_FDCWD, "/home/in.txt", O_RDONLY) = 4
+  100 close(4) = 0
+  100 exit_group(0) = ?
+  100 +++ exited with 0 +++
+
+  """
+
+test "an empty path to ignore is bad usage, and the help gives the option" with scenarios {
+  with_tool(() => {
+    refused = run_command(each(`--ignore ""`, "--ignore /usr --ignore="), input: urandom_trace)
+    expect refused.exit_code == 2 and refused.stdout.is_empty()
+    expect refused.stderr.contains("--ignore") and refused.stderr.contains("can't be empty")
+    expect run_command("--help").stdout.contains("--ignore PATH")
+  })
+}
+
+test "the table's other files keep their numbers, and its columns fit them" with scenarios {
+  table = """
+    FILE  OPENED  BY      ENDED  LAST HOLDER  HANDLE  HOW         NAME
+    #1    before  -       -      1 (sh)       0       still open  unknown
+    #2    2       1 (sh)  -      1 (sh)       3       still open  log
+                                 2 (cat)      1       still open
+                                 2 (cat)      3       still open
+
+
+    """
+
+  without_log = """
+    FILE  OPENED  BY      ENDED  LAST HOLDER  HANDLE  HOW             NAME
+    #3    3       1 (sh)  7      2 (sh)       4       closed on exec  script
+
+
+    """
+
+  with_tool(() => {
+    expect run_command("--ignore script shell").stdout.starts_with(table)
+    expect run_command("--ignore log shell --ignore unknown").stdout.starts_with(without_log)
+  })
+}

@@ -1,6 +1,7 @@
 // Puts the parts of the report in order. The findings follow the table of files, which can be long,
 // so that they're what a terminal is left showing.
 import ./handle_list
+import ./ignoring { Ignored }
 import ./leak_list
 import ./leaks { Heading, Leak }
 import ./ledger { ProcessId }
@@ -12,6 +13,7 @@ import ./stamps { Stamps }
 pub type Report {
   replay: Replay,
   stamps: Stamps,
+  ignored: Ignored,
   leaks: Map<Heading, List<Leak>>,
   stalls: List<Stall>,
   open_pipes: List<OpenPipe>,
@@ -19,7 +21,11 @@ pub type Report {
   warnings: List<Text>,
 }
 
-pub fn Report.new(take replay: Replay, take stamps: Stamps) -> Report {
+pub fn Report.new(
+  take replay: Replay,
+  take stamps: Stamps,
+  take ignored: Ignored = Ignored(),
+) -> Report {
   Report {
     leaks: leaks.by_site(replay),
     stalls: replay.stalls(),
@@ -28,6 +34,7 @@ pub fn Report.new(take replay: Replay, take stamps: Stamps) -> Report {
     warnings: replay.gaps.warnings() + replay.wait_warnings(),
     replay,
     stamps,
+    ignored,
   }
 }
 
@@ -41,7 +48,7 @@ pub fn Report.is_clean(self) -> Bool {
 
 pub fn Report.print<E>(self, is_brief: Bool, say: fn(Str) fails E) {
   if not is_brief {
-    lifetimes.print(@replay, @stamps, say)
+    lifetimes.print(@replay, @stamps, @ignored, say)
     say("")
   }
 
