@@ -7,6 +7,8 @@ pub fn Ignored.new(paths: [Text] = []) -> Ignored {
   Ignored { paths: Set.of(paths.map(path => copy path.trim_end_chars("/").bytes)) }
 }
 
+pub fn Ignored.is_empty(self) -> Bool { @paths.is_empty() }
+
 // Looks up the name and each folder above it, so it takes no longer if there are many paths.
 pub fn Ignored.has(self, name: [u8]) -> Bool {
   if @paths.is_empty() or name.is_empty() { return false }

@@ -14,8 +14,7 @@ pub fn print<E>(
 ) {
   headings = groups.keys().filter(heading => heading.is_proven == is_proven)
   total = headings.sum(heading => groups[heading].size)
-  title = if is_proven { "Proven leaks" } else { "Possible leaks" }
-  say(if total == 0 { "{title}: none" } else { "{title}: {total.with_commas()}" })
+  say(title(if is_proven { "Proven" } else { "Possible" }, total))
 
   for heading in headings.sorted_by(heading => -groups[heading].size) {
     group = groups[heading]
@@ -29,6 +28,10 @@ pub fn print<E>(
       line => say("  {line}"),
     )
   }
+}
+
+pub fn title(kind: Str, total: Int) -> Text {
+  "{kind} leaks: {if total == 0 { "none" } else { total.with_commas() }}"
 }
 
 fn describe(replay: Replay, leak: Leak) -> Text {

@@ -1,5 +1,6 @@
 // Decides which files leaked, how sure that is, and groups them by where they were opened.
 import ./gaps { Gaps }
+import ./ignoring { Ignored }
 import ./ledger { FileId, Lifetime, Number }
 import ./replay { File, Replay, Strangers }
 import ./sites { Folders, Site }
@@ -102,7 +103,16 @@ pub fn find(replay: Replay) -> List<Leak> {
   found
 }
 
-pub fn by_site(replay: Replay) -> Map<Heading, List<Leak>> {
+// Returns the leaks that the report lists.
+fn reported(replay: Replay, ignored: Ignored) -> List<Leak> {
+  find(replay).filter(leak => not ignored.has(replay.files[leak.file].name))
+}
+
+pub fn count_ignored(replay: Replay, ignored: Ignored) -> Size {
+  find(replay).count(leak => ignored.has(replay.files[leak.file].name))
+}
+
+pub fn by_site(replay: Replay, ignored: Ignored = Ignored()) -> Map<Heading, List<Leak>> {
   // No handle from before the trace is under a heading that says it's proven.
   claim every heading, group in result {
     every leak in group {
@@ -133,25 +143,30 @@ pub fn by_site(replay: Replay) -> Map<Heading, List<Leak>> {
   }
 
   // Each leak is under its own heading, and each heading has all of its leaks and no others.
-  claim every leak in find(replay) {
-    result.has(heading_of(replay, crowding(replay, find(replay)), leak))
+  claim every leak in reported(replay, ignored) {
+    result.has(heading_of(replay, crowding(replay, reported(replay, ignored)), leak))
   }
 
   claim every heading, group in result {
-    group == find(replay)
-      .filter(leak => heading_of(replay, crowding(replay, find(replay)), leak) == heading)
+    group == reported(replay, ignored).filter(leak => {
+      heading_of(replay, crowding(replay, reported(replay, ignored)), leak) == heading
+    })
   }
 
-  found = find(replay)
+  found = reported(replay, ignored)
   crowded = crowding(replay, found)
   found.group_by(leak => heading_of(replay, crowded, leak))
 }
 
 // What a reader can rely on, from the trace's events to the heading that says a leak is proven.
-pub proof fn proven_leaks_are_shown_by_the_trace(trace: Trace, strangers_are: Strangers) {
+pub proof fn proven_leaks_are_shown_by_the_trace(
+  trace: Trace,
+  strangers_are: Strangers,
+  ignored: Ignored,
+) {
   require trace.is_in_order()
   claim if replay.run(trace, strangers_are) returns replayed {
-    if by_site(replayed) returns groups {
+    if by_site(replayed, ignored) returns groups {
       every heading, group in groups {
         every leak in group {
           not heading.is_proven or is_shown(trace, replayed, leak.file)

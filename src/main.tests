@@ -949,3 +949,201 @@ test "the table's other files keep their numbers, and its columns fit them" with
     expect run_command("--ignore log shell --ignore unknown").stdout.starts_with(without_log)
   })
 }
+
+fn expect_clean(options: Str, trace: Str, report: Str) {
+  with_tool(() => {
+    expect run_command(options, input: trace) == CommandResult { stdout: report }
+  })
+}
+
+test "a program whose only leak is ignored exits with 0" with scenarios {
+  expected = """
+    FILE  OPENED  BY         ENDED  LAST HOLDER  HANDLE  HOW     NAME
+    #3    5       100 (app)  6      100 (app)    4       closed  /home/in.txt
+
+    Proven leaks: none
+
+    Possible leaks: none
+
+    Ignored leaks: 1
+
+    Pipes kept from ending: none
+
+    """
+
+  expect_clean("--ignore /usr --ignore /dev/urandom", urandom_trace, expected)
+}
+
+test "a file is ignored by whole names, and counted once however many paths take it"
+    with scenarios {
+  trace = """
+    100 execve("/bin/app", ["app"], 0x1 /* 1 var */) = 0
+    100 openat(AT_FDCWD, "/var/log/app/today", O_RDONLY) = 3
+    100 openat(AT_FDCWD, "/var/logs", O_RDONLY) = 4
+    100 openat(AT_FDCWD, "var/log/x", O_RDONLY) = 5
+    100 openat(AT_FDCWD, "/var/log", O_RDONLY) = 6
+    100 openat(AT_FDCWD, "/var/log/old", O_RDONLY) = 7
+    100 dup2(4, 7) = 7
+    100 close(7) = 0
+    100 exit_group(0) = ?
+    100 +++ exited with 0 +++
+
+    """
+
+  expected = """
+    FILE  OPENED  BY         ENDED  LAST HOLDER  HANDLE  HOW     NAME
+    #2    3       100 (app)  9      100 (app)    4       exited  /var/logs
+    #3    4       100 (app)  9      100 (app)    5       exited  var/log/x
+
+    Proven leaks: 2
+      1 file opened in app by openat: /var/logs
+        #2 /var/logs, opened at line 3: 100 (app) exited at line 9 with it open as handle 4
+      1 file opened in app by openat: var/log/x
+        #3 var/log/x, opened at line 4: 100 (app) exited at line 9 with it open as handle 5
+
+    Possible leaks: none
+
+    Ignored leaks: 2
+
+    Pipes kept from ending: none
+
+    """
+
+  expect_findings("--ignore /var/log/ --ignore /var/log/app", trace, expected)
+}
+
+test "an ignored leak doesn't help to crowd a folder" with scenarios {
+  trace = """
+    100 execve("/bin/app", ["app"], 0x1 /* 1 var */) = 0
+    100 openat(AT_FDCWD, "data/a.csv", O_RDONLY) = 3
+    100 openat(AT_FDCWD, "data/b.csv", O_RDONLY) = 4
+    100 openat(AT_FDCWD, "data/lock", O_RDONLY) = 5
+    100 openat(AT_FDCWD, "data/c.csv", O_RDONLY) = 6
+    100 exit_group(0) = ?
+    100 +++ exited with 0 +++
+
+    """
+
+  expected = """
+    Proven leaks: 3
+      1 file opened in app by openat: data/a.csv
+        #1 data/a.csv, opened at line 2: 100 (app) exited at line 6 with it open as handle 3
+      1 file opened in app by openat: data/b.csv
+        #2 data/b.csv, opened at line 3: 100 (app) exited at line 6 with it open as handle 4
+      1 file opened in app by openat: data/c.csv
+        #4 data/c.csv, opened at line 5: 100 (app) exited at line 6 with it open as handle 6
+
+    Possible leaks: none
+
+    Ignored leaks: 1
+
+    Pipes kept from ending: none
+
+    """
+
+  expect_findings("--brief --ignore data/lock", trace, expected)
+}
+
+test "an ignored file still fills a process that ran out" with scenarios {
+  trace = """
+    100 execve("/bin/srv", ["srv"], 0x1 /* 1 var */) = 0
+    100 openat(AT_FDCWD, "/var/log/a", O_RDONLY) = 3
+    100 openat(AT_FDCWD, "/srv/page", O_RDONLY) = 4
+    100 openat(AT_FDCWD, "/var/log/a", O_RDONLY) = 5
+    100 socket(AF_INET, SOCK_STREAM, 0) = -1 EMFILE (Too many open files)
+    100 close(3) = 0
+    100 close(4) = 0
+    100 close(5) = 0
+    100 exit_group(0) = ?
+    100 +++ exited with 0 +++
+
+    """
+
+  expected = """
+    FILE  OPENED  BY         ENDED  LAST HOLDER  HANDLE  HOW     NAME
+    #2    3       100 (srv)  7      100 (srv)    4       closed  /srv/page
+
+    Proven leaks: none
+
+    Possible leaks: none
+
+    Ignored leaks: none
+
+    Pipes kept from ending: none
+
+    Out of handles: 1
+      100 (srv) had 3 known handles at line 5, when socket failed.
+        2 handles opened in srv by openat: /var/log/a
+          handle 3: #1 /var/log/a, opened at line 2
+          handle 5: #3 /var/log/a, opened at line 4
+        1 handle opened in srv by openat: /srv/page
+          handle 4: #2 /srv/page, opened at line 3
+
+    """
+
+  expect_findings("--ignore /var/log", trace, expected)
+}
+
+test "an ignored possible leak is counted, and a hang is still reported" with scenarios {
+  trace = """
+    100 execve("/bin/sh", ["sh"], 0x1 /* 1 var */) = 0
+    100 openat(AT_FDCWD, "/etc/profile", O_RDONLY) = 7
+    100 pipe2([3, 4], 0) = 0
+    100 clone(child_stack=NULL, flags=SIGCHLD) = 101
+    101 dup2(4, 1) = 1
+    101 close(3) = 0
+    101 close(4) = 0
+    101 execve("/bin/sleep", ["sleep"], 0x1 /* 1 var */) = 0
+    100 close(4) = 0
+    100 read(3,  <unfinished ...>
+
+    """
+
+  expected = """
+    FILE  OPENED  BY        ENDED  LAST HOLDER  HANDLE  HOW         NAME
+    #2    3       100 (sh)  -      100 (sh)     3       still open  pipe, read end
+    #3    3       100 (sh)  -      101 (sleep)  1       still open  pipe, write end
+
+    Proven leaks: none
+
+    Possible leaks: 1
+      1 file opened in sh by pipe2: pipe, read end
+        #2 pipe, read end, opened at line 3: still open in 100 (sh) as handle 3
+
+    Ignored leaks: 1
+
+    Pipes kept from ending: 1
+      100 (sh) waited to read handle 3 (#2 pipe, read end) from line 10 to the end of the trace.
+        100 (sh) made it at line 3.
+        Kept open by 101 (sleep), a child of 100 (sh) since line 4, as handle 1. It never wrote to it.
+
+    """
+
+  expect_findings("--ignore /etc", trace, expected)
+}
+
+test "the root takes the names that -y gives, even from before the trace" with scenarios {
+  trace = """
+    100 execve("/bin/app", ["app"], 0x1 /* 1 var */) = 0
+    100 fcntl(9</run/app.lock>, F_SETFD, 0) = 0
+    100 openat(AT_FDCWD</run>, "app.pid", O_RDONLY) = 3</run/app.pid>
+    100 exit_group(0) = ?
+    100 +++ exited with 0 +++
+
+    """
+
+  expected = """
+    FILE  OPENED  BY  ENDED  LAST HOLDER  HANDLE  HOW  NAME
+
+    Proven leaks: none
+
+    Possible leaks: none
+
+    Ignored leaks: 2
+
+    Pipes kept from ending: none
+
+    """
+
+  expect_clean("--ignore /", trace, expected)
+}

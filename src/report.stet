@@ -27,7 +27,7 @@ pub fn Report.new(
   take ignored: Ignored = Ignored(),
 ) -> Report {
   Report {
-    leaks: leaks.by_site(replay),
+    leaks: leaks.by_site(replay, ignored),
     stalls: replay.stalls(),
     open_pipes: replay.open_pipes(),
     shortages: replay.shortages(),
@@ -56,6 +56,11 @@ pub fn Report.print<E>(self, is_brief: Bool, say: fn(Str) fails E) {
   say("")
   leak_list.print(@replay, @leaks, is_proven: false, is_brief, say)
   say("")
+  if not @ignored.is_empty() {
+    say(leak_list.title("Ignored", leaks.count_ignored(@replay, @ignored)))
+    say("")
+  }
+
   stall_list.print(@replay, @stamps, @stalls, @open_pipes, say)
 
   if not @shortages.is_empty() {
