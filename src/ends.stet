@@ -98,18 +98,19 @@ fn Replay.last_of(self, files: [FileId]) -> FileId? {
   })
 }
 
-// Returns how the last of these files ended, or none if any is still open.
-fn Replay.ending_of(self, files: [FileId]) -> End? {
+// Returns the last of these files and how it ended, or none if any is still open.
+fn Replay.ending_of(self, files: [FileId]) -> (FileId, End)? {
   proved require every file in files { file < @files.size }
   claim (result is none) == (files.is_empty() or files.any(file => @ledger.files[file].end is none))
-  claim if result is some(last) {
-    files.any(file => @ledger.files[file].end == last) and every file in files {
+  claim if result is some((id, last)) {
+    files.has(id) and @ledger.files[id].end == last and every file in files {
       @ledger.files[file].end is some(end) and end.cause.line <= last.cause.line
     }
   }
 
   if files.any(file => @ledger.files[file].end is none) { return none }
-  @ledger.files[try @last_of(files)].end
+  last = try @last_of(files)
+  (last, try @ledger.files[last].end)
 }
 
 // Returns each handle for any of the end's files, in the order that the processes started.

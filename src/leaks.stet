@@ -105,11 +105,11 @@ pub fn find(replay: Replay) -> List<Leak> {
 
 // Returns the leaks that the report lists.
 fn reported(replay: Replay, ignored: Ignored) -> List<Leak> {
-  find(replay).filter(leak => not ignored.has(replay.files[leak.file].name))
+  find(replay).filter(leak => not replay.is_ignored(leak.file, ignored))
 }
 
 pub fn count_ignored(replay: Replay, ignored: Ignored) -> Size {
-  find(replay).count(leak => ignored.has(replay.files[leak.file].name))
+  find(replay).count(leak => replay.is_ignored(leak.file, ignored))
 }
 
 pub fn by_site(replay: Replay, ignored: Ignored = Ignored()) -> Map<Heading, List<Leak>> {

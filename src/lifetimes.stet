@@ -41,7 +41,7 @@ pub fn print<E>(replay: Replay, stamps: Stamps, ignored: Ignored, say: fn(Str) f
   has_times = not stamps.is_empty()
   var widths = headings.cells(has_times).map(heading => heading.size)
   for id in 0..replay.files.size {
-    if ignored.has(replay.files[id].name) { continue }
+    if replay.is_ignored(id, ignored) { continue }
     for row in rows(replay, stamps, id) {
       for column, cell in row.cells(has_times) {
         widths[column] = max(widths[column], cell.char_count())
@@ -51,7 +51,7 @@ pub fn print<E>(replay: Replay, stamps: Stamps, ignored: Ignored, say: fn(Str) f
 
   say(headings.aligned(has_times, widths).trim_end())
   for id in 0..replay.files.size {
-    if ignored.has(replay.files[id].name) { continue }
+    if replay.is_ignored(id, ignored) { continue }
     for row in rows(replay, stamps, id) { say(row.aligned(has_times, widths).trim_end()) }
   }
 }

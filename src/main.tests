@@ -1147,3 +1147,71 @@ test "the root takes the names that -y gives, even from before the trace" with s
 
   expect_clean("--ignore /", trace, expected)
 }
+
+// Process 1 has the pipe as /dev/stdin, 2 has its write end as /dev/fd/4, and 3 has the original.
+// name.
+const reopened_trace = """
+  1 pipe([3, 4]) = 0
+  1 fork() = 2
+  2 open("/dev/fd/4", O_WRONLY) = 5
+  2 close_range(3, 4, 0) = 0
+  1 fork() = 3
+  3 close(3) = 0
+  1 dup2(3, 0) = 0
+  1 close_range(3, 4, 0) = 0
+  1 open("/dev/stdin", O_RDONLY) = 3
+
+  """
+
+fn pipes_section(options: Str, trace: Str) -> Text {
+  report = run_command(options, input: trace).stdout
+  copy report.cut_text("Pipes kept from ending: ").1 else panic("every report has it")
+}
+
+test "a hang names every holder, even of a file that's ignored" with scenarios {
+  expected = """
+    1
+      1 waited to read handle 3 (#4 /dev/stdin) from line 10 to the end of the trace.
+        1 made it at line 1.
+        Kept open by 2, a child of 1 since line 2, as handle 5. It never wrote to it.
+        Kept open by 3, a child of 1 since line 5, as handle 4. It never wrote to it.
+
+    """
+
+  options = each("--ignore /dev/fd", "--ignore /dev/stdin", `--ignore / --ignore "pipe, write end"`)
+  with_tool(() => {
+    expect pipes_section(options, reopened_trace + "1 read(3, ") == expected
+  })
+}
+
+test "a pipe that ended late is left out if its last file is ignored, or the one that was read"
+    with scenarios {
+  trace = reopened_trace + """
+    1 read(3,  <unfinished ...>
+    3 exit_group(0) = ?
+    2 exit_group(0) = ?
+    1 <... read resumed>"", 9) = 0
+    1 close(3) = 0
+    """
+
+  with_tool(() => {
+    blamed = pipes_section("", trace)
+    expect blamed.contains("Kept open by 2")
+    expect pipes_section(`--ignore "pipe, write end" --ignore "pipe, read end"`, trace) == blamed
+    expect pipes_section(each("--ignore /dev/fd", "--ignore /dev/stdin"), trace) == "none\n"
+    expect run_command(`--ignore /dev/fd --ignore "pipe, write end"`, input: trace).exit_code == 0
+  })
+}
+
+test "a wait on an ignored file is left out if nobody is blamed, but a warning stays"
+    with scenarios {
+  unblamed = "1 read(0<pipe:[7]>, "
+  warned = "1 open(\"/run/jobs\", O_RDONLY) = 0\n1 read(0, "
+  with_tool(() => {
+    expect pipes_section("--ignore /run", unblamed).contains("doesn't show who held that")
+    expect run_command("--ignore pipe:[7]", input: unblamed).exit_code == 0
+    expect run_command("--ignore /run", input: warned).exit_code == 1
+    expect pipes_section("--ignore /run", warned)
+      == "none\n\nWarnings\n  A read may have waited on a pipe that isn't followed, at line 2.\n"
+  })
+}

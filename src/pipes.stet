@@ -31,7 +31,7 @@ pub data Suspect { holder: Holder, has_used: Bool }
 
 pub type Blame =
   | held_by(List<Suspect>)  // The other end was still open when the wait was cut short.
-  | let_go_late(Suspect, Cause)
+  | let_go_late(Suspect, Cause, last_file: FileId)
   | unknown
 
 pub data Stall { wait: Wait, blame: Blame }
@@ -44,6 +44,16 @@ pub fn Replay.stalls(self) -> List<Stall> {
     .of(all, stall => (@finding(stall.wait), stall))
     .values()
     .sorted_by(stall => stall.wait.span.first)
+}
+
+// A hang has to name everyone who held the other end, so it's kept whatever is ignored.
+pub fn Replay.reported_stalls(self, ignored: Ignored) -> List<Stall> {
+  @stalls().filter(stall => match stall.blame {
+    :held_by(_) => true
+    :let_go_late(_, _, last_file) =>
+      not @is_ignored(stall.wait.file, ignored) and not @is_ignored(last_file, ignored)
+    :unknown => not @is_ignored(stall.wait.file, ignored)
+  })
 }
 
 pub fn Replay.awaited(self, file: FileId, direction: Direction) -> Awaited {
@@ -105,7 +115,7 @@ fn Replay.forget_hang(edit self, process: ProcessId, key: Awaited) {
   if stalls.get(key) is some(stall) and stall.is_hang() { stalls.swap_remove(key) }
 }
 
-fn Stall.is_hang(self) -> Bool { @blame is not :let_go_late(_, _) }
+fn Stall.is_hang(self) -> Bool { @blame is not :let_go_late(_, _, _) }
 
 fn Replay.poll_returned(edit self, actor: Actor, poll: Poll) {
   @latest_polls[actor.process] = poll
@@ -218,10 +228,10 @@ fn Replay.end_of_file(edit self, actor: Actor, target: Target, call: Span) {
 // before the kill or the exec that closed it.
 fn Replay.blame_delays(edit self) {
   for found in @ends_found.values() {
-    end = @ending_of(found.others) else continue
+    (file, end) = @ending_of(found.others) else continue
     span = Span { first: found.waiting_since(end.cause), last: found.wait.span.last }
     wait = Wait { ..found.wait, span }
-    if @blame_for_delay(wait, end) is some(blame) { @delays.push(@stall(wait, blame)) }
+    if @blame_for_delay(wait, file, end) is some(blame) { @delays.push(@stall(wait, blame)) }
   }
 }
 
@@ -243,8 +253,8 @@ spec fn Replay.is_fair(self, wait: Wait, blame: Blame) -> Bool {
   match blame {
     :held_by(suspects) =>
       @other_end(wait.file, wait.direction) is some(peer) and @all_hold(suspects, peer)
-    :let_go_late(suspect, cause) => @other_end(wait.file, wait.direction) is some(peer)
-      and @was_let_go(peer, End { cause, number: suspect.holder.number })
+    :let_go_late(suspect, cause, file) => @other_end(wait.file, wait.direction) is some(peer)
+      and @was_let_go(peer, file, End { cause, number: suspect.holder.number })
       and cause.process == suspect.holder.process
       and cause.how is not :unseen
       and cause.line > wait.span.first
@@ -258,10 +268,8 @@ spec fn Replay.all_hold(self, suspects: [Suspect], end: EndId) -> Bool {
   }
 }
 
-spec fn Replay.was_let_go(self, end: EndId, ending: End) -> Bool {
-  any file in 0..@files.size {
-    is_on(@reopened, file, end) and @ledger.files[file].end == ending
-  }
+spec fn Replay.was_let_go(self, end: EndId, file: FileId, ending: End) -> Bool {
+  file < @files.size and is_on(@reopened, file, end) and @ledger.files[file].end == ending
 }
 
 // All blame for a wait is made here.
@@ -293,8 +301,9 @@ fn Replay.blame_for_hang(self, wait: Wait) -> Blame? {
     return if may_be_pipe and file.origin is not :opened(_) { :unknown } else { none }
   }
 
-  if @ending_of(@files_on(peer)) is some(end) {
-    return if end.cause.line < wait.span.first { :unknown } else { @blame_for_delay(wait, end) }
+  if @ending_of(@files_on(peer)) is some((file, end)) {
+    if end.cause.line < wait.span.first { return :unknown }
+    return @blame_for_delay(wait, file, end)
   }
 
   suspects = @end_holders(peer).map(holder => @suspect(holder, peer, wait.direction))
@@ -307,8 +316,11 @@ fn Replay.blame_for_hang(self, wait: Wait) -> Blame? {
 }
 
 // Every pipe has a last holder, so that's only blamed if it seems to have held on by mistake.
-fn Replay.blame_for_delay(self, wait: Wait, end: End) -> Blame? {
-  proved require if @other_end(wait.file, wait.direction) is some(peer) { @was_let_go(peer, end) }
+fn Replay.blame_for_delay(self, wait: Wait, file: FileId, end: End) -> Blame? {
+  proved require if @other_end(wait.file, wait.direction) is some(peer) {
+    @was_let_go(peer, file, end)
+  }
+
   claim if result is some(blame) { @is_fair(wait, blame) }
 
   peer = try @other_end(wait.file, wait.direction)
@@ -328,7 +340,7 @@ fn Replay.blame_for_delay(self, wait: Wait, end: End) -> Blame? {
     and @processes[parent].ended is some(line)
     and line < end.cause.line
   if is_stray or is_orphan or end.cause.how is :killed {
-    :let_go_late(last, end.cause)
+    :let_go_late(last, end.cause, file)
   } else {
     none
   }

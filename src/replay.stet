@@ -3,6 +3,7 @@ part census, closing, ends, passing, pipes, races, threads, unfollowed
 
 import ./events { Direction, Event, Mention, Opening, Reopening, Spawn, Target }
 import ./gaps { Gaps }
+import ./ignoring { Ignored }
 import ./inbox { Inbox }
 import ./ledger { Cause, End, FileId, How, Ledger, Number, Place, ProcessId, TableId, slot_in }
 import ./lines { Pid }
@@ -184,6 +185,10 @@ spec fn describes(opening: Opening, opened: Opened, name: Str) -> Bool {
 
 // What to make of an id that appears with no fork to explain it.
 pub type Strangers = processes | threads
+
+pub fn Replay.is_ignored(self, file: FileId, ignored: Ignored) -> Bool {
+  ignored.has(@files[file].name)
+}
 
 pub data Holder { process: ProcessId, number: Number }
 

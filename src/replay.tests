@@ -198,7 +198,7 @@ fn blamed(trace: [Str]) -> List<Text> {
   replay.stalls().map(stall => {
     blame = match stall.blame {
       :held_by(suspects) => suspects.map(suspect => describe(replay, suspect)).join(" ")
-      :let_go_late(suspect, cause) => "{describe(replay, suspect)} until {cause.line}"
+      :let_go_late(suspect, cause, _) => "{describe(replay, suspect)} until {cause.line}"
       :unknown => "unknown"
     }
 

@@ -28,7 +28,7 @@ pub fn Report.new(
 ) -> Report {
   Report {
     leaks: leaks.by_site(replay, ignored),
-    stalls: replay.stalls(),
+    stalls: replay.reported_stalls(ignored),
     open_pipes: replay.open_pipes(),
     shortages: replay.shortages(),
     warnings: replay.gaps.warnings() + replay.wait_warnings(),

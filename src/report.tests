@@ -571,7 +571,7 @@ test "a pipe that ends late is blamed on its last holder, or on nobody" (
   report = report_on(trace + ["99 {waiting.ends}", `99 read(3, "", 9) = 0`])
 
   blamed = report.stalls.map(stall => {
-    :let_go_late(suspect, cause) = stall.blame else return "{stall.blame}"
+    :let_go_late(suspect, cause, _) = stall.blame else return "{stall.blame}"
     pid = report.replay.processes[suspect.holder.process].pid
     "{pid} {suspect.holder.number} {suspect.has_used} {cause.line - 3} {cause.how}"
   })
@@ -610,7 +610,7 @@ test "a killed holder is blamed for every kind of wait, wherever the kill is pri
   lines_before_kill = each(4..8)
   trace.insert(lines_before_kill, "2 +++ killed by SIGKILL +++")
   blamed = report_on(trace).stalls.map(stall => {
-    :let_go_late(suspect, cause) = stall.blame else return "{stall.blame}"
+    :let_go_late(suspect, cause, _) = stall.blame else return "{stall.blame}"
     "{suspect.holder.number} from {stall.wait.span.first} until {cause.line}"
   })
 
@@ -649,7 +649,7 @@ test "however a signal interrupts a wait that goes on, the same holders are blam
 fn holders_blamed(stall: Stall) -> List<replay.Holder> {
   match stall.blame {
     :held_by(suspects) => suspects.map(suspect => suspect.holder)
-    :let_go_late(suspect, _) => [suspect.holder]
+    :let_go_late(suspect, _, _) => [suspect.holder]
     :unknown => []
   }
 }

@@ -60,7 +60,7 @@ fn describe_blame(replay: Replay, stall: Stall) -> List<Text> {
   match stall.blame {
     :held_by(suspects) =>
       describe_suspects(replay, suspects, wait.process, wait.direction, wait.span.last)
-    :let_go_late(suspect, cause) => describe_suspects(
+    :let_go_late(suspect, cause, _) => describe_suspects(
       replay,
       [suspect],
       wait.process,
