@@ -90,6 +90,10 @@ fn Replay.prune(edit self, end: EndId) {
 
 fn Replay.files_on(self, end: EndId) -> List<FileId> { [end] + @pipe_ends[end].later_files }
 
+fn Replay.reported_files_on(self, end: EndId, ignored: Ignored) -> List<FileId> {
+  @files_on(end).filter(file => not @is_ignored(file, ignored))
+}
+
 // Returns whichever has ended last so far. If one call ended several, that's the highest number.
 fn Replay.last_of(self, files: [FileId]) -> FileId? {
   files.max_by(file => match @ledger.files[file].end {
@@ -122,11 +126,27 @@ fn Replay.end_holders(self, end: EndId) -> List<Holder> {
     }
   }
 
-  if @pipe_ends[end].later_files.is_empty() { return @holders(end) }
+  @holders_of(@files_on(end))
+}
+
+fn Replay.holders_of(self, files: [FileId]) -> List<Holder> {
+  claim every holder in result {
+    any file in files { @holds(holder.process, holder.number, file) }
+  }
+
+  claim every file in files {
+    every holder: Holder {
+      if @holds(holder.process, holder.number, file) { result.has(holder) }
+    }
+  }
+
+  if files is [only] { return @holders(only) }
   var found = Set<Holder>()
-  files = @files_on(end)
   for at, file in files {
-    invariant every holder in found { @holds_end(holder.process, holder.number, end) }
+    invariant every holder in found {
+      any held in files { @holds(holder.process, holder.number, held) }
+    }
+
     invariant every done in files[..at] {
       every holder: Holder {
         if @holds(holder.process, holder.number, done) { found.has(holder) }

@@ -1215,3 +1215,42 @@ test "a wait on an ignored file is left out if nobody is blamed, but a warning s
       == "none\n\nWarnings\n  A read may have waited on a pipe that isn't followed, at line 2.\n"
   })
 }
+
+test "a pipe that nobody waited on is listed without its ignored files" with scenarios {
+  (options, read, kept) = each(
+    (
+      "--ignore /dev",
+      "#1 could still be read by 1 as handle 0",
+      "3, a child of 1 since line 5, as handle 4",
+    ),
+    (
+      `--ignore "pipe, read end" --ignore "pipe, write end"`,
+      "#4 could still be read by 1 as handle 3",
+      "2, a child of 1 since line 2, as handle 5",
+    ),
+  )
+
+  expected = """
+    1
+      No wait was seen, but {read}.
+        1 made it at line 1.
+        Kept open by {kept}. It never wrote to it.
+
+    """
+
+  with_tool(() => { expect pipes_section(options, reopened_trace) == expected })
+}
+
+test "a pipe that nobody waited on isn't listed if only ignored files make it a finding"
+    with scenarios {
+  (options, more) = each(
+    (`--ignore /dev/stdin --ignore "pipe, read end"`, ""),
+    ("--ignore /dev/fd", "3 close(4) = 0"),
+    ("--ignore /dev/fd", `3 write(4, "a", 1) = 1`),
+  )
+
+  with_tool(() => {
+    expect pipes_section("", reopened_trace + more).contains("No wait was seen")
+    expect pipes_section(options, reopened_trace + more) == "none\n"
+  })
+}

@@ -69,12 +69,12 @@ fn Replay.finding(self, wait: Wait) -> Finding {
 }
 
 // A pipe that both has a reader and can't end yet, though the trace shows nobody waiting for it.
-// `file` is the first of the read end's that's still open.
+// `file` is the first of the read end's that's still open and isn't ignored.
 pub data OpenPipe { read_end: EndId, file: FileId, readers: List<Holder>, suspects: List<Suspect> }
 
 // Returns those whose write end is left with a process that never wrote to it. A trace that has no
 // reads has no waits either, so these are all that it can show.
-pub fn Replay.open_pipes(self) -> List<OpenPipe> {
+pub fn Replay.open_pipes(self, ignored: Ignored = Ignored()) -> List<OpenPipe> {
   claim every pipe in result {
     @peer_of(pipe.read_end) is some(peer) and @all_hold(pipe.suspects, peer)
   }
@@ -83,9 +83,11 @@ pub fn Replay.open_pipes(self) -> List<OpenPipe> {
   var found = List<OpenPipe>()
   for read_end, end in @pipe_ends {
     if not end.is_read_end or waited_for.has(read_end) or waited_for.has(end.peer) { continue }
-    file = @files_on(read_end).first_where(id => @ledger.files[id].end is none) else continue
-    readers = @end_holders(read_end)
-    suspects = @end_holders(end.peer).map(holder => @suspect(holder, end.peer, :reading))
+    read_files = @reported_files_on(read_end, ignored)
+    file = read_files.first_where(id => @ledger.files[id].end is none) else continue
+    readers = @holders_of(read_files)
+    writers = @holders_of(@reported_files_on(end.peer, ignored))
+    suspects = writers.map(holder => @suspect(holder, end.peer, :reading))
     if suspects.all(suspect => suspect.has_used) { continue }
     if readers.all(reader => @is_self_pipe(reader.process, true, end.peer, suspects)) { continue }
     found.push(OpenPipe { read_end, file, readers, suspects })

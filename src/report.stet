@@ -29,7 +29,7 @@ pub fn Report.new(
   Report {
     leaks: leaks.by_site(replay, ignored),
     stalls: replay.reported_stalls(ignored),
-    open_pipes: replay.open_pipes(),
+    open_pipes: replay.open_pipes(ignored),
     shortages: replay.shortages(),
     warnings: replay.gaps.warnings() + replay.wait_warnings(),
     replay,
