@@ -148,7 +148,11 @@ pub fn Kernel.files_on(self, pipe: Int, writes: Bool) -> List<Int> {
 }
 
 pub fn Kernel.end_holders(self, pipe: Int, writes: Bool) -> List<(Int, Int)> {
-  Set.of(@files_on(pipe, writes).flat_map(file => @holders(file))).keys().sorted()
+  @holders_of(@files_on(pipe, writes))
+}
+
+pub fn Kernel.holders_of(self, files: [Int]) -> List<(Int, Int)> {
+  Set.of(files.flat_map(file => @holders(file))).keys().sorted()
 }
 
 // Returns the position of the process that had this id on this line.

@@ -4,9 +4,26 @@ import ./kernel {
   Call, Ending, Holding, Kernel, Line, Misreading, Missending, Mode, Process, Run, Small, Step,
 }
 
-fn report_on(lines: [Text], finds_peak: Bool = false) -> Report {
+fn report_on(lines: [Text], finds_peak: Bool = false, ignores: [Text] = []) -> Report {
   trace = trace_of(lines.map(line => line[..]))
-  Report(replay.run(trace, :processes, finds_peak), trace.stamps)
+  Report(replay.run(trace, :processes, finds_peak), trace.stamps, Ignored(ignores))
+}
+
+// Each of these takes some of the kernel's names.
+const ignorable: List<Text> = [
+  "/dev", "/dev/fd", "/proc", "pipe, read end", "pipe, write end", "file2", "file4", "unknown",
+]
+
+// A test that takes one of these runs both with nothing ignored and with the paths that it picks.
+type Picks = [Bool; 8]
+
+fn picked(picks: Picks) -> List<Text> {
+  if each(true, false) { return [] }
+  List.filled_by(8, at => at).filter(at => picks[at]).map(at => copy ignorable[at])
+}
+
+fn is_ignored(name: Str, ignores: [Text]) -> Bool {
+  ignores.any(path => name == path or name.starts_with("{path}/"))
 }
 
 fn whole(line: Line) -> Text {
@@ -189,9 +206,9 @@ test "the quietest trace gives the same lifetimes as the fullest" (run: Run, is_
   expect quiet.replay.ledger.files == full.replay.ledger.files
 }
 
-fn printed(lines: [Text], finds_peak: Bool = false) -> List<Text> {
+fn printed(lines: [Text], finds_peak: Bool = false, ignores: [Text] = []) -> List<Text> {
   var found = List<Text>()
-  report_on(lines, finds_peak).print(false, line => found.push(line))
+  report_on(lines, finds_peak, ignores).print(false, line => found.push(line))
   found
 }
 
@@ -222,6 +239,55 @@ test "each leak is printed once, as proven or as possible" (run: Run) {
   report = printed(model.lines.map(whole))
   expect printed_leaks(report, "Proven leaks") == proven.sorted()
   expect printed_leaks(report, "Possible leaks") == possible.sorted()
+}
+
+// Returns each file's rows of the table, without their padding, under its name.
+fn printed_files(report: [Text]) -> List<(Text, List<Text>)> {
+  var found = List<(Text, List<Text>)>()
+  for line in report[1..(report.find("") else panic("a blank line ends it"))] {
+    if line.starts_with("#") { found.push((line[report[0].size - "NAME".size..], [])) }
+    found[found.size - 1].1.push(line.words().list().join(" "))
+  }
+
+  found
+}
+
+// Returns the lines from this title to the end of its section, or of the report.
+fn section(report: [Text], title: Str, to_the_end: Bool = false) -> List<Text> {
+  rest = report[(report.find_where(line => line.starts_with(title)) else panic("it's there"))..]
+  copy rest[..if to_the_end { rest.size } else { rest.find("") else rest.size }]
+}
+
+test "ignoring takes out just those files' rows and leaks, and counts the leaks" (
+  run: Run,
+  between: [Step; 6],
+  damages: List<Damage>,
+  picks: Picks,
+) {
+  var lines = play_with_shortages(run, between, unshares: false).lines.map(whole)
+  for damage in damages.first_items(2) { lines = damaged(lines, damage) }
+  ignores = picked(picks) + ["/nothing"]
+  (full, less) = (printed(lines, true), printed(lines, true, ignores))
+  files = printed_files(full)
+  expect printed_files(less) == files.filter(file => not is_ignored(file.0, ignores))
+
+  gone = files.filter(file => is_ignored(file.0, ignores)).map(file => copy file.1[0].cut(' ').0)
+  var count = 0
+  for title in ["Proven leaks", "Possible leaks"] {
+    all = section(full, title).filter(line => line.starts_with("    #"))
+    kept = all.filter(line => not gone.any(number => line.starts_with("    {number} ")))
+    listed = section(less, title)
+    expect listed.filter(line => line.starts_with("    #")).sorted() == kept.sorted()
+    expect listed[0] == "{title}: {if kept.is_empty() { "none" } else { "{kept.size}" }}"
+    count += all.size - kept.size
+  }
+
+  expect section(less, "Ignored leaks")
+    == ["Ignored leaks: {if count == 0 { "none" } else { "{count}" }}"]
+
+  // The lists of handles and the warnings come after the pipes.
+  expect section(less, "Pipes", true)[section(less, "Pipes").size..]
+    == section(full, "Pipes", true)[section(full, "Pipes").size..]
 }
 
 // Both handles from before the trace become known, though only after the first steps.
@@ -332,6 +398,7 @@ fn expected_groups(paths: [(Folder, Leaf)], noun: Str, indent: Str) -> List<Text
 test "each list takes its own crowded folders together, and loses no file" (
   paths: [(Folder, Leaf); 24],
   cuts: [u8; 2],
+  harmless: [(Folder, Leaf); 4],
 ) {
   // It runs out after some of its opens, and closes some of its files before it exits.
   (before_failure, closed) = (cuts[0] % 25, cuts[1] % 25)
@@ -341,8 +408,10 @@ test "each list takes its own crowded folders together, and loses no file" (
 
   lines.insert(before_failure, "1 dup(3) = -1 EMFILE (Too many open files)")
   lines.append(["1 close_range(0, {closed + 2}, 0) = 0", "1 exit_group(0) = ?"])
-  expect printed(lines, finds_peak: true).filter(line => line.contains(" opened by "))
-    == expected_groups(paths[closed..], "file", "  ")
+  ignores = harmless.first_items(each(0, 4)).map(((folder, leaf)) => folder.path + leaf.text)
+  leaked = paths[closed..].filter(((folder, leaf)) => not ignores.has(folder.path + leaf.text))
+  expect printed(lines, finds_peak: true, ignores).filter(line => line.contains(" opened by "))
+    == expected_groups(leaked, "file", "  ")
       + expected_groups(paths[..before_failure], "handle", "    ")
       + expected_groups(paths, "handle", "    ")
 }
@@ -398,7 +467,9 @@ test "a hang is blamed on exactly those who hold the other end" (
   run: Run,
   handlings: Handlings,
   writes: Bool,
+  picks: Picks,
 ) {
+  ignores = picked(picks)
   model = run.play(first: steps_of([:pipe(false)], handlings))
   for thread in model.threads {
     for handle in model.tables[thread.table].handles {
@@ -406,9 +477,15 @@ test "a hang is blamed on exactly those who hold the other end" (
       pipe = file.pipe else continue
       if not (if writes { file.writes } else { file.reads }) { continue }
       call = if writes { "write" } else { "read" }
-      report = report_on(model.lines.map(whole) + ["{thread.id} {call}({handle.number}, "])
+      lines = model.lines.map(whole) + ["{thread.id} {call}({handle.number}, "]
+      report = report_on(lines, ignores: ignores)
       others = model.end_holders(pipe, not writes)
       expect report.warnings.is_empty()
+      if others.is_empty() and is_ignored(file.name, ignores) {
+        expect report.stalls.is_empty()
+        continue
+      }
+
       match report.stalls {
         [Stall { blame: :held_by(suspects), wait }] => {
           expect ids_of(report, suspects.map(suspect => suspect.holder)) == others
@@ -429,9 +506,11 @@ test "a hang is blamed on exactly those who hold the other end" (
 test "a pipe that nobody waited on is listed once, with all its readers and writers" (
   run: Run,
   handlings: Handlings,
+  picks: Picks,
 ) {
+  ignores = picked(picks)
   model = run.play(first: steps_of([:pipe(false), :fork], handlings))
-  report = report_on(model.lines.map(whole))
+  report = report_on(model.lines.map(whole), ignores: ignores)
   var listed = report.open_pipes.map(pipe => {
     :opened(opened) = report.replay.files[pipe.file].origin else panic("it's a pipe")
     writers = ids_of(report, pipe.suspects.map(suspect => suspect.holder))
@@ -439,9 +518,12 @@ test "a pipe that nobody waited on is listed once, with all its readers and writ
   })
 
   for pipe in 0..model.files.size {
-    first =
-      model.files_on(pipe, false).first_where(id => not model.holders(id).is_empty()) else continue
-    (readers, writers) = (model.end_holders(pipe, false), model.end_holders(pipe, true))
+    [reading, writing] = [false, true].map(writes => {
+      model.files_on(pipe, writes).filter(id => not is_ignored(model.files[id].name, ignores))
+    }) else panic("a pipe has two ends")
+
+    first = reading.first_where(id => not model.holders(id).is_empty()) else continue
+    (readers, writers) = (model.holders_of(reading), model.holders_of(writing))
     is_unused = writers.any(writer => {
       not has_written(
         model,
@@ -553,7 +635,10 @@ test "a pipe that ends late is blamed on its last holder, or on nobody" (
   waiting: Waiting,
   delay: u8,
   handlings: Handlings,
+  picks: Picks,
 ) {
+  ignores = picked(picks)
+
   // The pipe is handles 3 and 4, and its first file is the kernel's file 4.
   calls: List<Call> = [:open(false), :open(false), :pipe(false), :fork, :fork]
   var model = run.play(first: steps_of(calls, handlings))
@@ -568,8 +653,11 @@ test "a pipe that ends late is blamed on its last holder, or on nobody" (
   trace.insert(lines_before_wait, "99 {waiting.begins}")
   trace.insert(4, "100 fork() = 99")
   trace.insert(5, "99 close(4) = 0")
-  report = report_on(trace + ["99 {waiting.ends}", `99 read(3, "", 9) = 0`])
+  report = report_on(trace + ["99 {waiting.ends}", `99 read(3, "", 9) = 0`], ignores: ignores)
 
+  last =
+    model.files_on(4, true).first_where(id => model.files[id].ending == end) else panic("one is")
+  is_left_out = is_ignored("pipe, read end", ignores) or is_ignored(model.files[last].name, ignores)
   blamed = report.stalls.map(stall => {
     :let_go_late(suspect, cause, _) = stall.blame else return "{stall.blame}"
     pid = report.replay.processes[suspect.holder.process].pid
@@ -577,7 +665,9 @@ test "a pipe that ends late is blamed on its last holder, or on nobody" (
   })
 
   expect report.warnings.is_empty()
-  if end.line > lines_before_wait and late_holder(model, 4, end) is some(expected) {
+  if end.line > lines_before_wait
+      and not is_left_out
+      and late_holder(model, 4, end) is some(expected) {
     expect blamed == [expected]
   } else {
     expect blamed.is_empty()
