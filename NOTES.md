@@ -64,8 +64,9 @@ Ignored files:
 - Any NAME in the table can be ignored, even one that isn't a path, such as "unknown". It's matched
   as strace spelled it, escapes and all. `/` doesn't take an empty name.
 - A wait that isn't blamed on anyone is left out if it was on an ignored file.
-- A pipe that ended late is left out if the file that was waited on is ignored, or the other end's
-  last file is. No earlier holder is blamed instead, and it isn't listed as one that nobody waited on.
+- A pipe that ended late is left out if the file that was waited on is ignored. Otherwise its last
+  holder is judged by the files that it let go last and that aren't ignored, if there are any. No
+  earlier holder is blamed instead, and the pipe isn't listed as one that nobody waited on.
 - A pipe that nobody waited on is judged and listed by its files that aren't ignored.
 
 Running out, and the peak:

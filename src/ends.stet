@@ -30,6 +30,10 @@ spec fn Replay.holds_end(self, process: ProcessId, number: Number, end: EndId) -
   }
 }
 
+fn Replay.has_joined(self, file: FileId, end: EndId) -> Bool {
+  @reopened.get(file) is some(joined) and (joined.reads == end or joined.writes == end)
+}
+
 pub fn Replay.peer_of(self, end: EndId) -> EndId? { @pipe_ends.get(end)?.peer }
 
 // Returns the file itself unless it has joined an end. The direction only matters if it's on both.

@@ -1203,6 +1203,32 @@ test "a pipe that ended late is left out if its last file is ignored, or the one
   })
 }
 
+test "a holder that let go of two files at once is judged by the one that isn't ignored"
+    with scenarios {
+  (number, ending, is_blamed) = each(
+    (4, "exit_group(0) = ?", true),
+    (1, "+++ killed by SIGKILL +++", true),
+    (1, "exit_group(0) = ?", false),
+  )
+
+  trace = """
+    1 pipe([3, {number}]) = 0
+    1 fork() = 2
+    1 close({number}) = 0
+    2 open("/dev/fd/{number}", O_WRONLY) = 5
+    1 read(3,  <unfinished ...>
+    2 {ending}
+    1 <... read resumed>"", 9) = 0
+    """
+
+  with_tool(() => {
+    full = pipes_section("", trace)
+    expect full.contains("as handle 5.")
+    expect pipes_section("--ignore /dev", trace)
+      == if is_blamed { full.replace("as handle 5.", "as handle {number}.") } else { "none\n" }
+  })
+}
+
 test "a wait on an ignored file is left out if nobody is blamed, but a warning stays"
     with scenarios {
   unblamed = "1 read(0<pipe:[7]>, "

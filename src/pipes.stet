@@ -48,12 +48,35 @@ pub fn Replay.stalls(self) -> List<Stall> {
 
 // A hang has to name everyone who held the other end, so it's kept whatever is ignored.
 pub fn Replay.reported_stalls(self, ignored: Ignored) -> List<Stall> {
-  @stalls().filter(stall => match stall.blame {
-    :held_by(_) => true
-    :let_go_late(_, _, last_file) =>
-      not @is_ignored(stall.wait.file, ignored) and not @is_ignored(last_file, ignored)
-    :unknown => not @is_ignored(stall.wait.file, ignored)
+  if ignored.is_empty() { return @stalls() }
+  ended_by = @reopened.keys().group_by(file => copy @ledger.files[file].end?.cause)
+  @stalls().filter_map(stall => {
+    if stall.blame is :held_by(_) { return stall }
+    if @is_ignored(stall.wait.file, ignored) { return none }
+    :let_go_late(_, cause, last_file) = stall.blame else return stall
+    if not @is_ignored(last_file, ignored) { return stall }
+    @stall(stall.wait, try @blame_for_rest(stall.wait, cause, ended_by.get(cause) else [], ignored))
   })
+}
+
+// The call that ended an ignored file may have ended others of the same end, which were held just
+// as long. `reopened` has every reopened file that it ended.
+fn Replay.blame_for_rest(
+  self,
+  wait: Wait,
+  cause: Cause,
+  reopened: [FileId],
+  ignored: Ignored,
+) -> Blame? {
+  claim if result is some(blame) { @is_fair(wait, blame) }
+
+  peer = try @other_end(wait.file, wait.direction)
+  files = [peer] + reopened.filter(file => @has_joined(file, peer))
+  (file, end) = try @ending_of(files.filter(file => {
+    @ledger.files[file].end?.cause == cause and not @is_ignored(file, ignored)
+  }))
+
+  @blame_for_delay(wait, file, end)
 }
 
 pub fn Replay.awaited(self, file: FileId, direction: Direction) -> Awaited {

@@ -655,9 +655,6 @@ test "a pipe that ends late is blamed on its last holder, or on nobody" (
   trace.insert(5, "99 close(4) = 0")
   report = report_on(trace + ["99 {waiting.ends}", `99 read(3, "", 9) = 0`], ignores: ignores)
 
-  last =
-    model.files_on(4, true).first_where(id => model.files[id].ending == end) else panic("one is")
-  is_left_out = is_ignored("pipe, read end", ignores) or is_ignored(model.files[last].name, ignores)
   blamed = report.stalls.map(stall => {
     :let_go_late(suspect, cause, _) = stall.blame else return "{stall.blame}"
     pid = report.replay.processes[suspect.holder.process].pid
@@ -665,9 +662,16 @@ test "a pipe that ends late is blamed on its last holder, or on nobody" (
   })
 
   expect report.warnings.is_empty()
+  last = model.files_on(4, true)
+    .filter(id => not is_ignored(model.files[id].name, ignores))
+    .filter_map(id => copy model.files[id].ending)
+    .filter(ending => ending.line == end.line)
+    .max_by(ending => ending.number)
+
   if end.line > lines_before_wait
-      and not is_left_out
-      and late_holder(model, 4, end) is some(expected) {
+      and not is_ignored("pipe, read end", ignores)
+      and last is some(ending)
+      and late_holder(model, 4, ending) is some(expected) {
     expect blamed == [expected]
   } else {
     expect blamed.is_empty()
