@@ -30,6 +30,14 @@ spec fn Replay.holds_end(self, process: ProcessId, number: Number, end: EndId) -
   }
 }
 
+spec fn Replay.holds_reported(self, holder: Holder, end: EndId, ignored: Ignored) -> Bool {
+  any file in 0..@files.size {
+    is_on(@reopened, file, end)
+      and not @is_ignored(file, ignored)
+      and @holds(holder.process, holder.number, file)
+  }
+}
+
 fn Replay.has_joined(self, file: FileId, end: EndId) -> Bool {
   @reopened.get(file) is some(joined) and (joined.reads == end or joined.writes == end)
 }

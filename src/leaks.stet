@@ -105,10 +105,24 @@ pub fn find(replay: Replay) -> List<Leak> {
 
 // Returns the leaks that the report lists.
 fn reported(replay: Replay, ignored: Ignored) -> List<Leak> {
+  claim every leak in result {
+    leak.file < replay.files.size
+      and verdict_on(replay, leak.file) == leak.verdict
+      and not replay.is_ignored(leak.file, ignored)
+  }
+
+  claim every id in 0..replay.files.size {
+    result.count(leak => leak.file == id)
+      == if verdict_on(replay, id) is none or replay.is_ignored(id, ignored) { 0 } else { 1 }
+  }
+
   find(replay).filter(leak => not replay.is_ignored(leak.file, ignored))
 }
 
 pub fn count_ignored(replay: Replay, ignored: Ignored) -> Size {
+  // Every leak that isn't reported is counted, and nothing else is.
+  claim result + reported(replay, ignored).size == find(replay).size
+
   find(replay).count(leak => replay.is_ignored(leak.file, ignored))
 }
 
@@ -142,7 +156,12 @@ pub fn by_site(replay: Replay, ignored: Ignored = Ignored()) -> Map<Heading, Lis
     }
   }
 
-  // Each leak is under its own heading, and each heading has all of its leaks and no others.
+  // No ignored file is listed.
+  claim every _, group in result {
+    every leak in group { not replay.is_ignored(leak.file, ignored) }
+  }
+
+  // Each other leak is under its own heading, and each heading has all of its leaks and no others.
   claim every leak in reported(replay, ignored) {
     result.has(heading_of(replay, crowding(replay, reported(replay, ignored)), leak))
   }
@@ -154,7 +173,24 @@ pub fn by_site(replay: Replay, ignored: Ignored = Ignored()) -> Map<Heading, Lis
   }
 
   found = reported(replay, ignored)
-  crowded = crowding(replay, found)
+  grouped(replay, crowding(replay, found), found)
+}
+
+fn grouped(replay: Replay, crowded: Crowding, found: [Leak]) -> Map<Heading, List<Leak>> {
+  claim every leak in found { result.has(heading_of(replay, crowded, leak)) }
+  claim every heading, group in result {
+    group == found.filter(leak => heading_of(replay, crowded, leak) == heading)
+  }
+
+  claim every heading, group in result {
+    every leak in group {
+      found.has(leak)
+        and heading.is_proven == (leak.verdict is :proven)
+        and leak.file < replay.files.size
+        and sites.is_origin(heading.site, replay.files[leak.file])
+    }
+  }
+
   found.group_by(leak => heading_of(replay, crowded, leak))
 }
 

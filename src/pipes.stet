@@ -48,6 +48,20 @@ pub fn Replay.stalls(self) -> List<Stall> {
 
 // A hang has to name everyone who held the other end, so it's kept whatever is ignored.
 pub fn Replay.reported_stalls(self, ignored: Ignored) -> List<Stall> {
+  claim every stall in @stalls() {
+    if stall.blame is :held_by(_) { result.has(stall) }
+  }
+
+  // Any other wait is only reported if it's about files that aren't ignored.
+  claim every stall in result {
+    match stall.blame {
+      :held_by(_) => true
+      :let_go_late(_, _, last_file) =>
+        not @is_ignored(stall.wait.file, ignored) and not @is_ignored(last_file, ignored)
+      :unknown => not @is_ignored(stall.wait.file, ignored)
+    }
+  }
+
   if ignored.is_empty() { return @stalls() }
   ended_by = @reopened.keys().group_by(file => copy @ledger.files[file].end?.cause)
   @stalls().filter_map(stall => {
@@ -69,6 +83,9 @@ fn Replay.blame_for_rest(
   ignored: Ignored,
 ) -> Blame? {
   claim if result is some(blame) { @is_fair(wait, blame) }
+  claim if result is some(blame) {
+    blame is :let_go_late(_, _, file) and not @is_ignored(file, ignored)
+  }
 
   peer = try @other_end(wait.file, wait.direction)
   files = [peer] + reopened.filter(file => @has_joined(file, peer))
@@ -100,6 +117,14 @@ pub data OpenPipe { read_end: EndId, file: FileId, readers: List<Holder>, suspec
 pub fn Replay.open_pipes(self, ignored: Ignored = Ignored()) -> List<OpenPipe> {
   claim every pipe in result {
     @peer_of(pipe.read_end) is some(peer) and @all_hold(pipe.suspects, peer)
+  }
+
+  // Nobody is listed for an ignored file.
+  claim every pipe in result {
+    not @is_ignored(pipe.file, ignored)
+      and every reader in pipe.readers { @holds_reported(reader, pipe.read_end, ignored) }
+      and @peer_of(pipe.read_end) is some(peer)
+      and every suspect in pipe.suspects { @holds_reported(suspect.holder, peer, ignored) }
   }
 
   waited_for = Set.of(@stalls().map(stall => @finding(stall.wait).awaited.id))
