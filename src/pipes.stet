@@ -63,18 +63,23 @@ pub fn Replay.reported_stalls(self, ignored: Ignored) -> List<Stall> {
   }
 
   if ignored.is_empty() { return @stalls() }
-  ended_by = @reopened.keys().group_by(file => copy @ledger.files[file].end?.cause)
+  ended_together = @reopened.keys().group_by(file => @pipe_and_cause(file))
   @stalls().filter_map(stall => {
     if stall.blame is :held_by(_) { return stall }
     if @is_ignored(stall.wait.file, ignored) { return none }
     :let_go_late(_, cause, last_file) = stall.blame else return stall
     if not @is_ignored(last_file, ignored) { return stall }
-    @stall(stall.wait, try @blame_for_rest(stall.wait, cause, ended_by.get(cause) else [], ignored))
+    reopened = try ended_together.get(@pipe_and_cause(last_file))
+    @stall(stall.wait, try @blame_for_rest(stall.wait, cause, reopened, ignored))
   })
 }
 
+fn Replay.pipe_and_cause(self, file: FileId) -> (EndId?, Cause?) {
+  (@pipe_of(file), @ledger.files[file].end?.cause)
+}
+
 // The call that ended an ignored file may have ended others of the same end, which were held just
-// as long. `reopened` has every reopened file that it ended.
+// as long. `reopened` has the pipe's reopened files that it ended.
 fn Replay.blame_for_rest(
   self,
   wait: Wait,

@@ -84,3 +84,35 @@ timeout 60 "$PROGRAM" --brief trace > report || code=$?
 test "$code" = 1
 grep -qx 'Out of handles: 500,000' report
 test "$(grep -c '^      handle 3: #1 log' report)" = 500000
+
+# Half a million files leak from 20,000 folders, and every other folder is ignored.
+awk 'BEGIN {
+  print "1 execve(\"/bin/server\", [\"server\"], NULL) = 0"
+  for (i = 0; i < 500000; i++) print "1 open(\"/data/" i % 20000 "/page\", O_RDONLY) = " i + 3
+  print "1 exit_group(0) = ?"
+}' > trace
+
+code=0
+timeout 60 "$PROGRAM" $(seq -f '--ignore /data/%g' 0 2 19999) trace > report || code=$?
+test "$code" = 1
+test "$(grep -c '^#' report)" = 250000
+grep -qx 'Proven leaks: 250,000' report
+grep -qx 'Ignored leaks: 250,000' report
+
+# One exit ends 50,000 pipes late, and for each of them the last file is an ignored one.
+awk 'BEGIN {
+  n = 50000
+  for (i = 0; i < n; i++) print "1 pipe([" 3 + i ", " 3 + n + i "]) = 0"
+  print "1 fork() = 2"
+  print "1 close_range(" 3 + n ", 4294967295, 0) = 0"
+  for (i = 0; i < n; i++) print "2 open(\"/dev/fd/" 3 + n + i "\", O_WRONLY) = " 3 + 2 * n + i
+  for (i = 0; i < n; i++) print "1 read(" 3 + i ", 0x7f, 9) = ? ERESTARTSYS (a)"
+  print "2 exit_group(0) = ?"
+  for (i = 0; i < n; i++) print "1 read(" 3 + i ", \"\", 9) = 0"
+}' > trace
+
+code=0
+timeout 60 "$PROGRAM" --brief --ignore /dev trace > report || code=$?
+test "$code" = 1
+grep -qx 'Ignored leaks: 50,000' report
+grep -qx 'Pipes kept from ending: 50,000' report
