@@ -32,6 +32,7 @@ The report is like this one, with more rows. The numbers under OPENED and ENDED 
 
 - With no file, or `-`, it reads standard input. A trace that's still being written is fine.
 - `--brief` leaves out the table, and lists three leaks or handles from each place.
+- `--ignore PATH` leaves out files that you know are harmless. It can be given many times.
 - `--peak` lists the process that had the most handles at once.
 - `--threads` is for a trace from `strace -f -p PID`, whose threads were there before it began.
 - It exits with 0 if it found nothing, 1 if it has a finding or a warning, 2 if it couldn't read a
@@ -51,6 +52,24 @@ It follows a pipe that's reopened through /dev/fd, /proc/self/fd or /dev/stdout 
 `cat <(job)`.
 
 Four or more kinds of name in one folder are listed as one place, such as `data/*`.
+
+## Ignoring files
+
+    who-left-it-open --ignore /usr --ignore /dev/urandom trace
+
+A file is ignored if its NAME in the table is PATH, or begins with PATH and a slash. Slashes at the
+end of PATH are dropped, so `/` takes every name that begins with one. Nothing else is resolved, and
+there are no wildcards. An empty PATH is bad usage, and exits with 2.
+
+Ignored files are left out of the table, where the others keep their numbers, and out of the leaks.
+One line after the possible leaks counts those that would have been listed. It isn't a finding, so
+the exit is 0 if nothing else is left.
+
+    Ignored leaks: 2
+
+Nobody is reported for holding an ignored file, with these exceptions:
+- A hang still names everyone who held the pipe's other end, even by an ignored name like /dev/fd/63.
+- The lists of handles below don't change, since an ignored file still fills a process. Nor do warnings.
 
 ## Running out of handles
 
@@ -99,7 +118,8 @@ Five million lines took about 6 seconds and 640 MB. Each fork also takes time fo
 and each wait takes memory for every holder: 4,000 workers that all wait on one pipe need 1.3 GB.
 A trace with an EMFILE, or `--peak`, takes one more replay. Half a million failures with a peak of
 half a million handles took about 2 seconds and 430 MB. Counting is slower if many processes share
-one table, or one process's threads have many.
+one table, or one process's threads have many. Half a million leaks with 10,000 paths to ignore took
+about a second.
 
 ## What's proved, and what's only tested
 
@@ -138,8 +158,12 @@ Proved of the leaks (src/leaks.stet):
   above handle 2 by an exit, always is.
 - A file whose last copy was closed is never a leak, and one that was left behind on a number above
   2 always is.
-- Each leak is in exactly one group, which has the call and the stack that opened it. Grouping by
-  program, name and folder is only tested.
+- Each leak is either counted as ignored or in exactly one group, which has the call and the stack
+  that opened it. Grouping by program, name and folder is only tested.
+- No ignored file is in a group, and whether any other leak is proven doesn't depend on what's ignored.
+- A name is ignored just if it isn't empty, and is one of the paths or begins with one and a slash
+  (src/ignoring.stet). Dropping the slashes at a path's end is only tested. So is the table, though
+  the replay that works out lifetimes is never told what's ignored.
 
 Proved of the lists of handles (src/census.stet and src/handle_list.stet):
 - When the replay lists one of its processes, the list has every handle in its threads' tables at
@@ -164,16 +188,20 @@ with and every file that's recorded as having joined it:
   supposed copy.
 - If a wait is cut short while another process has any file of the other end, the blame names every
   holder of each of them.
+- Ignoring files drops or changes no hang that's blamed on holders. No other wait is reported if it
+  was on an ignored file, or blamed on one. Whoever is listed for a pipe that nobody waited on has a
+  file of it that isn't ignored. That the other waits and pipes are still reported is only tested.
 - Which ends an open joins is only tested. So are noticing a wait, forgetting it later, which of an
   end's files lasted longest, whether a late holder deserves blame, and the warnings about waits.
 
 Also only tested: parsing lines and telling whose they are, passing each joined call on, which
 operations each call stands for, pairing sends with receives, and printing. The tests compare
 lifetimes, printed leaks, hangs, pipes that end late, failures and peaks with a simple kernel on
-generated runs, and crowded folders with a plain model. That kernel kills processes, reuses ids,
-shares and unshares tables, reopens pipes, and sends and drops handles. Its runs also have to give
-the same report when their calls are split, the same lifetimes when strace is quiet, and the same
-blame when signals interrupt a wait. Races between threads are tested two calls at a time, in each
-order, and not all are noticed: an unshare or a send is only checked against a dup2, and an exec by
-a process that shares its table against nothing. Other tests feed the replay damaged traces, and
-check real traces against what Linux says is open, where strace can run.
+generated runs, and crowded folders with a plain model. Those of pipes and folders also run with
+files ignored, and the table and leaks then have to lose just those files. That kernel kills
+processes, reuses ids, shares and unshares tables, reopens pipes, and sends and drops handles. Its
+runs also have to give the same report when their calls are split, the same lifetimes when strace is
+quiet, and the same blame when signals interrupt a wait. Races between threads are tested two calls
+at a time, in each order, and not all are noticed: an unshare or a send is only checked against a
+dup2, and an exec by a process that shares its table against nothing. Other tests feed the replay
+damaged traces, and check real traces against what Linux says is open, where strace can run.
