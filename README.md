@@ -125,83 +125,92 @@ about a second.
 
 The proofs start from the trace's *events*, which are its calls once they've been parsed, and stop
 before the report is printed. They hold for any events, even from a damaged trace. They don't show
-that the program never panics: its indexes and lookups are checked as it runs.
+that the program never panics: its indexes and lookups are checked as it runs. Below, a *table* is a
+process's numbered handles, and *marked* means close-on-exec.
 
-Proved of the tables of handles (src/ledger.stet), for any order of operations:
+Proved of the tables (src/ledger.stet), for any order of operations:
 - A file is open for exactly as long as some table has a handle for it.
 - Every open starts a new lifetime, even on a number that's in use, and one that has ended never changes.
 - A copied table has exactly its parent's handles, and a new program loses exactly the marked ones.
 - A file ends with the line, process and cause of the operation that took its last copy. If that
   took several, the highest number is the one that's recorded.
 
-Proved of the replay (src/replay.stet and its parts):
-- Its files have the same ids as the ledger's, and a file's origin never changes.
-- A file is recorded as opened only if an event opens it, with that line, call, name and stack.
-- What a process has when no fork started it is recorded as being from before the trace. A handle
-  that's copied, marked, sent or closed without being in its table gets a file of its own, which
-  isn't recorded as opened. Finding all the handles from before the trace is only tested.
+Proved of the replay, which applies the events to the tables (src/replay.stet and its parts):
+- A file is recorded as opened only if an event opens it, with that line, call, name and stack. Where
+  a file came from never changes afterwards.
+- If no fork started a process, the handles that it begins with are recorded as being from before
+  the trace. Finding all of those is only tested.
+- If a process copies, marks, sends or closes a handle that isn't in its table, that handle gets a
+  file of its own, which isn't recorded as opened.
 - A fork gives the child exactly its parent's handles, and an exec by any thread keeps exactly the
-  unmarked ones. A handle that the child then gains from a race marks its file as in doubt.
-  Noticing the race is only tested.
+  unmarked ones. If a race gives the child a further handle, that file is recorded as in doubt.
 - When a thread ends, its table is emptied if no other thread is on it, and no other handle goes.
 - When a close, a dup2, an exec or a thread's end takes a file's last copy, the process that's
   recorded as its last holder had it, under the number that's recorded.
-- The list of unreadable lines is complete, and no gap is forgotten once it has been noticed.
-  Noticing a missed close, an unexplained id, a missing `-f` or untraced threads is only tested.
+- Every line that the parser found unreadable is recorded, and no gap in the trace is forgotten once
+  it has been noticed.
 
 Proved of the leaks (src/leaks.stet):
+- A file is a leak just if it's still open above handle 2, or its last holder exited or was killed
+  with it open above handle 2. So it isn't one if a parent exits with it open, and a child then
+  closes the last copy.
 - A leak is listed as proven only if an event opens the file, it ended by an exit, and no line
   between those is unreadable. So a file that's recorded as being from before the trace never is.
-  That a handle stands for the right file after a race or a receive is only tested.
-- Nor is it if the replay noticed a raced fork, a copy that was sent away or any other gap. Noticing
-  those is only tested. With none of those doubts, a file that was seen being opened, and was left
-  above handle 2 by an exit, always is.
-- A file whose last copy was closed is never a leak, and one that was left behind on a number above
-  2 always is.
+- Nor is a leak proven if the replay noticed a raced fork, a copy that was sent away or any other
+  gap. With none of those doubts, it always is if it was seen being opened and its last holder exited.
 - Each leak is either counted as ignored or in exactly one group, which has the call and the stack
   that opened it. Grouping by program, name and folder is only tested.
 - No ignored file is in a group, and whether any other leak is proven doesn't depend on what's ignored.
 - A name is ignored just if it isn't empty, and is one of the paths or begins with one and a slash
-  (src/ignoring.stet). Dropping the slashes at a path's end is only tested. So is the table, though
-  the replay that works out lifetimes is never told what's ignored.
+  (src/ignoring.stet). Dropping the slashes at a path's end is only tested. So are the report's rows
+  of files, though the replay that works out lifetimes is never told what's ignored.
 
 Proved of the lists of handles (src/census.stet and src/handle_list.stet):
-- When the replay lists one of its processes, the list has every handle in its threads' tables at
-  that point, exactly once, and no other. Choosing the line, and the count that's printed, are only
-  tested. So are noticing a failure, and what's listed for an id that no fork has yet explained.
+- A process's list has every handle in its threads' tables at that point, exactly once, and no other.
+  Noticing a failure, choosing the line and the count that's printed are only tested. So is the list
+  for an id that no fork has yet explained.
 - Each handle of a list is in exactly one group, which has the call and the stack that opened its
   file.
 - Replaying a failure with EMFILE opens and closes nothing, and adds no file and no gap. That the
   rest of the report stays the same is only tested.
 
-Proved of split calls (src/rejoin.stet and src/decode.stet), given whose each line is and what kind:
-- A first part waits, untouched by other threads' lines, unless an exec takes over its id. Its
-  second part makes exactly one call, with the two texts joined, and it can't be resumed again.
+Proved of calls that are split across two lines (src/rejoin.stet and src/decode.stet):
+- The first part is kept, whatever other threads' lines come between, unless an exec takes over its
+  id. The second part makes exactly one call, with the two texts joined, and can't do so twice.
 - The events that a call makes don't depend on the lines that it was split across. Which of the two
   lines they take effect on is only tested.
 
-Proved of blame (src/pipes.stet and src/ends.stet), where an end is the file that the pipe was made
-with and every file that's recorded as having joined it:
-- Whoever is blamed for a wait either has the pipe's other end when the wait is cut short, or is
-  recorded as the last holder of one of its files after the wait began. Whoever is listed for a pipe
-  that nobody waited on has its other end too. After a raced fork, "has" includes the child's
-  supposed copy.
-- If a wait is cut short while another process has any file of the other end, the blame names every
-  holder of each of them.
-- Ignoring files drops or changes no hang that's blamed on holders. No other wait is reported if it
-  was on an ignored file, or blamed on one. Whoever is listed for a pipe that nobody waited on has a
-  file of it that isn't ignored. That the other waits and pipes are still reported is only tested.
-- Which ends an open joins is only tested. So are noticing a wait, forgetting it later, which of an
-  end's files lasted longest, whether a late holder deserves blame, and the warnings about waits.
+Proved of blame (src/pipes.stet and src/ends.stet). A pipe's *end* is the file that it was made with,
+and any that the replay took to have reopened it. A *hang* is a wait that's cut short.
+- Whoever is blamed for a wait either had the pipe's other end when the wait was cut short, or was
+  the last holder of one of that end's files after the wait began. Whoever is listed for a pipe that
+  nobody waited on has its other end too. After a raced fork, the child's supposed copy counts.
+- If another process has the other end during a hang, the blame that's worked out names every holder.
+- Ignoring files drops or changes no hang that's blamed on holders. Apart from those, no wait is
+  reported if it was on an ignored file, or blamed on one. Whoever is listed for a pipe that nobody
+  waited on has a file of it that isn't ignored.
 
-Also only tested: parsing lines and telling whose they are, passing each joined call on, which
-operations each call stands for, pairing sends with receives, and printing. The tests compare
-lifetimes, printed leaks, hangs, pipes that end late, failures and peaks with a simple kernel on
-generated runs, and crowded folders with a plain model. Those of pipes and folders also run with
-files ignored, and the table and leaks then have to lose just those files. That kernel kills
-processes, reuses ids, shares and unshares tables, reopens pipes, and sends and drops handles. Its
-runs also have to give the same report when their calls are split, the same lifetimes when strace is
-quiet, and the same blame when signals interrupt a wait. Races between threads are tested two calls
-at a time, in each order, and not all are noticed: an unshare or a send is only checked against a
-dup2, and an exec by a process that shares its table against nothing. Other tests feed the replay
-damaged traces, and check real traces against what Linux says is open, where strace can run.
+**It isn't proved that every hang is reported, or that a reported wait really happened.** Noticing a
+wait and its direction, keeping or forgetting it, and blaming a process that hangs on its own pipe
+are only tested. REVIEWS.md has cases that go wrong.
+
+Also only tested:
+- Which ends an open joins, which of an end's files lasted longest, whether a late holder deserves
+  blame, the warnings about waits, and that ignoring a file leaves the other waits and pipes reported.
+- Parsing lines, telling whose they are, passing each joined call on, which operations each call
+  stands for, and printing.
+- Noticing a doubt: a race, a copy that's sent away, a missed close, an unexplained id, a missing
+  `-f` or untraced threads.
+- Pairing sends with receives, and that a handle stands for the right file after a race or a receive.
+
+The tests compare lifetimes, printed leaks, hangs, pipes that end late, failures and peaks with a
+simple kernel on generated runs, and crowded folders with a plain model. Those of pipes and folders
+also run with files ignored, and the report's rows and leaks then have to lose just those files. That
+kernel kills processes, reuses ids, shares and unshares tables, reopens pipes, and sends and drops
+handles. Its runs also have to give the same report when their calls are split, the same lifetimes
+when strace is quiet, and the same blame when signals interrupt a wait.
+
+Races between threads are tested two calls at a time, in each order, and not all are noticed: an
+unshare or a send is only checked against a dup2, and an exec by a process that shares its table
+against nothing. Other tests feed the replay damaged traces, and check real traces against what Linux
+says is open, where strace can run.
