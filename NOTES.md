@@ -98,6 +98,11 @@ Pipes, which include socket pairs when something waits on one:
   is blamed on everyone who then held the other end. It's forgotten if the process goes on to use
   the pipe or waits on it again, or for a poll, if a later poll returns. A restart_syscall counts as
   the poll that it goes on with.
+- A write or send that takes fewer bytes than it's shown being given is such a wait, if its thread
+  gets a signal, is stopped or is killed before it makes another call. It has still written. If the
+  signal is SIGPIPE, the writer has found the pipe's end instead.
+- Only the entries that strace shows of a list count as given. vmsplice and sendmmsg can come up
+  short, but not sendfile, splice or tee, whose counts are limits.
 - A pipe that did end while someone waited is blamed on its last holder if that was killed or had
   outlived its parent. It's also blamed on one that held it above handle 2 and never wrote to it,
   if that one exited or another process had written.

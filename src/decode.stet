@@ -102,6 +102,7 @@ fn actions_of(content: Content, stack: [Text]) -> List<Action> {
     :takes_id(id) => [:takes_id(id)]
     :child_ended(child) => [:child_ended(child)]
     :broken_pipe => [:broken_pipe]
+    :signaled => []
     :unreadable => [:unreadable]
   }
 }
@@ -301,12 +302,36 @@ fn move(mover: Mover, call: Call) -> List<Action> {
       actions.push(:end_of_file(handle, :reading))
     } else {
       actions.push(:transfer(handle, direction, direction is :reading and drops_handles(call)))
+      if comes_up_short(mover, call, answer) { actions.push(:came_up_short(handle)) }
     }
   }
 
   if call.outcome is not :returned(_) { actions.push(:give_up) }
   actions
 }
+
+// What strace leaves out of a list isn't counted. sendfile, splice and tee are given a limit, and
+// not bytes.
+fn comes_up_short(mover: Mover, call: Call, answer: Str) -> Bool {
+  data = call.arguments.get(1) else return false
+  given: i128 = match mover {
+    :write | :send | :sendto => amount(call.arguments.get(2))
+    :writev | :pwritev2 | :vmsplice => total(data, "iov_len")
+    :sendmsg | :sendmmsg =>
+      messages(call).sum(message => total(syntax.field(message, "msg_iov") else "", "iov_len"))
+    else => return false
+  }
+
+  taken = if mover is :sendmmsg { total(data, "msg_len") } else { amount(answer) }
+  taken < given
+}
+
+// Adds up one field of each entry in a list.
+fn total(list: Str, name: Str) -> i128 {
+  syntax.items(list).sum(entry => amount(syntax.field(entry, name)))
+}
+
+fn amount(text: Str?) -> i128 { syntax.leading_number(text else "") else 0 }
 
 fn sides(mover: Mover, call: Call) -> List<(Mention, Direction)> {
   var found = List<(Mention, Direction)>()

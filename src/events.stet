@@ -40,6 +40,7 @@ pub type Action =
   | mark(Mention, closes_on_exec: Bool)
   | close(Mention)
   | transfer(Mention, Direction, drops_handles: Bool)  // It takes none that came with the data.
+  | came_up_short(Mention)  // The write took fewer bytes than it was given.
   | found_closed(Number)  // A close has failed, since the number was free.
   | end_of_file(Mention, Direction)  // For a write, this is EPIPE.
   | broken_pipe  // SIGPIPE says that the thread's last write lost its reader.
@@ -88,6 +89,7 @@ pub fn Event.line(self) -> Size {
     // These look their handles up as they begin.
     :mark(_, _) | :mark_range(_, _) | :transfer(_, _, _) | :watch(_, _, _) => @span.first
     :block(_, _) | :block_in_poll(_, _) | :block_in_epoll(_) | :shut_down(_) => @span.first
+    :came_up_short(_) => @span.first
 
     :begin_redirect(_) | :unshare | :lose_track(_) | :unreadable => @span.first
     :end_of_file(_, _) | :broken_pipe | :give_up | :poll_returned(_) | :ran_out(_) => @span.last

@@ -14,6 +14,7 @@ pub type Body =
   | superseded(by: Pid)  // Another thread started a program, and takes over this id.
   | child_ended(Pid)
   | broken_pipe
+  | signaled    // Any other signal, or a stop.
   | frame(Str)  // With -k, one frame of the stack of the line before.
   | remark      // Anything else that strace is known to print.
   | unreadable
@@ -109,7 +110,7 @@ fn parse_body(text: Str) -> Body {
 
   if text.starts_with("--- SIGPIPE ") and text.ends_with(" ---") { return :broken_pipe }
   if text.strip_prefix("--- ") is some(signal) and signal.ends_with(" ---") {
-    return :child_ended(ended_child(signal) else return :remark)
+    return :child_ended(ended_child(signal) else return :signaled)
   }
 
   if text.strip_prefix("<... ") is some(resumed) {

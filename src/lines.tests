@@ -22,7 +22,7 @@ test "the ends of processes" {
   expect parse_line("1 +++ killed by SIGSEGV (core dumped) +++").body == :killed
   expect parse_line("1 +++ superseded by execve in pid 2 +++").body == :superseded(2)
   expect parse_line(`1 --- SIGCHLD {si_code=CLD_EXITED, si_pid=2<a>} ---`).body == :child_ended(2)
-  expect parse_line(`1 --- SIGCHLD {si_code=CLD_STOPPED, si_pid=2} ---`).body == :remark
+  expect parse_line(`1 --- SIGCHLD {si_code=CLD_STOPPED, si_pid=2} ---`).body == :signaled
 }
 
 test "lines that aren't calls" {

@@ -13,6 +13,7 @@ pub type Content =
   | takes_id(Pid)  // The thread's exec will return under this id.
   | child_ended(Pid)
   | broken_pipe
+  | signaled
   | unreadable
 
 // The lines, counted from 1, on which something began and ended.
@@ -74,7 +75,7 @@ fn Joiner.add_line(edit self, line: Line, emit: fn(Record)) {
   }
 
   @flush(emit)
-  if line.body is :remark and line.pid is none { return }
+  if line.body is :remark { return }
   pid = @speaker(line)
   if line.body is not :unreadable {
     @stamps.add(@line_count, line.stamp)
@@ -205,6 +206,7 @@ fn Joiner.join(edit self, pid: Pid, body: Body) {
     }
     :child_ended(child) => @push(pid, :child_ended(child))
     :broken_pipe => @push(pid, :broken_pipe)
+    :signaled => @push(pid, :signaled)
     :unreadable => @push(pid, :unreadable)
     :frame(_) | :remark => {}
   }

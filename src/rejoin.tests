@@ -68,5 +68,5 @@ test "the process that strace attaches to is named" {
 
 test "a stack belongs to the line above it" {
   records = records_of(["1 dup(0) = 3", " > a", " > b", "1 --- SIGINT ---", " > c", "1 dup(0) = 4"])
-  expect records.map(record => record.stack.join(" ")) == ["a b", ""]
+  expect records.map(record => record.stack.join(" ")) == ["a b", "c", ""]
 }

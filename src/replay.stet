@@ -455,7 +455,7 @@ fn Replay.act(edit self, actor: Actor, event: Event) {
     :process_exits => @end_process(actor.cause(:exited))
     :gone(how) => @thread_gone(actor, how)
     :child_ended(child) => @child_ended(actor, child)
-    :ran_out(_) | :unreadable => {}
+    :came_up_short(_) | :ran_out(_) | :unreadable => {}
   }
 }
 

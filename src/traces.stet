@@ -4,6 +4,7 @@ import ./events { Event }
 import ./lines { Pid }
 import ./rejoin { Joiner, Record }
 import ./restarts { Restarts }
+import ./short_writes { ShortWrites }
 import ./speakers { unnamed }
 import ./stamps { Stamps }
 
@@ -21,44 +22,52 @@ pub spec fn Trace.is_in_order(self) -> Bool {
   }
 }
 
-pub type Reader { joiner: Joiner, restarts: Restarts, events: List<Event> }
+pub type Reader { joiner: Joiner, decoder: Decoder }
+
+// Turns records into events. What some calls mean depends on their thread's other records.
+type Decoder { restarts: Restarts, short_writes: ShortWrites, events: List<Event> }
 
 pub fn Reader.new() -> Reader {
-  Reader { joiner: Joiner.new(), restarts: Restarts.new(), events: [] }
+  decoder = Decoder { restarts: Restarts.new(), short_writes: ShortWrites.new(), events: [] }
+  Reader { joiner: Joiner.new(), decoder }
 }
 
 // strace escapes every byte that isn't ASCII, so any others come from damage.
 pub fn Reader.add(edit self, line: [u8]) {
   first_pid = @joiner.speakers.first_pid
-  @joiner.add(
-    line.utf8_lossy(),
-    record => @events.append(events_of(record, first_pid, edit @restarts)),
-  )
+  @joiner.add(line.utf8_lossy(), record => @decoder.add(record, first_pid))
 }
 
-// The first process may get its name between a poll and its restart.
-fn events_of(record: Record, first_pid: Pid, edit restarted: Restarts) -> List<Event> {
+fn Decoder.add(edit self, record: Record, first_pid: Pid) {
+  // The first process may get its name between two of its records.
   thread = if record.pid == first_pid { unnamed } else { record.pid }
-  decode.decode(restarted.restore(thread, record) else return decode.decode(record))
+  events = match @restarts.restore(thread, record) {
+    some(poll) => decode.decode(poll)
+    none => decode.decode(record)
+  }
+
+  @events.append(@short_writes.follow(thread, record, events))
+  @events.append(events)
 }
 
 pub fn Reader.finish(take self) -> Trace {
   claim result.is_in_order()
 
   var first_pid = @joiner.speakers.first_pid
-  @joiner.finish(record => @events.append(events_of(record, first_pid, edit @restarts)))
+  @joiner.finish(record => @decoder.add(record, first_pid))
   first_pid = @joiner.speakers.first_pid  // Only the trace's end may have settled it.
-  for edit event in @events {
+  var events = take @decoder.events
+  for edit event in events {
     if event.pid == unnamed { event.pid = first_pid }
     if event.action is :takes_id(id) and id == unnamed { event.action = :takes_id(first_pid) }
   }
 
-  @events.sort_by_int(event => event.line())
+  events.sort_by_int(event => event.line())
   Trace {
     line_count: @joiner.line_count,
     stamps: @joiner.stamps,
-    skips_children: not @joiner.shows_following and @events.any(event => event.action is :spawn(_)),
+    skips_children: not @joiner.shows_following and events.any(event => event.action is :spawn(_)),
     may_skip_threads: @joiner.may_skip_threads == true,
-    events: take @events,
+    events,
   }
 }
