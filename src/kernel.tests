@@ -64,6 +64,7 @@ pub data Process {
   started: Int,
   ended: Int? = none,
   wrote_to: Set<Int> = Set(),
+  streams: Set<Int> = Set(),  // The files that it has started a program with, as handle 0, 1 or 2.
 }
 
 pub data Ending { line: Int, pid: Int, how: Text, number: Int }
@@ -153,6 +154,14 @@ pub fn Kernel.end_holders(self, pipe: Int, writes: Bool) -> List<(Int, Int)> {
 
 pub fn Kernel.holders_of(self, files: [Int]) -> List<(Int, Int)> {
   Set.of(files.flat_map(file => @holders(file))).keys().sorted()
+}
+
+// Says whether any process but the one that now has this id has started a program on the pipe.
+pub fn Kernel.was_given_away(self, pipe: Int, pid: Int) -> Bool {
+  var others = copy @processes
+  _ = others.remove(@process_at(pid, @lines.size + 1))
+  files = @files_on(pipe, false) + @files_on(pipe, true)
+  others.any(other => files.any(file => other.streams.has(file)))
 }
 
 // Returns the position of the process that had this id on this line.
@@ -461,6 +470,8 @@ fn Kernel.exec(edit self, thread: Thread) {
   own = @unshare(thread)
   before = copy @tables[own].handles
   @tables[own].handles.retain(handle => not handle.closes_on_exec)
+  streams = @tables[own].handles.filter(handle => handle.number <= 2).map(handle => handle.file)
+  @processes[@process_of(thread)].streams.extend(streams)
   for edit other in @threads {
     if other.id == thread.id { other.id = thread.pid }
   }

@@ -497,6 +497,7 @@ test "a hang is blamed on exactly those who hold the other end" (
         else => {
           expect report.stalls.is_empty() and others.all(other => other.0 == thread.pid)
           expect model.lines.any(line => line.pid == thread.pid and line.text.contains("THREAD"))
+          expect not model.was_given_away(pipe, thread.pid)
         }
       }
     }
@@ -539,10 +540,42 @@ test "a pipe that nobody waited on is listed once, with all its readers and writ
       // This is only for a pipe that a process's threads keep to themselves.
       expect (readers + writers).all(holder => holder.0 == readers[0].0)
       expect model.lines.any(line => line.pid == readers[0].0 and line.text.contains("THREAD"))
+      expect not model.was_given_away(pipe, readers[0].0)
     }
   }
 
   expect listed.is_empty()
+}
+
+// What a child may do with the pipe that it has inherited as handles 3 and 4.
+type Setup = copy_to(Small, is_read_end: Bool, is_marked: Bool) | reopen(Mode) | close(Small) | exec
+
+test "a threaded or polling process keeps a pipe to itself until a program is started on it" (
+  setups: [Setup; 8],
+  is_own_exec: Bool,
+) {
+  polls = each(true, false)
+  var calls: List<Call> = [:open(false), :open(false), :pipe(false)]
+  if is_own_exec { calls.append([:dup2(4, 1), :exec]) }
+  calls.push(:fork)
+  calls.append(setups.map(setup => match setup {
+    :copy_to(to, is_read_end, is_marked) =>
+      Call.dup3(if is_read_end { 3 } else { 4 }, to, is_marked)
+    :reopen(mode) => Call.reopen(0, mode, 0)
+    :close(number) => Call.close(number)
+    :exec => Call.exec
+  }))
+
+  calls.append([:exit, if polls { :run_out } else { :thread }])
+  rest = [Step { thread: 0, call: :fork }; 40]
+  model = Run { opening: [], rest, length: 0, is_quiet: false }.play(first: steps_of(calls, []))
+  lines = model.lines.map(whole)
+  expected = if model.was_given_away(4, 100) { 1 } else { 0 }
+
+  hang = if polls { `poll([{fd=3, events=POLLIN}], 1, -1` } else { "read(3, " }
+  expect report_on(lines + ["100 {hang}"]).stalls.size == expected
+  goes_on = if polls { "poll([], 0, 0) = 0" } else { "getpid() = 100" }
+  expect report_on(lines + ["100 {goes_on}"]).open_pipes.size == expected
 }
 
 fn has_written(model: Kernel, process: Process, pipe: Int) -> Bool {
