@@ -112,7 +112,9 @@ Pipes, which include socket pairs when something waits on one:
   counted as a wait.
 - A pipe that nobody waited on is listed if, when the trace ends, it has a reader, and its write end
   is with a process that never wrote to it.
-- A pipe that a threaded or polling process keeps to itself isn't reported.
+- A pipe that a threaded or polling process keeps to itself isn't reported. It doesn't keep it to
+  itself once another process has used it, or has started a program with a file of either end as
+  handle 0, 1 or 2. A handle that the exec closes doesn't count.
 
 Reopened pipes:
 - An open of /dev/fd/N, /proc/self/fd/N, /dev/stdin, /dev/stdout or /dev/stderr is followed if the

@@ -406,6 +406,19 @@ fn Replay.suspect(self, holder: Holder, peer: EndId, waited_for: Direction) -> S
   Suspect { holder, has_used }
 }
 
+// Called just before an exec. It notes both ends of each pipe that the new program will have as its
+// standard input, output or error.
+fn Replay.note_streams(edit self, actor: Actor) {
+  for number in 0..=2 {
+    slot = @ledger.slot(actor.place(number)) else continue
+    if slot.closes_on_exec { continue }
+    peer = @other_end(slot.file, :reading) else continue
+    for end in [peer, @pipe_ends[peer].peer] {
+      @started_on.get_or_insert(end, Set()).add(actor.process)
+    }
+  }
+}
+
 // Threads and event loops wake themselves by a pipe of their own, which is never meant to end.
 fn Replay.is_self_pipe(
   self,
@@ -417,4 +430,5 @@ fn Replay.is_self_pipe(
   ((may_poll and @processes[id].has_polled) or @processes[id].is_threaded)
     and suspects.all(suspect => suspect.holder.process == id)
     and @pipe_ends[peer].users.all(user => user.0 == id)
+    and not (@started_on.get(peer)?.any(starter => starter != id) else false)
 }

@@ -67,6 +67,7 @@ pub type Replay {
   parcels: Map<Size, TableId> = Map(),  // By the line that sent each.
   pipe_ends: Map<EndId, PipeEnd> = Map(),
   reopened: Map<FileId, Reopened> = Map(),
+  started_on: Map<EndId, Set<ProcessId>> = Map(),    // Who has started a program on each pipe.
   watches: Map<FileId, Map<Number, Watch>> = Map(),  // The pipes in each epoll's set.
   latest_polls: Map<ProcessId, Poll> = Map(),
   latest_writes: Map<Pid, (Number, Span)> = Map(),
@@ -449,6 +450,7 @@ fn Replay.act(edit self, actor: Actor, event: Event) {
     :takes_id(id) => @ids_after_exec[actor.pid] = id
     :exec(program) => {
       @learn_id(actor)
+      @note_streams(actor)
       @exec(actor, program)
     }
     :thread_exits => @thread_exits(actor)

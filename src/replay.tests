@@ -846,3 +846,16 @@ test "a short write is followed from a line with no id to one that has it" {
     each("--- SIGINT \{} ---", "[pid 1] --- SIGINT \{} ---"),
   ]).size == 1
 }
+
+test "a socket pair that a child's program had as its input isn't a thread's own" {
+  (number, expected) = each((0, 1), (7, 0))
+  expect blamed([
+    "1 socketpair(AF_UNIX, SOCK_STREAM|SOCK_CLOEXEC, 0, [3, 4]) = 0",
+    "1 clone({thread_flags}) = 2",
+    "1 fork() = 3",
+    "3 dup2({each(3, 4)}, {number}) = {number}",
+    "3 {starts}",
+    "3 exit_group(0) = ?",
+    waits,
+  ]).size == expected
+}
