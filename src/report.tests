@@ -1075,3 +1075,69 @@ test "a write that took too few bytes before a signal is reported just as an int
 
   expect found == expected
 }
+
+// The ways for a wait to show that process # has ended. Only the first four show how.
+table Reaping | text: Str {
+  killed      | "wait4(-1, [\{WIFSIGNALED(s) && WTERMSIG(s) == SIGKILL}], 0, NULL) = #"
+  dumped      | "wait4(#, [\{WIFSIGNALED(s) && WTERMSIG(s) == SIGSEGV && WCOREDUMP(s)}], 0, NULL) = # <0.1>"
+  told_killed | `waitid(P_ALL, 0, {si_code=CLD_KILLED, si_pid=#<a>}, WEXITED|WNOWAIT, NULL) = 0`
+  told_dumped | `waitid(P_PIDFD, 9, {si_code=CLD_DUMPED, si_pid=#}, WEXITED, NULL) = 0`
+  exited      | "wait4(-1, [\{WIFEXITED(s) && WEXITSTATUS(s) == 0}], WNOHANG, NULL) = #"
+  told_exited | `waitid(P_PID, #, {si_code=CLD_EXITED, si_pid=#}, WEXITED, NULL) = 0`
+  unasked     | "wait4(-1, NULL, 0, NULL) = #"
+}
+
+// None of these shows that process # has ended.
+table Glance     | text: Str {
+  stopped        | "wait4(-1, [\{WIFSTOPPED(s) && WSTOPSIG(s) == SIGSTOP}], WSTOPPED, NULL) = #"
+  continued      | "wait4(-1, [\{WIFCONTINUED(s)}], WCONTINUED, NULL) = #"
+  may_be_stopped | "wait4(-1, NULL, WNOHANG|WSTOPPED, NULL) = #"
+  running        | "wait4(#, 0x7f, WNOHANG, NULL) = 0"
+  interrupted    | "wait4(#, 0x7f, 0, NULL) = ? ERESTARTSYS (a)"
+  told_stopped   | `waitid(P_PID, #, {si_code=CLD_STOPPED, si_pid=#}, WSTOPPED, NULL) = 0`
+  told_trapped   | `waitid(P_PID, #, {si_code=CLD_TRAPPED, si_pid=#}, WSTOPPED, NULL) = 0`
+  told_nothing   | `waitid(P_PID, #, {}, WEXITED|WNOHANG, NULL) = 0`
+}
+
+// Returns the last of the lines that say that this line's process was killed.
+fn last_of_kill(model: Kernel, line: Int) -> Int {
+  var last = line
+  while model.lines.get(last) is some(next)
+      and next.text.contains("killed by")
+      and next.pid == model.lines[line - 1].pid {
+    last += 1
+  }
+
+  last
+}
+
+test "a death that only a wait shows ends the same files as in the kernel" (
+  run: Run,
+  reaping: Reaping,
+  glance: Glance,
+  farewells: [(Small, Farewell); 8],
+) {
+  var model = run.play(first: steps_of([:fork, :thread, :run_out], []))
+  if each(true, false) { wind_down(edit model, farewells) }
+  var lines = model.lines.map(whole)
+  for at, line in model.lines {
+    if line.text.contains("killed by") {
+      is_last = last_of_kill(model, at + 1) == at + 1
+      lines[at] = if is_last { "99 {reaping.text}".replace("#", "{line.pid}") } else { "" }
+    } else if line.text.starts_with("eventfd") {
+      lines[at] = "99 {glance.text}".replace("#", "{line.pid}")
+    }
+  }
+
+  var expected = copy model
+  for edit file in expected.files {
+    if edit file.ending is some(end) and end.how == "killed" {
+      end.line = last_of_kill(model, end.line)
+      if reaping is :exited | :told_exited | :unasked { end.how = "unseen" }
+    }
+  }
+
+  report = report_on(lines)
+  expect report.warnings.is_empty()
+  expect lifetimes_in(report) == lifetimes_of(expected)
+}
