@@ -20,6 +20,7 @@ if the file that was waited on, or every file of the other end, is ignored.
 8. A list of a process's handles has every known handle that it had at that line, exactly once, and
    no other, whatever is closed or reused later.
 9. Ignoring a file never changes another file's lifetime, or whether its leak is proven.
+10. Once the trace shows that a process is dead, it holds no file.
 
 ## Other rules
 Files and leaks:
@@ -54,6 +55,9 @@ Files and leaks:
   that never returned, any pidfd_getfd or any unreadable line, and once either end has been sent
   and any handle has then arrived unrecognized. It also goes for every open pair after a copy that's
   "not seen" for a race, or a send that overlaps a dup2 onto its socket or one of its handles.
+- If a wait4, waitid or waitpid shows that a process was killed, and the trace hasn't shown it ending,
+  it's killed at that call's last line, with all its threads. A stopped one lives on. If the call
+  only shows that it's dead, by an exit or with no status, it ends there as "not seen".
 - Threads that one call ends are taken to go in the order of their ids.
 - A process whose id the trace never gives is called "first".
 - Until the first process is seen to start a program, it may have threads that the trace hasn't

@@ -106,6 +106,9 @@ is on a user's inotify instances, while the process has few handles.
   under /dev/. A hang in a write, a poll or the open itself doesn't.
 - A hang names only those who hold the pipe by a path that's followed. One that opened it as
   /proc/PID/fd/N or /proc/thread-self/fd/N, or whose copy is "not seen", is left out with no warning.
+- A death that the trace never shows is missed, so that process seems to keep its files and may be
+  blamed. `-e signal=none` hides every kill but those that a traced wait4 or waitid goes on to show,
+  and dates those by the wait. It also hides the signal that shows a hang in a large write.
 - A filter that hides closes can make a leak seem proven, unless the trace goes on to reuse the number.
 - So can io_uring, since what it opens and closes isn't followed. Nor is what fanotify and most ioctls
   open, or a handle that's sent over anything but a socket pair.
@@ -176,7 +179,7 @@ Proved of the lists of handles (src/census.stet and src/handle_list.stet):
 
 Proved of calls that are split across two lines (src/rejoin.stet and src/decode.stet):
 - The first part is kept, whatever other threads' lines come between, unless an exec takes over its
-  id. The second part makes exactly one call, with the two texts joined, and can't do so twice.
+  id or a wait shows that it's dead. The second part makes exactly one call, with the two texts joined, and can't do so twice.
 - The events that a call makes don't depend on the lines that it was split across. Which of the two
   lines they take effect on is only tested.
 

@@ -99,6 +99,7 @@ fn actions_of(content: Content, stack: [Text]) -> List<Action> {
     :remainder(text) => [running_out(syntax.parse_call(text) else return []) else return []]
     :exited => [:gone(:exited)]
     :killed => [:gone(:killed)]
+    :died(death) => [:died(if death is :other { :unseen } else { :killed })]
     :takes_id(id) => [:takes_id(id)]
     :child_ended(child) => [:child_ended(child)]
     :broken_pipe => [:broken_pipe]

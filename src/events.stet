@@ -64,6 +64,7 @@ pub type Action =
   | thread_exits
   | process_exits
   | gone(How)  // strace has seen the last of this thread.
+  | died(How)  // Another's wait has shown that the thread's process is dead.
   | child_ended(Pid)
   | ran_out(call: Text)  // It failed with EMFILE.
   | unreadable
@@ -93,6 +94,6 @@ pub fn Event.line(self) -> Size {
 
     :begin_redirect(_) | :unshare | :lose_track(_) | :unreadable => @span.first
     :end_of_file(_, _) | :broken_pipe | :give_up | :poll_returned(_) | :ran_out(_) => @span.last
-    :takes_id(_) | :exec(_) | :thread_exits | :gone(_) | :child_ended(_) => @span.last
+    :takes_id(_) | :exec(_) | :thread_exits | :gone(_) | :died(_) | :child_ended(_) => @span.last
   }
 }

@@ -1,4 +1,5 @@
 // Turns the lines of a trace into records, each of which holds a whole call.
+import ./deaths { Death }
 import ./lines { Body, Line, Pid }
 import ./speakers { Newcomer, Speakers, unnamed }
 import ./stamps { Stamps }
@@ -10,6 +11,7 @@ pub type Content =
   | remainder(Text)   // A call that began before the trace did, without its first arguments.
   | exited
   | killed
+  | died(Death)    // Only another's wait has shown that the thread's process is dead.
   | takes_id(Pid)  // The thread's exec will return under this id.
   | child_ended(Pid)
   | broken_pipe
@@ -87,6 +89,7 @@ fn Joiner.add_line(edit self, line: Line, emit: fn(Record)) {
   @join(pid, line.body)
   if line.body is :call(text) | :unfinished(text) { @note_exit(pid, text) }
   @last_lines[pid] = @line_count
+  @note_death()
   @name_first_if_sure()
 }
 
@@ -304,6 +307,19 @@ fn Joiner.note_exit(edit self, pid: Pid, call: Str) {
   name = syntax.call_name(call)
   if name == "exit_group" { @speakers.end_siblings(pid) }
   if name is some("exit" | "exit_group") { @speakers.exits(pid) }
+}
+
+// If this line's call shows that a process is dead, this ends the threads that it had left.
+fn Joiner.note_death(edit self) {
+  record = @latest.last() else return
+  :call(text) | :remainder(text) = record.content else return
+  (child, death) = deaths.shown_by(text) else return
+  threads = @speakers.threads_of(child)
+  if not threads.has(child) { @push(child, :died(death)) }  // Its fork may not have returned yet.
+  for thread in threads {
+    @end_thread(thread, :died(death))
+    @last_lines.swap_remove(thread)  // So the rest of its last call, if that comes, isn't a gap.
+  }
 }
 
 fn Joiner.resume(edit self, pid: Pid, name: Str, rest: Str) {

@@ -202,6 +202,12 @@ spec fn Replay.holds(self, process: ProcessId, number: Number, file: FileId) -> 
   }
 }
 
+spec fn Replay.holds_nothing(self, process: ProcessId) -> Bool {
+  every number: Number {
+    every file: FileId { not @holds(process, number, file) }
+  }
+}
+
 // Says that each file which ended between two states has this cause, and that the process it names
 // really had the handle it names.
 spec fn let_go(before: Replay, after: Replay, cause: Cause) -> Bool {
@@ -340,6 +346,11 @@ fn Replay.apply(edit self, event: Event) {
   // Running out changes no lifetime, blame or warning.
   claim if event.action is :ran_out(_) { identical(self, old self) }
 
+  // Once a wait has shown that a process is dead, it holds no file.
+  claim if event.action is :died(_) and (old @threads).get(event.pid) is some(thread) {
+    @holds_nothing(thread.process)
+  }
+
   if event.action is :unreadable {
     @gaps.unreadable_lines.push(event.line())
     @lose_track_of_every_pair()
@@ -348,6 +359,14 @@ fn Replay.apply(edit self, event: Event) {
 
   // This is only for the census. As an act, it could change what's made of a race or of a new id.
   if event.action is :ran_out(_) { return }
+  if event.action is :died(how) {
+    if @threads.get(event.pid)?.process is some(process) {
+      @end_process(Cause { how, line: event.line(), process })
+    }
+
+    return
+  }
+
   if @actor(event) is some(actor) { @act(actor, event) }
 
   // Only now is the id free for another thread.
@@ -457,7 +476,7 @@ fn Replay.act(edit self, actor: Actor, event: Event) {
     :process_exits => @end_process(actor.cause(:exited))
     :gone(how) => @thread_gone(actor, how)
     :child_ended(child) => @child_ended(actor, child)
-    :came_up_short(_) | :ran_out(_) | :unreadable => {}
+    :came_up_short(_) | :died(_) | :ran_out(_) | :unreadable => {}
   }
 }
 

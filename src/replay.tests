@@ -859,3 +859,78 @@ test "a socket pair that a child's program had as its input isn't a thread's own
     waits,
   ]).size == expected
 }
+
+fn reaps(child: Int, signal: Str = "SIGKILL") -> Text {
+  "wait4(-1, [\{WIFSIGNALED(s) && WTERMSIG(s) == {signal}}], 0, NULL) = {child}"
+}
+
+test "a process dies on the last line of the wait, unless the trace has shown it ending" {
+  (ends, expected) = each(
+    ("", "killed by 2 at 6"),
+    ("2 +++ killed by SIGKILL +++", "killed by 2 at 5"),
+    ("2 exit_group(0) = ?", "exited by 2 at 5"),
+  )
+
+  expect endings([
+    `1 open("a", O_RDONLY) = 3`,
+    "1 fork() = 2",
+    "1 close(3) = 0",
+    "1 wait4(-1,  <unfinished ...>",
+    ends,
+    "1 <... wait4 resumed>{reaps(2).trim_prefix("wait4(-1, ")}",
+  ]) == ["a: {expected}"]
+}
+
+test "a wait that shows a kill cuts short what each of the threads was doing" {
+  writes = each(`write(4, "a", 1 <unfinished ...>`, `write(4, "a"..., 9) = 4`)
+  expect blamed_after([
+    "1 close(3) = 0",
+    "2 close(3) = 0",
+    "2 clone({thread_flags}) = 4",
+    "{each(2, 4)} {writes}",
+    "1 {reaps(2)}",
+  ]) == ["2: 3?"]
+}
+
+test "a wait that shows a death by SIGPIPE says what the signal's own line would have" {
+  (ends, expected) = each(("3 close(3) = 0", 0), (is_killed, 1))
+  start: List<Str> = ["1 close(3) = 0", "2 close(3) = 0", writes_some]
+  hidden = blamed_after(start + ["1 {reaps(2, "SIGPIPE")}", ends])
+  expect hidden == blamed_after(start + ["2 --- SIGPIPE \{} ---", ends]) and hidden.size == expected
+}
+
+test "a dead process's unfinished call is no gap, even if its id is used again" {
+  replay = run(trace_of([
+    "1 fork() = 2",
+    "2 pause( <unfinished ...>",
+    "1 {reaps(2)}",
+    each("2 <... pause resumed>) = ?", "2 +++ killed by SIGKILL +++", ""),
+    "1 fork() = 2",
+    "2 close(0) = 0",
+  ]))
+
+  expect replay.gaps == Gaps {}
+}
+
+test "a line with no id isn't taken for a dead process's" {
+  expect endings([
+    `open("a", O_RDONLY) = 3`,
+    "fork() = 2",
+    "[pid 1] fork() = 3",
+    "[pid 1] {reaps(2)}",
+    "[pid 1] exit_group(0) = ?",
+    "[pid 1] +++ exited with 0 +++",
+    "close(3) = 0",
+  ]) == ["a: closed by 3 at 7"]
+}
+
+test "a child may be shown dead before its fork returns" {
+  expect endings([
+    `1 open("a", O_RDONLY) = 3`,
+    "1 clone({thread_flags}) = 2",
+    "1 fork( <unfinished ...>",
+    "2 {reaps(3)}",
+    "1 <... fork resumed>) = 3",
+    "1 close(3) = 0",
+  ]) == ["a: closed by 1 at 6"]
+}

@@ -11,7 +11,7 @@ pub type ShortWrites { latest: Map<Pid, ShortWrite> = Map() }
 
 pub fn ShortWrites.new() -> ShortWrites { ShortWrites {} }
 
-// Takes each record in turn with its events, and returns those of any wait that it has revealed.
+// Takes each record in turn with its events, and returns any that it adds to an earlier write.
 pub fn ShortWrites.follow(edit self, thread: Pid, record: Record, events: [Event]) -> List<Event> {
   if record.content is :unreadable { return [] }
   earlier = @latest.swap_remove(thread)
@@ -29,7 +29,11 @@ pub fn ShortWrites.follow(edit self, thread: Pid, record: Record, events: [Event
 
   write = earlier else return []
   actions: List<Action> = match record.content {
-    :signaled | :child_ended(_) | :killed => [:block(write.handle, :writing), :give_up]
+    :signaled | :child_ended(_) | :killed | :died(:killed) => [
+      :block(write.handle, :writing),
+      :give_up,
+    ]
+    :died(:broken_pipe) => [:broken_pipe]  // The trace has left the signal out.
     else => []
   }
 

@@ -53,6 +53,8 @@ pub fn Speakers.explain(edit self, child: Pid, parent: Pid, began: Size, is_thre
   if is_thread {
     @leaders[child] = @leader_of(parent)
     @have_threads.add(@leader_of(parent))
+  } else {
+    @leaders.swap_remove(child)
   }
 }
 
@@ -62,6 +64,16 @@ pub fn Speakers.end_siblings(edit self, thread: Pid) {
   for id in [leader, if leader == @first_pid { unnamed } else { leader }] {
     if @have_threads.swap_remove(id) { @leaders.retain((_, other) => other != id) }
   }
+}
+
+// Returns those of a process's threads that strace hasn't seen the last of.
+pub fn Speakers.threads_of(self, process: Pid) -> List<Pid> {
+  var threads: List<Pid> = [process]
+  if @have_threads.has(process) {
+    threads.append(@leaders.keys().filter(thread => @leaders[thread] == process))
+  }
+
+  threads.filter(thread => @alive.has(thread))
 }
 
 pub fn Speakers.leader_of(self, thread: Pid) -> Pid {

@@ -342,7 +342,16 @@ fn Replay.empty_if_unused(edit self, table: TableId, cause: Cause) {
 }
 
 fn Replay.end_process(edit self, cause: Cause) {
-  for pid in @processes[cause.process].threads_in_order() { @end_thread(pid, cause) }
+  claim @holds_nothing(cause.process)
+
+  pids = @processes[cause.process].threads_in_order()
+  for at, pid in pids {
+    invariant every other, thread in @threads {
+      if thread.process == cause.process and thread.table is not none { pids[at..].has(other) }
+    }
+
+    @end_thread(pid, cause)
+  }
 }
 
 // This only matters if the child wasn't traced to its end.
