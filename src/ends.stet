@@ -60,6 +60,17 @@ fn Replay.other_end(self, file: FileId, direction: Direction) -> EndId? {
   @peer_of(end_of(@reopened, file, direction))
 }
 
+// Says whether the file can be used in this direction. One that's on no known pipe may go either
+// way.
+fn Replay.can_use(self, file: FileId, direction: Direction) -> Bool {
+  if @reopened.get(file) is some(joined) {
+    return (if direction is :reading { joined.reads } else { joined.writes }) is not none
+  }
+
+  end = @pipe_ends.get(file) else return true
+  if direction is :reading { not @pipe_ends[end.peer].is_read_end } else { not end.is_read_end }
+}
+
 // Linux won't reopen a socket, so this is none for a pair.
 fn Replay.pipe_of(self, file: FileId) -> EndId? {
   if @reopened.get(file) is some(joined) { return joined.pipe }

@@ -330,6 +330,7 @@ spec fn Replay.was_let_go(self, end: EndId, file: FileId, ending: End) -> Bool {
 // All blame for a wait is made here.
 fn Replay.stall(self, wait: Wait, take blame: Blame) -> Stall {
   proved require @is_fair(wait, blame)
+  proved require @can_use(wait.file, wait.direction)
 
   Stall { wait, blame }
 }

@@ -504,6 +504,89 @@ test "a hang is blamed on exactly those who hold the other end" (
   }
 }
 
+// Each of these asks about handle #, and the last never returns. Handle 90 is an epoll.
+table Asking | lines: List<Text>                                | reads: Bool                                | writes: Bool {
+  read       | ["read(#, "]                                     | true                                       | false
+  write      | ["write(#, "]                                    | false                                      | true
+  poll       | ["poll([\{fd=#, events=POLLIN|POLLOUT}], 1, -1"] | true                                       | true
+  select     | ["select(99, [#], [#], NULL, NULL"]              | true                                       | true
+  epoll      | ["epoll_ctl(90, EPOLL_CTL_ADD, #, \{events=EPOLLIN|EPOLLOUT}) = 0", "epoll_wait(90, "] | true | true
+}
+
+test "a process waits in just the directions that it asks for and that its file goes" (
+  run: Run,
+  handlings: Handlings,
+  asking: Asking,
+) {
+  model = run.play(first: steps_of([:pipe(false), :send(0, 0, none)], handlings))
+  thread = model.threads.last() else return
+  for handle in model.tables[thread.table].handles {
+    file = model.files[handle.file]
+    is_socket = file.peer is not none
+    if file.pipe is none and not is_socket { continue }
+
+    // The child makes sure that no pipe is the process's own.
+    calls = ["fork() = 99", "epoll_create1(0) = 90"].map(call => copy call) + asking.lines
+    lines = calls.map(call => "{thread.id} {call}".replace("#", "{handle.number}"))
+    var expected = List<Text>()
+    if asking.reads and (file.reads or is_socket) { expected.push("reading") }
+    if asking.writes and (file.writes or is_socket) { expected.push("writing") }
+    stalls = report_on(model.lines.map(whole) + lines).stalls
+    expect stalls.map(stall => "{stall.wait.direction}").sorted() == expected
+  }
+}
+
+// How a write of nine bytes to handle # went, and whether that says that there was no room.
+table Attempt  | text: Str                                      | lacks_room: Bool {
+  all          | `write(#, "a"..., 9) = 9`                      | false
+  some_bytes   | `write(#, "a"..., 9) = 4`                      | true
+  some_buffers | `writev(#, [{iov_len=4}, {iov_len=5}], 2) = 4` | true
+  refused      | `write(#, "a"..., 9) = -1 EAGAIN (a)`          | true
+  refused_send | `sendto(#, "a"..., 9, 0, NULL, 0) = -1 EAGAIN (a)` | true
+  refused_file | "sendfile(#, 0, NULL, 9) = -1 EAGAIN (a)"      | true
+  small_file   | "sendfile(#, 0, NULL, 9) = 4"                  | false
+  faulty       | "write(#, NULL, 9) = -1 EFAULT (a)"            | false
+  broken       | `write(#, "a"..., 9) = -1 EPIPE (a)`           | false
+}
+
+// Handles 4 and 5 are the watched end, 6 has reopened it, and 8 is on another pipe.
+table Outlet | number: Int {
+  watched    | 4
+  copied     | 5
+  reopened   | 6
+  other      | 8
+}
+
+// Thread 3 belongs to process 1, and 2 is its child.
+type Attempts = List<(Bool, Outlet, Attempt)> where it.size <= 6
+
+test "an edge-triggered watch waits to write just if its process's latest write lacked room" (
+  attempts: Attempts,
+  place: Small,
+) {
+  (is_edge_triggered, flag) = each((true, "|EPOLLET"), (false, ""))
+  start: List<Text> = [
+    "1 pipe([3, 4]) = 0",
+    "1 dup(4) = 5",
+    `1 open("/dev/fd/4", O_WRONLY) = 6`,
+    "1 pipe([7, 8]) = 0",
+    "1 epoll_create1(0) = 9",
+    "1 epoll_ctl(9, EPOLL_CTL_ADD, 4, \{events=EPOLLOUT{flag}}) = 0",
+    "1 fork() = 2",
+    "1 clone(flags=CLONE_FILES|CLONE_THREAD) = 3",
+  ]
+
+  // One thread may already be waiting when another writes.
+  var lines = attempts.map(((is_child, outlet, attempt)) => {
+    "{if is_child { 2 } else { 3 }} {attempt.text}".replace("#", "{outlet.number}")
+  })
+
+  lines.insert(place % (lines.size + 1), "1 epoll_wait(9,  <unfinished ...>")
+  latest = attempts.last_where(((is_child, outlet, _)) => not is_child and outlet is not :other)
+  waits = not is_edge_triggered or (latest is some((_, _, attempt)) and attempt.lacks_room)
+  expect report_on(start + lines).stalls.size == if waits { 1 } else { 0 }
+}
+
 test "a pipe that nobody waited on is listed once, with all its readers and writers" (
   run: Run,
   handlings: Handlings,
