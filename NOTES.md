@@ -21,6 +21,7 @@ if the file that was waited on, or every file of the other end, is ignored.
    no other, whatever is closed or reused later.
 9. Ignoring a file never changes another file's lifetime, or whether its leak is proven.
 10. Once the trace shows that a process is dead, it holds no file.
+11. Nobody is said to wait in a direction that their file can't be used in.
 
 ## Other rules
 Files and leaks:
@@ -107,6 +108,10 @@ Pipes, which include socket pairs when something waits on one:
   signal is SIGPIPE, the writer has found the pipe's end instead.
 - Only the entries that strace shows of a list count as given. vmsplice and sendmmsg can come up
   short, but not sendfile, splice or tee, whose counts are limits.
+- Nobody waits to read a file that's only a write end, or to write to one that's only a read end.
+  Socket pairs and pipes reopened with O_RDWR go both ways, and so may a pipe that wasn't seen being made.
+- A watch with EPOLLET waits to write only if its process's latest write to that end failed with
+  EAGAIN or came up short. That's judged when the wait is cut short, since another thread may write.
 - A pipe that did end while someone waited is blamed on its last holder if that was killed or had
   outlived its parent. It's also blamed on one that held it above handle 2 and never wrote to it,
   if that one exited or another process had written.

@@ -128,7 +128,8 @@ fn Replay.unplaced_id(self, pid: Pid) -> Pid {
 fn Replay.meet(edit self, event: Event) {
   claim if event.action is :ran_out(_) { identical(self, old self) }
 
-  if @threads.has(event.pid) or event.action is :died(_) | :ran_out(_) | :unreadable { return }
+  if @threads.has(event.pid) or event.action is :ran_out(_) | :unreadable { return }
+  if event.action.is_aside() { return }
   id = @unplaced_id(event.pid)
   next_process = @processes.size
   process = @actor(event)?.process else return

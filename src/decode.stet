@@ -1,7 +1,7 @@
 // Knows what each Linux system call does to handles and to processes.
 part messages, polls
 
-import ./events { Action, Direction, Event, Mention, Opening, Reopening, Spawn, Target }
+import ./events { Action, Direction, Event, Interest, Mention, Opening, Reopening, Spawn, Target }
 import ./ledger { Number }
 import ./lines
 import ./rejoin { Content, Record }
@@ -291,7 +291,11 @@ fn move(mover: Mover, call: Call) -> List<Action> {
   }
 
   if mover is :read | :recv | :recvfrom and call.arguments.get(2) == "0" { return [] }
-  if call.outcome is :failed(_) { return [] }
+  if call.outcome is :failed(error) {
+    handle = syntax.handle(call.arguments.get(mover.target else return []) else "") else return []
+    return [:write_failed(handle.number, lacks_room: error == "EAGAIN")]
+  }
+
   var actions = List<Action>()
   for (handle, direction) in sides(mover, call) {
     :returned(answer) = call.outcome else {

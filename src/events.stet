@@ -29,6 +29,9 @@ pub fn Direction.opposite(self) -> Direction {
 
 pub data Target { number: Number, direction: Direction }
 
+// What an epoll watches a file for. With no directions, the watch ends.
+pub data Interest { directions: List<Direction> = [], is_edge_triggered: Bool = false }
+
 pub data Spawn { child: Pid?, is_thread: Bool, shares_table: Bool }
 
 pub type Action =
@@ -41,6 +44,7 @@ pub type Action =
   | close(Mention)
   | transfer(Mention, Direction, drops_handles: Bool)  // It takes none that came with the data.
   | came_up_short(Mention)  // The write took fewer bytes than it was given.
+  | write_failed(Number, lacks_room: Bool)  // With EAGAIN, or with any other error but EPIPE.
   | found_closed(Number)  // A close has failed, since the number was free.
   | end_of_file(Mention, Direction)  // For a write, this is EPIPE.
   | broken_pipe  // SIGPIPE says that the thread's last write lost its reader.
@@ -51,7 +55,7 @@ pub type Action =
   | block_in_epoll(Number)
   | give_up
   | poll_returned(may_show_end: Bool)
-  | watch(epoll: Number, watched: Number, List<Direction>)  // With no directions, the watch ends.
+  | watch(epoll: Number, watched: Number, Interest)
   | send(socket: Number, List<Mention>)
   | receive(socket: Number?, List<Mention>, closes_on_exec: Bool)
   | lose_track(socket: Number?)  // This pair's messages, or any pair's, can't be matched up now.
@@ -90,10 +94,14 @@ pub fn Event.line(self) -> Size {
     // These look their handles up as they begin.
     :mark(_, _) | :mark_range(_, _) | :transfer(_, _, _) | :watch(_, _, _) => @span.first
     :block(_, _) | :block_in_poll(_, _) | :block_in_epoll(_) | :shut_down(_) => @span.first
-    :came_up_short(_) => @span.first
+    :came_up_short(_) | :write_failed(_, _) => @span.first
 
     :begin_redirect(_) | :unshare | :lose_track(_) | :unreadable => @span.first
     :end_of_file(_, _) | :broken_pipe | :give_up | :poll_returned(_) | :ran_out(_) => @span.last
     :takes_id(_) | :exec(_) | :thread_exits | :gone(_) | :died(_) | :child_ended(_) => @span.last
   }
 }
+
+// These only add to what's known of a process. They don't count as its acts, which could bring a
+// new id to light or change what's made of a race.
+pub fn Action.is_aside(self) -> Bool { self is :died(_) | :write_failed(_, _) }

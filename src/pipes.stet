@@ -8,7 +8,8 @@ pub data Wait {
   file: FileId,
   direction: Direction,
   span: Span,
-  is_polled: Bool,       // It's waiting for other things too.
+  is_polled: Bool,  // It's waiting for other things too.
+  is_edge_triggered: Bool = false,
   reopenings: Size = 0,  // How many files had joined the other end when the wait was over.
 }
 
@@ -24,7 +25,7 @@ data Poll { span: Span, may_show_end: Bool }
 // files that the other end then had.
 data FoundEnd { wait: Wait, poll: Poll?, others: List<FileId> }
 
-data Watch { file: FileId, directions: List<Direction> }
+data Watch { file: FileId, interest: Interest }
 
 // `has_used` says whether it ever did what the waiting process was waiting for.
 pub data Suspect { holder: Holder, has_used: Bool }
@@ -87,7 +88,10 @@ fn Replay.blame_for_rest(
   reopened: [FileId],
   ignored: Ignored,
 ) -> Blame? {
-  claim if result is some(blame) { @is_fair(wait, blame) }
+  claim if result is some(blame) {
+    @is_fair(wait, blame) and @can_use(wait.file, wait.direction)
+  }
+
   claim if result is some(blame) {
     blame is :let_go_late(_, _, file) and not @is_ignored(file, ignored)
   }
@@ -160,6 +164,8 @@ fn Replay.transfer(edit self, actor: Actor, target: Target) {
     end.users.add((actor.process, target.direction))
   }
 
+  _ = @lacking_room.swap_remove((actor.process, awaited))
+
   // Data has moved, so an earlier wait that a signal interrupted wasn't a hang after all.
   @forget_hang(actor.process, awaited)
 }
@@ -180,28 +186,38 @@ fn Replay.poll_returned(edit self, actor: Actor, poll: Poll) {
   stalls.retain((_, stall) => not (stall.wait.is_polled and stall.is_hang()))
 }
 
-fn Replay.watch(edit self, actor: Actor, epoll: Number, number: Number, directions: [Direction]) {
+fn Replay.watch(edit self, actor: Actor, epoll: Number, number: Number, interest: Interest) {
   set = @file_at(actor, epoll) else return
   file = @file_at(actor, number) else return
   if @pipe_ends.has(file) or @files[file].may_be_pipe {
-    @watches.get_or_insert(set, Map())[number] = Watch { file, directions }
+    @watches.get_or_insert(set, Map())[number] = Watch { file, interest }
   }
 }
 
-// A watch is on a file, so it doesn't pass to the next file that gets the same number.
-fn Replay.watched_by(self, actor: Actor, epoll: Number) -> List<Target> {
-  var targets = List<Target>()
+// Returns each target, and whether it's edge-triggered. A watch is on a file, so it doesn't pass to
+// the next file that gets the same number.
+fn Replay.watched_by(self, actor: Actor, epoll: Number) -> List<(Target, Bool)> {
+  var targets = List<(Target, Bool)>()
   set = @file_at(actor, epoll) else return []
   watches = @watches.get(set) else return []
   for number, watch in watches {
     if @file_at(actor, number) != watch.file { continue }
-    for direction in watch.directions { targets.push(Target { number, direction }) }
+    for direction in watch.interest.directions {
+      targets.push((Target { number, direction }, watch.interest.is_edge_triggered))
+    }
   }
 
   targets
 }
 
-fn Replay.block(edit self, actor: Actor, target: Target, span: Span, is_polled: Bool) {
+fn Replay.block(
+  edit self,
+  actor: Actor,
+  target: Target,
+  span: Span,
+  is_polled: Bool,
+  is_edge_triggered: Bool = false,
+) {
   if is_polled { @processes[actor.process].has_polled = true }
   file = @file_at(actor, target.number) else return
   wait = Wait {
@@ -211,6 +227,7 @@ fn Replay.block(edit self, actor: Actor, target: Target, span: Span, is_polled: 
     direction: target.direction,
     span,
     is_polled,
+    is_edge_triggered,
   }
 
   @blocked.get_or_insert(actor.pid, []).push(wait)
@@ -221,6 +238,7 @@ fn Replay.give_up(edit self, pid: Pid, line: Size) {
   @unfollowed.give_up_poll(pid, line)
   waits = @blocked.swap_remove(pid) else return
   for wait in waits {
+    if @is_idle_watch(wait) { continue }
     var ended = Wait { ..wait, span: Span { first: wait.span.first, last: line } }
     if @other_end(wait.file, wait.direction) is some(peer) {
       @prune(peer)
@@ -233,6 +251,19 @@ fn Replay.give_up(edit self, pid: Pid, line: Size) {
     stall = @stall(ended, @blame_for_hang(ended) else continue)
     @stalls_by_process.get_or_insert(wait.process, Map())[awaited] = stall
   }
+}
+
+// A program leaves an edge-triggered watch on whether or not it has anything to write. This is only
+// asked once the wait is over, since another thread may write during it.
+fn Replay.is_idle_watch(self, wait: Wait) -> Bool {
+  wait.is_edge_triggered
+    and wait.direction is :writing
+    and not @lacking_room.has((wait.process, @awaited(wait.file, :writing)))
+}
+
+fn Replay.note_room(edit self, writer: Actor, number: Number, lacks_room: Bool) {
+  key = (writer.process, @awaited(@file_at(writer, number) else return, :writing))
+  _ = if lacks_room { @lacking_room.add(key) } else { @lacking_room.swap_remove(key) }
 }
 
 fn Replay.shut_down(edit self, actor: Actor, number: Number) {
@@ -336,10 +367,13 @@ fn Replay.stall(self, wait: Wait, take blame: Blame) -> Stall {
 }
 
 fn Replay.blame_for_hang(self, wait: Wait) -> Blame? {
-  claim if result is some(blame) { @is_fair(wait, blame) }
+  claim if result is some(blame) {
+    @is_fair(wait, blame) and @can_use(wait.file, wait.direction)
+  }
 
   // If another process has the other end, the hang is blamed, and no holder is left out.
-  claim if @other_end(wait.file, wait.direction) is some(peer) {
+  claim if @can_use(wait.file, wait.direction)
+      and @other_end(wait.file, wait.direction) is some(peer) {
     every process: ProcessId {
       every number: Number {
         if @holds_end(process, number, peer) and (process != wait.process or result is not none) {
@@ -350,6 +384,7 @@ fn Replay.blame_for_hang(self, wait: Wait) -> Blame? {
     }
   }
 
+  if not @can_use(wait.file, wait.direction) { return none }
   peer = @other_end(wait.file, wait.direction) else {
     file = @files[wait.file]
     may_be_pipe =
@@ -377,8 +412,11 @@ fn Replay.blame_for_delay(self, wait: Wait, file: FileId, end: End) -> Blame? {
     @was_let_go(peer, file, end)
   }
 
-  claim if result is some(blame) { @is_fair(wait, blame) }
+  claim if result is some(blame) {
+    @is_fair(wait, blame) and @can_use(wait.file, wait.direction)
+  }
 
+  if not @can_use(wait.file, wait.direction) { return none }
   peer = try @other_end(wait.file, wait.direction)
   if end.cause.line <= wait.span.first or end.cause.how is :unseen { return none }
   is_shut_down = @pipe_ends[peer].is_shut_down or @pipe_ends[@pipe_ends[peer].peer].is_shut_down

@@ -56,7 +56,17 @@ fn directions(entry: Str) -> List<Direction> {
   )
 }
 
+fn interest(entry: Str) -> Interest {
+  flags = syntax.field(entry, "events") else ""
+  Interest { directions: directions(entry), is_edge_triggered: syntax.has_flag(flags, "EPOLLET") }
+}
+
 fn watch(call: Call) -> Action {
-  wanted = if argument(call, 1) == "EPOLL_CTL_DEL" { [] } else { directions(argument(call, 3)) }
+  wanted = if argument(call, 1) == "EPOLL_CTL_DEL" {
+    Interest {}
+  } else {
+    interest(argument(call, 3))
+  }
+
   :watch(mention(argument(call, 0)).number, mention(argument(call, 2)).number, wanted)
 }

@@ -1,7 +1,7 @@
 // Replays a trace's events on a ledger, and remembers where each file came from.
 part census, closing, ends, passing, pipes, races, threads, unfollowed
 
-import ./events { Direction, Event, Mention, Opening, Reopening, Spawn, Target }
+import ./events { Direction, Event, Interest, Mention, Opening, Reopening, Spawn, Target }
 import ./gaps { Gaps }
 import ./ignoring { Ignored }
 import ./inbox { Inbox }
@@ -71,6 +71,7 @@ pub type Replay {
   watches: Map<FileId, Map<Number, Watch>> = Map(),  // The pipes in each epoll's set.
   latest_polls: Map<ProcessId, Poll> = Map(),
   latest_writes: Map<Pid, (Number, Span)> = Map(),
+  lacking_room: Set<(ProcessId, Awaited)> = Set(),  // Its latest write there found the pipe full.
   ends_found: Map<Finding, FoundEnd> = Map(),
   blocked: Map<Pid, List<Wait>> = Map(),
   stalls_by_process: Map<ProcessId, Map<Awaited, Stall>> = Map(),  // The waits that were cut short.
@@ -359,18 +360,29 @@ fn Replay.apply(edit self, event: Event) {
 
   // This is only for the census. As an act, it could change what's made of a race or of a new id.
   if event.action is :ran_out(_) { return }
-  if event.action is :died(how) {
-    if @threads.get(event.pid)?.process is some(process) {
-      @end_process(Cause { how, line: event.line(), process })
-    }
-
-    return
+  if event.action.is_aside() {
+    @note_aside(event)
+  } else if @actor(event) is some(actor) {
+    @act(actor, event)
   }
-
-  if @actor(event) is some(actor) { @act(actor, event) }
 
   // Only now is the id free for another thread.
   if event.action is :gone(_) { @threads.swap_remove(event.pid) }
+}
+
+fn Replay.note_aside(edit self, event: Event) {
+  if event.action is :died(how) and @threads.get(event.pid)?.process is some(process) {
+    @end_process(Cause { how, line: event.line(), process })
+  } else if event.action is :write_failed(number, lacks_room) {
+    is_sibling = @strangers_are is :threads and not @threads.has(event.pid)
+    writer = if is_sibling {
+      @running_in_first_process(event.line())
+    } else {
+      @running(event.pid, event.line())
+    }
+
+    @note_room(writer else return, number, lacks_room)
+  }
 }
 
 fn Replay.act(edit self, actor: Actor, event: Event) {
@@ -408,6 +420,7 @@ fn Replay.act(edit self, actor: Actor, event: Event) {
 
       @transfer(actor, Target { number: handle.number, direction })
     }
+    :came_up_short(handle) => @note_room(actor, handle.number, lacks_room: true)
     :end_of_file(handle, direction) => {
       @survey(actor, handle)
       @latest_writes.swap_remove(actor.pid)
@@ -421,6 +434,8 @@ fn Replay.act(edit self, actor: Actor, event: Event) {
       @survey(actor, handle)
       if direction is :reading {
         @survey_read(actor, handle.number, event.span, drops_handles: true)
+      } else {
+        @note_room(actor, handle.number, lacks_room: false)
       }
 
       @block(actor, Target { number: handle.number, direction }, event.span, is_polled: false)
@@ -431,11 +446,11 @@ fn Replay.act(edit self, actor: Actor, event: Event) {
         @unfollowed.polling[actor.pid] = (actor.process, event.span.first)
       }
     }
-    :block_in_epoll(epoll) => for target in @watched_by(actor, epoll) {
-      @block(actor, target, event.span, is_polled: true)
+    :block_in_epoll(epoll) => for (target, is_edge_triggered) in @watched_by(actor, epoll) {
+      @block(actor, target, event.span, is_polled: true, is_edge_triggered)
     }
     :poll_returned(may_show_end) => @poll_returned(actor, Poll { span: event.span, may_show_end })
-    :watch(epoll, watched, directions) => @watch(actor, epoll, watched, directions)
+    :watch(epoll, watched, interest) => @watch(actor, epoll, watched, interest)
     :give_up => @give_up(actor.pid, actor.line)
     :mark(handle, closes_on_exec) =>
       @mark(actor, @locate(actor, handle), closes_on_exec, event.span)
@@ -476,7 +491,7 @@ fn Replay.act(edit self, actor: Actor, event: Event) {
     :process_exits => @end_process(actor.cause(:exited))
     :gone(how) => @thread_gone(actor, how)
     :child_ended(child) => @child_ended(actor, child)
-    :came_up_short(_) | :died(_) | :ran_out(_) | :unreadable => {}
+    :died(_) | :write_failed(_, _) | :ran_out(_) | :unreadable => {}
   }
 }
 

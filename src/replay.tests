@@ -934,3 +934,21 @@ test "a child may be shown dead before its fork returns" {
     "1 close(3) = 0",
   ]) == ["a: closed by 1 at 6"]
 }
+
+test "a failed write brings no handle and no id to light" {
+  replay = run(trace_of(["1 close(3) = 0", "{each(1, 2)} write(4, NULL, 1) = -1 EAGAIN (a)"]))
+  expect replay.files.size == 1 and replay.gaps == Gaps {}
+}
+
+test "with --threads, a new id's EAGAIN is the first process's" {
+  trace = trace_of([
+    "1 pipe([3, 4]) = 0",
+    "1 fork() = 2",
+    "1 epoll_create1(0) = 5",
+    `1 epoll_ctl(5, EPOLL_CTL_ADD, 4, {events=EPOLLOUT|EPOLLET}) = 0`,
+    `7 write(4, "a", 1) = -1 EAGAIN (a)`,
+    "1 epoll_wait(5, ",
+  ])
+
+  expect run(trace, :threads).stalls().size == 1
+}

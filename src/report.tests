@@ -525,9 +525,10 @@ test "a process waits in just the directions that it asks for and that its file 
     is_socket = file.peer is not none
     if file.pipe is none and not is_socket { continue }
 
-    // The child makes sure that no pipe is the process's own.
-    calls = ["fork() = 99", "epoll_create1(0) = 90"].map(call => copy call) + asking.lines
-    lines = calls.map(call => "{thread.id} {call}".replace("#", "{handle.number}"))
+    // A child of each thread makes sure that no pipe is a process's own.
+    forks = model.threads.map(parent => "{parent.id} fork() = {parent.id + 900}")
+    calls = [copy "epoll_create1(0) = 90"] + asking.lines
+    lines = forks + calls.map(call => "{thread.id} {call}".replace("#", "{handle.number}"))
     var expected = List<Text>()
     if asking.reads and (file.reads or is_socket) { expected.push("reading") }
     if asking.writes and (file.writes or is_socket) { expected.push("writing") }
