@@ -1526,3 +1526,75 @@ test "an edge-triggered watch waits to write after EAGAIN" with scenarios {
 
   expect_findings("--brief", trace, expected)
 }
+
+test "with -T, a call on one line lasts as long as it says" with scenarios {
+  trace = """
+    100 10:00:00.000000 execve("/bin/srv", ["srv"], 0x1 /* 1 var */) = 0 <0.000200>
+    100 10:00:00.001000 pipe2([3, 4], 0) = 0 <0.000010>
+    100 10:00:00.002000 accept(5, NULL, NULL) = 6 <60.000000>
+    100 10:01:00.002100 close(6) = 0 <0.500000>
+    100 10:01:01.000000 read(3, 0x1, 1) = ? ERESTARTSYS (To be restarted if SA_RESTART is set) <30.000000>
+    100 10:01:31.000100 --- SIGINT \{si_signo=SIGINT, si_code=SI_KERNEL} ---
+    100 10:01:31.001010 +++ killed by SIGINT +++
+
+    """
+
+  expected = """
+    FILE  OPENED  BY         ENDED  SECONDS    LAST HOLDER  HANDLE  HOW     NAME
+    #1    2       100 (srv)  7      91.000000  100 (srv)    3       killed  pipe, read end
+    #2    2       100 (srv)  7      91.000000  100 (srv)    4       killed  pipe, write end
+    #3    3       100 (srv)  4      0.000100   100 (srv)    6       closed  accept
+
+    Proven leaks: none
+
+    Possible leaks: 2
+      1 file opened in srv by pipe2: pipe, read end
+        #1 pipe, read end, opened at line 2: 100 (srv) was killed at line 7 with it open as handle 3
+      1 file opened in srv by pipe2: pipe, write end
+        #2 pipe, write end, opened at line 2: 100 (srv) was killed at line 7 with it open as handle 4
+
+    Pipes kept from ending: 1
+      100 (srv) waited to read handle 3 (#1 pipe, read end) at line 5 (30.000000 s).
+        100 (srv) made it at line 2.
+        Kept open by 100 (srv) itself as handle 4. It never wrote to it.
+
+    """
+
+  expect_findings("", trace, expected)
+}
+
+test "without -T, a wait on one line lasts until the next line" with scenarios {
+  trace = """
+    100 10:00:00.000000 execve("/bin/srv", ["srv"], 0x1 /* 1 var */) = 0
+    100 10:00:00.001000 pipe2([3, 4], 0) = 0
+    100 10:00:00.002000 openat(AT_FDCWD, "/data", O_RDONLY) = 5
+    100 10:00:05.002000 close(5) = 0
+    100 10:00:06.000000 read(3, 0x1, 1) = ? ERESTARTSYS (To be restarted if SA_RESTART is set)
+    100 10:00:08.000100 --- SIGINT \{si_signo=SIGINT, si_code=SI_KERNEL} ---
+    100 10:00:08.001000 +++ killed by SIGINT +++
+
+    """
+
+  expected = """
+    FILE  OPENED  BY         ENDED  SECONDS   LAST HOLDER  HANDLE  HOW     NAME
+    #1    2       100 (srv)  7      8.000000  100 (srv)    3       killed  pipe, read end
+    #2    2       100 (srv)  7      8.000000  100 (srv)    4       killed  pipe, write end
+    #3    3       100 (srv)  4      5.000000  100 (srv)    5       closed  /data
+
+    Proven leaks: none
+
+    Possible leaks: 2
+      1 file opened in srv by pipe2: pipe, read end
+        #1 pipe, read end, opened at line 2: 100 (srv) was killed at line 7 with it open as handle 3
+      1 file opened in srv by pipe2: pipe, write end
+        #2 pipe, write end, opened at line 2: 100 (srv) was killed at line 7 with it open as handle 4
+
+    Pipes kept from ending: 1
+      100 (srv) waited to read handle 3 (#1 pipe, read end) at line 5 (2.000100 s).
+        100 (srv) made it at line 2.
+        Kept open by 100 (srv) itself as handle 4. It never wrote to it.
+
+    """
+
+  expect_findings("", trace, expected)
+}
