@@ -22,6 +22,7 @@ if the file that was waited on, or every file of the other end, is ignored.
 9. Ignoring a file never changes another file's lifetime, or whether its leak is proven.
 10. Once the trace shows that a process is dead, it holds no file.
 11. Nobody is said to wait in a direction that their file can't be used in.
+12. With `-T`, splitting a call changes no seconds.
 
 ## Other rules
 Files and leaks:
@@ -64,6 +65,14 @@ Files and leaks:
 - Until the first process is seen to start a program, it may have threads that the trace hasn't
   shown, so a thread's exit call doesn't end it. With `--threads`, it goes by the id that acts first,
   unless an exec shows its own.
+
+Seconds:
+- With `-T`, a call on one line counts as if it were split, with its second part stamped that much
+  later. So a file lasts from its open's return to its close's start, or to a dup2's or exec's return.
+- A split call goes by its stamps. Its length only says how many days a time of day has gone round.
+- If a wait is cut short on one line that gives no length, it lasts until the next line that has a
+  stamp, whoever's that is, or for no time if there's none.
+- Seconds that would be negative aren't given. That can happen with `-t -T`, whose stamps are coarse.
 
 Ignored files:
 - Any NAME in the table can be ignored, even one that isn't a path, such as "unknown". It's matched

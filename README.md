@@ -38,7 +38,7 @@ The report is like this one, with more rows. The numbers under OPENED and ENDED 
 - It exits with 0 if it found nothing, 1 if it has a finding or a warning, 2 if it couldn't read a
   trace, and 3 if the report couldn't be written.
 
-strace's `-k` groups leaks by their stacks, `-y` names handles from before the trace, and `-tt` adds
+strace's `-k` groups leaks by their stacks, `-y` names handles from before the trace, and `-tt -T` adds
 how long things lasted. If you filter the calls, keep
 `-e trace=%desc,%network,%process,close_range,unshare,restart_syscall`.
 
@@ -112,6 +112,9 @@ is on a user's inotify instances, while the process has few handles.
 - A filter that hides closes can make a leak seem proven, unless the trace goes on to reuse the number.
 - So can io_uring, since what it opens and closes isn't followed. Nor is what fanotify and most ioctls
   open, or a handle that's sent over anything but a socket pair.
+- Use `-T` with `-tt`, since a line's stamp only says when its call began. Without `-T`, a wait that's
+  cut short on one line is taken to last until the next stamp, and any other call on one line to
+  take no time. So a connection's seconds may include the wait in accept.
 - strace shows 32 entries of a poll unless `-s` allows more. A hang in a longer one gets a warning.
 - Where it can't tell which file a handle is for, as after a sendmmsg or a copy that races with a dup2,
   it lists a file of its own. That keeps no other file open, and is never blamed for a pipe.

@@ -75,30 +75,36 @@ pub type Action =
 
 pub data Event { pid: Pid, span: Span, action: Action }
 
-// Returns the line on which the event takes effect. A call may act at any time between its two.
+// Returns the line on which the event takes effect.
 pub fn Event.line(self) -> Size {
   claim result == @span.first or result == @span.last
 
-  match @action {
+  if @action.is_on_return() { @span.last } else { @span.first }
+}
+
+// A call may act at any time while it lasts. It's taken to do so either as it begins or as it
+// returns.
+pub fn Action.is_on_return(self) -> Bool {
+  match self {
     // Closes go first and opens last, since the kernel can't give out a number until it's free.
-    :close(_) | :close_range(_, _) | :found_closed(_) | :send(_, _) => @span.first
-    :open(_) | :open_pair(_, _) | :receive(_, _, _) => @span.last
-    :duplicate(_, _, _) | :redirect(_, _, _) => @span.last
+    :close(_) | :close_range(_, _) | :found_closed(_) | :send(_, _) => false
+    :open(_) | :open_pair(_, _) | :receive(_, _, _) => true
+    :duplicate(_, _, _) | :redirect(_, _, _) => true
 
     // A child may run before its parent's call returns.
-    :spawn(_) => @span.first
+    :spawn(_) => false
 
     // This kills the other threads, and what strace goes on to print for them can be nonsense.
-    :process_exits => @span.first
+    :process_exits => false
 
     // These look their handles up as they begin.
-    :mark(_, _) | :mark_range(_, _) | :transfer(_, _, _) | :watch(_, _, _) => @span.first
-    :block(_, _) | :block_in_poll(_, _) | :block_in_epoll(_) | :shut_down(_) => @span.first
-    :came_up_short(_) | :write_failed(_, _) => @span.first
+    :mark(_, _) | :mark_range(_, _) | :transfer(_, _, _) | :watch(_, _, _) => false
+    :block(_, _) | :block_in_poll(_, _) | :block_in_epoll(_) | :shut_down(_) => false
+    :came_up_short(_) | :write_failed(_, _) => false
 
-    :begin_redirect(_) | :unshare | :lose_track(_) | :unreadable => @span.first
-    :end_of_file(_, _) | :broken_pipe | :give_up | :poll_returned(_) | :ran_out(_) => @span.last
-    :takes_id(_) | :exec(_) | :thread_exits | :gone(_) | :died(_) | :child_ended(_) => @span.last
+    :begin_redirect(_) | :unshare | :lose_track(_) | :unreadable => false
+    :end_of_file(_, _) | :broken_pipe | :give_up | :poll_returned(_) | :ran_out(_) => true
+    :takes_id(_) | :exec(_) | :thread_exits | :gone(_) | :died(_) | :child_ended(_) => true
   }
 }
 

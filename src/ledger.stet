@@ -17,7 +17,12 @@ pub data Slot { file: FileId, closes_on_exec: Bool }
 // The ways to lose a handle. With `unseen`, the trace shows that it's gone, but not when it went.
 pub type How = closed | replaced | exec | exited | killed | unseen
 
-pub data Cause { how: How, line: Size, process: ProcessId }
+pub data Cause {
+  how: How,
+  line: Size,
+  process: ProcessId,
+  is_on_return: Bool = false,  // It came as the line's call returned, and not as that began.
+}
 
 // How a file lost its last copy, and the number that this copy had.
 pub data End { cause: Cause, number: Number }

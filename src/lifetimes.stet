@@ -2,7 +2,7 @@
 import ./ignoring { Ignored }
 import ./ledger { FileId }
 import ./replay { Replay }
-import ./stamps { Stamps }
+import ./stamps { Point, Stamps }
 import ./words
 
 data Row {
@@ -92,7 +92,13 @@ fn rows(replay: Replay, stamps: Stamps, id: FileId) -> List<Row> {
     :opened(opened) => {
       first.opened = "{opened.line}"
       first.opener = words.process(replay, opened.process, opened.line)
-      first.seconds = stamps.between(opened.line, last_line) else "-"
+      until: Point = if end?.cause.is_on_return == true {
+        :end(last_line)
+      } else {
+        :start(last_line)
+      }
+
+      first.seconds = stamps.between(:end(opened.line), until) else "-"
     }
     :before_trace => first.opened = "before"
     :received => first.opened = "received"

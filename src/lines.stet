@@ -55,6 +55,12 @@ pub fn parse_line(text: Str) -> Line {
 
 const column_ends = ascii_set(")]")
 
+// Returns the seconds that -T puts at the end of a call, as in `= 0 <0.000012>`.
+pub fn length_of(call: Str) -> Str? {
+  (before, length) = (try call.trim_end().strip_suffix(">")).cut_last('<')
+  if before.ends_with(" ") { length } else { none }
+}
+
 pub fn leading_pid(text: Str) -> Pid? { Pid.of(try syntax.leading_number(text)) }
 
 // Reads a fork's result. In a PID namespace, --pidns-translation adds the id that the child's own

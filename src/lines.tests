@@ -36,3 +36,8 @@ test "lines that aren't calls" {
 test "no text makes the parser panic" (text: Text) {
   _ = parse_line(each("", "12", "[pid ", "12 <... ", "12 --- SIGCHLD ") + text)
 }
+
+test "only what -T adds is a call's length" {
+  expect length_of("dup(0) = 3<pipe:[7]> <0.000012>") == "0.000012"
+  expect length_of(each("dup(0) = 3", "dup(0) = 3</1.5>", "fork() = 7<15>")) is none
+}

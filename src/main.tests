@@ -1598,3 +1598,38 @@ test "without -T, a wait on one line lasts until the next line" with scenarios {
 
   expect_findings("", trace, expected)
 }
+
+test "a wait with no length lasts until the next stamp only if it's cut short on one line"
+    with scenarios {
+  start = """
+    10:00:00.0 pipe([3, 4]) = 0
+    10:00:00.0 fork() = 2
+    10:00:00.0 close(4) = 0
+
+    """
+
+  interrupted = "10:00:01.0 read(3, 0x7f, 9) = ? ERESTARTSYS (a)\n"
+  signal = "10:00:03.5 --- SIGINT \{} ---\n"
+  (rest, seconds) = each(
+    (interrupted + signal, "2.500000"),
+    (interrupted + " > /bin/a(main+0x17) [0x13c0]\n" + signal, "2.500000"),
+    (copy interrupted, "0.000000"),
+    ("10:00:01.0 read(3, 0x7f, 9) = ? <unavailable>\n" + signal, "2.500000"),
+    ("10:00:01.0 read(3, \"\", 9) = 0\n[pid 2] 10:00:03.5 +++ killed by SIGINT +++\n", "0.000000"),
+  )
+
+  with_tool(() => {
+    expect pipes_section("", start + rest).contains("at line 4 ({seconds} s).")
+  })
+}
+
+test "a file that seems to end before its open has returned has no seconds" with scenarios {
+  trace = """
+    1 10:00:00.000000 accept(0, NULL, NULL) = 3 <0.000200>
+    1 10:00:00.000100 close(3) = 0 <0.000010>
+    """
+
+  with_tool(() => {
+    expect run_command("", input: trace).stdout.contains("#1    1       1   2      -        1")
+  })
+}

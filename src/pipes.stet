@@ -176,7 +176,7 @@ fn Replay.forget_hang(edit self, process: ProcessId, key: Awaited) {
   if stalls.get(key) is some(stall) and stall.is_hang() { stalls.swap_remove(key) }
 }
 
-fn Stall.is_hang(self) -> Bool { @blame is not :let_go_late(_, _, _) }
+pub fn Stall.is_hang(self) -> Bool { @blame is not :let_go_late(_, _, _) }
 
 fn Replay.poll_returned(edit self, actor: Actor, poll: Poll) {
   @latest_polls[actor.process] = poll

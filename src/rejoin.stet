@@ -80,7 +80,7 @@ fn Joiner.add_line(edit self, line: Line, emit: fn(Record)) {
   if line.body is :remark { return }
   pid = @speaker(line)
   if line.body is not :unreadable {
-    @stamps.add(@line_count, line.stamp)
+    @note_time(pid, line)
     if line.pid is not none or pid != @speakers.first_pid { @shows_following = true }
   }
 
@@ -91,6 +91,19 @@ fn Joiner.add_line(edit self, line: Line, emit: fn(Record)) {
   @last_lines[pid] = @line_count
   @note_death()
   @name_first_if_sure()
+}
+
+fn Joiner.note_time(edit self, pid: Pid, line: Line) {
+  if line.stamp.is_empty() { return }
+  @stamps.add(@line_count, line.stamp)
+  if line.body is :call(text) and lines.length_of(text) is some(length) {
+    @stamps.add_length(@line_count, length)
+  } else if line.body is :resumed(_, rest)
+      and line.stamp.has(':')
+      and lines.length_of(rest) is some(length)
+      and @first_parts.get(pid) is some(part) {
+    @stamps.count_days(part.line, @line_count, length)
+  }
 }
 
 // A program that strace starts has one thread. One that it attaches to may have others already.

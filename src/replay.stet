@@ -267,10 +267,13 @@ pub fn Replay.holders(self, file: FileId) -> List<Holder> {
 }
 
 // Who is acting, and when.
-data Actor { pid: Pid, process: ProcessId, table: TableId, line: Size }
+data Actor { pid: Pid, process: ProcessId, table: TableId, line: Size, is_on_return: Bool = false }
 
 fn Actor.place(self, number: Number) -> Place { Place { table: @table, number } }
-fn Actor.cause(self, how: How) -> Cause { Cause { how, line: @line, process: @process } }
+
+fn Actor.cause(self, how: How) -> Cause {
+  Cause { how, line: @line, process: @process, is_on_return: @is_on_return }
+}
 
 // A handle from before the trace only shows up when it's used, and by then other processes may have
 // inherited it. So a survey finds those handles, and the real replay has them from the start.
@@ -363,7 +366,7 @@ fn Replay.apply(edit self, event: Event) {
   if event.action.is_aside() {
     @note_aside(event)
   } else if @actor(event) is some(actor) {
-    @act(actor, event)
+    @act(Actor { ..actor, is_on_return: event.action.is_on_return() }, event)
   }
 
   // Only now is the id free for another thread.
@@ -372,7 +375,7 @@ fn Replay.apply(edit self, event: Event) {
 
 fn Replay.note_aside(edit self, event: Event) {
   if event.action is :died(how) and @threads.get(event.pid)?.process is some(process) {
-    @end_process(Cause { how, line: event.line(), process })
+    @end_process(Cause { how, line: event.line(), process, is_on_return: true })
   } else if event.action is :write_failed(number, lacks_room) {
     is_sibling = @strangers_are is :threads and not @threads.has(event.pid)
     writer = if is_sibling {

@@ -1,8 +1,9 @@
 // Prints who waited on a pipe, and who kept it from ending.
 import ./events { Direction }
 import ./ledger { ProcessId }
+import ./rejoin { Span }
 import ./replay { EndId, OpenPipe, Replay, Stall, Suspect, Wait }
-import ./stamps { Stamps }
+import ./stamps { Point, Stamps }
 import ./words
 
 pub fn print<E>(
@@ -19,7 +20,7 @@ pub fn print<E>(
   var explained = Map<EndId, Size>()
   for at, stall in stalls {
     wait = stall.wait
-    length = stamps.between(wait.span.first, wait.span.last).map(seconds => " ({seconds} s)")
+    length = seconds_of(stall, stamps).map(seconds => " ({seconds} s)")
     say("  {describe_wait(replay, wait)}{length else ""}.")
     end = replay.awaited(wait.file, wait.direction).id
     if explained.get(end) is some(earlier) and stalls[earlier].blame == stall.blame {
@@ -37,6 +38,17 @@ pub fn print<E>(
     blame = describe_suspects(replay, pipe.suspects, none, :reading, replay.past_the_end)
     for line in explain(replay, pipe.read_end, blame) { say("    {line}.") }
   }
+}
+
+fn seconds_of(stall: Stall, stamps: Stamps) -> Text? {
+  Span { first, last } = stall.wait.span
+  until = if first == last and stall.is_hang() {
+    stamps.cut_short_at(last)
+  } else {
+    Point.end(last)
+  }
+
+  stamps.between(:start(first), until)
 }
 
 // Puts the blame between where the pipe came from and any doubt about who had it.

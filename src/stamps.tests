@@ -1,7 +1,7 @@
 fn elapsed(stamps: [Str]) -> Text? {
   var all = Stamps.new()
   for at, stamp in stamps { all.add(at + 1, stamp) }
-  all.between(1, stamps.size)
+  all.between(:start(1), :start(stamps.size))
 }
 
 expect elapsed(["06:04:29.338847", "06:05:30.5"]) == "61.161153"

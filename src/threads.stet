@@ -166,11 +166,11 @@ fn Replay.spawn(edit self, actor: Actor, spawn: Spawn, returns: Size) {
   }
 
   process = if spawn.is_thread { actor.process } else { @add_child(actor, child) }
-  @take_over_id(child, process, table, actor.line)
+  @take_over_id(child, process, table, actor)
 }
 
 // Adds a thread. If its id is in use, the trace has missed the end of the thread that had it.
-fn Replay.take_over_id(edit self, pid: Pid, process: ProcessId, table: TableId, line: Size) {
+fn Replay.take_over_id(edit self, pid: Pid, process: ProcessId, table: TableId, by: Actor) {
   claim @threads.get(pid) == Thread { process, table }
   claim every number: Number {
     slot_in(@ledger.tables, Place { table, number })
@@ -181,7 +181,7 @@ fn Replay.take_over_id(edit self, pid: Pid, process: ProcessId, table: TableId, 
   earlier_table = @remove_thread(pid)
   @add_thread(pid, process, table)
   if earlier is some(owner) and earlier_table is some(left) {
-    @empty_if_unused(left, Cause { how: :unseen, line, process: owner })
+    @empty_if_unused(left, Cause { ..by.cause(:unseen), process: owner })
   }
 }
 
@@ -280,7 +280,7 @@ fn Replay.exec(edit self, actor: Actor, name: Str) {
   if actor.pid != leader {
     _ = @remove_thread(actor.pid)
     @threads.swap_remove(actor.pid)
-    @take_over_id(leader, actor.process, table, actor.line)
+    @take_over_id(leader, actor.process, table, actor)
   }
 }
 
