@@ -952,3 +952,18 @@ test "with --threads, a new id's EAGAIN is the first process's" {
 
   expect run(trace, :threads).stalls().size == 1
 }
+
+test "a watch that another thread deletes during an epoll wait is no hang" {
+  expect blamed([
+    "1 pipe2([3, 5], O_CLOEXEC) = 0",
+    "1 epoll_create1(0) = 4",
+    watches,
+    "1 clone({thread_flags}) = 2",
+    "2 epoll_wait(4,  <unfinished ...>",
+    "1 fork() = 3",
+    "3 dup2(3, 0) = 0",
+    "3 {starts}",
+    "1 epoll_ctl(4, EPOLL_CTL_DEL, 3, NULL) = 0",
+    "1 close(3) = 0",
+  ]).is_empty()
+}
