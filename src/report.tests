@@ -673,6 +673,43 @@ test "an edge-triggered watch waits to write just if its process's latest write 
   expect report_on(start + lines).stalls.size == if waits { 1 } else { 0 }
 }
 
+table Rewatch | text: Str {
+  deleted     | "epoll_ctl(9, EPOLL_CTL_DEL, 3, NULL) = 0"
+  reading     | `epoll_ctl(9, EPOLL_CTL_MOD, 3, {events=EPOLLIN}) = 0`
+  writing     | `epoll_ctl(9, EPOLL_CTL_MOD, 3, {events=EPOLLOUT}) = 0`
+  edge        | `epoll_ctl(9, EPOLL_CTL_MOD, 3, {events=EPOLLIN|EPOLLOUT|EPOLLET}) = 0`
+  other       | `epoll_ctl(9, EPOLL_CTL_ADD, 0, {events=EPOLLIN}) = 0`
+  closed      | "close(3) = 0"
+  replaced    | "dup2(0, 3) = 3"
+}
+
+type Rewatches = List<Rewatch> where it.size <= 4
+
+test "a watch that's narrowed during a wait counts as if that had come first" (
+  changes: Rewatches,
+  place: Small,
+) {
+  start: List<Text> = [
+    "1 socketpair(AF_UNIX, SOCK_STREAM, 0, [3, 4]) = 0",
+    "1 fork() = 2",
+    "2 close(3) = 0",
+    "1 epoll_create1(0) = 9",
+    `1 epoll_ctl(9, EPOLL_CTL_ADD, 3, {events=EPOLLIN|EPOLLOUT}) = 0`,
+    "1 clone(flags=CLONE_FILES|CLONE_THREAD) = 3",
+  ]
+
+  // A watch that's added or widened during the wait isn't seen, so it begins before any
+  // direction is dropped.
+  lines = changes.map(change => "3 {change.text}")
+  narrowed = changes.find_where(change => change is not :edge | :other) else changes.size
+  [during, before] = [place % (narrowed + 1), lines.size].map(at => {
+    trace = start + lines[..at] + ["1 epoll_wait(9,  <unfinished ...>"] + lines[at..]
+    report_on(trace).stalls.map(stall => stall.wait.direction).sorted_by(way => way is :writing)
+  }) else panic("there are two")
+
+  expect during == before
+}
+
 test "a pipe that nobody waited on is listed once, with all its readers and writers" (
   run: Run,
   handlings: Handlings,
