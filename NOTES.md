@@ -121,6 +121,7 @@ Pipes, which include socket pairs when something waits on one:
   Socket pairs and pipes reopened with O_RDWR go both ways, and so may a pipe that wasn't seen being made.
 - A watch with EPOLLET waits to write only if its process's latest write to that end failed with
   EAGAIN or came up short. That's judged when the wait is cut short, since another thread may write.
+- An epoll doesn't wait for a watch that's deleted, or whose file ends, before the wait is cut short.
 - A pipe that did end while someone waited is blamed on its last holder if that was killed or had
   outlived its parent. It's also blamed on one that held it above handle 2 and never wrote to it,
   if that one exited or another process had written.

@@ -115,6 +115,8 @@ is on a user's inotify instances, while the process has few handles.
 - Use `-T` with `-tt`, since a line's stamp only says when its call began. Without `-T`, a wait that's
   cut short on one line is taken to last until the next stamp, and any other call on one line to
   take no time. So a connection's seconds may include the wait in accept.
+- A hang is missed if its pipe was added to an epoll after the wait began, or if it's a read by
+  vmsplice.
 - strace shows 32 entries of a poll unless `-s` allows more. A hang in a longer one gets a warning.
 - Where it can't tell which file a handle is for, as after a sendmmsg or a copy that races with a dup2,
   it lists a file of its own. That keeps no other file open, and is never blamed for a pipe.

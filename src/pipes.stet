@@ -8,9 +8,9 @@ pub data Wait {
   file: FileId,
   direction: Direction,
   span: Span,
-  is_polled: Bool,  // It's waiting for other things too.
-  is_edge_triggered: Bool = false,
-  reopenings: Size = 0,  // How many files had joined the other end when the wait was over.
+  is_polled: Bool,        // It's waiting for other things too.
+  epoll: FileId? = none,  // The set whose watch this is.
+  reopenings: Size = 0,   // How many files had joined the other end when the wait was over.
 }
 
 // Waits are for the same thing if they're on the same end, or the same file if that has no end.
@@ -194,17 +194,14 @@ fn Replay.watch(edit self, actor: Actor, epoll: Number, number: Number, interest
   }
 }
 
-// Returns each target, and whether it's edge-triggered. A watch is on a file, so it doesn't pass to
-// the next file that gets the same number.
-fn Replay.watched_by(self, actor: Actor, epoll: Number) -> List<(Target, Bool)> {
-  var targets = List<(Target, Bool)>()
+// A watch is on a file, so it doesn't pass to the next file that gets the same number.
+fn Replay.watched_by(self, actor: Actor, epoll: Number) -> List<Target> {
+  var targets = List<Target>()
   set = @file_at(actor, epoll) else return []
   watches = @watches.get(set) else return []
   for number, watch in watches {
     if @file_at(actor, number) != watch.file { continue }
-    for direction in watch.interest.directions {
-      targets.push((Target { number, direction }, watch.interest.is_edge_triggered))
-    }
+    for direction in watch.interest.directions { targets.push(Target { number, direction }) }
   }
 
   targets
@@ -216,7 +213,7 @@ fn Replay.block(
   target: Target,
   span: Span,
   is_polled: Bool,
-  is_edge_triggered: Bool = false,
+  epoll: FileId? = none,
 ) {
   if is_polled { @processes[actor.process].has_polled = true }
   file = @file_at(actor, target.number) else return
@@ -227,7 +224,7 @@ fn Replay.block(
     direction: target.direction,
     span,
     is_polled,
-    is_edge_triggered,
+    epoll,
   }
 
   @blocked.get_or_insert(actor.pid, []).push(wait)
@@ -253,10 +250,17 @@ fn Replay.give_up(edit self, pid: Pid, line: Size) {
   }
 }
 
-// A program leaves an edge-triggered watch on whether or not it has anything to write. This is only
-// asked once the wait is over, since another thread may write during it.
+// This is only asked once the wait is over, since another thread may meanwhile write, change the
+// watch or close its file.
 fn Replay.is_idle_watch(self, wait: Wait) -> Bool {
-  wait.is_edge_triggered
+  watch = @watches[wait.epoll else return false][wait.number]
+  is_watched = watch.file == wait.file
+    and watch.interest.directions.has(wait.direction)
+    and @ledger.files[wait.file].end is none
+  if not is_watched { return true }
+
+  // A program leaves an edge-triggered watch on whether or not it has anything to write.
+  watch.interest.is_edge_triggered
     and wait.direction is :writing
     and not @lacking_room.has((wait.process, @awaited(wait.file, :writing)))
 }

@@ -449,8 +449,8 @@ fn Replay.act(edit self, actor: Actor, event: Event) {
         @unfollowed.polling[actor.pid] = (actor.process, event.span.first)
       }
     }
-    :block_in_epoll(epoll) => for (target, is_edge_triggered) in @watched_by(actor, epoll) {
-      @block(actor, target, event.span, is_polled: true, is_edge_triggered)
+    :block_in_epoll(epoll) => for target in @watched_by(actor, epoll) {
+      @block(actor, target, event.span, is_polled: true, epoll: @file_at(actor, epoll))
     }
     :poll_returned(may_show_end) => @poll_returned(actor, Poll { span: event.span, may_show_end })
     :watch(epoll, watched, interest) => @watch(actor, epoll, watched, interest)
