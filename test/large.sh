@@ -116,3 +116,23 @@ timeout 60 "$PROGRAM" --brief --ignore /dev trace > report || code=$?
 test "$code" = 1
 grep -qx 'Ignored leaks: 50,000' report
 grep -qx 'Pipes kept from ending: 50,000' report
+
+# 200,000 threaded jobs each hang in a large write, and only their parent's waits show them killed.
+awk 'BEGIN {
+  print "1 0.000001 pipe([3, 4]) = 0 <0.000001>"
+  for (job = 2; job < 400002; job += 2) {
+    print "1 0.000002 fork() = " job " <0.000001>"
+    print job " 0.000002 close(3) = 0 <0.000001>"
+    print job " 0.000002 dup2(4, 1) = 1 <0.000001>"
+    print job " 0.000002 execve(\"/bin/job\", [\"job\"], NULL) = 0 <0.000001>"
+    print job " 0.000002 clone(flags=CLONE_FILES|CLONE_THREAD) = " job + 1 " <0.000001>"
+    print job + 1 " 0.000002 write(1, \"a\"..., 70000) = 65536 <2.000000>"
+    print "1 2.000001 wait4(-1, [{WIFSIGNALED(s) && WTERMSIG(s) == SIGKILL}], 0, NULL) = " job " <0.000001>"
+  }
+}' > trace
+
+code=0
+timeout 60 "$PROGRAM" --brief trace > report || code=$?
+test "$code" = 1
+test "$(grep -c '(job) waited to write to handle 1 .* (2.000000 s)' report)" = 200000
+grep -q 'write end, opened at line 1: still open in 1 as handle 4$' report

@@ -4,6 +4,7 @@ import json
 import os
 import re
 import shutil
+import signal
 import subprocess
 import sys
 
@@ -119,11 +120,29 @@ with open("truth", "w") as truth:
 """
 
 
-def report_on(command, options):
+# Each of these hangs until an alarm goes off.
+DEAF_PARENT = """
+import signal, subprocess
+subprocess.Popen(["dd", "if=/dev/zero", "bs=1M"], stdout=subprocess.PIPE,
+                 preexec_fn=lambda: signal.alarm(2)).wait()
+"""
+
+FORGETFUL_PARENT = """
+import os, signal, subprocess, threading
+threading.Thread().start()
+reader, writer = os.pipe()
+subprocess.run(["true"], stdout=writer)
+signal.alarm(2)
+os.read(reader, 1)
+"""
+
+
+def report_on(command, options, exit_code=0):
     """Traces a command, to a file if the options say so and otherwise to standard error."""
     with open("stderr", "w") as stderr:
-        subprocess.run(["strace", "-f", *options, *command], stdout=subprocess.DEVNULL,
-                       stderr=stderr, timeout=120, check=True)
+        traced = subprocess.run(["strace", "-f", *options, *command], stdout=subprocess.DEVNULL,
+                                stderr=stderr, timeout=120)
+    assert traced.returncode == exit_code, traced
     trace = "trace" if "-o" in options else "stderr"
     done = subprocess.run([os.environ["PROGRAM"], trace], capture_output=True, text=True)
     assert done.returncode == 1 and "Warnings" not in done.stdout, done
@@ -194,6 +213,24 @@ def check_a_process_that_runs_out(options):
     assert len(expected) > 150 and list(map(list, found)) == expected, (options, found, expected)
 
 
+def check_a_large_write(options):
+    report = report_on([sys.executable, "-S", "-c", DEAF_PARENT], options)
+    assert "Pipes kept from ending: 1\n" in report, report
+    assert re.search(r"\(dd\) waited to write to handle 1.*\n.*\n +Kept open by .* never read", report), report
+
+
+def check_a_threaded_parent(options):
+    report = report_on([sys.executable, "-S", "-c", FORGETFUL_PARENT], options, -signal.SIGALRM)
+    seconds = re.search(r"waited to read .*\((\S+) s\)\.\n.*\n +Kept open by .* itself", report)
+    assert seconds and float(seconds[1]) > 0.1, report
+
+
+def check_a_kill_that_only_a_wait_shows():
+    script = "exec 7< shuffler.py; sleep 60 & exec 7<&-; kill -9 $!; wait"
+    report = report_on(["sh", "-c", script], ["-o", "trace", "-e", "signal=none"])
+    assert re.search(r"shuffler.py, opened at line \d+: .* was killed at line", report), report
+
+
 if not shutil.which("strace") or subprocess.run(["strace", "-o", "trace", "true"]).returncode != 0:
     with open(os.environ["SKIP_FILE"], "w") as reason:
         reason.write("strace isn't installed, or isn't allowed to trace")
@@ -214,3 +251,8 @@ for options in [["-o", "trace"], ["-o", "trace", "-y"]]:
 check_handles_after_exec_match_the_kernel(["-o", "trace", "-e", f"trace={advised_filter()}"])
 for options in [["-o", "trace"], ["-o", "trace", "-y", "-tt", "-T"]]:
     check_a_process_that_runs_out(options)
+for options in [["-o", "trace"], ["-o", "trace", "-e", "signal=none"]]:
+    check_a_large_write(options)
+for options in [["-tt"], ["-tt", "-T"], ["-r"]]:
+    check_a_threaded_parent(["-o", "trace", *options])
+check_a_kill_that_only_a_wait_shows()
