@@ -55,7 +55,7 @@ pub type Action =
   | block_in_epoll(Number)
   | give_up
   | poll_returned(may_show_end: Bool)
-  | watch(epoll: Number, watched: Number, Interest)
+  | watch(epoll: Number, watched: Number, Box<Interest>)
   | send(socket: Number, List<Mention>)
   | receive(socket: Number?, List<Mention>, closes_on_exec: Bool)
   | lose_track(socket: Number?)  // This pair's messages, or any pair's, can't be matched up now.

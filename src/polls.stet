@@ -68,5 +68,5 @@ fn watch(call: Call) -> Action {
     interest(argument(call, 3))
   }
 
-  :watch(mention(argument(call, 0)).number, mention(argument(call, 2)).number, wanted)
+  :watch(mention(argument(call, 0)).number, mention(argument(call, 2)).number, Box.of(wanted))
 }
