@@ -1,10 +1,9 @@
 # Notes
 
 ## Open question
-Should `--ignore` be able to quiet a hang? A pipe's file can be ignored, as /dev/fd/63 is by
-`--ignore /dev`. Nobody is to be reported for holding an ignored file, but rule 7 says that a hang
-names everyone who held the other end. For now rule 7 wins, so such a hang is reported in full, even
-if the file that was waited on, or every file of the other end, is ignored.
+Should a wait end a process that it doesn't show being killed? One that shows an exit, or reaps a
+child without asking for its status, still shows that it's dead, and by rule 10 it then holds no
+file. For now it ends there, as "not seen". Without `-f`, that can be a line before its SIGCHLD.
 
 ## Rules that must always hold
 1. A file stays open until its last copy closes, in whichever process that is, and no longer.
@@ -77,6 +76,8 @@ Seconds:
 Ignored files:
 - Any NAME in the table can be ignored, even one that isn't a path, such as "unknown". It's matched
   as strace spelled it, escapes and all. `/` doesn't take an empty name.
+- `--ignore` never quiets a hang that has holders, even if the file that was waited on, or every file
+  of the other end, is ignored.
 - A wait that isn't blamed on anyone is left out if it was on an ignored file.
 - A pipe that ended late is left out if the file that was waited on is ignored. Otherwise its last
   holder is judged by the files that it let go last and that aren't ignored, if there are any. No
@@ -118,7 +119,8 @@ Pipes, which include socket pairs when something waits on one:
 - Only the entries that strace shows of a list count as given. vmsplice and sendmmsg can come up
   short, but not sendfile, splice or tee, whose counts are limits.
 - Nobody waits to read a file that's only a write end, or to write to one that's only a read end.
-  Socket pairs and pipes reopened with O_RDWR go both ways, and so may a pipe that wasn't seen being made.
+  Socket pairs and pipes reopened with O_RDWR go both ways, and so may a pipe that wasn't seen
+  being made.
 - A watch with EPOLLET waits to write only if its process's latest write to that end failed with
   EAGAIN or came up short. That's judged when the wait is cut short, since another thread may write.
 - An epoll doesn't wait for a watch that's deleted, or whose file ends, before the wait is cut short.

@@ -127,7 +127,7 @@ and each wait takes memory for every holder: 4,000 workers that all wait on one 
 A trace with an EMFILE, or `--peak`, takes one more replay. Half a million failures with a peak of
 half a million handles took about 2 seconds and 430 MB. Counting is slower if many processes share
 one table, or one process's threads have many. Half a million leaks with 10,000 paths to ignore took
-about a second.
+about a second. 200,000 jobs that each hang in a write and are killed took 3 seconds and 500 MB.
 
 ## What's proved, and what's only tested
 
@@ -153,6 +153,8 @@ Proved of the replay, which applies the events to the tables (src/replay.stet an
 - A fork gives the child exactly its parent's handles, and an exec by any thread keeps exactly the
   unmarked ones. If a race gives the child a further handle, that file is recorded as in doubt.
 - When a thread ends, its table is emptied if no other thread is on it, and no other handle goes.
+- Once an event says that a wait has shown a process dead, that process holds no file. Reading that
+  from a wait4 or waitid is only tested.
 - When a close, a dup2, an exec or a thread's end takes a file's last copy, the process that's
   recorded as its last holder had it, under the number that's recorded.
 - Every line that the parser found unreadable is recorded, and no gap in the trace is forgotten once
@@ -194,19 +196,21 @@ and any that the replay took to have reopened it. A *hang* is a wait that's cut 
   the last holder of one of that end's files after the wait began. Whoever is listed for a pipe that
   nobody waited on has its other end too. After a raced fork, the child's supposed copy counts.
 - If another process has the other end during a hang, the blame that's worked out names every holder.
+- No wait is reported in a direction that the replay has its file down as lacking, and the line above
+  leaves those out. Working out which ways a file goes is only tested.
 - Ignoring files drops or changes no hang that's blamed on holders. Apart from those, no wait is
   reported if it was on an ignored file, or blamed on one. Whoever is listed for a pipe that nobody
   waited on has a file of it that isn't ignored.
 
 **It isn't proved that every hang is reported, or that a reported wait really happened.** Noticing a
-wait and its direction, keeping or forgetting it, and blaming a process that hangs on its own pipe
-are only tested. REVIEWS.md has cases that go wrong.
+wait, as in a short write or an epoll's watch, keeping or forgetting it, and blaming a process that
+hangs on its own pipe are only tested. REVIEWS.md has cases that go wrong.
 
 Also only tested:
 - Which ends an open joins, which of an end's files lasted longest, whether a late holder deserves
   blame, the warnings about waits, and that ignoring a file leaves the other waits and pipes reported.
 - Parsing lines, telling whose they are, passing each joined call on, which operations each call
-  stands for, and printing.
+  stands for, the seconds, and printing.
 - Noticing a doubt: a race, a copy that's sent away, a missed close, an unexplained id, a missing
   `-f` or untraced threads.
 - Pairing sends with receives, and that a handle stands for the right file after a race or a receive.
@@ -216,7 +220,8 @@ simple kernel on generated runs, and crowded folders with a plain model. Those o
 also run with files ignored, and the report's rows and leaks then have to lose just those files. That
 kernel kills processes, reuses ids, shares and unshares tables, reopens pipes, and sends and drops
 handles. Its runs also have to give the same report when their calls are split, the same lifetimes
-when strace is quiet, and the same blame when signals interrupt a wait.
+when strace is quiet or only waits show its kills, the same seconds with `-T` however calls are split,
+and the same blame when signals interrupt a wait or leave a write short.
 
 Races between threads are tested two calls at a time, in each order, and not all are noticed: an
 unshare or a send is only checked against a dup2, and an exec by a process that shares its table

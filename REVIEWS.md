@@ -1,5 +1,8 @@
 # Reviews
 
+Bugs 1 and 3 of the first review, and 1, 2 and 3 of the second, have since been fixed. The owner has
+settled that `--ignore` doesn't quiet a hang.
+
 ## 2027-01-07, after `--ignore`
 
 Tried, with strace 6.1: real traces of gcc, make, sh, bash, Perl, Python, Node, Go and Rust; hangs in
