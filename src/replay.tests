@@ -967,3 +967,34 @@ test "a watch that another thread deletes during an epoll wait is no hang" {
     "1 close(3) = 0",
   ]).is_empty()
 }
+
+test "an id belongs to the latest fork that gave it out, whichever returns last" {
+  (first, second, expected) = each(
+    (copy "flags=SIGCHLD", copy thread_flags, "a: killed by 5 at 9"),
+    (copy thread_flags, copy "flags=SIGCHLD", "a: open"),
+  )
+
+  expect endings([
+    "1 fork() = 2",
+    "1 fork() = 5",
+    "2 clone({first} <unfinished ...>",
+    "3 exit(0) = ?",
+    "3 +++ exited with 0 +++",
+    "5 clone({second}) = 3",
+    `3 open("a", O_RDONLY) = 3`,
+    "2 <... clone resumed>) = 3",
+    "1 {reaps(if expected == "a: open" { 2 } else { 5 })}",
+  ]) == [expected]
+}
+
+test "with -qqq, a thread's exec is rejoined even if an earlier fork of its id returns late" {
+  expect run(trace_of([
+    "1 fork() = 2",
+    "1 fork( <unfinished ...>",
+    "3 exit_group(0) = ?",
+    "2 clone({thread_flags}) = 3",
+    "1 <... fork resumed>) = 3",
+    `3 execve("x", [], NULL <unfinished ...>`,
+    "2 <... execve resumed>) = 0",
+  ])).gaps == Gaps {}
+}

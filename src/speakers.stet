@@ -19,6 +19,7 @@ pub type Speakers {
   // The id of each running thread's process, unless it's the thread's own, and all those ids.
   leaders: Map<Pid, Pid> = Map(),
   have_threads: Set<Pid> = Set(),
+  fork_lines: Map<Pid, Size> = Map(),  // Where the latest fork to give out each id began.
 }
 
 pub fn Speakers.new() -> Speakers { Speakers {} }
@@ -50,6 +51,10 @@ pub fn Speakers.add_newcomer(edit self, newcomer: Newcomer) { @newcomers.push(ne
 // A fork that began on this line has returned this child.
 pub fn Speakers.explain(edit self, child: Pid, parent: Pid, began: Size, is_thread: Bool) {
   @newcomers.retain(newcomer => newcomer.pid != child or newcomer.first_line < began)
+
+  // The child may have ended, and its id have been given out again, before its fork returns.
+  if (@fork_lines.get(child) else 0) > began { return }
+  @fork_lines[child] = began
   if is_thread {
     @leaders[child] = @leader_of(parent)
     @have_threads.add(@leader_of(parent))
