@@ -1,11 +1,11 @@
-import ./helpers { trace_of }
+import ./helpers { carrying, trace_of }
 
-fn verdicts(trace: [Str]) -> List<Verdict> {
+fn verdicts(trace: [Text]) -> List<Verdict> {
   find(replay.run(trace_of(trace))).map(leak => leak.verdict)
 }
 
 // Returns the ids of the files in each group.
-fn groups(trace: [Str]) -> List<List<FileId>> {
+fn groups(trace: [Text]) -> List<List<FileId>> {
   by_site(replay.run(trace_of(trace))).map((_, group) => group.map(leak => leak.file))
 }
 
@@ -32,19 +32,15 @@ test "a handle from before the trace is only a possible leak, even through a cop
   expect verdicts(["1 close(3) = 0", opens, exits]) == [:proven]
 }
 
-fn carrying(handle: Int) -> Text {
-  "\{msg_control=[\{cmsg_type=SCM_RIGHTS, cmsg_data=[{handle}]}], msg_flags=0}"
-}
-
 test "a handle from before the trace isn't taken for one that was sent earlier and dropped" {
   expect verdicts([
     opens,
     "1 socketpair(AF_UNIX, SOCK_STREAM, 0, [1, 2]) = 0",
-    "1 sendmsg(1, {carrying(3)}, 0) = 1",
+    "1 sendmsg(1, {carrying([3])}, 0) = 1",
     "1 close(3) = 0",
     each(`1 read(2, "a", 1) = 1`, `1 recvmsg(2, {msg_flags=MSG_CTRUNC}, 0) = 1`),
-    "1 sendmsg(1, {carrying(0)}, 0) = 1",
-    "1 recvmsg(2, {carrying(3)}, 0) = 1",
+    "1 sendmsg(1, {carrying([0])}, 0) = 1",
+    "1 recvmsg(2, {carrying([3])}, 0) = 1",
     exits,
   ]) == [:possible(:not_seen_opened)]
 }
@@ -53,24 +49,24 @@ test "a socket isn't trusted once a copy of it may have arrived unrecognized" {
   expect verdicts([
     opens,
     "1 socketpair(AF_UNIX, SOCK_STREAM, 0, [1, 2]) = 0",
-    "1 sendmsg(0, {carrying(1)}, 0) = 1",
-    "1 recvmsg(0, {carrying(4)}, 0) = 1",
-    "1 sendmsg(4, {carrying(0)}, 0) = 1",
+    "1 sendmsg(0, {carrying([1])}, 0) = 1",
+    "1 recvmsg(0, {carrying([4])}, 0) = 1",
+    "1 sendmsg(4, {carrying([0])}, 0) = 1",
     "1 close(4) = 0",
-    "1 sendmsg(1, {carrying(3)}, 0) = 1",
+    "1 sendmsg(1, {carrying([3])}, 0) = 1",
     "1 close(3) = 0",
-    "1 recvmsg(2, {carrying(3)}, 0) = 1",
+    "1 recvmsg(2, {carrying([3])}, 0) = 1",
     exits,
   ]) == [:possible(:not_seen_opened)]
 }
 
-fn batch(handle: Int) -> Text { "[\{msg_hdr={carrying(handle)}, msg_len=1}], 1" }
+fn batch(handle: Int) -> Text { "[\{msg_hdr={carrying([handle])}, msg_len=1}], 1" }
 
 test "a handle from before the trace isn't taken for one whose message went another way" {
-  sends = "1 sendmsg(1, {carrying(3)}, 0) = 1"
-  addressed = sends.replace("\{msg_control", `{msg_name={sa_family=AF_UNIX}, msg_control`)
+  sends = "1 sendmsg(1, {carrying([3])}, 0) = 1"
+  addressed = sends.replace("msg_name=NULL", `msg_name={sa_family=AF_UNIX}`)
   (first, second) = each(
-    ("1 sendmsg(1, {carrying(3)}, 0) = 0", copy ""),
+    ("1 sendmsg(1, {carrying([3])}, 0) = 0", copy ""),
     (addressed, copy ""),
     (sends, "1 recvmmsg(2, {batch(4)}, 0, NULL) = 1"),
     (sends, copy "2 recvmsg(2,  <unfinished ...>) = ?"),
@@ -84,8 +80,8 @@ test "a handle from before the trace isn't taken for one whose message went anot
     second,
     "2 +++ killed by SIGKILL +++",
     "1 close_range(3, 4, 0) = 0",
-    "1 sendmsg(1, {carrying(0)}, 0) = 1",
-    "1 recvmsg(2, {carrying(3)}, 0) = 1",
+    "1 sendmsg(1, {carrying([0])}, 0) = 1",
+    "1 recvmsg(2, {carrying([3])}, 0) = 1",
     exits,
   ]) == [:possible(:not_seen_opened)]
 }
@@ -93,9 +89,9 @@ test "a handle from before the trace isn't taken for one whose message went anot
 test "a handle from before the trace isn't taken for one that was sent after it" {
   (first, second) = each(
     (copy "", "2 sendmmsg(1, {batch(0)}, 0) = 1"),
-    (copy "", "2 sendmsg(1, {carrying(0)}, 0) = ?"),
+    (copy "", "2 sendmsg(1, {carrying([0])}, 0) = ?"),
     (copy "", copy "2 sendm"),
-    (copy "2 pidfd_getfd(0, 1, 0) = 4", "2 sendmsg(4, {carrying(0)}, 0) = 1"),
+    (copy "2 pidfd_getfd(0, 1, 0) = 4", "2 sendmsg(4, {carrying([0])}, 0) = 1"),
   )
 
   expect verdicts([
@@ -106,9 +102,9 @@ test "a handle from before the trace isn't taken for one that was sent after it"
     "2 close_range(4, 4, 0) = 0",
     "2 +++ killed by SIGKILL +++",
     opens,
-    "1 sendmsg(1, {carrying(3)}, 0) = 1",
+    "1 sendmsg(1, {carrying([3])}, 0) = 1",
     "1 close(3) = 0",
-    "1 recvmsg(2, {carrying(3)}, 0) = 1",
+    "1 recvmsg(2, {carrying([3])}, 0) = 1",
     exits,
   ]) == [:possible(:not_seen_opened)]
 }
@@ -117,12 +113,12 @@ test "a peek leaves its message for the next receive" {
   expect verdicts([
     "1 socketpair(AF_UNIX, SOCK_STREAM, 0, [1, 2]) = 0",
     opens,
-    "1 sendmsg(1, {carrying(0)}, 0) = 1",
-    "1 sendmsg(1, {carrying(3)}, 0) = 1",
+    "1 sendmsg(1, {carrying([0])}, 0) = 1",
+    "1 sendmsg(1, {carrying([3])}, 0) = 1",
     "1 close(3) = 0",
-    "1 recvmsg(2, {carrying(3)}, MSG_PEEK) = 1",
+    "1 recvmsg(2, {carrying([3])}, MSG_PEEK) = 1",
     "1 close(3) = 0",
-    "1 recvmsg(2, {carrying(3)}, 0) = 1",
+    "1 recvmsg(2, {carrying([3])}, 0) = 1",
     exits,
   ]) == [:possible(:not_seen_opened)]
 }
@@ -131,8 +127,8 @@ test "a file that was handed over a named socket isn't proven to have leaked in 
   expect not verdicts([
     "1 fork() = 2",
     opens,
-    "1 sendmsg(0, {carrying(3)}, 0) = 1",
-    "2 recvmsg(1, {carrying(3)}, 0) = 1",
+    "1 sendmsg(0, {carrying([3])}, 0) = 1",
+    "2 recvmsg(1, {carrying([3])}, 0) = 1",
     exits,
     "2 close(3) = 0",
   ]).has(:proven)
@@ -200,7 +196,7 @@ fn opening(call: Str, names: [Str], first: Int = 3) -> List<Text> {
 }
 
 fn patterns(lines: [Text]) -> List<Text> {
-  by_site(replay.run(trace_of(lines.map(line => line[..]))))
+  by_site(replay.run(trace_of(lines)))
     .map((heading, _) => if heading.site is :call(caller) { copy caller.pattern } else { "" })
 }
 
@@ -327,7 +323,7 @@ test "a child's program has a handle if either order gives it one, and leaks it 
   lines.append(interleaved(order, [call, "fork() = 3"]))
   lines.append(["1 close_range(3, 3, 0) = 0", `3 execve("x", [], NULL) = 0`, "3 exit_group(0) = ?"])
 
-  replayed = replay.run(trace_of(lines.map(line => line[..])))
+  replayed = replay.run(trace_of(lines))
   found = find(replayed).first_where(leak => replayed.files[leak.file].name == "a")?.verdict
   if order is "1122" | "2211" {
     expect found == if is_kept_before == (order == "2211") { some(Verdict.proven) } else { none }
@@ -344,7 +340,7 @@ test "no kind of copy proves a leak of a file that its source may not have been 
   lines.append(["1 close_range(3, 4, 0) = 0", exits])
 
   expected: Verdict = if order == "1122" { :proven } else { :possible(:not_seen_opened) }
-  expect verdicts(lines.map(line => line[..])) == [expected]
+  expect verdicts(lines) == [expected]
 }
 
 // Every order of two calls. A call whose two lines are together may also be printed as one.
@@ -362,7 +358,7 @@ fn overlaps(calls: [Str; 2]) -> (Text, List<Text>) {
 }
 
 fn is_proven(name: Str, lines: [Text]) -> Bool {
-  replayed = replay.run(trace_of(lines.map(line => line[..])))
+  replayed = replay.run(trace_of(lines))
   find(replayed).any(leak => replayed.files[leak.file].name == name and leak.verdict is :proven)
 }
 
@@ -377,7 +373,7 @@ test "however a handle is copied, it proves a leak only if it can't be from befo
     (copy "dup3(3, 5, 0) = 5", copy ""),
     (copy "fcntl(3, F_DUPFD, 5) = 5", copy ""),
     (copy "fcntl(3, F_DUPFD_CLOEXEC, 5) = 5", copy ""),
-    ("sendmsg(1, {carrying(3)}, 0) = 1", "1 recvmsg(2, {carrying(5)}, 0) = 1"),
+    ("sendmsg(1, {carrying([3])}, 0) = 1", "1 recvmsg(2, {carrying([5])}, 0) = 1"),
     (copy "unshare(CLONE_FILES) = 0", copy "2 close(4) = 0"),
     (copy "fork() = 3", copy "3 close(4) = 0"),
   )
@@ -406,14 +402,14 @@ test "a copy is a file of its own just when it overlaps a dup2 that replaces its
   (start, is_shared) = each((starts_thread, true), ("1 fork() = 2", false))
   (order, racing) = overlaps([other, "dup(3) = 5"])
   lines: List<Text> = [opens, `1 open("b", O_RDONLY) = 4`, start]
-  replayed = replay.run(trace_of((lines + racing).map(line => line[..])))
+  replayed = replay.run(trace_of(lines + racing))
   expect replayed.files.any(file => file.origin is :unseen)
     == (replaces_source and is_shared and order is not "1122" | "2211")
 }
 
 test "a message that may have gone through a raced socket isn't taken for a later one" {
-  sends = "sendmsg(6, {carrying(7)}, 0) = 1"
-  (call, then) = each((copy "dup(6) = 5", "2 sendmsg(5, {carrying(7)}, 0) = 1"), (sends, copy ""))
+  sends = "sendmsg(6, {carrying([7])}, 0) = 1"
+  (call, then) = each((copy "dup(6) = 5", "2 sendmsg(5, {carrying([7])}, 0) = 1"), (sends, copy ""))
   (order, racing) = overlaps(["dup2(1, 6) = 6", call])
   var lines: List<Text> = [
     "1 socketpair(AF_UNIX, SOCK_STREAM, 0, [1, 2]) = 0",
@@ -423,9 +419,9 @@ test "a message that may have gone through a raced socket isn't taken for a late
   lines.append(racing)
   lines.append([
     then,
-    "1 sendmsg(1, {carrying(3)}, 0) = 1",
+    "1 sendmsg(1, {carrying([3])}, 0) = 1",
     "1 close(3) = 0",
-    "1 recvmsg(2, {carrying(3)}, 0) = 1",
+    "1 recvmsg(2, {carrying([3])}, 0) = 1",
     exits,
   ])
   expect is_proven("a", lines) == (order == "2211")

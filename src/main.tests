@@ -16,6 +16,18 @@ fn with_tool(scene: fn()) {
   scenarios.run(main, autostart: false, files: [("shell", shell_trace)], scene)
 }
 
+fn expect_findings(options: Str, trace: Str, report: Str) {
+  with_tool(() => {
+    expect run_command(options, input: trace) == CommandResult { exit_code: 1, stdout: report }
+  })
+}
+
+fn expect_clean(options: Str, trace: Str, report: Str) {
+  with_tool(() => {
+    expect run_command(options, input: trace) == CommandResult { stdout: report }
+  })
+}
+
 test "the table has each file's lifetime and last holder" with scenarios {
   table = """
     FILE  OPENED  BY      ENDED  LAST HOLDER  HANDLE  HOW             NAME
@@ -154,11 +166,8 @@ test "a hang names the process that kept the pipe open" with scenarios {
 
 test "a trace with nothing to report exits with 0" with scenarios {
   trace = "execve(\"p\", [], NULL) = 0\nopen(\"a\", O_RDONLY) = 3\nclose(3) = 0\n"
-  with_tool(() => {
-    expect run_command("-b", input: trace) == CommandResult {
-      stdout: "Proven leaks: none\n\nPossible leaks: none\n\nPipes kept from ending: none\n",
-    }
-  })
+  expected = "Proven leaks: none\n\nPossible leaks: none\n\nPipes kept from ending: none\n"
+  expect_clean("-b", trace, expected)
 }
 
 test "a trace with times says how long each file was open, and each wait took" with scenarios {
@@ -249,12 +258,6 @@ test "without -f nothing is proven, even if a line names the process" with scena
     report = run_command("--brief", input: first_line + start + trace).stdout
     expect report.starts_with("Proven leaks: none\n\nPossible leaks: 1\n")
     expect report.ends_with("  Children and threads weren't traced. Use strace -f.\n")
-  })
-}
-
-fn expect_findings(options: Str, trace: Str, report: Str) {
-  with_tool(() => {
-    expect run_command(options, input: trace) == CommandResult { exit_code: 1, stdout: report }
   })
 }
 
@@ -813,9 +816,7 @@ test "the peak is the earliest of equals, and neither it nor ENFILE is a finding
 
     """
 
-  with_tool(() => {
-    expect run_command("--peak -b", input: trace) == CommandResult { stdout: expected }
-  })
+  expect_clean("--peak -b", trace, expected)
 }
 
 test "a trace with nothing but failures is a finding, and has no peak" with scenarios {
@@ -947,12 +948,6 @@ test "the table's other files keep their numbers, and its columns fit them" with
   with_tool(() => {
     expect run_command("--ignore script shell").stdout.starts_with(table)
     expect run_command("--ignore log shell --ignore unknown").stdout.starts_with(without_log)
-  })
-}
-
-fn expect_clean(options: Str, trace: Str, report: Str) {
-  with_tool(() => {
-    expect run_command(options, input: trace) == CommandResult { stdout: report }
   })
 }
 
@@ -1149,7 +1144,6 @@ test "the root takes the names that -y gives, even from before the trace" with s
 }
 
 // Process 1 has the pipe as /dev/stdin, 2 has its write end as /dev/fd/4, and 3 has the original.
-// name.
 const reopened_trace = """
   1 pipe([3, 4]) = 0
   1 fork() = 2
@@ -1353,9 +1347,7 @@ test "a short write is no hang if the writer goes on" with scenarios {
 
     """
 
-  with_tool(() => {
-    expect run_command("--brief", input: trace) == CommandResult { stdout: expected }
-  })
+  expect_clean("--brief", trace, expected)
 }
 
 test "a threaded program hangs on a pipe that it gave to a child as its output" with scenarios {

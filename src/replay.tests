@@ -1,7 +1,7 @@
-import ./helpers { trace_of }
+import ./helpers { carrying, trace_of }
 
 // Describes each file as `NAME: HOW by PID at LINE`, or as `NAME: open`.
-fn endings(trace: [Str]) -> List<Text> {
+fn endings(trace: [Text]) -> List<Text> {
   replay = run(trace_of(trace))
   var found = List<Text>()
   for id, file in replay.files {
@@ -165,7 +165,7 @@ test "each kind of gap is noticed" {
 }
 
 test "a child that speaks without an id, once its parent is gone, has been followed" {
-  trace: List<Str> = [
+  trace: List<Text> = [
     starts,
     "fork() = 2",
     "exit_group(0) = ?",
@@ -176,7 +176,7 @@ test "a child that speaks without an id, once its parent is gone, has been follo
 }
 
 test "an id that comes back after its thread is gone needs a fork to explain it" {
-  trace: List<Str> = ["1 fork() = 2", "2 +++ exited with 0 +++", "2 close(0) = 0"]
+  trace: List<Text> = ["1 fork() = 2", "2 +++ exited with 0 +++", "2 close(0) = 0"]
   expect run(trace_of(trace)).gaps == Gaps { strangers: [2] }
 }
 
@@ -193,7 +193,7 @@ test "a stranger is the child of a fork that never returned" {
 
 // Describes each stall as `WAITER: BLAME`. A question mark follows a holder that never used the
 // pipe.
-fn blamed(trace: [Str]) -> List<Text> {
+fn blamed(trace: [Text]) -> List<Text> {
   replay = run(trace_of(trace))
   replay.stalls().map(stall => {
     blame = match stall.blame {
@@ -219,7 +219,7 @@ const piped: List<Text> = [
   `2 write(4, "a", 1) = 1`,
 ]
 
-fn blamed_after(rest: [Str]) -> List<Text> { blamed(piped.map(line => line[..]) + rest) }
+fn blamed_after(rest: [Text]) -> List<Text> { blamed(piped + rest) }
 
 const waits = "1 read(3,  <unfinished ...>"
 const sees_the_end = `1 <... read resumed>"", 9) = 0`
@@ -264,7 +264,7 @@ test "a wait that's made again takes the place of the one that was interrupted" 
 }
 
 test "a pipe that ends late is blamed on a stray holder, but not on its writer" {
-  stray_last = [
+  stray_last: List<Text> = [
     "2 close(4) = 0",
     waits,
     each("3 close(4) = 0", "3 exit_group(0) = ?"),
@@ -432,11 +432,11 @@ test "an epoll watches a reopened pipe" {
 }
 
 test "a pipe that's reopened after it has ended is blamed for each wait by itself" {
-  ended: List<Str> = ["2 close(4) = 0", waits, "3 exit_group(0) = ?", sees_the_end]
+  ended: List<Text> = ["2 close(4) = 0", waits, "3 exit_group(0) = ?", sees_the_end]
   again = reopens(2, 3, "O_WRONLY", 4)
-  expect blamed_after(ended + [again[..], each("", "2 close(4) = 0")]) == ["1: 3? until 8"]
-  expect blamed_after(ended + [again[..], waits]) == ["1: 3? until 8", "1: 2"]
-  expect blamed_after(ended + [again[..], waits, "2 +++ killed by SIGKILL +++", sees_the_end])
+  expect blamed_after(ended + [again, each("", "2 close(4) = 0")]) == ["1: 3? until 8"]
+  expect blamed_after(ended + [again, waits]) == ["1: 3? until 8", "1: 2"]
+  expect blamed_after(ended + [again, waits, "2 +++ killed by SIGKILL +++", sees_the_end])
     == ["1: 3? until 8", "1: 2 until 12"]
 }
 
@@ -566,15 +566,15 @@ test "a child may inherit a handle that another thread has begun to close" {
 }
 
 test "a handle that's being closed keeps its mark, and isn't inherited once its number is reused" {
-  start: List<Str> = [
+  start: List<Text> = [
     `1 open("a", O_CLOEXEC) = 3`,
     "1 clone(flags=CLONE_FILES|CLONE_THREAD) = 2",
     "1 close(3 <unfinished ...>",
   ]
 
-  rest: List<Str> = ["2 fork() = 3", "1 <... close resumed>) = 0", `3 execve("x", [], NULL) = 0`]
+  rest: List<Text> = ["2 fork() = 3", "1 <... close resumed>) = 0", `3 execve("x", [], NULL) = 0`]
   expect endings(start + rest) == ["a: exec by 3 at 6"]
-  reuses: List<Str> = [`2 open("b", O_RDONLY) = 3`]
+  reuses: List<Text> = [`2 open("b", O_RDONLY) = 3`]
   expect endings(start + reuses + rest) == ["a: closed by 1 at 3", "b: open"]
 }
 
@@ -589,34 +589,29 @@ test "a child that has already acted inherits nothing more" {
   ]) == ["a: closed by 1 at 6"]
 }
 
-fn message(call: Str, socket: Int, handles: [Int]) -> Text {
-  control = "[\{cmsg_level=SOL_SOCKET, cmsg_type=SCM_RIGHTS, cmsg_data={handles}}]"
-  "{call}({socket}, \{msg_name=NULL, msg_control={control}, msg_flags=0}, 0) = 1"
-}
-
 test "a file that's sent over a socket pair stays open until its receiver closes it" {
   sent: List<Text> = [
     "1 socketpair(AF_UNIX, SOCK_STREAM, 0, [3, 4]) = 0",
     "1 fork() = 2",
     `1 open("a", O_RDONLY) = 5`,
-    "1 {message("sendmsg", 3, [5])}",
+    "1 sendmsg(3, {carrying([5])}, 0) = 1",
     "1 close(5) = 0",
   ]
 
-  received = sent + ["2 {message("recvmsg", 4, [6])}", "2 close(6) = 0"]
-  expect endings(received.map(line => line[..]))[2..] == ["a: closed by 2 at 7"]
-  expect endings(sent.map(line => line[..]))[2..] == ["a: closed by 1 at 5"]
+  received = sent + ["2 recvmsg(4, {carrying([6])}, 0) = 1", "2 close(6) = 0"]
+  expect endings(received)[2..] == ["a: closed by 2 at 7"]
+  expect endings(sent)[2..] == ["a: closed by 1 at 5"]
 }
 
 test "a socket that has itself been sent can still carry a file" {
   expect endings([
     "1 socketpair(AF_UNIX, SOCK_STREAM, 0, [3, 4]) = 0",
-    "1 {message("sendmsg", 3, [3])}",
-    "1 {message("recvmsg", 4, [5])}",
+    "1 sendmsg(3, {carrying([3])}, 0) = 1",
+    "1 recvmsg(4, {carrying([5])}, 0) = 1",
     `1 open("a", O_RDONLY) = 6`,
-    "1 {message("sendmsg", 5, [6])}",
+    "1 sendmsg(5, {carrying([6])}, 0) = 1",
     "1 close(6) = 0",
-    "1 {message("recvmsg", 4, [6])}",
+    "1 recvmsg(4, {carrying([6])}, 0) = 1",
   ])[2..] == ["a: open"]
 }
 
@@ -625,9 +620,9 @@ test "a process isn't the holder of a handle that it had no room to receive" {
     "1 socketpair(AF_UNIX, SOCK_STREAM, 0, [3, 4]) = 0",
     "1 fork() = 2",
     "1 pipe([5, 6]) = 0",
-    "1 {message("sendmsg", 3, [5, 6])}",
+    "1 sendmsg(3, {carrying([5, 6])}, 0) = 1",
     "1 close(6) = 0",
-    "2 {message("recvmsg", 4, [5])}",
+    "2 recvmsg(4, {carrying([5])}, 0) = 1",
   ])[2..] == ["pipe, read end: open", "pipe, write end: closed by 1 at 5"]
 }
 
@@ -640,15 +635,15 @@ test "a file isn't left on its way when a fork races with the socket that receiv
     "1 dup2(4, 5) = 5",
     "2 <... fork resumed>) = 3",
     `1 open("a", O_RDONLY) = 6`,
-    "1 {message("sendmsg", 3, [6])}",
+    "1 sendmsg(3, {carrying([6])}, 0) = 1",
     "1 close(6) = 0",
-    "3 {message("recvmsg", 5, [6])}",
+    "3 recvmsg(5, {carrying([6])}, 0) = 1",
     "3 close(6) = 0",
   ])[3..] == ["a: closed by 3 at 11"]
 }
 
 test "workers that receive at the same time aren't given each other's files" {
-  receives = message("recvmsg", 4, [5])
+  receives = "recvmsg(4, {carrying([5])}, 0) = 1"
   (start, rest) = receives.cut(' ')
   expect endings([
     "1 socketpair(AF_UNIX, SOCK_STREAM, 0, [3, 4]) = 0",
@@ -657,8 +652,8 @@ test "workers that receive at the same time aren't given each other's files" {
     "2 {start} <unfinished ...>",
     "3 {start} <unfinished ...>",
     "1 pipe([5, 6]) = 0",
-    "1 {message("sendmsg", 3, [5])}",
-    "1 {message("sendmsg", 3, [6])}",
+    "1 sendmsg(3, {carrying([5])}, 0) = 1",
+    "1 sendmsg(3, {carrying([6])}, 0) = 1",
     "1 close_range(5, 6, 0) = 0",
     "3 <... recvmsg resumed>{rest else ""}",
     "2 <... recvmsg resumed>{rest else ""}",
@@ -672,22 +667,26 @@ test "workers that receive at the same time aren't given each other's files" {
 }
 
 test "a handle from an unknown sender is a file of its own" {
-  replay = run(trace_of(["1 {message("recvmsg", 0, [6])}", "1 pidfd_getfd(0, 1, 0) = 7"]))
+  replay = run(trace_of(["1 recvmsg(0, {carrying([6])}, 0) = 1", "1 pidfd_getfd(0, 1, 0) = 7"]))
   expect replay.files.map(file => file.origin) == [:before_trace, :received, :received]
 }
 
 test "a pipe isn't listed as open if it's waited for, unread, left to its writer or a loop's own" {
-  for rest in [[waits, ""], ["3 close(4) = 0", ""], ["1 close(3) = 0", "2 close(3) = 0"]] {
-    trace = piped.map(line => line[..]) + ["3 close(3) = 0"] + rest
+  for (first, second) in [
+    (waits, ""),
+    ("3 close(4) = 0", ""),
+    ("1 close(3) = 0", "2 close(3) = 0"),
+  ] {
+    trace = piped + ["3 close(3) = 0", first, second]
     expect run(trace_of(trace)).open_pipes().is_empty()
   }
 
   expect run(trace_of(["1 pipe([3, 4]) = 0", polls])).open_pipes().is_empty()
-  expect run(trace_of(piped.map(line => line[..]))).open_pipes().size == 1
+  expect run(trace_of(piped)).open_pipes().size == 1
 }
 
 test "what strace prints for threads that exit_group is killing is ignored" {
-  trace: List<Str> = [
+  trace: List<Text> = [
     `1 open("a", O_RDONLY) = 3`,
     "1 clone(flags=CLONE_FILES|CLONE_THREAD) = 2",
     "2 dup(0 <unfinished ...>",
@@ -702,7 +701,7 @@ test "what strace prints for threads that exit_group is killing is ignored" {
 }
 
 // Describes each process that ran out, as `PID, TIMES, at LINE: NUMBER=NAME …`.
-fn ran_out(trace: [Str], strangers_are: Strangers = :processes) -> List<Text> {
+fn ran_out(trace: [Text], strangers_are: Strangers = :processes) -> List<Text> {
   replay = run(trace_of(trace), strangers_are)
   replay.shortages().map(((process, shortage)) => {
     holding = shortage.holding
@@ -759,7 +758,7 @@ test "two processes that have had one id run out separately" {
 }
 
 // Describes the peak as `PID at LINE: COUNT`.
-fn peak_of(trace: [Str]) -> Text? {
+fn peak_of(trace: [Text]) -> Text? {
   replay = run(trace_of(trace), finds_peak: true)
   peak = try replay.peak()
   expect peak.holding.count == peak.holding.handles.size
@@ -894,7 +893,7 @@ test "a wait that shows a kill cuts short what each of the threads was doing" {
 
 test "a wait that shows a death by SIGPIPE says what the signal's own line would have" {
   (ends, expected) = each(("3 close(3) = 0", 0), (is_killed, 1))
-  start: List<Str> = ["1 close(3) = 0", "2 close(3) = 0", writes_some]
+  start: List<Text> = ["1 close(3) = 0", "2 close(3) = 0", writes_some]
   hidden = blamed_after(start + ["1 {reaps(2, "SIGPIPE")}", ends])
   expect hidden == blamed_after(start + ["2 --- SIGPIPE \{} ---", ends]) and hidden.size == expected
 }

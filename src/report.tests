@@ -4,9 +4,14 @@ import ./kernel {
   Call, Ending, Holding, Kernel, Line, Misreading, Missending, Mode, Process, Run, Small, Step,
 }
 
-fn report_on(lines: [Text], finds_peak: Bool = false, ignores: [Text] = []) -> Report {
-  trace = trace_of(lines.map(line => line[..]))
-  Report(replay.run(trace, :processes, finds_peak), trace.stamps, Ignored(ignores))
+fn report_on(
+  lines: [Text],
+  finds_peak: Bool = false,
+  ignores: [Text] = [],
+  strangers_are: replay.Strangers = :processes,
+) -> Report {
+  trace = trace_of(lines)
+  Report(replay.run(trace, strangers_are, finds_peak), trace.stamps, Ignored(ignores))
 }
 
 // Each of these takes some of the kernel's names.
@@ -141,9 +146,7 @@ test "however a pair's messages travel, no process is given a file that it didn'
     :take_copy => Call.take_copy(1 + socket % 2)
   })
 
-  expect_only_real_holders(
-    run.play(first: calls.map(call => Step { thread: 0, call }), misreads: true)
-  )
+  expect_only_real_holders(run.play(first: steps_of(calls), misreads: true))
 }
 
 fn expect_only_real_holders(model: Kernel) {
@@ -206,17 +209,26 @@ test "the quietest trace gives the same lifetimes as the fullest" (run: Run, is_
   expect quiet.replay.ledger.files == full.replay.ledger.files
 }
 
-fn printed(lines: [Text], finds_peak: Bool = false, ignores: [Text] = []) -> List<Text> {
+fn printed(
+  lines: [Text],
+  finds_peak: Bool = false,
+  ignores: [Text] = [],
+  strangers_are: replay.Strangers = :processes,
+) -> List<Text> {
   var found = List<Text>()
-  report_on(lines, finds_peak, ignores).print(false, line => found.push(line))
+  report_on(lines, finds_peak, ignores, strangers_are).print(false, line => found.push(line))
   found
+}
+
+// Returns the lines from this title to the end of its section, or of the report.
+fn section(report: [Text], title: Str, to_the_end: Bool = false) -> List<Text> {
+  rest = report[(report.find_where(line => line.starts_with(title)) else panic("it's there"))..]
+  copy rest[..if to_the_end { rest.size } else { rest.find("") else rest.size }]
 }
 
 // Returns `NAME, opened at line LINE` for each leak that's printed under this title.
 fn printed_leaks(report: [Text], title: Str) -> List<Text> {
-  start = report.find_where(line => line.starts_with(title)) else panic("every report has it")
-  size = report[start..].find_where(line => line.is_empty()) else panic("a blank line ends it")
-  report[start..start + size]
+  section(report, title)
     .filter(line => line.starts_with("    #") and line.contains(", opened at line"))
     .map(line => copy (line.trim().cut(' ').1 else "").cut(':').0)
     .sorted()
@@ -244,18 +256,12 @@ test "each leak is printed once, as proven or as possible" (run: Run) {
 // Returns each file's rows of the table, without their padding, under its name.
 fn printed_files(report: [Text]) -> List<(Text, List<Text>)> {
   var found = List<(Text, List<Text>)>()
-  for line in report[1..(report.find("") else panic("a blank line ends it"))] {
+  for line in section(report, "FILE")[1..] {
     if line.starts_with("#") { found.push((line[report[0].size - "NAME".size..], [])) }
     found[found.size - 1].1.push(line.words().list().join(" "))
   }
 
   found
-}
-
-// Returns the lines from this title to the end of its section, or of the report.
-fn section(report: [Text], title: Str, to_the_end: Bool = false) -> List<Text> {
-  rest = report[(report.find_where(line => line.starts_with(title)) else panic("it's there"))..]
-  copy rest[..if to_the_end { rest.size } else { rest.find("") else rest.size }]
 }
 
 test "ignoring takes out just those files' rows and leaks, and counts the leaks" (
@@ -294,17 +300,16 @@ test "ignoring takes out just those files' rows and leaks, and counts the leaks"
 fn play_with_shortages(run: Run, between: [Step; 6], unshares: Bool) -> Kernel {
   var calls: List<Call> = [:run_out, :write(0), :write(5)]
   if unshares { calls.append([:thread, :unshare]) }
-  var steps = calls.map(call => Step { thread: 0, call })
+  var steps = steps_of(calls)
   for step in between { steps.append([step, Step { ..step, call: :run_out }]) }
   run.play(first: steps)
 }
 
 // Returns a section's lines without their programs, and after each process its handles in order.
 fn printed_holdings(report: [Text], title: Str) -> List<Text> {
-  start = report.find_where(line => line.starts_with(title)) else panic("it's expected")
-  var found: List<Text> = [report[start]], rows = List<Text>()
-  for line in report[start + 1..] {
-    if line.is_empty() { break }
+  lines = section(report, title)
+  var found: List<Text> = [lines[0]], rows = List<Text>()
+  for line in lines[1..] {
     if line.strip_prefix("      handle ") is some(row) { rows.push(row) }
     if line.starts_with("    ") { continue }
     found.append(replace(edit rows, []).sorted())
@@ -512,7 +517,7 @@ test "with -T, no seconds depend on how calls are split or stamped" (
   asides: [(u8, Aside); 4],
   stamping: Stamping,
 ) {
-  var lines = run.play(first: steps_of([:pipe(false), :fork], [])).lines
+  var lines = run.play(first: steps_of([:pipe(false), :fork])).lines
   for (place, aside) in asides {
     line = Line { pid: 100, thread: 100, text: aside.text, result: aside.result }
     at = 3 + place % (lines.size - 2)
@@ -530,7 +535,11 @@ test "with -T, no seconds depend on how calls are split or stamped" (
 type Handling = reopen(Small, Mode, spelling: Small) | close(Small) | write(Small) | fork
 type Handlings = List<(Small, Handling)> where it.size <= 12
 
-fn steps_of(calls: [Call], handlings: Handlings) -> List<Step> {
+// These make a pipe as handles 3 and 4, whose first file is the kernel's file 4.
+const makes_pipe: List<Call> = [:open(false), :open(false), :pipe(false)]
+
+// The newest thread makes the calls, and the handlings follow.
+fn steps_of(calls: [Call], handlings: Handlings = []) -> List<Step> {
   calls.map(call => Step { thread: 0, call }) + handlings.map(((thread, kind)) => Step {
     thread,
     call: match kind {
@@ -761,7 +770,7 @@ test "a threaded or polling process keeps a pipe to itself until a program is st
   is_own_exec: Bool,
 ) {
   polls = each(true, false)
-  var calls: List<Call> = [:open(false), :open(false), :pipe(false)]
+  var calls = copy makes_pipe
   if is_own_exec { calls.append([:dup2(4, 1), :exec]) }
   calls.push(:fork)
   calls.append(setups.map(setup => match setup {
@@ -774,7 +783,7 @@ test "a threaded or polling process keeps a pipe to itself until a program is st
 
   calls.append([:exit, if polls { :run_out } else { :thread }])
   rest = [Step { thread: 0, call: :fork }; 40]
-  model = Run { opening: [], rest, length: 0, is_quiet: false }.play(first: steps_of(calls, []))
+  model = Run { opening: [], rest, length: 0, is_quiet: false }.play(first: steps_of(calls))
   lines = model.lines.map(whole)
   expected = if model.was_given_away(4, 100) { 1 } else { 0 }
 
@@ -798,8 +807,7 @@ test "a trace that attaches to running threads ends no file that's still open" (
   // Blank lines take the place of the exec and the calls that started the threads.
   var lines = model.lines.map(whole)
   for at in 0..more + 2 { lines[at] = "" }
-  trace = trace_of(lines.map(line => line[..]))
-  report = Report(replay.run(trace, :threads), trace.stamps)
+  report = report_on(lines, strangers_are: :threads)
   expect report.warnings.is_empty()
 
   files = report.replay.files
@@ -878,9 +886,7 @@ test "a pipe that ends late is blamed on its last holder, or on nobody" (
 ) {
   ignores = picked(picks)
 
-  // The pipe is handles 3 and 4, and its first file is the kernel's file 4.
-  calls: List<Call> = [:open(false), :open(false), :pipe(false), :fork, :fork]
-  var model = run.play(first: steps_of(calls, handlings))
+  var model = run.play(first: steps_of(makes_pipe + [:fork, :fork], handlings))
   wind_down(edit model, farewells)
   endings =
     model.files_on(4, true).map(id => copy model.files[id].ending else panic("all have ended"))
@@ -954,8 +960,7 @@ test "however a signal interrupts a wait that goes on, the same holders are blam
   run: Run,
   signals: Small,
 ) {
-  calls: List<Call> = [:open(false), :open(false), :pipe(false), :fork, :fork]
-  model = run.play(first: calls.map(call => Step { thread: 0, call }))
+  model = run.play(first: steps_of(makes_pipe + [:fork, :fork]))
   lines = model.lines.map(whole)
   start = lines[..4] + ["100 fork() = 99", "99 close(4) = 0"]
   waiter = each(Waiter.reader, :poller, :selector)
@@ -1163,13 +1168,10 @@ test "a trace that no kernel could write still gets a report" (
 
 // Returns the report without the section on running out, and whether it had one.
 fn other_sections(lines: [Text], strangers_are: replay.Strangers) -> (List<Text>, Bool) {
-  trace = trace_of(lines.map(line => line[..]))
-  var found = List<Text>()
-  Report(replay.run(trace, strangers_are), trace.stamps).print(false, line => found.push(line))
-  start = found.find_where(line => line.starts_with("Out of handles")) else return (found, false)
-  size = found[start..].find_where(line => line.is_empty()) else found.size - start
-  found.remove_range(start - 1, start + size)
-  (found, true)
+  report = printed(lines, strangers_are: strangers_are)
+  title = "Out of handles"
+  start = report.find_where(line => line.starts_with(title)) else return (report, false)
+  (report[..start - 1] + report[start + section(report, title).size..], true)
 }
 
 test "running out changes no other part of the report, whoever does it and whenever" (
@@ -1254,8 +1256,7 @@ test "a write that took too few bytes before a signal is reported just as an int
   sequel: Sequel,
   places: [u8; 3],
 ) {
-  calls: List<Call> = [:open(false), :open(false), :pipe(false), :fork, :fork]
-  lines = run.play(first: steps_of(calls, [])).lines.map(whole)
+  lines = run.play(first: steps_of(makes_pipe + [:fork, :fork])).lines.map(whole)
   start = lines[..4] + ["100 fork() = 99", "99 close(3) = 0", `99 write(4, "a", 1) = 1`]
   others = lines[4..]
   cuts = places.map(place => place % (others.size + 1)).sorted()
@@ -1323,7 +1324,7 @@ test "a death that only a wait shows ends the same files as in the kernel" (
   glance: Glance,
   farewells: [(Small, Farewell); 8],
 ) {
-  var model = run.play(first: steps_of([:fork, :thread, :run_out], []))
+  var model = run.play(first: steps_of([:fork, :thread, :run_out]))
   if each(true, false) { wind_down(edit model, farewells) }
   var lines = model.lines.map(whole)
   for at, line in model.lines {
