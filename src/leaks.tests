@@ -1,17 +1,11 @@
-import ./helpers { carrying, trace_of }
-
-fn verdicts(trace: [Text]) -> List<Verdict> {
-  find(replay.run(trace_of(trace))).map(leak => leak.verdict)
+import ./tests/helpers {
+  carrying, exits, interleaved, opens, replay_of, starts, starts_thread, verdicts,
 }
 
 // Returns the ids of the files in each group.
 fn groups(trace: [Text]) -> List<List<FileId>> {
-  by_site(replay.run(trace_of(trace))).map((_, group) => group.map(leak => leak.file))
+  by_site(replay_of(trace)).map((_, group) => group.map(leak => leak.file))
 }
-
-const opens = `1 open("a", O_RDONLY) = 3`
-const exits = "1 exit_group(0) = ?"
-const starts = `execve("p", [], NULL) = 0`  // A trace with no ids proves nothing without this.
 
 test "a leak is proven by its last holder's exit" {
   expect verdicts([opens, exits]) == [:proven]
@@ -196,7 +190,7 @@ fn opening(call: Str, names: [Str], first: Int = 3) -> List<Text> {
 }
 
 fn patterns(lines: [Text]) -> List<Text> {
-  by_site(replay.run(trace_of(lines)))
+  by_site(replay_of(lines))
     .map((heading, _) => if heading.site is :call(caller) { copy caller.pattern } else { "" })
 }
 
@@ -289,21 +283,6 @@ test "a copy isn't taken for the file that got its source's number during the ca
   ]) == [:possible(:not_seen_opened)]
 }
 
-// Interleaves a call by thread 1 with one by thread 2, in an order such as "1212".
-fn interleaved(order: Str, calls: [Str; 2]) -> List<Text> {
-  List.filled_by(4, at => {
-    thread = order[at..at + 1]
-    (start, result) = calls[if thread == "1" { 0 } else { 1 }].cut(')')
-    if order[..at].contains(thread) {
-      "{thread} <... {start.cut('(').0} resumed>){result else ""}"
-    } else {
-      "{thread} {start} <unfinished ...>"
-    }
-  })
-}
-
-const starts_thread = "1 clone(flags=CLONE_FILES|CLONE_THREAD) = 2"
-
 test "a child's program has a handle if either order gives it one, and leaks it only if both do" {
   // Each call changes whether a new program would have handle 3.
   (is_kept_before, call) = each(
@@ -323,7 +302,7 @@ test "a child's program has a handle if either order gives it one, and leaks it 
   lines.append(interleaved(order, [call, "fork() = 3"]))
   lines.append(["1 close_range(3, 3, 0) = 0", `3 execve("x", [], NULL) = 0`, "3 exit_group(0) = ?"])
 
-  replayed = replay.run(trace_of(lines))
+  replayed = replay_of(lines)
   found = find(replayed).first_where(leak => replayed.files[leak.file].name == "a")?.verdict
   if order is "1122" | "2211" {
     expect found == if is_kept_before == (order == "2211") { some(Verdict.proven) } else { none }
@@ -358,7 +337,7 @@ fn overlaps(calls: [Str; 2]) -> (Text, List<Text>) {
 }
 
 fn is_proven(name: Str, lines: [Text]) -> Bool {
-  replayed = replay.run(trace_of(lines))
+  replayed = replay_of(lines)
   find(replayed).any(leak => replayed.files[leak.file].name == name and leak.verdict is :proven)
 }
 
@@ -402,7 +381,7 @@ test "a copy is a file of its own just when it overlaps a dup2 that replaces its
   (start, is_shared) = each((starts_thread, true), ("1 fork() = 2", false))
   (order, racing) = overlaps([other, "dup(3) = 5"])
   lines: List<Text> = [opens, `1 open("b", O_RDONLY) = 4`, start]
-  replayed = replay.run(trace_of(lines + racing))
+  replayed = replay_of(lines + racing)
   expect replayed.files.any(file => file.origin is :unseen)
     == (replaces_source and is_shared and order is not "1122" | "2211")
 }

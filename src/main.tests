@@ -1,5 +1,6 @@
 // These tests run the real main on a simulated machine.
 import server/scenarios { CommandResult, run_command, start_command }
+import ./tests/helpers { pipes_section }
 
 const shell_trace = """
   1 execve("/bin/sh", ["sh"], NULL) = 0
@@ -1156,11 +1157,6 @@ const reopened_trace = """
   1 open("/dev/stdin", O_RDONLY) = 3
 
   """
-
-fn pipes_section(options: Str, trace: Str) -> Text {
-  report = run_command(options, input: trace).stdout
-  copy report.cut_text("Pipes kept from ending: ").1 else panic("every report has it")
-}
 
 test "a hang names every holder, even of a file that's ignored" with scenarios {
   expected = """

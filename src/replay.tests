@@ -1,21 +1,7 @@
-import ./helpers { carrying, trace_of }
-
-// Describes each file as `NAME: HOW by PID at LINE`, or as `NAME: open`.
-fn endings(trace: [Text]) -> List<Text> {
-  replay = run(trace_of(trace))
-  var found = List<Text>()
-  for id, file in replay.files {
-    found.push(match replay.ledger.files[id].end?.cause {
-      some(cause) =>
-        "{file.name}: {cause.how} by {replay.processes[cause.process].pid} at {cause.line}"
-      none => "{file.name}: open"
-    })
-  }
-
-  found
+import ./tests/helpers { carrying, endings, reaps, refused, replay_of, starts, thread_flags }
+import ./tests/waits/piped {
+  blamed, blamed_after, is_killed, piped, polls, sees_the_end, waits, watches, writes_some,
 }
-
-const thread_flags = "flags=CLONE_VM|CLONE_FILES|CLONE_THREAD"
 
 test "a file stays open until its last copy closes, in whichever process that is" {
   expect endings([
@@ -126,7 +112,7 @@ test "a handle from before the trace is one file, however late it's first used" 
 }
 
 test "a number that's used again after its close isn't from before the trace" {
-  replay = run(trace_of(["1 close(3) = 0", "1 dup(3) = 4", "1 close(4) = 0", "1 close(4) = 0"]))
+  replay = replay_of(["1 close(3) = 0", "1 dup(3) = 4", "1 close(4) = 0", "1 close(4) = 0"])
   expect replay.files.map(file => file.origin) == [:before_trace, :unseen, :unseen]
 }
 
@@ -136,32 +122,30 @@ test "unrelated processes don't share the handles that they began with" {
 }
 
 test "a trace that's whole has no gaps" {
-  replay = run(trace_of([
+  replay = replay_of([
     "1 close(9) = -1 EBADF (Bad file descriptor)",
     "1 fcntl(3, F_SETFD, 0) = 0",
     `1 open("a", O_RDONLY) = 3`,
     "1 fork() = 2",
     "2 exit_group(0) = ?",
     "2 +++ exited with 0 +++",
-  ]))
+  ])
 
   expect replay.gaps == Gaps {}
 }
 
-const starts = `execve("p", [], NULL) = 0`
-
 test "each kind of gap is noticed" {
-  replay = run(trace_of([
+  replay = replay_of([
     `1 open("a", O_RDONLY) = 3`,
     "oops",
     `1 open("b", O_RDONLY) = 3`,
     "1 close(3) = -1 EBADF (Bad file descriptor)",
     "2 close(0) = 0",
-  ]))
+  ])
 
   expect replay.gaps == Gaps { unreadable_lines: [2], missed_closes: [3, 4], strangers: [2] }
-  expect run(trace_of([starts, "fork() = 2"])).gaps == Gaps { skips_children: true }
-  expect run(trace_of(["getpid() = 1", starts])).gaps == Gaps { may_skip_threads: true }
+  expect replay_of([starts, "fork() = 2"]).gaps == Gaps { skips_children: true }
+  expect replay_of(["getpid() = 1", starts]).gaps == Gaps { may_skip_threads: true }
 }
 
 test "a child that speaks without an id, once its parent is gone, has been followed" {
@@ -172,57 +156,24 @@ test "a child that speaks without an id, once its parent is gone, has been follo
     "+++ exited with 0 +++",
     "close(0) = 0",
   ]
-  expect run(trace_of(trace)).gaps == Gaps {}
+  expect replay_of(trace).gaps == Gaps {}
 }
 
 test "an id that comes back after its thread is gone needs a fork to explain it" {
   trace: List<Text> = ["1 fork() = 2", "2 +++ exited with 0 +++", "2 close(0) = 0"]
-  expect run(trace_of(trace)).gaps == Gaps { strangers: [2] }
+  expect replay_of(trace).gaps == Gaps { strangers: [2] }
 }
 
 test "dup only returns a free number, but dup2 may replace a handle" {
   opens = `1 open("a", O_RDONLY) = 3`
-  expect run(trace_of([opens, "1 dup(0) = 3"])).gaps == Gaps { missed_closes: [2] }
-  expect run(trace_of([opens, "1 dup2(0, 3) = 3"])).gaps == Gaps {}
+  expect replay_of([opens, "1 dup(0) = 3"]).gaps == Gaps { missed_closes: [2] }
+  expect replay_of([opens, "1 dup2(0, 3) = 3"]).gaps == Gaps {}
 }
 
 test "a stranger is the child of a fork that never returned" {
   expect endings([`1 open("a", O_RDONLY) = 3`, "1 vfork( <unfinished ...>", "2 close(3) = 0"])
     == ["a: open"]
 }
-
-// Describes each stall as `WAITER: BLAME`. A question mark follows a holder that never used the
-// pipe.
-fn blamed(trace: [Text]) -> List<Text> {
-  replay = run(trace_of(trace))
-  replay.stalls().map(stall => {
-    blame = match stall.blame {
-      :held_by(suspects) => suspects.map(suspect => describe(replay, suspect)).join(" ")
-      :let_go_late(suspect, cause, _) => "{describe(replay, suspect)} until {cause.line}"
-      :unknown => "unknown"
-    }
-
-    "{replay.processes[stall.wait.process].pid}: {blame}"
-  })
-}
-
-fn describe(replay: Replay, suspect: Suspect) -> Text {
-  "{replay.processes[suspect.holder.process].pid}{if suspect.has_used { "" } else { "?" }}"
-}
-
-// 1 reads a pipe. Its children 2 and 3 have both ends, and 2 has written to it. This is 5 lines.
-const piped: List<Text> = [
-  "1 pipe([3, 4]) = 0",
-  "1 fork() = 2",
-  "1 fork() = 3",
-  "1 close(4) = 0",
-  `2 write(4, "a", 1) = 1`,
-]
-
-fn blamed_after(rest: [Text]) -> List<Text> { blamed(piped + rest) }
-
-const waits = "1 read(3,  <unfinished ...>"
-const sees_the_end = `1 <... read resumed>"", 9) = 0`
 
 test "a hang is blamed on those who still hold the other end" {
   expect blamed_after([waits]) == ["1: 2 3?"]
@@ -298,9 +249,6 @@ test "a pipe that threads keep to themselves is no hang" {
   expect blamed(["1 pipe([3, 4]) = 0", "1 clone({thread_flags}) = 2", waits]).is_empty()
 }
 
-const polls = `1 poll([{fd=-1}, {fd=3, events=POLLIN}], 2, -1 <unfinished ...>`
-const watches = `1 epoll_ctl(4, EPOLL_CTL_ADD, 3, {events=EPOLLIN, data={u32=3}}) = 0`
-
 test "a hang in poll, select or epoll is found too" {
   selects = "1 pselect6(9, [0</a b>(deleted) 3<pipe:[7]>], NULL, NULL, NULL, NULL"
   expect blamed_after([each(polls, selects)]) == ["1: 2 3?"]
@@ -344,8 +292,6 @@ test "a pipe that ends late is found after a poll" {
     `1 read(3, "", 9) = 0`,
   ]) == ["1: 3? until 8"]
 }
-
-const is_killed = "3 +++ killed by SIGKILL +++"
 
 test "a killed holder is blamed even if the reader wakes before strace prints the kill" {
   expect blamed_after(["2 close(4) = 0", waits, sees_the_end, is_killed]) == ["1: 3? until 9"]
@@ -518,7 +464,7 @@ test "nor is a child with a reused id, or one whose fork never returns" {
   )
 
   again = if second.ends_with("2") { "[pid 2] getpid() = 2" } else { "" }
-  replay = run(trace_of(["fork() = 2", first, second, again, "[pid 1] close(0) = 0"]))
+  replay = replay_of(["fork() = 2", first, second, again, "[pid 1] close(0) = 0"])
   expect replay.processes[0].pid == 1 and replay.gaps == Gaps {}
 }
 
@@ -667,7 +613,7 @@ test "workers that receive at the same time aren't given each other's files" {
 }
 
 test "a handle from an unknown sender is a file of its own" {
-  replay = run(trace_of(["1 recvmsg(0, {carrying([6])}, 0) = 1", "1 pidfd_getfd(0, 1, 0) = 7"]))
+  replay = replay_of(["1 recvmsg(0, {carrying([6])}, 0) = 1", "1 pidfd_getfd(0, 1, 0) = 7"])
   expect replay.files.map(file => file.origin) == [:before_trace, :received, :received]
 }
 
@@ -678,11 +624,11 @@ test "a pipe isn't listed as open if it's waited for, unread, left to its writer
     ("1 close(3) = 0", "2 close(3) = 0"),
   ] {
     trace = piped + ["3 close(3) = 0", first, second]
-    expect run(trace_of(trace)).open_pipes().is_empty()
+    expect replay_of(trace).open_pipes().is_empty()
   }
 
-  expect run(trace_of(["1 pipe([3, 4]) = 0", polls])).open_pipes().is_empty()
-  expect run(trace_of(piped)).open_pipes().size == 1
+  expect replay_of(["1 pipe([3, 4]) = 0", polls]).open_pipes().is_empty()
+  expect replay_of(piped).open_pipes().size == 1
 }
 
 test "what strace prints for threads that exit_group is killing is ignored" {
@@ -697,12 +643,12 @@ test "what strace prints for threads that exit_group is killing is ignored" {
     "2 <... ??? resumed>) = ?",
   ]
 
-  expect endings(trace) == ["a: exited by 1 at 4"] and run(trace_of(trace)).gaps == Gaps {}
+  expect endings(trace) == ["a: exited by 1 at 4"] and replay_of(trace).gaps == Gaps {}
 }
 
 // Describes each process that ran out, as `PID, TIMES, at LINE: NUMBER=NAME …`.
 fn ran_out(trace: [Text], strangers_are: Strangers = :processes) -> List<Text> {
-  replay = run(trace_of(trace), strangers_are)
+  replay = replay_of(trace, strangers_are)
   replay.shortages().map(((process, shortage)) => {
     holding = shortage.holding
     expect holding.count == holding.handles.size
@@ -710,8 +656,6 @@ fn ran_out(trace: [Text], strangers_are: Strangers = :processes) -> List<Text> {
     "{replay.processes[process].pid}, {shortage.times}, at {holding.line}:{handles.sorted().join("")}"
   })
 }
-
-fn refused(pid: Int) -> Text { "{pid} dup(3) = -1 EMFILE (Too many open files)" }
 
 test "a process that runs out before it acts already has its handles from before the trace" {
   expect ran_out([refused(1)]) == ["1, 1, at 1:"]
@@ -759,7 +703,7 @@ test "two processes that have had one id run out separately" {
 
 // Describes the peak as `PID at LINE: COUNT`.
 fn peak_of(trace: [Text]) -> Text? {
-  replay = run(trace_of(trace), finds_peak: true)
+  replay = replay_of(trace, finds_peak: true)
   peak = try replay.peak()
   expect peak.holding.count == peak.holding.handles.size
   "{replay.processes[peak.process].pid} at {peak.holding.line}: {peak.holding.count}"
@@ -798,7 +742,6 @@ test "a thread with a table of its own adds only the handles that differ" {
   ]) == "1 at 5: 3"
 }
 
-const writes_some = `2 write(4, "a"..., 9) = 4`
 const is_signaled = "2 --- SIGTERM \{} ---"
 
 test "a call that's only given a limit, or whose bytes aren't shown, isn't a short write" {
@@ -859,10 +802,6 @@ test "a socket pair that a child's program had as its input isn't a thread's own
   ]).size == expected
 }
 
-fn reaps(child: Int, signal: Str = "SIGKILL") -> Text {
-  "wait4(-1, [\{WIFSIGNALED(s) && WTERMSIG(s) == {signal}}], 0, NULL) = {child}"
-}
-
 test "a process dies on the last line of the wait, unless the trace has shown it ending" {
   (ends, expected) = each(
     ("", "killed by 2 at 6"),
@@ -899,14 +838,14 @@ test "a wait that shows a death by SIGPIPE says what the signal's own line would
 }
 
 test "a dead process's unfinished call is no gap, even if its id is used again" {
-  replay = run(trace_of([
+  replay = replay_of([
     "1 fork() = 2",
     "2 pause( <unfinished ...>",
     "1 {reaps(2)}",
     each("2 <... pause resumed>) = ?", "2 +++ killed by SIGKILL +++", ""),
     "1 fork() = 2",
     "2 close(0) = 0",
-  ]))
+  ])
 
   expect replay.gaps == Gaps {}
 }
@@ -935,21 +874,21 @@ test "a child may be shown dead before its fork returns" {
 }
 
 test "a failed write brings no handle and no id to light" {
-  replay = run(trace_of(["1 close(3) = 0", "{each(1, 2)} write(4, NULL, 1) = -1 EAGAIN (a)"]))
+  replay = replay_of(["1 close(3) = 0", "{each(1, 2)} write(4, NULL, 1) = -1 EAGAIN (a)"])
   expect replay.files.size == 1 and replay.gaps == Gaps {}
 }
 
 test "with --threads, a new id's EAGAIN is the first process's" {
-  trace = trace_of([
+  trace: List<Text> = [
     "1 pipe([3, 4]) = 0",
     "1 fork() = 2",
     "1 epoll_create1(0) = 5",
     `1 epoll_ctl(5, EPOLL_CTL_ADD, 4, {events=EPOLLOUT|EPOLLET}) = 0`,
     `7 write(4, "a", 1) = -1 EAGAIN (a)`,
     "1 epoll_wait(5, ",
-  ])
+  ]
 
-  expect run(trace, :threads).stalls().size == 1
+  expect replay_of(trace, :threads).stalls().size == 1
 }
 
 test "a watch that another thread deletes during an epoll wait is no hang" {
@@ -987,7 +926,7 @@ test "an id belongs to the latest fork that gave it out, whichever returns last"
 }
 
 test "with -qqq, a thread's exec is rejoined even if an earlier fork of its id returns late" {
-  expect run(trace_of([
+  expect replay_of([
     "1 fork() = 2",
     "1 fork( <unfinished ...>",
     "3 exit_group(0) = ?",
@@ -995,5 +934,5 @@ test "with -qqq, a thread's exec is rejoined even if an earlier fork of its id r
     "1 <... fork resumed>) = 3",
     `3 execve("x", [], NULL <unfinished ...>`,
     "2 <... execve resumed>) = 0",
-  ])).gaps == Gaps {}
+  ]).gaps == Gaps {}
 }

@@ -11,14 +11,14 @@ import ./stall_list
 import ./stamps { Stamps }
 
 pub type Report {
-  replay: Replay,
+  pub readonly replay: Replay,
   stamps: Stamps,
   ignored: Ignored,
-  leaks: Map<Heading, List<Leak>>,
-  stalls: List<Stall>,
-  open_pipes: List<OpenPipe>,
+  pub readonly leaks: Map<Heading, List<Leak>>,
+  pub readonly stalls: List<Stall>,
+  pub readonly open_pipes: List<OpenPipe>,
   shortages: List<(ProcessId, Shortage)>,
-  warnings: List<Text>,
+  pub readonly warnings: List<Text>,
 }
 
 pub fn Report.new(

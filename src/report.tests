@@ -1,107 +1,14 @@
 // These tests compare the whole replay with a simple kernel, on generated runs.
-import ./helpers { trace_of }
-import ./kernel {
-  Call, Ending, Holding, Kernel, Line, Misreading, Missending, Mode, Process, Run, Small, Step,
+import ./tests/helpers { endings, printed, proven_in, report_on, section }
+import ./tests/kernel {
+  Call, Ending, Holding, Kernel, Line, Misreading, Missending, Mode, Run, Small, Step,
 }
-
-fn report_on(
-  lines: [Text],
-  finds_peak: Bool = false,
-  ignores: [Text] = [],
-  strangers_are: replay.Strangers = :processes,
-) -> Report {
-  trace = trace_of(lines)
-  Report(replay.run(trace, strangers_are, finds_peak), trace.stamps, Ignored(ignores))
+import ./tests/runs {
+  Damage, Farewell, Handlings, Picks, damaged, expected_holding, has_written, holders_in, ids_of,
+  is_ignored, lifetimes_in, lifetimes_of, makes_pipe, overlapped, picked, play_with_shortages,
+  printed_holdings, second_part, steps_of, whole, wind_down,
 }
-
-// Each of these takes some of the kernel's names.
-const ignorable: List<Text> = [
-  "/dev", "/dev/fd", "/proc", "pipe, read end", "pipe, write end", "file2", "file4", "unknown",
-]
-
-// A test that takes one of these runs both with nothing ignored and with the paths that it picks.
-type Picks = [Bool; 8]
-
-fn picked(picks: Picks) -> List<Text> {
-  if each(true, false) { return [] }
-  List.filled_by(8, at => at).filter(at => picks[at]).map(at => copy ignorable[at])
-}
-
-fn is_ignored(name: Str, ignores: [Text]) -> Bool {
-  ignores.any(path => name == path or name.starts_with("{path}/"))
-}
-
-fn whole(line: Line) -> Text {
-  "{line.thread} {line.text}" + (line.result.map(result => ") = {result}") else "")
-}
-
-// Splits every call. A private one stays unfinished, while other processes and its own child go on,
-// until its process makes another or its id is used again.
-fn overlapped(lines: [Line]) -> List<Text> {
-  var trace = List<Text>(), pending = List<Line>()
-  for line in lines {
-    trace.append(pending.filter(earlier => is_due(earlier, line)).map(second_part))
-    pending.retain(earlier => not is_due(earlier, line))
-    if line.result is none {
-      trace.push(whole(line))
-    } else {
-      trace.push("{line.thread} {line.text} <unfinished ...>")
-      pending.push(line)
-    }
-  }
-
-  trace + pending.map(second_part)
-}
-
-fn is_due(earlier: Line, next: Line) -> Bool {
-  not earlier.is_private or earlier.pid == next.pid or earlier.thread == next.thread
-}
-
-fn second_part(line: Line) -> Text {
-  "{line.thread} <... {line.text.cut('(').0} resumed>) = {line.result else ""}"
-}
-
-fn holders_in(report: Report, file: Size) -> List<(Int, Int)> {
-  ids_of(report, report.replay.holders(file))
-}
-
-// Describes each file that the trace opens: when, and how it ended or who still holds it.
-fn lifetimes_in(report: Report) -> List<Text> {
-  var found = List<Text>()
-  for id, file in report.replay.files {
-    :opened(opened) = file.origin else continue
-    found.push(
-      "{file.name} {opened.line} " + match report.replay.ledger.files[id].end {
-        some(end) => "{end.cause.line} {report.replay.processes[end.cause.process].pid} {end.cause.how} {end.number}"
-        none => "{holders_in(report, id)}"
-      }
-    )
-  }
-
-  found
-}
-
-fn lifetimes_of(kernel: Kernel) -> List<Text> {
-  var found = List<Text>()
-  for id, file in kernel.files {
-    opened = file.opened else continue
-    found.push(
-      "{file.name} {opened} " + match file.ending {
-        some(end) => "{end.line} {end.pid} {end.how} {end.number}"
-        none => "{kernel.holders(id)}"
-      }
-    )
-  }
-
-  found
-}
-
-fn proven_in(report: Report) -> List<Text> {
-  proven = report.leaks.filter((heading, _) => heading.is_proven)
-  proven.values()
-    .flat_map(group => group.map(leak => copy report.replay.files[leak.file].name))
-    .sorted()
-}
+import ./tests/waits/piped { Waiter }
 
 test "lifetimes and proven leaks match the kernel's" (run: Run) {
   model = run.play()
@@ -209,23 +116,6 @@ test "the quietest trace gives the same lifetimes as the fullest" (run: Run, is_
   expect quiet.replay.ledger.files == full.replay.ledger.files
 }
 
-fn printed(
-  lines: [Text],
-  finds_peak: Bool = false,
-  ignores: [Text] = [],
-  strangers_are: replay.Strangers = :processes,
-) -> List<Text> {
-  var found = List<Text>()
-  report_on(lines, finds_peak, ignores, strangers_are).print(false, line => found.push(line))
-  found
-}
-
-// Returns the lines from this title to the end of its section, or of the report.
-fn section(report: [Text], title: Str, to_the_end: Bool = false) -> List<Text> {
-  rest = report[(report.find_where(line => line.starts_with(title)) else panic("it's there"))..]
-  copy rest[..if to_the_end { rest.size } else { rest.find("") else rest.size }]
-}
-
 // Returns `NAME, opened at line LINE` for each leak that's printed under this title.
 fn printed_leaks(report: [Text], title: Str) -> List<Text> {
   section(report, title)
@@ -294,40 +184,6 @@ test "ignoring takes out just those files' rows and leaks, and counts the leaks"
   // The lists of handles and the warnings come after the pipes.
   expect section(less, "Pipes", true)[section(less, "Pipes").size..]
     == section(full, "Pipes", true)[section(full, "Pipes").size..]
-}
-
-// Both handles from before the trace become known, though only after the first steps.
-fn play_with_shortages(run: Run, between: [Step; 6], unshares: Bool) -> Kernel {
-  var calls: List<Call> = [:run_out, :write(0), :write(5)]
-  if unshares { calls.append([:thread, :unshare]) }
-  var steps = steps_of(calls)
-  for step in between { steps.append([step, Step { ..step, call: :run_out }]) }
-  run.play(first: steps)
-}
-
-// Returns a section's lines without their programs, and after each process its handles in order.
-fn printed_holdings(report: [Text], title: Str) -> List<Text> {
-  lines = section(report, title)
-  var found: List<Text> = [lines[0]], rows = List<Text>()
-  for line in lines[1..] {
-    if line.strip_prefix("      handle ") is some(row) { rows.push(row) }
-    if line.starts_with("    ") { continue }
-    found.append(replace(edit rows, []).sorted())
-    found.push(line.replace(" (first)", "").replace(" (next)", ""))
-  }
-
-  found + rows.sorted()
-}
-
-fn expected_holding(model: Kernel, holding: Holding, ending: Str) -> List<Text> {
-  count = "{holding.handles.size} known handle{if holding.handles.size == 1 { "" } else { "s" }}"
-  rows = holding.handles.map(((number, id)) => match model.files[id].opened {
-    some(line) => "{number}: #{id + 1} {model.files[id].name}, opened at line {line}"
-    none => "{number}: #{id + 1} unknown"
-  })
-
-  pid = model.processes[holding.process].pid
-  ["  {pid} had {count} at line {holding.line}{ending}"] + rows.sorted()
 }
 
 test "whoever ran out is listed with just what the kernel gave it" (
@@ -529,32 +385,6 @@ test "with -T, no seconds depend on how calls are split or stamped" (
   expected = seconds_in(lines, lengths, :since_1970, is_split: true)
   expect expected.all(line => not line.contains("-"))
   expect seconds_in(lines, lengths, stamping, is_split: each(false, true)) == expected
-}
-
-// Few of a generated run's calls are on one pipe, so some tests begin with these.
-type Handling = reopen(Small, Mode, spelling: Small) | close(Small) | write(Small) | fork
-type Handlings = List<(Small, Handling)> where it.size <= 12
-
-// These make a pipe as handles 3 and 4, whose first file is the kernel's file 4.
-const makes_pipe: List<Call> = [:open(false), :open(false), :pipe(false)]
-
-// The newest thread makes the calls, and the handlings follow.
-fn steps_of(calls: [Call], handlings: Handlings = []) -> List<Step> {
-  calls.map(call => Step { thread: 0, call }) + handlings.map(((thread, kind)) => Step {
-    thread,
-    call: match kind {
-      :reopen(choice, mode, spelling) => Call.reopen(choice, mode, spelling)
-      :close(number) => Call.close(number)
-      :write(number) => Call.write(number)
-      :fork => Call.fork
-    },
-  })
-}
-
-fn ids_of(report: Report, holders: [replay.Holder]) -> List<(Int, Int)> {
-  holders
-    .map(holder => (Int(report.replay.processes[holder.process].pid), Int(holder.number)))
-    .sorted()
 }
 
 test "a hang is blamed on exactly those who hold the other end" (
@@ -769,7 +599,7 @@ test "a threaded or polling process keeps a pipe to itself until a program is st
   setups: [Setup; 8],
   is_own_exec: Bool,
 ) {
-  polls = each(true, false)
+  is_polling = each(true, false)
   var calls = copy makes_pipe
   if is_own_exec { calls.append([:dup2(4, 1), :exec]) }
   calls.push(:fork)
@@ -781,20 +611,16 @@ test "a threaded or polling process keeps a pipe to itself until a program is st
     :exec => Call.exec
   }))
 
-  calls.append([:exit, if polls { :run_out } else { :thread }])
+  calls.append([:exit, if is_polling { :run_out } else { :thread }])
   rest = [Step { thread: 0, call: :fork }; 40]
   model = Run { opening: [], rest, length: 0, is_quiet: false }.play(first: steps_of(calls))
   lines = model.lines.map(whole)
   expected = if model.was_given_away(4, 100) { 1 } else { 0 }
 
-  hang = if polls { `poll([{fd=3, events=POLLIN}], 1, -1` } else { "read(3, " }
+  hang = if is_polling { `poll([{fd=3, events=POLLIN}], 1, -1` } else { "read(3, " }
   expect report_on(lines + ["100 {hang}"]).stalls.size == expected
-  goes_on = if polls { "poll([], 0, 0) = 0" } else { "getpid() = 100" }
+  goes_on = if is_polling { "poll([], 0, 0) = 0" } else { "getpid() = 100" }
   expect report_on(lines + ["100 {goes_on}"]).open_pipes.size == expected
-}
-
-fn has_written(model: Kernel, process: Process, pipe: Int) -> Bool {
-  model.files_on(pipe, true).any(file => process.wrote_to.has(file))
 }
 
 test "a trace that attaches to running threads ends no file that's still open" (
@@ -822,8 +648,8 @@ test "a trace of one thread proves no leak, whatever the others do, and says to 
   first_line: FirstLine,
 ) {
   // The trace begins when thread 100, which already has company, opens handles 1, 2 and 3.
-  opens = List.filled(3, Step { thread: 1, call: :open(false) })
-  model = run.play(first: [Step { thread: 0, call: :thread }] + opens)
+  opening = List.filled(3, Step { thread: 1, call: :open(false) })
+  model = run.play(first: [Step { thread: 0, call: :thread }] + opening)
   own = model.lines[2..].filter(line => line.thread == 100).map(line => copy whole(line)[4..])
   report = report_on([copy first_line.text] + own + ["exit_group(0) = ?"])
   expect proven_in(report).is_empty()
@@ -838,22 +664,6 @@ table FirstLine | text: Str {
   resumed       | "<... futex resumed>) = 0"
   signal        | `--- SIGALRM {si_signo=SIGALRM} ---`
   output        | "7 files to copy"
-}
-
-type Farewell = exit | kill | close_first
-
-// Ends every process, in a generated order.
-fn wind_down(edit model: Kernel, farewells: [(Small, Farewell); 8]) {
-  var turn = 0
-  while not model.threads.is_empty() {
-    (thread, farewell) = farewells[turn % 8]
-    if farewell is :close_first {
-      model.step(Step { thread, call: :close_range(0, 6, false, false) })
-    }
-
-    model.step(Step { thread, call: if farewell is :kill { :kill } else { :exit } })
-    turn += 1
-  }
 }
 
 // Describes the last holder of a write end, if NOTES.md says that it's to blame for a wait.
@@ -921,17 +731,6 @@ test "a pipe that ends late is blamed on its last holder, or on nobody" (
   } else {
     expect blamed.is_empty()
   }
-}
-
-// The ways for process 1 to wait on a pipe: the handle that it keeps, the two parts of its call,
-// and the line that then shows that the other end has gone.
-table Waiter | keeps: Int | call: Str                             | rest: Str                           | then: Str {
-  reader     | 3          | "read(3, "                            | `"", 9) = 0`                        | "getpid() = 1"
-  writer     | 4          | `write(4, "ab", 2`                    | ") = -1 EPIPE (Broken pipe)"        | "--- SIGPIPE \{} ---"
-  cut_writer | 4          | `write(4, "ab", 2`                    | ") = 1"                             | "--- SIGPIPE \{} ---"
-  poller     | 3          | `poll([{fd=3, events=POLLIN}], 1, -1` | `) = 1 ([{fd=3, revents=POLLHUP}])` | `read(3, "", 9) = 0`
-  selector   | 3          | "select(4, [3], NULL, NULL, NULL"     | ") = 1 (in [3])"                    | `read(3, "", 9) = 0`
-  event_loop | 3          | "epoll_wait(5, "                      | `[{events=EPOLLHUP}], 1, -1) = 1`   | `read(3, "", 9) = 0`
 }
 
 test "a killed holder is blamed for every kind of wait, wherever the kill is printed" {
@@ -1102,50 +901,6 @@ test "the warnings about waits come last, list every thread's line in order, and
     "A pipe may be missing from a shortened poll, at lines 7, 10. Use a larger strace -s.",
     "A read may have waited on a pipe that isn't followed, at lines 6, 8.",
   ]
-}
-
-type Damage =
-  | drop(u8)
-  | repeat(u8)
-  | swap(u8, u8)
-  | cut(u8, u8)
-  | relabel(u8, Small)
-  | insert(u8, Extra)
-
-table Extra  | text: Str {
-  exited     | "+++ exited with 0 +++"
-  killed     | "+++ killed by SIGKILL +++"
-  superseded | "+++ superseded by execve in pid 101 +++"
-  reaped     | `--- SIGCHLD {si_code=CLD_EXITED, si_pid=101} ---`
-  exit       | "exit(0) = ?"
-  exec       | `execve("a", [], NULL) = 0`
-  fork       | "fork() = 100"
-  open_fork  | "vfork( <unfinished ...>"
-  sharing    | "clone(flags=CLONE_FILES) = 102"
-  closing    | "close(1 <unfinished ...>"
-  closed     | "<... close resumed>) = 0"
-  unshare    | "unshare(CLONE_FILES) = 0"
-  pair       | "socketpair(AF_UNIX, SOCK_STREAM, 0, [1, 2]) = 0"
-  send       | `sendmsg(1, {msg_control=[{cmsg_type=SCM_RIGHTS, cmsg_data=[1, 3]}]}, 0) = 1`
-  receive    | `recvmsg(2, {msg_control=[{cmsg_type=SCM_RIGHTS, cmsg_data=[2]}]}, 0) = 1`
-  reopen     | `open("/dev/fd/1", O_RDWR) = 3`
-  wait       | "read(1,  <unfinished ...>"
-  end        | `read(1, "", 1) = 0`
-}
-
-fn damaged(take lines: List<Text>, damage: Damage) -> List<Text> {
-  size = lines.size
-  if size == 0 { return lines }
-  match damage {
-    :drop(at) => _ = lines.remove(at % size)
-    :repeat(at) => lines.push(lines[at % size])
-    :swap(a, b) => lines.swap(a % size, b % size)
-    :cut(at, length) => lines[at % size] = lines[at % size].first_bytes(length)
-    :relabel(at, id) => lines[at % size] = "{100 + id} {lines[at % size].cut(' ').1 else ""}"
-    :insert(at, extra) => lines.insert(at % size + 1, "{100 + at % 3} {extra.text}")
-  }
-
-  lines
 }
 
 test "a trace that no kernel could write still gets a report" (
