@@ -13,7 +13,7 @@ const shell_trace = """
   2 close(0) = 0
   """
 
-fn with_tool(scene: fn()) {
+pub fn with_tool(scene: fn()) {
   scenarios.run(main, autostart: false, files: [("shell", shell_trace)], scene)
 }
 
@@ -137,34 +137,6 @@ test "leaks are listed by where they were opened, with the largest group first" 
   })
 }
 
-const hung_trace = """
-  1 execve("/bin/make", ["make"], NULL) = 0
-  1 pipe2([3, 4], 0) = 0
-  1 fork() = 2
-  2 execve("/bin/daemon", ["daemon"], NULL) = 0
-  1 read(3,  <unfinished ...>
-
-  """
-
-test "a hang names the process that kept the pipe open" with scenarios {
-  hang = """
-    Pipes kept from ending: 1
-      1 (make) waited to read handle 3 (#1 pipe, read end) from line 5 to the end of the trace.
-        1 (make) made it at line 2.
-        Kept open by 1 (make) itself as handle 4. It never wrote to it.
-        Kept open by 2 (daemon), a child of 1 (make) since line 3, as handle 4. It never wrote to it.
-
-    """
-
-  with_tool(() => {
-    expect run_command("", input: hung_trace).stdout.ends_with(hang)
-    late = hung_trace.replace("1 read(3", "1 close(4) = 0\n1 read(3")
-      + "2 exit_group(0) = ?\n1 <... read resumed>\"\", 9) = 0\n"
-    expect run_command("", input: late).stdout
-      .ends_with("That was the last copy, and it lasted until line 7 (exited).\n")
-  })
-}
-
 test "a trace with nothing to report exits with 0" with scenarios {
   trace = "execve(\"p\", [], NULL) = 0\nopen(\"a\", O_RDONLY) = 3\nclose(3) = 0\n"
   expected = "Proven leaks: none\n\nPossible leaks: none\n\nPipes kept from ending: none\n"
@@ -211,14 +183,6 @@ test "a trace without reads still shows who is keeping a pipe open" with scenari
 
   with_tool(() => {
     expect run_command("", input: trace).stdout.ends_with(expected)
-  })
-}
-
-test "the holders of a pipe are listed once, however many wait on it" with scenarios {
-  with_tool(() => {
-    report = run_command("", input: hung_trace + "2 read(3, ").stdout
-    expect report.count("Kept open by") == 2
-    expect report.ends_with("    The cause is the same as for the last wait on #1.\n")
   })
 }
 

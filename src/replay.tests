@@ -175,26 +175,6 @@ test "a stranger is the child of a fork that never returned" {
     == ["a: open"]
 }
 
-test "a hang is blamed on those who still hold the other end" {
-  expect blamed_after([waits]) == ["1: 2 3?"]
-  expect blamed_after([waits, "2 exit_group(0) = ?"]) == ["1: 3?"]
-  expect blamed_after(["2 close(4) = 0", "1 read(3, "]) == ["1: 3?"]
-  expect blamed(["1 pipe([3, 4]) = 0", waits]) == ["1: 1?"]
-  expect blamed_after(["1 close(3) = 0", "2 close(3) = 0", `2 write(4, "a", 1`]) == ["2: 3?"]
-}
-
-test "a holder that wrote by vmsplice has written" {
-  expect blamed_after([`3 vmsplice(4, [{iov_base="a", iov_len=1}], 1, 0) = 1`, waits]) == ["1: 2 3"]
-}
-
-test "a hang is still found after Ctrl-C, whoever dies first" {
-  interrupted = "1 <... read resumed>0x7f, 9) = ? ERESTARTSYS (To be restarted)"
-  killed = "3 +++ killed by SIGINT +++"
-  expect blamed_after(["2 close(4) = 0", waits, interrupted, killed]) == ["1: 3?"]
-  expect blamed_after(["2 close(4) = 0", waits, killed, each(interrupted, sees_the_end)])
-    == ["1: 3? until 8"]
-}
-
 test "a wait that's interrupted just before the holder dies still counts" {
   expect blamed_after([
     "2 close(4) = 0",
@@ -202,16 +182,6 @@ test "a wait that's interrupted just before the holder dies still counts" {
     "3 +++ killed by SIGINT +++",
     `1 read(3, "", 9) = 0`,
   ]) == ["1: 3? until 8"]
-}
-
-test "a read that's interrupted and then succeeds is no hang" {
-  expect blamed_after(["1 read(3, 0x7f, 9) = ? ERESTARTSYS (a)", `1 read(3, "a", 9) = 1`])
-    .is_empty()
-}
-
-test "a wait that's made again takes the place of the one that was interrupted" {
-  interrupted = "1 read(3, 0x7f, 9) = ? ERESTARTSYS (a)"
-  expect blamed_after([interrupted, waits, "3 close(4) = 0", "2 close(4) = 0"]).is_empty()
 }
 
 test "a pipe that ends late is blamed on a stray holder, but not on its writer" {
@@ -239,20 +209,8 @@ test "a background process that has the pipe as its output is blamed" {
   ]) == ["1: 4? until 12"]
 }
 
-test "nobody is blamed if the trace doesn't show a holder" {
-  expect blamed_after(["2 close(4) = 0", "3 close(4) = 0", waits]) == ["1: unknown"]
-  expect blamed([each("1 read(0, ", "1 read(0<pipe:[7]>, ")]) == ["1: unknown"]
-  expect blamed(["1 read(0</dev/pts/1>, "]).is_empty()
-}
-
 test "a pipe that threads keep to themselves is no hang" {
   expect blamed(["1 pipe([3, 4]) = 0", "1 clone({thread_flags}) = 2", waits]).is_empty()
-}
-
-test "a hang in poll, select or epoll is found too" {
-  selects = "1 pselect6(9, [0</a b>(deleted) 3<pipe:[7]>], NULL, NULL, NULL, NULL"
-  expect blamed_after([each(polls, selects)]) == ["1: 2 3?"]
-  expect blamed_after(["1 epoll_create1(0) = 4", watches, "1 epoll_wait(4, "]) == ["1: 2 3?"]
 }
 
 test "a watch ends when it's deleted, or its number goes to another file" {
@@ -268,19 +226,6 @@ test "an event loop's own pipe, and a poll that goes on to return, are no hang" 
     polls,
     "1 <... poll resumed>) = 1",
   ]).is_empty()
-}
-
-test "a poll that the kernel restarts goes on waiting" {
-  interrupted = "1 <... poll resumed>) = ? ERESTART_RESTARTBLOCK (Interrupted by signal)"
-  restarts = "1 restart_syscall(<... resuming interrupted poll ...>"
-  expect blamed_after([polls, interrupted, "{restarts} <unfinished ...>", "2 close(4) = 0"])
-    == ["1: 3?"]
-  expect blamed_after([polls, interrupted, "{restarts}) = 0"]).is_empty()
-  expect blamed_after([polls, interrupted, "2 close(4) = 0", restarts]) == ["1: 3?"]
-
-  // This goes on with another call, which wasn't traced.
-  sleeps = "1 restart_syscall(<... resuming interrupted nanosleep ...>) = 0"
-  expect blamed_after([polls, interrupted, sleeps]) == ["1: 2 3?"]
 }
 
 test "a pipe that ends late is found after a poll" {

@@ -387,80 +387,6 @@ test "with -T, no seconds depend on how calls are split or stamped" (
   expect seconds_in(lines, lengths, stamping, is_split: each(false, true)) == expected
 }
 
-test "a hang is blamed on exactly those who hold the other end" (
-  run: Run,
-  handlings: Handlings,
-  writes: Bool,
-  picks: Picks,
-) {
-  ignores = picked(picks)
-  model = run.play(first: steps_of([:pipe(false)], handlings))
-  for thread in model.threads {
-    for handle in model.tables[thread.table].handles {
-      file = model.files[handle.file]
-      pipe = file.pipe else continue
-      if not (if writes { file.writes } else { file.reads }) { continue }
-      call = if writes { "write" } else { "read" }
-      lines = model.lines.map(whole) + ["{thread.id} {call}({handle.number}, "]
-      report = report_on(lines, ignores: ignores)
-      others = model.end_holders(pipe, not writes)
-      expect report.warnings.is_empty()
-      if others.is_empty() and is_ignored(file.name, ignores) {
-        expect report.stalls.is_empty()
-        continue
-      }
-
-      match report.stalls {
-        [Stall { blame: :held_by(suspects), wait }] => {
-          expect ids_of(report, suspects.map(suspect => suspect.holder)) == others
-          expect report.replay.files[wait.file].name == file.name
-        }
-        [Stall { blame: :unknown, .. }] => expect others.is_empty()
-
-        // This is only for a pipe that a process's threads keep to themselves.
-        else => {
-          expect report.stalls.is_empty() and others.all(other => other.0 == thread.pid)
-          expect model.lines.any(line => line.pid == thread.pid and line.text.contains("THREAD"))
-          expect not model.was_given_away(pipe, thread.pid)
-        }
-      }
-    }
-  }
-}
-
-// Each of these asks about handle #, and the last never returns. Handle 90 is an epoll.
-table Asking | lines: List<Text>                                | reads: Bool                                | writes: Bool {
-  read       | ["read(#, "]                                     | true                                       | false
-  write      | ["write(#, "]                                    | false                                      | true
-  poll       | ["poll([\{fd=#, events=POLLIN|POLLOUT}], 1, -1"] | true                                       | true
-  select     | ["select(99, [#], [#], NULL, NULL"]              | true                                       | true
-  epoll      | ["epoll_ctl(90, EPOLL_CTL_ADD, #, \{events=EPOLLIN|EPOLLOUT}) = 0", "epoll_wait(90, "] | true | true
-}
-
-test "a process waits in just the directions that it asks for and that its file goes" (
-  run: Run,
-  handlings: Handlings,
-  asking: Asking,
-) {
-  model = run.play(first: steps_of([:pipe(false), :send(0, 0, none)], handlings))
-  thread = model.threads.last() else return
-  for handle in model.tables[thread.table].handles {
-    file = model.files[handle.file]
-    is_socket = file.peer is not none
-    if file.pipe is none and not is_socket { continue }
-
-    // A child of each thread makes sure that no pipe is a process's own.
-    forks = model.threads.map(parent => "{parent.id} fork() = {parent.id + 900}")
-    calls = [copy "epoll_create1(0) = 90"] + asking.lines
-    lines = forks + calls.map(call => "{thread.id} {call}".replace("#", "{handle.number}"))
-    var expected = List<Text>()
-    if asking.reads and (file.reads or is_socket) { expected.push("reading") }
-    if asking.writes and (file.writes or is_socket) { expected.push("writing") }
-    stalls = report_on(model.lines.map(whole) + lines).stalls
-    expect stalls.map(stall => "{stall.wait.direction}").sorted() == expected
-  }
-}
-
 // How a write of nine bytes to handle # went, and whether that says that there was no room.
 table Attempt  | text: Str                                      | lacks_room: Bool {
   all          | `write(#, "a"..., 9) = 9`                      | false
@@ -753,42 +679,6 @@ test "a killed holder is blamed for every kind of wait, wherever the kill is pri
   })
 
   expect blamed == ["{7 - waiter.keeps} from 4 until {lines_before_kill + 1}"]
-}
-
-test "however a signal interrupts a wait that goes on, the same holders are blamed" (
-  run: Run,
-  signals: Small,
-) {
-  model = run.play(first: steps_of(makes_pipe + [:fork, :fork]))
-  lines = model.lines.map(whole)
-  start = lines[..4] + ["100 fork() = 99", "99 close(4) = 0"]
-  waiter = each(Waiter.reader, :poller, :selector)
-
-  // Linux makes most calls again, but goes on with a poll under another name.
-  var interruptions = List<Text>(), call = copy waiter.call
-  for _ in 0..signals {
-    if waiter is :poller {
-      interruptions.push("99 {call}) = ? ERESTART_RESTARTBLOCK (a)")
-      call = "restart_syscall(<... resuming interrupted {call.cut('(').0} ...>"
-    } else {
-      interruptions.push("99 {call}) = ? ERESTARTSYS (a)")
-    }
-
-    interruptions.push(`99 --- SIGCHLD {si_code=CLD_EXITED, si_pid=98} ---`)
-  }
-
-  calm = report_on(start + ["99 {waiter.call} <unfinished ...>"] + lines[4..])
-  signaled = report_on(start + interruptions + ["99 {call} <unfinished ...>"] + lines[4..])
-  expect calm.stalls.size == 1 or model.end_holders(4, true).is_empty()
-  expect signaled.stalls.map(holders_blamed) == calm.stalls.map(holders_blamed)
-}
-
-fn holders_blamed(stall: Stall) -> List<replay.Holder> {
-  match stall.blame {
-    :held_by(suspects) => suspects.map(suspect => suspect.holder)
-    :let_go_late(suspect, _, _) => [suspect.holder]
-    :unknown => []
-  }
 }
 
 // What a process may do with handle 3, or beside it. In a poll, @ is that handle's entry.
