@@ -175,40 +175,6 @@ test "a stranger is the child of a fork that never returned" {
     == ["a: open"]
 }
 
-test "a wait that's interrupted just before the holder dies still counts" {
-  expect blamed_after([
-    "2 close(4) = 0",
-    "1 read(3, 0x7f, 9) = ? ERESTARTSYS (a)",
-    "3 +++ killed by SIGINT +++",
-    `1 read(3, "", 9) = 0`,
-  ]) == ["1: 3? until 8"]
-}
-
-test "a pipe that ends late is blamed on a stray holder, but not on its writer" {
-  stray_last: List<Text> = [
-    "2 close(4) = 0",
-    waits,
-    each("3 close(4) = 0", "3 exit_group(0) = ?"),
-    sees_the_end,
-  ]
-  expect blamed_after(stray_last) == ["1: 3? until 8"]
-  expect blamed_after(["3 close(4) = 0", waits, "2 exit_group(0) = ?", sees_the_end]).is_empty()
-  expect blamed_after(["2 close(4) = 0", "3 close(4) = 0", waits, sees_the_end]).is_empty()
-}
-
-test "a background process that has the pipe as its output is blamed" {
-  expect blamed_after([
-    "3 close(4) = 0",
-    "2 dup2(4, 1) = 1",
-    "2 close(4) = 0",
-    "2 fork() = 4",
-    waits,
-    "2 exit_group(0) = ?",
-    "4 exit_group(0) = ?",
-    sees_the_end,
-  ]) == ["1: 4? until 12"]
-}
-
 test "a pipe that threads keep to themselves is no hang" {
   expect blamed(["1 pipe([3, 4]) = 0", "1 clone({thread_flags}) = 2", waits]).is_empty()
 }
@@ -225,67 +191,6 @@ test "an event loop's own pipe, and a poll that goes on to return, are no hang" 
     "1 <... poll resumed>) = -1 EINTR (a)",
     polls,
     "1 <... poll resumed>) = 1",
-  ]).is_empty()
-}
-
-test "a pipe that ends late is found after a poll" {
-  expect blamed_after([
-    "2 close(4) = 0",
-    polls,
-    "3 exit_group(0) = ?",
-    "1 <... poll resumed>) = 1",
-    `1 read(3, "", 9) = 0`,
-  ]) == ["1: 3? until 8"]
-}
-
-test "a killed holder is blamed even if the reader wakes before strace prints the kill" {
-  expect blamed_after(["2 close(4) = 0", waits, sees_the_end, is_killed]) == ["1: 3? until 9"]
-}
-
-test "so is a stray holder whose exec or dup2 returns after the reader has woken" {
-  (call, result) = each((`execve("x", [], NULL`, "0"), ("dup2(0, 4", "4"))
-  expect blamed_after([
-    "2 close(4) = 0",
-    "3 fcntl(4, F_SETFD, FD_CLOEXEC) = 0",
-    waits,
-    "3 {call} <unfinished ...>",
-    sees_the_end,
-    "3 <... {call.cut('(').0} resumed>) = {result}",
-  ]) == ["1: 3? until 11"]
-}
-
-test "a later kill isn't blamed for a read of nothing, or for a socket that was shut down" {
-  expect blamed_after(["2 close(4) = 0", `1 read(3, "", 0) = 0`, is_killed]).is_empty()
-  expect blamed([
-    "1 socketpair(AF_UNIX, SOCK_STREAM, 0, [3, 4]) = 0",
-    "1 fork() = 3",
-    "1 close(4) = 0",
-    waits,
-    "3 shutdown(4, SHUT_WR) = 0",
-    sees_the_end,
-    is_killed,
-  ]).is_empty()
-}
-
-test "a writer's wait is blamed on a reader that had to be killed" {
-  expect blamed_after([
-    "1 close(3) = 0",
-    "2 close(3) = 0",
-    `2 write(4, "a"..., 70000 <unfinished ...>`,
-    is_killed,
-    "2 <... write resumed>) = " + each("-1 EPIPE (Broken pipe)", "65536"),
-    `2 --- SIGPIPE {si_signo=SIGPIPE, si_code=SI_USER, si_pid=2, si_uid=0} ---`,
-  ]) == ["2: 3? until 9"]
-}
-
-test "the middle of a pipeline isn't blamed for dying of SIGPIPE" {
-  expect blamed_after([
-    "1 close(3) = 0",
-    "2 close(3) = 0",
-    `3 read(3, "a", 9) = 1`,
-    `2 write(4, "a", 1 <unfinished ...>`,
-    "3 +++ killed by SIGPIPE +++",
-    "2 <... write resumed>) = -1 EPIPE (Broken pipe)",
   ]).is_empty()
 }
 

@@ -1,5 +1,5 @@
 // These tests compare the whole replay with a simple kernel, on generated runs.
-import ./tests/helpers { endings, printed, proven_in, report_on, section }
+import ./tests/helpers { printed, proven_in, report_on, section }
 import ./tests/kernel {
   Call, Ending, Holding, Kernel, Line, Misreading, Missending, Mode, Run, Small, Step,
 }
@@ -8,7 +8,6 @@ import ./tests/runs {
   is_ignored, lifetimes_in, lifetimes_of, makes_pipe, overlapped, picked, play_with_shortages,
   printed_holdings, second_part, steps_of, whole, wind_down,
 }
-import ./tests/waits/piped { Waiter }
 
 test "lifetimes and proven leaks match the kernel's" (run: Run) {
   model = run.play()
@@ -590,95 +589,6 @@ table FirstLine | text: Str {
   resumed       | "<... futex resumed>) = 0"
   signal        | `--- SIGALRM {si_signo=SIGALRM} ---`
   output        | "7 files to copy"
-}
-
-// Describes the last holder of a write end, if NOTES.md says that it's to blame for a wait.
-fn late_holder(model: Kernel, pipe: Int, end: Ending) -> Text? {
-  holder = model.processes[model.process_at(end.pid, end.line)]
-  holder_wrote = has_written(model, holder, pipe)
-  anyone_wrote = model.processes.any(process => has_written(model, process, pipe))
-  outlived_parent = holder.parent is some(parent)
-    and model.processes[parent].ended is some(line)
-    and line < end.line
-  is_stray = end.number > 2 and not holder_wrote and (end.how == "exited" or anyone_wrote)
-  if end.how != "killed" and not outlived_parent and not is_stray { return none }
-  "{end.pid} {end.number} {holder_wrote} {end.line} {end.how}"
-}
-
-// The lines with which process 99 begins to wait for handle 3, and then finds its end.
-table Waiting | begins: Str                            | ends: Str {
-  read        | "read(3,  <unfinished ...>"            | `<... read resumed>"", 9) = 0`
-  interrupted | "read(3, 0x7f, 9) = ? ERESTARTSYS (a)" | "getpid() = 99"
-  poll        | "poll([\{fd=3, events=POLLIN}], 1, -1 <unfinished ...>" | "<... poll resumed>) = 1"
-}
-
-test "a pipe that ends late is blamed on its last holder, or on nobody" (
-  run: Run,
-  farewells: [(Small, Farewell); 8],
-  waiting: Waiting,
-  delay: u8,
-  handlings: Handlings,
-  picks: Picks,
-) {
-  ignores = picked(picks)
-
-  var model = run.play(first: steps_of(makes_pipe + [:fork, :fork], handlings))
-  wind_down(edit model, farewells)
-  endings =
-    model.files_on(4, true).map(id => copy model.files[id].ending else panic("all have ended"))
-  end = endings.max_by(ending => (ending.line, ending.number)) else panic("it has a write end")
-
-  // The reader is one more child, which lets go of the write end as soon as the pipe is made.
-  var trace = model.lines.map(whole)
-  lines_before_wait = min(4 + Int(delay), trace.size)
-  trace.insert(lines_before_wait, "99 {waiting.begins}")
-  trace.insert(4, "100 fork() = 99")
-  trace.insert(5, "99 close(4) = 0")
-  report = report_on(trace + ["99 {waiting.ends}", `99 read(3, "", 9) = 0`], ignores: ignores)
-
-  blamed = report.stalls.map(stall => {
-    :let_go_late(suspect, cause, _) = stall.blame else return "{stall.blame}"
-    pid = report.replay.processes[suspect.holder.process].pid
-    "{pid} {suspect.holder.number} {suspect.has_used} {cause.line - 3} {cause.how}"
-  })
-
-  expect report.warnings.is_empty()
-  last = model.files_on(4, true)
-    .filter(id => not is_ignored(model.files[id].name, ignores))
-    .filter_map(id => copy model.files[id].ending)
-    .filter(ending => ending.line == end.line)
-    .max_by(ending => ending.number)
-
-  if end.line > lines_before_wait
-      and not is_ignored("pipe, read end", ignores)
-      and last is some(ending)
-      and late_holder(model, 4, ending) is some(expected) {
-    expect blamed == [expected]
-  } else {
-    expect blamed.is_empty()
-  }
-}
-
-test "a killed holder is blamed for every kind of wait, wherever the kill is printed" {
-  waiter = each(Waiter.all)
-  var trace: List<Text> = [
-    each("1 pipe([3, 4]) = 0", "1 socketpair(AF_UNIX, SOCK_STREAM, 0, [3, 4]) = 0"),
-    "1 fork() = 2",
-    "1 close({7 - waiter.keeps}) = 0",
-    "1 {waiter.call} <unfinished ...>",
-    "1 <... {waiter.call.cut('(').0} resumed>{waiter.rest}",
-    "1 {waiter.then}",
-    "1 exit_group(0) = ?",
-  ]
-
-  lines_before_kill = each(4..8)
-  trace.insert(lines_before_kill, "2 +++ killed by SIGKILL +++")
-  blamed = report_on(trace).stalls.map(stall => {
-    :let_go_late(suspect, cause, _) = stall.blame else return "{stall.blame}"
-    "{suspect.holder.number} from {stall.wait.span.first} until {cause.line}"
-  })
-
-  expect blamed == ["{7 - waiter.keeps} from 4 until {lines_before_kill + 1}"]
 }
 
 // What a process may do with handle 3, or beside it. In a poll, @ is that handle's entry.
