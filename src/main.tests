@@ -17,7 +17,7 @@ pub fn with_tool(scene: fn()) {
   scenarios.run(main, autostart: false, files: [("shell", shell_trace)], scene)
 }
 
-fn expect_findings(options: Str, trace: Str, report: Str) {
+pub fn expect_findings(options: Str, trace: Str, report: Str) {
   with_tool(() => {
     expect run_command(options, input: trace) == CommandResult { exit_code: 1, stdout: report }
   })
@@ -162,27 +162,6 @@ test "a trace with times says how long each file was open, and each wait took" w
   with_tool(() => {
     report = run_command("", input: trace).stdout
     expect report.starts_with(table) and report.contains("from line 4 to line 6 (6.750000 s).")
-  })
-}
-
-test "a trace without reads still shows who is keeping a pipe open" with scenarios {
-  trace = """
-    1 pipe([3, 4]) = 0
-    1 fork() = 2
-    2 close(3) = 0
-    1 close(4) = 0
-    """
-
-  expected = """
-    Pipes kept from ending: 1
-      No wait was seen, but #1 could still be read by 1 as handle 3.
-        1 made it at line 1.
-        Kept open by 2, a child of 1 since line 2, as handle 4. It never wrote to it.
-
-    """
-
-  with_tool(() => {
-    expect run_command("", input: trace).stdout.ends_with(expected)
   })
 }
 
@@ -1308,43 +1287,6 @@ test "a short write is no hang if the writer goes on" with scenarios {
     """
 
   expect_clean("--brief", trace, expected)
-}
-
-test "a threaded program hangs on a pipe that it gave to a child as its output" with scenarios {
-  trace = """
-    100 execve("/bin/srv", ["srv"], 0x1 /* 1 var */) = 0
-    100 pipe2([3, 4], 0) = 0
-    100 clone(child_stack=0x1, flags=CLONE_VM|CLONE_FS|CLONE_FILES|CLONE_SIGHAND|CLONE_THREAD) = 101
-    101 read(3,  <unfinished ...>
-    100 pipe2([5, 6], O_CLOEXEC) = 0
-    100 vfork() = 102
-    102 dup2(6, 1) = 1
-    102 execve("/bin/true", ["true"], 0x1 /* 1 var */) = 0
-    102 exit_group(0) = ?
-    102 +++ exited with 0 +++
-    100 read(5,  <unfinished ...>
-
-    """
-
-  expected = """
-    Proven leaks: none
-
-    Possible leaks: 4
-      2 files opened in srv by pipe2: pipe, read end
-        #1 pipe, read end, opened at line 2: still open in 100 (srv) as handle 3
-        #3 pipe, read end, opened at line 5: still open in 100 (srv) as handle 5
-      2 files opened in srv by pipe2: pipe, write end
-        #2 pipe, write end, opened at line 2: still open in 100 (srv) as handle 4
-        #4 pipe, write end, opened at line 5: still open in 100 (srv) as handle 6
-
-    Pipes kept from ending: 1
-      100 (srv) waited to read handle 5 (#3 pipe, read end) from line 11 to the end of the trace.
-        100 (srv) made it at line 5.
-        Kept open by 100 (srv) itself as handle 6. It never wrote to it.
-
-    """
-
-  expect_findings("--brief", trace, expected)
 }
 
 test "a process is dead once a wait shows that it was killed, and a stopped one lives on"

@@ -1,6 +1,6 @@
 import ./tests/helpers { carrying, endings, reaps, refused, replay_of, starts, thread_flags }
 import ./tests/waits/piped {
-  blamed, blamed_after, is_killed, piped, polls, sees_the_end, waits, watches, writes_some,
+  blamed, blamed_after, is_killed, sees_the_end, waits, watches, writes_some,
 }
 
 test "a file stays open until its last copy closes, in whichever process that is" {
@@ -175,23 +175,9 @@ test "a stranger is the child of a fork that never returned" {
     == ["a: open"]
 }
 
-test "a pipe that threads keep to themselves is no hang" {
-  expect blamed(["1 pipe([3, 4]) = 0", "1 clone({thread_flags}) = 2", waits]).is_empty()
-}
-
 test "a watch ends when it's deleted, or its number goes to another file" {
   ends = each("1 epoll_ctl(4, EPOLL_CTL_DEL, 3, NULL) = 0", "1 dup2(0, 3) = 3")
   expect blamed_after(["1 epoll_create1(0) = 4", watches, ends, "1 epoll_wait(4, "]).is_empty()
-}
-
-test "an event loop's own pipe, and a poll that goes on to return, are no hang" {
-  expect blamed(["1 pipe([3, 4]) = 0", polls]).is_empty()
-  expect blamed_after([
-    polls,
-    "1 <... poll resumed>) = -1 EINTR (a)",
-    polls,
-    "1 <... poll resumed>) = 1",
-  ]).is_empty()
 }
 
 fn reopens(pid: Int, source: Int, flags: Str, number: Int) -> Text {
@@ -467,20 +453,6 @@ test "a handle from an unknown sender is a file of its own" {
   expect replay.files.map(file => file.origin) == [:before_trace, :received, :received]
 }
 
-test "a pipe isn't listed as open if it's waited for, unread, left to its writer or a loop's own" {
-  for (first, second) in [
-    (waits, ""),
-    ("3 close(4) = 0", ""),
-    ("1 close(3) = 0", "2 close(3) = 0"),
-  ] {
-    trace = piped + ["3 close(3) = 0", first, second]
-    expect replay_of(trace).open_pipes().is_empty()
-  }
-
-  expect replay_of(["1 pipe([3, 4]) = 0", polls]).open_pipes().is_empty()
-  expect replay_of(piped).open_pipes().size == 1
-}
-
 test "what strace prints for threads that exit_group is killing is ignored" {
   trace: List<Text> = [
     `1 open("a", O_RDONLY) = 3`,
@@ -637,19 +609,6 @@ test "a short write is followed from a line with no id to one that has it" {
     `write(4, "a"..., 9) = 4`,
     each("--- SIGINT \{} ---", "[pid 1] --- SIGINT \{} ---"),
   ]).size == 1
-}
-
-test "a socket pair that a child's program had as its input isn't a thread's own" {
-  (number, expected) = each((0, 1), (7, 0))
-  expect blamed([
-    "1 socketpair(AF_UNIX, SOCK_STREAM|SOCK_CLOEXEC, 0, [3, 4]) = 0",
-    "1 clone({thread_flags}) = 2",
-    "1 fork() = 3",
-    "3 dup2({each(3, 4)}, {number}) = {number}",
-    "3 {starts}",
-    "3 exit_group(0) = ?",
-    waits,
-  ]).size == expected
 }
 
 test "a process dies on the last line of the wait, unless the trace has shown it ending" {

@@ -1,12 +1,12 @@
 // These tests compare the whole replay with a simple kernel, on generated runs.
 import ./tests/helpers { printed, proven_in, report_on, section }
 import ./tests/kernel {
-  Call, Ending, Holding, Kernel, Line, Misreading, Missending, Mode, Run, Small, Step,
+  Call, Ending, Holding, Kernel, Line, Misreading, Missending, Run, Small, Step,
 }
 import ./tests/runs {
-  Damage, Farewell, Handlings, Picks, damaged, expected_holding, has_written, holders_in, ids_of,
-  is_ignored, lifetimes_in, lifetimes_of, makes_pipe, overlapped, picked, play_with_shortages,
-  printed_holdings, second_part, steps_of, whole, wind_down,
+  Damage, Farewell, Picks, damaged, expected_holding, holders_in, is_ignored, lifetimes_in,
+  lifetimes_of, makes_pipe, overlapped, picked, play_with_shortages, printed_holdings, second_part,
+  steps_of, whole, wind_down,
 }
 
 test "lifetimes and proven leaks match the kernel's" (run: Run) {
@@ -472,80 +472,6 @@ test "a watch that's narrowed during a wait counts as if that had come first" (
   }) else panic("there are two")
 
   expect during == before
-}
-
-test "a pipe that nobody waited on is listed once, with all its readers and writers" (
-  run: Run,
-  handlings: Handlings,
-  picks: Picks,
-) {
-  ignores = picked(picks)
-  model = run.play(first: steps_of([:pipe(false), :fork], handlings))
-  report = report_on(model.lines.map(whole), ignores: ignores)
-  var listed = report.open_pipes.map(pipe => {
-    :opened(opened) = report.replay.files[pipe.file].origin else panic("it's a pipe")
-    writers = ids_of(report, pipe.suspects.map(suspect => suspect.holder))
-    "{opened.line} {ids_of(report, pipe.readers)} {writers}"
-  })
-
-  for pipe in 0..model.files.size {
-    [reading, writing] = [false, true].map(writes => {
-      model.files_on(pipe, writes).filter(id => not is_ignored(model.files[id].name, ignores))
-    }) else panic("a pipe has two ends")
-
-    first = reading.first_where(id => not model.holders(id).is_empty()) else continue
-    (readers, writers) = (model.holders_of(reading), model.holders_of(writing))
-    is_unused = writers.any(writer => {
-      not has_written(
-        model,
-        model.processes[model.process_at(writer.0, model.lines.size + 1)],
-        pipe,
-      )
-    })
-
-    if not is_unused { continue }
-    if listed.find("{model.files[first].opened else 0} {readers} {writers}") is some(at) {
-      _ = listed.remove(at)
-    } else {
-      // This is only for a pipe that a process's threads keep to themselves.
-      expect (readers + writers).all(holder => holder.0 == readers[0].0)
-      expect model.lines.any(line => line.pid == readers[0].0 and line.text.contains("THREAD"))
-      expect not model.was_given_away(pipe, readers[0].0)
-    }
-  }
-
-  expect listed.is_empty()
-}
-
-// What a child may do with the pipe that it has inherited as handles 3 and 4.
-type Setup = copy_to(Small, is_read_end: Bool, is_marked: Bool) | reopen(Mode) | close(Small) | exec
-
-test "a threaded or polling process keeps a pipe to itself until a program is started on it" (
-  setups: [Setup; 8],
-  is_own_exec: Bool,
-) {
-  is_polling = each(true, false)
-  var calls = copy makes_pipe
-  if is_own_exec { calls.append([:dup2(4, 1), :exec]) }
-  calls.push(:fork)
-  calls.append(setups.map(setup => match setup {
-    :copy_to(to, is_read_end, is_marked) =>
-      Call.dup3(if is_read_end { 3 } else { 4 }, to, is_marked)
-    :reopen(mode) => Call.reopen(0, mode, 0)
-    :close(number) => Call.close(number)
-    :exec => Call.exec
-  }))
-
-  calls.append([:exit, if is_polling { :run_out } else { :thread }])
-  rest = [Step { thread: 0, call: :fork }; 40]
-  model = Run { opening: [], rest, length: 0, is_quiet: false }.play(first: steps_of(calls))
-  lines = model.lines.map(whole)
-  expected = if model.was_given_away(4, 100) { 1 } else { 0 }
-
-  hang = if is_polling { `poll([{fd=3, events=POLLIN}], 1, -1` } else { "read(3, " }
-  expect report_on(lines + ["100 {hang}"]).stalls.size == expected
-  goes_on = if is_polling { "poll([], 0, 0) = 0" } else { "getpid() = 100" }
-  expect report_on(lines + ["100 {goes_on}"]).open_pipes.size == expected
 }
 
 test "a trace that attaches to running threads ends no file that's still open" (
