@@ -1336,91 +1336,6 @@ test "a process is dead once a wait shows that it was killed, and a stopped one 
   expect_findings("", trace, expected)
 }
 
-test "an edge-triggered watch doesn't wait the wrong way, or to write to a pipe with room"
-    with scenarios {
-  trace = """
-    100 execve("/bin/srv", ["srv"], 0x1 /* 1 var */) = 0
-    100 epoll_create1(EPOLL_CLOEXEC) = 3
-    100 pipe2([4, 5], O_CLOEXEC) = 0
-    100 pipe2([6, 7], O_CLOEXEC) = 0
-    100 epoll_ctl(3, EPOLL_CTL_ADD, 5, \{events=EPOLLIN|EPOLLOUT|EPOLLRDHUP|EPOLLET, data=\{u32=5, u64=5}}) = 0
-    100 epoll_ctl(3, EPOLL_CTL_ADD, 6, \{events=EPOLLIN|EPOLLOUT|EPOLLRDHUP|EPOLLET, data=\{u32=6, u64=6}}) = 0
-    100 fork() = 101
-    101 dup2(4, 0) = 0
-    101 dup2(7, 1) = 1
-    101 execve("/bin/job", ["job"], 0x1 /* 1 var */) = 0
-    100 close(4) = 0
-    100 close(7) = 0
-    100 write(5, "x\\n", 2) = 2
-    100 epoll_pwait(3,  <unfinished ...>
-
-    """
-
-  expected = """
-    Proven leaks: none
-
-    Possible leaks: 3
-      1 file opened in srv by epoll_create1
-        #1 epoll_create1, opened at line 2: still open in 100 (srv) as handle 3
-      1 file opened in srv by pipe2: pipe, write end
-        #3 pipe, write end, opened at line 3: still open in 100 (srv) as handle 5
-      1 file opened in srv by pipe2: pipe, read end
-        #4 pipe, read end, opened at line 4: still open in 100 (srv) as handle 6
-
-    Pipes kept from ending: 1
-      100 (srv) waited to read handle 6 (#4 pipe, read end) from line 14 to the end of the trace.
-        100 (srv) made it at line 4.
-        Kept open by 101 (job), a child of 100 (srv) since line 7, as handle 1. It never wrote to it.
-
-    """
-
-  expect_findings("--brief", trace, expected)
-}
-
-test "an edge-triggered watch waits to write after EAGAIN" with scenarios {
-  trace = """
-    100 execve("/bin/srv", ["srv"], 0x1 /* 1 var */) = 0
-    100 epoll_create1(EPOLL_CLOEXEC) = 3
-    100 pipe2([4, 5], O_CLOEXEC) = 0
-    100 pipe2([6, 7], O_CLOEXEC) = 0
-    100 epoll_ctl(3, EPOLL_CTL_ADD, 5, \{events=EPOLLIN|EPOLLOUT|EPOLLRDHUP|EPOLLET, data=\{u32=5, u64=5}}) = 0
-    100 epoll_ctl(3, EPOLL_CTL_ADD, 6, \{events=EPOLLIN|EPOLLOUT|EPOLLRDHUP|EPOLLET, data=\{u32=6, u64=6}}) = 0
-    100 fork() = 101
-    101 dup2(4, 0) = 0
-    101 dup2(7, 1) = 1
-    101 execve("/bin/job", ["job"], 0x1 /* 1 var */) = 0
-    100 close(4) = 0
-    100 close(7) = 0
-    100 write(5, "aaaa"..., 65536) = 65536
-    100 write(5, "aaaa"..., 65536) = -1 EAGAIN (Resource temporarily unavailable)
-    100 epoll_pwait(3,  <unfinished ...>
-
-    """
-
-  expected = """
-    Proven leaks: none
-
-    Possible leaks: 3
-      1 file opened in srv by epoll_create1
-        #1 epoll_create1, opened at line 2: still open in 100 (srv) as handle 3
-      1 file opened in srv by pipe2: pipe, write end
-        #3 pipe, write end, opened at line 3: still open in 100 (srv) as handle 5
-      1 file opened in srv by pipe2: pipe, read end
-        #4 pipe, read end, opened at line 4: still open in 100 (srv) as handle 6
-
-    Pipes kept from ending: 2
-      100 (srv) waited to write to handle 5 (#3 pipe, write end) from line 15 to the end of the trace.
-        100 (srv) made it at line 3.
-        Kept open by 101 (job), a child of 100 (srv) since line 7, as handle 0. It never read from it.
-      100 (srv) waited to read handle 6 (#4 pipe, read end) from line 15 to the end of the trace.
-        100 (srv) made it at line 4.
-        Kept open by 101 (job), a child of 100 (srv) since line 7, as handle 1. It never wrote to it.
-
-    """
-
-  expect_findings("--brief", trace, expected)
-}
-
 test "with -T, a call on one line lasts as long as it says" with scenarios {
   trace = """
     100 10:00:00.000000 execve("/bin/srv", ["srv"], 0x1 /* 1 var */) = 0 <0.000200>

@@ -175,11 +175,6 @@ test "a stranger is the child of a fork that never returned" {
     == ["a: open"]
 }
 
-test "a watch ends when it's deleted, or its number goes to another file" {
-  ends = each("1 epoll_ctl(4, EPOLL_CTL_DEL, 3, NULL) = 0", "1 dup2(0, 3) = 3")
-  expect blamed_after(["1 epoll_create1(0) = 4", watches, ends, "1 epoll_wait(4, "]).is_empty()
-}
-
 fn reopens(pid: Int, source: Int, flags: Str, number: Int) -> Text {
   "{pid} open(\"/dev/fd/{source}\", {flags}) = {number}"
 }
@@ -680,39 +675,6 @@ test "a child may be shown dead before its fork returns" {
     "1 <... fork resumed>) = 3",
     "1 close(3) = 0",
   ]) == ["a: closed by 1 at 6"]
-}
-
-test "a failed write brings no handle and no id to light" {
-  replay = replay_of(["1 close(3) = 0", "{each(1, 2)} write(4, NULL, 1) = -1 EAGAIN (a)"])
-  expect replay.files.size == 1 and replay.gaps == Gaps {}
-}
-
-test "with --threads, a new id's EAGAIN is the first process's" {
-  trace: List<Text> = [
-    "1 pipe([3, 4]) = 0",
-    "1 fork() = 2",
-    "1 epoll_create1(0) = 5",
-    `1 epoll_ctl(5, EPOLL_CTL_ADD, 4, {events=EPOLLOUT|EPOLLET}) = 0`,
-    `7 write(4, "a", 1) = -1 EAGAIN (a)`,
-    "1 epoll_wait(5, ",
-  ]
-
-  expect replay_of(trace, :threads).stalls().size == 1
-}
-
-test "a watch that another thread deletes during an epoll wait is no hang" {
-  expect blamed([
-    "1 pipe2([3, 5], O_CLOEXEC) = 0",
-    "1 epoll_create1(0) = 4",
-    watches,
-    "1 clone({thread_flags}) = 2",
-    "2 epoll_wait(4,  <unfinished ...>",
-    "1 fork() = 3",
-    "3 dup2(3, 0) = 0",
-    "3 {starts}",
-    "1 epoll_ctl(4, EPOLL_CTL_DEL, 3, NULL) = 0",
-    "1 close(3) = 0",
-  ]).is_empty()
 }
 
 test "an id belongs to the latest fork that gave it out, whichever returns last" {

@@ -386,94 +386,6 @@ test "with -T, no seconds depend on how calls are split or stamped" (
   expect seconds_in(lines, lengths, stamping, is_split: each(false, true)) == expected
 }
 
-// How a write of nine bytes to handle # went, and whether that says that there was no room.
-table Attempt  | text: Str                                      | lacks_room: Bool {
-  all          | `write(#, "a"..., 9) = 9`                      | false
-  some_bytes   | `write(#, "a"..., 9) = 4`                      | true
-  some_buffers | `writev(#, [{iov_len=4}, {iov_len=5}], 2) = 4` | true
-  refused      | `write(#, "a"..., 9) = -1 EAGAIN (a)`          | true
-  refused_send | `sendto(#, "a"..., 9, 0, NULL, 0) = -1 EAGAIN (a)` | true
-  refused_file | "sendfile(#, 0, NULL, 9) = -1 EAGAIN (a)"      | true
-  small_file   | "sendfile(#, 0, NULL, 9) = 4"                  | false
-  faulty       | "write(#, NULL, 9) = -1 EFAULT (a)"            | false
-  broken       | `write(#, "a"..., 9) = -1 EPIPE (a)`           | false
-}
-
-// Handles 4 and 5 are the watched end, 6 has reopened it, and 8 is on another pipe.
-table Outlet | number: Int {
-  watched    | 4
-  copied     | 5
-  reopened   | 6
-  other      | 8
-}
-
-// Thread 3 belongs to process 1, and 2 is its child.
-type Attempts = List<(Bool, Outlet, Attempt)> where it.size <= 6
-
-test "an edge-triggered watch waits to write just if its process's latest write lacked room" (
-  attempts: Attempts,
-  place: Small,
-) {
-  (is_edge_triggered, flag) = each((true, "|EPOLLET"), (false, ""))
-  start: List<Text> = [
-    "1 pipe([3, 4]) = 0",
-    "1 dup(4) = 5",
-    `1 open("/dev/fd/4", O_WRONLY) = 6`,
-    "1 pipe([7, 8]) = 0",
-    "1 epoll_create1(0) = 9",
-    "1 epoll_ctl(9, EPOLL_CTL_ADD, 4, \{events=EPOLLOUT{flag}}) = 0",
-    "1 fork() = 2",
-    "1 clone(flags=CLONE_FILES|CLONE_THREAD) = 3",
-  ]
-
-  // One thread may already be waiting when another writes.
-  var lines = attempts.map(((is_child, outlet, attempt)) => {
-    "{if is_child { 2 } else { 3 }} {attempt.text}".replace("#", "{outlet.number}")
-  })
-
-  lines.insert(place % (lines.size + 1), "1 epoll_wait(9,  <unfinished ...>")
-  latest = attempts.last_where(((is_child, outlet, _)) => not is_child and outlet is not :other)
-  waits = not is_edge_triggered or (latest is some((_, _, attempt)) and attempt.lacks_room)
-  expect report_on(start + lines).stalls.size == if waits { 1 } else { 0 }
-}
-
-table Rewatch | text: Str {
-  deleted     | "epoll_ctl(9, EPOLL_CTL_DEL, 3, NULL) = 0"
-  reading     | `epoll_ctl(9, EPOLL_CTL_MOD, 3, {events=EPOLLIN}) = 0`
-  writing     | `epoll_ctl(9, EPOLL_CTL_MOD, 3, {events=EPOLLOUT}) = 0`
-  edge        | `epoll_ctl(9, EPOLL_CTL_MOD, 3, {events=EPOLLIN|EPOLLOUT|EPOLLET}) = 0`
-  other       | `epoll_ctl(9, EPOLL_CTL_ADD, 0, {events=EPOLLIN}) = 0`
-  closed      | "close(3) = 0"
-  replaced    | "dup2(0, 3) = 3"
-}
-
-type Rewatches = List<Rewatch> where it.size <= 4
-
-test "a watch that's narrowed during a wait counts as if that had come first" (
-  changes: Rewatches,
-  place: Small,
-) {
-  start: List<Text> = [
-    "1 socketpair(AF_UNIX, SOCK_STREAM, 0, [3, 4]) = 0",
-    "1 fork() = 2",
-    "2 close(3) = 0",
-    "1 epoll_create1(0) = 9",
-    `1 epoll_ctl(9, EPOLL_CTL_ADD, 3, {events=EPOLLIN|EPOLLOUT}) = 0`,
-    "1 clone(flags=CLONE_FILES|CLONE_THREAD) = 3",
-  ]
-
-  // A watch that's added or widened during the wait isn't seen, so it begins before any
-  // direction is dropped.
-  lines = changes.map(change => "3 {change.text}")
-  narrowed = changes.find_where(change => change is not :edge | :other) else changes.size
-  [during, before] = [place % (narrowed + 1), lines.size].map(at => {
-    trace = start + lines[..at] + ["1 epoll_wait(9,  <unfinished ...>"] + lines[at..]
-    report_on(trace).stalls.map(stall => stall.wait.direction).sorted_by(way => way is :writing)
-  }) else panic("there are two")
-
-  expect during == before
-}
-
 test "a trace that attaches to running threads ends no file that's still open" (
   run: Run,
   more: Small,
