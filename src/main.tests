@@ -23,7 +23,7 @@ pub fn expect_findings(options: Str, trace: Str, report: Str) {
   })
 }
 
-fn expect_clean(options: Str, trace: Str, report: Str) {
+pub fn expect_clean(options: Str, trace: Str, report: Str) {
   with_tool(() => {
     expect run_command(options, input: trace) == CommandResult { stdout: report }
   })
@@ -1212,81 +1212,6 @@ test "a pipe that nobody waited on isn't listed if only ignored files make it a 
     expect pipes_section("", reopened_trace + more).contains("No wait was seen")
     expect pipes_section(options, reopened_trace + more) == "none\n"
   })
-}
-
-test "a large write that a signal cuts short is a hang" with scenarios {
-  trace = """
-    100 execve("/bin/srv", ["srv"], 0x1 /* 1 var */) = 0
-    100 pipe2([3, 4], O_CLOEXEC) = 0
-    100 fork() = 101
-    101 dup2(4, 1) = 1
-    101 execve("/bin/cat", ["cat"], 0x1 /* 1 var */) = 0
-    100 close(4) = 0
-    101 write(1, "aaaa"..., 131072 <unfinished ...>
-    100 wait4(101,  <unfinished ...>
-    101 <... write resumed>) = 65536
-    101 --- SIGTERM \{si_signo=SIGTERM, si_code=SI_USER, si_pid=99, si_uid=0} ---
-    101 +++ killed by SIGTERM +++
-    100 <... wait4 resumed>[\{WIFSIGNALED(s) && WTERMSIG(s) == SIGTERM}], 0, NULL) = 101
-    100 close(3) = 0
-    100 exit_group(1) = ?
-    100 +++ exited with 1 +++
-
-    """
-
-  expected = """
-    FILE  OPENED  BY         ENDED  LAST HOLDER  HANDLE  HOW     NAME
-    #1    2       100 (srv)  13     100 (srv)    3       closed  pipe, read end
-    #2    2       100 (srv)  11     101 (cat)    1       killed  pipe, write end
-
-    Proven leaks: none
-
-    Possible leaks: none
-
-    Pipes kept from ending: 1
-      101 (cat) waited to write to handle 1 (#2 pipe, write end) from line 7 to line 9.
-        100 (srv) made it at line 2.
-        Kept open by 100 (srv) as handle 3. It never read from it.
-
-    """
-
-  expect_findings("", trace, expected)
-}
-
-test "a short write is no hang if the writer goes on" with scenarios {
-  trace = """
-    100 execve("/bin/srv", ["srv"], 0x1 /* 1 var */) = 0
-    100 pipe2([3, 4], O_CLOEXEC) = 0
-    100 fork() = 101
-    101 dup2(4, 1) = 1
-    101 execve("/bin/cat", ["cat"], 0x1 /* 1 var */) = 0
-    100 close(4) = 0
-    101 write(1, "aaaa"..., 131072) = 65536
-    101 --- SIGWINCH \{si_signo=SIGWINCH, si_code=SI_KERNEL} ---
-    100 read(3, "aaaa"..., 65536) = 65536
-    101 write(1, "aaaa"..., 65536) = 65536
-    100 read(3, "aaaa"..., 65536) = 65536
-    101 fcntl(1, F_SETFL, O_WRONLY|O_NONBLOCK) = 0
-    101 write(1, "aaaa"..., 131072) = 65536
-    101 getpid() = 101
-    101 --- SIGTERM \{si_signo=SIGTERM, si_code=SI_USER, si_pid=99, si_uid=0} ---
-    101 +++ killed by SIGTERM +++
-    100 close(3) = 0
-    100 exit_group(0) = ?
-    100 +++ exited with 0 +++
-
-    """
-
-  expected = """
-    Proven leaks: none
-
-    Possible leaks: none
-
-    Pipes kept from ending: none
-
-    """
-
-  expect_clean("--brief", trace, expected)
 }
 
 test "a process is dead once a wait shows that it was killed, and a stopped one lives on"

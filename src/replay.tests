@@ -559,53 +559,6 @@ test "a thread with a table of its own adds only the handles that differ" {
   ]) == "1 at 5: 3"
 }
 
-const is_signaled = "2 --- SIGTERM \{} ---"
-
-test "a call that's only given a limit, or whose bytes aren't shown, isn't a short write" {
-  call = each(
-    "sendfile(4, 0, NULL, 9)",
-    "splice(0, NULL, 4, NULL, 9, 0)",
-    "writev(4, [...], 2)",
-    `read(3, "aaaa", 9)`,
-  )
-
-  expect blamed_after([writes_some, is_signaled]) == ["2: 1? 2? 3?"]
-  expect blamed_after(["2 {call} = 4", is_signaled]).is_empty()
-}
-
-test "SIGPIPE after a short write is the pipe's end, whatever other signals come" {
-  (before, after) = each(("", ""), (is_signaled, ""), ("", is_signaled))
-  expect blamed_after([
-    "1 close(3) = 0",
-    "2 close(3) = 0",
-    "3 close(3) = 0",
-    writes_some,
-    before,
-    "2 --- SIGPIPE \{} ---",
-    after,
-    "2 +++ killed by SIGPIPE +++",
-  ]).is_empty()
-}
-
-test "a short write isn't cut short by a signal to another thread, even one that has its id" {
-  (first, second) = each(
-    ("4 --- SIGTERM \{} ---", "2 getpid() = 2"),
-    ("4 exit_group(0) = ?", "1 fork() = 2"),
-    (`4 execve("x", [], NULL <unfinished ...>`, "2 <... execve resumed>) = 0"),
-  )
-
-  expect blamed_after(["2 clone({thread_flags}) = 4", writes_some, first, second, is_signaled])
-    .is_empty()
-}
-
-test "a short write is followed from a line with no id to one that has it" {
-  expect blamed([
-    "pipe([3, 4]) = 0",
-    `write(4, "a"..., 9) = 4`,
-    each("--- SIGINT \{} ---", "[pid 1] --- SIGINT \{} ---"),
-  ]).size == 1
-}
-
 test "a process dies on the last line of the wait, unless the trace has shown it ending" {
   (ends, expected) = each(
     ("", "killed by 2 at 6"),

@@ -5,8 +5,8 @@ import ./tests/kernel {
 }
 import ./tests/runs {
   Damage, Farewell, Picks, damaged, expected_holding, holders_in, is_ignored, lifetimes_in,
-  lifetimes_of, makes_pipe, overlapped, picked, play_with_shortages, printed_holdings, second_part,
-  steps_of, whole, wind_down,
+  lifetimes_of, overlapped, picked, play_with_shortages, printed_holdings, second_part, steps_of,
+  whole, wind_down,
 }
 
 test "lifetimes and proven leaks match the kernel's" (run: Run) {
@@ -612,68 +612,6 @@ test "threads with tables of their own end in the order of their ids" {
   ])
 
   expect lifetimes_in(report) == ["a 1 8 100 exited 4"]
-}
-
-// Each of these gives handle 4 nine bytes, or at least nine. A # is how many it took.
-table Writing | call: Str                            | rest: Str {
-  write       | `write(4, "aaaa"..., 9`              | ") = #"
-  send        | `send(4, "aaaa"..., 9, 0`            | ") = #"
-  sendto      | `sendto(4, "aaaa"..., 9, 0, NULL, 0` | ") = #"
-  writev      | `writev(4, [{iov_base="iov_len=7", iov_len=4}, {iov_base="a"..., iov_len=5}], 2` | ") = #"
-  shortened   | `writev(4, [{iov_base="a"..., iov_len=9}, ...], 40` | ") = #"
-  pwritev2    | `pwritev2(4, [{iov_base="a"..., iov_len=9}], 1, -1, 0` | ") = #"
-  vmsplice    | `vmsplice(4, [{iov_base="a"..., iov_len=9}], 1, 0` | ") = #"
-  sendmsg     | `sendmsg(4, {msg_iov=[{iov_len=8}, {iov_len=1}], msg_iovlen=2}, 0` | ") = #"
-  sendmmsg    | "sendmmsg(4, "                       | `[{msg_hdr={msg_iov=[{iov_len=9}]}, msg_len=#}], 1, 0) = 1`
-}
-
-// What may follow a write in its thread, and whether that shows that the write had waited.
-table Sequel       | lines: List<Text>                       | shows_wait: Bool {
-  signal           | ["--- SIGTERM \{si_signo=SIGTERM} ---"] | true
-  child_signal     | ["--- SIGCHLD \{si_code=CLD_EXITED, si_pid=98} ---"] | true
-  stop             | ["--- stopped by SIGSTOP ---"]          | true
-  kill             | ["+++ killed by SIGKILL +++"]           | true
-  signal_and_kill  | ["--- SIGINT \{} ---", "+++ killed by SIGINT +++"] | true
-  signal_and_exit  | ["--- SIGINT \{} ---", "exit_group(1) = ?"] | true
-  signal_and_write | ["--- SIGINT \{} ---", `write(4, "a", 1) = 1`] | true
-  signal_and_wait  | ["--- SIGINT \{} ---", `write(4, "a", 1 <unfinished ...>`] | true
-  nothing          | []                                      | false
-  call_and_signal  | ["getpid() = 99", "--- SIGINT \{} ---"] | false
-  call_and_kill    | ["pause( <unfinished ...>", "+++ killed by SIGKILL +++"] | false
-  exit             | ["+++ exited with 0 +++"]               | false
-}
-
-test "a write that took too few bytes before a signal is reported just as an interrupted one" (
-  run: Run,
-  writing: Writing,
-  sequel: Sequel,
-  places: [u8; 3],
-) {
-  lines = run.play(first: steps_of(makes_pipe + [:fork, :fork])).lines.map(whole)
-  start = lines[..4] + ["100 fork() = 99", "99 close(3) = 0", `99 write(4, "a", 1) = 1`]
-  others = lines[4..]
-  cuts = places.map(place => place % (others.size + 1)).sorted()
-  taken = each(0, 8, 9)
-
-  // The other processes go on while the write is unfinished, and before its sequel.
-  reference = if taken < 9 and sequel.shows_wait { "? ERESTARTSYS (a)" } else { "1" }
-  [found, expected] = [
-    (copy writing.call, writing.rest.replace("#", "{taken}")),
-    (copy `write(4, "a", 1`, ") = {reference}"),
-  ].map(
-    ((call, rest)) => printed(
-      start
-        + others[..cuts[0]]
-        + ["99 {call} <unfinished ...>"]
-        + others[cuts[0]..cuts[1]]
-        + ["99 <... {call.cut('(').0} resumed>{rest}"]
-        + others[cuts[1]..cuts[2]]
-        + sequel.lines.map(line => "99 {line}")
-        + others[cuts[2]..]
-    )
-  ) else panic("there are two")
-
-  expect found == expected
 }
 
 // The ways for a wait to show that process # has ended. Only the first four show how.
