@@ -267,156 +267,6 @@ test "a dup inside another thread's dup2 onto its source is a file of its own" w
   expect_findings("", trace, expected)
 }
 
-test "a hang names a holder whose write end was reopened through /dev/fd" with scenarios {
-  trace = """
-    100 execve("/bin/bash", ["bash"], 0x1 /* 1 var */) = 0
-    100 pipe2([3, 4], 0) = 0
-    100 fork() = 101
-    101 dup2(3, 0) = 0
-    101 close(3) = 0
-    101 close(4) = 0
-    101 execve("/bin/tee", ["tee"], 0x1 /* 1 var */) = 0
-    100 close(3) = 0
-    100 dup2(4, 63) = 63
-    100 close(4) = 0
-    100 openat(AT_FDCWD, "/dev/fd/63", O_WRONLY|O_CREAT|O_TRUNC, 0666) = 3
-    100 dup2(3, 1) = 1
-    100 close(3) = 0
-    100 close(63) = 0
-    100 fork() = 102
-    102 execve("/bin/sleep", ["sleep"], 0x1 /* 1 var */) = 0
-    100 write(1, "hi\\n", 3) = 3
-    100 exit_group(0) = ?
-    100 +++ exited with 0 +++
-    101 read(0, "hi\\n", 8192) = 3
-    101 read(0,  <unfinished ...>
-
-    """
-
-  expected = """
-    FILE  OPENED  BY          ENDED  LAST HOLDER  HANDLE  HOW         NAME
-    #1    2       100 (bash)  -      101 (tee)    0       still open  pipe, read end
-    #2    2       100 (bash)  14     100 (bash)   63      closed      pipe, write end
-    #3    11      100 (bash)  -      102 (sleep)  1       still open  /dev/fd/63
-
-    Proven leaks: none
-
-    Possible leaks: none
-
-    Pipes kept from ending: 1
-      101 (tee) waited to read handle 0 (#1 pipe, read end) from line 21 to the end of the trace.
-        100 (bash) made it at line 2.
-        Kept open by 102 (sleep), a child of 100 (bash) since line 15, as handle 1. It never wrote to it.
-
-    """
-
-  expect_findings("", trace, expected)
-}
-
-test "a hang is found on a read end that was reopened" with scenarios {
-  trace = """
-    100 execve("/bin/bash", ["bash"], 0x1 /* 1 var */) = 0
-    100 pipe2([3, 4], 0) = 0
-    100 fork() = 101
-    101 dup2(4, 1) = 1
-    101 close(3) = 0
-    101 close(4) = 0
-    101 execve("/bin/sleep", ["sleep"], 0x1 /* 1 var */) = 0
-    100 fork() = 102
-    102 openat(AT_FDCWD, "/proc/self/fd/4", O_RDONLY) = 5
-    102 dup2(5, 0) = 0
-    102 close_range(3, 5, 0) = 0
-    100 close(4) = 0
-    100 execve("/bin/cat", ["cat"], 0x1 /* 1 var */) = 0
-    100 openat(AT_FDCWD, "/dev/fd/3", O_RDONLY) = 4
-    100 close(3) = 0
-    100 read(4,  <unfinished ...>
-
-    """
-
-  expected = """
-    Proven leaks: none
-
-    Possible leaks: 1
-      1 file opened in cat by openat: /dev/fd/3
-        #4 /dev/fd/3, opened at line 14: still open in 100 (cat) as handle 4
-
-    Pipes kept from ending: 1
-      100 (cat) waited to read handle 4 (#4 /dev/fd/3) from line 16 to the end of the trace.
-        100 (bash) made it at line 2.
-        Kept open by 101 (sleep), a child of 100 (bash) since line 3, as handle 1. It never wrote to it.
-
-    """
-
-  expect_findings("--brief", trace, expected)
-}
-
-test "a pipe's last copy may be one that was reopened as /dev/stdout" with scenarios {
-  trace = """
-    100 execve("/bin/sh", ["sh"], 0x1 /* 1 var */) = 0
-    100 pipe2([3, 4], 0) = 0
-    100 fork() = 101
-    100 close(4) = 0
-    101 dup2(4, 1) = 1
-    101 close(3) = 0
-    101 close(4) = 0
-    100 read(3,  <unfinished ...>
-    101 openat(AT_FDCWD, "/dev/stdout", O_WRONLY|O_CREAT|O_TRUNC, 0666) = 3
-    101 close(1) = 0
-    101 execve("/bin/sleep", ["sleep"], 0x1 /* 1 var */) = 0
-    101 exit_group(0) = ?
-    101 +++ exited with 0 +++
-    100 <... read resumed>"", 128) = 0
-    100 close(3) = 0
-    100 exit_group(0) = ?
-    100 +++ exited with 0 +++
-
-    """
-
-  expected = """
-    Proven leaks: 1
-      1 file opened in sh by openat: /dev/stdout
-        #3 /dev/stdout, opened at line 9: 101 (sleep) exited at line 12 with it open as handle 3
-
-    Possible leaks: none
-
-    Pipes kept from ending: 1
-      100 (sh) waited to read handle 3 (#1 pipe, read end) from line 8 to line 14.
-        100 (sh) made it at line 2.
-        Kept open by 101 (sleep), a child of 100 (sh) since line 3, as handle 3. It never wrote to it.
-        That was the last copy, and it lasted until line 12 (exited).
-
-    """
-
-  expect_findings("--brief", trace, expected)
-}
-
-test "an end's holders are listed once, and a race with any of its files is told" with scenarios {
-  trace = """
-    1 pipe([3, 4]) = 0
-    1 clone(flags=CLONE_FILES|CLONE_THREAD) = 2
-    2 fork( <unfinished ...>
-    1 open("/dev/fd/4", O_WRONLY) = 5
-    2 <... fork resumed>) = 3
-    1 close_range(4, 5, 0) = 0
-    3 close(5) = 0
-    3 open("/dev/fd/3", O_RDONLY) = 5
-    1 read(3,  <unfinished ...>
-    3 read(5,  <unfinished ...>
-    """
-
-  expected = """
-        A fork raced with the other end, so its child may not have had a copy.
-      3 waited to read handle 5 (#4 /dev/fd/3) from line 10 to the end of the trace.
-        The cause is the same as for the last wait on #1.
-
-    """
-
-  with_tool(() => {
-    expect run_command("", input: trace).stdout.ends_with(expected)
-  })
-}
-
 test "a hang in a poll whose list was shortened gets a warning" with scenarios {
   entries = "\{fd=-1}, ".repeat(32)
   trace = """

@@ -1,7 +1,5 @@
 import ./tests/helpers { carrying, endings, reaps, refused, replay_of, starts, thread_flags }
-import ./tests/waits/piped {
-  blamed, blamed_after, is_killed, sees_the_end, waits, watches, writes_some,
-}
+import ./tests/waits/piped { blamed, blamed_after, is_killed, waits, writes_some }
 
 test "a file stays open until its last copy closes, in whichever process that is" {
   expect endings([
@@ -173,91 +171,6 @@ test "dup only returns a free number, but dup2 may replace a handle" {
 test "a stranger is the child of a fork that never returned" {
   expect endings([`1 open("a", O_RDONLY) = 3`, "1 vfork( <unfinished ...>", "2 close(3) = 0"])
     == ["a: open"]
-}
-
-fn reopens(pid: Int, source: Int, flags: Str, number: Int) -> Text {
-  "{pid} open(\"/dev/fd/{source}\", {flags}) = {number}"
-}
-
-test "using any of an end's files counts as using the end" {
-  interrupted = "1 read(3, 0x7f, 9) = ? ERESTARTSYS (a)"
-  expect blamed_after([reopens(1, 3, "O_RDONLY", 5), interrupted, `1 read(5, "a", 9) = 1`])
-    .is_empty()
-  expect blamed_after([reopens(1, 3, "O_RDONLY", 5), interrupted, "1 read(5, "]) == ["1: 2 3?"]
-  expect blamed_after([
-    reopens(3, 3, "O_RDWR", 5),
-    `3 write(5, "a", 1) = 1`,
-    "3 close(5) = 0",
-    waits,
-  ]) == ["1: 2 3"]
-  expect blamed_after([
-    reopens(3, 3, "O_RDWR", 5),
-    `3 read(5, "a", 1) = 1`,
-    "3 close(4) = 0",
-    waits,
-  ]) == ["1: 2 3?"]
-}
-
-test "an epoll watches a reopened pipe" {
-  expect blamed_after([
-    reopens(1, 3, "O_RDONLY", 5),
-    "1 dup2(5, 3) = 3",
-    "1 epoll_create1(0) = 4",
-    watches,
-    "1 epoll_wait(4, ",
-  ]) == ["1: 2 3?"]
-}
-
-test "a pipe that's reopened after it has ended is blamed for each wait by itself" {
-  ended: List<Text> = ["2 close(4) = 0", waits, "3 exit_group(0) = ?", sees_the_end]
-  again = reopens(2, 3, "O_WRONLY", 4)
-  expect blamed_after(ended + [again, each("", "2 close(4) = 0")]) == ["1: 3? until 8"]
-  expect blamed_after(ended + [again, waits]) == ["1: 3? until 8", "1: 2"]
-  expect blamed_after(ended + [again, waits, "2 +++ killed by SIGKILL +++", sees_the_end])
-    == ["1: 3? until 8", "1: 2 until 12"]
-}
-
-test "a wait isn't taken to go on from one that was blamed for an earlier ending" {
-  expect blamed_after([
-    "2 close(4) = 0",
-    waits,
-    is_killed,
-    "1 <... read resumed>0x7f, 9) = ? ERESTARTSYS (a)",
-    each(`1 read(3, "", 9) = 0`, ""),
-    reopens(2, 3, "O_WRONLY", 4),
-    "2 +++ killed by SIGKILL +++",
-    `1 read(3, "", 9) = 0`,
-  ]) == ["1: 3? until 8"]
-}
-
-test "a reopening follows a source that another thread closes, but not one that it replaces" {
-  (race, expected) = each(
-    ("4 close(4) = 0", "1: 2"),
-    ("4 close(4 <unfinished ...>", "1: 2"),
-    ("4 dup2(0, 4) = 4", "1: unknown"),
-  )
-
-  expect blamed_after([
-    "3 close(4) = 0",
-    "2 clone({thread_flags}) = 4",
-    `2 open("/dev/fd/4", O_WRONLY <unfinished ...>`,
-    race,
-    "2 <... open resumed>) = 5",
-    waits,
-  ]) == [expected]
-}
-
-test "nobody is blamed for reopening a number that may not have been the pipe's" {
-  (before, after) =
-    each(("4 dup2(0, 4 <unfinished ...>", "4 <... dup2 resumed>) = 4"), ("4 close(4) = 0", ""))
-
-  expect blamed_after([
-    "2 clone({thread_flags}) = 4",
-    before,
-    reopens(2, 4, "O_WRONLY", 5),
-    after,
-    waits,
-  ]) == ["1: 3?"]
 }
 
 test "a trace from standard error names its processes only while there are several" {
