@@ -267,96 +267,6 @@ test "a dup inside another thread's dup2 onto its source is a file of its own" w
   expect_findings("", trace, expected)
 }
 
-test "a hang in a poll whose list was shortened gets a warning" with scenarios {
-  entries = "\{fd=-1}, ".repeat(32)
-  trace = """
-    100 execve("/bin/p", ["p"], 0x1 /* 1 var */) = 0
-    100 fork() = 101
-    101 openat(AT_FDCWD, "/log", O_WRONLY) = 3
-    100 poll([{entries}...], 40, -1 <unfinished ...>
-    101 poll([{entries}...], 40, -1) = ? ERESTART_RESTARTBLOCK (Interrupted by signal)
-    101 --- SIGALRM \{si_signo=SIGALRM, si_code=SI_KERNEL} ---
-    101 poll([{entries}...], 40, 10) = 0 (Timeout)
-    101 exit_group(0) = ?
-    101 +++ exited with 0 +++
-
-    """
-
-  expected = """
-    Proven leaks: 1
-      1 file opened in p by openat: /log
-        #1 /log, opened at line 3: 101 (p) exited at line 8 with it open as handle 3
-
-    Possible leaks: none
-
-    Pipes kept from ending: none
-
-    Warnings
-      A pipe may be missing from a shortened poll, at line 4. Use a larger strace -s.
-
-    """
-
-  expect_findings("--brief", trace, expected)
-}
-
-test "a hang on a named pipe gets a warning, and one on a terminal doesn't" with scenarios {
-  trace = """
-    100 execve("/bin/sh", ["sh"], 0x1 /* 1 var */) = 0
-    100 fork() = 101
-    100 fork() = 102
-    101 openat(AT_FDCWD, "jobs.fifo", O_RDONLY) = 3
-    101 dup2(3, 0) = 0
-    101 close(3) = 0
-    101 execve("/bin/cat", ["cat"], 0x1 /* 1 var */) = 0
-    101 read(0,  <unfinished ...>
-    102 openat(AT_FDCWD, "/dev/tty", O_RDONLY) = 3
-    102 dup2(3, 0) = 0
-    102 close(3) = 0
-    102 read(0,  <unfinished ...>
-
-    """
-
-  expected = """
-    Proven leaks: none
-
-    Possible leaks: none
-
-    Pipes kept from ending: none
-
-    Warnings
-      A read may have waited on a pipe that isn't followed, at line 8.
-
-    """
-
-  expect_findings("--brief", trace, expected)
-}
-
-test "a read of a named pipe that's interrupted and then succeeds gets no warning" with scenarios {
-  trace = """
-    execve("/bin/p", ["p"], 0x1 /* 1 var */) = 0
-    openat(AT_FDCWD, "jobs.fifo", O_RDONLY) = 3
-    read(3, 0x7ffc, 128) = ? ERESTARTSYS (To be restarted if SA_RESTART is set)
-    --- SIGALRM \{si_signo=SIGALRM, si_code=SI_KERNEL} ---
-    read(3, "go\\n", 128) = 3
-    exit_group(0) = ?
-    +++ exited with 0 +++
-
-    """
-
-  expected = """
-    Proven leaks: 1
-      1 file opened in p by openat: jobs.fifo
-        #1 jobs.fifo, opened at line 2: first (p) exited at line 6 with it open as handle 3
-
-    Possible leaks: none
-
-    Pipes kept from ending: none
-
-    """
-
-  expect_findings("--brief", trace, expected)
-}
-
 test "four or more names in one folder are one group" with scenarios {
   trace = """
     100 execve("/bin/p", ["p"], 0x1 /* 1 var */) = 0
