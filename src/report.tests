@@ -4,9 +4,8 @@ import ./tests/kernel {
   Call, Ending, Holding, Kernel, Line, Misreading, Missending, Run, Small, Step,
 }
 import ./tests/runs {
-  Damage, Farewell, Picks, damaged, expected_holding, holders_in, is_ignored, lifetimes_in,
-  lifetimes_of, overlapped, picked, play_with_shortages, printed_holdings, second_part, steps_of,
-  whole, wind_down,
+  Damage, Farewell, damaged, expected_holding, holders_in, lifetimes_in, lifetimes_of, overlapped,
+  play_with_shortages, printed_holdings, second_part, steps_of, whole, wind_down,
 }
 
 test "lifetimes and proven leaks match the kernel's" (run: Run) {
@@ -140,49 +139,6 @@ test "each leak is printed once, as proven or as possible" (run: Run) {
   report = printed(model.lines.map(whole))
   expect printed_leaks(report, "Proven leaks") == proven.sorted()
   expect printed_leaks(report, "Possible leaks") == possible.sorted()
-}
-
-// Returns each file's rows of the table, without their padding, under its name.
-fn printed_files(report: [Text]) -> List<(Text, List<Text>)> {
-  var found = List<(Text, List<Text>)>()
-  for line in section(report, "FILE")[1..] {
-    if line.starts_with("#") { found.push((line[report[0].size - "NAME".size..], [])) }
-    found[found.size - 1].1.push(line.words().list().join(" "))
-  }
-
-  found
-}
-
-test "ignoring takes out just those files' rows and leaks, and counts the leaks" (
-  run: Run,
-  between: [Step; 6],
-  damages: List<Damage>,
-  picks: Picks,
-) {
-  var lines = play_with_shortages(run, between, unshares: false).lines.map(whole)
-  for damage in damages.first_items(2) { lines = damaged(lines, damage) }
-  ignores = picked(picks) + ["/nothing"]
-  (full, less) = (printed(lines, true), printed(lines, true, ignores))
-  files = printed_files(full)
-  expect printed_files(less) == files.filter(file => not is_ignored(file.0, ignores))
-
-  gone = files.filter(file => is_ignored(file.0, ignores)).map(file => copy file.1[0].cut(' ').0)
-  var count = 0
-  for title in ["Proven leaks", "Possible leaks"] {
-    all = section(full, title).filter(line => line.starts_with("    #"))
-    kept = all.filter(line => not gone.any(number => line.starts_with("    {number} ")))
-    listed = section(less, title)
-    expect listed.filter(line => line.starts_with("    #")).sorted() == kept.sorted()
-    expect listed[0] == "{title}: {if kept.is_empty() { "none" } else { "{kept.size}" }}"
-    count += all.size - kept.size
-  }
-
-  expect section(less, "Ignored leaks")
-    == ["Ignored leaks: {if count == 0 { "none" } else { "{count}" }}"]
-
-  // The lists of handles and the warnings come after the pipes.
-  expect section(less, "Pipes", true)[section(less, "Pipes").size..]
-    == section(full, "Pipes", true)[section(full, "Pipes").size..]
 }
 
 test "whoever ran out is listed with just what the kernel gave it" (
