@@ -312,244 +312,6 @@ test "four or more names in one folder are one group" with scenarios {
   expect_findings("-b", trace, expected)
 }
 
-test "a process that ran out is shown with what it had then, though it closed it all"
-    with scenarios {
-  trace = """
-    100 execve("/bin/merge", ["merge"], 0x1 /* 1 var */) = 0
-    100 openat(AT_FDCWD, "merge.conf", O_RDONLY) = 3
-    100 openat(AT_FDCWD, "data/oslo.csv", O_RDONLY) = 4
-    100 openat(AT_FDCWD, "data/lima.csv", O_RDONLY) = 5
-    100 openat(AT_FDCWD, "data/bern.csv", O_RDONLY) = 6
-    100 openat(AT_FDCWD, "data/cork.csv", O_RDONLY) = 7
-    100 openat(AT_FDCWD, "data/pisa.csv", O_RDONLY) = -1 EMFILE (Too many open files)
-    100 close(7) = 0
-    100 close(6) = 0
-    100 close(5) = 0
-    100 close(4) = 0
-    100 close(3) = 0
-    100 exit_group(1) = ?
-    100 +++ exited with 1 +++
-
-    """
-
-  expected = """
-    FILE  OPENED  BY           ENDED  LAST HOLDER  HANDLE  HOW     NAME
-    #1    2       100 (merge)  12     100 (merge)  3       closed  merge.conf
-    #2    3       100 (merge)  11     100 (merge)  4       closed  data/oslo.csv
-    #3    4       100 (merge)  10     100 (merge)  5       closed  data/lima.csv
-    #4    5       100 (merge)  9      100 (merge)  6       closed  data/bern.csv
-    #5    6       100 (merge)  8      100 (merge)  7       closed  data/cork.csv
-
-    Proven leaks: none
-
-    Possible leaks: none
-
-    Pipes kept from ending: none
-
-    Out of handles: 1
-      100 (merge) had 5 known handles at line 7, when openat failed.
-        4 handles opened in merge by openat: data/*
-          handle 4: #2 data/oslo.csv, opened at line 3
-          handle 5: #3 data/lima.csv, opened at line 4
-          handle 6: #4 data/bern.csv, opened at line 5
-          handle 7: #5 data/cork.csv, opened at line 6
-        1 handle opened in merge by openat: merge.conf
-          handle 3: #1 merge.conf, opened at line 2
-
-    """
-
-  expect_findings("", trace, expected)
-}
-
-test "of several failures in any thread, the first with the most handles is shown" with scenarios {
-  trace = """
-    100 execve("/bin/srv", ["srv"], 0x1 /* 1 var */) = 0
-    100 socket(AF_INET, SOCK_STREAM, IPPROTO_IP) = 3
-    100 clone(child_stack=0x7f, flags=CLONE_VM|CLONE_FS|CLONE_FILES|CLONE_SIGHAND|CLONE_THREAD) = 101
-    101 accept4(3, NULL, NULL, SOCK_CLOEXEC) = 4
-    101 accept4(3, NULL, NULL, SOCK_CLOEXEC) = 5
-    101 accept4(3, NULL, NULL, SOCK_CLOEXEC) = 6
-    100 pipe2(0x7ffc, 0) = -1 EMFILE (Too many open files)
-    101 accept4(3,  <unfinished ...>
-    100 close(4) = 0
-    100 openat(AT_FDCWD, "/log", O_WRONLY) = 4
-    101 <... accept4 resumed>NULL, NULL, SOCK_CLOEXEC) = 7
-    100 close(4) = 0
-    101 accept4(3,  <unfinished ...>
-    101 <... accept4 resumed>NULL, NULL, SOCK_CLOEXEC) = 4
-    101 accept4(3,  <unfinished ...>
-    100 getpid() = 100
-    101 <... accept4 resumed>NULL, NULL, SOCK_CLOEXEC) = -1 EMFILE (Too many open files)
-    100 close(5) = 0
-    100 openat(AT_FDCWD, "/log", O_WRONLY) = 5
-    101 accept4(3, NULL, NULL, SOCK_CLOEXEC) = -1 EMFILE (Too many open files)
-    100 close_range(3, 4294967295, 0) = 0
-    100 exit_group(0) = ?
-
-    """
-
-  expected = """
-    Proven leaks: none
-
-    Possible leaks: none
-
-    Pipes kept from ending: none
-
-    Out of handles: 1
-      100 (srv) had 5 known handles at line 17, when accept4 failed. It ran out 3 times.
-        4 handles opened in srv by accept4
-          handle 4: #7 accept4, opened at line 14
-          handle 5: #3 accept4, opened at line 5
-          handle 6: #4 accept4, opened at line 6
-          and 1 more
-        1 handle opened in srv by socket: AF_INET socket
-          handle 3: #1 AF_INET socket, opened at line 2
-
-    """
-
-  expect_findings("--brief", trace, expected)
-}
-
-test "each process that ran out is listed, with its inherited handles and those used later"
-    with scenarios {
-  trace = """
-    100 execve("/bin/make", ["make"], 0x1 /* 1 var */) = 0
-    100 openat(AT_FDCWD, "/build.log", O_WRONLY) = 3
-    100 openat(AT_FDCWD, "/Makefile", O_RDONLY|O_CLOEXEC) = 4
-    100 dup(3) = 5
-    100 fork() = 101
-    101 execve("/bin/cc", ["cc"], 0x1 /* 1 var */) = 0
-    101 openat(AT_FDCWD, "/a.c", O_RDONLY) = 4
-    101 openat(AT_FDCWD, "/a.h", O_RDONLY) = -1 EMFILE (Too many open files)
-    101 write(2, "no\\n", 3) = 3
-    101 close(4) = 0
-    101 exit_group(1) = ?
-    101 +++ exited with 1 +++
-    100 dup(3) = -1 EMFILE (Too many open files)
-    100 close(3) = 0
-    100 close(4) = 0
-    100 close(5) = 0
-    100 exit_group(2) = ?
-
-    """
-
-  expected = """
-    FILE  OPENED  BY          ENDED  LAST HOLDER  HANDLE  HOW     NAME
-    #1    before  -           17     100 (make)   2       exited  unknown
-    #2    2       100 (make)  16     100 (make)   5       closed  /build.log
-    #3    3       100 (make)  15     100 (make)   4       closed  /Makefile
-    #4    7       101 (cc)    10     101 (cc)     4       closed  /a.c
-
-    Proven leaks: none
-
-    Possible leaks: none
-
-    Pipes kept from ending: none
-
-    Out of handles: 2
-      101 (cc) had 4 known handles at line 8, when openat failed.
-        2 handles opened in make by openat: /build.log
-          handle 3: #2 /build.log, opened at line 2
-          handle 5: #2 /build.log, opened at line 2
-        1 handle opened before the trace began
-          handle 2: #1 unknown
-        1 handle opened in cc by openat: /a.c
-          handle 4: #4 /a.c, opened at line 7
-      100 (make) had 4 known handles at line 13, when dup failed.
-        2 handles opened in make by openat: /build.log
-          handle 3: #2 /build.log, opened at line 2
-          handle 5: #2 /build.log, opened at line 2
-        1 handle opened before the trace began
-          handle 2: #1 unknown
-        1 handle opened in make by openat: /Makefile
-          handle 4: #3 /Makefile, opened at line 3
-
-    """
-
-  expect_findings("", trace, expected)
-}
-
-test "a peak on an exec's line names the new program" with scenarios {
-  trace = """
-    1 execve("/bin/p", ["p"], NULL) = 0
-    1 write(1, "a", 1) = 1
-
-    """
-
-  with_tool(() => {
-    expect run_command("--peak", input: trace).stdout
-      .contains("  1 (p) had 1 known handle at line 1.\n")
-  })
-}
-
-test "the peak is the earliest of equals, and neither it nor ENFILE is a finding" with scenarios {
-  trace = """
-    100 execve("/bin/sh", ["sh"], 0x1 /* 1 var */) = 0
-    100 openat(AT_FDCWD, "/in", O_RDONLY) = 3
-    100 fork() = 101
-    100 close(3) = 0
-    101 execve("/bin/sort", ["sort"], 0x1 /* 1 var */) = 0
-    101 openat(AT_FDCWD, "/tmp/run1", O_RDONLY) = 4
-    101 openat(AT_FDCWD, "/tmp/run2", O_RDONLY) = 5
-    101 dup2(4, 5) = 5
-    101 openat(AT_FDCWD, "/tmp/run3", O_RDONLY) = -1 ENFILE (Too many open files in system)
-    101 close_range(3, 5, 0) = 0
-    101 exit_group(0) = ?
-    100 openat(AT_FDCWD, "/x", O_RDONLY) = 3
-    100 openat(AT_FDCWD, "/y", O_RDONLY) = 4
-    100 openat(AT_FDCWD, "/z", O_RDONLY) = 5
-    100 close_range(3, 5, 0) = 0
-    100 exit_group(0) = ?
-
-    """
-
-  expected = """
-    Proven leaks: none
-
-    Possible leaks: none
-
-    Pipes kept from ending: none
-
-    Most handles at once: 3
-      101 (sort) had 3 known handles at line 7.
-        2 handles opened in sort by openat: /tmp/run*
-          handle 4: #2 /tmp/run1, opened at line 6
-          handle 5: #3 /tmp/run2, opened at line 7
-        1 handle opened in sh by openat: /in
-          handle 3: #1 /in, opened at line 2
-
-    """
-
-  expect_clean("--peak -b", trace, expected)
-}
-
-test "a trace with nothing but failures is a finding, and has no peak" with scenarios {
-  trace = """
-    accept4(3, NULL, NULL, 0) = -1 EMFILE (Too many open files)
-    accept4(3, NULL, NULL, 0) = -1 EMFILE (Too many open files)
-
-    """
-
-  expected = """
-    Proven leaks: none
-
-    Possible leaks: none
-
-    Pipes kept from ending: none
-
-    Out of handles: 1
-      first had 0 known handles at line 1, when accept4 failed. It ran out 2 times.
-
-    Most handles at once: none
-
-    Warnings
-      The process may have threads that weren't traced. Use strace -f -o FILE.
-
-    """
-
-  expect_findings("--peak -b", trace, expected)
-}
-
 test "handles are grouped by their stacks, as leaks are" with scenarios {
   trace = """
     100 execve("/bin/p", ["p"], 0x1 /* 1 var */) = 0

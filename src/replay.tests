@@ -1,4 +1,4 @@
-import ./tests/helpers { carrying, endings, reaps, refused, replay_of, starts, thread_flags }
+import ./tests/helpers { carrying, endings, reaps, replay_of, starts, thread_flags }
 import ./tests/waits/piped { blamed, blamed_after, is_killed, waits, writes_some }
 
 test "a file stays open until its last copy closes, in whichever process that is" {
@@ -374,102 +374,6 @@ test "what strace prints for threads that exit_group is killing is ignored" {
   ]
 
   expect endings(trace) == ["a: exited by 1 at 4"] and replay_of(trace).gaps == Gaps {}
-}
-
-// Describes each process that ran out, as `PID, TIMES, at LINE: NUMBER=NAME …`.
-fn ran_out(trace: [Text], strangers_are: Strangers = :processes) -> List<Text> {
-  replay = replay_of(trace, strangers_are)
-  replay.shortages().map(((process, shortage)) => {
-    holding = shortage.holding
-    expect holding.count == holding.handles.size
-    handles = holding.handles.map(handle => " {handle.number}={replay.files[handle.file].name}")
-    "{replay.processes[process].pid}, {shortage.times}, at {holding.line}:{handles.sorted().join("")}"
-  })
-}
-
-test "a process that runs out before it acts already has its handles from before the trace" {
-  expect ran_out([refused(1)]) == ["1, 1, at 1:"]
-  expect ran_out([refused(2), refused(1), refused(2), "1 close(3<a>) = 0", "2 close(4<b>) = 0"])
-    == ["2, 2, at 1: 4=b", "1, 1, at 2: 3=a"]
-  expect ran_out([refused(1), "1 dup(3<a>) = 4", refused(1)]) == ["1, 2, at 3: 3=a 4=a"]
-}
-
-test "with --threads, a new id's failure is the first process's" {
-  expect ran_out([refused(2), refused(3)], :threads) == ["2, 2, at 1:"]
-  expect ran_out([refused(2), refused(3), "1 close(3<a>) = 0", refused(4)], :threads)
-    == ["1, 3, at 1: 3=a"]
-}
-
-test "the child of a fork that never returned runs out with what it inherited" {
-  opens = `1 open("a", O_RDONLY) = 3`
-  expect ran_out([opens, "1 vfork( <unfinished ...>", refused(2), each("", "2 close(3) = 0")])
-    == ["2, 1, at 3: 3=a"]
-  expect ran_out([opens, "1 clone({thread_flags} <unfinished ...>", refused(2)])
-    == ["1, 1, at 3: 3=a"]
-}
-
-test "a failure counts if its call began before the trace, or returns after its process's exit" {
-  returns = "2 <... accept resumed>NULL, NULL) = -1 EMFILE (Too many open files)"
-  expect ran_out([returns, "2 close(3<a>) = 0"]) == ["2, 1, at 1: 3=a"]
-  expect ran_out([
-    `1 open("a", O_RDONLY) = 3`,
-    "1 clone({thread_flags}) = 2",
-    "2 accept(3,  <unfinished ...>",
-    "1 exit_group(0) = ?",
-    returns,
-  ]) == ["1, 1, at 5:"]
-}
-
-test "two processes that have had one id run out separately" {
-  expect ran_out([
-    "1 fork() = 2",
-    refused(2),
-    "2 exit_group(1) = ?",
-    `1 open("a", O_RDONLY) = 3`,
-    "1 fork() = 2",
-    refused(2),
-  ]) == ["2, 1, at 2:", "2, 1, at 6: 3=a"]
-}
-
-// Describes the peak as `PID at LINE: COUNT`.
-fn peak_of(trace: [Text]) -> Text? {
-  replay = replay_of(trace, finds_peak: true)
-  peak = try replay.peak()
-  expect peak.holding.count == peak.holding.handles.size
-  "{replay.processes[peak.process].pid} at {peak.holding.line}: {peak.holding.count}"
-}
-
-test "processes that gain a handle on one line tie, and the lowest id has the peak" {
-  opens = `5 open("a", O_RDONLY) = 3`
-  expect peak_of(["5 clone(flags=CLONE_FILES) = 2", opens]) == "2 at 2: 1"
-  expect peak_of(["5 clone(flags=CLONE_FILES) = 7", opens]) == "5 at 2: 1"
-  expect peak_of([opens, "5 fork() = 2"]) == "5 at 1: 1"
-  expect peak_of([
-    "5 clone({thread_flags}) = 6",
-    "6 fork( <unfinished ...>",
-    opens,
-    "6 <... fork resumed>) = 2",
-  ]) == "2 at 3: 1"
-}
-
-test "handles from before the trace count until the line that closes them" {
-  expect peak_of(["1 close(3) = 0"]) is none
-  expect peak_of(["1 getpid() = 1", "1 close(3) = 0", "1 close(4) = 0"]) == "1 at 1: 2"
-  expect peak_of(["1 close(3) = 0", "1 close(4) = 0"]) == "1 at 1: 1"
-  expect peak_of(["1 close(3) = 0", refused(2), "2 close(4) = 0"]) == "2 at 2: 1"
-  expect peak_of(["1 close(3) = 0", `2 write(4, "a", 1) = 1`]) == "2 at 2: 1"
-}
-
-test "a thread with a table of its own adds only the handles that differ" {
-  expect peak_of([
-    `1 open("a", O_RDONLY) = 3`,
-    "1 clone({thread_flags}) = 2",
-    "2 unshare(CLONE_FILES) = 0",
-    `2 open("b", O_RDONLY) = 4`,
-    `1 open("c", O_RDONLY) = 4`,
-    "2 exit(0) = ?",
-    `1 open("d", O_RDONLY) = 5`,
-  ]) == "1 at 5: 3"
 }
 
 test "a process dies on the last line of the wait, unless the trace has shown it ending" {

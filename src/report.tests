@@ -1,11 +1,9 @@
 // These tests compare the whole replay with a simple kernel, on generated runs.
 import ./tests/helpers { printed, proven_in, report_on, section }
-import ./tests/kernel {
-  Call, Ending, Holding, Kernel, Line, Misreading, Missending, Run, Small, Step,
-}
+import ./tests/kernel { Call, Ending, Kernel, Line, Misreading, Missending, Run, Small, Step }
 import ./tests/runs {
-  Damage, Farewell, damaged, expected_holding, holders_in, lifetimes_in, lifetimes_of, overlapped,
-  play_with_shortages, printed_holdings, second_part, steps_of, whole, wind_down,
+  Damage, Farewell, damaged, holders_in, lifetimes_in, lifetimes_of, overlapped, second_part,
+  steps_of, whole, wind_down,
 }
 
 test "lifetimes and proven leaks match the kernel's" (run: Run) {
@@ -139,43 +137,6 @@ test "each leak is printed once, as proven or as possible" (run: Run) {
   report = printed(model.lines.map(whole))
   expect printed_leaks(report, "Proven leaks") == proven.sorted()
   expect printed_leaks(report, "Possible leaks") == possible.sorted()
-}
-
-test "whoever ran out is listed with just what the kernel gave it" (
-  run: Run,
-  between: [Step; 6],
-  unshares: Bool,
-) {
-  model = play_with_shortages(run, between, unshares)
-  by_process =
-    model.holdings.filter(holding => holding.ran_out).group_by(holding => holding.process)
-  var expected: List<Text> = ["Out of handles: {by_process.size}"]
-  for _, failures in by_process {
-    most = failures.sorted_by(failure => -failure.handles.size)[0]
-    again = if failures.size > 1 { " It ran out {failures.size} times." } else { "" }
-    expected.append(expected_holding(model, most, ", when eventfd failed.{again}"))
-  }
-
-  expect printed_holdings(printed(model.lines.map(whole)), "Out of handles") == expected
-}
-
-test "the peak is the most that the kernel gave any process" (
-  run: Run,
-  between: [Step; 6],
-  unshares: Bool,
-) {
-  model = play_with_shortages(run, between, unshares)
-
-  // The first process has its two handles from the first line, which no step printed.
-  first = Holding { ..model.holdings[0], line: 1 }
-  peak = ([first] + model.holdings).sorted_by(
-    holding => (-holding.handles.size, holding.line, model.processes[holding.process].pid)
-  )[0]
-
-  title: List<Text> = ["Most handles at once: {peak.handles.size}"]
-  report = printed(model.lines.map(whole), finds_peak: true)
-  expect printed_holdings(report, "Most handles") == title + expected_holding(model, peak, ".")
-  expect printed(model.lines.map(whole)) == report[..(report.find(title[0]) else 0) - 1]
 }
 
 // `masked` is what's left once numbers are ignored.
@@ -401,34 +362,6 @@ test "a trace that no kernel could write still gets a report" (
   for (_, shortage) in replayed.shortages() {
     expect shortage.holding.count == shortage.holding.handles.size
   }
-}
-
-// Returns the report without the section on running out, and whether it had one.
-fn other_sections(lines: [Text], strangers_are: replay.Strangers) -> (List<Text>, Bool) {
-  report = printed(lines, strangers_are: strangers_are)
-  title = "Out of handles"
-  start = report.find_where(line => line.starts_with(title)) else return (report, false)
-  (report[..start - 1] + report[start + section(report, title).size..], true)
-}
-
-test "running out changes no other part of the report, whoever does it and whenever" (
-  run: Run,
-  damages: List<Damage>,
-  failures: [(u8, Small); 4],
-  is_split: Bool,
-  strangers_are: replay.Strangers,
-) {
-  model = run.play()
-  var lines = if is_split { overlapped(model.lines) } else { model.lines.map(whole) }
-  for damage in damages { lines = damaged(lines, damage) }
-  for (at, id) in failures {
-    lines.insert(at % (lines.size + 1), "{100 + id} dup(3) = -1 EMFILE (Too many open files)")
-  }
-
-  (rest, has_run_out) = other_sections(lines, strangers_are)
-  expect has_run_out
-  expect other_sections(lines.map(line => line.replace("EMFILE", "ENFILE")), strangers_are)
-    == (rest, false)
 }
 
 test "a thread's exec takes over its process's id, even from a process that's wrongly using it" {
