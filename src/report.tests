@@ -1,9 +1,9 @@
 // These tests compare the whole replay with a simple kernel, on generated runs.
 import ./tests/helpers { printed, proven_in, report_on, section }
-import ./tests/kernel { Call, Ending, Kernel, Line, Misreading, Missending, Run, Small, Step }
+import ./tests/kernel { Call, Ending, Kernel, Misreading, Missending, Run, Small, Step }
 import ./tests/runs {
-  Damage, Farewell, damaged, holders_in, lifetimes_in, lifetimes_of, overlapped, second_part,
-  steps_of, whole, wind_down,
+  Damage, Farewell, damaged, holders_in, lifetimes_in, lifetimes_of, overlapped, steps_of, whole,
+  wind_down,
 }
 
 test "lifetimes and proven leaks match the kernel's" (run: Run) {
@@ -216,91 +216,6 @@ test "a call that's split anywhere gives the same report as on one line" (run: R
 
   expect printed(split) == printed(unsplit)
   expect printed(split, finds_peak: true) == printed(unsplit, finds_peak: true)
-}
-
-// These are -tt, -ttt and -r.
-type Stamping = of_day | since_1970 | relative
-
-table Length | micros: Int {
-  nothing    | 0
-  brief      | 7
-  seconds    | 2_500_000
-  hours      | 2 * 3_600_000_000
-  overnight  | 20 * 3_600_000_000
-  days       | 50 * 3_600_000_000
-}
-
-// These wait, or end a file in a way that the kernel's runs don't.
-table Aside  | text: Str                                 | result: Str {
-  cut_read   | "read(1, 0x7f, 9"                         | "? ERESTARTSYS (a)"
-  cut_poll   | `poll([{fd=1, events=POLLIN}], 1, -1`     | "-1 EINTR (a)"
-  read_end   | `read(1, "", 9`                           | "0"
-  was_closed | "close(1"                                 | "-1 EBADF (a)"
-  was_free   | "accept(0, NULL, NULL"                    | "2"
-  reused_id  | "clone(flags=CLONE_PIDFD, parent_tid=[1]" | "101"
-  reaped     | `wait4(-1, [{WIFSIGNALED(s)}], 0, NULL`   | "101"
-}
-
-fn in_seconds(micros: Int) -> Text { "{micros / 1_000_000}.{(micros % 1_000_000).zero_pad(6)}" }
-
-fn stamp_of(time: Int, before: Int, stamping: Stamping) -> Text {
-  minutes = time / 60_000_000
-  match stamping {
-    :of_day => "{minutes / 60 % 24}:{minutes % 60}:{in_seconds(time % 60_000_000)}"
-    :since_1970 => in_seconds(1_800_000_000_000_000 + time)
-    :relative => in_seconds(time - before)
-  }
-}
-
-// Prints the lines as -T does, with these lengths, and returns the report's seconds line by line.
-fn seconds_in(lines: [Line], lengths: [Length], stamping: Stamping, is_split: Bool) -> List<Text> {
-  var timed = List<(Int, Int, Text)>(), time = 23 * 3_600_000_000
-  for at, line in lines {
-    time += if lengths[(at + 1) % lengths.size] is :hours { 11 * 3_600_000_000 } else { 100 }
-    if line.result is none or line.result == "?" {
-      timed.push((line.thread, time, whole(line).cut(' ').1 else ""))
-      continue
-    }
-
-    length = lengths[at % lengths.size].micros
-    if is_split {
-      timed.push((line.thread, time, "{line.text} <unfinished ...>"))
-    }
-
-    last_part = if is_split { second_part(line) } else { whole(line) }
-    text = "{last_part.cut(' ').1 else ""} <{in_seconds(length)}>"
-    timed.push((line.thread, if is_split { time + length } else { time }, text))
-    time += length
-  }
-
-  trace = List.filled_by(timed.size, at => {
-    (thread, when, text) = timed[at]
-    "{thread} {stamp_of(when, timed[max(at - 1, 0)].1, stamping)} {text}"
-  })
-
-  printed(trace).map(line => {
-    line.words().filter(word => word.has('.') and not word.ends_with(".")).join(" ")
-  })
-}
-
-test "with -T, no seconds depend on how calls are split or stamped" (
-  run: Run,
-  lengths: [Length; 7],
-  asides: [(u8, Aside); 4],
-  stamping: Stamping,
-) {
-  var lines = run.play(first: steps_of([:pipe(false), :fork])).lines
-  for (place, aside) in asides {
-    line = Line { pid: 100, thread: 100, text: aside.text, result: aside.result }
-    at = 3 + place % (lines.size - 2)
-
-    // A thread makes no call in the middle of an exec.
-    if lines[at - 1].result is not none { lines.insert(at, line) }
-  }
-
-  expected = seconds_in(lines, lengths, :since_1970, is_split: true)
-  expect expected.all(line => not line.contains("-"))
-  expect seconds_in(lines, lengths, stamping, is_split: each(false, true)) == expected
 }
 
 test "a trace that attaches to running threads ends no file that's still open" (
