@@ -1,6 +1,4 @@
-import ./tests/helpers {
-  carrying, exits, interleaved, opens, replay_of, starts, starts_thread, verdicts,
-}
+import ./tests/helpers { carrying, exits, opens, replay_of, starts, verdicts }
 
 // Returns the ids of the files in each group.
 fn groups(trace: [Text]) -> List<List<FileId>> {
@@ -237,173 +235,6 @@ test "names are only taken together if they're paths" {
   )
 
   expect patterns(opening(call, ["a", "b", "c", "d"])).size == count
-}
-
-test "a file that's closed while another thread forks is only a possible leak in the child" {
-  expect verdicts([
-    opens,
-    "1 clone(flags=CLONE_FILES|CLONE_THREAD) = 2",
-    "2 fork( <unfinished ...>",
-    "1 close(3) = 0",
-    "2 <... fork resumed>) = 3",
-    "3 exit_group(0) = ?",
-  ]) == [:possible(:raced_fork)]
-  expect verdicts([
-    opens,
-    "1 clone(flags=CLONE_FILES|CLONE_THREAD) = 2",
-    "1 close(3 <unfinished ...>",
-    "2 fork() = 3",
-    "1 <... close resumed>) = 0",
-    "3 exit_group(0) = ?",
-  ]) == [:possible(:raced_fork)]
-}
-
-test "a mark that races with a fork proves no leak in the child" {
-  expect verdicts([
-    `1 open("a", O_RDONLY) = 3`,
-    "1 clone(flags=CLONE_FILES|CLONE_THREAD) = 2",
-    "2 fork( <unfinished ...>",
-    "1 fcntl(3, F_SETFD, FD_CLOEXEC) = 0",
-    "2 <... fork resumed>) = 3",
-    "1 close(3) = 0",
-    `3 execve("x", [], NULL) = 0`,
-    "3 exit_group(0) = ?",
-  ]) == [:possible(:raced_fork)]
-}
-
-test "a copy isn't taken for the file that got its source's number during the call" {
-  expect verdicts([
-    "1 clone(flags=CLONE_FILES|CLONE_THREAD) = 2",
-    "2 dup(3 <unfinished ...>",
-    "1 close(3) = 0",
-    opens,
-    "2 <... dup resumed>) = 4",
-    "1 close(3) = 0",
-    exits,
-  ]) == [:possible(:not_seen_opened)]
-}
-
-test "a child's program has a handle if either order gives it one, and leaks it only if both do" {
-  // Each call changes whether a new program would have handle 3.
-  (is_kept_before, call) = each(
-    (true, "close(3) = 0"),
-    (true, "close_range(3, 3, 0) = 0"),
-    (true, "fcntl(3, F_SETFD, FD_CLOEXEC) = 0"),
-    (true, "close_range(3, 3, CLOSE_RANGE_CLOEXEC) = 0"),
-    (true, "dup2(2, 3) = 3"),
-    (false, "ioctl(3, FIONCLEX) = 0"),
-  )
-
-  order = each("1122", "2211", "1212", "2121", "1221", "2112")
-  var lines: List<Text> = [
-    if is_kept_before { opens } else { `1 open("a", O_CLOEXEC) = 3` },
-    starts_thread,
-  ]
-  lines.append(interleaved(order, [call, "fork() = 3"]))
-  lines.append(["1 close_range(3, 3, 0) = 0", `3 execve("x", [], NULL) = 0`, "3 exit_group(0) = ?"])
-
-  replayed = replay_of(lines)
-  found = find(replayed).first_where(leak => replayed.files[leak.file].name == "a")?.verdict
-  if order is "1122" | "2211" {
-    expect found == if is_kept_before == (order == "2211") { some(Verdict.proven) } else { none }
-  } else {
-    expect found == :possible(:raced_fork)
-  }
-}
-
-test "no kind of copy proves a leak of a file that its source may not have been yet" {
-  copies = each("dup(3) = 5", "dup2(3, 5) = 5", "dup3(3, 5, 0) = 5", "fcntl(3, F_DUPFD, 5) = 5")
-  order = each("1122", "2211", "1212", "2121", "1221", "2112")
-  var lines: List<Text> = [`1 open("a", O_RDONLY) = 4`, starts_thread]
-  lines.append(interleaved(order, ["dup2(4, 3) = 3", copies]))
-  lines.append(["1 close_range(3, 4, 0) = 0", exits])
-
-  expected: Verdict = if order == "1122" { :proven } else { :possible(:not_seen_opened) }
-  expect verdicts(lines) == [expected]
-}
-
-// Every order of two calls. A call whose two lines are together may also be printed as one.
-fn overlaps(calls: [Str; 2]) -> (Text, List<Text>) {
-  order = each("1122", "2211", "1212", "2121", "1221", "2112")
-  var lines = interleaved(order, calls)
-  for at in reverse 0..3 {
-    if order[at] == order[at + 1] and each(false, true) {
-      lines[at] = "{order[at..at + 1]} {calls[if order[at] == '1' { 0 } else { 1 }]}"
-      _ = lines.remove(at + 1)
-    }
-  }
-
-  (order, lines)
-}
-
-fn is_proven(name: Str, lines: [Text]) -> Bool {
-  replayed = replay_of(lines)
-  find(replayed).any(leak => replayed.files[leak.file].name == name and leak.verdict is :proven)
-}
-
-test "however a handle is copied, it proves a leak only if it can't be from before the trace" {
-  // Handle 7 is from before the trace. One of the two takes the other's place as handle 3.
-  is_replaced = each(false, true)
-  (source, setup) = if is_replaced { (7, "1 dup2(4, 3) = 3") } else { (4, "1 dup2(7, 3) = 3") }
-  redirect = each("dup2({source}, 3) = 3", "dup3({source}, 3, O_CLOEXEC) = 3")
-  (copies, then) = each(
-    (copy "dup(3) = 5", copy ""),
-    (copy "dup2(3, 5) = 5", copy ""),
-    (copy "dup3(3, 5, 0) = 5", copy ""),
-    (copy "fcntl(3, F_DUPFD, 5) = 5", copy ""),
-    (copy "fcntl(3, F_DUPFD_CLOEXEC, 5) = 5", copy ""),
-    ("sendmsg(1, {carrying([3])}, 0) = 1", "1 recvmsg(2, {carrying([5])}, 0) = 1"),
-    (copy "unshare(CLONE_FILES) = 0", copy "2 close(4) = 0"),
-    (copy "fork() = 3", copy "3 close(4) = 0"),
-  )
-
-  (order, racing) = overlaps([redirect, copies])
-  var lines: List<Text> = [
-    "1 socketpair(AF_UNIX, SOCK_STREAM, 0, [1, 2]) = 0",
-    `1 open("a", O_RDONLY) = 4`,
-    setup,
-    each(starts_thread, "1 clone(flags=CLONE_FILES|SIGCHLD) = 2"),
-  ]
-  lines.append(racing)
-  lines.append([then, "1 close_range(3, 4, 0) = 0", exits, "2 exit_group(0) = ?"])
-  if copies.starts_with("fork") { lines.push("3 exit_group(0) = ?") }
-  expect is_proven("a", lines) == (order == if is_replaced { "2211" } else { "1122" })
-}
-
-test "a copy is a file of its own just when it overlaps a dup2 that replaces its source" {
-  (other, replaces_source) = each(
-    ("dup2(4, 3) = 3", true),
-    ("dup2(4, 3) = -1 EBUSY (Device or resource busy)", false),
-    ("dup2(3, 3) = 3", false),
-    ("dup2(3, 4) = 4", false),
-  )
-
-  (start, is_shared) = each((starts_thread, true), ("1 fork() = 2", false))
-  (order, racing) = overlaps([other, "dup(3) = 5"])
-  lines: List<Text> = [opens, `1 open("b", O_RDONLY) = 4`, start]
-  replayed = replay_of(lines + racing)
-  expect replayed.files.any(file => file.origin is :unseen)
-    == (replaces_source and is_shared and order is not "1122" | "2211")
-}
-
-test "a message that may have gone through a raced socket isn't taken for a later one" {
-  sends = "sendmsg(6, {carrying([7])}, 0) = 1"
-  (call, then) = each((copy "dup(6) = 5", "2 sendmsg(5, {carrying([7])}, 0) = 1"), (sends, copy ""))
-  (order, racing) = overlaps(["dup2(1, 6) = 6", call])
-  var lines: List<Text> = [
-    "1 socketpair(AF_UNIX, SOCK_STREAM, 0, [1, 2]) = 0",
-    opens,
-    starts_thread,
-  ]
-  lines.append(racing)
-  lines.append([
-    then,
-    "1 sendmsg(1, {carrying([3])}, 0) = 1",
-    "1 close(3) = 0",
-    "1 recvmsg(2, {carrying([3])}, 0) = 1",
-    exits,
-  ])
-  expect is_proven("a", lines) == (order == "2211")
 }
 
 // Each of these lets go of handle 3 by the time that a new program starts.

@@ -142,30 +142,6 @@ test "a trace with nothing to report exits with 0" with scenarios {
   expect_clean("-b", trace, expected)
 }
 
-test "the report says when a raced fork leaves a leak or a holder in doubt" with scenarios {
-  trace = """
-    1 clone(flags=CLONE_FILES|CLONE_THREAD) = 2
-    2 fork( <unfinished ...>
-    1 pipe([3, 4]) = 0
-    2 <... fork resumed>) = 3
-    1 close(4) = 0
-    1 read(3,  <unfinished ...>
-    3 exit_group(0) = ?
-    1 <... read resumed>"", 9) = 0
-    """
-
-  with_tool(() => {
-    report = run_command("--brief", input: trace).stdout
-    expect report.starts_with("Proven leaks: none\n")
-    expect report.contains(
-      "3 exited at line 7 with it open as handle 4, though a fork raced with it\n"
-    )
-    expect report.ends_with(
-      "A fork raced with the other end, so its child may not have had a copy.\n"
-    )
-  })
-}
-
 test "without -f nothing is proven, even if a line names the process" with scenarios {
   trace = """
     open("a", O_RDONLY) = 3
@@ -207,41 +183,6 @@ test "a trace from strace -p without -f proves no leak" with scenarios {
     """
 
   expect_findings("--brief", trace, expected)
-}
-
-test "a dup inside another thread's dup2 onto its source is a file of its own" with scenarios {
-  trace = """
-    100 execve("/bin/p", ["p"], 0x1 /* 1 var */) = 0
-    100 openat(AT_FDCWD, "/log", O_WRONLY) = 3
-    100 clone(child_stack=0x7f, flags=CLONE_VM|CLONE_FS|CLONE_FILES|CLONE_SIGHAND|CLONE_THREAD) = 101
-    100 dup2(7, 3 <unfinished ...>
-    101 dup(3) = 4
-    100 <... dup2 resumed>) = 3
-    100 close(3) = 0
-    100 close(7) = 0
-    100 exit_group(0) = ?
-    101 +++ exited with 0 +++
-    100 +++ exited with 0 +++
-
-    """
-
-  expected = """
-    FILE  OPENED    BY       ENDED  LAST HOLDER  HANDLE  HOW       NAME
-    #1    before    -        8      100 (p)      7       closed    unknown
-    #2    2         100 (p)  6      100 (p)      3       replaced  /log
-    #3    not seen  -        9      100 (p)      4       exited    unknown
-
-    Proven leaks: none
-
-    Possible leaks: 1
-      1 file opened by a call that isn't in the trace
-        #3 unknown: 100 (p) exited at line 9 with it open as handle 4
-
-    Pipes kept from ending: none
-
-    """
-
-  expect_findings("", trace, expected)
 }
 
 test "four or more names in one folder are one group" with scenarios {

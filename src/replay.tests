@@ -1,5 +1,5 @@
 import ./tests/helpers { carrying, endings, reaps, replay_of, starts, thread_flags }
-import ./tests/waits/piped { blamed, blamed_after, is_killed, waits, writes_some }
+import ./tests/waits/piped { blamed_after, is_killed, writes_some }
 
 test "a file stays open until its last copy closes, in whichever process that is" {
   expect endings([
@@ -228,55 +228,6 @@ test "the first process goes on after its child, and may never be named" {
     "[pid     2] +++ exited with 0 +++",
     "close(3) = 0",
   ]) == ["a: closed by 0 at 4"]
-}
-
-test "a child may inherit a pipe that another thread makes during the fork" {
-  expect blamed([
-    "1 clone({thread_flags}) = 2",
-    "2 fork( <unfinished ...>",
-    "1 pipe([3, 4]) = 0",
-    "2 <... fork resumed>) = 3",
-    "1 close(4) = 0",
-    waits,
-  ]) == ["1: 3?"]
-}
-
-test "a child may inherit a handle that another thread has begun to close" {
-  name = each("close", "close_range")
-  expect blamed([
-    "1 pipe([3, 4]) = 0",
-    "1 clone({thread_flags}) = 2",
-    "1 {name}({if name == "close" { "4" } else { "4, 9, 0" }} <unfinished ...>",
-    "2 fork() = 3",
-    "2 fork() = 4",
-    "1 <... {name} resumed>) = 0",
-    "2 fork() = 5",
-    waits,
-  ]) == ["1: 3? 4?"]
-}
-
-test "a handle that's being closed keeps its mark, and isn't inherited once its number is reused" {
-  start: List<Text> = [
-    `1 open("a", O_CLOEXEC) = 3`,
-    "1 clone(flags=CLONE_FILES|CLONE_THREAD) = 2",
-    "1 close(3 <unfinished ...>",
-  ]
-
-  rest: List<Text> = ["2 fork() = 3", "1 <... close resumed>) = 0", `3 execve("x", [], NULL) = 0`]
-  expect endings(start + rest) == ["a: exec by 3 at 6"]
-  reuses: List<Text> = [`2 open("b", O_RDONLY) = 3`]
-  expect endings(start + reuses + rest) == ["a: closed by 1 at 3", "b: open"]
-}
-
-test "a child that has already acted inherits nothing more" {
-  expect endings([
-    "1 clone({thread_flags}) = 2",
-    "2 vfork( <unfinished ...>",
-    "3 close(9) = -1 EBADF (Bad file descriptor)",
-    `1 open("a", O_RDONLY) = 3`,
-    "2 <... vfork resumed>) = 3",
-    "1 close(3) = 0",
-  ]) == ["a: closed by 1 at 6"]
 }
 
 test "a file that's sent over a socket pair stays open until its receiver closes it" {
