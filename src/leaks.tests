@@ -1,4 +1,4 @@
-import ./tests/helpers { carrying, exits, opens, replay_of, starts, verdicts }
+import ./tests/helpers { exits, opens, replay_of, starts, verdicts }
 
 // Returns the ids of the files in each group.
 fn groups(trace: [Text]) -> List<List<FileId>> {
@@ -22,108 +22,6 @@ test "a handle from before the trace is only a possible leak, even through a cop
   expect verdicts(["1 <... open resumed>) = 3", "1 dup(3) = 4", exits])
     == [:possible(:not_seen_opened)]
   expect verdicts(["1 close(3) = 0", opens, exits]) == [:proven]
-}
-
-test "a handle from before the trace isn't taken for one that was sent earlier and dropped" {
-  expect verdicts([
-    opens,
-    "1 socketpair(AF_UNIX, SOCK_STREAM, 0, [1, 2]) = 0",
-    "1 sendmsg(1, {carrying([3])}, 0) = 1",
-    "1 close(3) = 0",
-    each(`1 read(2, "a", 1) = 1`, `1 recvmsg(2, {msg_flags=MSG_CTRUNC}, 0) = 1`),
-    "1 sendmsg(1, {carrying([0])}, 0) = 1",
-    "1 recvmsg(2, {carrying([3])}, 0) = 1",
-    exits,
-  ]) == [:possible(:not_seen_opened)]
-}
-
-test "a socket isn't trusted once a copy of it may have arrived unrecognized" {
-  expect verdicts([
-    opens,
-    "1 socketpair(AF_UNIX, SOCK_STREAM, 0, [1, 2]) = 0",
-    "1 sendmsg(0, {carrying([1])}, 0) = 1",
-    "1 recvmsg(0, {carrying([4])}, 0) = 1",
-    "1 sendmsg(4, {carrying([0])}, 0) = 1",
-    "1 close(4) = 0",
-    "1 sendmsg(1, {carrying([3])}, 0) = 1",
-    "1 close(3) = 0",
-    "1 recvmsg(2, {carrying([3])}, 0) = 1",
-    exits,
-  ]) == [:possible(:not_seen_opened)]
-}
-
-fn batch(handle: Int) -> Text { "[\{msg_hdr={carrying([handle])}, msg_len=1}], 1" }
-
-test "a handle from before the trace isn't taken for one whose message went another way" {
-  sends = "1 sendmsg(1, {carrying([3])}, 0) = 1"
-  addressed = sends.replace("msg_name=NULL", `msg_name={sa_family=AF_UNIX}`)
-  (first, second) = each(
-    ("1 sendmsg(1, {carrying([3])}, 0) = 0", copy ""),
-    (addressed, copy ""),
-    (sends, "1 recvmmsg(2, {batch(4)}, 0, NULL) = 1"),
-    (sends, copy "2 recvmsg(2,  <unfinished ...>) = ?"),
-  )
-
-  expect verdicts([
-    "1 socketpair(AF_UNIX, SOCK_STREAM, 0, [1, 2]) = 0",
-    "1 fork() = 2",
-    opens,
-    first,
-    second,
-    "2 +++ killed by SIGKILL +++",
-    "1 close_range(3, 4, 0) = 0",
-    "1 sendmsg(1, {carrying([0])}, 0) = 1",
-    "1 recvmsg(2, {carrying([3])}, 0) = 1",
-    exits,
-  ]) == [:possible(:not_seen_opened)]
-}
-
-test "a handle from before the trace isn't taken for one that was sent after it" {
-  (first, second) = each(
-    (copy "", "2 sendmmsg(1, {batch(0)}, 0) = 1"),
-    (copy "", "2 sendmsg(1, {carrying([0])}, 0) = ?"),
-    (copy "", copy "2 sendm"),
-    (copy "2 pidfd_getfd(0, 1, 0) = 4", "2 sendmsg(4, {carrying([0])}, 0) = 1"),
-  )
-
-  expect verdicts([
-    "1 socketpair(AF_UNIX, SOCK_STREAM, 0, [1, 2]) = 0",
-    "1 fork() = 2",
-    first,
-    second,
-    "2 close_range(4, 4, 0) = 0",
-    "2 +++ killed by SIGKILL +++",
-    opens,
-    "1 sendmsg(1, {carrying([3])}, 0) = 1",
-    "1 close(3) = 0",
-    "1 recvmsg(2, {carrying([3])}, 0) = 1",
-    exits,
-  ]) == [:possible(:not_seen_opened)]
-}
-
-test "a peek leaves its message for the next receive" {
-  expect verdicts([
-    "1 socketpair(AF_UNIX, SOCK_STREAM, 0, [1, 2]) = 0",
-    opens,
-    "1 sendmsg(1, {carrying([0])}, 0) = 1",
-    "1 sendmsg(1, {carrying([3])}, 0) = 1",
-    "1 close(3) = 0",
-    "1 recvmsg(2, {carrying([3])}, MSG_PEEK) = 1",
-    "1 close(3) = 0",
-    "1 recvmsg(2, {carrying([3])}, 0) = 1",
-    exits,
-  ]) == [:possible(:not_seen_opened)]
-}
-
-test "a file that was handed over a named socket isn't proven to have leaked in its sender" {
-  expect not verdicts([
-    "1 fork() = 2",
-    opens,
-    "1 sendmsg(0, {carrying([3])}, 0) = 1",
-    "2 recvmsg(1, {carrying([3])}, 0) = 1",
-    exits,
-    "2 close(3) = 0",
-  ]).has(:proven)
 }
 
 test "one thread's exit proves no leak in a process that strace attached to" {

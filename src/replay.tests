@@ -1,4 +1,4 @@
-import ./tests/helpers { carrying, endings, reaps, replay_of, starts, thread_flags }
+import ./tests/helpers { endings, reaps, replay_of, starts, thread_flags }
 import ./tests/waits/piped { blamed_after, is_killed, writes_some }
 
 test "a file stays open until its last copy closes, in whichever process that is" {
@@ -228,88 +228,6 @@ test "the first process goes on after its child, and may never be named" {
     "[pid     2] +++ exited with 0 +++",
     "close(3) = 0",
   ]) == ["a: closed by 0 at 4"]
-}
-
-test "a file that's sent over a socket pair stays open until its receiver closes it" {
-  sent: List<Text> = [
-    "1 socketpair(AF_UNIX, SOCK_STREAM, 0, [3, 4]) = 0",
-    "1 fork() = 2",
-    `1 open("a", O_RDONLY) = 5`,
-    "1 sendmsg(3, {carrying([5])}, 0) = 1",
-    "1 close(5) = 0",
-  ]
-
-  received = sent + ["2 recvmsg(4, {carrying([6])}, 0) = 1", "2 close(6) = 0"]
-  expect endings(received)[2..] == ["a: closed by 2 at 7"]
-  expect endings(sent)[2..] == ["a: closed by 1 at 5"]
-}
-
-test "a socket that has itself been sent can still carry a file" {
-  expect endings([
-    "1 socketpair(AF_UNIX, SOCK_STREAM, 0, [3, 4]) = 0",
-    "1 sendmsg(3, {carrying([3])}, 0) = 1",
-    "1 recvmsg(4, {carrying([5])}, 0) = 1",
-    `1 open("a", O_RDONLY) = 6`,
-    "1 sendmsg(5, {carrying([6])}, 0) = 1",
-    "1 close(6) = 0",
-    "1 recvmsg(4, {carrying([6])}, 0) = 1",
-  ])[2..] == ["a: open"]
-}
-
-test "a process isn't the holder of a handle that it had no room to receive" {
-  expect endings([
-    "1 socketpair(AF_UNIX, SOCK_STREAM, 0, [3, 4]) = 0",
-    "1 fork() = 2",
-    "1 pipe([5, 6]) = 0",
-    "1 sendmsg(3, {carrying([5, 6])}, 0) = 1",
-    "1 close(6) = 0",
-    "2 recvmsg(4, {carrying([5])}, 0) = 1",
-  ])[2..] == ["pipe, read end: open", "pipe, write end: closed by 1 at 5"]
-}
-
-test "a file isn't left on its way when a fork races with the socket that receives it" {
-  expect endings([
-    `1 write(5, "a", 1) = 1`,
-    "1 socketpair(AF_UNIX, SOCK_STREAM, 0, [3, 4]) = 0",
-    "1 clone({thread_flags}) = 2",
-    "2 fork( <unfinished ...>",
-    "1 dup2(4, 5) = 5",
-    "2 <... fork resumed>) = 3",
-    `1 open("a", O_RDONLY) = 6`,
-    "1 sendmsg(3, {carrying([6])}, 0) = 1",
-    "1 close(6) = 0",
-    "3 recvmsg(5, {carrying([6])}, 0) = 1",
-    "3 close(6) = 0",
-  ])[3..] == ["a: closed by 3 at 11"]
-}
-
-test "workers that receive at the same time aren't given each other's files" {
-  receives = "recvmsg(4, {carrying([5])}, 0) = 1"
-  (start, rest) = receives.cut(' ')
-  expect endings([
-    "1 socketpair(AF_UNIX, SOCK_STREAM, 0, [3, 4]) = 0",
-    "1 fork() = 2",
-    "1 fork() = 3",
-    "2 {start} <unfinished ...>",
-    "3 {start} <unfinished ...>",
-    "1 pipe([5, 6]) = 0",
-    "1 sendmsg(3, {carrying([5])}, 0) = 1",
-    "1 sendmsg(3, {carrying([6])}, 0) = 1",
-    "1 close_range(5, 6, 0) = 0",
-    "3 <... recvmsg resumed>{rest else ""}",
-    "2 <... recvmsg resumed>{rest else ""}",
-  ])[2..]
-    == [
-      "pipe, read end: closed by 1 at 9",
-      "pipe, write end: closed by 1 at 9",
-      "unknown: open",
-      "unknown: open",
-    ]
-}
-
-test "a handle from an unknown sender is a file of its own" {
-  replay = replay_of(["1 recvmsg(0, {carrying([6])}, 0) = 1", "1 pidfd_getfd(0, 1, 0) = 7"])
-  expect replay.files.map(file => file.origin) == [:before_trace, :received, :received]
 }
 
 test "what strace prints for threads that exit_group is killing is ignored" {

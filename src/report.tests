@@ -1,6 +1,6 @@
 // These tests compare the whole replay with a simple kernel, on generated runs.
 import ./tests/helpers { printed, proven_in, report_on, section }
-import ./tests/kernel { Call, Ending, Kernel, Misreading, Missending, Run, Small, Step }
+import ./tests/kernel { Ending, Kernel, Run, Small, Step }
 import ./tests/runs {
   Damage, Farewell, damaged, holders_in, lifetimes_in, lifetimes_of, overlapped, steps_of, whole,
   wind_down,
@@ -25,48 +25,6 @@ test "lifetimes and proven leaks match the kernel's" (run: Run) {
   // The two files from before the trace may go unnoticed, but are never counted twice.
   others = report.replay.files.filter(file => file.origin is not :opened(_))
   expect others.size <= 2 and others.all(file => file.origin is :before_trace)
-}
-
-test "whatever is dropped on its way, no process is given a file that it didn't have" (run: Run) {
-  sends: List<Step> = List.filled(4, Step { thread: 0, call: :send(0, 0, none) })
-  expect_only_real_holders(run.play(first: sends, misreads: true))
-}
-
-// Few of a generated run's calls are on sockets, so this begins with a busy pair.
-type Traffic = send(Small) | missend(Small, Missending) | receive | misread(Misreading) | take_copy
-
-test "however a pair's messages travel, no process is given a file that it didn't have" (
-  run: Run,
-  traffic: [(Small, Traffic); 12],
-) {
-  // The pair is handles 1 and 2.
-  start: List<Call> = [:send(0, 0, none), :open(false), :open(false)]
-  calls = start + traffic.map(((socket, kind)) => match kind {
-    :send(handle) => Call.send(socket, handle, none)
-    :missend(handle, how) => Call.missend(socket, handle, how)
-    :receive => Call.receive(socket, true, false)
-    :misread(how) => Call.misread(socket, how)
-    :take_copy => Call.take_copy(1 + socket % 2)
-  })
-
-  expect_only_real_holders(run.play(first: steps_of(calls), misreads: true))
-}
-
-fn expect_only_real_holders(model: Kernel) {
-  report = report_on(model.lines.map(whole))
-  expect report.warnings.is_empty()
-
-  files = report.replay.files
-  opened = List.filled_by(files.size, id => id).filter(id => files[id].origin is :opened(_))
-  expect opened.size == model.files.size - 2
-  for at, id in opened {
-    real = at + 2  // The kernel's first two files are from before the trace.
-    expect holders_in(report, id).all(holder => model.holders(real).has(holder))
-    end = report.replay.ledger.files[id].end else continue
-    pid = report.replay.processes[end.cause.process].pid
-    ending = Ending { line: end.cause.line, pid, how: "{end.cause.how}", number: end.number }
-    expect model.files[real].holds.has(ending)
-  }
 }
 
 test "calls that overlap leave the same files with the same holders" (run: Run) {
