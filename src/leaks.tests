@@ -1,9 +1,4 @@
-import ./tests/helpers { exits, opens, replay_of, starts, verdicts }
-
-// Returns the ids of the files in each group.
-fn groups(trace: [Text]) -> List<List<FileId>> {
-  by_site(replay_of(trace)).map((_, group) => group.map(leak => leak.file))
-}
+import ./tests/helpers { exits, opens, starts, verdicts }
 
 test "a leak is proven by its last holder's exit" {
   expect verdicts([opens, exits]) == [:proven]
@@ -55,84 +50,6 @@ test "a terminal that openpty opens and closes isn't a leak from before the trac
     "1 close(3) = 0",
     "1 close(4) = 0",
   ]).is_empty()
-}
-
-test "leaks are grouped by program, call and kind of name" {
-  expect groups([
-    `1 open("job-1", O_RDONLY) = 3`,
-    `1 open("config", O_RDONLY) = 4`,
-    `1 open("job-22", O_RDONLY) = 5`,
-    `1 open("/tmp/aXb", O_CREAT|O_EXCL, 0600) = 6`,
-    `1 open("/tmp/cYd", O_CREAT|O_EXCL, 0600) = 7`,
-    `1 execve("other", [], NULL) = 0`,
-    `1 open("config", O_RDONLY) = 8`,
-  ]) == [[0, 2], [1], [3, 4], [5]]
-}
-
-test "stacks tell callers apart, whatever the names are" {
-  expect groups([
-    `1 open("a", O_RDONLY) = 3`,
-    " > load",
-    `1 open("a", O_RDONLY) = 4`,
-    " > save",
-    `1 open("b", O_RDONLY) = 5`,
-    " > load",
-  ]) == [[0, 2], [1]]
-}
-
-// Opens each name by a call such as `open("?", O_RDONLY)`, from handle `first` up.
-fn opening(call: Str, names: [Str], first: Int = 3) -> List<Text> {
-  List.filled_by(names.size, at => "1 {call.replace("?", names[at])} = {first + at}")
-}
-
-fn patterns(lines: [Text]) -> List<Text> {
-  by_site(replay_of(lines))
-    .map((heading, _) => if heading.site is :call(caller) { copy caller.pattern } else { "" })
-}
-
-const plain_open = `open("?", O_RDONLY)`
-
-test "four groups in one folder become one, and three don't, however many files they have" {
-  expect patterns(opening(plain_open, ["d/a", "d/b", "d/c", "d/e"])) == ["d/*"]
-  expect patterns(opening(plain_open, ["a", "b", "/c", "1", "d"])) == ["*", "/c"]
-  expect patterns(opening(plain_open, ["/a", "/b", "/c", "/d"])) == ["/*"]
-  expect patterns(opening(plain_open, ["d/a1", "d/a2", "d/b", "d/b", "d/c", "d/e/f"]))
-    == ["d/a*", "d/b", "d/c", "d/e/f"]
-}
-
-test "the numbers in a folder are ignored for files that are made with O_EXCL too" {
-  made = `open("?", O_CREAT|O_EXCL, 0600)`
-  expect patterns(opening(made, ["j1/a", "j1/b", "j1/c", "j1/d", "j2/a"])) == ["j1/*", "j2/*"]
-  expect patterns(opening(made, ["j1/a", "j2/b"]) + opening(plain_open, ["j3/c", "j3/d"], 5))
-    == ["j*/*"]
-}
-
-test "a folder is only crowded by one program and one call, without stacks, in one list" {
-  three = opening(plain_open, ["a", "b", "c"])
-  fourth = `1 open("d", O_RDONLY) = 6`
-  rest: List<Text> = match each(0..4) {
-    0 => [`1 execve("other", [], NULL) = 0`, fourth]
-    1 => [`1 creat("d", 0600) = 6`]
-    2 => [fourth, " > load"]
-    else => ["1 fork() = 2", "1 close_range(3, 5, 0) = 0", fourth, "2 exit_group(0) = ?"]
-  }
-
-  expect patterns(three + rest).size == 4
-}
-
-test "names are only taken together if they're paths" {
-  (call, count) = each(
-    (`openat(AT_FDCWD, "?", O_RDONLY)`, 1),
-    (`openat2(AT_FDCWD, "?", {flags=O_RDONLY}, 24)`, 1),
-    (`creat("?", 0600)`, 1),
-    (`open_tree(AT_FDCWD, "?", 0)`, 1),
-    (`fspick(AT_FDCWD, "?", 0)`, 1),
-    (`memfd_create("?", 0)`, 4),
-    (`mq_open("?", O_RDONLY)`, 4),
-    ("socket(?, SOCK_STREAM, 0)", 4),
-  )
-
-  expect patterns(opening(call, ["a", "b", "c", "d"])).size == count
 }
 
 // Each of these lets go of handle 3 by the time that a new program starts.

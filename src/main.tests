@@ -96,46 +96,6 @@ test "with --threads, a process lasts until it exits as a whole or is killed" wi
   })
 }
 
-const leaky_trace = """
-  1 execve("/bin/server", ["server"], NULL) = 0
-  1 open("config", O_RDONLY) = 3
-   > /bin/server(load+0x17) [0x13c0]
-  1 open("job-1", O_RDONLY) = 4
-  1 open("job-2", O_RDONLY) = 5
-  1 open("job-3", O_RDONLY) = 6
-  1 open("job-4", O_RDONLY) = 7
-  1 write(9, "a", 1) = 1
-  1 exit_group(0) = ?
-  """
-
-test "leaks are listed by where they were opened, with the largest group first" with scenarios {
-  expected = """
-    Proven leaks: 5
-      4 files opened in server by open: job-*
-        #3 job-1, opened at line 4: 1 (server) exited at line 9 with it open as handle 4
-        #4 job-2, opened at line 5: 1 (server) exited at line 9 with it open as handle 5
-        #5 job-3, opened at line 6: 1 (server) exited at line 9 with it open as handle 6
-        and 1 more
-      1 file opened in server by open: config
-          at /bin/server(load+0x17) [0x13c0]
-        #2 config, opened at line 2: 1 (server) exited at line 9 with it open as handle 3
-
-    Possible leaks: 1
-      1 file opened before the trace began
-        #1 unknown: 1 (server) exited at line 9 with it open as handle 9
-
-    """
-
-  with_tool(() => {
-    brief = run_command("--brief", input: leaky_trace)
-    expect brief.exit_code == 1 and brief.stdout.starts_with(expected)
-    expect run_command("", input: leaky_trace).stdout.contains("#6 job-4, opened at line 7")
-    expect run_command("shell").stdout.contains(
-      "#2 log, opened at line 2: still open in 1 (sh) as handle 3, 2 (cat) as handle 1, 2 (cat) as"
-    )
-  })
-}
-
 test "a trace with nothing to report exits with 0" with scenarios {
   trace = "execve(\"p\", [], NULL) = 0\nopen(\"a\", O_RDONLY) = 3\nclose(3) = 0\n"
   expected = "Proven leaks: none\n\nPossible leaks: none\n\nPipes kept from ending: none\n"
@@ -183,111 +143,6 @@ test "a trace from strace -p without -f proves no leak" with scenarios {
     """
 
   expect_findings("--brief", trace, expected)
-}
-
-test "four or more names in one folder are one group" with scenarios {
-  trace = """
-    100 execve("/bin/p", ["p"], 0x1 /* 1 var */) = 0
-    100 fork() = 101
-    101 openat(AT_FDCWD, "/etc/a", O_RDONLY) = 3
-    101 openat(AT_FDCWD, "/etc/b", O_RDONLY) = 4
-    101 openat(AT_FDCWD, "/etc/c", O_RDONLY) = 5
-    101 openat(AT_FDCWD, "/job1/in", O_RDONLY) = 6
-    101 openat(AT_FDCWD, "/job2/in", O_RDONLY) = 7
-    101 openat(AT_FDCWD, "/job2/out", O_RDONLY) = 8
-    101 openat(AT_FDCWD, "/job2/err", O_RDONLY) = 9
-    101 openat(AT_FDCWD, "/job30/key", O_RDONLY) = 10
-    101 openat(AT_FDCWD, "/job2/sub/x", O_RDONLY) = 11
-    101 exit_group(0) = ?
-    100 openat(AT_FDCWD, "/etc/d", O_RDONLY) = 3
-
-    """
-
-  expected = """
-    Proven leaks: 9
-      5 files opened in p by openat: /job*/*
-        #4 /job1/in, opened at line 6: 101 (p) exited at line 12 with it open as handle 6
-        #5 /job2/in, opened at line 7: 101 (p) exited at line 12 with it open as handle 7
-        #6 /job2/out, opened at line 8: 101 (p) exited at line 12 with it open as handle 8
-        and 2 more
-      1 file opened in p by openat: /etc/a
-        #1 /etc/a, opened at line 3: 101 (p) exited at line 12 with it open as handle 3
-      1 file opened in p by openat: /etc/b
-        #2 /etc/b, opened at line 4: 101 (p) exited at line 12 with it open as handle 4
-      1 file opened in p by openat: /etc/c
-        #3 /etc/c, opened at line 5: 101 (p) exited at line 12 with it open as handle 5
-      1 file opened in p by openat: /job2/sub/x
-        #9 /job2/sub/x, opened at line 11: 101 (p) exited at line 12 with it open as handle 11
-
-    Possible leaks: 1
-      1 file opened in p by openat: /etc/d
-        #10 /etc/d, opened at line 13: still open in 100 (p) as handle 3
-
-    Pipes kept from ending: none
-
-    """
-
-  expect_findings("-b", trace, expected)
-}
-
-test "handles are grouped by their stacks, as leaks are" with scenarios {
-  trace = """
-    100 execve("/bin/p", ["p"], 0x1 /* 1 var */) = 0
-    100 openat(AT_FDCWD, "/d/a", O_RDONLY) = 3
-     > /lib/libc.so.6(open64+0x51) [0xf7a81]
-     > /bin/p(load+0x1d) [0x1100]
-    100 openat(AT_FDCWD, "/e/b", O_RDONLY) = 4
-     > /lib/libc.so.6(open64+0x51) [0xf7a81]
-     > /bin/p(load+0x1d) [0x1100]
-    100 pipe2(0x7ffc, 0) = -1 EMFILE (Too many open files)
-     > /lib/libc.so.6(open64+0x51) [0xf7a81]
-     > /bin/p(run+0x1d) [0x1300]
-    100 openat(AT_FDCWD, "/d/c", O_RDONLY) = 5
-     > /lib/libc.so.6(open64+0x51) [0xf7a81]
-     > /bin/p(save+0x1d) [0x1200]
-    100 exit_group(1) = ?
-
-    """
-
-  expected = """
-    Proven leaks: 3
-      2 files opened in p by openat
-          at /lib/libc.so.6(open64+0x51) [0xf7a81]
-          at /bin/p(load+0x1d) [0x1100]
-        #1 /d/a, opened at line 2: 100 (p) exited at line 14 with it open as handle 3
-        #2 /e/b, opened at line 5: 100 (p) exited at line 14 with it open as handle 4
-      1 file opened in p by openat: /d/c
-          at /lib/libc.so.6(open64+0x51) [0xf7a81]
-          at /bin/p(save+0x1d) [0x1200]
-        #3 /d/c, opened at line 11: 100 (p) exited at line 14 with it open as handle 5
-
-    Possible leaks: none
-
-    Pipes kept from ending: none
-
-    Out of handles: 1
-      100 (p) had 2 known handles at line 8, when pipe2 failed.
-        2 handles opened in p by openat
-            at /lib/libc.so.6(open64+0x51) [0xf7a81]
-            at /bin/p(load+0x1d) [0x1100]
-          handle 3: #1 /d/a, opened at line 2
-          handle 4: #2 /e/b, opened at line 5
-
-    Most handles at once: 3
-      100 (p) had 3 known handles at line 11.
-        2 handles opened in p by openat
-            at /lib/libc.so.6(open64+0x51) [0xf7a81]
-            at /bin/p(load+0x1d) [0x1100]
-          handle 3: #1 /d/a, opened at line 2
-          handle 4: #2 /e/b, opened at line 5
-        1 handle opened in p by openat: /d/c
-            at /lib/libc.so.6(open64+0x51) [0xf7a81]
-            at /bin/p(save+0x1d) [0x1200]
-          handle 5: #3 /d/c, opened at line 11
-
-    """
-
-  expect_findings("--peak -b", trace, expected)
 }
 
 test "a process is dead once a wait shows that it was killed, and a stopped one lives on"

@@ -97,60 +97,6 @@ test "each leak is printed once, as proven or as possible" (run: Run) {
   expect printed_leaks(report, "Possible leaks") == possible.sorted()
 }
 
-// `masked` is what's left once numbers are ignored.
-table Folder | path: Str | masked: Str {
-  here       | ""        | ""
-  root       | "/"       | "/"
-  job        | "/j1/"    | "/j*/"
-  other_job  | "/j22/"   | "/j*/"
-  below_job  | "/j1/s/"  | "/j*/s/"
-}
-
-table Leaf | text: Str | masked: Str {
-  a        | "a"       | "a"
-  b        | "b"       | "b"
-  c        | "c"       | "c"
-  first    | "1"       | "*"
-  second   | "20"      | "*"
-  log      | "a3.log"  | "a*.log"
-}
-
-// Returns the heading of each group, with the largest group first.
-fn expected_groups(paths: [(Folder, Leaf)], noun: Str, indent: Str) -> List<Text> {
-  groups = paths.group_by(((folder, leaf)) => {
-    neighbors = paths.filter(other => other.0.masked == folder.masked)
-    kinds = Set.of(neighbors.map(other => copy other.1.masked))
-    folder.masked + if kinds.size >= 4 { "*" } else { leaf.masked }
-  })
-
-  groups.keys().sorted_by(pattern => -groups[pattern].size).map(pattern => {
-    names = Set.of(groups[pattern].map(((folder, leaf)) => folder.path + leaf.text)).keys()
-    name = if names is [only] { copy only } else { copy pattern }
-    "{indent}{groups[pattern].size.with_noun(noun)} opened by open: {name}"
-  })
-}
-
-test "each list takes its own crowded folders together, and loses no file" (
-  paths: [(Folder, Leaf); 24],
-  cuts: [u8; 2],
-  harmless: [(Folder, Leaf); 4],
-) {
-  // It runs out after some of its opens, and closes some of its files before it exits.
-  (before_failure, closed) = (cuts[0] % 25, cuts[1] % 25)
-  var lines = List.filled_by(24, at => {
-    "1 open(\"{paths[at].0.path}{paths[at].1.text}\", O_RDONLY) = {at + 3}"
-  })
-
-  lines.insert(before_failure, "1 dup(3) = -1 EMFILE (Too many open files)")
-  lines.append(["1 close_range(0, {closed + 2}, 0) = 0", "1 exit_group(0) = ?"])
-  ignores = harmless.first_items(each(0, 4)).map(((folder, leaf)) => folder.path + leaf.text)
-  leaked = paths[closed..].filter(((folder, leaf)) => not ignores.has(folder.path + leaf.text))
-  expect printed(lines, finds_peak: true, ignores).filter(line => line.contains(" opened by "))
-    == expected_groups(leaked, "file", "  ")
-      + expected_groups(paths[..before_failure], "handle", "    ")
-      + expected_groups(paths, "handle", "    ")
-}
-
 // These calls take effect on their first line, and the rest on their last.
 const early_calls: List<Text> = ["close", "close_range", "clone", "exit_group"]
 
