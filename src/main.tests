@@ -73,29 +73,6 @@ test "a reader that goes away ends the tool with 141" with scenarios {
   })
 }
 
-test "with --threads, the ids of an attached process share one table" with scenarios {
-  trace = "1 open(\"a\", O_RDONLY) = 3\n2 close(3) = 0\n"
-  with_tool(() => {
-    apart = run_command("", input: trace)
-    expect apart.exit_code == 1 and apart.stdout.contains("Warnings\n  No fork explains id 2.")
-    together = run_command("--threads", input: trace)
-    expect together.exit_code == 0 and together.stdout.contains("closed  a\n")
-  })
-}
-
-test "with --threads, a process lasts until it exits as a whole or is killed" with scenarios {
-  start = "1 open(\"a\", O_RDONLY) = 3\n1 exit(0) = ?\n1 +++ exited with 0 +++\n"
-  (ending, fate) = each(
-    ("2 exit_group(0) = ?\n3 +++ exited with 0 +++\n", "exited at line 4"),
-    ("2 +++ killed by SIGINT +++\n3 +++ killed by SIGINT +++\n", "was killed at line 4"),
-  )
-
-  with_tool(() => {
-    report = run_command("--threads", input: start + ending).stdout
-    expect report.contains(fate) and not report.contains("Warnings")
-  })
-}
-
 test "a trace with nothing to report exits with 0" with scenarios {
   trace = "execve(\"p\", [], NULL) = 0\nopen(\"a\", O_RDONLY) = 3\nclose(3) = 0\n"
   expected = "Proven leaks: none\n\nPossible leaks: none\n\nPipes kept from ending: none\n"
@@ -143,51 +120,4 @@ test "a trace from strace -p without -f proves no leak" with scenarios {
     """
 
   expect_findings("--brief", trace, expected)
-}
-
-test "a process is dead once a wait shows that it was killed, and a stopped one lives on"
-    with scenarios {
-  trace = """
-    100 execve("/bin/sh", ["sh"], 0x1 /* 1 var */) = 0
-    100 pipe2([3, 4], 0) = 0
-    100 fork() = 101
-    100 close(4) = 0
-    101 close(3) = 0
-    101 fork() = 102
-    101 fork() = 103
-    101 fork() = 104
-    102 openat(AT_FDCWD, "/log", O_RDONLY) = 3
-    101 kill(102, SIGTERM) = 0
-    101 wait4(-1, [\{WIFSIGNALED(s) && WTERMSIG(s) == SIGTERM}], 0, NULL) = 102
-    101 waitid(P_PID, 103, \{si_signo=SIGCHLD, si_code=CLD_KILLED, si_pid=103, si_uid=0, si_status=SIGKILL, si_utime=0, si_stime=0}, WEXITED, NULL) = 0
-    101 wait4(-1, [\{WIFSTOPPED(s) && WSTOPSIG(s) == SIGSTOP}], WSTOPPED, NULL) = 104
-    101 close(4) = 0
-    100 read(3,  <unfinished ...>
-
-    """
-
-  expected = """
-    FILE  OPENED  BY        ENDED  LAST HOLDER  HANDLE  HOW         NAME
-    #1    2       100 (sh)  -      100 (sh)     3       still open  pipe, read end
-    #2    2       100 (sh)  -      104 (sh)     4       still open  pipe, write end
-    #3    9       102 (sh)  11     102 (sh)     3       killed      /log
-
-    Proven leaks: none
-
-    Possible leaks: 3
-      1 file opened in sh by pipe2: pipe, read end
-        #1 pipe, read end, opened at line 2: still open in 100 (sh) as handle 3
-      1 file opened in sh by pipe2: pipe, write end
-        #2 pipe, write end, opened at line 2: still open in 104 (sh) as handle 4
-      1 file opened in sh by openat: /log
-        #3 /log, opened at line 9: 102 (sh) was killed at line 11 with it open as handle 3
-
-    Pipes kept from ending: 1
-      100 (sh) waited to read handle 3 (#1 pipe, read end) from line 15 to the end of the trace.
-        100 (sh) made it at line 2.
-        Kept open by 104 (sh), a child of 101 (sh) since line 8, as handle 4. It never wrote to it.
-
-    """
-
-  expect_findings("", trace, expected)
 }

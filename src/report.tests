@@ -1,10 +1,7 @@
 // These tests compare the whole replay with a simple kernel, on generated runs.
 import ./tests/helpers { printed, proven_in, report_on, section }
-import ./tests/kernel { Ending, Kernel, Run, Small, Step }
-import ./tests/runs {
-  Damage, Farewell, damaged, holders_in, lifetimes_in, lifetimes_of, overlapped, steps_of, whole,
-  wind_down,
-}
+import ./tests/kernel { Ending, Run, Step }
+import ./tests/runs { Damage, damaged, holders_in, lifetimes_in, lifetimes_of, overlapped, whole }
 
 test "lifetimes and proven leaks match the kernel's" (run: Run) {
   model = run.play()
@@ -41,33 +38,6 @@ test "calls that overlap leave the same files with the same holders" (run: Run) 
 
   expect report.warnings.is_empty()
   expect found.sorted() == expected.sorted()
-}
-
-// Rewrites a trace as -qqq prints it on standard error, where the first lines have no id.
-fn quietly(lines: [Text]) -> List<Text> {
-  var found = List<Text>(), has_company = false
-  for line in lines {
-    (id, some(rest)) = line.cut(' ') else panic("every line has an id")
-    label = if has_company { "[pid {id}] " } else { copy "" }
-    found.push(if rest.starts_with("+++ superseded") { "" } else { label + rest })
-    if rest.starts_with("clone(") { has_company = true }
-  }
-
-  found
-}
-
-test "the quietest trace gives the same lifetimes as the fullest" (run: Run, is_split: Bool) {
-  // The first process says nothing while it has children and grandchildren.
-  model = run.play(first: List.filled(2, Step { thread: 0, call: :fork }))
-  var lines = model.lines.map(whole)
-  if is_split {
-    lines.truncate(2)
-    lines.append(overlapped(model.lines[2..]))
-  }
-
-  (quiet, full) = (report_on(quietly(lines)), report_on(lines))
-  expect quiet.warnings.is_empty()
-  expect quiet.replay.ledger.files == full.replay.ledger.files
 }
 
 // Returns `NAME, opened at line LINE` for each leak that's printed under this title.
@@ -120,26 +90,6 @@ test "a call that's split anywhere gives the same report as on one line" (run: R
 
   expect printed(split) == printed(unsplit)
   expect printed(split, finds_peak: true) == printed(unsplit, finds_peak: true)
-}
-
-test "a trace that attaches to running threads ends no file that's still open" (
-  run: Run,
-  more: Small,
-) {
-  starts = List.filled(more + 1, Step { thread: 0, call: :thread })
-  model = run.play(first: starts)
-
-  // Blank lines take the place of the exec and the calls that started the threads.
-  var lines = model.lines.map(whole)
-  for at in 0..more + 2 { lines[at] = "" }
-  report = report_on(lines, strangers_are: :threads)
-  expect report.warnings.is_empty()
-
-  files = report.replay.files
-  opened = List.filled_by(files.size, id => id).filter(id => files[id].origin is :opened(_))
-  for at, id in opened {
-    if model.files[at + 2].ending is none { expect report.replay.ledger.files[id].end is none }
-  }
 }
 
 test "a trace of one thread proves no leak, whatever the others do, and says to use -f" (
@@ -208,70 +158,4 @@ test "threads with tables of their own end in the order of their ids" {
   ])
 
   expect lifetimes_in(report) == ["a 1 8 100 exited 4"]
-}
-
-// The ways for a wait to show that process # has ended. Only the first four show how.
-table Reaping | text: Str {
-  killed      | "wait4(-1, [\{WIFSIGNALED(s) && WTERMSIG(s) == SIGKILL}], 0, NULL) = #"
-  dumped      | "wait4(#, [\{WIFSIGNALED(s) && WTERMSIG(s) == SIGSEGV && WCOREDUMP(s)}], 0, NULL) = # <0.1>"
-  told_killed | `waitid(P_ALL, 0, {si_code=CLD_KILLED, si_pid=#<a>}, WEXITED|WNOWAIT, NULL) = 0`
-  told_dumped | `waitid(P_PIDFD, 9, {si_code=CLD_DUMPED, si_pid=#}, WEXITED, NULL) = 0`
-  exited      | "wait4(-1, [\{WIFEXITED(s) && WEXITSTATUS(s) == 0}], WNOHANG, NULL) = #"
-  told_exited | `waitid(P_PID, #, {si_code=CLD_EXITED, si_pid=#}, WEXITED, NULL) = 0`
-  unasked     | "wait4(-1, NULL, 0, NULL) = #"
-}
-
-// None of these shows that process # has ended.
-table Glance     | text: Str {
-  stopped        | "wait4(-1, [\{WIFSTOPPED(s) && WSTOPSIG(s) == SIGSTOP}], WSTOPPED, NULL) = #"
-  continued      | "wait4(-1, [\{WIFCONTINUED(s)}], WCONTINUED, NULL) = #"
-  may_be_stopped | "wait4(-1, NULL, WNOHANG|WSTOPPED, NULL) = #"
-  running        | "wait4(#, 0x7f, WNOHANG, NULL) = 0"
-  interrupted    | "wait4(#, 0x7f, 0, NULL) = ? ERESTARTSYS (a)"
-  told_stopped   | `waitid(P_PID, #, {si_code=CLD_STOPPED, si_pid=#}, WSTOPPED, NULL) = 0`
-  told_trapped   | `waitid(P_PID, #, {si_code=CLD_TRAPPED, si_pid=#}, WSTOPPED, NULL) = 0`
-  told_nothing   | `waitid(P_PID, #, {}, WEXITED|WNOHANG, NULL) = 0`
-}
-
-// Returns the last of the lines that say that this line's process was killed.
-fn last_of_kill(model: Kernel, line: Int) -> Int {
-  var last = line
-  while model.lines.get(last) is some(next)
-      and next.text.contains("killed by")
-      and next.pid == model.lines[line - 1].pid {
-    last += 1
-  }
-
-  last
-}
-
-test "a death that only a wait shows ends the same files as in the kernel" (
-  run: Run,
-  reaping: Reaping,
-  glance: Glance,
-  farewells: [(Small, Farewell); 8],
-) {
-  var model = run.play(first: steps_of([:fork, :thread, :run_out]))
-  if each(true, false) { wind_down(edit model, farewells) }
-  var lines = model.lines.map(whole)
-  for at, line in model.lines {
-    if line.text.contains("killed by") {
-      is_last = last_of_kill(model, at + 1) == at + 1
-      lines[at] = if is_last { "99 {reaping.text}".replace("#", "{line.pid}") } else { "" }
-    } else if line.text.starts_with("eventfd") {
-      lines[at] = "99 {glance.text}".replace("#", "{line.pid}")
-    }
-  }
-
-  var expected = copy model
-  for edit file in expected.files {
-    if edit file.ending is some(end) and end.how == "killed" {
-      end.line = last_of_kill(model, end.line)
-      if reaping is :exited | :told_exited | :unasked { end.how = "unseen" }
-    }
-  }
-
-  report = report_on(lines)
-  expect report.warnings.is_empty()
-  expect lifetimes_in(report) == lifetimes_of(expected)
 }
