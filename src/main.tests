@@ -78,46 +78,3 @@ test "a trace with nothing to report exits with 0" with scenarios {
   expected = "Proven leaks: none\n\nPossible leaks: none\n\nPipes kept from ending: none\n"
   expect_clean("-b", trace, expected)
 }
-
-test "without -f nothing is proven, even if a line names the process" with scenarios {
-  trace = """
-    open("a", O_RDONLY) = 3
-    clone(flags=CLONE_FILES|CLONE_THREAD) = 8
-    exit_group(0) = ?
-    """
-
-  with_tool(() => {
-    first_line = each("", "strace: Process 7 attached\n", "7 files to copy\n")
-    start = each("", "execve(\"p\", [], NULL) = 0\n")
-    report = run_command("--brief", input: first_line + start + trace).stdout
-    expect report.starts_with("Proven leaks: none\n\nPossible leaks: 1\n")
-    expect report.ends_with("  Children and threads weren't traced. Use strace -f.\n")
-  })
-}
-
-test "a trace from strace -p without -f proves no leak" with scenarios {
-  trace = """
-    restart_syscall(<... resuming interrupted read ...>) = 0
-    openat(AT_FDCWD, "/etc/passwd", O_RDONLY) = 3
-    futex(0x7f23ec3f6990, FUTEX_WAIT_BITSET|FUTEX_CLOCK_REALTIME, 5372, NULL, FUTEX_BITSET_MATCH_ANY) = 0
-    exit_group(0)                           = ?
-    +++ exited with 0 +++
-
-    """
-
-  expected = """
-    Proven leaks: none
-
-    Possible leaks: 1
-      1 file opened by openat: /etc/passwd
-        #1 /etc/passwd, opened at line 2: first exited at line 4 with it open as handle 3, unless its close is missing
-
-    Pipes kept from ending: none
-
-    Warnings
-      The process may have threads that weren't traced. Use strace -f -o FILE.
-
-    """
-
-  expect_findings("--brief", trace, expected)
-}

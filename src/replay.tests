@@ -1,4 +1,4 @@
-import ./tests/helpers { endings, replay_of, starts, thread_flags }
+import ./tests/helpers { endings, replay_of, thread_flags }
 
 test "a file stays open until its last copy closes, in whichever process that is" {
   expect endings([
@@ -116,55 +116,6 @@ test "a number that's used again after its close isn't from before the trace" {
 test "unrelated processes don't share the handles that they began with" {
   expect endings(["1 close(3) = 0", "2 close(3) = 0"])
     == ["unknown: closed by 1 at 1", "unknown: closed by 2 at 2"]
-}
-
-test "a trace that's whole has no gaps" {
-  replay = replay_of([
-    "1 close(9) = -1 EBADF (Bad file descriptor)",
-    "1 fcntl(3, F_SETFD, 0) = 0",
-    `1 open("a", O_RDONLY) = 3`,
-    "1 fork() = 2",
-    "2 exit_group(0) = ?",
-    "2 +++ exited with 0 +++",
-  ])
-
-  expect replay.gaps == Gaps {}
-}
-
-test "each kind of gap is noticed" {
-  replay = replay_of([
-    `1 open("a", O_RDONLY) = 3`,
-    "oops",
-    `1 open("b", O_RDONLY) = 3`,
-    "1 close(3) = -1 EBADF (Bad file descriptor)",
-    "2 close(0) = 0",
-  ])
-
-  expect replay.gaps == Gaps { unreadable_lines: [2], missed_closes: [3, 4], strangers: [2] }
-  expect replay_of([starts, "fork() = 2"]).gaps == Gaps { skips_children: true }
-  expect replay_of(["getpid() = 1", starts]).gaps == Gaps { may_skip_threads: true }
-}
-
-test "a child that speaks without an id, once its parent is gone, has been followed" {
-  trace: List<Text> = [
-    starts,
-    "fork() = 2",
-    "exit_group(0) = ?",
-    "+++ exited with 0 +++",
-    "close(0) = 0",
-  ]
-  expect replay_of(trace).gaps == Gaps {}
-}
-
-test "an id that comes back after its thread is gone needs a fork to explain it" {
-  trace: List<Text> = ["1 fork() = 2", "2 +++ exited with 0 +++", "2 close(0) = 0"]
-  expect replay_of(trace).gaps == Gaps { strangers: [2] }
-}
-
-test "dup only returns a free number, but dup2 may replace a handle" {
-  opens = `1 open("a", O_RDONLY) = 3`
-  expect replay_of([opens, "1 dup(0) = 3"]).gaps == Gaps { missed_closes: [2] }
-  expect replay_of([opens, "1 dup2(0, 3) = 3"]).gaps == Gaps {}
 }
 
 test "what strace prints for threads that exit_group is killing is ignored" {

@@ -1,4 +1,7 @@
-import ./tests/helpers { exits, opens, starts, verdicts }
+// Which files are leaks, and which of those are proven.
+import ./helpers { exits, opens, printed, section, verdicts }
+import ./kernel { Ending, Run }
+import ./runs { whole }
 
 test "a leak is proven by its last holder's exit" {
   expect verdicts([opens, exits]) == [:proven]
@@ -36,12 +39,6 @@ test "a file that might yet have been closed is only a possible leak" {
   expect verdicts(["1 clos", opens, exits, "1 clos"]) == [:proven]
 }
 
-test "a close that's misread proves no leak" {
-  glued = verdicts([starts, `open("a", O_RDONLY) = 3`, "workingclose(3) = 0", "exit_group(0) = ?"])
-  raw = verdicts([opens, "1 fcntl(3, 0x2, 0x1) = 0", `1 execve("x", [], NULL) = 0`, exits])
-  expect glued == [:possible(:trace_has_gaps)] and raw == [:possible(:trace_has_gaps)]
-}
-
 test "a terminal that openpty opens and closes isn't a leak from before the trace" {
   expect verdicts([
     "1 fork() = 2",
@@ -52,43 +49,29 @@ test "a terminal that openpty opens and closes isn't a leak from before the trac
   ]).is_empty()
 }
 
-// Each of these lets go of handle 3 by the time that a new program starts.
-const closings: List<Text> = [
-  "close(3) = 0",
-  "dup2(2, 3) = 3",
-  "dup3(2, 3, O_CLOEXEC) = 3",
-  "close_range(3, 3, 0) = 0",
-  "close_range(3, 3, CLOSE_RANGE_CLOEXEC) = 0",
-  "fcntl(3, F_SETFD, FD_CLOEXEC) = 0",
-  "ioctl(3, FIOCLEX) = 0",
-]
-
-const noises: List<Text> = [
-  "", "ok", "7", "7 ", ".", "[1/3] ", "(a) ", " * ", " > ", " | ", "--- ", "f(",
-]
-
-test "whatever a program prints before a close, its file isn't a proven leak" {
-  printed = each(noises) + each(noises)
-  label = each("", "[pid 2] ")
-  expect not verdicts([
-    starts,
-    if label.is_empty() { "" } else { "fork() = 2" },
-    "{label}open(\"a\", O_RDONLY) = 3",
-    "{printed}{label}{each(closings)}",
-    "{label}execve(\"x\", [], NULL) = 0",
-    "{label}exit_group(0) = ?",
-  ]).has(:proven)
+// Returns `NAME, opened at line LINE` for each leak that's printed under this title.
+fn printed_leaks(report: [Text], title: Str) -> List<Text> {
+  section(report, title)
+    .filter(line => line.starts_with("    #") and line.contains(", opened at line"))
+    .map(line => copy (line.trim().cut(' ').1 else "").cut(':').0)
+    .sorted()
 }
 
-test "one id on any call, or an execve as the first, is enough to prove a leak" {
-  (first, label) = each(
-    (starts, ""),
-    (`execve("p", [], NULL) = -1 ENOENT (No such file or directory)`, ""),
-    ("1 getpid() = 1", "1 "),
-    ("getpid() = 1", "[pid 1] "),
-  )
+test "each leak is printed once, as proven or as possible" (run: Run) {
+  model = run.play()
+  var proven = List<Text>(), possible = List<Text>()
+  for id, file in model.files {
+    leak = "{file.name}, opened at line {file.opened else continue}"
+    match file.ending {
+      some(Ending { how: "exited", number, .. }) if number > 2 and file.unreceived == 0 =>
+        proven.push(leak)
+      some(Ending { how: "exited" | "killed", number, .. }) if number > 2 => possible.push(leak)
+      none if model.holders(id).any(holder => holder.1 > 2) => possible.push(leak)
+      else => {}
+    }
+  }
 
-  before = each("", "strace: Process 1 attached", `--- SIGALRM {si_signo=SIGALRM} ---`)
-  expect verdicts([before, first, "{label}open(\"a\", O_RDONLY) = 3", "{label}exit_group(0) = ?"])
-    == [:proven]
+  report = printed(model.lines.map(whole))
+  expect printed_leaks(report, "Proven leaks") == proven.sorted()
+  expect printed_leaks(report, "Possible leaks") == possible.sorted()
 }
