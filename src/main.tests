@@ -1,7 +1,8 @@
-// These tests run the real main on a simulated machine.
+// Tests of the command line, and the helpers that run the real main on a simulated machine. The
+// tests of what it reports are in tests/, with a file for each subject.
 import server/scenarios { CommandResult, run_command, start_command }
 
-const shell_trace = """
+pub const shell_trace = """
   1 execve("/bin/sh", ["sh"], NULL) = 0
   1 openat(AT_FDCWD, "log", O_WRONLY) = 3
   1 openat(AT_FDCWD, "script", O_RDONLY|O_CLOEXEC) = 4
@@ -25,23 +26,6 @@ pub fn expect_findings(options: Str, trace: Str, report: Str) {
 pub fn expect_clean(options: Str, trace: Str, report: Str) {
   with_tool(() => {
     expect run_command(options, input: trace) == CommandResult { stdout: report }
-  })
-}
-
-test "the table has each file's lifetime and last holder" with scenarios {
-  table = """
-    FILE  OPENED  BY      ENDED  LAST HOLDER  HANDLE  HOW             NAME
-    #1    before  -       -      1 (sh)       0       still open      unknown
-    #2    2       1 (sh)  -      1 (sh)       3       still open      log
-                                 2 (cat)      1       still open
-                                 2 (cat)      3       still open
-    #3    3       1 (sh)  7      2 (sh)       4       closed on exec  script
-
-    """
-
-  with_tool(() => {
-    expect run_command("shell").stdout.starts_with(table)
-    expect run_command(each("", "-"), input: shell_trace) == run_command("shell")
   })
 }
 
