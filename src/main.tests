@@ -33,7 +33,9 @@ test "input that can't be read, or isn't a trace, is refused" with scenarios {
   with_tool(() => {
     expect run_command("x")
       == CommandResult { exit_code: 2, stderr: "who-left-it-open: \"x\": no such file or folder\n" }
-    expect run_command("", input: each("", "hello\n")) == CommandResult {
+    input =
+      each("", "hello\n", "1 wait4(-1, NULL, 0, NULL) = 2\n", "write(1, 0, 1) = -1 EAGAIN (a)\n")
+    expect run_command("", input: input) == CommandResult {
       exit_code: 2,
       stderr: "who-left-it-open: the input has no strace lines about handles or processes\n",
     }

@@ -1,7 +1,7 @@
 // Deaths that only another process's wait shows.
 import server/scenarios
 import ../gaps { Gaps }
-import ../main { expect_findings }
+import ../main { expect_clean, expect_findings }
 import ./helpers { endings, reaps, replay_of, report_on, thread_flags }
 import ./kernel { Kernel, Run, Small }
 import ./runs { Farewell, lifetimes_in, lifetimes_of, steps_of, whole, wind_down }
@@ -189,4 +189,37 @@ test "a death that only a wait shows ends the same files as in the kernel" (
   report = report_on(lines)
   expect report.warnings.is_empty()
   expect lifetimes_in(report) == lifetimes_of(expected)
+}
+
+test "a wait that shows an exit, or reaps with no status, ends the process as not seen"
+    with scenarios {
+  trace = """
+    100 execve("/bin/sh", ["sh"], 0x1 /* 1 var */) = 0
+    100 openat(AT_FDCWD, "/a", O_RDONLY) = 3
+    100 fork() = 101
+    100 close(3) = 0
+    100 openat(AT_FDCWD, "/b", O_RDONLY) = 3
+    100 fork() = 102
+    100 close(3) = 0
+    100 wait4(-1, [\{WIFEXITED(s) && WEXITSTATUS(s) == 0}], 0, NULL) = 101
+    100 --- SIGCHLD \{si_signo=SIGCHLD, si_code=CLD_EXITED, si_pid=101, si_uid=0, si_status=0} ---
+    100 wait4(-1, NULL, 0, NULL) = 102
+    100 exit_group(0) = ?
+
+    """
+
+  expected = """
+    FILE  OPENED  BY        ENDED  LAST HOLDER  HANDLE  HOW       NAME
+    #1    2       100 (sh)  8      101 (sh)     3       not seen  /a
+    #2    5       100 (sh)  10     102 (sh)     3       not seen  /b
+
+    Proven leaks: none
+
+    Possible leaks: none
+
+    Pipes kept from ending: none
+
+    """
+
+  expect_clean("", trace, expected)
 }

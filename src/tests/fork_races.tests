@@ -1,7 +1,7 @@
 // Calls that change a table while another thread forks.
 import server/scenarios { run_command }
 import ../leaks { Verdict }
-import ../main { with_tool }
+import ../main { expect_findings, with_tool }
 import ./helpers { endings, interleaved, opens, replay_of, starts_thread, thread_flags, verdicts }
 import ./waits/piped { blamed, waits }
 
@@ -136,4 +136,40 @@ test "the report says when a raced fork leaves a leak or a holder in doubt" with
       "A fork raced with the other end, so its child may not have had a copy.\n"
     )
   })
+}
+
+test "a close that races with a fork leaves both the leak and the blame in doubt" with scenarios {
+  trace = """
+    100 execve("/bin/srv", ["srv"], 0x1 /* 1 var */) = 0
+    100 pipe2([3, 4], 0) = 0
+    100 clone(child_stack=0x7f, flags=CLONE_VM|CLONE_FS|CLONE_FILES|CLONE_SIGHAND|CLONE_THREAD) = 101
+    100 close(4 <unfinished ...>
+    101 fork() = 102
+    100 <... close resumed>) = 0
+    102 close(3) = 0
+    100 read(3,  <unfinished ...>
+    102 exit_group(0) = ?
+    100 <... read resumed>"", 64) = 0
+    100 close(3) = 0
+    100 exit_group(0) = ?
+
+    """
+
+  expected = """
+    Proven leaks: none
+
+    Possible leaks: 1
+      1 file opened in srv by pipe2: pipe, write end
+        #2 pipe, write end, opened at line 2: 102 (srv) exited at line 9 with it open as handle 4, though a fork raced with it
+
+    Pipes kept from ending: 1
+      100 (srv) waited to read handle 3 (#1 pipe, read end) from line 8 to line 10.
+        100 (srv) made it at line 2.
+        Kept open by 102 (srv), a child of 100 (srv) since line 5, as handle 4. It never wrote to it.
+        That was the last copy, and it lasted until line 9 (exited).
+        A fork raced with the other end, so its child may not have had a copy.
+
+    """
+
+  expect_findings("--brief", trace, expected)
 }

@@ -184,3 +184,38 @@ test "a trace that no kernel could write still gets a report" (
     expect shortage.holding.count == shortage.holding.handles.size
   }
 }
+
+test "each kind of gap gets its own warning, in order" with scenarios {
+  trace = """
+    100 execve("/bin/p", ["p"], 0x1 /* 1 var */) = 0
+    100 openat(AT_FDCWD, "/a", O_RDONLY) = 3
+    copying files
+    100 openat(AT_FDCWD, "/b", O_RDONLY) = 3
+    300 close(0) = 0
+    100 exit_group(0) = ?
+
+    """
+
+  expected = """
+    FILE  OPENED  BY       ENDED  LAST HOLDER  HANDLE  HOW       NAME
+    #1    2       100 (p)  4      100 (p)      3       not seen  /a
+    #2    4       100 (p)  6      100 (p)      3       exited    /b
+    #3    before  -        5      300          0       closed    unknown
+
+    Proven leaks: none
+
+    Possible leaks: 1
+      1 file opened in p by openat: /b
+        #2 /b, opened at line 4: 100 (p) exited at line 6 with it open as handle 3, unless its close is missing
+
+    Pipes kept from ending: none
+
+    Warnings
+      Couldn't read line 3. Use strace -o to keep the program's own output out of the trace, and leave out -X and any -s below 2.
+      A handle had been closed by a call that isn't in the trace, at line 4. Trace at least %desc,%network,%process,close_range,unshare,restart_syscall.
+      No fork explains id 300. If strace attached to one process with several threads, use --threads.
+
+    """
+
+  expect_findings("", trace, expected)
+}

@@ -1,7 +1,7 @@
 // Whose line it is, and which process an id belongs to.
 import server/scenarios { run_command }
 import ../gaps { Gaps }
-import ../main { with_tool }
+import ../main { expect_findings, with_tool }
 import ./helpers { endings, reaps, replay_of, report_on, thread_flags }
 import ./kernel { Run, Small, Step }
 import ./runs { overlapped, whole }
@@ -167,4 +167,81 @@ test "a trace that attaches to running threads ends no file that's still open" (
   for at, id in opened {
     if model.files[at + 2].ending is none { expect report.replay.ledger.files[id].end is none }
   }
+}
+
+test "a trace from standard error is read across strace's own messages" with scenarios {
+  trace = """
+    execve("/bin/sh", ["sh"], 0x1 /* 1 var */) = 0
+    openat(AT_FDCWD, "script", O_RDONLY|O_CLOEXEC) = 3
+    pipe2([4, 5], 0) = 0
+    clone(child_stack=NULL, flags=SIGCHLDstrace: Process 101 attached
+    ) = 101
+    [pid   100] close(3) = 0
+    [pid   101] close(4) = 0
+    [pid   100] close(5) = 0
+    [pid   101] execve("/bin/job", ["job"], 0x1 /* 1 var */) = 0
+
+    """
+
+  expected = """
+    FILE  OPENED  BY        ENDED  LAST HOLDER  HANDLE  HOW             NAME
+    #1    2       100 (sh)  9      101 (sh)     3       closed on exec  script
+    #2    3       100 (sh)  -      100 (sh)     4       still open      pipe, read end
+    #3    3       100 (sh)  -      101 (job)    5       still open      pipe, write end
+
+    Proven leaks: none
+
+    Possible leaks: 2
+      1 file opened in sh by pipe2: pipe, read end
+        #2 pipe, read end, opened at line 3: still open in 100 (sh) as handle 4
+      1 file opened in sh by pipe2: pipe, write end
+        #3 pipe, write end, opened at line 3: still open in 101 (job) as handle 5
+
+    Pipes kept from ending: 1
+      No wait was seen, but #2 could still be read by 100 (sh) as handle 4.
+        100 (sh) made it at line 3.
+        Kept open by 101 (job), a child of 100 (sh) since line 5, as handle 5. It never wrote to it.
+
+    """
+
+  expect_findings("", trace, expected)
+}
+
+test "with --threads, every id counts toward one process's leaks and peak" with scenarios {
+  trace = """
+    200 write(5</var/log/app>, "x", 1) = 1
+    201 openat(AT_FDCWD</>, "/a", O_RDONLY) = 3</a>
+    202 close(3</a>) = 0
+    202 openat(AT_FDCWD</>, "/b", O_RDONLY) = 3</b>
+    201 exit(0) = ?
+    201 +++ exited with 0 +++
+    203 close(5</var/log/app>) = 0
+    200 exit_group(0) = ?
+
+    """
+
+  expected = """
+    FILE  OPENED  BY   ENDED  LAST HOLDER  HANDLE  HOW     NAME
+    #1    before  -    7      200          5       closed  /var/log/app
+    #2    2       200  3      200          3       closed  /a
+    #3    4       200  8      200          3       exited  /b
+
+    Proven leaks: 1
+      1 file opened by openat: /b
+        #3 /b, opened at line 4: 200 exited at line 8 with it open as handle 3
+
+    Possible leaks: none
+
+    Pipes kept from ending: none
+
+    Most handles at once: 2
+      200 had 2 known handles at line 2.
+        1 handle opened by openat: /a
+          handle 3: #2 /a, opened at line 2
+        1 handle opened before the trace began
+          handle 5: #1 /var/log/app
+
+    """
+
+  expect_findings("--threads --peak", trace, expected)
 }

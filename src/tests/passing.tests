@@ -1,4 +1,6 @@
 // Handles that are sent to another process.
+import server/scenarios
+import ../main { expect_findings }
 import ./helpers { carrying, endings, exits, opens, replay_of, report_on, thread_flags, verdicts }
 import ./kernel { Call, Ending, Kernel, Misreading, Missending, Run, Small, Step }
 import ./runs { holders_in, steps_of, whole }
@@ -227,4 +229,45 @@ test "however a pair's messages travel, no process is given a file that it didn'
   })
 
   expect_only_real_holders(run.play(first: steps_of(calls), misreads: true))
+}
+
+test "a sent file leaks in its receiver, and one that never arrives is only a possible leak"
+    with scenarios {
+  trace = """
+    100 execve("/bin/srv", ["srv"], 0x1 /* 1 var */) = 0
+    100 socketpair(AF_UNIX, SOCK_STREAM, 0, [3, 4]) = 0
+    100 fork() = 101
+    100 openat(AT_FDCWD, "/job", O_RDONLY) = 5
+    100 sendmsg(3, \{msg_name=NULL, msg_namelen=0, msg_iov=[\{iov_base="x", iov_len=1}], msg_iovlen=1, msg_control=[\{cmsg_len=20, cmsg_level=SOL_SOCKET, cmsg_type=SCM_RIGHTS, cmsg_data=[5]}], msg_controllen=24, msg_flags=0}, 0) = 1
+    100 close(5) = 0
+    101 recvmsg(4, \{msg_name=NULL, msg_namelen=0, msg_iov=[\{iov_base="x", iov_len=1}], msg_iovlen=1, msg_control=[\{cmsg_len=20, cmsg_level=SOL_SOCKET, cmsg_type=SCM_RIGHTS, cmsg_data=[5]}], msg_controllen=24, msg_flags=0}, 0) = 1
+    100 openat(AT_FDCWD, "/key", O_RDONLY) = 5
+    100 sendmsg(3, \{msg_name=NULL, msg_namelen=0, msg_iov=[\{iov_base="x", iov_len=1}], msg_iovlen=1, msg_control=[\{cmsg_len=20, cmsg_level=SOL_SOCKET, cmsg_type=SCM_RIGHTS, cmsg_data=[5]}], msg_controllen=24, msg_flags=0}, 0) = 1
+    101 close_range(3, 4, 0) = 0
+    101 exit_group(0) = ?
+    100 close_range(3, 4, 0) = 0
+    100 exit_group(0) = ?
+
+    """
+
+  expected = """
+    FILE  OPENED  BY         ENDED  LAST HOLDER  HANDLE  HOW     NAME
+    #1    2       100 (srv)  12     100 (srv)    3       closed  socket pair, first end
+    #2    2       100 (srv)  12     100 (srv)    4       closed  socket pair, second end
+    #3    4       100 (srv)  11     101 (srv)    5       exited  /job
+    #4    8       100 (srv)  13     100 (srv)    5       exited  /key
+
+    Proven leaks: 1
+      1 file opened in srv by openat: /job
+        #3 /job, opened at line 4: 101 (srv) exited at line 11 with it open as handle 5
+
+    Possible leaks: 1
+      1 file opened in srv by openat: /key
+        #4 /key, opened at line 8: 100 (srv) exited at line 13 with it open as handle 5, though a copy had been sent away
+
+    Pipes kept from ending: none
+
+    """
+
+  expect_findings("", trace, expected)
 }

@@ -1,6 +1,6 @@
 // Waits that are cut short: noticing them, forgetting them, and who is blamed.
 import server/scenarios { run_command }
-import ../../main { with_tool }
+import ../../main { expect_findings, with_tool }
 import ../../replay { Holder, Stall }
 import ../helpers { report_on }
 import ../kernel { Run, Small }
@@ -206,4 +206,43 @@ test "however a signal interrupts a wait that goes on, the same holders are blam
   signaled = report_on(start + interruptions + ["99 {call} <unfinished ...>"] + lines[4..])
   expect calm.stalls.size == 1 or model.end_holders(4, true).is_empty()
   expect signaled.stalls.map(holders_blamed) == calm.stalls.map(holders_blamed)
+}
+
+test "workers that hang in a restarted poll and in a select are blamed on one holder"
+    with scenarios {
+  trace = """
+    100 execve("/bin/pool", ["pool"], 0x1 /* 1 var */) = 0
+    100 pipe2([3, 4], 0) = 0
+    100 dup2(3, 0) = 0
+    100 close(3) = 0
+    100 fork() = 101
+    100 fork() = 102
+    101 close(4) = 0
+    102 close(4) = 0
+    100 write(4, "x", 1) = 1
+    101 read(0, "x", 1) = 1
+    101 poll([\{fd=0, events=POLLIN}], 1, -1) = ? ERESTART_RESTARTBLOCK (Interrupted by signal)
+    101 --- SIGWINCH \{si_signo=SIGWINCH, si_code=SI_KERNEL} ---
+    101 restart_syscall(<... resuming interrupted poll ...> <unfinished ...>
+    102 pselect6(1, [0], NULL, NULL, NULL, NULL <unfinished ...>
+
+    """
+
+  expected = """
+    Proven leaks: none
+
+    Possible leaks: 1
+      1 file opened in pool by pipe2: pipe, write end
+        #2 pipe, write end, opened at line 2: still open in 100 (pool) as handle 4
+
+    Pipes kept from ending: 2
+      101 (pool) waited to read handle 0 (#1 pipe, read end) from line 13 to the end of the trace.
+        100 (pool) made it at line 2.
+        Kept open by 100 (pool) as handle 4. It had written to it.
+      102 (pool) waited to read handle 0 (#1 pipe, read end) from line 14 to the end of the trace.
+        The cause is the same as for the last wait on #1.
+
+    """
+
+  expect_findings("--brief", trace, expected)
 }

@@ -159,6 +159,7 @@ test "with --threads, a new id's EAGAIN is the first process's" {
     "1 fork() = 2",
     "1 epoll_create1(0) = 5",
     `1 epoll_ctl(5, EPOLL_CTL_ADD, 4, {events=EPOLLOUT|EPOLLET}) = 0`,
+    each("", "2 vfork( <unfinished ...>"),
     `7 write(4, "a", 1) = -1 EAGAIN (a)`,
     "1 epoll_wait(5, ",
   ]
@@ -215,4 +216,45 @@ test "an edge-triggered watch waits to write just if its process's latest write 
   latest = attempts.last_where(((is_child, outlet, _)) => not is_child and outlet is not :other)
   waits = not is_edge_triggered or (latest is some((_, _, attempt)) and attempt.lacks_room)
   expect report_on(start + lines).stalls.size == if waits { 1 } else { 0 }
+}
+
+test "an epoll waits to write after a short write, but not for a watch that's deleted"
+    with scenarios {
+  trace = """
+    100 execve("/bin/srv", ["srv"], 0x1 /* 1 var */) = 0
+    100 epoll_create1(EPOLL_CLOEXEC) = 3
+    100 pipe2([4, 5], O_CLOEXEC) = 0
+    100 pipe2([6, 7], O_CLOEXEC) = 0
+    100 epoll_ctl(3, EPOLL_CTL_ADD, 5, \{events=EPOLLIN|EPOLLOUT|EPOLLET, data=\{u32=5, u64=5}}) = 0
+    100 epoll_ctl(3, EPOLL_CTL_ADD, 6, \{events=EPOLLIN|EPOLLOUT|EPOLLET, data=\{u32=6, u64=6}}) = 0
+    100 fork() = 101
+    101 dup2(4, 0) = 0
+    101 dup2(7, 1) = 1
+    101 execve("/bin/job", ["job"], 0x1 /* 1 var */) = 0
+    100 close(4) = 0
+    100 close(7) = 0
+    100 clone(child_stack=0x7f, flags=CLONE_VM|CLONE_FS|CLONE_FILES|CLONE_SIGHAND|CLONE_THREAD) = 102
+    102 epoll_pwait(3,  <unfinished ...>
+    100 write(5, "aaaa"..., 131072) = 65536
+    100 epoll_ctl(3, EPOLL_CTL_DEL, 6, NULL) = 0
+
+    """
+
+  expected = """
+    Proven leaks: none
+
+    Possible leaks: 1
+      1 file opened in srv by pipe2: pipe, write end
+        #3 pipe, write end, opened at line 3: still open in 100 (srv) as handle 5
+
+    Ignored leaks: 2
+
+    Pipes kept from ending: 1
+      100 (srv) waited to write to handle 5 (#3 pipe, write end) from line 14 to the end of the trace.
+        100 (srv) made it at line 3.
+        Kept open by 101 (job), a child of 100 (srv) since line 7, as handle 0. It never read from it.
+
+    """
+
+  expect_findings(`--brief --ignore "pipe, read end" --ignore epoll_create1`, trace, expected)
 }
