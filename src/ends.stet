@@ -102,6 +102,11 @@ fn PipeEnd.add(edit self, file: FileId) {
   @reopenings += 1
 }
 
+fn Replay.shut_down(edit self, actor: Actor, number: Number) {
+  file = @file_at(actor, number) else return
+  if edit @pipe_ends.get(file) is some(end) { end.is_shut_down = true }
+}
+
 // Drops the files that can't matter again, since a script may reopen its output for every line.
 fn Replay.prune(edit self, end: EndId) {
   files = @pipe_ends[end].later_files

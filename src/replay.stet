@@ -1,5 +1,5 @@
 // Replays a trace's events on a ledger, and remembers where each file came from.
-part census, closing, ends, passing, pipes, races, threads, unfollowed
+part blame, census, closing, ends, passing, pipes, races, threads, unfollowed, waits, watches
 
 import ./events { Direction, Event, Interest, Mention, Opening, Reopening, Spawn, Target }
 import ./gaps { Gaps }
@@ -624,4 +624,8 @@ fn Replay.locate(edit self, actor: Actor, handle: Mention) -> Place {
 fn Replay.places_between(self, actor: Actor, low: Int, high: Int) -> List<Place> {
   numbers = @ledger.tables[actor.table].keys().filter(number => low <= number <= high)
   numbers.sorted().map(number => actor.place(number))
+}
+
+fn Replay.file_at(self, actor: Actor, number: Number) -> FileId? {
+  @ledger.slot(actor.place(number))?.file
 }
