@@ -138,7 +138,7 @@ fn Replay.is_self_pipe(
   ((may_poll and @processes[id].has_polled) or @processes[id].is_threaded)
     and suspects.all(suspect => suspect.holder.process == id)
     and @pipe_ends[peer].users.all(user => user.0 == id)
-    and not (@started_on.get(peer)?.any(starter => starter != id) else false)
+    and not (@waits.started_on.get(peer)?.any(starter => starter != id) else false)
 }
 
 // Called just before an exec. It notes both ends of each pipe that the new program will have as its
@@ -149,7 +149,7 @@ fn Replay.note_streams(edit self, actor: Actor) {
     if slot.closes_on_exec { continue }
     peer = @other_end(slot.file, :reading) else continue
     for end in [peer, @pipe_ends[peer].peer] {
-      @started_on.get_or_insert(end, Set()).add(actor.process)
+      @waits.started_on.get_or_insert(end, Set()).add(actor.process)
     }
   }
 }

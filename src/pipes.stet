@@ -5,7 +5,7 @@ part of replay
 // Returns the stalls in the order that they began. A wait that found the pipe's end takes the place
 // of one that was cut short.
 pub fn Replay.stalls(self) -> List<Stall> {
-  all = @stalls_by_process.values().flat_map(stalls => stalls.values()) + @delays
+  all = @waits.stalls_by_process.values().flat_map(stalls => stalls.values()) + @waits.delays
   Map
     .of(all, stall => (@finding(stall.wait), stall))
     .values()

@@ -67,16 +67,7 @@ pub type Replay {
   parcels: Map<Size, TableId> = Map(),  // By the line that sent each.
   pipe_ends: Map<EndId, PipeEnd> = Map(),
   reopened: Map<FileId, Reopened> = Map(),
-  started_on: Map<EndId, Set<ProcessId>> = Map(),    // Who has started a program on each pipe.
-  watches: Map<FileId, Map<Number, Watch>> = Map(),  // The pipes in each epoll's set.
-  latest_polls: Map<ProcessId, Poll> = Map(),
-  latest_writes: Map<Pid, (Number, Span)> = Map(),
-  lacking_room: Set<(ProcessId, Awaited)> = Set(),  // Its latest write there found the pipe full.
-  ends_found: Map<Finding, FoundEnd> = Map(),
-  blocked: Map<Pid, List<Wait>> = Map(),
-  stalls_by_process: Map<ProcessId, Map<Awaited, Stall>> = Map(),  // The waits that were cut short.
-  delays: List<Stall> = [],  // The waits that lasted until their pipe ended.
-  unfollowed: Unfollowed = Unfollowed {},
+  waits: Waits = Waits {},
 }
   // Files and tables have the same ids here as in the ledger.
   claim @files.size == @ledger.files.size and @tables.size == @ledger.tables.size
@@ -126,7 +117,7 @@ pub type Replay {
   }
 
   // A wait that found a pipe's end is judged only by files of its other end.
-  claim every _, found in @ends_found {
+  claim every _, found in @waits.ends_found {
     @pipe_ends.get(end_of(@reopened, found.wait.file, found.wait.direction)) is some(own)
       and every file in found.others { is_on(@reopened, file, own.peer) }
   }
@@ -418,7 +409,7 @@ fn Replay.act(edit self, actor: Actor, event: Event) {
       if direction is :reading {
         @survey_read(actor, handle.number, event.span, drops_handles)
       } else {
-        @latest_writes[actor.pid] = (handle.number, event.span)
+        @waits.latest_writes[actor.pid] = (handle.number, event.span)
       }
 
       @transfer(actor, Target { number: handle.number, direction })
@@ -426,10 +417,10 @@ fn Replay.act(edit self, actor: Actor, event: Event) {
     :came_up_short(handle) => @note_room(actor, handle.number, lacks_room: true)
     :end_of_file(handle, direction) => {
       @survey(actor, handle)
-      @latest_writes.swap_remove(actor.pid)
+      @waits.latest_writes.swap_remove(actor.pid)
       @end_of_file(actor, Target { number: handle.number, direction }, event.span)
     }
-    :broken_pipe => if @latest_writes.swap_remove(actor.pid) is some((number, span)) {
+    :broken_pipe => if @waits.latest_writes.swap_remove(actor.pid) is some((number, span)) {
       @end_of_file(actor, Target { number, direction: :writing }, span)
     }
     :shut_down(number) => @shut_down(actor, number)
@@ -446,7 +437,7 @@ fn Replay.act(edit self, actor: Actor, event: Event) {
     :block_in_poll(targets, is_shortened) => {
       for target in targets { @block(actor, target, event.span, is_polled: true) }
       if is_shortened {
-        @unfollowed.polling[actor.pid] = (actor.process, event.span.first)
+        @waits.unfollowed.polling[actor.pid] = (actor.process, event.span.first)
       }
     }
     :block_in_epoll(epoll) => for target in @watched_by(actor, epoll) {

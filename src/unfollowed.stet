@@ -11,7 +11,7 @@ data Unfollowed {
 fn Replay.note_unfollowed_read(edit self, wait: Wait) {
   is_read = wait.direction is :reading and not wait.is_polled
   if is_read and @files[wait.file].may_be_pipe and not @reopened.has(wait.file) {
-    @unfollowed.reads[(wait.process, @awaited(wait.file, :reading))] = wait.span.first
+    @waits.unfollowed.reads[(wait.process, @awaited(wait.file, :reading))] = wait.span.first
   }
 }
 
@@ -25,7 +25,7 @@ fn Unfollowed.give_up_poll(edit self, pid: Pid, line: Size) {
 
 pub fn Replay.wait_warnings(self) -> List<Text> {
   var found = List<Text>()
-  polls = @unfollowed.polls.values().flat_map(spans => spans.map(span => span.first)).sorted()
+  polls = @waits.unfollowed.polls.values().flat_map(spans => spans.map(span => span.first)).sorted()
   if not polls.is_empty() {
     found.push(
       "A pipe may be missing from a shortened poll, at {gaps.listed("line", polls)}."
@@ -33,7 +33,7 @@ pub fn Replay.wait_warnings(self) -> List<Text> {
     )
   }
 
-  reads = @unfollowed.reads.values().sorted()
+  reads = @waits.unfollowed.reads.values().sorted()
   if not reads.is_empty() {
     found.push(
       "A read may have waited on a pipe that isn't followed, at {gaps.listed("line", reads)}."

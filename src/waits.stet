@@ -40,6 +40,22 @@ data Poll { span: Span, may_show_end: Bool }
 // files that the other end then had.
 data FoundEnd { wait: Wait, poll: Poll?, others: List<FileId> }
 
+data Waits {
+  blocked: Map<Pid, List<Wait>> = Map(),  // Those that have begun, and aren't over.
+  stalls_by_process: Map<ProcessId, Map<Awaited, Stall>> = Map(),  // Those that were cut short.
+  ends_found: Map<Finding, FoundEnd> = Map(),  // Those that lasted until their pipe ended.
+  delays: List<Stall> = [],  // Those of `ends_found` that are blamed, once the trace has ended.
+  unfollowed: Unfollowed = Unfollowed {},
+
+  // The call that finds a pipe's end may not be the one that waited for it.
+  latest_polls: Map<ProcessId, Poll> = Map(),
+  latest_writes: Map<Pid, (Number, Span)> = Map(),
+
+  watches: Map<FileId, Map<Number, Watch>> = Map(),  // The pipes in each epoll's set.
+  lacking_room: Set<(ProcessId, Awaited)> = Set(),   // Its latest write there found the pipe full.
+  started_on: Map<EndId, Set<ProcessId>> = Map(),    // Who has started a program on each pipe.
+}
+
 // Where a wait begins.
 
 fn Replay.block(
@@ -62,15 +78,15 @@ fn Replay.block(
     epoll,
   }
 
-  @blocked.get_or_insert(actor.pid, []).push(wait)
+  @waits.blocked.get_or_insert(actor.pid, []).push(wait)
 }
 
 // Where a wait is over, and is judged.
 
 // The thread's wait has been cut short by a signal, by its own end or by the end of the trace.
 fn Replay.give_up(edit self, pid: Pid, line: Size) {
-  @unfollowed.give_up_poll(pid, line)
-  waits = @blocked.swap_remove(pid) else return
+  @waits.unfollowed.give_up_poll(pid, line)
+  waits = @waits.blocked.swap_remove(pid) else return
   for wait in waits {
     if @is_idle_watch(wait) { continue }
     var ended = Wait { ..wait, span: Span { first: wait.span.first, last: line } }
@@ -80,10 +96,10 @@ fn Replay.give_up(edit self, pid: Pid, line: Size) {
     }
 
     awaited = @awaited(wait.file, wait.direction)
-    @forget_hang(wait.process, awaited)
+    @waits.forget_hang(wait.process, awaited)
     @note_unfollowed_read(wait)
     stall = @stall(ended, @blame_for_hang(ended) else continue)
-    @stalls_by_process.get_or_insert(wait.process, Map())[awaited] = stall
+    @waits.stalls_by_process.get_or_insert(wait.process, Map())[awaited] = stall
   }
 }
 
@@ -91,7 +107,7 @@ fn Replay.give_up(edit self, pid: Pid, line: Size) {
 fn Replay.end_of_file(edit self, actor: Actor, target: Target, call: Span) {
   Target { number, direction } = target
   file = @file_at(actor, number) else return
-  earlier = copy @stalls_by_process.get(actor.process)?.get(@awaited(file, direction))
+  earlier = copy @waits.stalls_by_process.get(actor.process)?.get(@awaited(file, direction))
   @transfer(actor, target)
   peer = @other_end(file, direction) else return
   @prune(peer)
@@ -117,23 +133,23 @@ fn Replay.end_of_file(edit self, actor: Actor, target: Target, call: Span) {
   }
 
   poll = if interrupted is none and direction is :reading {
-    @latest_polls.get(actor.process)
+    @waits.latest_polls.get(actor.process)
   } else {
     none
   }
 
   found = FoundEnd { wait, poll, others: @files_on(peer) }
-  _ = @ends_found.get_or_insert(@finding(wait), found)
+  _ = @waits.ends_found.get_or_insert(@finding(wait), found)
 }
 
 // This waits for the end of the trace, since strace may print the call that finds a pipe's end
 // before the kill or the exec that closed it.
 fn Replay.blame_delays(edit self) {
-  for found in @ends_found.values() {
+  for found in @waits.ends_found.values() {
     (file, end) = @ending_of(found.others) else continue
     span = Span { first: found.waiting_since(end.cause), last: found.wait.span.last }
     wait = Wait { ..found.wait, span }
-    if @blame_for_delay(wait, file, end) is some(blame) { @delays.push(@stall(wait, blame)) }
+    if @blame_for_delay(wait, file, end) is some(blame) { @waits.delays.push(@stall(wait, blame)) }
   }
 }
 
@@ -156,21 +172,21 @@ fn Replay.transfer(edit self, actor: Actor, target: Target) {
     end.users.add((actor.process, target.direction))
   }
 
-  _ = @lacking_room.swap_remove((actor.process, awaited))
+  _ = @waits.lacking_room.swap_remove((actor.process, awaited))
 
   // Data has moved, so an earlier wait that a signal interrupted wasn't a hang after all.
-  @forget_hang(actor.process, awaited)
+  @waits.forget_hang(actor.process, awaited)
 }
 
 fn Replay.poll_returned(edit self, actor: Actor, poll: Poll) {
-  @latest_polls[actor.process] = poll
-  @unfollowed.polls.swap_remove(actor.process)
+  @waits.latest_polls[actor.process] = poll
+  @waits.unfollowed.polls.swap_remove(actor.process)
   @processes[actor.process].has_polled = true
-  edit stalls = @stalls_by_process.get(actor.process) else return
+  edit stalls = @waits.stalls_by_process.get(actor.process) else return
   stalls.retain((_, stall) => not (stall.wait.is_polled and stall.is_hang()))
 }
 
-fn Replay.forget_hang(edit self, process: ProcessId, key: Awaited) {
+fn Waits.forget_hang(edit self, process: ProcessId, key: Awaited) {
   @unfollowed.reads.swap_remove((process, key))
   edit stalls = @stalls_by_process.get(process) else return
   if stalls.get(key) is some(stall) and stall.is_hang() { stalls.swap_remove(key) }
