@@ -12,22 +12,22 @@ data KeptCopy { table: TableId, number: Number, closes_on_exec: Bool }
 fn Replay.begin_close(edit self, actor: Actor, place: Place, span: Span) {
   if @tables[actor.table].users.size == 1 { return }
   if @ledger.slot(place) is some(slot) {
-    @latest_closes[place] = Closed { file: slot.file, returns: span.last }
+    @races.latest_closes[place] = Closed { file: slot.file, returns: span.last }
   }
 
   if span.first == span.last { return }
-  if @is_survey {
+  if @survey.is_on {
     @tables[actor.table].closing.retain(earlier => earlier.span.last > actor.line)
     @tables[actor.table].closing.push(Unfinished { number: place.number, span })
     return
   }
 
   slot = @ledger.slot(place) else return
-  forks = copy (@forks_during_close.get((span.first, place.number)) else return)
+  forks = copy (@survey.forks_during_close.get((span.first, place.number)) else return)
   for fork in forks {
     table = @pack(actor, [place])
     kept = KeptCopy { table, number: place.number, closes_on_exec: slot.closes_on_exec }
-    @kept_copies.get_or_insert(fork, []).push(kept)
+    @races.kept_copies.get_or_insert(fork, []).push(kept)
   }
 }
 
@@ -44,11 +44,12 @@ fn Replay.inherit_closing(edit self, actor: Actor, child: Pid) {
   if child_table == actor.table { return }
   for closing in @tables[actor.table].closing {
     if closing.span.last > actor.line and not @ledger.tables[child_table].has(closing.number) {
-      @forks_during_close.get_or_insert((closing.span.first, closing.number), []).push(actor.line)
+      @survey.forks_during_close.get_or_insert((closing.span.first, closing.number), [])
+        .push(actor.line)
     }
   }
 
-  copies = @kept_copies.swap_remove(actor.line) else return
+  copies = @races.kept_copies.swap_remove(actor.line) else return
   for kept in copies {
     source = Place { table: kept.table, number: 0 }
     @files[@ledger.tables[kept.table][0].file].raced_fork = true

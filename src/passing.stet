@@ -2,6 +2,15 @@
 // parcel, which is a table that no thread uses, so that the sender's close doesn't end their files.
 part of replay
 
+data Passing {
+  parcels: Map<Size, TableId> = Map(),  // By the line that sent each.
+
+  // Only the survey uses the rest.
+  inboxes: Map<FileId, Inbox> = Map(),
+  sent_ends: Set<FileId> = Set(),  // The ends of pairs that have been sent.
+  pairs_lost_below: FileId = 0,    // No message is followed through a socket with a lower id.
+}
+
 // What the survey saw arrive. The real replay only follows this, so that it's sure to unpack every
 // parcel that it packs.
 data Deliveries {
@@ -11,19 +20,19 @@ data Deliveries {
 
 fn Replay.send(edit self, actor: Actor, socket: Number, handles: [Mention], span: Span) {
   var places = handles.map(handle => @locate(actor, handle))
-  if @is_survey {
+  if @survey.is_on {
     @begin_send(places + [actor.place(socket)], span)
     for place in places {
       if @file_at(actor, place.number) is some(sent) and @pipe_ends.has(sent) {
-        @sent_ends.add(sent)
+        @passing.sent_ends.add(sent)
       }
     }
 
     file = @file_at(actor, socket) else return
-    @inboxes.get_or_insert(@peer_of(file) else return, Inbox.new()).send(span)
+    @passing.inboxes.get_or_insert(@peer_of(file) else return, Inbox.new()).send(span)
   } else {
     // A handle that never arrives would keep its file open for good.
-    arrivals = @deliveries.counts.get(actor.line)
+    arrivals = @survey.deliveries.counts.get(actor.line)
     for place in places.split_off(min(arrivals else 0, places.size)) {
       @files[@ledger.tables[place.table][place.number].file].sent_away = true
     }
@@ -31,7 +40,7 @@ fn Replay.send(edit self, actor: Actor, socket: Number, handles: [Mention], span
     if arrivals is none { return }
   }
 
-  @parcels[actor.line] = @pack(actor, places)
+  @passing.parcels[actor.line] = @pack(actor, places)
 }
 
 fn Replay.pack(edit self, actor: Actor, places: [Place]) -> TableId {
@@ -45,10 +54,10 @@ fn Replay.pack(edit self, actor: Actor, places: [Place]) -> TableId {
 }
 
 fn Replay.survey_read(edit self, actor: Actor, number: Number, span: Span, drops_handles: Bool) {
-  if @is_survey
+  if @survey.is_on
       and @file_at(actor, number) is some(file)
       and @pipe_ends.get(file)?.is_read_end == false {
-    @inboxes.get_or_insert(file, Inbox.new()).begin_read(span, drops_handles)
+    @passing.inboxes.get_or_insert(file, Inbox.new()).begin_read(span, drops_handles)
   }
 }
 
@@ -61,9 +70,9 @@ fn Replay.receive(
 ) {
   proved require @is_running(actor)
 
-  if @is_survey and socket is some(number) and @next_sender(actor, number) is some(sent) {
-    @deliveries.counts[sent] = handles.size
-    @deliveries.senders[actor.line] = sent
+  if @survey.is_on and socket is some(number) and @next_sender(actor, number) is some(sent) {
+    @survey.deliveries.counts[sent] = handles.size
+    @survey.deliveries.senders[actor.line] = sent
   }
 
   parcel = @take_parcel(actor.line)
@@ -84,15 +93,17 @@ fn Replay.receive(
 
 // A handle has arrived that could be any of them, and nothing would show what goes through it.
 fn Replay.lose_track_of_sent_sockets(edit self) {
-  for file in replace(edit @sent_ends, Set()) { @lose_track_of_pair(file) }
+  for file in replace(edit @passing.sent_ends, Set()) { @lose_track_of_pair(file) }
 }
 
 fn Replay.lose_track_of_pair(edit self, file: FileId) {
   peer = @peer_of(file) else return
-  for end in [file, peer] { @inboxes.get_or_insert(end, Inbox.new()).lose_track() }
+  for end in [file, peer] {
+    @passing.inboxes.get_or_insert(end, Inbox.new()).lose_track()
+  }
 }
 
-fn Replay.lose_track_of_every_pair(edit self) { @pairs_lost_below = @files.size }
+fn Replay.lose_track_of_every_pair(edit self) { @passing.pairs_lost_below = @files.size }
 
 // What went through the pair unseen may include a socket that was sent.
 fn Replay.lose_track(edit self, actor: Actor, socket: Number?) {
@@ -108,11 +119,11 @@ fn Replay.lose_track(edit self, actor: Actor, socket: Number?) {
 
 fn Replay.next_sender(edit self, actor: Actor, socket: Number) -> Size? {
   file = try @file_at(actor, socket)
-  if file < @pairs_lost_below { return none }
-  edit found = try @inboxes.get(file)
+  if file < @passing.pairs_lost_below { return none }
+  edit found = try @passing.inboxes.get(file)
   found.receive(actor.line)
 }
 
 fn Replay.take_parcel(edit self, received: Size) -> TableId? {
-  @parcels.swap_remove(try @deliveries.senders.get(received))
+  @passing.parcels.swap_remove(try @survey.deliveries.senders.get(received))
 }

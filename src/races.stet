@@ -1,20 +1,11 @@
 // Makes marks and copies, where another thread's call may have come before them or after.
 part of replay
 
-// A child that's forked while a mark changes is taken to have the handle unmarked, so that no
-// holder is overlooked.
-fn Replay.mark(edit self, actor: Actor, place: Place, closes_on_exec: Bool, span: Span) {
-  if @ledger.slot(place)?.closes_on_exec == closes_on_exec { return }
-  @ledger.mark(place, closes_on_exec)
-  @race_forks(actor, place.number)
-  for fork in copy @tables[actor.table].racing_forks {
-    @doubt_mark(Place { table: fork.child_table, number: place.number })
-  }
-
-  if span.first < span.last and @tables[actor.table].users.size > 1 {
-    @tables[actor.table].marking.retain(earlier => earlier.span.last > actor.line)
-    @tables[actor.table].marking.push(Unfinished { number: place.number, span })
-  }
+data Races {
+  kept_copies: Map<Size, List<KeptCopy>> = Map(),  // By the line of the fork that each is for.
+  redirects_until: Map<Place, Size> = Map(),  // The last line of any split dup2 onto each handle.
+  sends_until: Map<Place, Size> = Map(),  // The same for a send that uses it.
+  latest_closes: Map<Place, Closed> = Map(),  // Only for tables that threads share.
 }
 
 // Called just after a fork.
@@ -39,15 +30,15 @@ fn Replay.copies_table_until(edit self, table: TableId, line: Size) {
 fn Replay.begin_redirect(edit self, actor: Actor, to: Number, span: Span) {
   if @tables[actor.table].users.size == 1 { return }
   place = actor.place(to)
-  extend(edit @redirects_until, place, span)
-  if lasts_into(@sends_until, place, span) { @lose_track_of_every_pair() }
+  extend(edit @races.redirects_until, place, span)
+  if lasts_into(@races.sends_until, place, span) { @lose_track_of_every_pair() }
 }
 
 // If a dup2 replaces the socket or a handle meanwhile, nothing says what was sent, or where to.
 fn Replay.begin_send(edit self, places: [Place], span: Span) {
   for place in places {
-    extend(edit @sends_until, place, span)
-    if lasts_into(@redirects_until, place, span) { @lose_track_of_every_pair() }
+    extend(edit @races.sends_until, place, span)
+    if lasts_into(@races.redirects_until, place, span) { @lose_track_of_every_pair() }
   }
 }
 
@@ -62,34 +53,8 @@ fn lasts_into(until: Map<Place, Size>, place: Place, span: Span) -> Bool {
 // Says whether another thread may have given the number to another file during a call that's now
 // returning.
 fn Replay.is_raced(self, place: Place, span: Span) -> Bool {
-  lasts_into(@redirects_until, place, span)
+  lasts_into(@races.redirects_until, place, span)
     or (@tables[place.table].assigned.get(place.number) is some(line) and line > span.first)
-}
-
-// A copy takes effect here on its last line, but the kernel may have made it at any time since its
-// first.
-fn Replay.duplicate(
-  edit self,
-  actor: Actor,
-  from: Mention,
-  to: Number,
-  closes_on_exec: Bool,
-  span: Span,
-) {
-  proved require @is_running(actor)
-
-  if span.first < @tables[actor.table].forks_until and @file_at(actor, to) is some(displaced) {
-    @files[displaced].raced_fork = true
-  }
-
-  // The copy could be of either file, so it could be a socket that messages then go through unseen.
-  if @is_raced(actor.place(from.number), span) {
-    @lose_track_of_every_pair()
-    @close(actor, actor.place(to), :replaced)
-    _ = @add_file(actor, to, closes_on_exec, File { origin: :unseen, name: unknown_name })
-  } else {
-    @place_copy(actor, @locate(actor, from), to, closes_on_exec)
-  }
 }
 
 data Closed { file: FileId, returns: Size }
@@ -100,6 +65,6 @@ fn Replay.source_pipe(self, actor: Actor, number: Number, span: Span) -> EndId? 
   place = actor.place(number)
   if @is_raced(place, span) { return none }
   if @file_at(actor, number) is some(file) { return @pipe_of(file) }
-  closed = try @latest_closes.get(place)
+  closed = try @races.latest_closes.get(place)
   if closed.returns > span.first { @pipe_of(closed.file) } else { none }
 }

@@ -1,5 +1,6 @@
 // Replays a trace's events on a ledger, and remembers where each file came from.
-part blame, census, closing, ends, passing, pipes, races, threads, unfollowed, waits, watches
+part blame, census, closing, ends, handles, passing, pipes, races, survey, threads
+part unfollowed, waits, watches
 
 import ./events { Direction, Event, Interest, Mention, Opening, Reopening, Spawn, Target }
 import ./gaps { Gaps }
@@ -42,32 +43,25 @@ pub type Replay {
   pub readonly files: List<File> = [],
   pub readonly processes: List<Process> = [],
   pub readonly gaps: Gaps = Gaps {},
-  census: Census = Census {},
+
+  // These are for threads.stet.
   tables: List<Table> = [],
   threads: Map<Pid, Thread> = Map(),
   ids_after_exec: Map<Pid, Pid> = Map(),
-
-  // The handles that each family had before the trace began, with their labels.
-  early_handles: Map<ProcessId, Map<Number, Text?>> = Map(),
-  deliveries: Deliveries = Deliveries {},
-  forks_during_close: Map<(Size, Number), List<Size>> = Map(),  // By the close's line and number.
-  is_survey: Bool,
   strangers_are: Strangers,
-
-  // Forks that never returned, and whose children haven't appeared yet.
+  // They never returned, and their children haven't appeared.
   open_forks: Deque<OpenFork> = Deque(),
 
-  kept_copies: Map<Size, List<KeptCopy>> = Map(),  // By the line of the fork that each is for.
-  redirects_until: Map<Place, Size> = Map(),  // The last line of any split dup2 onto each handle.
-  sends_until: Map<Place, Size> = Map(),  // The same for a send that uses it.
-  latest_closes: Map<Place, Closed> = Map(),  // Only for tables that threads share.
-  inboxes: Map<FileId, Inbox> = Map(),  // Only the survey uses these.
-  sent_ends: Set<FileId> = Set(),  // The ends of pairs that the survey has seen being sent.
-  pairs_lost_below: FileId = 0,  // No message is followed through a socket with a lower id.
-  parcels: Map<Size, TableId> = Map(),  // By the line that sent each.
+  // These are for ends.stet.
   pipe_ends: Map<EndId, PipeEnd> = Map(),
   reopened: Map<FileId, Reopened> = Map(),
+
+  // Each of these is for the part that has its name.
+  survey: Survey,
+  races: Races = Races {},
+  passing: Passing = Passing {},
   waits: Waits = Waits {},
+  census: Census = Census {},
 }
   // Files and tables have the same ids here as in the ledger.
   claim @files.size == @ledger.files.size and @tables.size == @ledger.tables.size
@@ -266,8 +260,7 @@ fn Actor.cause(self, how: How) -> Cause {
   Cause { how, line: @line, process: @process, is_on_return: @is_on_return }
 }
 
-// A handle from before the trace only shows up when it's used, and by then other processes may have
-// inherited it. So a survey finds those handles, and the real replay has them from the start.
+// Replays the trace as a survey, then for real, and once more if there are handles to list.
 pub fn run(
   trace: Trace,
   strangers_are: Strangers = :processes,
@@ -281,9 +274,10 @@ pub fn run(
 
   past_the_end = trace.line_count + 1
   events: ProofOnly<List<Event>> = proof_only(trace.events)
-  survey = Replay { past_the_end, events, strangers_are, is_survey: true }.play(trace)
+  survey = Survey { is_on: true }
+  surveyed = Replay { past_the_end, events, strangers_are, survey }.play(trace)
   is_on = finds_peak or trace.events.any(event => event.action is :ran_out(_))
-  informed = survey.start_again(Census { is_on, finds_peak }).play(trace)
+  informed = surveyed.start_again(Census { is_on, finds_peak }).play(trace)
 
   // Only now is it known on which lines to list a process's handles.
   listed_lines = informed.lines_to_list()
@@ -293,16 +287,14 @@ pub fn run(
 
 // Returns a replay that hasn't begun, and has what the survey found.
 fn Replay.start_again(take self, take census: Census) -> Replay {
+  @survey.is_on = false
   Replay {
     past_the_end: @past_the_end,
     events: @events,
     strangers_are: @strangers_are,
-    is_survey: false,
     ledger: Ledger.new(keeps_changes: census.is_on),
+    survey: take @survey,
     census,
-    early_handles: take @early_handles,
-    deliveries: take @deliveries,
-    forks_during_close: take @forks_during_close,
   }
 }
 
@@ -405,7 +397,7 @@ fn Replay.act(edit self, actor: Actor, event: Event) {
     :begin_redirect(to) => @begin_redirect(actor, to, event.span)
     :redirect(from, to, closes_on_exec) => @duplicate(actor, from, to, closes_on_exec, event.span)
     :transfer(handle, direction, drops_handles) => {
-      @survey(actor, handle)
+      @survey_handle(actor, handle)
       if direction is :reading {
         @survey_read(actor, handle.number, event.span, drops_handles)
       } else {
@@ -416,7 +408,7 @@ fn Replay.act(edit self, actor: Actor, event: Event) {
     }
     :came_up_short(handle) => @note_room(actor, handle.number, lacks_room: true)
     :end_of_file(handle, direction) => {
-      @survey(actor, handle)
+      @survey_handle(actor, handle)
       @waits.latest_writes.swap_remove(actor.pid)
       @end_of_file(actor, Target { number: handle.number, direction }, event.span)
     }
@@ -425,7 +417,7 @@ fn Replay.act(edit self, actor: Actor, event: Event) {
     }
     :shut_down(number) => @shut_down(actor, number)
     :block(handle, direction) => {
-      @survey(actor, handle)
+      @survey_handle(actor, handle)
       if direction is :reading {
         @survey_read(actor, handle.number, event.span, drops_handles: true)
       } else {
@@ -487,136 +479,4 @@ fn Replay.act(edit self, actor: Actor, event: Event) {
     :child_ended(child) => @child_ended(actor, child)
     :died(_) | :write_failed(_, _) | :ran_out(_) | :unreadable => {}
   }
-}
-
-fn Replay.open(edit self, actor: Actor, opening: Opening) -> FileId {
-  proved require any event in @events { makes(event, opening) and event.span.last == actor.line }
-
-  origin = Origin.opened(Opened {
-    line: actor.line,
-    process: actor.process,
-    call: opening.call,
-    is_exclusive: opening.is_exclusive,
-    stack: opening.stack,
-  })
-
-  file = File { origin, name: opening.name, may_be_pipe: opening.may_be_pipe }
-  @add_file(actor, opening.number, opening.closes_on_exec, file)
-}
-
-fn Replay.add_file(
-  edit self,
-  actor: Actor,
-  number: Number,
-  closes_on_exec: Bool,
-  take file: File,
-) -> FileId {
-  proved require if file.origin is :opened(opened) {
-    any event in @events { opens(event, opened, file.name) }
-  }
-
-  // The handle stands for a new file, which has this origin.
-  claim result == old @files.size and @files.size == result + 1
-  claim @files[result].origin == old file.origin
-  claim @file_at(actor, number) == result
-  claim every place: Place {
-    place.number == number or slot_in(@ledger.tables, place) == slot_in(old @ledger.tables, place)
-  }
-
-  @forget(actor, number)  // The kernel only gives out a number that's free.
-  @files.push(file)
-  @tables[actor.table].assigned[number] = actor.line
-  id = @ledger.open(actor.place(number), closes_on_exec, actor.cause(:unseen))
-  @race_forks(actor, number)
-  id
-}
-
-fn Replay.place_copy(edit self, actor: Actor, source: Place, to: Number, closes_on_exec: Bool) {
-  proved require @is_running(actor)
-  claim let_go(old self, self, actor.cause(:replaced))
-
-  @race_forks(actor, to)
-  @ledger.duplicate(source, actor.place(to), closes_on_exec, actor.cause(:replaced))
-  @tables[actor.table].assigned[to] = actor.line
-  @race_forks(actor, to)
-}
-
-fn Replay.close(edit self, actor: Actor, place: Place, how: How = :closed) {
-  proved require @is_running(actor) and place.table == actor.table
-  claim let_go(old self, self, actor.cause(how)) and slot_in(@ledger.tables, place) is none
-
-  @race_forks(actor, place.number)
-  @ledger.release(place, actor.cause(how))
-}
-
-// The number turns out to be free. If the replay has it in use, the trace has missed a close.
-// That's unless it was a guess that the handle had been inherited, or had outlived an exec.
-fn Replay.forget(edit self, actor: Actor, number: Number) {
-  claim if slot_in(old @ledger.tables, actor.place(number)) is some(slot)
-      and @files[slot.file].origin is :opened(_)
-      and not @files[slot.file].raced_fork {
-    @gaps.missed_closes.has(actor.line)
-  }
-
-  slot = @ledger.slot(actor.place(number)) else return
-  file = @files[slot.file]
-  if file.origin is :opened(_) and not file.raced_fork { @gaps.missed_closes.push(actor.line) }
-  @ledger.release(actor.place(number), actor.cause(:unseen))
-}
-
-// Notes a handle that's used although nothing in the trace has given out its number.
-fn Replay.survey(edit self, actor: Actor, handle: Mention) {
-  if not @is_survey or @tables[actor.table].assigned.has(handle.number) { return }
-  edit known = @early_handles.get_or_insert(@tables[actor.table].family, Map())
-  if not known.has(handle.number) { known[handle.number] = handle.label }
-}
-
-// Gives a family's first process the handles that it had before the trace began. Nothing says
-// whether they're marked close-on-exec, so they're taken not to be.
-fn Replay.add_early_handles(edit self, actor: Actor) {
-  claim every id in (old @files.size)..@files.size { @files[id].origin is :before_trace }
-  claim every number: Number {
-    if slot_in(@ledger.tables, actor.place(number)) is some(slot) {
-      slot.file >= old @files.size or slot_in(old @ledger.tables, actor.place(number)) == slot
-    }
-  }
-
-  handles = @early_handles.get(actor.process)?.entry_list() else return
-  for entry in handles.sorted_by(entry => entry.key) {
-    _ = @add_file(actor, entry.key, false, File {
-      origin: :before_trace,
-      name: entry.value else unknown_name,
-    })
-  }
-}
-
-// Returns the place of a handle that a call has used, which must have been open.
-fn Replay.locate(edit self, actor: Actor, handle: Mention) -> Place {
-  // A handle that the trace hasn't given out is never taken for a file that it has opened.
-  claim result == actor.place(handle.number)
-  claim @file_at(actor, handle.number) is some(id)
-    and match (old self).file_at(actor, handle.number) {
-      some(known) => id == known
-      none => id == old @files.size and @files[id].origin is :unseen
-    }
-
-  @survey(actor, handle)
-  place = actor.place(handle.number)
-  if @ledger.slot(place) is none {
-    _ = @add_file(actor, handle.number, false, File {
-      origin: :unseen,
-      name: handle.label else unknown_name,
-    })
-  }
-
-  place
-}
-
-fn Replay.places_between(self, actor: Actor, low: Int, high: Int) -> List<Place> {
-  numbers = @ledger.tables[actor.table].keys().filter(number => low <= number <= high)
-  numbers.sorted().map(number => actor.place(number))
-}
-
-fn Replay.file_at(self, actor: Actor, number: Number) -> FileId? {
-  @ledger.slot(actor.place(number))?.file
 }
