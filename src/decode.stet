@@ -1,7 +1,9 @@
 // Knows what each Linux system call does to handles and to processes.
 part messages, polls
 
-import ./events { Action, Direction, Event, Interest, Mention, Opening, Reopening, Spawn, Target }
+import ./events {
+  Action, Direction, Event, Flow, Interest, Mention, Opening, Reopening, Spawn, Target,
+}
 import ./ledger { Number }
 import ./lines
 import ./rejoin { Content, Record }
@@ -102,7 +104,7 @@ fn actions_of(content: Content, stack: [Text]) -> List<Action> {
     :died(death) => [:died(if death is :other { :unseen } else { :killed })]
     :takes_id(id) => [:takes_id(id)]
     :child_ended(child) => [:child_ended(child)]
-    :broken_pipe => [:broken_pipe]
+    :broken_pipe => [:flow(:broken_pipe)]
     :signaled => []
     :unreadable => [:unreadable]
   }
@@ -141,8 +143,8 @@ fn actions_of_call(call: Call, stack: [Text]) -> List<Action> {
     "close_range" => close_range(call)
     "pidfd_getfd" => [:lose_track(none), :receive(none, [mention(answer)], true)]
     "connect" => [:lose_track(mention(argument(call, 0)).number)]
-    "shutdown" => [:shut_down(mention(argument(call, 0)).number)]
-    "epoll_ctl" => [watch(call)]
+    "shutdown" => [:flow(:shut_down(mention(argument(call, 0)).number))]
+    "epoll_ctl" => [:flow(watch(call))]
     "unshare" if syntax.has_flag(flags_at(call, 0), "CLONE_FILES") => [:unshare]
     "execve" => [:exec(program_name(argument(call, 0)))]
     "execveat" => [:exec(program_name(argument(call, 1)))]
@@ -287,7 +289,7 @@ fn end_of_pair(call: Call, stack: [Text], handle: Str, name: Str) -> Box<Opening
 
 fn move(mover: Mover, call: Call) -> List<Action> {
   if call.outcome == :failed("EPIPE") and mover.target is some(position) {
-    return [:end_of_file(mention(argument(call, position)), :writing)]
+    return [:flow(:end_of_file(mention(argument(call, position)), :writing))]
   }
 
   if mover is :read | :recv | :recvfrom and call.arguments.get(2) == "0" { return [] }
@@ -299,19 +301,21 @@ fn move(mover: Mover, call: Call) -> List<Action> {
   var actions = List<Action>()
   for (handle, direction) in sides(mover, call) {
     :returned(answer) = call.outcome else {
-      actions.push(:block(handle, direction))
+      actions.push(:flow(:block(handle, direction)))
       continue
     }
 
     if direction is :reading and number(answer) == 0 {
-      actions.push(:end_of_file(handle, :reading))
+      actions.push(:flow(:end_of_file(handle, :reading)))
     } else {
-      actions.push(:transfer(handle, direction, direction is :reading and drops_handles(call)))
-      if comes_up_short(mover, call, answer) { actions.push(:came_up_short(handle)) }
+      actions.push(
+        :flow(:transfer(handle, direction, direction is :reading and drops_handles(call)))
+      )
+      if comes_up_short(mover, call, answer) { actions.push(:flow(:came_up_short(handle))) }
     }
   }
 
-  if call.outcome is not :returned(_) { actions.push(:give_up) }
+  if call.outcome is not :returned(_) { actions.push(:flow(:give_up)) }
   actions
 }
 

@@ -107,11 +107,11 @@ test "a recvmsg drops handles only if it had no room for any" {
   credentials = `msg_control=[{cmsg_type=SCM_CREDENTIALS, cmsg_data={pid=1}}]`
   rights = `msg_control=[{cmsg_type=SCM_RIGHTS, cmsg_data=[3]}]`
   expect decoded("recvmsg(3, \{{credentials}, msg_flags=0}, 0) = 1")
-    == [:transfer(three, :reading, false)]
+    == [:flow(:transfer(three, :reading, false))]
   expect decoded("recvmsg(3, \{{credentials}, msg_flags=MSG_CTRUNC}, 0) = 1")
-    == [:transfer(three, :reading, true)]
+    == [:flow(:transfer(three, :reading, true))]
   expect decoded("recvmsg(3, \{{rights}, msg_flags=MSG_CTRUNC}, 0) = 1")
-    == [:transfer(three, :reading, false), :receive(3, [three], false)]
+    == [:flow(:transfer(three, :reading, false)), :receive(3, [three], false)]
 }
 
 test "a damaged call is unreadable" {

@@ -34,18 +34,10 @@ pub data Interest { directions: List<Direction> = [], is_edge_triggered: Bool = 
 
 pub data Spawn { child: Pid?, is_thread: Bool, shares_table: Bool }
 
-pub type Action =
-  | open(Box<Opening>)
-  | open_pair(Box<Opening>, Box<Opening>)
-  | duplicate(from: Mention, to: Number, closes_on_exec: Bool)  // The kernel chose a free number.
-  | redirect(from: Mention, to: Number, closes_on_exec: Bool)  // The caller chose the number.
-  | begin_redirect(to: Number)  // From here until the redirect, the number may be either file.
-  | mark(Mention, closes_on_exec: Bool)
-  | close(Mention)
+// Moving data through handles, and waiting to. None of this opens or closes anything.
+pub type Flow =
   | transfer(Mention, Direction, drops_handles: Bool)  // It takes none that came with the data.
   | came_up_short(Mention)  // The write took fewer bytes than it was given.
-  | write_failed(Number, lacks_room: Bool)  // With EAGAIN, or with any other error but EPIPE.
-  | found_closed(Number)  // A close has failed, since the number was free.
   | end_of_file(Mention, Direction)  // For a write, this is EPIPE.
   | broken_pipe  // SIGPIPE says that the thread's last write lost its reader.
   | shut_down(Number)
@@ -56,6 +48,18 @@ pub type Action =
   | give_up
   | poll_returned(may_show_end: Bool)
   | watch(epoll: Number, watched: Number, Box<Interest>)
+
+pub type Action =
+  | open(Box<Opening>)
+  | open_pair(Box<Opening>, Box<Opening>)
+  | duplicate(from: Mention, to: Number, closes_on_exec: Bool)  // The kernel chose a free number.
+  | redirect(from: Mention, to: Number, closes_on_exec: Bool)  // The caller chose the number.
+  | begin_redirect(to: Number)  // From here until the redirect, the number may be either file.
+  | mark(Mention, closes_on_exec: Bool)
+  | close(Mention)
+  | write_failed(Number, lacks_room: Bool)  // With EAGAIN, or with any other error but EPIPE.
+  | found_closed(Number)                    // A close has failed, since the number was free.
+  | flow(Flow)
   | send(socket: Number, List<Mention>)
   | receive(socket: Number?, List<Mention>, closes_on_exec: Bool)
   | lose_track(socket: Number?)  // This pair's messages, or any pair's, can't be matched up now.
@@ -98,12 +102,12 @@ pub fn Action.is_on_return(self) -> Bool {
     :process_exits => false
 
     // These look their handles up as they begin.
-    :mark(_, _) | :mark_range(_, _) | :transfer(_, _, _) | :watch(_, _, _) => false
-    :block(_, _) | :block_in_poll(_, _) | :block_in_epoll(_) | :shut_down(_) => false
-    :came_up_short(_) | :write_failed(_, _) => false
+    :mark(_, _) | :mark_range(_, _) | :write_failed(_, _) => false
+    :flow(:transfer(_, _, _) | :came_up_short(_) | :shut_down(_) | :watch(_, _, _)) => false
+    :flow(:block(_, _) | :block_in_poll(_, _) | :block_in_epoll(_)) => false
 
     :begin_redirect(_) | :unshare | :lose_track(_) | :unreadable => false
-    :end_of_file(_, _) | :broken_pipe | :give_up | :poll_returned(_) | :ran_out(_) => true
+    :flow(:end_of_file(_, _) | :broken_pipe | :give_up | :poll_returned(_)) | :ran_out(_) => true
     :takes_id(_) | :exec(_) | :thread_exits | :gone(_) | :died(_) | :child_ended(_) => true
   }
 }

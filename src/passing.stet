@@ -54,9 +54,7 @@ fn Replay.pack(edit self, actor: Actor, places: [Place]) -> TableId {
 }
 
 fn Replay.survey_read(edit self, actor: Actor, number: Number, span: Span, drops_handles: Bool) {
-  if @survey.is_on
-      and @file_at(actor, number) is some(file)
-      and @pipe_ends.get(file)?.is_read_end == false {
+  if @file_at(actor, number) is some(file) and @pipe_ends.get(file)?.is_read_end == false {
     @passing.inboxes.get_or_insert(file, Inbox.new()).begin_read(span, drops_handles)
   }
 }

@@ -3,9 +3,9 @@ part of decode
 
 fn poll(call: Call) -> List<Action> {
   match call.outcome {
-    :returned(answer) => [:poll_returned(may_show_end(call, answer))]
+    :returned(answer) => [:flow(:poll_returned(may_show_end(call, answer)))]
     :failed(_) => []
-    :interrupted | :never_returned | :missing => [block_in(call), :give_up]
+    :interrupted | :never_returned | :missing => [:flow(block_in(call)), :flow(:give_up)]
   }
 }
 
@@ -16,7 +16,7 @@ fn may_show_end(call: Call, answer: Str) -> Bool {
     or (call.arguments.get(1) is some(events) and events.contains("EPOLLHUP"))
 }
 
-fn block_in(call: Call) -> Action {
+fn block_in(call: Call) -> Flow {
   if call.name.starts_with("epoll") { return :block_in_epoll(mention(argument(call, 0)).number) }
   if call.name.ends_with("poll") {
     list = argument(call, 0)
@@ -61,7 +61,7 @@ fn interest(entry: Str) -> Interest {
   Interest { directions: directions(entry), is_edge_triggered: syntax.has_flag(flags, "EPOLLET") }
 }
 
-fn watch(call: Call) -> Action {
+fn watch(call: Call) -> Flow {
   wanted = if argument(call, 1) == "EPOLL_CTL_DEL" {
     Interest {}
   } else {

@@ -2,7 +2,7 @@
 part blame, census, closing, ends, handles, passing, pipes, races, survey, threads
 part unfollowed, waits, watches
 
-import ./events { Direction, Event, Interest, Mention, Opening, Reopening, Spawn, Target }
+import ./events { Direction, Event, Flow, Interest, Mention, Opening, Reopening, Spawn, Target }
 import ./gaps { Gaps }
 import ./ignoring { Ignored }
 import ./inbox { Inbox }
@@ -396,48 +396,11 @@ fn Replay.act(edit self, actor: Actor, event: Event) {
     }
     :begin_redirect(to) => @begin_redirect(actor, to, event.span)
     :redirect(from, to, closes_on_exec) => @duplicate(actor, from, to, closes_on_exec, event.span)
-    :transfer(handle, direction, drops_handles) => {
-      @survey_handle(actor, handle)
-      if direction is :reading {
-        @survey_read(actor, handle.number, event.span, drops_handles)
-      } else {
-        @waits.latest_writes[actor.pid] = (handle.number, event.span)
-      }
-
-      @transfer(actor, Target { number: handle.number, direction })
+    :flow(flow) => if @survey.is_on {
+      @survey_flow(actor, flow, event.span)
+    } else {
+      @follow_flow(actor, flow, event.span)
     }
-    :came_up_short(handle) => @note_room(actor, handle.number, lacks_room: true)
-    :end_of_file(handle, direction) => {
-      @survey_handle(actor, handle)
-      @waits.latest_writes.swap_remove(actor.pid)
-      @end_of_file(actor, Target { number: handle.number, direction }, event.span)
-    }
-    :broken_pipe => if @waits.latest_writes.swap_remove(actor.pid) is some((number, span)) {
-      @end_of_file(actor, Target { number, direction: :writing }, span)
-    }
-    :shut_down(number) => @shut_down(actor, number)
-    :block(handle, direction) => {
-      @survey_handle(actor, handle)
-      if direction is :reading {
-        @survey_read(actor, handle.number, event.span, drops_handles: true)
-      } else {
-        @note_room(actor, handle.number, lacks_room: false)
-      }
-
-      @block(actor, Target { number: handle.number, direction }, event.span, is_polled: false)
-    }
-    :block_in_poll(targets, is_shortened) => {
-      for target in targets { @block(actor, target, event.span, is_polled: true) }
-      if is_shortened {
-        @waits.unfollowed.polling[actor.pid] = (actor.process, event.span.first)
-      }
-    }
-    :block_in_epoll(epoll) => for target in @watched_by(actor, epoll) {
-      @block(actor, target, event.span, is_polled: true, epoll: @file_at(actor, epoll))
-    }
-    :poll_returned(may_show_end) => @poll_returned(actor, Poll { span: event.span, may_show_end })
-    :watch(epoll, watched, interest) => @watch(actor, epoll, watched, interest)
-    :give_up => @give_up(actor.pid, actor.line)
     :mark(handle, closes_on_exec) =>
       @mark(actor, @locate(actor, handle), closes_on_exec, event.span)
     :close(handle) => {

@@ -1,6 +1,6 @@
 // A write that has waited for room returns what it had written if a signal cuts it short. That
 // looks like any short write, and only the thread's next line tells them apart.
-import ./events { Action, Event, Mention, Spawn }
+import ./events { Event, Flow, Mention, Spawn }
 import ./lines { Pid }
 import ./rejoin { Record, Span }
 
@@ -17,7 +17,7 @@ pub fn ShortWrites.follow(edit self, thread: Pid, record: Record, events: [Event
   earlier = @latest.swap_remove(thread)
   for event in events {
     match event.action {
-      :came_up_short(handle) => @latest[thread] = ShortWrite {
+      :flow(:came_up_short(handle)) => @latest[thread] = ShortWrite {
         pid: event.pid,
         span: event.span,
         handle,
@@ -28,7 +28,7 @@ pub fn ShortWrites.follow(edit self, thread: Pid, record: Record, events: [Event
   }
 
   write = earlier else return []
-  actions: List<Action> = match record.content {
+  flows: List<Flow> = match record.content {
     :signaled | :child_ended(_) | :killed | :died(:killed) => [
       :block(write.handle, :writing),
       :give_up,
@@ -37,7 +37,7 @@ pub fn ShortWrites.follow(edit self, thread: Pid, record: Record, events: [Event
     else => []
   }
 
-  actions.map(action => Event { pid: write.pid, span: write.span, action })
+  flows.map(flow => Event { pid: write.pid, span: write.span, action: :flow(flow) })
 }
 
 // The id has gone to another thread, which may write before the call that gave it returns.

@@ -12,6 +12,20 @@ data Survey {
   forks_during_close: Map<(Size, Number), List<Size>> = Map(),  // By the close's line and number.
 }
 
+// Nothing that the survey finds depends on waits, so it only looks at which handles are used.
+fn Replay.survey_flow(edit self, actor: Actor, flow: Flow, span: Span) {
+  if flow is :transfer(handle, _, _) | :block(handle, _) | :end_of_file(handle, _) {
+    @survey_handle(actor, handle)
+  }
+
+  match flow {
+    :transfer(handle, :reading, drops_handles) =>
+      @survey_read(actor, handle.number, span, drops_handles)
+    :block(handle, :reading) => @survey_read(actor, handle.number, span, drops_handles: true)
+    else => {}
+  }
+}
+
 // Notes a handle that's used although nothing in the trace has given out its number.
 fn Replay.survey_handle(edit self, actor: Actor, handle: Mention) {
   if not @survey.is_on or @tables[actor.table].assigned.has(handle.number) { return }

@@ -15,6 +15,10 @@ fn Replay.note_unfollowed_read(edit self, wait: Wait) {
   }
 }
 
+fn Unfollowed.begin_poll(edit self, actor: Actor, span: Span) {
+  @polling[actor.pid] = (actor.process, span.first)
+}
+
 // A poll is taken to wait again for what the process's earlier ones did, unless they overlap.
 fn Unfollowed.give_up_poll(edit self, pid: Pid, line: Size) {
   (process, first) = @polling.swap_remove(pid) else return

@@ -56,6 +56,45 @@ data Waits {
   started_on: Map<EndId, Set<ProcessId>> = Map(),    // Who has started a program on each pipe.
 }
 
+fn Replay.follow_flow(edit self, actor: Actor, flow: Flow, span: Span) {
+  match flow {
+    // A wait begins.
+    :block(handle, direction) => {
+      if direction is :writing { @note_room(actor, handle.number, lacks_room: false) }
+      @block(actor, Target { number: handle.number, direction }, span, is_polled: false)
+    }
+    :block_in_poll(targets, is_shortened) => {
+      for target in targets { @block(actor, target, span, is_polled: true) }
+      if is_shortened { @waits.unfollowed.begin_poll(actor, span) }
+    }
+    :block_in_epoll(epoll) => for target in @watched_by(actor, epoll) {
+      @block(actor, target, span, is_polled: true, epoll: @file_at(actor, epoll))
+    }
+
+    // It's over.
+    :give_up => @give_up(actor.pid, actor.line)
+    :end_of_file(handle, direction) => {
+      @waits.latest_writes.swap_remove(actor.pid)
+      @end_of_file(actor, Target { number: handle.number, direction }, span)
+    }
+    :broken_pipe => if @waits.latest_writes.swap_remove(actor.pid) is some((number, write)) {
+      @end_of_file(actor, Target { number, direction: :writing }, write)
+    }
+
+    // It's forgotten.
+    :transfer(handle, direction, _) => {
+      if direction is :writing { @waits.latest_writes[actor.pid] = (handle.number, span) }
+      @transfer(actor, Target { number: handle.number, direction })
+    }
+    :poll_returned(may_show_end) => @poll_returned(actor, Poll { span, may_show_end })
+
+    // These only bear on how a wait is judged.
+    :came_up_short(handle) => @note_room(actor, handle.number, lacks_room: true)
+    :watch(epoll, watched, interest) => @watch(actor, epoll, watched, interest)
+    :shut_down(number) => @shut_down(actor, number)
+  }
+}
+
 // Where a wait begins.
 
 fn Replay.block(
