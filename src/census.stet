@@ -53,7 +53,7 @@ fn Replay.take_census(edit self, event: Event, next: read Event?) {
   claim identical(@files, old @files) and @gaps == old @gaps
 
   for place in @ledger.take_changes() { @census.tally.note_change(@ledger, place) }
-  if event.action is :ran_out(call) { @ran_out(event.pid, call, event.line()) }
+  if event.action is :aside(:ran_out(call)) { @ran_out(event.pid, call, event.line()) }
   if next?.line() == event.line() { return }
   for process in @census.tally.take_changed() { @note_peak(process, event.line()) }
 }
@@ -126,10 +126,9 @@ fn Replay.unplaced_id(self, pid: Pid) -> Pid {
 // Gives a new id a process if the event will, so as to see what it had before that event. A new
 // family has had its handles from before the trace all along.
 fn Replay.meet(edit self, event: Event) {
-  claim if event.action is :ran_out(_) { identical(self, old self) }
+  claim if event.action is :aside(:ran_out(_)) { identical(self, old self) }
 
-  if @threads.has(event.pid) or event.action is :ran_out(_) | :unreadable { return }
-  if event.action.is_aside() { return }
+  if @threads.has(event.pid) or event.action is :aside(_) { return }
   id = @unplaced_id(event.pid)
   next_process = @processes.size
   process = @actor(event)?.process else return

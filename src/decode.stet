@@ -87,31 +87,34 @@ fn actions_of(content: Content, stack: [Text]) -> List<Action> {
   match content {
     :call(text) => {
       call = syntax.parse_call(text) else panic("a call's record begins with its name")
-      if call.outcome is :missing { return [:unreadable] }
-      var actions: List<Action> = actions_of_call(call, stack) catch Malformed(_) { [:unreadable] }
+      if call.outcome is :missing { return [:aside(:unreadable)] }
+      var actions: List<Action> = actions_of_call(call, stack) catch Malformed(_) {
+        [:aside(:unreadable)]
+      }
+
       if running_out(call) is some(action) { actions.push(action) }
       actions
     }
     :unfinished(text) => {
       call = syntax.parse_call(text) else panic("a call's record begins with its name")
       actions_of_call(Call { ..call, outcome: :never_returned }, []) catch Malformed(_) {
-        [:unreadable]
+        [:aside(:unreadable)]
       }
     }
     :remainder(text) => [running_out(syntax.parse_call(text) else return []) else return []]
     :exited => [:gone(:exited)]
     :killed => [:gone(:killed)]
-    :died(death) => [:died(if death is :other { :unseen } else { :killed })]
+    :died(death) => [:aside(:died(if death is :other { :unseen } else { :killed }))]
     :takes_id(id) => [:takes_id(id)]
     :child_ended(child) => [:child_ended(child)]
     :broken_pipe => [:flow(:broken_pipe)]
     :signaled => []
-    :unreadable => [:unreadable]
+    :unreadable => [:aside(:unreadable)]
   }
 }
 
 fn running_out(call: Call) -> Action? {
-  if call.outcome == :failed("EMFILE") { :ran_out(call.name) } else { none }
+  if call.outcome == :failed("EMFILE") { :aside(:ran_out(call.name)) } else { none }
 }
 
 fn actions_of_call(call: Call, stack: [Text]) -> List<Action> {
@@ -295,7 +298,7 @@ fn move(mover: Mover, call: Call) -> List<Action> {
   if mover is :read | :recv | :recvfrom and call.arguments.get(2) == "0" { return [] }
   if call.outcome is :failed(error) {
     handle = syntax.handle(call.arguments.get(mover.target else return []) else "") else return []
-    return [:write_failed(handle.number, lacks_room: error == "EAGAIN")]
+    return [:aside(:write_failed(handle.number, lacks_room: error == "EAGAIN"))]
   }
 
   var actions = List<Action>()

@@ -117,7 +117,7 @@ test "a recvmsg drops handles only if it had no room for any" {
 test "a damaged call is unreadable" {
   expect decoded(
     each("close(3", "close() = 0", "pipe([3]) = 0", "pipe([3, 3]) = 0", "dup(3) = 4294967296")
-  ) == [:unreadable]
+  ) == [:aside(:unreadable)]
 }
 
 test "no call's flags are taken for others when -X prints them as numbers" {
@@ -140,8 +140,9 @@ test "no call's flags are taken for others when -X prints them as numbers" {
     (`poll([{fd=3, events=@}], 1, -1) = ?`, "POLLIN"),
   )
 
-  expect not decoded(call.replace("@", flag)).has(:unreadable)
-  expect decoded(call.replace("@", "0x5451" + each(copy "", " /* {flag} */"))) == [:unreadable]
+  expect not decoded(call.replace("@", flag)).has(:aside(:unreadable))
+  expect decoded(call.replace("@", "0x5451" + each(copy "", " /* {flag} */")))
+    == [:aside(:unreadable)]
 }
 
 test "any call runs out if it fails with EMFILE, and does nothing else that it didn't" {
@@ -156,7 +157,8 @@ test "any call runs out if it fails with EMFILE, and does nothing else that it d
   )
 
   others = decoded("{call} = -1 ENFILE (Too many open files in system)")
-  expect not others.any(action => action is :ran_out(_))
-  expect decoded("{call} = -1 EMFILE (Too many open files)") == others + [:ran_out(call.cut('(').0)]
+  expect not others.any(action => action is :aside(:ran_out(_)))
+  expect decoded("{call} = -1 EMFILE (Too many open files)")
+    == others + [:aside(:ran_out(call.cut('(').0))]
   expect decoded(`open("= -1 EMFILE (a)", O_RDONLY) = -1 ENOENT (b)`).is_empty()
 }

@@ -49,6 +49,14 @@ pub type Flow =
   | poll_returned(may_show_end: Bool)
   | watch(epoll: Number, watched: Number, Box<Interest>)
 
+// What the trace shows that isn't an act of the event's thread. So it brings no new id to light,
+// and doesn't change what's made of a race.
+pub type Aside =
+  | died(How)  // Another's wait has shown that the thread's process is dead, which ends it.
+  | write_failed(Number, lacks_room: Bool)  // With EAGAIN, or with any other error but EPIPE.
+  | ran_out(call: Text)  // It failed with EMFILE.
+  | unreadable
+
 pub type Action =
   | open(Box<Opening>)
   | open_pair(Box<Opening>, Box<Opening>)
@@ -57,8 +65,7 @@ pub type Action =
   | begin_redirect(to: Number)  // From here until the redirect, the number may be either file.
   | mark(Mention, closes_on_exec: Bool)
   | close(Mention)
-  | write_failed(Number, lacks_room: Bool)  // With EAGAIN, or with any other error but EPIPE.
-  | found_closed(Number)                    // A close has failed, since the number was free.
+  | found_closed(Number)  // A close has failed, since the number was free.
   | flow(Flow)
   | send(socket: Number, List<Mention>)
   | receive(socket: Number?, List<Mention>, closes_on_exec: Bool)
@@ -72,10 +79,8 @@ pub type Action =
   | thread_exits
   | process_exits
   | gone(How)  // strace has seen the last of this thread.
-  | died(How)  // Another's wait has shown that the thread's process is dead.
   | child_ended(Pid)
-  | ran_out(call: Text)  // It failed with EMFILE.
-  | unreadable
+  | aside(Aside)
 
 pub data Event { pid: Pid, span: Span, action: Action }
 
@@ -102,16 +107,14 @@ pub fn Action.is_on_return(self) -> Bool {
     :process_exits => false
 
     // These look their handles up as they begin.
-    :mark(_, _) | :mark_range(_, _) | :write_failed(_, _) => false
+    :mark(_, _) | :mark_range(_, _) => false
     :flow(:transfer(_, _, _) | :came_up_short(_) | :shut_down(_) | :watch(_, _, _)) => false
     :flow(:block(_, _) | :block_in_poll(_, _) | :block_in_epoll(_)) => false
 
-    :begin_redirect(_) | :unshare | :lose_track(_) | :unreadable => false
-    :flow(:end_of_file(_, _) | :broken_pipe | :give_up | :poll_returned(_)) | :ran_out(_) => true
-    :takes_id(_) | :exec(_) | :thread_exits | :gone(_) | :died(_) | :child_ended(_) => true
+    :begin_redirect(_) | :unshare | :lose_track(_) => false
+    :flow(:end_of_file(_, _) | :broken_pipe | :give_up | :poll_returned(_)) => true
+    :takes_id(_) | :exec(_) | :thread_exits | :gone(_) | :child_ended(_) => true
+    :aside(:write_failed(_, _) | :unreadable) => false
+    :aside(:died(_) | :ran_out(_)) => true
   }
 }
-
-// These only add to what's known of a process. They don't count as its acts, which could bring a
-// new id to light or change what's made of a race.
-pub fn Action.is_aside(self) -> Bool { self is :died(_) | :write_failed(_, _) }

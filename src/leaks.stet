@@ -223,7 +223,8 @@ spec fn is_shown(trace: Trace, replayed: Replay, id: FileId) -> Bool {
     and not trace.may_skip_threads
     and any event in trace.events { replay.opens(event, opened, file.name) }
     and every event in trace.events {
-      event.action is not :unreadable or not (opened.line <= event.span.first <= end.cause.line)
+      event.action is not :aside(:unreadable)
+        or not (opened.line <= event.span.first <= end.cause.line)
     }
 }
 

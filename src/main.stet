@@ -37,7 +37,7 @@ fn read_trace(file: cli.FileOrDash?) -> Trace {
 fn main() -> u8 {
   options = cli.read<Options>(command) catch e { return cli.report(e) }
   trace = read_trace(options.trace) catch e { return io.report(2, "who-left-it-open: {e}") }
-  if trace.events.all(event => event.action is :unreadable or event.action.is_aside()) {
+  if not trace.has_something_to_report() {
     return io.report(
       2,
       "who-left-it-open: the input has no strace lines about handles or processes",

@@ -2,7 +2,9 @@
 part blame, census, closing, ends, handles, passing, pipes, races, survey, threads
 part unfollowed, waits, watches
 
-import ./events { Direction, Event, Flow, Interest, Mention, Opening, Reopening, Spawn, Target }
+import ./events {
+  Aside, Direction, Event, Flow, Interest, Mention, Opening, Reopening, Spawn, Target,
+}
 import ./gaps { Gaps }
 import ./ignoring { Ignored }
 import ./inbox { Inbox }
@@ -143,7 +145,7 @@ pub type Replay {
 // Says that the gaps have just these events' unreadable lines.
 pub spec fn lists_unreadable(gaps: Gaps, events: [Event]) -> Bool {
   gaps.unreadable_lines
-    == events.filter(event => event.action is :unreadable).map(event => event.span.first)
+    == events.filter(event => event.action is :aside(:unreadable)).map(event => event.span.first)
 }
 
 spec fn makes(event: Event, opening: Opening) -> Bool {
@@ -276,7 +278,7 @@ pub fn run(
   events: ProofOnly<List<Event>> = proof_only(trace.events)
   survey = Survey { is_on: true }
   surveyed = Replay { past_the_end, events, strangers_are, survey }.play(trace)
-  is_on = finds_peak or trace.events.any(event => event.action is :ran_out(_))
+  is_on = finds_peak or trace.events.any(event => event.action is :aside(:ran_out(_)))
   informed = surveyed.start_again(Census { is_on, finds_peak }).play(trace)
 
   // Only now is it known on which lines to list a process's handles.
@@ -324,30 +326,22 @@ fn Replay.play(take self, trace: Trace) -> Replay {
 fn Replay.apply(edit self, event: Event) {
   proved require @events.has(event)
   claim @gaps.unreadable_lines
-    == if event.action is :unreadable {
+    == if event.action is :aside(:unreadable) {
       old @gaps.unreadable_lines + [event.span.first]
     } else {
       old @gaps.unreadable_lines
     }
 
   // Running out changes no lifetime, blame or warning.
-  claim if event.action is :ran_out(_) { identical(self, old self) }
+  claim if event.action is :aside(:ran_out(_)) { identical(self, old self) }
 
   // Once a wait has shown that a process is dead, it holds no file.
-  claim if event.action is :died(_) and (old @threads).get(event.pid) is some(thread) {
+  claim if event.action is :aside(:died(_)) and (old @threads).get(event.pid) is some(thread) {
     @holds_nothing(thread.process)
   }
 
-  if event.action is :unreadable {
-    @gaps.unreadable_lines.push(event.line())
-    @lose_track_of_every_pair()
-    return
-  }
-
-  // This is only for the census. As an act, it could change what's made of a race or of a new id.
-  if event.action is :ran_out(_) { return }
-  if event.action.is_aside() {
-    @note_aside(event)
+  if event.action is :aside(aside) {
+    @note_aside(event.pid, aside, event.line())
   } else if @actor(event) is some(actor) {
     @act(Actor { ..actor, is_on_return: event.action.is_on_return() }, event)
   }
@@ -356,18 +350,21 @@ fn Replay.apply(edit self, event: Event) {
   if event.action is :gone(_) { @threads.swap_remove(event.pid) }
 }
 
-fn Replay.note_aside(edit self, event: Event) {
-  if event.action is :died(how) and @threads.get(event.pid)?.process is some(process) {
-    @end_process(Cause { how, line: event.line(), process, is_on_return: true })
-  } else if event.action is :write_failed(number, lacks_room) {
-    is_sibling = @strangers_are is :threads and not @threads.has(event.pid)
-    writer = if is_sibling {
-      @running_in_first_process(event.line())
-    } else {
-      @running(event.pid, event.line())
+fn Replay.note_aside(edit self, pid: Pid, aside: Aside, line: Size) {
+  match aside {
+    :died(how) => if @threads.get(pid)?.process is some(process) {
+      @end_process(Cause { how, line, process, is_on_return: true })
     }
-
-    @note_room(writer else return, number, lacks_room)
+    :write_failed(number, lacks_room) => {
+      is_sibling = @strangers_are is :threads and not @threads.has(pid)
+      writer = if is_sibling { @running_in_first_process(line) } else { @running(pid, line) }
+      @note_room(writer else return, number, lacks_room)
+    }
+    :ran_out(_) => {}  // This is only for the census.
+    :unreadable => {
+      @gaps.unreadable_lines.push(line)
+      @lose_track_of_every_pair()
+    }
   }
 }
 
@@ -440,6 +437,6 @@ fn Replay.act(edit self, actor: Actor, event: Event) {
     :process_exits => @end_process(actor.cause(:exited))
     :gone(how) => @thread_gone(actor, how)
     :child_ended(child) => @child_ended(actor, child)
-    :died(_) | :write_failed(_, _) | :ran_out(_) | :unreadable => {}
+    :aside(_) => {}
   }
 }

@@ -22,6 +22,12 @@ pub spec fn Trace.is_in_order(self) -> Bool {
   }
 }
 
+// Running out is a finding by itself. Any other aside only bears on the files and processes that
+// acts bring to light.
+pub fn Trace.has_something_to_report(self) -> Bool {
+  @events.any(event => event.action is not :aside(aside) or aside is :ran_out(_))
+}
+
 pub type Reader { joiner: Joiner, decoder: Decoder }
 
 // Turns records into events. What some calls mean depends on their thread's other records.
