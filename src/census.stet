@@ -73,18 +73,17 @@ fn Replay.note_peak(edit self, process: ProcessId, line: Size) {
 }
 
 fn Replay.ran_out(edit self, pid: Pid, call: Str, line: Size) {
-  if @likely_process(pid, line) is some(process) {
-    @add_shortage(process, Shortage {
-      first_line: line,
-      times: 1,
-      call,
-      holding: @holding(process, line),
-    })
-
-    return
+  process = @threads.get(pid)?.process else match @kin_of_stranger(line) {
+    :sibling_of(thread) | :forked_by(thread, Spawn { is_thread: true, .. }) => thread.process
+    :forked_by(parent, _) => return @ran_out_unplaced(pid, parent, call, line)
+    :nobody => return @ran_out_unplaced(pid, none, call, line)
   }
 
-  parent = @next_open_fork().map(fork => fork.0)
+  holding = @holding(process, line)
+  @add_shortage(process, Shortage { first_line: line, times: 1, call, holding })
+}
+
+fn Replay.ran_out_unplaced(edit self, pid: Pid, parent: Actor?, call: Str, line: Size) {
   holding = match parent {
     some(forker) => @inheritance(forker.table, line)
     none => Holding { line, count: 0, handles: [] }
@@ -97,24 +96,6 @@ fn Replay.ran_out(edit self, pid: Pid, call: Str, line: Size) {
   } else {
     @census.unplaced[id] = Unplaced { shortage, parent }
   }
-}
-
-// Returns the thread's process, or the one that `add_stranger` would now put it in, if that exists.
-fn Replay.likely_process(self, pid: Pid, line: Size) -> ProcessId? {
-  if @threads.get(pid) is some(thread) { return thread.process }
-  if @next_open_fork() is some((parent, spawn)) {
-    return if spawn.is_thread { parent.process } else { none }
-  }
-
-  if @strangers_are is :threads { @running_in_first_process(line)?.process } else { none }
-}
-
-fn Replay.next_open_fork(self) -> (Actor, Spawn)? {
-  for fork in @open_forks {
-    if @running(fork.parent, fork.line) is some(parent) { return (parent, fork.spawn) }
-  }
-
-  none
 }
 
 // With --threads, the ids that come before the first process has acted are all its own.

@@ -1,6 +1,6 @@
 // Replays a trace's events on a ledger, and remembers where each file came from.
-part blame, census, closing, ends, handles, passing, pipes, races, survey, threads
-part unfollowed, waits, watches
+part blame, census, closing, ends, handles, passing, pipes, races, strangers, survey
+part threads, unfollowed, waits, watches
 
 import ./events {
   Aside, Direction, Event, Flow, Interest, Mention, Opening, Reopening, Spawn, Target,
@@ -50,8 +50,9 @@ pub type Replay {
   tables: List<Table> = [],
   threads: Map<Pid, Thread> = Map(),
   ids_after_exec: Map<Pid, Pid> = Map(),
+
+  // These are for strangers.stet.
   strangers_are: Strangers,
-  // They never returned, and their children haven't appeared.
   open_forks: Deque<OpenFork> = Deque(),
 
   // These are for ends.stet.
@@ -171,9 +172,6 @@ spec fn describes(opening: Opening, opened: Opened, name: Str) -> Bool {
     and opening.stack == opened.stack
     and opening.is_exclusive == opened.is_exclusive
 }
-
-// What to make of an id that appears with no fork to explain it.
-pub type Strangers = processes | threads
 
 pub fn Replay.is_ignored(self, file: FileId, ignored: Ignored) -> Bool {
   ignored.has(@files[file].name)
@@ -356,8 +354,7 @@ fn Replay.note_aside(edit self, pid: Pid, aside: Aside, line: Size) {
       @end_process(Cause { how, line, process, is_on_return: true })
     }
     :write_failed(number, lacks_room) => {
-      is_sibling = @strangers_are is :threads and not @threads.has(pid)
-      writer = if is_sibling { @running_in_first_process(line) } else { @running(pid, line) }
+      writer = if @threads.has(pid) { @running(pid, line) } else { @sibling_of_stranger(line) }
       @note_room(writer else return, number, lacks_room)
     }
     :ran_out(_) => {}  // This is only for the census.

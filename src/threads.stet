@@ -21,8 +21,6 @@ data Thread { process: ProcessId, table: TableId? }
 // counted as one thread with this id, which Linux never gives out.
 const unseen_threads: Pid = 999_999_999
 
-data OpenFork { parent: Pid, line: Size, spawn: Spawn }
-
 // A fork that has begun, and may not have copied the table yet.
 data RacingFork { child_table: TableId, returns: Size }
 
@@ -68,53 +66,8 @@ fn Replay.running(self, pid: Pid, line: Size) -> Actor? {
   Actor { pid, process: thread.process, table: try thread.table, line }
 }
 
-// Finds a place for an id that no fork has returned.
-fn Replay.add_stranger(edit self, pid: Pid, line: Size) {
-  proved require not @threads.has(pid)
-
-  while @open_forks.pop_front() is some(fork) {
-    if @running(fork.parent, fork.line) is some(parent) {
-      @spawn(parent, Spawn { ..fork.spawn, child: pid }, line)
-      return
-    }
-  }
-
-  if @strangers_are is :threads and @running_in_first_process(line) is some(sibling) {
-    @add_thread(pid, sibling.process, sibling.table)
-    return
-  }
-
-  if not @processes.is_empty() { @gaps.strangers.push(pid) }
-  @add_family(pid, line)
-  if @strangers_are is :threads and @running(pid, line) is some(first) {
-    @add_unseen_threads(first)
-  }
-}
-
 fn Replay.add_unseen_threads(edit self, actor: Actor) {
   if not @threads.has(unseen_threads) { @add_thread(unseen_threads, actor.process, actor.table) }
-}
-
-fn Replay.running_in_first_process(self, line: Size) -> Actor? {
-  if @running(unseen_threads, line) is some(unseen) { return unseen }
-  for pid in (try @processes.first()).threads { return @running(pid, line) }
-  none
-}
-
-fn Replay.add_family(edit self, pid: Pid, line: Size) {
-  proved require not @threads.has(pid)
-
-  // Whatever a process has before its first line is recorded as being from before the trace.
-  claim @running(pid, line) is some(first) and every number: Number {
-    if @file_at(first, number) is some(id) { @files[id].origin is :before_trace }
-  }
-
-  process = @processes.size
-  @processes.push(Process { pid, parent: none, started: line })
-  @tables.push(Table { family: process })
-  table = @ledger.add_table()
-  @add_thread(pid, process, table)
-  @add_early_handles(Actor { pid, process, table, line })
 }
 
 fn Replay.add_thread(edit self, pid: Pid, process: ProcessId, table: TableId) {
