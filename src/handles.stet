@@ -55,9 +55,7 @@ fn Replay.duplicate(
 ) {
   proved require @is_running(actor)
 
-  if span.first < @tables[actor.table].forks_until and @file_at(actor, to) is some(displaced) {
-    @files[displaced].raced_fork = true
-  }
+  @race_replacement(actor, to, span)
 
   // The copy could be of either file, so it could be a socket that messages then go through unseen.
   if @is_raced(actor.place(from.number), span) {
@@ -79,20 +77,17 @@ fn Replay.place_copy(edit self, actor: Actor, source: Place, to: Number, closes_
   @race_forks(actor, to)
 }
 
-// A child that's forked while a mark changes is taken to have the handle unmarked, so that no
-// holder is overlooked.
 fn Replay.mark(edit self, actor: Actor, place: Place, closes_on_exec: Bool, span: Span) {
   if @ledger.slot(place)?.closes_on_exec == closes_on_exec { return }
   @ledger.mark(place, closes_on_exec)
-  @race_forks(actor, place.number)
-  for fork in copy @tables[actor.table].racing_forks {
-    @doubt_mark(Place { table: fork.child_table, number: place.number })
-  }
+  @race_mark(actor, place, span)
+}
 
-  if span.first < span.last and @tables[actor.table].users.size > 1 {
-    @tables[actor.table].marking.retain(earlier => earlier.span.last > actor.line)
-    @tables[actor.table].marking.push(Unfinished { number: place.number, span })
-  }
+// Called before the close that a call asks for.
+fn Replay.begin_close(edit self, actor: Actor, place: Place, span: Span) {
+  if @tables[actor.table].users.size == 1 { return }
+  @note_close(place, span)
+  @race_close(actor, place, span)
 }
 
 fn Replay.close(edit self, actor: Actor, place: Place, how: How = :closed) {

@@ -1,5 +1,5 @@
 // Replays a trace's events on a ledger, and remembers where each file came from.
-part blame, census, closing, ends, handles, passing, pipes, races, strangers, survey
+part blame, census, ends, fork_races, handles, number_races, passing, pipes, strangers, survey
 part threads, unfollowed, waits, watches
 
 import ./events {
@@ -59,9 +59,12 @@ pub type Replay {
   pipe_ends: Map<EndId, PipeEnd> = Map(),
   reopened: Map<FileId, Reopened> = Map(),
 
+  // This is for fork_races.stet, and goes by the line of the fork that each copy is for.
+  kept_copies: Map<Size, List<KeptCopy>> = Map(),
+
   // Each of these is for the part that has its name.
   survey: Survey,
-  races: Races = Races {},
+  number_races: NumberRaces = NumberRaces {},
   passing: Passing = Passing {},
   waits: Waits = Waits {},
   census: Census = Census {},
@@ -354,6 +357,7 @@ fn Replay.note_aside(edit self, pid: Pid, aside: Aside, line: Size) {
       @end_process(Cause { how, line, process, is_on_return: true })
     }
     :write_failed(number, lacks_room) => {
+      // A stranger has no table until it acts, so only a sibling's can stand in for it.
       writer = if @threads.has(pid) { @running(pid, line) } else { @sibling_of_stranger(line) }
       @note_room(writer else return, number, lacks_room)
     }

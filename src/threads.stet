@@ -21,9 +21,6 @@ data Thread { process: ProcessId, table: TableId? }
 // counted as one thread with this id, which Linux never gives out.
 const unseen_threads: Pid = 999_999_999
 
-// A fork that has begun, and may not have copied the table yet.
-data RacingFork { child_table: TableId, returns: Size }
-
 data Table {
   // A family is a process that the trace doesn't show being started, and all its descendants.
   family: ProcessId,
@@ -32,10 +29,7 @@ data Table {
   // The numbers that the trace has given out, here or in the tables that this was copied from, and
   // the line on which each last was.
   assigned: Map<Number, Size> = Map(),
-  forks_until: Size = 0,  // The last line of any fork or unshare that has begun.
-  racing_forks: List<RacingFork> = [],
-  closing: List<Unfinished> = [],  // Only the survey has these.
-  marking: List<Unfinished> = [],
+  overlaps: Overlaps = Overlaps {},
   has_acted: Bool = false,
 }
 
@@ -113,11 +107,7 @@ fn Replay.spawn(edit self, actor: Actor, spawn: Spawn, returns: Size) {
   }
 
   table = if spawn.shares_table { actor.table } else { @copy_table(actor.table) }
-  if table != actor.table and @tables[actor.table].users.size > 1 {
-    @tables[actor.table].racing_forks.push(RacingFork { child_table: table, returns })
-    @copies_table_until(actor.table, returns)
-  }
-
+  @begin_fork(actor.table, RacingFork { child_table: table, returns })
   process = if spawn.is_thread { actor.process } else { @add_child(actor, child) }
   @take_over_id(child, process, table, actor)
 }
@@ -135,40 +125,6 @@ fn Replay.take_over_id(edit self, pid: Pid, process: ProcessId, table: TableId, 
   @add_thread(pid, process, table)
   if earlier is some(owner) and earlier_table is some(left) {
     @empty_if_unused(left, Cause { ..by.cause(:unseen), process: owner })
-  }
-}
-
-// Called once a thread has given out a number, and before it frees one. If another thread is
-// forking just then, nothing says whether the child gets that handle. The child is taken to have
-// it, so that no holder is overlooked, and the file's leak can then never be proven.
-fn Replay.race_forks(edit self, actor: Actor, number: Number) {
-  claim @files.size == old @files.size
-  claim every id in 0..@files.size { @ledger.files[id].end == (old @ledger.files)[id].end }
-  claim every place: Place {
-    if slot_in(old @ledger.tables, place) is some(slot) { slot_in(@ledger.tables, place) == slot }
-  }
-
-  // Any handle that a child gains by this guess is for a file that's marked as in doubt.
-  claim every place: Place {
-    if slot_in(old @ledger.tables, place) is none and slot_in(@ledger.tables, place) is some(slot) {
-      place.number == number and @files[slot.file].raced_fork
-    }
-  }
-
-  if @tables[actor.table].racing_forks.is_empty() { return }
-  forks = @tables[actor.table].racing_forks.filter(
-    fork => actor.line < fork.returns and not @tables[fork.child_table].has_acted
-  )
-  @tables[actor.table].racing_forks = forks
-  slot = @ledger.slot(actor.place(number)) else return
-  for fork in forks {
-    if @tables[fork.child_table].users.is_empty() { continue }
-    @files[slot.file].raced_fork = true
-    in_child = Place { table: fork.child_table, number }
-    if @ledger.slot(in_child) is none {
-      @ledger.duplicate(actor.place(number), in_child, slot.closes_on_exec, actor.cause(:unseen))
-      @tables[fork.child_table].assigned[number] = actor.line
-    }
   }
 }
 
