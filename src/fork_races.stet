@@ -32,8 +32,16 @@ fn Replay.copies_table_until(edit self, table: TableId, line: Size) {
   @tables[table].overlaps.copied_until = max(@tables[table].overlaps.copied_until, line)
 }
 
-// Called just after a fork. A number that has been given out again was certainly closed in time.
-fn Replay.inherit_closing(edit self, actor: Actor, child: Pid) {
+// Called just after a fork, for the calls that were unfinished when it began.
+fn Replay.inherit_unfinished(edit self, actor: Actor, child: Pid) {
+  child_table = @threads[child].table else panic("it has just started")
+  if child_table == actor.table { return }
+  @inherit_closing(actor, child_table)
+  @inherit_marking(actor, child_table)
+}
+
+// A number that has been given out again was certainly closed in time.
+fn Replay.inherit_closing(edit self, actor: Actor, child_table: TableId) {
   // Any handle that the child gains by this guess is for a file that's marked as in doubt.
   claim every place: Place {
     if slot_in(@ledger.tables, place) is some(slot) and slot_in(old @ledger.tables, place) != slot {
@@ -41,8 +49,6 @@ fn Replay.inherit_closing(edit self, actor: Actor, child: Pid) {
     }
   }
 
-  child_table = @threads[child].table else panic("it has just started")
-  if child_table == actor.table { return }
   for closing in @tables[actor.table].overlaps.closing {
     if closing.span.last > actor.line and not @ledger.tables[child_table].has(closing.number) {
       @survey.forks_during_close.get_or_insert((closing.span.first, closing.number), [])
@@ -60,12 +66,11 @@ fn Replay.inherit_closing(edit self, actor: Actor, child: Pid) {
   }
 }
 
-// Called just after a fork.
-fn Replay.inherit_marking(edit self, actor: Actor, child: Pid) {
-  table = @threads[child].table else panic("it has just started")
-  if table == actor.table { return }
+fn Replay.inherit_marking(edit self, actor: Actor, child_table: TableId) {
   for marking in copy @tables[actor.table].overlaps.marking {
-    if marking.span.last > actor.line { @doubt_mark(Place { table, number: marking.number }) }
+    if marking.span.last > actor.line {
+      @doubt_mark(Place { table: child_table, number: marking.number })
+    }
   }
 }
 

@@ -1,8 +1,27 @@
 // Opens, copies, marks and closes the handles in a thread's table.
 part of replay
 
+fn Replay.open_one(edit self, actor: Actor, opening: Opening, span: Span) {
+  proved require @has_opening(opening, actor.line)
+
+  if opening.reopens is some(reopening)
+      and @source_pipe(actor, reopening.source, span) is some(pipe) {
+    @join(@open(actor, opening), pipe, reopening)
+  } else {
+    _ = @open(actor, opening)
+  }
+}
+
+fn Replay.open_pair(edit self, actor: Actor, first: Opening, second: Opening) {
+  proved require @has_opening(first, actor.line) and @has_opening(second, actor.line)
+
+  first_end = @open(actor, first)
+  second_end = @open(actor, second)
+  @connect(first_end, second_end, is_pipe: first.call != "socketpair")
+}
+
 fn Replay.open(edit self, actor: Actor, opening: Opening) -> FileId {
-  proved require any event in @events { makes(event, opening) and event.span.last == actor.line }
+  proved require @has_opening(opening, actor.line)
 
   origin = Origin.opened(Opened {
     line: actor.line,
@@ -83,11 +102,15 @@ fn Replay.mark(edit self, actor: Actor, place: Place, closes_on_exec: Bool, span
   @race_mark(actor, place, span)
 }
 
-// Called before the close that a call asks for.
-fn Replay.begin_close(edit self, actor: Actor, place: Place, span: Span) {
-  if @tables[actor.table].users.size == 1 { return }
-  @note_close(place, span)
-  @race_close(actor, place, span)
+fn Replay.close_by_call(edit self, actor: Actor, place: Place, span: Span) {
+  proved require @is_running(actor) and place.table == actor.table
+
+  if @tables[actor.table].users.size > 1 {
+    @note_close(place, span)
+    @race_close(actor, place, span)
+  }
+
+  @close(actor, place)
 }
 
 fn Replay.close(edit self, actor: Actor, place: Place, how: How = :closed) {

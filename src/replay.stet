@@ -160,6 +160,10 @@ spec fn makes(event: Event, opening: Opening) -> Bool {
   }
 }
 
+spec fn Replay.has_opening(self, opening: Opening, line: Size) -> Bool {
+  any event in @events { makes(event, opening) and event.span.last == line }
+}
+
 // Says that this event opened a file with this name, just where `opened` says.
 pub spec fn opens(event: Event, opened: Opened, name: Str) -> Bool {
   event.span.last == opened.line and match event.action {
@@ -376,57 +380,42 @@ fn Replay.act(edit self, actor: Actor, event: Event) {
 
   // A split dup2 only counts as an act once it takes effect.
   if event.action is not :begin_redirect(_) { @tables[actor.table].has_acted = true }
+  span = event.span
   match event.action {
-    :open(opening) => if opening.reopens is some(reopening)
-        and @source_pipe(actor, reopening.source, event.span) is some(pipe) {
-      @join(@open(actor, opening), pipe, reopening)
-    } else {
-      _ = @open(actor, opening)
-    }
-    :open_pair(first, second) => {
-      first_end = @open(actor, first)
-      second_end = @open(actor, second)
-      @connect(first_end, second_end, is_pipe: first.call != "socketpair")
-    }
+    // These change the thread's handles.
+    :open(opening) => @open_one(actor, opening, span)
+    :open_pair(first, second) => @open_pair(actor, first, second)
     :duplicate(from, to, closes_on_exec) => {
       @forget(actor, to)
-      @duplicate(actor, from, to, closes_on_exec, event.span)
+      @duplicate(actor, from, to, closes_on_exec, span)
     }
-    :begin_redirect(to) => @begin_redirect(actor, to, event.span)
-    :redirect(from, to, closes_on_exec) => @duplicate(actor, from, to, closes_on_exec, event.span)
-    :flow(flow) => if @survey.is_on {
-      @survey_flow(actor, flow, event.span)
-    } else {
-      @follow_flow(actor, flow, event.span)
+    :begin_redirect(to) => @begin_redirect(actor, to, span)
+    :redirect(from, to, closes_on_exec) => @duplicate(actor, from, to, closes_on_exec, span)
+    :mark(handle, closes_on_exec) => @mark(actor, @locate(actor, handle), closes_on_exec, span)
+    :mark_range(low, high) => for place in @places_between(actor, low, high) {
+      @mark(actor, place, true, span)
     }
-    :mark(handle, closes_on_exec) =>
-      @mark(actor, @locate(actor, handle), closes_on_exec, event.span)
-    :close(handle) => {
-      place = @locate(actor, handle)
-      @begin_close(actor, place, event.span)
-      @close(actor, place)
+    :close(handle) => @close_by_call(actor, @locate(actor, handle), span)
+    :close_range(low, high) => for place in @places_between(actor, low, high) {
+      @close_by_call(actor, place, span)
     }
     :found_closed(number) => @forget(actor, number)
-    :close_range(low, high) => for place in @places_between(actor, low, high) {
-      @begin_close(actor, place, event.span)
-      @close(actor, place)
-    }
-    :mark_range(low, high) => for place in @places_between(actor, low, high) {
-      @mark(actor, place, true, event.span)
-    }
-    :send(socket, handles) => @send(actor, socket, handles, event.span)
+
+    // These send data or handles through them.
+    :flow(flow) if @survey.is_on => @survey_flow(actor, flow, span)
+    :flow(flow) => @follow_flow(actor, flow, span)
+    :send(socket, handles) => @send(actor, socket, handles, span)
     :receive(socket, handles, closes_on_exec) => @receive(actor, socket, handles, closes_on_exec)
     :lose_track(socket) => @lose_track(actor, socket)
+
+    // These start and end threads and programs.
     :unshare => {
-      @copies_table_until(actor.table, event.span.last)
+      @copies_table_until(actor.table, span.last)
       _ = @unshare(actor)
     }
     :spawn(spawn) => {
-      @spawn(actor, spawn, event.span.last)
-      if spawn.child is some(child) {
-        @inherit_closing(actor, child)
-        @inherit_marking(actor, child)
-      }
+      @spawn(actor, spawn, span.last)
+      if spawn.child is some(child) { @inherit_unfinished(actor, child) }
     }
     :takes_id(id) => @ids_after_exec[actor.pid] = id
     :exec(program) => {
@@ -438,6 +427,7 @@ fn Replay.act(edit self, actor: Actor, event: Event) {
     :process_exits => @end_process(actor.cause(:exited))
     :gone(how) => @thread_gone(actor, how)
     :child_ended(child) => @child_ended(actor, child)
+
     :aside(_) => {}
   }
 }
