@@ -6,6 +6,7 @@ import ./events {
 }
 import ./ledger { Number }
 import ./lines
+import ./process_calls { ProcessCall }
 import ./rejoin { Content, Record }
 import ./syntax { Call }
 
@@ -118,12 +119,10 @@ fn running_out(call: Call) -> Action? {
 }
 
 fn actions_of_call(call: Call, stack: [Text]) -> List<Action> {
+  if ProcessCall.from_name(call.name) is some(kind) { return start_or_end(kind, call, stack) }
+
   // These act even if they don't return a value.
   match call.name {
-    "exit" | "_exit" => return [:thread_exits]
-    "exit_group" => return [:process_exits]
-    "fork" | "vfork" | "clone" | "clone3" => return spawn(call, stack)
-
     "close" => return close(call)
     "poll" | "ppoll" | "select" | "pselect6" | "_newselect" => return poll(call)
     "epoll_wait" | "epoll_pwait" | "epoll_pwait2" => return poll(call)
@@ -149,8 +148,6 @@ fn actions_of_call(call: Call, stack: [Text]) -> List<Action> {
     "shutdown" => [:flow(:shut_down(mention(argument(call, 0)).number))]
     "epoll_ctl" => [:flow(watch(call))]
     "unshare" if syntax.has_flag(flags_at(call, 0), "CLONE_FILES") => [:unshare]
-    "execve" => [:exec(program_name(argument(call, 0)))]
-    "execveat" => [:exec(program_name(argument(call, 1)))]
 
     // Given a handle, these only change its settings.
     "signalfd" | "signalfd4" if argument(call, 0) != "-1" => []
@@ -167,11 +164,11 @@ fn actions_of_call(call: Call, stack: [Text]) -> List<Action> {
   }
 }
 
-// Missing one of these could make a file seem to have leaked. No other call's name ends with one.
+// Missing one of these could make a file seem to have leaked. No unknown call's name ends with one.
 const vital_calls: List<Text> = [
   "close", "close_range", "dup", "dup2", "dup3", "fcntl", "fcntl64", "ioctl", "unshare", "sendmsg",
-  "sendmmsg", "recvmsg", "recvmmsg", "fork", "clone", "clone3", "execve", "execveat",
-]
+  "sendmmsg", "recvmsg", "recvmmsg",
+] + ProcessCall.all.filter(call => call.effect is not :exits).map(call => copy call.name)
 
 // On standard error, what a program prints without a newline runs into the next call's name.
 fn is_run_together(name: Str) -> Bool {
@@ -401,17 +398,24 @@ fn close_range(call: Call) -> List<Action> {
   actions
 }
 
+fn start_or_end(kind: ProcessCall, call: Call, stack: [Text]) -> List<Action> {
+  match kind.effect {
+    :forks => spawn(kind, call, stack)
+    :execs if call.outcome is :returned(_) => [
+      :exec(program_name(argument(call, if kind is :execveat { 1 } else { 0 }))),
+    ]
+    :execs => []
+    :exits => [if kind is :exit_group { :process_exits } else { :thread_exits }]
+  }
+}
+
 fn program_name(path: Str) -> Text {
   (folder, name) = (syntax.unquoted(path) else "").cut_last('/')
   name else folder
 }
 
-fn spawn(call: Call, stack: [Text]) -> List<Action> {
-  details = if call.name == "clone3" {
-    syntax.items(argument(call, 0))
-  } else {
-    copy call.arguments
-  }
+fn spawn(kind: ProcessCall, call: Call, stack: [Text]) -> List<Action> {
+  details = if kind is :clone3 { syntax.items(argument(call, 0)) } else { copy call.arguments }
 
   flags = flag_names(syntax.named(details, "flags") else "")
   is_thread = syntax.has_flag(flags, "CLONE_THREAD")

@@ -1,6 +1,7 @@
 // Turns the lines of a trace into records, each of which holds a whole call.
 import ./deaths { Death }
 import ./lines { Body, Line, Pid }
+import ./process_calls { ProcessCall }
 import ./speakers { Newcomer, Speakers, unnamed }
 import ./stamps { Stamps }
 import ./syntax
@@ -115,14 +116,14 @@ fn Joiner.note_coverage(edit self, line: Line) {
     else => return
   }
 
-  is_start = @may_skip_threads is none and name == "execve"
+  is_start = @may_skip_threads is none and name == ProcessCall.execve.name
   @may_skip_threads = line.pid is none and not is_start
 }
 
 // With -qqq, no line says that a thread's exec has moved to the id of its process.
 fn Joiner.thread_in_exec(self, pid: Pid, body: Body) -> Pid? {
   :resumed(name, _) = body else return none
-  if name is not "execve" | "execveat" { return none }
+  if ProcessCall.from_name(name)?.effect != :execs { return none }
   if @first_parts.get(pid) is some(own) and syntax.call_name(own.text) == name { return none }
   threads = @first_parts.keys().filter(thread => {
     @speakers.leader_of(thread) == pid and syntax.call_name(@first_parts[thread].text) == name
@@ -255,9 +256,7 @@ fn Joiner.name_first_if_sure(edit self) {
 
 fn Joiner.unfinished_forks(self) -> Int { @first_parts.count((_, part) => is_fork(part.text)) }
 
-fn is_fork(call: Str) -> Bool {
-  syntax.call_name(call) is some("fork" | "vfork" | "clone" | "clone3")
-}
+fn is_fork(call: Str) -> Bool { process_calls.named_in(call)?.effect == :forks }
 
 // Passes on the remaining records. Calls that never finished end one line past the trace.
 pub fn Joiner.finish(edit self, emit: fn(Record)) {
@@ -303,11 +302,10 @@ fn Joiner.push(edit self, pid: Pid, take content: Content) {
 
 // With -q, the calls are the only word of which threads there are.
 fn Joiner.note_call(edit self, pid: Pid, call: Str, began: Size) {
-  name = syntax.call_name(call) else return
-  is_exec = name is "execve" | "execveat" and syntax.parse_call(call)?.outcome is some(:returned(_))
-  if is_exec { @speakers.end_siblings(pid) }
-  if not is_fork(call) { return }
+  effect = process_calls.named_in(call)?.effect else return
   some(:returned(answer)) = syntax.parse_call(call)?.outcome else return
+  if effect is :execs { @speakers.end_siblings(pid) }
+  if effect is not :forks { return }
   child = lines.child_pid(answer) else return
   @speakers.explain(child, pid, began, is_thread: call.contains("CLONE_THREAD"))
 
@@ -317,9 +315,9 @@ fn Joiner.note_call(edit self, pid: Pid, call: Str, began: Size) {
 
 // An exit counts from its first line, since it can't fail.
 fn Joiner.note_exit(edit self, pid: Pid, call: Str) {
-  name = syntax.call_name(call)
-  if name == "exit_group" { @speakers.end_siblings(pid) }
-  if name is some("exit" | "exit_group") { @speakers.exits(pid) }
+  kind = process_calls.named_in(call) else return
+  if kind is :exit_group { @speakers.end_siblings(pid) }
+  if kind is :exit | :exit_group { @speakers.exits(pid) }
 }
 
 // If this line's call shows that a process is dead, this ends the threads that it had left.
