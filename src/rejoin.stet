@@ -1,4 +1,5 @@
 // Turns the lines of a trace into records, each of which holds a whole call.
+import ./coverage { Coverage }
 import ./deaths { Death }
 import ./lines { Body, Line, Pid }
 import ./process_calls { ProcessCall }
@@ -34,11 +35,7 @@ pub type Joiner {
   last_lines: Map<Pid, Size> = Map(),
   announces_children: Bool = false,  // strace does, unless it has -q.
 
-  // Without -f, no line has an id, and all of them are the first process's.
-  pub readonly shows_following: Bool = false,
-
-  // No call has an id, and the first isn't an execve. This is none until there has been a call.
-  pub readonly may_skip_threads: Bool? = none,
+  pub readonly coverage: Coverage = Coverage.new(),
 
   // The start of a line that one of strace's own messages broke in two.
   broken_line: Text = "",
@@ -80,44 +77,14 @@ fn Joiner.add_line(edit self, line: Line, emit: fn(Record)) {
   @flush(emit)
   if line.body is :remark { return }
   pid = @speaker(line)
-  if line.body is not :unreadable {
-    @note_time(pid, line)
-    if line.pid is not none or pid != @speakers.first_pid { @shows_following = true }
-  }
-
-  @note_coverage(line)
+  @stamps.add_line(@line_count, line, @first_parts.get(pid)?.line)
+  @coverage.add(line, is_first_process: pid == @speakers.first_pid)
   if @thread_in_exec(pid, line.body) is some(thread) { @join(pid, :superseded(thread)) }
   @join(pid, line.body)
   if line.body is :call(text) | :unfinished(text) { @note_exit(pid, text) }
   @last_lines[pid] = @line_count
   @note_death()
   @name_first_if_sure()
-}
-
-fn Joiner.note_time(edit self, pid: Pid, line: Line) {
-  if line.stamp.is_empty() { return }
-  @stamps.add(@line_count, line.stamp)
-  if line.body is :call(text) and lines.length_of(text) is some(length) {
-    @stamps.add_length(@line_count, length)
-  } else if line.body is :resumed(_, rest)
-      and line.stamp.has(':')
-      and lines.length_of(rest) is some(length)
-      and @first_parts.get(pid) is some(part) {
-    @stamps.count_days(part.line, @line_count, length)
-  }
-}
-
-// A program that strace starts has one thread. One that it attaches to may have others already.
-fn Joiner.note_coverage(edit self, line: Line) {
-  if @may_skip_threads == false { return }
-  name = match line.body {
-    :call(text) | :unfinished(text) => syntax.call_name(text)
-    :resumed(resumed, _) => some(resumed)
-    else => return
-  }
-
-  is_start = @may_skip_threads is none and name == ProcessCall.execve.name
-  @may_skip_threads = line.pid is none and not is_start
 }
 
 // With -qqq, no line says that a thread's exec has moved to the id of its process.

@@ -1,4 +1,5 @@
 // Reads the times that -t, -tt, -ttt and -r put on each line, and the lengths that -T adds.
+import ./lines { Line }
 
 // The longest stamp is in seconds since 1970, and this allows for 30,000 years of those.
 const max_seconds = 1_000_000_000_000
@@ -19,8 +20,22 @@ pub type Stamps {
 
 pub fn Stamps.new() -> Stamps { Stamps {} }
 
-// Lines have to come in order. Those with no stamp take no room until one that has a stamp.
-pub fn Stamps.add(edit self, line: Size, stamp: Str) {
+// Lines have to come in order. `began` is the line of its thread's unfinished call, if it has one.
+pub fn Stamps.add_line(edit self, at: Size, line: Line, began: Size?) {
+  if line.stamp.is_empty() or line.body is :unreadable { return }
+  @add(at, line.stamp)
+  if line.body is :call(text) and lines.length_of(text) is some(length) {
+    @add_length(at, length)
+  } else if line.body is :resumed(_, rest)
+      and line.stamp.has(':')
+      and lines.length_of(rest) is some(length)
+      and began is some(first) {
+    @count_days(first, at, length)
+  }
+}
+
+// Lines with no stamp take no room until one that has a stamp.
+fn Stamps.add(edit self, line: Size, stamp: Str) {
   read = parse(stamp) else return
   if stamp.has(':') {
     if read > day { return }
@@ -41,7 +56,7 @@ pub fn Stamps.add(edit self, line: Size, stamp: Str) {
 }
 
 // Takes the length of a call that's all on the line that was just added.
-pub fn Stamps.add_length(edit self, line: Size, length: Str) {
+fn Stamps.add_length(edit self, line: Size, length: Str) {
   @latest = @after(line, length) else return
   @returns.grow_to(line, none)
   @returns.push(@latest)
@@ -49,7 +64,7 @@ pub fn Stamps.add_length(edit self, line: Size, length: Str) {
 
 // Takes the length of a call whose second part was just added. Its time of day can't show how many
 // days the call took.
-pub fn Stamps.count_days(edit self, first: Size, last: Size, length: Str) {
+fn Stamps.count_days(edit self, first: Size, last: Size, length: Str) {
   returned = @after(first, length) else return
   stamp = @stamp_at(last) else return
   @latest = stamp + max(returned - stamp + day / 2, 0) / day * day

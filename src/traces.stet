@@ -72,8 +72,9 @@ pub fn Reader.finish(take self) -> Trace {
   Trace {
     line_count: @joiner.line_count,
     stamps: @joiner.stamps,
-    skips_children: not @joiner.shows_following and events.any(event => event.action is :spawn(_)),
-    may_skip_threads: @joiner.may_skip_threads == true,
+    skips_children: not @joiner.coverage.shows_following
+      and events.any(event => event.action is :spawn(_)),
+    may_skip_threads: @joiner.coverage.may_skip_threads == true,
     events,
   }
 }
