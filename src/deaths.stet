@@ -1,15 +1,27 @@
-// Reads what a wait4, waitid or waitpid says of a child's end. With -e signal=none, nothing else in
-// the trace says that a process was killed.
+// Ends the processes that a wait4, waitid or waitpid shows to be dead. With -e signal=none, nothing
+// else in the trace says that a process was killed.
 import ./lines { Pid }
+import ./rejoin { Death, Joiner }
+import ./speakers { Speakers }
 import ./syntax
 
-pub type Death =
-  | killed
-  | broken_pipe  // It was killed by SIGPIPE.
-  | other        // It exited, or the call didn't ask how it ended.
+// If this line's call shows that a process is dead, this ends the threads that it had left.
+pub fn end_reaped(edit joiner: Joiner, edit speakers: Speakers, line: Size) {
+  record = joiner.latest.last() else return
+  :call(text) | :remainder(text) = record.content else return
+  (child, death) = shown_by(text) else return
+  threads = speakers.threads_of(child)
+
+  // The child's fork may not have returned yet.
+  if not threads.has(child) { joiner.push(child, :died(death), line) }
+  for thread in threads {
+    joiner.end_thread(thread, :died(death), line)
+    speakers.forget(thread)
+  }
+}
 
 // Arguments are counted from the last, since a call that began before the trace lacks its first.
-pub fn shown_by(text: Str) -> (Pid, Death)? {
+fn shown_by(text: Str) -> (Pid, Death)? {
   if not text.starts_with("wait") { return none }
   call = try syntax.parse_call(text)
   :returned(answer) = call.outcome else return none

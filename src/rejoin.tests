@@ -1,3 +1,5 @@
+import ./records { Recorder }
+
 // Describes each record as `PID FIRST-LAST CONTENT`.
 fn joined(trace: [Str]) -> List<Text> {
   records_of(trace).map(record => {
@@ -13,10 +15,10 @@ fn joined(trace: [Str]) -> List<Text> {
 }
 
 fn records_of(trace: [Str]) -> List<Record> {
-  var joiner = Joiner.new(), records = List<Record>()
-  for line in trace { joiner.add(line, record => records.push(record)) }
-  joiner.finish(record => records.push(record))
-  records
+  var recorder = Recorder.new(), found = List<Record>()
+  for line in trace { recorder.add(line, record => found.push(record)) }
+  recorder.finish(record => found.push(record))
+  found
 }
 
 test "each part is joined to its own thread's" {
@@ -67,6 +69,6 @@ test "the process that strace attaches to is named" {
 }
 
 test "a stack belongs to the line above it" {
-  records = records_of(["1 dup(0) = 3", " > a", " > b", "1 --- SIGINT ---", " > c", "1 dup(0) = 4"])
-  expect records.map(record => record.stack.join(" ")) == ["a b", "c", ""]
+  found = records_of(["1 dup(0) = 3", " > a", " > b", "1 --- SIGINT ---", " > c", "1 dup(0) = 4"])
+  expect found.map(record => record.stack.join(" ")) == ["a b", "c", ""]
 }

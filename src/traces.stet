@@ -2,7 +2,8 @@
 import ./decode
 import ./events { Event }
 import ./lines { Pid }
-import ./rejoin { Joiner, Record }
+import ./records { Recorder }
+import ./rejoin { Record }
 import ./restarts { Restarts }
 import ./short_writes { ShortWrites }
 import ./speakers { unnamed }
@@ -28,20 +29,20 @@ pub fn Trace.has_something_to_report(self) -> Bool {
   @events.any(event => event.action is not :aside(aside) or aside is :ran_out(_))
 }
 
-pub type Reader { joiner: Joiner, decoder: Decoder }
+pub type Reader { recorder: Recorder, decoder: Decoder }
 
 // Turns records into events. What some calls mean depends on their thread's other records.
 type Decoder { restarts: Restarts, short_writes: ShortWrites, events: List<Event> }
 
 pub fn Reader.new() -> Reader {
   decoder = Decoder { restarts: Restarts.new(), short_writes: ShortWrites.new(), events: [] }
-  Reader { joiner: Joiner.new(), decoder }
+  Reader { recorder: Recorder.new(), decoder }
 }
 
 // strace escapes every byte that isn't ASCII, so any others come from damage.
 pub fn Reader.add(edit self, line: [u8]) {
-  first_pid = @joiner.speakers.first_pid
-  @joiner.add(line.utf8_lossy(), record => @decoder.add(record, first_pid))
+  first_pid = @recorder.speakers.first_pid
+  @recorder.add(line.utf8_lossy(), record => @decoder.add(record, first_pid))
 }
 
 fn Decoder.add(edit self, record: Record, first_pid: Pid) {
@@ -59,9 +60,9 @@ fn Decoder.add(edit self, record: Record, first_pid: Pid) {
 pub fn Reader.finish(take self) -> Trace {
   claim result.is_in_order()
 
-  var first_pid = @joiner.speakers.first_pid
-  @joiner.finish(record => @decoder.add(record, first_pid))
-  first_pid = @joiner.speakers.first_pid  // Only the trace's end may have settled it.
+  var first_pid = @recorder.speakers.first_pid
+  @recorder.finish(record => @decoder.add(record, first_pid))
+  first_pid = @recorder.speakers.first_pid  // Only the trace's end may have settled it.
   var events = take @decoder.events
   for edit event in events {
     if event.pid == unnamed { event.pid = first_pid }
@@ -70,11 +71,11 @@ pub fn Reader.finish(take self) -> Trace {
 
   events.sort_by_int(event => event.line())
   Trace {
-    line_count: @joiner.line_count,
-    stamps: @joiner.stamps,
-    skips_children: not @joiner.coverage.shows_following
+    line_count: @recorder.line_count,
+    stamps: @recorder.stamps,
+    skips_children: not @recorder.coverage.shows_following
       and events.any(event => event.action is :spawn(_)),
-    may_skip_threads: @joiner.coverage.may_skip_threads == true,
+    may_skip_threads: @recorder.coverage.may_skip_threads == true,
     events,
   }
 }
