@@ -65,10 +65,7 @@ fn Replay.blame_for_hang(self, wait: Wait) -> Blame? {
 
   if not @can_use(wait.file, wait.direction) { return none }
   peer = @other_end(wait.file, wait.direction) else {
-    file = @files[wait.file]
-    may_be_pipe =
-      (file.name == unknown_name and not wait.is_polled) or file.name.starts_with("pipe:")
-    return if may_be_pipe and file.origin is not :opened(_) { :unknown } else { none }
+    return if @may_be_on_unseen_pipe(wait) { :unknown } else { none }
   }
 
   if @ending_of(@files_on(peer)) is some((file, end)) {
@@ -78,11 +75,18 @@ fn Replay.blame_for_hang(self, wait: Wait) -> Blame? {
 
   suspects = @end_holders(peer).map(holder => @suspect(holder, peer, wait.direction))
   if suspects.is_empty() { return :unknown }  // It's on its way to another process.
-  if @is_self_pipe(wait.process, wait.is_polled, peer, suspects) {
+  if @is_self_pipe(wait.process, may_poll: wait.is_polled, peer, suspects) {
     none
   } else {
     :held_by(suspects)
   }
+}
+
+// Says whether the wait may be on a pipe that the trace doesn't show being made.
+fn Replay.may_be_on_unseen_pipe(self, wait: Wait) -> Bool {
+  file = @files[wait.file]
+  file.origin is not :opened(_)
+    and (file.name.starts_with("pipe:") or (file.name == unknown_name and not wait.is_polled))
 }
 
 // Every pipe has a last holder, so that's only blamed if it seems to have held on by mistake.
@@ -128,6 +132,7 @@ fn Replay.suspect(self, holder: Holder, peer: EndId, waited_for: Direction) -> S
 }
 
 // Threads and event loops wake themselves by a pipe of their own, which is never meant to end.
+// An event loop only waits for that by polling, so `may_poll` is false for any other wait.
 fn Replay.is_self_pipe(
   self,
   id: ProcessId,

@@ -30,9 +30,7 @@ pub fn print<E>(
   }
 }
 
-pub fn title(kind: Str, total: Int) -> Text {
-  "{kind} leaks: {if total == 0 { "none" } else { total.with_commas() }}"
-}
+pub fn title(kind: Str, total: Int) -> Text { "{kind} leaks: {words.count(total)}" }
 
 fn describe(replay: Replay, leak: Leak) -> Text {
   fate = match replay.ledger.files[leak.file].end {

@@ -144,16 +144,7 @@ pub fn by_site(replay: Replay, ignored: Ignored = Ignored()) -> Map<Heading, Lis
   }
 
   claim every heading, group in result {
-    every leak in group {
-      match replay.files[leak.file].origin {
-        :opened(opened) => heading.site is :call(caller)
-          and caller.call == opened.call
-          and caller.stack == opened.stack
-        :before_trace => heading.site is :before_trace
-        :received => heading.site is :received
-        :unseen => heading.site is :unseen
-      }
-    }
+    every leak in group { sites.is_origin(heading.site, replay.files[leak.file]) }
   }
 
   // No ignored file is listed.

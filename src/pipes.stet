@@ -99,7 +99,11 @@ pub fn Replay.open_pipes(self, ignored: Ignored = Ignored()) -> List<OpenPipe> {
     writers = @holders_of(@reported_files_on(end.peer, ignored))
     suspects = writers.map(holder => @suspect(holder, end.peer, :reading))
     if suspects.all(suspect => suspect.has_used) { continue }
-    if readers.all(reader => @is_self_pipe(reader.process, true, end.peer, suspects)) { continue }
+
+    // With no wait to go by, any reader may be an event loop.
+    is_own =
+      readers.all(reader => @is_self_pipe(reader.process, may_poll: true, end.peer, suspects))
+    if is_own { continue }
     found.push(OpenPipe { read_end, file, readers, suspects })
   }
 

@@ -13,8 +13,7 @@ pub fn print<E>(
   open_pipes: [OpenPipe],
   say: fn(Str) fails E,
 ) {
-  total = stalls.size + open_pipes.size
-  say("Pipes kept from ending: {if total == 0 { "none" } else { total.with_commas() }}")
+  say("Pipes kept from ending: {words.count(stalls.size + open_pipes.size)}")
 
   // A pool of workers may all wait on one pipe and all hold it, so its holders are listed once.
   var explained = Map<EndId, Size>()
@@ -24,7 +23,8 @@ pub fn print<E>(
     say("  {describe_wait(replay, wait)}{length else ""}.")
     end = replay.awaited(wait.file, wait.direction).id
     if explained.get(end) is some(earlier) and stalls[earlier].blame == stall.blame {
-      say("    The cause is the same as for the last wait on #{stalls[earlier].wait.file + 1}.")
+      file = words.file_number(stalls[earlier].wait.file)
+      say("    The cause is the same as for the last wait on {file}.")
       continue
     }
 
@@ -34,7 +34,7 @@ pub fn print<E>(
 
   for pipe in open_pipes {
     readers = words.holders(replay, pipe.readers)
-    say("  No wait was seen, but #{pipe.file + 1} could still be read by {readers}.")
+    say("  No wait was seen, but {words.file_number(pipe.file)} could still be read by {readers}.")
     blame = describe_suspects(replay, pipe.suspects, none, :reading, replay.past_the_end)
     for line in explain(replay, pipe.read_end, blame) { say("    {line}.") }
   }
@@ -97,7 +97,8 @@ fn describe_wait(replay: Replay, wait: Wait) -> Text {
     "from line {wait.span.first} to line {wait.span.last}"
   }
 
-  "{waiter} waited to {verb} handle {wait.number} (#{wait.file + 1} {replay.files[wait.file].name}) {until}"
+  file = words.file_number(wait.file)
+  "{waiter} waited to {verb} handle {wait.number} ({file} {replay.files[wait.file].name}) {until}"
 }
 
 // The likeliest culprits, which never used the pipe, come first.

@@ -11,7 +11,7 @@ pub type Outcome =
 pub data Call { name: Str, arguments: List<Str>, outcome: Outcome }
 
 // A handle as strace prints it. With -y, it has a label that says what it stands for.
-pub data Handle { number: Number, label: Str? }
+pub data PrintedHandle { number: Number, label: Str? }
 
 pub const digits = ascii_set("0123456789")
 const word_bytes = ascii_set_where(c => c is 'a'..='z' | 'A'..='Z' | '0'..='9' | '_')
@@ -134,11 +134,11 @@ pub fn leading_number(text: Str) -> Int? {
   if word.strip_prefix("0x") is some(hex) { hex.parse_digits(16) } else { word.parse_digits(10) }
 }
 
-pub fn handle(text: Str) -> Handle? {
+pub fn handle(text: Str) -> PrintedHandle? {
   number = try Number.of(try leading_number(text))
   start = text.bytes.skip(0, word_bytes)
-  if text.get(start) != '<' { return Handle { number, label: none } }
-  Handle { number, label: text[start + 1..label_end(text, start)].strip_suffix(">") }
+  if text.get(start) != '<' { return PrintedHandle { number, label: none } }
+  PrintedHandle { number, label: text[start + 1..label_end(text, start)].strip_suffix(">") }
 }
 
 // Returns the text after the handle that `text` begins with.

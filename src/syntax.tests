@@ -21,12 +21,13 @@ test "each kind of result" {
 }
 
 test "a handle may have a label" {
-  expect handle("3") == Handle { number: 3, label: none }
-  expect handle("3 <0.000012>") == Handle { number: 3, label: none }
-  expect handle("3<pipe:[61]> <0.000012>") == Handle { number: 3, label: "pipe:[61]" }
-  expect handle("3</dev/null<char 1:3>>") == Handle { number: 3, label: "/dev/null<char 1:3>" }
-  expect handle("3<TCP:[a:1->b:2]>") == Handle { number: 3, label: "TCP:[a:1->b:2]" }
-  expect handle("3<\u{feff}>") == Handle { number: 3, label: "\u{feff}" }
+  expect handle("3") == PrintedHandle { number: 3, label: none }
+  expect handle("3 <0.000012>") == PrintedHandle { number: 3, label: none }
+  expect handle("3<pipe:[61]> <0.000012>") == PrintedHandle { number: 3, label: "pipe:[61]" }
+  expect handle("3</dev/null<char 1:3>>")
+    == PrintedHandle { number: 3, label: "/dev/null<char 1:3>" }
+  expect handle("3<TCP:[a:1->b:2]>") == PrintedHandle { number: 3, label: "TCP:[a:1->b:2]" }
+  expect handle("3<\u{feff}>") == PrintedHandle { number: 3, label: "\u{feff}" }
   expect handle(each("-1", "AT_FDCWD", "", "2147483648", "99999999999999999999")) is none
 }
 

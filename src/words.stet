@@ -10,10 +10,13 @@ pub fn process(replay: Replay, id: ProcessId, line: Size) -> Text {
   if found.program_at(line) is some(program) { "{pid} ({program})" } else { pid }
 }
 
+// The report numbers files from 1.
+pub fn file_number(id: FileId) -> Text { "#{id + 1}" }
+
 pub fn file(replay: Replay, id: FileId) -> Text {
   found = replay.files[id]
   opened = if found.origin is :opened(how) { ", opened at line {how.line}" } else { "" }
-  "#{id + 1} {found.name}{opened}"
+  "{file_number(id)} {found.name}{opened}"
 }
 
 // Lists the handles that are left when the trace ends.
@@ -23,6 +26,10 @@ pub fn holders(replay: Replay, list: [Holder]) -> Text {
       holder => "{process(replay, holder.process, replay.past_the_end)} as handle {holder.number}"
     )
     .join(", ")
+}
+
+pub fn count(total: Int) -> Text {
+  if total == 0 { "none" } else { total.with_commas() }
 }
 
 pub table ending(how: How) -> Str {
