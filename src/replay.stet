@@ -8,7 +8,9 @@ import ./events {
 import ./gaps { Gaps }
 import ./ignoring { Ignored }
 import ./inbox { Inbox }
-import ./ledger { Cause, End, FileId, How, Ledger, Number, Place, ProcessId, TableId, slot_in }
+import ./ledger {
+  Cause, End, FileId, How, Ledger, Number, Place, ProcessId, Slot, TableId, slot_in,
+}
 import ./lines { Pid }
 import ./rejoin { Span }
 import ./tally { Tally }

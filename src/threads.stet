@@ -161,15 +161,18 @@ fn Replay.learn_id(edit self, actor: Actor) {
   }
 }
 
+spec fn after_exec(before: Slot?) -> Slot? {
+  if before is some(slot) and slot.closes_on_exec { none } else { before }
+}
+
 // The other threads end, and the one that's left takes the id of its process.
 fn Replay.exec(edit self, actor: Actor, name: Str) {
   proved require @is_running(actor)
 
   // The new program has exactly the handles that weren't marked.
   claim @threads.get(@processes[actor.process].pid)?.table is some(table) and every number: Number {
-    before = slot_in(old @ledger.tables, actor.place(number))
-    is_marked = before is some(slot) and slot.closes_on_exec
-    slot_in(@ledger.tables, Place { table, number }) == if is_marked { none } else { before }
+    slot_in(@ledger.tables, Place { table, number })
+      == after_exec(slot_in(old @ledger.tables, actor.place(number)))
   }
 
   for other in @processes[actor.process].threads_in_order() {
@@ -185,6 +188,11 @@ fn Replay.exec(edit self, actor: Actor, name: Str) {
   table = @unshare(actor)
   @close_marked(Actor { ..actor, table })
   @processes[actor.process].programs.push(Program { name, line: actor.line })
+  prove every number: Number {
+    slot_in(@ledger.tables, Place { table, number })
+      == after_exec(slot_in(old @ledger.tables, actor.place(number)))
+  }
+
   leader = @processes[actor.process].pid
   if actor.pid != leader {
     _ = @remove_thread(actor.pid)
@@ -196,6 +204,10 @@ fn Replay.exec(edit self, actor: Actor, name: Str) {
 fn Replay.close_marked(edit self, actor: Actor) {
   proved require @is_running(actor) and @tables[actor.table].users.size == 1
   claim let_go(old self, self, actor.cause(:exec))
+  claim every number: Number {
+    slot_in(@ledger.tables, actor.place(number))
+      == after_exec(slot_in(old @ledger.tables, actor.place(number)))
+  }
 
   @ledger.exec(actor.table, actor.cause(:exec))
 }
