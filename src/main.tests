@@ -29,6 +29,48 @@ pub fn expect_clean(options: Str, trace: Str, report: Str) {
   })
 }
 
+test "README.md's example runs as it's shown" with scenarios {
+  trace = """
+    100 execve("/bin/sh", ["sh"], NULL) = 0
+    100 openat(AT_FDCWD, "/etc/passwd", O_RDONLY) = 3
+    100 pipe2([4, 5], 0) = 0
+    100 fork() = 101
+    100 close(5) = 0
+    101 close(4) = 0
+    101 execve("/bin/sleep", ["sleep", "1"], NULL) = 0
+    100 read(4,  <unfinished ...>
+    101 exit_group(0) = ?
+    100 <... read resumed>"", 128) = 0
+    100 close(4) = 0
+    100 exit_group(0) = ?
+
+    """
+
+  expected = """
+    FILE  OPENED  BY        ENDED  LAST HOLDER  HANDLE  HOW     NAME
+    #1    2       100 (sh)  12     100 (sh)     3       exited  /etc/passwd
+    #2    3       100 (sh)  11     100 (sh)     4       closed  pipe, read end
+    #3    3       100 (sh)  9      101 (sleep)  5       exited  pipe, write end
+
+    Proven leaks: 2
+      1 file opened in sh by openat: /etc/passwd
+        #1 /etc/passwd, opened at line 2: 100 (sh) exited at line 12 with it open as handle 3
+      1 file opened in sh by pipe2: pipe, write end
+        #3 pipe, write end, opened at line 3: 101 (sleep) exited at line 9 with it open as handle 5
+
+    Possible leaks: none
+
+    Pipes kept from ending: 1
+      100 (sh) waited to read handle 4 (#2 pipe, read end) from line 8 to line 10.
+        100 (sh) made it at line 3.
+        Kept open by 101 (sleep), a child of 100 (sh) since line 4, as handle 5. It never wrote to it.
+        That was the last copy, and it lasted until line 9 (exited).
+
+    """
+
+  expect_findings("", trace, expected)
+}
+
 test "input that can't be read, or isn't a trace, is refused" with scenarios {
   with_tool(() => {
     expect run_command("x")
