@@ -164,16 +164,20 @@ fn actions_of_call(call: Call, stack: [Text]) -> List<Action> {
   }
 }
 
-// Missing one of these could make a file seem to have leaked. No unknown call's name ends with one.
+// Missing one of these, a fork or an exec could make a file seem to have leaked. No unknown call's
+// name ends with one.
 const vital_calls: List<Text> = [
   "close", "close_range", "dup", "dup2", "dup3", "fcntl", "fcntl64", "ioctl", "unshare", "sendmsg",
   "sendmmsg", "recvmsg", "recvmmsg",
-] + ProcessCall.all.filter(call => call.effect is not :exits).map(call => copy call.name)
+]
 
 // On standard error, what a program prints without a newline runs into the next call's name.
 fn is_run_together(name: Str) -> Bool {
-  vital_calls.any(vital => name.size > vital.size and name.ends_with(vital))
+  vital_calls.any(vital => runs_into(name, vital))
+    or ProcessCall.all.any(call => call.effect is not :exits and runs_into(name, call.name))
 }
+
+fn runs_into(name: Str, vital: Str) -> Bool { name.size > vital.size and name.ends_with(vital) }
 
 fn argument(call: Call, position: Size) -> Str {
   call.arguments.get(position) else fail Malformed {}

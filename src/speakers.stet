@@ -111,12 +111,17 @@ fn Speakers.name_first(edit self, pid: Pid) {
 
 // Takes what a thread has said on this line, once the joiner has.
 pub fn Speakers.follow(edit self, pid: Pid, body: Body, line: Size, joiner: Joiner) {
-  if joiner.latest.last() is some(record) and record.content is :call(call) {
-    @follow_return(pid, call, record.span.first)
-  }
-
   match body {
-    :call(text) | :unfinished(text) => @follow_exit(pid, text)
+    :call(text) => if process_calls.named_in(text) is some(kind) {
+      @follow_exit(pid, kind)
+      @follow_return(pid, kind, text, began: line)
+    }
+    :unfinished(text) => if process_calls.named_in(text) is some(kind) { @follow_exit(pid, kind) }
+    :resumed(name, _) => if ProcessCall.from_name(name) is some(kind)
+        and joiner.latest.last() is some(record)
+        and record.content is :call(text) {
+      @follow_return(pid, kind, text, began: record.span.first)
+    }
     :exited | :killed => @remove(pid)
     :superseded(thread) => @remove(thread)
     else => {}
@@ -125,11 +130,10 @@ pub fn Speakers.follow(edit self, pid: Pid, body: Body, line: Size, joiner: Join
   @last_lines[pid] = line
 }
 
-fn Speakers.follow_return(edit self, pid: Pid, call: Str, began: Size) {
-  effect = process_calls.named_in(call)?.effect else return
-  if effect is :exits { return }
+fn Speakers.follow_return(edit self, pid: Pid, kind: ProcessCall, call: Str, began: Size) {
+  if kind.effect is :exits { return }
   some(:returned(answer)) = syntax.parse_call(call)?.outcome else return
-  if effect is :execs { return @end_siblings(pid) }
+  if kind.effect is :execs { return @end_siblings(pid) }
   child = lines.child_pid(answer) else return
   @explain(child, pid, began, is_thread: call.contains("CLONE_THREAD"))
 
@@ -138,8 +142,7 @@ fn Speakers.follow_return(edit self, pid: Pid, call: Str, began: Size) {
 }
 
 // An exit counts from its first line, since it can't fail.
-fn Speakers.follow_exit(edit self, pid: Pid, call: Str) {
-  kind = process_calls.named_in(call) else return
+fn Speakers.follow_exit(edit self, pid: Pid, kind: ProcessCall) {
   if kind is :exit_group { @end_siblings(pid) }
   if kind is :exit | :exit_group { @exits(pid) }
 }
