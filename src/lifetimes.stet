@@ -83,7 +83,7 @@ fn rows(replay: Replay, stamps: Stamps, id: FileId) -> List<Row> {
 
   file = replay.files[id]
   edit first = found.first() else panic("an open file has a holder")
-  first.file = words.file_number(id)
+  first.file = "#{words.file_number(id)}"
   first.name = file.name
   first.ended = if end is none { "-" } else { "{last_line}" }
   first.opener = "-"

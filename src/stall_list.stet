@@ -24,7 +24,7 @@ pub fn print<E>(
     end = replay.awaited(wait.file, wait.direction).id
     if explained.get(end) is some(earlier) and stalls[earlier].blame == stall.blame {
       file = words.file_number(stalls[earlier].wait.file)
-      say("    The cause is the same as for the last wait on {file}.")
+      say("    The cause is the same as for the last wait on #{file}.")
       continue
     }
 
@@ -34,7 +34,7 @@ pub fn print<E>(
 
   for pipe in open_pipes {
     readers = words.holders(replay, pipe.readers)
-    say("  No wait was seen, but {words.file_number(pipe.file)} could still be read by {readers}.")
+    say("  No wait was seen, but #{words.file_number(pipe.file)} could still be read by {readers}.")
     blame = describe_suspects(replay, pipe.suspects, none, :reading, replay.past_the_end)
     for line in explain(replay, pipe.read_end, blame) { say("    {line}.") }
   }
@@ -98,7 +98,7 @@ fn describe_wait(replay: Replay, wait: Wait) -> Text {
   }
 
   file = words.file_number(wait.file)
-  "{waiter} waited to {verb} handle {wait.number} ({file} {replay.files[wait.file].name}) {until}"
+  "{waiter} waited to {verb} handle {wait.number} (#{file} {replay.files[wait.file].name}) {until}"
 }
 
 // The likeliest culprits, which never used the pipe, come first.

@@ -11,12 +11,12 @@ pub fn process(replay: Replay, id: ProcessId, line: Size) -> Text {
 }
 
 // The report numbers files from 1.
-pub fn file_number(id: FileId) -> Text { "#{id + 1}" }
+pub fn file_number(id: FileId) -> Int { id + 1 }
 
 pub fn file(replay: Replay, id: FileId) -> Text {
   found = replay.files[id]
   opened = if found.origin is :opened(how) { ", opened at line {how.line}" } else { "" }
-  "{file_number(id)} {found.name}{opened}"
+  "#{file_number(id)} {found.name}{opened}"
 }
 
 // Lists the handles that are left when the trace ends.
