@@ -51,7 +51,8 @@ fn Recorder.add_line(edit self, line: Line, emit: fn(Record)) {
 }
 
 fn Recorder.hear(edit self, pid: Pid, body: Body) {
-  @joiner.join(pid, body, @line_count, @speakers.has_spoken(pid))
+  may_predate_trace = body is :resumed(_, _) and not @speakers.has_spoken(pid)
+  @joiner.join(pid, body, @line_count, may_predate_trace)
   @speakers.follow(pid, body, @line_count, @joiner)
 }
 

@@ -55,8 +55,9 @@ spec fn resumes(first: FirstPart?, name: Str) -> Bool {
   first is some(part) and syntax.call_name(part.text) == name
 }
 
-// Takes what a thread says on this line. `has_spoken` is false if it's the thread's first.
-pub fn Joiner.join(edit self, pid: Pid, body: Body, line: Size, has_spoken: Bool) {
+// Takes what a thread says on this line. If that's its first, a call that it resumes may have begun
+// before the trace did.
+pub fn Joiner.join(edit self, pid: Pid, body: Body, line: Size, may_predate_trace: Bool) {
   claim (old @latest).is_prefix_of(@latest)
 
   // A call counts on its own line, or where its first part is resumed. No other line adds one.
@@ -108,7 +109,7 @@ pub fn Joiner.join(edit self, pid: Pid, body: Body, line: Size, has_spoken: Bool
       @abandon(pid, line)
       @first_parts[pid] = FirstPart { pid, line, text: part }
     }
-    :resumed(name, rest) => @resume(pid, name, rest, line, has_spoken)
+    :resumed(name, rest) => @resume(pid, name, rest, line, may_predate_trace)
     :exited => @end_thread(pid, :exited, line)
     :killed => @end_thread(pid, :killed, line)
     :superseded(thread) => {
@@ -163,16 +164,15 @@ pub fn Joiner.push(edit self, pid: Pid, take content: Content, line: Size) {
   @latest.push(Record { pid, span: Span { first: line, last: line }, content })
 }
 
-fn Joiner.resume(edit self, pid: Pid, name: Str, rest: Str, line: Size, has_spoken: Bool) {
+fn Joiner.resume(edit self, pid: Pid, name: Str, rest: Str, line: Size, may_predate_trace: Bool) {
   if @first_parts.get(pid) is some(part) and syntax.call_name(part.text) == name {
     @latest.push(part.record(line, :call(part.text + rest)))
     @first_parts.swap_remove(pid)
     return
   }
 
-  // On a thread's first line, this is just a call that began before the trace did.
   @abandon(pid, line)
-  @push(pid, if has_spoken { :unreadable } else { :remainder("{name}({rest}") }, line)
+  @push(pid, if may_predate_trace { :remainder("{name}({rest}") } else { :unreadable }, line)
 }
 
 // The thread has gone on to something else, so the line with its call's result has been lost.
